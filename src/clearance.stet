@@ -1,0 +1,84 @@
+// The rule that decides whether a card may be wiped. Only this module can make a Clearance.
+import ./drive { Receipt }
+import ./footage { Clip, ClipId, Fill, VehicleId }
+
+pub type Copies = Int where it >= 1
+
+// The verified copies that a station has heard of.
+pub type Ledger { by_clip: Map<ClipId, List<Receipt>> = Map() }
+
+pub fn Ledger.new() -> Ledger { Ledger {} }
+
+pub fn Ledger.add(edit self, receipt: Receipt) {
+  @by_clip.get_or_insert(receipt.clip.id, []).push(receipt)
+}
+
+pub fn Ledger.receipts(self, id: ClipId) -> [Receipt] { @by_clip.get(id) else [] }
+
+// Permission to wipe one fill of one card. `evidence` has a list of receipts for each of its clips.
+pub type Clearance {
+  pub readonly fill: Fill,
+  pub readonly required: Copies,
+  pub readonly evidence: List<List<Receipt>>,
+}
+  claim @evidence.size == @fill.clips.size
+  claim every at, clip in @fill.clips {
+    @evidence[at].size >= @required and travel_separately(clip, @evidence[at])
+  }
+
+// All the receipts are for this clip, and no two are for the same vehicle.
+pub spec fn travel_separately(clip: Clip, receipts: [Receipt]) -> Bool {
+  receipts.all_distinct(receipt => receipt.vehicle)
+    and every receipt in receipts { receipt.clip == clip }
+}
+
+// Returns the copies that count toward a clearance, which is one for each vehicle.
+pub fn separate_copies(clip: Clip, receipts: [Receipt]) -> List<Receipt> {
+  claim travel_separately(clip, result)
+  claim every kept in result { receipts.has(kept) }
+  claim every receipt in receipts {
+    if receipt.clip == clip { result.any(kept => kept.vehicle == receipt.vehicle) }
+  }
+
+  var counted = List<Receipt>()
+  for receipt in receipts {
+    if receipt.clip == clip and not counted.any(kept => kept.vehicle == receipt.vehicle) {
+      counted.push(receipt)
+    }
+  }
+
+  counted
+}
+
+pub fn issue(fill: Fill, ledger: Ledger, required: Copies) -> Clearance? {
+  claim if result is some(issued) { issued.fill == fill and issued.required == required }
+
+  // It's withheld only if some clip is short of copies.
+  claim if result is none {
+    any clip in fill.clips {
+      separate_copies(clip, ledger.receipts(clip.id)).size < required
+    }
+  }
+
+  var evidence = List<List<Receipt>>()
+  for clip in fill.clips {
+    counted = separate_copies(clip, ledger.receipts(clip.id))
+    if counted.size < required { return none }
+    evidence.push(counted)
+  }
+
+  Clearance { fill, required, evidence }
+}
+
+// The harm to rule out is that footage is gone after a crash on the way home. If fewer vehicles are
+// lost than copies were required, each cleared clip has a verified copy in one that arrives.
+pub proof fn survives_lost_vehicles(cleared: Clearance, at: Int, lost: [VehicleId]) {
+  require 0 <= at < cleared.fill.clips.size, lost.size < cleared.required
+  claim any receipt in cleared.evidence[at] {
+    receipt.clip == cleared.fill.clips[at] and not lost.has(receipt.vehicle)
+  }
+
+  if cleared.evidence[at].all(receipt => lost.has(receipt.vehicle)) {
+    pigeonhole(cleared.evidence[at], receipt => receipt.vehicle, lost)
+  }
+}
