@@ -1,0 +1,34 @@
+// The crew's equipment, which every station knows from the start.
+import ./clearance { Copies }
+import ./footage { CardId, ClipId, DriveId, StationId, VehicleId }
+
+pub type Speed = Int where 1 <= it <= 1_000_000             // In megabytes a second.
+pub type Capacity = Int where 0 <= it <= 1_000_000_000_000  // In megabytes.
+
+pub data DriveInfo {
+  id: DriveId,
+  name: Text,
+  station: StationId,
+  vehicle: VehicleId,
+  megabytes: Capacity,
+  speed: Speed,
+}
+
+// A card always goes back to the same station.
+pub data CardInfo { id: CardId, name: Text, station: StationId, speed: Speed }
+
+pub data Kit {
+  copies: Copies,
+  stations: List<Text>,
+  vehicles: List<Text>,
+  drives: List<DriveInfo>,
+  cards: List<CardInfo>,
+}
+
+pub fn Kit.drive(self, id: DriveId) -> read DriveInfo { @drives[Int(id)] }
+pub fn Kit.card(self, id: CardId) -> read CardInfo { @cards[Int(id)] }
+
+// Returns where a clip is kept on every drive that has it.
+pub fn Kit.path(self, id: ClipId, name: Str) -> Text {
+  "{@card(id.card).name}/fill-{id.fill}/{id.position.zero_pad(3)}/{name}"
+}

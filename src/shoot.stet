@@ -1,0 +1,134 @@
+// Reads and checks the crew's description of a shoot.
+import json { Json }
+import unicode
+import ./clearance { Copies }
+import ./footage { CardId, ClipSize, DriveId, StationId, VehicleId }
+import ./kit { Capacity, CardInfo, DriveInfo, Kit, Speed }
+
+// Only `kit` is told to the stations. They find out the rest as it happens.
+pub data Shoot {
+  kit: Kit,
+  fills: List<List<ListedFill>>,   // For each card.
+  unplugged: List<List<Absence>>,  // For each drive.
+  faults: Faults,
+}
+
+// The card is in the camera for `shoot_seconds`, from the start of the day or from its last wipe.
+pub data ListedFill { shoot_seconds: Seconds = 0, clips: List<ListedClip> }
+pub data ListedClip { name: FileName, megabytes: ClipSize }
+
+// With no `until`, the drive never comes back.
+pub data Absence { at: Seconds, until: Seconds? = none }
+  where until is not some(back) or at < back, "must end after it begins"
+
+pub data Faults {
+  lost_percent: Chance = 0,
+  repeated_percent: Chance = 0,
+  damaged_percent: Chance = 0,
+  max_delay_ms: Delay = 10,
+}
+
+pub type Seconds = Int where 0 <= it <= 365 * 24 * 3600
+pub type Delay = Int where 1 <= it <= 600_000
+
+// If every message were lost or every copy damaged, the stations would keep trying forever.
+pub type Chance = Int where 0 <= it <= 99
+
+type Name = Text where is_name(it), "can't be blank or have control characters"
+
+// A card's name becomes a folder's, so it has the same rule as a clip's.
+pub type FileName = Text
+  where is_file_name(it), "can't be blank, . or .., or have slashes or control characters"
+
+fn is_name(text: Str) -> Bool {
+  not unicode.trim(text).is_empty() and not text.chars.any(c => c.is_unsafe_to_print())
+}
+
+fn is_file_name(text: Str) -> Bool {
+  is_name(text) and text != "." and text != ".." and not text.has('/') and not text.has('\\')
+}
+
+data Listing {
+  copies: Copies = 2,
+  stations: List<Name>,
+  vehicles: List<Name>,
+  drives: List<ListedDrive>,
+  cards: List<ListedCard>,
+  faults: Faults = Faults {},
+}
+
+data ListedDrive {
+  name: Name,
+  station: Name,
+  vehicle: Name,
+  megabytes: Capacity,
+  speed: Speed,
+  unplugged: List<Absence> = [],
+}
+
+data ListedCard { name: FileName, station: Name, speed: Speed, fills: List<ListedFill> }
+
+Listing is Json
+
+pub data InvalidShoot { message: Text }
+
+pub fn parse(source: [u8]) -> Shoot {
+  listing = json.decode_strict<Listing>(source) catch e { fail InvalidShoot { message: "{e}" } }
+  stations = Names.of("station", listing.stations)
+  vehicles = Names.of("vehicle", listing.vehicles)
+  _ = Names.of("drive", listing.drives.map(listed => listed.name))
+  _ = Names.of("card", listing.cards.map(listed => listed.name))
+
+  var drives = List<DriveInfo>(), cards = List<CardInfo>()
+  for at, listed in listing.drives {
+    drives.push(DriveInfo {
+      id: DriveId(at),
+      name: listed.name,
+      station: StationId(stations.position(listed.station)),
+      vehicle: VehicleId(vehicles.position(listed.vehicle)),
+      megabytes: listed.megabytes,
+      speed: listed.speed,
+    })
+  }
+
+  for at, listed in listing.cards {
+    station = StationId(stations.position(listed.station))
+    cards.push(CardInfo { id: CardId(at), name: listed.name, station, speed: listed.speed })
+  }
+
+  Shoot {
+    kit: Kit {
+      copies: listing.copies,
+      stations: listing.stations.map(name => Text(name)),
+      vehicles: listing.vehicles.map(name => Text(name)),
+      drives,
+      cards,
+    },
+    fills: listing.cards.map(listed => listed.fills),
+    unplugged: listing.drives.map(listed => listed.unplugged),
+    faults: listing.faults,
+  }
+}
+
+// Case and surrounding spaces are ignored, so that "Van" and "van " can't pass for two vehicles,
+// and two cards can't share a folder on a drive that ignores case.
+type Names { kind: Text, positions: Map<Text, Int> }
+
+fn Names.of(kind: Str, names: [Text]) -> Names {
+  var positions = Map<Text, Int>()
+  for at, name in names {
+    key = unicode.name_key(name)
+    if positions.has(key) {
+      fail InvalidShoot { message: "the {kind} \"{name}\" is listed twice" }
+    }
+
+    positions[key] = at
+  }
+
+  Names { kind, positions }
+}
+
+fn Names.position(self, name: Str) -> Int {
+  @positions.get(unicode.name_key(name))
+    else fail InvalidShoot { message: "the {@kind} \"{name}\" isn't listed" }
+}

@@ -1,0 +1,64 @@
+import ./footage { ClipId }
+
+const listing = """
+  \{
+    "stations": ["cart", "truck"],
+    "vehicles": ["van", "car"],
+    "drives": [
+      \{"name": "red", "station": "truck", "vehicle": "car", "megabytes": 900, "speed": 400},
+      \{"name": "blue", "station": "cart", "vehicle": " Car", "megabytes": 800, "speed": 300,
+        "unplugged": [\{"at": 5, "until": 9}]}
+    ],
+    "cards": [
+      \{"name": "A", "station": "cart", "speed": 90,
+        "fills": [\{"clips": [\{"name": "C1.MP4", "megabytes": 70}]}]}
+    ],
+    "faults": \{"lost_percent": 20}
+  }
+  """
+
+// Returns why the listing is refused once `from` is replaced.
+fn refusal(from: Str, to: Str) -> Text {
+  _ = parse(listing.replace(from, to)) catch e { return e.message }
+  "accepted"
+}
+
+test "names become ids, whatever their case" {
+  read = parse(listing)
+  expect read.kit.copies == 2 and read.faults == Faults { lost_percent: 20 }
+  expect read.kit.drives.map(info => (Int(info.station), Int(info.vehicle))) == [(1, 1), (0, 1)]
+  expect read.unplugged == [[], [Absence { at: 5, until: 9 }]]
+  expect read.kit.path(ClipId { card: CardId(0), fill: 2, position: 1 }, "C1.MP4")
+    == "A/fill-2/001/C1.MP4"
+}
+
+test "a misspelled or repeated vehicle can't pass for another one" {
+  expect refusal(`" Car"`, `"carr"`) == `the vehicle "carr" isn't listed`
+  expect refusal(`"van"`, `"CAR "`) == `the vehicle "car" is listed twice`
+}
+
+test "a mistake is refused, with where it is" {
+  expect refusal(`"blue"`, `"Red"`) == `the drive "Red" is listed twice`
+  expect refusal(`"station": "truck"`, `"station": "bus"`) == `the station "bus" isn't listed`
+  expect refusal(`"stations"`, `"copies": 0, "stations"`) == `"copies": must be at least 1`
+  expect refusal(`"stations"`, `"copys": 3, "stations"`)
+    == `line 2: the name at column 3 isn't allowed here`
+  expect refusal(`"speed": 90`, `"speed": 0`) == `"cards[0].speed": must be 1 to 1000000`
+  expect refusal(`"until": 9`, `"until": 5`) == `"drives[1].unplugged[0]": must end after it begins`
+  expect refusal(`"lost_percent": 20`, `"lost_percent": 100`)
+    == `"faults.lost_percent": must be 0 to 99`
+}
+
+test "a name can't lead out of its folder" {
+  for name in ["..", "../1/C1.MP4", `a\\b`, " ", `a\nb`] {
+    expect refusal("C1.MP4", name).starts_with(`"cards[0].fills[0].clips[0].name": can't be`)
+    expect refusal(`"A"`, "\"{name}\"").starts_with(`"cards[0].name": can't be`)
+  }
+}
+
+test "a damaged listing is read or refused, and never panics" (position: u16, new_byte: u8?) {
+  var input = copy listing.bytes
+  index = Int(position) % input.size
+  if new_byte is some(byte) { input[index] = byte } else { input.truncate(index) }
+  _ = parse(input) catch _ { return }
+}
