@@ -1,6 +1,7 @@
-// Clips and copies that several modules' tests use.
+// Clips, copies and equipment that several modules' tests use.
 import ./drive { Drive, Receipt }
-import ./footage { CardId, Clip, ClipId, ClipSize, DriveId, VehicleId }
+import ./footage { CardId, Clip, ClipId, ClipSize, DriveId, Fill, StationId, VehicleId }
+import ./kit { Capacity, CardInfo, DriveInfo, Kit, Speed }
 
 // Every sample clip has the same file name.
 pub fn clip(card: Size = 0, fill: Int = 1, position: Int = 1, megabytes: ClipSize = 100) -> Clip {
@@ -17,4 +18,37 @@ pub fn receipt(source: Clip, on_drive: Size, in_vehicle: Size) -> Receipt {
   var target = Drive(DriveId(on_drive), VehicleId(in_vehicle), source.megabytes)
   write_whole(edit target, source) catch e { panic("the drive is empty, and just large enough") }
   target.verify(source) else panic("the copy is whole")
+}
+
+pub fn fill(sizes: [ClipSize], card: Size = 0, number: Int = 1) -> Fill {
+  clips = List.filled_by(sizes.size, at => clip(card, number, at + 1, sizes[at]))
+  Fill { card: CardId(card), number, clips }
+}
+
+// Each drive is given as its vehicle and speed, and is at the station with its own number. There
+// are two cards, both at station 0, and two copies are required.
+pub fn equipment(
+  drives: [(Int, Speed)],
+  card_speed: Speed = 100,
+  megabytes: Capacity = 100_000,
+) -> Kit {
+  Kit {
+    copies: 2,
+    stations: List.filled_by(drives.size, at => "station {at}"),
+    vehicles: ["van", "car", "bike"],
+    drives: List.filled_by(drives.size, at => DriveInfo {
+      id: DriveId(at),
+      name: "drive {at}",
+      station: StationId(at),
+      vehicle: VehicleId(drives[at].0),
+      megabytes,
+      speed: drives[at].1,
+    }),
+    cards: List.filled_by(2, at => CardInfo {
+      id: CardId(at),
+      name: "card {at}",
+      station: StationId(0),
+      speed: card_speed,
+    }),
+  }
 }

@@ -1,0 +1,119 @@
+// A station's picture of the whole shoot, built from every station's journal. Each card and each
+// drive is written about by one station only, so two stations that have read the same entries have
+// the same picture, however the journals were interleaved.
+import ./clearance { Ledger }
+import ./drive { Receipt }
+import ./footage { CardId, Clip, ClipId, DriveId, Fill }
+import ./kit { Kit }
+
+// Something that footage can be read from.
+pub type Device = card(CardId) | drive(DriveId)
+
+pub type Stage = copying(source: Device) | verifying | paused
+
+// A copy that has begun and isn't verified yet. It holds room on its drive, even while it's paused.
+pub data Job { drive: DriveId, clip: Clip, stage: Stage, blocks_done: Int = 0 }
+
+pub type Entry =
+  | card_inserted(Fill)
+  | card_removed(CardId)
+  | drive_unplugged(DriveId)
+  | drive_plugged(DriveId)
+  | job_changed(Job)
+  | job_dropped(DriveId, ClipId)
+  | verified(Receipt)
+
+// A card in a reader. `short` has the clips that need more copies, largest first.
+pub data Waiting { fill: Fill, short: List<Clip> }
+
+pub data DriveState { is_plugged: Bool = true, free_megabytes: Int, jobs: Map<ClipId, Job> = Map() }
+
+pub type Board {
+  pub readonly kit: Kit,
+  pub readonly ledger: Ledger,
+  pub readonly cards: List<Waiting?>,
+  drives: List<DriveState>,
+}
+
+pub fn Board.new(equipment: Kit) -> Board {
+  Board {
+    kit: equipment,
+    ledger: Ledger(),
+    cards: equipment.cards.map(_ => none),
+    drives: equipment.drives.map(info => DriveState { free_megabytes: info.megabytes }),
+  }
+}
+
+pub fn Board.drive(self, id: DriveId) -> read DriveState { @drives[Int(id)] }
+
+pub fn Board.apply(edit self, entry: Entry) {
+  match entry {
+    :card_inserted(fill) => {
+      // The news of a copy can overtake the news of its card.
+      short =
+        fill.clips.filter(clip => @missing_copies(clip) > 0).sorted_by(clip => -clip.megabytes)
+      @cards[Int(fill.card)] = Waiting { fill, short }
+    }
+    :card_removed(id) => @cards[Int(id)] = none
+    :drive_unplugged(id) => @drives[Int(id)].is_plugged = false
+    :drive_plugged(id) => @drives[Int(id)].is_plugged = true
+    :job_changed(job) => {
+      edit state = @drives[Int(job.drive)]
+      if not state.jobs.has(job.clip.id) { state.free_megabytes -= job.clip.megabytes }
+      state.jobs[job.clip.id] = job
+    }
+    :job_dropped(id, clip) => {
+      edit state = @drives[Int(id)]
+      job = state.jobs.swap_remove(clip) else panic("a job is dropped after it has begun")
+      state.free_megabytes += job.clip.megabytes
+    }
+    :verified(receipt) => {
+      @drives[Int(receipt.drive)].jobs.swap_remove(receipt.clip.id)
+      @ledger.add(receipt)
+      if @missing_copies(receipt.clip) == 0
+          and edit @cards[Int(receipt.clip.id.card)] is some(waiting) {
+        waiting.short.retain(clip => clip.id != receipt.clip.id)
+      }
+    }
+  }
+}
+
+pub fn Board.missing_copies(self, clip: Clip) -> Int {
+  max(@kit.copies - clearance.separate_copies(clip, @ledger.receipts(clip.id)).size, 0)
+}
+
+// Returns the jobs that are making progress, as far as this station knows, in order of their
+// drives.
+pub fn Board.running_jobs(self) -> List<Job> {
+  @drives
+    .filter(state => state.is_plugged)
+    .flat_map(state => state.jobs.values().filter(job => job.stage != :paused))
+}
+
+// Says whether a source that had this clip is still there to read it from.
+pub fn Board.can_read(self, source: Device, clip: ClipId) -> Bool {
+  match source {
+    :card(id) => @cards[Int(id)] is some(waiting) and waiting.fill.number == clip.fill
+    :drive(id) => @drive(id).is_plugged
+  }
+}
+
+// Says whether a job would add nothing to the verified copies and those that `rivals` are making.
+pub fn Board.is_surplus(self, job: Job, rivals: [DriveId]) -> Bool {
+  var vehicles = Set.of(@ledger.receipts(job.clip.id).map(receipt => receipt.vehicle))
+  for rival in rivals { vehicles.add(@kit.drive(rival).vehicle) }
+  vehicles.size >= @kit.copies or vehicles.has(@kit.drive(job.drive).vehicle)
+}
+
+// Two stations may start the same copy before they hear from each other. The drive that's listed
+// first then keeps it, so they never both give way.
+pub fn Board.should_give_way(self, job: Job) -> Bool {
+  rivals =
+    @kit.drives[..Int(job.drive)].map(info => info.id).filter(id => @is_making(id, job.clip.id))
+  @is_surplus(job, rivals)
+}
+
+pub fn Board.is_making(self, id: DriveId, clip: ClipId) -> Bool {
+  state = @drive(id)
+  state.is_plugged and state.jobs.get(clip) is some(job) and job.stage != :paused
+}
