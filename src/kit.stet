@@ -5,6 +5,8 @@ import ./footage { CardId, ClipId, DriveId, StationId, VehicleId }
 pub type Speed = Int where 1 <= it <= 1_000_000             // In megabytes a second.
 pub type Capacity = Int where 0 <= it <= 1_000_000_000_000  // In megabytes.
 
+pub fn time_to_move(megabytes: Int, speed: Speed) -> Duration { 1s * megabytes / speed }
+
 pub data DriveInfo {
   id: DriveId,
   name: Text,

@@ -1,0 +1,218 @@
+// Chooses the copies to start. Every station plans for every drive and then starts its own share,
+// so stations with the same board divide the work with no leader and no bargaining.
+//
+// The plan goes through the missing copies from the most urgent to the least, and books each on the
+// route that would finish it first. A copy whose route is busy waits for a later plan.
+import ./board { Board, Device, Job, Waiting }
+import ./footage { Clip, DriveId, VehicleId }
+import ./kit { Speed, time_to_move }
+
+// The work that's booked on one card or drive.
+type Lane {
+  speed: Speed,
+  speed_in_use: Int = 0,  // By jobs that have the right of way.
+  ahead: Duration = 0s,   // Work that's at least as urgent as what's being booked.
+  behind: Duration = 0s,  // Running work that's less urgent.
+}
+
+// Somewhere that a clip is or will be. `ready` is how long until it's verified there, or none if it
+// can be read now.
+type Source { device: Device, ready: Duration? = none }
+
+// Where a clip can be read, and the vehicles that it's in, once all its booked copies are made.
+type Spread { clip: Clip, sources: List<Source>, vehicles: List<VehicleId> }
+
+type Route { source: Source, target: DriveId, blocks_done: Int, finish: Duration }
+
+type Draft {
+  view: read Board,
+  card_lanes: List<Lane>,
+  drive_lanes: List<Lane>,
+  free_megabytes: List<Int>,  // For each drive.
+  starts: List<Job> = [],
+}
+
+pub fn plan(view: Board) -> List<Job> {
+  var draft = Draft(view)
+  running = view.running_jobs()
+  for job in running { draft.count_as_behind(job) }
+  for waiting in by_urgency(view) {
+    draft.book_card(waiting, running.filter(job => job.clip.id.card == waiting.fill.card))
+  }
+
+  draft.starts
+}
+
+// Finishing the card with the least work left first gives the shortest average wait.
+fn by_urgency(view: Board) -> List<read Waiting> {
+  var cards = List<read Waiting>()
+  for slot in view.cards {
+    if slot is some(waiting) { cards.push(waiting) }
+  }
+
+  cards.sort_by_int(
+    waiting => waiting.short.sum(
+      clip => clip.megabytes * min(view.missing_copies(clip), view.kit.vehicles.size)
+    )
+  )
+  cards
+}
+
+fn Draft.new(view: Board) -> Draft {
+  Draft {
+    view,
+    card_lanes: view.kit.cards.map(info => Lane { speed: info.speed }),
+    drive_lanes: view.kit.drives.map(info => Lane { speed: info.speed }),
+    free_megabytes: view.kit.drives.map(info => view.drive(info.id).free_megabytes),
+  }
+}
+
+fn Draft.lane(self, device: Device) -> edit Lane {
+  match device {
+    :card(id) => @card_lanes[Int(id)]
+    :drive(id) => @drive_lanes[Int(id)]
+  }
+}
+
+// First copies are booked before the rest. Only the card can supply them, so it should never stand
+// idle, while the rest can be relayed from drives.
+fn Draft.book_card(edit self, waiting: Waiting, running: [Job]) {
+  for job in running { @give_right_of_way(job) }
+
+  var spreads = waiting.short.map(clip => @spread(clip, running))
+  for edit spread in spreads {
+    if spread.vehicles.is_empty() and @best_route(spread) is some(route) {
+      @book(edit spread, route)
+    }
+  }
+
+  for edit spread in spreads {
+    while spread.vehicles.size < @view.kit.copies and @best_route(spread) is some(route) {
+      @book(edit spread, route)
+    }
+  }
+}
+
+fn Draft.spread(self, clip: Clip, running: [Job]) -> Spread {
+  var spread = Spread { clip, sources: [Source { device: :card(clip.id.card) }], vehicles: [] }
+
+  for receipt in @view.ledger.receipts(clip.id) {
+    spread.vehicles.push_unique(receipt.vehicle)
+    device = Device.drive(receipt.drive)
+    if @view.can_read(device, clip.id) { spread.sources.push(Source { device }) }
+  }
+
+  for job in running {
+    if job.clip.id != clip.id { continue }
+    spread.vehicles.push_unique(@view.kit.drive(job.drive).vehicle)
+    device = Device.drive(job.drive)
+    spread.sources.push(Source { device, ready: @lane(device).ahead })
+  }
+
+  spread
+}
+
+fn Draft.best_route(self, spread: Spread) -> Route? {
+  var best: Route? = none
+  for target in @view.kit.drives {
+    state = @view.drive(target.id)
+    if not state.is_plugged or spread.vehicles.has(target.vehicle) { continue }
+
+    // A paused copy already has its room, and only needs the rest of its blocks.
+    paused = state.jobs.get(spread.clip.id)
+    if paused is none and spread.clip.megabytes > @free_megabytes[Int(target.id)] { continue }
+    for source in spread.sources {
+      route = @route(spread.clip, source, target.id, paused?.blocks_done else 0)
+      if best is not some(other) or @is_better(route, other) { best = route }
+    }
+  }
+
+  best
+}
+
+fn Draft.route(self, clip: Clip, source: Source, target: DriveId, blocks_done: Int) -> Route {
+  left = clip.megabytes_after(blocks_done)
+  from = @lane(source.device)
+  to = @lane(:drive(target))
+  alone = time_to_move(left, min(from.speed, to.speed))
+  copied = max(max(from.finish(left), to.finish(left)), (source.ready else 0s) + alone)
+  Route { source, target, blocks_done, finish: copied + time_to_move(clip.megabytes, to.speed) }
+}
+
+// Less urgent jobs keep running, so they can slow this work down, by up to about half.
+fn Lane.finish(self, megabytes: Int) -> Duration {
+  urgent = @ahead + time_to_move(megabytes, @speed)
+  urgent + min(urgent, @behind)
+}
+
+// Ties are broken by ids, and never by the order in which news arrived, so that stations agree.
+fn Draft.is_better(self, route: Route, other: Route) -> Bool { @rank(route) < @rank(other) }
+
+fn Draft.rank(self, route: Route) -> (Int, Int, Int, Int) {
+  source = match route.source.device {
+    :drive(id) => Int(id)
+    :card(_) => @drive_lanes.size
+  }
+
+  (route.finish.micros(), -@free_megabytes[Int(route.target)], Int(route.target), source)
+}
+
+fn Draft.book(edit self, edit spread: Spread, route: Route) {
+  job = Job {
+    drive: route.target,
+    clip: spread.clip,
+    stage: :copying(route.source.device),
+    blocks_done: route.blocks_done,
+  }
+
+  can_start = route.source.ready is none
+    and @lane(route.source.device).has_spare_speed()
+    and @lane(:drive(job.drive)).has_spare_speed()
+  if can_start {
+    @starts.push(job)
+    @reserve_speed(job)
+  }
+
+  for (device, time) in @work(job) { @lane(device).ahead += time }
+  if not @view.drive(job.drive).jobs.has(job.clip.id) {
+    @free_megabytes[Int(job.drive)] -= job.clip.megabytes
+  }
+
+  spread.vehicles.push(@view.kit.drive(job.drive).vehicle)
+  spread.sources.push(Source { device: :drive(job.drive), ready: route.finish })
+}
+
+fn Lane.has_spare_speed(self) -> Bool { @speed_in_use < @speed }
+
+fn Draft.count_as_behind(edit self, job: Job) {
+  for (device, time) in @work(job) { @lane(device).behind += time }
+}
+
+fn Draft.give_right_of_way(edit self, job: Job) {
+  for (device, time) in @work(job) {
+    edit lane = @lane(device)
+    lane.behind -= time
+    lane.ahead += time
+  }
+
+  @reserve_speed(job)
+}
+
+// A copy goes at the speed of its slower end.
+fn Draft.reserve_speed(edit self, job: Job) {
+  :copying(source) = job.stage else return
+  speed = min(@lane(source).speed, @lane(:drive(job.drive)).speed)
+  @lane(source).speed_in_use += speed
+  @lane(:drive(job.drive)).speed_in_use += speed
+}
+
+// Returns the time that a job needs on each device. Its drive has to write it and read it back.
+fn Draft.work(self, job: Job) -> List<(Device, Duration)> {
+  left = job.clip.megabytes_after(job.blocks_done)
+  target = Device.drive(job.drive)
+  var work: List<(Device, Duration)> = [
+    (target, time_to_move(left + job.clip.megabytes, @lane(target).speed)),
+  ]
+  if job.stage is :copying(source) { work.push((source, time_to_move(left, @lane(source).speed))) }
+  work
+}

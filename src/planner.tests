@@ -1,0 +1,79 @@
+import ./footage { CardId }
+import ./kit { Kit }
+import ./samples
+
+// Describes each start as its card, its clip's size, its source and its drive.
+fn starts(view: Board) -> List<Text> {
+  plan(view).map(job => {
+    :copying(source) = job.stage else panic("a plan only starts copies")
+    from = match source {
+      :card(_) => "card"
+      :drive(id) => "{Int(id)}"
+    }
+
+    "{Int(job.clip.id.card)}/{job.clip.megabytes}: {from} to {Int(job.drive)}"
+  })
+}
+
+fn board_with(equipment: Kit, entries: [board.Entry]) -> Board {
+  var view = Board(equipment)
+  for entry in entries { view.apply(entry) }
+  view
+}
+
+test "a slow card is read once, and its clips are relayed meanwhile" {
+  fill = samples.fill([900, 800])
+  var view = board_with(samples.equipment([(0, 400), (1, 400), (2, 400)]), [:card_inserted(fill)])
+  expect starts(view) == ["0/900: card to 0"]
+
+  view.apply(:job_changed(plan(view)[0]))
+  expect starts(view).is_empty()
+
+  view.apply(:verified(samples.receipt(fill.clips[0], on_drive: 0, in_vehicle: 0)))
+  expect starts(view) == ["0/800: card to 1", "0/900: 0 to 2"]
+}
+
+test "a fast card feeds several drives at once, in separate vehicles" {
+  equipment = samples.equipment([(0, 100), (0, 100), (1, 100)], card_speed: 800)
+  expect starts(board_with(equipment, [:card_inserted(samples.fill([900]))]))
+    == ["0/900: card to 0", "0/900: card to 2"]
+}
+
+test "the card with the least work left gets the drives" {
+  equipment = samples.equipment([(0, 100), (1, 100)], card_speed: 200)
+  large = samples.fill([500, 500], card: 0)
+  small = samples.fill([900], card: 1)
+  expect starts(board_with(equipment, [:card_inserted(large), :card_inserted(small)]))
+    == ["1/900: card to 0", "1/900: card to 1"]
+}
+
+test "a nearly free card doesn't wait for a long copy of another" {
+  equipment = samples.equipment([(0, 100), (1, 100)], card_speed: 200)
+  var view = board_with(equipment, [:card_inserted(samples.fill([90_000], card: 0))])
+  for job in plan(view) { view.apply(:job_changed(job)) }
+  expect starts(view).is_empty()
+
+  view.apply(:card_inserted(samples.fill([100], card: 1)))
+  expect starts(view) == ["1/100: card to 0", "1/100: card to 1"]
+}
+
+test "it's better to wait for a fast drive than to start on a very slow one" {
+  equipment = samples.equipment([(0, 500), (1, 500), (1, 5)], card_speed: 2000)
+  expect starts(board_with(equipment, [:card_inserted(samples.fill([900, 800]))]))
+    == ["0/900: card to 0", "0/800: card to 1"]
+}
+
+test "unplugged and full drives are passed over" {
+  var equipment = samples.equipment([(0, 400), (1, 400), (2, 100)])
+  equipment.drives[1].megabytes = 899
+  view = board_with(equipment, [:card_inserted(samples.fill([900])), :drive_unplugged(DriveId(0))])
+  expect starts(view) == ["0/900: card to 2"]
+}
+
+test "a paused copy is resumed, though its drive has no other room" {
+  fill = samples.fill([900])
+  paused = Job { drive: DriveId(1), clip: fill.clips[0], stage: :paused, blocks_done: 10 }
+  equipment = samples.equipment([(0, 100), (1, 100)], megabytes: 900)
+  expect plan(board_with(equipment, [:card_inserted(fill), :job_changed(paused)]))
+    == [Job { ..paused, stage: :copying(:card(CardId(0))) }]
+}
