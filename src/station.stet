@@ -1,0 +1,192 @@
+// The rules that every station follows. A station takes an event and returns what to do about it.
+// It has no clock, and learns of the other stations only from their messages.
+import ./board { Board, Device, Entry, Job }
+import ./clearance { Clearance }
+import ./drive { Receipt }
+import ./footage { CardId, Clip, ClipId, DriveId, Fill, StationId }
+import ./journal { Excerpt, Journal }
+import ./kit { Kit }
+import ./planner
+
+pub type Message = news(Excerpt<Entry>) | confirmation(entries_read: Size)
+
+pub type Event =
+  | card_inserted(Fill)
+  | card_removed(CardId)
+  | drive_unplugged(DriveId)
+  | drive_plugged(DriveId)
+  | step_ended(DriveId, ClipId, Outcome)
+  | received(from: StationId, Message)
+  | timer_rang
+
+// A job has one step under way at a time, and each step ends with a `step_ended`. A job is only
+// stopped between steps, so a late outcome can never be taken for that of a newer job.
+pub data Step { drive: DriveId, clip: Clip, work: Work }
+pub type Work = copy_block(source: Device, index: Int) | verify
+pub type Outcome = block_copied | verified(Receipt) | damaged | interrupted
+
+pub type Action =
+  | begin(Step)
+  | discard(DriveId, ClipId)
+  | send(to: StationId, Message)
+  | tell_crew(Clearance)
+  | set_timer(Duration)
+
+const resend_interval = 1s
+
+pub type Station {
+  id: StationId,
+  view: Board,
+  log: Journal<Entry>,
+  entries_read: List<Size>,  // From each station's journal.
+
+  // Progress is only announced when a job changes its stage, so the board's count is older.
+  blocks_done: Map<(DriveId, ClipId), Int> = Map(),
+
+  // These are repeated until the crew takes the card out.
+  clearances: Map<CardId, Clearance> = Map(),
+  is_timer_set: Bool = false,
+  needs_review: Bool = false,
+  actions: List<Action> = [],
+}
+
+pub fn Station.new(id: StationId, equipment: Kit) -> Station {
+  Station {
+    id,
+    view: Board(equipment),
+    log: Journal.new(),
+    entries_read: equipment.stations.map(_ => 0),
+  }
+}
+
+// Returns all that this station has announced so far.
+pub fn Station.entries(self) -> [Entry] { @log.entries }
+
+pub fn Station.handle(edit self, event: Event) -> List<Action> {
+  entries_before = @log.entries.size
+  match event {
+    :card_inserted(fill) => @announce(:card_inserted(fill))
+    :card_removed(id) => {
+      @clearances.swap_remove(id)
+      @announce(:card_removed(id))
+    }
+    :drive_unplugged(id) => @announce(:drive_unplugged(id))
+    :drive_plugged(id) => @announce(:drive_plugged(id))
+    :step_ended(id, clip, outcome) => @end_step(id, clip, outcome)
+    :received(from, :news(excerpt)) => @read_news(from, excerpt)
+    :received(from, :confirmation(count)) => @log.confirm(from, count)
+    :timer_rang => {
+      @is_timer_set = false
+      for _, cleared in @clearances { @actions.push(:tell_crew(cleared)) }
+    }
+  }
+
+  if @needs_review { @review() }
+  if @log.entries.size > entries_before or event is :timer_rang { @send_news() }
+  if not @is_timer_set and not (@clearances.is_empty() and @peers_behind().is_empty()) {
+    @is_timer_set = true
+    @actions.push(:set_timer(resend_interval))
+  }
+
+  replace(edit @actions, [])
+}
+
+fn Station.announce(edit self, entry: Entry) {
+  @view.apply(entry)
+  @log.append(entry)
+  @needs_review = true
+}
+
+fn Station.read_news(edit self, from: StationId, excerpt: Excerpt<Entry>) {
+  for entry in excerpt.after(@entries_read[Int(from)]) {
+    @view.apply(entry)
+    @entries_read[Int(from)] += 1
+    @needs_review = true
+  }
+
+  // Old news is confirmed too, since it means that a confirmation was lost.
+  @actions.push(:send(from, :confirmation(@entries_read[Int(from)])))
+}
+
+fn Station.peers_behind(self) -> List<StationId> {
+  everyone = List.filled_by(@view.kit.stations.size, at => StationId(at))
+  everyone.filter(peer => peer != @id and not @log.is_read_by(peer))
+}
+
+fn Station.send_news(edit self) {
+  for peer in @peers_behind() { @actions.push(:send(peer, :news(@log.excerpt_for(peer)))) }
+}
+
+// Does whatever the board now calls for.
+fn Station.review(edit self) {
+  @discard_leftovers()
+  @clear_cards()
+  for job in planner.plan(@view) {
+    if @view.kit.drive(job.drive).station == @id {
+      @announce(:job_changed(job))
+      @advance(job)
+    }
+  }
+
+  @needs_review = false
+}
+
+// A paused copy is kept until verified ones make it useless, since running ones may yet fail.
+fn Station.discard_leftovers(edit self) {
+  var leftovers = List<Job>()
+  for info in @view.kit.drives {
+    state = @view.drive(info.id)
+    if info.station != @id or not state.is_plugged { continue }
+    for _, job in state.jobs {
+      if job.stage is :paused and @view.is_surplus(job, rivals: []) { leftovers.push(job) }
+    }
+  }
+
+  for job in leftovers { @discard(job) }
+}
+
+fn Station.discard(edit self, job: Job) {
+  @actions.push(:discard(job.drive, job.clip.id))
+  @announce(:job_dropped(job.drive, job.clip.id))
+}
+
+fn Station.clear_cards(edit self) {
+  for info in @view.kit.cards {
+    if info.station != @id or @clearances.has(info.id) { continue }
+    waiting = @view.cards[Int(info.id)] else continue
+    cleared = clearance.issue(waiting.fill, @view.ledger, @view.kit.copies) else continue
+    @clearances[info.id] = cleared
+    @actions.push(:tell_crew(cleared))
+  }
+}
+
+fn Station.end_step(edit self, id: DriveId, clip: ClipId, outcome: Outcome) {
+  announced = @view.drive(id).jobs.get(clip) else panic("a job outlasts its steps")
+  blocks_done = @blocks_done.swap_remove((id, clip)) else panic("the step was begun")
+  job = Job { ..announced, blocks_done }
+  match outcome {
+    :block_copied => @advance(Job { ..job, blocks_done: blocks_done + 1 })
+    :interrupted => @advance(job)
+    :damaged => @discard(job)
+    :verified(receipt) => @announce(:verified(receipt))
+  }
+}
+
+// Begins a job's next step, or pauses the job.
+fn Station.advance(edit self, job: Job) {
+  work = @next_work(job) else return @announce(:job_changed(Job { ..job, stage: :paused }))
+  if work is :verify and job.stage is not :verifying {
+    @announce(:job_changed(Job { ..job, stage: :verifying }))
+  }
+
+  @blocks_done[(job.drive, job.clip.id)] = job.blocks_done
+  @actions.push(:begin(Step { drive: job.drive, clip: job.clip, work }))
+}
+
+fn Station.next_work(self, job: Job) -> Work? {
+  if not @view.drive(job.drive).is_plugged or @view.should_give_way(job) { return none }
+  if job.blocks_done == job.clip.block_count() { return :verify }
+
+  :copying(source) = job.stage else panic("a running job with blocks left is copying")
+  if @view.can_read(source, job.clip.id) { :copy_block(source, job.blocks_done) } else { none }
+}

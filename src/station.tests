@@ -1,0 +1,82 @@
+import ./samples
+
+const own_drive = DriveId(0)
+
+// Station 0 has the cards and drive 0, and station 1 has drive 1.
+fn station_at(id: Int) -> Station {
+  Station(StationId(id), samples.equipment([(0, 400), (1, 400)]))
+}
+
+fn work_in(actions: [Action]) -> List<Work> {
+  actions.filter_map(action => if action is :begin(step) { step.work } else { none })
+}
+
+fn has_clearance(actions: [Action]) -> Bool { actions.any(action => action is :tell_crew(_)) }
+fn from_card(index: Int) -> Work { :copy_block(:card(CardId(0)), index) }
+fn ended(outcome: Outcome) -> Event { :step_ended(own_drive, samples.clip().id, outcome) }
+
+fn news(from: Int, take entries: List<Entry>) -> Event {
+  :received(StationId(from), :news(Excerpt { first: 0, entries }))
+}
+
+// Returns station 0 as it's copying the second and last block of a card's only clip.
+fn halfway() -> Station {
+  var node = station_at(0)
+  expect work_in(node.handle(:card_inserted(samples.fill([100])))) == [from_card(0)]
+  expect work_in(node.handle(ended(:block_copied))) == [from_card(1)]
+  node
+}
+
+test "a card is cleared once another station's copy is heard of, until it's taken out" {
+  var node = halfway()
+  expect work_in(node.handle(ended(:block_copied))) == [:verify]
+  own = samples.receipt(samples.clip(), on_drive: 0, in_vehicle: 0)
+  expect not has_clearance(node.handle(ended(:verified(own))))
+
+  theirs = samples.receipt(samples.clip(), on_drive: 1, in_vehicle: 1)
+  expect has_clearance(node.handle(news(from: 1, [:verified(theirs)])))
+  expect has_clearance(node.handle(:timer_rang))
+
+  _ = node.handle(:card_removed(CardId(0)))
+  expect not has_clearance(node.handle(:timer_rang))
+}
+
+test "a copy resumes from the block where its drive was unplugged" {
+  var node = halfway()
+  _ = node.handle(:drive_unplugged(own_drive))
+  expect work_in(node.handle(ended(:interrupted))).is_empty()
+  expect work_in(node.handle(:drive_plugged(own_drive))) == [from_card(1)]
+}
+
+test "a drive that's back before its step has failed doesn't get a second step" {
+  var node = halfway()
+  _ = node.handle(:drive_unplugged(own_drive))
+  expect work_in(node.handle(:drive_plugged(own_drive))).is_empty()
+  expect work_in(node.handle(ended(:interrupted))) == [from_card(1)]
+}
+
+test "a damaged copy is erased and made again" {
+  var node = halfway()
+  _ = node.handle(ended(:block_copied))
+  actions = node.handle(ended(:damaged))
+  expect actions[0] == :discard(own_drive, samples.clip().id)
+  expect work_in(actions) == [from_card(0)]
+}
+
+test "a station starts only its own share of the plan" {
+  var node = station_at(1)
+  expect work_in(node.handle(news(from: 0, [:card_inserted(samples.fill([100]))]))).is_empty()
+}
+
+test "news is sent again until it's confirmed" {
+  var node = station_at(0)
+  first = node.handle(:drive_unplugged(own_drive))
+  expect first == [
+    :send(StationId(1), :news(Excerpt { first: 0, entries: [:drive_unplugged(own_drive)] })),
+    :set_timer(1s),
+  ]
+
+  expect node.handle(:timer_rang) == first
+  expect node.handle(:received(StationId(1), :confirmation(1))).is_empty()
+  expect node.handle(:timer_rang).is_empty()
+}
