@@ -1,0 +1,144 @@
+// The simulated cards and drives: how long a station's steps take on them, and how they end.
+import random
+import ./board { Device }
+import ./card { Card }
+import ./drive { Drive }
+import ./footage { Block, CardId, Clip, DriveId }
+import ./kit { Kit, Speed, time_to_move }
+import ./shoot { Chance }
+import ./station { Outcome, Step }
+
+// How long it takes to notice that a card or a drive isn't there.
+const missing_timeout = 1s
+
+// A device moves one block at a time, in the order they were asked for, so jobs share its speed.
+type Queue { speed: Speed, free_at: Duration = 0s }
+
+// Listed absences may overlap, so they're counted.
+type Cable { absences: Int = 0, plugged_at: Duration = 0s }
+
+pub type Hardware {
+  cards: List<Card>,
+  pub readonly drives: List<Drive>,
+  card_queues: List<Queue>,
+  drive_queues: List<Queue>,
+  cables: List<Cable>,
+  damaged_percent: Chance,
+  rng: random.Rng,
+}
+
+// A step that's under way. A copy is read back a block at a time, so that it holds up no other job.
+pub data Operation { step: Step, began: Duration, blocks_read: Int = 0 }
+
+pub type Progress = ended(Outcome) | continues(Operation)
+
+pub fn Hardware.new(equipment: Kit, damaged_percent: Chance, take rng: random.Rng) -> Hardware {
+  Hardware {
+    cards: equipment.cards.map(info => Card(info.id)),
+    drives: equipment.drives.map(info => Drive(info.id, info.vehicle, info.megabytes)),
+    card_queues: equipment.cards.map(info => Queue { speed: info.speed }),
+    drive_queues: equipment.drives.map(info => Queue { speed: info.speed }),
+    cables: equipment.drives.map(_ => Cable {}),
+    damaged_percent,
+    rng,
+  }
+}
+
+pub fn Hardware.card(self, id: CardId) -> edit Card { @cards[Int(id)] }
+pub fn Hardware.drive(self, id: DriveId) -> edit Drive { @drives[Int(id)] }
+pub fn Hardware.is_plugged(self, id: DriveId) -> Bool { @cables[Int(id)].absences == 0 }
+
+// Returns false if the drive was out already.
+pub fn Hardware.unplug(edit self, id: DriveId) -> Bool {
+  @cables[Int(id)].absences += 1
+  @cables[Int(id)].absences == 1
+}
+
+// Returns false if another absence keeps the drive out.
+pub fn Hardware.plug(edit self, id: DriveId, now: Duration) -> Bool {
+  edit cable = @cables[Int(id)]
+  cable.absences -= 1
+  cable.plugged_at = now
+  cable.absences == 0
+}
+
+// Queues an operation's next block, and returns the time at which to call `finish_block`.
+pub fn Hardware.queue_block(edit self, operation: Operation, now: Duration) -> Duration {
+  if not @is_connected(operation) { return now + missing_timeout }
+
+  step = operation.step
+  match step.work {
+    :copy_block(source, index) => {
+      megabytes = block_size(step.clip, index)
+      max(@occupy(source, megabytes, now), @occupy(:drive(step.drive), megabytes, now))
+    }
+    :verify => @occupy(:drive(step.drive), block_size(step.clip, operation.blocks_read), now)
+  }
+}
+
+pub fn Hardware.finish_block(edit self, operation: Operation) -> Progress {
+  if not @is_connected(operation) { return :ended(:interrupted) }
+
+  step = operation.step
+  match step.work {
+    :copy_block(source, index) => {
+      block = @read_block(source, step.clip, index) ^ @damage(step.clip, index)
+      @drive(step.drive).write(step.clip, index, block) catch e {
+        panic("a station only writes the next block of a copy that it has room for")
+      }
+
+      :ended(:block_copied)
+    }
+    :verify if operation.blocks_read + 1 < step.clip.block_count() =>
+      :continues(Operation { ..operation, blocks_read: operation.blocks_read + 1 })
+    :verify => match @drive(step.drive).verify(step.clip) {
+      some(receipt) => :ended(:verified(receipt))
+      none => :ended(:damaged)
+    }
+  }
+}
+
+fn block_size(clip: Clip, index: Int) -> Int {
+  clip.megabytes_after(index) - clip.megabytes_after(index + 1)
+}
+
+fn Hardware.occupy(edit self, device: Device, megabytes: Int, now: Duration) -> Duration {
+  edit queue = match device {
+    :card(id) => @card_queues[Int(id)]
+    :drive(id) => @drive_queues[Int(id)]
+  }
+
+  queue.free_at = max(queue.free_at, now) + time_to_move(megabytes, queue.speed)
+  queue.free_at
+}
+
+// Says whether both ends have been there ever since the operation began.
+fn Hardware.is_connected(self, operation: Operation) -> Bool {
+  step = operation.step
+  has_source = match step.work {
+    :copy_block(:card(id), _) => @card(id).contents?.number == step.clip.id.fill
+    :copy_block(:drive(id), _) => @has_been_plugged_since(id, operation.began)
+    :verify => true
+  }
+
+  has_source and @has_been_plugged_since(step.drive, operation.began)
+}
+
+fn Hardware.has_been_plugged_since(self, id: DriveId, time: Duration) -> Bool {
+  @is_plugged(id) and @cables[Int(id)].plugged_at <= time
+}
+
+fn Hardware.read_block(self, source: Device, clip: Clip, index: Int) -> Block {
+  :drive(id) = source else return clip.id.original_block(index)
+  file =
+    @drive(id).files.get(clip.id) else panic("a station only relays from a drive that has the clip")
+  if not file.is_verified { panic("a station only relays from a verified copy") }
+  file.blocks[index]
+}
+
+// Returns the bits to flip in a block. Each clip has one weak block, so that the chance of damage
+// is the same for every copy, however long.
+fn Hardware.damage(edit self, clip: Clip, index: Int) -> Block {
+  is_weak = clip.checksum % u64(clip.block_count()) == u64(index)
+  if is_weak and @rng.below(100) < @damaged_percent { u64(1) << @rng.below(64) } else { 0 }
+}

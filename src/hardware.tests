@@ -1,0 +1,61 @@
+import ./samples
+
+const first = DriveId(0)
+const second = DriveId(1)
+
+// Card 0 holds the sample clip, whose blocks are of 64 and 36 megabytes.
+fn bench(damaged_percent: Chance = 0) -> Hardware {
+  var gear = Hardware(samples.equipment([(0, 400), (1, 400)]), damaged_percent, random.new(1))
+  gear.card(CardId(0)).refill([("C0001.MP4", 100)])
+  gear
+}
+
+fn copy_block(target: DriveId, index: Int, source: Device = :card(CardId(0))) -> Operation {
+  Operation {
+    step: Step { drive: target, clip: samples.clip(), work: :copy_block(source, index) },
+    began: 0s,
+  }
+}
+
+fn copy_and_verify(edit gear: Hardware, target: DriveId, source: Device) -> Progress {
+  for index in 0..2 {
+    expect gear.finish_block(copy_block(target, index, source)) == :ended(:block_copied)
+  }
+
+  step = Step { drive: target, clip: samples.clip(), work: :verify }
+  :continues(rest) =
+    gear.finish_block(Operation { step, began: 0s }) else panic("it has two blocks")
+  gear.finish_block(rest)
+}
+
+test "a block takes as long as its slower end, and waits for those before it" {
+  var gear = bench()
+  expect gear.queue_block(copy_block(first, 0), 0s) == 640ms
+  expect gear.queue_block(copy_block(second, 1), 0s) == 1s
+}
+
+test "a clip is copied from its card, and relayed" {
+  var gear = bench()
+  expect copy_and_verify(edit gear, first, :card(CardId(0))) is :ended(:verified(_))
+  expect copy_and_verify(edit gear, second, :drive(first)) is :ended(:verified(_))
+}
+
+test "damage is found when the copy is read back" {
+  var gear = bench(damaged_percent: 99)
+  expect copy_and_verify(edit gear, first, :card(CardId(0))) == :ended(:damaged)
+}
+
+test "a block is lost if its drive was out at any time, even if it's back" {
+  var gear = bench()
+  expect gear.unplug(first) and not gear.unplug(first)
+  expect not gear.plug(first, 100ms) and gear.plug(first, 200ms)
+  expect gear.finish_block(copy_block(first, 0)) == :ended(:interrupted)
+  expect gear.drive(first).files.is_empty()
+}
+
+test "a card that doesn't hold the clip's fill can't be read" {
+  var gear = bench()
+  operation = copy_block(first, 0, source: :card(CardId(1)))
+  expect gear.queue_block(operation, 0s) == missing_timeout
+  expect gear.finish_block(operation) == :ended(:interrupted)
+}
