@@ -1,0 +1,177 @@
+// Runs the stations against simulated hardware, a simulated network and a simulated crew, until
+// nothing more can happen. The same shoot and seed always give the same run.
+import random
+import ./board { Entry }
+import ./clearance { Clearance }
+import ./footage { CardId, ClipId, DriveId, Fill, StationId }
+import ./hardware { Hardware, Operation }
+import ./network { Network }
+import ./shoot { Shoot }
+import ./station { Action, Event, Station }
+
+// Times are counted from the start of the shoot.
+pub data FillHistory { fill: Fill, handed_in: Duration, wiped: Duration? = none }
+
+pub type Note =
+  | announced(Entry)
+  | damage_found(DriveId, ClipId)
+  | old_clearance_refused(CardId, fill: Int)
+
+pub data Run {
+  gear: Hardware,
+  wire: Network,
+  fills: List<List<FillHistory>>,  // For each card, those that were shot.
+  timeline: List<(Duration, Note)> = [],
+}
+
+type Happening =
+  | event(StationId, Event)
+  | block_due(Operation)
+  | clearance_arrives(Clearance)
+  | unplug(DriveId)
+  | plug(DriveId)
+
+// Happenings that are due at the same time take place in the order they were scheduled.
+type Scheduled { time: Duration, order: Int, happening: Happening }
+
+fn is_earlier(a: Scheduled, b: Scheduled) -> Bool {
+  a.time < b.time or (a.time == b.time and a.order < b.order)
+}
+
+type World {
+  script: read Shoot,
+  stations: List<Station>,
+  run: Run,
+  agenda: Heap<Scheduled> = Heap(),
+  scheduled_count: Int = 0,
+  now: Duration = 0s,
+}
+
+pub fn run(script: Shoot, seed: Int) -> Run {
+  var world = World(script, seed)
+  for info in script.kit.drives {
+    for absence in script.unplugged[Int(info.id)] {
+      world.schedule(Duration.from_seconds(absence.at), :unplug(info.id))
+      if absence.until is some(back) { world.schedule(Duration.from_seconds(back), :plug(info.id)) }
+    }
+  }
+
+  for info in script.kit.cards { world.shoot_next_fill(info.id) }
+  while world.agenda.pop(is_earlier) is some(next) {
+    world.now = next.time
+    world.carry_out(next.happening)
+  }
+
+  world.run
+}
+
+fn World.new(script: Shoot, seed: Int) -> World {
+  World {
+    script,
+    stations: List.filled_by(script.kit.stations.size, at => Station(StationId(at), script.kit)),
+    run: Run {
+      gear: Hardware(script.kit, script.faults.damaged_percent, random.stream(seed, 0)),
+      wire: Network(script.faults, random.stream(seed, 1)),
+      fills: script.kit.cards.map(_ => []),
+    },
+  }
+}
+
+fn World.schedule(edit self, time: Duration, take happening: Happening) {
+  @scheduled_count += 1
+  @agenda.push(Scheduled { time, order: @scheduled_count, happening }, is_earlier)
+}
+
+fn World.note(edit self, take note: Note) { @run.timeline.push((@now, note)) }
+fn World.station_of(self, id: DriveId) -> StationId { @script.kit.drive(id).station }
+
+fn World.carry_out(edit self, happening: Happening) {
+  match happening {
+    :event(id, event) => @tell(id, event)
+    :block_due(operation) => @finish_block(operation)
+    :clearance_arrives(cleared) => @try_to_wipe(cleared)
+    :unplug(id) => if @run.gear.unplug(id) { @tell(@station_of(id), :drive_unplugged(id)) }
+    :plug(id) => if @run.gear.plug(id, @now) { @tell(@station_of(id), :drive_plugged(id)) }
+  }
+}
+
+// Gives a station an event, and does what it asks.
+fn World.tell(edit self, id: StationId, event: Event) {
+  edit node = @stations[Int(id)]
+  entries_before = node.entries().size
+  actions = node.handle(event)
+  for entry in node.entries()[entries_before..] { @run.timeline.push((@now, :announced(entry))) }
+  for action in actions { @perform(id, action) }
+}
+
+fn World.perform(edit self, id: StationId, action: Action) {
+  match action {
+    :begin(step) => @queue_block(Operation { step, began: @now })
+    :discard(target, clip) => {
+      if not @run.gear.is_plugged(target) { panic("a station only erases from a drive that's in") }
+      @run.gear.drive(target).discard(clip) catch e { panic("a station keeps its verified copies") }
+    }
+    :send(to, message) => @transmit(:event(to, :received(id, message)))
+    :tell_crew(cleared) => @transmit(:clearance_arrives(cleared))
+    :set_timer(delay) => @schedule(@now + delay, :event(id, :timer_rang))
+  }
+}
+
+fn World.transmit(edit self, arrival: Happening) {
+  for delay in @run.wire.send() { @schedule(@now + delay, arrival) }
+}
+
+fn World.queue_block(edit self, take operation: Operation) {
+  due = @run.gear.queue_block(operation, @now)
+  @schedule(due, :block_due(operation))
+}
+
+fn World.finish_block(edit self, operation: Operation) {
+  step = operation.step
+  match @run.gear.finish_block(operation) {
+    :continues(rest) => @queue_block(rest)
+    :ended(outcome) => {
+      if outcome is :damaged { @note(:damage_found(step.drive, step.clip.id)) }
+      @tell(@station_of(step.drive), :step_ended(step.drive, step.clip.id, outcome))
+    }
+  }
+}
+
+// The crew acts on every clearance that reaches them, wherever its card is by then.
+fn World.try_to_wipe(edit self, cleared: Clearance) {
+  id = cleared.fill.card
+  footage_at_stake = copy @run.gear.card(id).contents else return
+  if not @run.gear.card(id).wipe(cleared) {
+    return @note(:old_clearance_refused(id, cleared.fill.number))
+  }
+
+  if not @is_backed_up(footage_at_stake) { panic("a card was wiped before its clips were safe") }
+  @run.fills[Int(id)][footage_at_stake.number - 1].wiped = @now
+  @tell(@script.kit.card(id).station, :card_removed(id))
+  @shoot_next_fill(id)
+}
+
+// Compares what's really on the drives with the footage, trusting no receipt and no checksum.
+fn World.is_backed_up(self, fill: Fill) -> Bool {
+  fill.clips.all(clip => {
+    original = List.filled_by(clip.block_count(), index => clip.id.original_block(index))
+    holders = @script.kit.drives.filter(info => {
+      @run.gear.drive(info.id).files.get(clip.id) is some(file)
+        and file.is_verified
+        and file.blocks == original
+    })
+
+    Set.of(holders.map(info => info.vehicle)).size >= @script.kit.copies
+  })
+}
+
+// A blank card goes straight back into the camera, so a late clearance finds new footage on it.
+fn World.shoot_next_fill(edit self, id: CardId) {
+  edit memory_card = @run.gear.card(id)
+  listed = @script.fills[Int(id)].get(memory_card.fill_count) else return
+  memory_card.refill(listed.clips.map(clip => (clip.name[..], clip.megabytes)))
+  fill = copy memory_card.contents else panic("it has just been refilled")
+  handed_in = @now + Duration.from_seconds(listed.shoot_seconds)
+  @run.fills[Int(id)].push(FillHistory { fill, handed_in })
+  @schedule(handed_in, :event(@script.kit.card(id).station, :card_inserted(fill)))
+}

@@ -1,0 +1,71 @@
+import ./board { Job }
+import ./footage { ClipSize }
+import ./kit { Kit }
+import ./samples
+import ./shoot { Absence, Faults, ListedClip, ListedFill }
+
+fn listed(sizes: [ClipSize]) -> ListedFill {
+  ListedFill { clips: sizes.map(megabytes => ListedClip { name: "C0001.MP4", megabytes }) }
+}
+
+// The first card has these fills. It reads at 100 MB/s, and the two drives are four times as fast.
+fn two_drives(take fills: List<ListedFill>) -> Shoot {
+  Shoot {
+    kit: samples.equipment([(0, 400), (1, 400)]),
+    fills: [fills, []],
+    unplugged: [[], []],
+    faults: Faults {},
+  }
+}
+
+fn wipe_seconds(result: Run, card: Int = 0) -> List<Int?> {
+  result.fills[card].map(history => history.wiped.map(time => time.seconds()))
+}
+
+fn copies_begun(result: Run) -> List<Job> {
+  result.timeline.filter_map(((_, note)) => {
+    if note is :announced(:job_changed(job)) and job.stage is :copying(_) { job } else { none }
+  })
+}
+
+test "a clip is copied, verified, relayed and verified again" {
+  result = run(two_drives([listed([6400])]), seed: 1)
+  expect wipe_seconds(result) == [64 + 16 + 16 + 16]
+  expect copies_begun(result).map(job => job.stage)
+    == [:copying(:card(CardId(0))), :copying(:drive(DriveId(0)))]
+}
+
+test "an unplugged drive carries on from where it stopped" {
+  var script = two_drives([listed([6400])])
+  script.unplugged[1] = [Absence { at: 88, until: 200 }]  // It's nearly halfway through the relay.
+  result = run(script, seed: 1)
+  expect copies_begun(result).map(job => job.blocks_done) == [0, 0, 49]
+  expect wipe_seconds(result) == [200 + 8 + 16]
+}
+
+test "a relay whose source is unplugged carries on from the card" {
+  var script = two_drives([listed([6400])])
+  script.unplugged[0] = [Absence { at: 88 }]
+  result = run(script, seed: 1)
+  expect copies_begun(result).last() is some(job)
+    and job.stage == :copying(:card(CardId(0)))
+    and job.blocks_done == 49
+  expect wipe_seconds(result) == [88 + 32 + 16]
+}
+
+test "a card is never cleared if a vehicle's only drive is gone for good" {
+  var script = two_drives([listed([6400]), listed([100])])
+  script.unplugged[1] = [Absence { at: 100 }]  // It has all the blocks, and is reading them back.
+  result = run(script, seed: 1)
+  expect wipe_seconds(result) == [none]
+  expect result.gear.card(CardId(0)).contents is not none
+}
+
+test "late clearances reach a refilled card, and are refused" {
+  var script = two_drives([listed([100, 100]), listed([100, 100])])
+  script.faults = Faults { repeated_percent: 99, max_delay_ms: 5000 }
+  result = run(script, seed: 1)
+  expect result.timeline.any(((_, note)) => note == :old_clearance_refused(CardId(0), 1))
+  expect wipe_seconds(result).count(time => time is not none) == 2
+  expect result.gear.drives.all(disk => disk.files.size == 4)
+}
