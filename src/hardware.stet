@@ -83,7 +83,7 @@ pub fn Hardware.finish_block(edit self, operation: Operation) -> Progress {
   match step.work {
     :copy_block(source, index) => {
       block = @read_block(source, step.clip, index) ^ @damage(step.clip, index)
-      @drive(step.drive).write(step.clip, index, block) catch e {
+      @drive(step.drive).write(step.clip, index, block) catch _ {
         panic("a station only writes the next block of a copy that it has room for")
       }
 

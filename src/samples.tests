@@ -16,7 +16,7 @@ pub fn write_whole(edit target: Drive, source: Clip) {
 
 pub fn receipt(source: Clip, on_drive: Size, in_vehicle: Size) -> Receipt {
   var target = Drive(DriveId(on_drive), VehicleId(in_vehicle), source.megabytes)
-  write_whole(edit target, source) catch e { panic("the drive is empty, and just large enough") }
+  write_whole(edit target, source) catch _ { panic("the drive is empty, and just large enough") }
   target.verify(source) else panic("the copy is whole")
 }
 

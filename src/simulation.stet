@@ -24,6 +24,10 @@ pub data Run {
   timeline: List<(Duration, Note)> = [],
 }
 
+pub fn Run.is_all_clear(self) -> Bool {
+  @fills.all(histories => histories.all(history => history.wiped is not none))
+}
+
 type Happening =
   | event(StationId, Event)
   | block_due(Operation)
@@ -109,7 +113,7 @@ fn World.perform(edit self, id: StationId, action: Action) {
     :begin(step) => @queue_block(Operation { step, began: @now })
     :discard(target, clip) => {
       if not @run.gear.is_plugged(target) { panic("a station only erases from a drive that's in") }
-      @run.gear.drive(target).discard(clip) catch e { panic("a station keeps its verified copies") }
+      @run.gear.drive(target).discard(clip) catch _ { panic("a station keeps its verified copies") }
     }
     :send(to, message) => @transmit(:event(to, :received(id, message)))
     :tell_crew(cleared) => @transmit(:clearance_arrives(cleared))

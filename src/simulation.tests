@@ -1,6 +1,5 @@
 import ./board { Job }
 import ./footage { ClipSize }
-import ./kit { Kit }
 import ./samples
 import ./shoot { Absence, Faults, ListedClip, ListedFill }
 

@@ -1,0 +1,98 @@
+// What the crew reads at the end: a verdict for each fill of each card, and where each clip is.
+import unicode
+import ./footage { Clip }
+import ./kit { DriveInfo, Kit }
+import ./shoot { Shoot }
+import ./simulation { FillHistory, Run }
+
+pub fn summary(script: Shoot, result: Run) -> Text {
+  messages = "{result.wire.sent.with_commas()} sent, {result.wire.lost.with_commas()} lost"
+  sections: List<Text> = [
+    "Wipe clearances\n{clearances(script, result)}",
+    "Clip locations\n{locations(script.kit, result)}",
+    "Messages: {messages}\n",
+  ]
+
+  sections.join("\n")
+}
+
+fn clearances(script: Shoot, result: Run) -> Text {
+  var rows: List<List<Text>> = [["card", "fill", "clips", "handed in", "verdict"]]
+  for info in script.kit.cards {
+    listed = script.fills[Int(info.id)]
+    if listed.is_empty() { rows.push([info.name, "-", "0", "-", "never used"]) }
+    for at, fill in listed {
+      (handed_in, verdict) = match result.fills[Int(info.id)].get(at) {
+        some(history) => (clock(history.handed_in), verdict_on(history, script.kit, result))
+        none => ("-", "not shot, since the card never came back")
+      }
+
+      rows.push([info.name, "{at + 1}", "{fill.clips.size}", handed_in, verdict])
+    }
+  }
+
+  unicode.format_table(rows, [:left, :right, :right, :right])
+}
+
+// A clearance is reported as used up, so that nobody takes it as leave to wipe a later fill.
+fn verdict_on(history: FillHistory, equipment: Kit, result: Run) -> Text {
+  if history.wiped is some(time) { return "cleared and wiped at {clock(time)}" }
+
+  short = history.fill.clips.count(clip => missing_copies(clip, equipment, result) > 0)
+  "DO NOT WIPE: {short.with_noun("clip is", "clips are")} short of copies"
+}
+
+fn locations(equipment: Kit, result: Run) -> Text {
+  var rows: List<List<Text>> = [["path on each drive", "MB", "verified on"]]
+  for histories in result.fills {
+    for history in histories {
+      for clip in history.fill.clips {
+        rows.push([
+          equipment.path(clip.id, clip.name),
+          clip.megabytes.with_commas(),
+          whereabouts(clip, equipment, result),
+        ])
+      }
+    }
+  }
+
+  unicode.format_table(rows, [:left, :right])
+}
+
+fn whereabouts(clip: Clip, equipment: Kit, result: Run) -> Text {
+  places: List<Text> = holders(clip, equipment, result)
+    .map(info => "{info.name} ({equipment.vehicles[Int(info.vehicle)]})")
+  found = if places.is_empty() { "no drive" } else { places.join(", ") }
+  missing = missing_copies(clip, equipment, result)
+  if missing <= 0 { return found }
+  "{found}; needs {missing} more, but {obstacles(clip, equipment, result)}"
+}
+
+// This looks at the drives themselves, and not at what the stations believe.
+fn holders(clip: Clip, equipment: Kit, result: Run) -> List<DriveInfo> {
+  equipment.drives.filter(
+    info => result.gear.drive(info.id).files.get(clip.id)?.is_verified == true
+  )
+}
+
+fn missing_copies(clip: Clip, equipment: Kit, result: Run) -> Int {
+  equipment.copies - Set.of(holders(clip, equipment, result).map(info => info.vehicle)).size
+}
+
+// A run only ends once no drive can take a missing copy, so each one is either out or full.
+fn obstacles(clip: Clip, equipment: Kit, result: Run) -> Text {
+  covered = holders(clip, equipment, result).map(info => info.vehicle)
+  others = equipment.drives.filter(info => not covered.has(info.vehicle))
+  if others.is_empty() { return "no other vehicle has a drive" }
+
+  reasons: List<Text> = others.map(info => {
+    "{info.name} {if result.gear.is_plugged(info.id) { "has no room" } else { "is unplugged" }}"
+  })
+
+  reasons.join(" and ")
+}
+
+fn clock(time: Duration) -> Text {
+  seconds = time.seconds()
+  "{seconds / 3600}:{(seconds / 60 % 60).zero_pad(2)}:{(seconds % 60).zero_pad(2)}"
+}
