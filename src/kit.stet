@@ -30,7 +30,9 @@ pub data Kit {
 pub fn Kit.drive(self, id: DriveId) -> read DriveInfo { @drives[Int(id)] }
 pub fn Kit.card(self, id: CardId) -> read CardInfo { @cards[Int(id)] }
 
-// Returns where a clip is kept on every drive that has it.
-pub fn Kit.path(self, id: ClipId, name: Str) -> Text {
-  "{@card(id.card).name}/fill-{id.fill}/{id.position.zero_pad(3)}/{name}"
+// Returns the folder that a clip has to itself, which is the same on every drive.
+pub fn Kit.folder(self, id: ClipId) -> Text {
+  "{@card(id.card).name}/fill-{id.fill}/{id.position.zero_pad(3)}"
 }
+
+pub fn Kit.path(self, id: ClipId, name: Str) -> Text { "{@folder(id)}/{name}" }

@@ -11,6 +11,7 @@ import ./simulation
 data Options {
   file: cli.FileOrDash,  // the shoot, in JSON, or - for standard input
   seed: Int = 1,         // chooses which messages are lost and which copies are damaged
+  timeline: Bool,        // first print each copy, pause and wipe as it happened
 }
 
 Options is cli.Cli { file as "SHOOT" }
@@ -24,7 +25,8 @@ fn main() -> u8 {
   source = io.reader_or_stdin(options.file.path()).read_all() catch e { return complain(2, "{e}") }
   script = shoot.parse(source) catch e { return complain(2, e.message) }
   result = simulation.run(script, options.seed)
-  io.write_stdout(report.summary(script, result)) catch e {
+  timeline = if options.timeline { report.timeline(script.kit, result) } else { "" }
+  io.write_stdout(timeline + report.summary(script, result)) catch e {
     return complain(3, "the output is incomplete: {e}")
   }
 

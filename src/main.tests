@@ -62,6 +62,31 @@ test "drives that share one vehicle are never enough for two copies" with scenar
   })
 }
 
+test "the timeline comes before the report, and doesn't change it" with scenarios {
+  beginning = """
+    Timeline
+    0:00:00  card A is handed in with fill 1
+    0:00:00  red copies A/fill-1/001 from card A
+    0:00:20  red reads back A/fill-1/001
+    0:00:25  red has verified A/fill-1/001
+    0:00:25  blue copies A/fill-1/001 from red
+    0:00:27  blue is unplugged
+    0:00:27  blue pauses A/fill-1/001 at 768 MB
+    0:00:40  blue is plugged in
+    0:00:40  blue resumes A/fill-1/001 at 768 MB from red
+    0:00:43  blue reads back A/fill-1/001
+    0:00:48  blue has verified A/fill-1/001
+    0:00:48  card A is cleared and wiped
+    """
+
+  input = short_of_drives.replace(`{"at": 60}`, `{"at": 27, "until": 40}`)
+  with_tool(() => {
+    output = run_command("- --timeline", input: input).stdout
+    expect output.starts_with(beginning)
+    expect output.ends_with("\n\n" + run_command("-", input: input).stdout)
+  })
+}
+
 test "the example is cleared, and a seed repeats its run" with scenarios {
   with_tool(() => {
     scenarios.write_file("shoot.json", music_video)

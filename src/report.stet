@@ -1,9 +1,10 @@
 // What the crew reads at the end: a verdict for each fill of each card, and where each clip is.
 import unicode
+import ./board { Device, Job }
 import ./footage { Clip }
 import ./kit { DriveInfo, Kit }
 import ./shoot { Shoot }
-import ./simulation { FillHistory, Run }
+import ./simulation { FillHistory, Note, Run }
 
 pub fn summary(script: Shoot, result: Run) -> Text {
   messages = "{result.wire.sent.with_commas()} sent, {result.wire.lost.with_commas()} lost"
@@ -90,6 +91,50 @@ fn obstacles(clip: Clip, equipment: Kit, result: Run) -> Text {
   })
 
   reasons.join(" and ")
+}
+
+// Returns a line for each thing that a station or the crew did, in order.
+pub fn timeline(equipment: Kit, result: Run) -> Text {
+  rows: List<List<Text>> =
+    result.timeline.map(((time, note)) => [clock(time), describe(note, equipment)])
+  "Timeline\n{unicode.format_table(rows, [:right])}\n"
+}
+
+fn describe(note: Note, equipment: Kit) -> Text {
+  match note {
+    :announced(:card_inserted(fill)) =>
+      "card {equipment.card(fill.card).name} is handed in with fill {fill.number}"
+    :announced(:card_removed(id)) => "card {equipment.card(id).name} is cleared and wiped"
+    :announced(:drive_unplugged(id)) => "{equipment.drive(id).name} is unplugged"
+    :announced(:drive_plugged(id)) => "{equipment.drive(id).name} is plugged in"
+    :announced(:job_changed(job)) =>
+      "{equipment.drive(job.drive).name} {describe_job(job, equipment)}"
+    :announced(:job_dropped(id, clip)) =>
+      "{equipment.drive(id).name} erases its unverified {equipment.folder(clip)}"
+    :announced(:verified(receipt)) =>
+      "{equipment.drive(receipt.drive).name} has verified {equipment.folder(receipt.clip.id)}"
+    :damage_found(id, clip) => "{equipment.drive(id).name} finds damage in {equipment.folder(clip)}"
+    :old_clearance_refused(id, fill) => "card {equipment.card(id).name} has been refilled, so a late clearance for fill {fill} is refused"
+  }
+}
+
+fn describe_job(job: Job, equipment: Kit) -> Text {
+  clip = equipment.folder(job.clip.id)
+  done = (job.clip.megabytes - job.clip.megabytes_after(job.blocks_done)).with_commas()
+  match job.stage {
+    :copying(source) if job.blocks_done > 0 =>
+      "resumes {clip} at {done} MB from {name_of(source, equipment)}"
+    :copying(source) => "copies {clip} from {name_of(source, equipment)}"
+    :verifying => "reads back {clip}"
+    :paused => "pauses {clip} at {done} MB"
+  }
+}
+
+fn name_of(device: Device, equipment: Kit) -> Text {
+  match device {
+    :card(id) => "card {equipment.card(id).name}"
+    :drive(id) => equipment.drive(id).name
+  }
 }
 
 fn clock(time: Duration) -> Text {
