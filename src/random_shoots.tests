@@ -1,0 +1,210 @@
+// Tries the rules in NOTES.md on whole shoots that are made up from a seed. Several stations act at
+// once in most of them, with every kind of fault.
+import random { Rng }
+import ./drive { File }
+import ./footage { CardId, Clip, DriveId, StationId, VehicleId }
+import ./kit { CardInfo, DriveInfo, Kit }
+import ./report
+import ./shoot { Absence, Faults, ListedClip, ListedFill, Shoot }
+import ./simulation { Run }
+
+fn pick(edit rng: Rng, choices: [Int]) -> Int { choices[rng.below(choices.size)] }
+
+fn random_kit(edit rng: Rng) -> Kit {
+  station_count = 1 + rng.below(4)
+  Kit {
+    copies: pick(edit rng, [1, 2, 2, 2, 3]),
+    stations: List.filled_by(station_count, at => "station{at}"),
+    vehicles: ["van", "car", "bike"],
+    drives: List.filled_by(rng.below(7), at => DriveInfo {
+      id: DriveId(at),
+      name: "drive{at}",
+      station: StationId(rng.below(station_count)),
+      vehicle: VehicleId(if at < 3 { at } else { rng.below(3) }),
+      megabytes: pick(edit rng, [0, 700, 2000, 100_000, 100_000]),
+      speed: pick(edit rng, [20, 100, 100, 400]),
+    }),
+    cards: List.filled_by(1 + rng.below(3), at => CardInfo {
+      id: CardId(at),
+      name: "card{at}",
+      station: StationId(rng.below(station_count)),
+      speed: pick(edit rng, [20, 100, 800]),
+    }),
+  }
+}
+
+fn random_fill(edit rng: Rng) -> ListedFill {
+  ListedFill {
+    shoot_seconds: pick(edit rng, [0, 0, 1, 20]),
+    clips: List.filled_by(rng.below(5), _ => ListedClip {
+      name: if rng.chance(0.7) { "C0001.MP4" } else { "C0002.MP4" },
+      megabytes: pick(edit rng, [1, 64, 65, 300, 300, 700]),
+    }),
+  }
+}
+
+fn random_absence(edit rng: Rng) -> Absence {
+  at = rng.below(60)
+  Absence { at, until: if rng.chance(0.1) { none } else { at + pick(edit rng, [1, 2, 30]) } }
+}
+
+fn random_shoot(seed: Int) -> Shoot {
+  var rng = random.new(seed)
+  equipment = random_kit(edit rng)
+  Shoot {
+    kit: equipment,
+    fills: equipment.cards.map(_ => List.filled_by(1 + rng.below(3), _ => random_fill(edit rng))),
+    unplugged: equipment.drives.map(
+      _ => List.filled_by(rng.below(4), _ => random_absence(edit rng))
+    ),
+    faults: Faults {
+      lost_percent: pick(edit rng, [0, 30, 80]),
+      repeated_percent: pick(edit rng, [0, 50]),
+      damaged_percent: pick(edit rng, [0, 30]),
+      max_delay_ms: pick(edit rng, [1, 300, 8000]),
+    },
+  }
+}
+
+fn is_true_copy(file: File, clip: Clip) -> Bool {
+  block_count = (clip.megabytes + 63) / 64
+  file.clip == clip and file.blocks == List.filled_by(block_count, at => clip.id.original_block(at))
+}
+
+fn drives_with(clip: Clip, script: Shoot, result: Run) -> List<DriveInfo> {
+  script.kit.drives.filter(info => {
+    result.gear.drive(info.id).files.get(clip.id) is some(file)
+      and file.is_verified
+      and is_true_copy(file, clip)
+  })
+}
+
+fn clips_shot(result: Run) -> List<Clip> {
+  result.fills.flat_map(histories => histories.flat_map(history => history.fill.clips))
+}
+
+fn expect_no_early_wipe(script: Shoot, result: Run) {
+  var verified = List<(Clip, VehicleId)>(), wipes = List.filled(script.kit.cards.size, 0)
+  for (_, note) in result.timeline {
+    if note is :announced(:verified(receipt)) {
+      // The copy has to be on the drive still, at the end of the day.
+      expect drives_with(receipt.clip, script, result).any(info => info.id == receipt.drive)
+      verified.push_unique((receipt.clip, script.kit.drive(receipt.drive).vehicle))
+    }
+
+    if note is :announced(:card_removed(id)) {
+      for clip in result.fills[Int(id)][wipes[Int(id)]].fill.clips {
+        expect verified.count(((copied, _)) => copied == clip) >= script.kit.copies
+      }
+
+      wipes[Int(id)] += 1
+    }
+  }
+
+  for at, histories in result.fills {
+    expect wipes[at] == histories.count(history => history.wiped is not none)
+  }
+}
+
+// A card is withheld only if it's short of copies and no drive could take one of them.
+fn expect_no_needless_wait(script: Shoot, result: Run) {
+  for at, histories in result.fills {
+    last = histories[histories.size - 1]
+    if last.wiped is not none {
+      expect histories.size == script.fills[at].size
+      continue
+    }
+
+    expect result.gear.card(CardId(at)).contents == last.fill
+    var short = 0
+    for clip in last.fill.clips {
+      covered = Set.of(drives_with(clip, script, result).map(info => info.vehicle))
+      if covered.size >= script.kit.copies { continue }
+      short += 1
+      for info in script.kit.drives {
+        is_gone = script.unplugged[Int(info.id)].any(absence => absence.until is none)
+        room = info.megabytes - megabytes_on(info.id, result)
+        expect covered.has(info.vehicle) or is_gone or room < clip.megabytes
+      }
+    }
+
+    expect short > 0
+  }
+}
+
+fn megabytes_on(id: DriveId, result: Run) -> Int {
+  result.gear.drive(id).files.values().sum(file => file.clip.megabytes)
+}
+
+fn expect_tidy_drives(script: Shoot, result: Run) {
+  for info in script.kit.drives {
+    expect megabytes_on(info.id, result) <= info.megabytes
+    if result.gear.is_plugged(info.id) {
+      expect result.gear.drive(info.id).files.all((_, file) => file.is_verified)
+    }
+  }
+}
+
+fn expect_true_report(script: Shoot, result: Run) {
+  text = report.summary(script, result)
+  lines = text.lines().filter(line => line.contains("/fill-"))
+  clips = clips_shot(result)
+  expect lines.size == clips.size
+  expect Set.of(lines.map(line => Text(line.cut(' ').0))).size == clips.size
+  for at, clip in clips {
+    expect lines[at].starts_with(
+      "card{Int(clip.id.card)}/fill-{clip.id.fill}/00{clip.id.position}/{clip.name} "
+    )
+    for info in script.kit.drives {
+      place = "{info.name} ({script.kit.vehicles[Int(info.vehicle)]})"
+      expect lines[at].contains(place) == drives_with(clip, script, result).has(info)
+    }
+  }
+
+  still_full = script.kit.cards.count(info => result.gear.card(info.id).contents is not none)
+  expect text.count("DO NOT WIPE") == still_full and result.is_all_clear() == (still_full == 0)
+  expect text.count("cleared and wiped")
+    == result.fills.sum(histories => histories.size) - still_full
+}
+
+fn run_and_check(script: Shoot, seed: Int) -> Run {
+  result = simulation.run(script, seed)
+  expect_no_early_wipe(script, result)
+  expect_no_needless_wait(script, result)
+  expect_tidy_drives(script, result)
+  expect_true_report(script, result)
+  result
+}
+
+test "the rules hold on any shoot" (seed: Int) { _ = run_and_check(random_shoot(seed), seed) }
+
+test "every card is cleared if there's just enough room, and the drives come back" (seed: Int) {
+  var script = random_shoot(seed)
+  if script.kit.drives.size < script.kit.copies { return }
+
+  total = script.fills.sum(fills => fills.sum(fill => fill.clips.sum(clip => clip.megabytes)))
+  for edit info in script.kit.drives { info.megabytes = total }
+  for edit absences in script.unplugged { absences.retain(absence => absence.until is not none) }
+  expect run_and_check(script, seed).is_all_clear()
+}
+
+// Keeps the tests above honest, since they would pass on shoots in which nothing happened.
+test "the random shoots reach every kind of trouble" {
+  var seen = Set<Text>()
+  for seed in 0..100 {
+    result = run_and_check(random_shoot(seed), seed)
+    seen.add(if result.is_all_clear() { "all clear" } else { "withheld" })
+    for (_, note) in result.timeline {
+      match note {
+        :damage_found(_, _) => seen.add("damage")
+        :old_clearance_refused(_, _) => seen.add("old clearance")
+        :announced(:job_changed(job)) if job.stage is :copying(:drive(_)) and job.blocks_done > 0 =>
+          seen.add("resumed relay")
+        else => continue
+      }
+    }
+  }
+
+  expect seen.keys().sorted()
+    == ["all clear", "damage", "old clearance", "resumed relay", "withheld"]
+}
