@@ -22,7 +22,7 @@ type Source { device: Device, ready: Duration? = none }
 // Where a clip can be read, and the vehicles that it's in, once all its booked copies are made.
 type Spread { clip: Clip, sources: List<Source>, vehicles: List<VehicleId> }
 
-type Route { source: Source, target: DriveId, blocks_done: Int, finish: Duration }
+type Route { source: Source, target: DriveId, blocks_done: Int, finish: Duration, is_open: Bool }
 
 type Draft {
   view: read Board,
@@ -136,7 +136,9 @@ fn Draft.route(self, clip: Clip, source: Source, target: DriveId, blocks_done: I
   to = @lane(:drive(target))
   alone = time_to_move(left, min(from.speed, to.speed))
   copied = max(max(from.finish(left), to.finish(left)), (source.ready else 0s) + alone)
-  Route { source, target, blocks_done, finish: copied + time_to_move(clip.megabytes, to.speed) }
+  finish = copied + time_to_move(clip.megabytes, to.speed)
+  is_open = source.ready is none and from.has_spare_speed() and to.has_spare_speed()
+  Route { source, target, blocks_done, finish, is_open }
 }
 
 // Less urgent jobs keep running, so they can slow this work down, by up to about half.
@@ -154,7 +156,9 @@ fn Draft.rank(self, route: Route) -> (Int, Int, Int, Int) {
     :card(_) => @drive_lanes.size
   }
 
-  (route.finish.micros(), -@free_megabytes[Int(route.target)], Int(route.target), source)
+  // Waiting leaves a device idle, so it has to be clearly quicker than starting now.
+  cost = if route.is_open { route.finish } else { route.finish + route.finish / 4 }
+  (cost.micros(), -@free_megabytes[Int(route.target)], Int(route.target), source)
 }
 
 fn Draft.book(edit self, edit spread: Spread, route: Route) {
@@ -165,10 +169,7 @@ fn Draft.book(edit self, edit spread: Spread, route: Route) {
     blocks_done: route.blocks_done,
   }
 
-  can_start = route.source.ready is none
-    and @lane(route.source.device).has_spare_speed()
-    and @lane(:drive(job.drive)).has_spare_speed()
-  if can_start {
+  if route.is_open {
     @starts.push(job)
     @reserve_speed(job)
   }
@@ -198,12 +199,16 @@ fn Draft.give_right_of_way(edit self, job: Job) {
   @reserve_speed(job)
 }
 
-// A copy goes at the speed of its slower end.
+// A copy goes at the speed of its slower end, and reading it back takes all of its drive's speed.
 fn Draft.reserve_speed(edit self, job: Job) {
-  :copying(source) = job.stage else return
-  speed = min(@lane(source).speed, @lane(:drive(job.drive)).speed)
-  @lane(source).speed_in_use += speed
-  @lane(:drive(job.drive)).speed_in_use += speed
+  target = Device.drive(job.drive)
+  var speed = @lane(target).speed
+  if job.stage is :copying(source) {
+    speed = min(speed, @lane(source).speed)
+    @lane(source).speed_in_use += speed
+  }
+
+  @lane(target).speed_in_use += speed
 }
 
 // Returns the time that a job needs on each device. Its drive has to write it and read it back.

@@ -77,3 +77,11 @@ test "a paused copy is resumed, though its drive has no other room" {
   expect plan(board_with(equipment, [:card_inserted(fill), :job_changed(paused)]))
     == [Job { ..paused, stage: :copying(:card(CardId(0))) }]
 }
+
+test "a card isn't held up by a drive that's reading a copy back" {
+  fill = samples.fill([900, 800])
+  reading_back = Job { drive: DriveId(0), clip: fill.clips[0], stage: :verifying, blocks_done: 15 }
+  equipment = samples.equipment([(0, 900), (0, 400)], card_speed: 100)
+  expect starts(board_with(equipment, [:card_inserted(fill), :job_changed(reading_back)]))
+    == ["0/800: card to 1"]
+}
