@@ -23,8 +23,9 @@ pub type Entry =
   | job_dropped(DriveId, ClipId)
   | verified(Receipt)
 
-// A card in a reader. `short` has the clips that need more copies, largest first.
-pub data Waiting { fill: Fill, short: List<Clip> }
+// A card in a reader. `short` has the clips that need more copies, largest first, and
+// `megabytes_left` is the total size of those copies.
+pub data Waiting { fill: Fill, short: List<Clip>, megabytes_left: Int }
 
 pub data DriveState { is_plugged: Bool = true, free_megabytes: Int, jobs: Map<ClipId, Job> = Map() }
 
@@ -52,7 +53,8 @@ pub fn Board.apply(edit self, entry: Entry) {
       // The news of a copy can overtake the news of its card.
       short =
         fill.clips.filter(clip => @missing_copies(clip) > 0).sorted_by(clip => -clip.megabytes)
-      @cards[Int(fill.card)] = Waiting { fill, short }
+      megabytes_left = short.sum(clip => clip.megabytes * @missing_copies(clip))
+      @cards[Int(fill.card)] = Waiting { fill, short, megabytes_left }
     }
     :card_removed(id) => @cards[Int(id)] = none
     :drive_unplugged(id) => @drives[Int(id)].is_plugged = false
@@ -67,19 +69,28 @@ pub fn Board.apply(edit self, entry: Entry) {
       job = state.jobs.swap_remove(clip) else panic("a job is dropped after it has begun")
       state.free_megabytes += job.clip.megabytes
     }
-    :verified(receipt) => {
-      @drives[Int(receipt.drive)].jobs.swap_remove(receipt.clip.id)
-      @ledger.add(receipt)
-      if @missing_copies(receipt.clip) == 0
-          and edit @cards[Int(receipt.clip.id.card)] is some(waiting) {
-        waiting.short.retain(clip => clip.id != receipt.clip.id)
-      }
-    }
+    :verified(receipt) => @add_receipt(receipt)
   }
 }
 
-pub fn Board.missing_copies(self, clip: Clip) -> Int {
-  max(@kit.copies - clearance.separate_copies(clip, @ledger.receipts(clip.id)).size, 0)
+fn Board.add_receipt(edit self, receipt: Receipt) {
+  clip = receipt.clip
+  missing_before = @missing_copies(clip)
+  @drives[Int(receipt.drive)].jobs.swap_remove(clip.id)
+  @ledger.add(receipt)
+  missing = @missing_copies(clip)
+
+  edit waiting = @cards[Int(clip.id.card)] else return
+  if waiting.fill.number != clip.id.fill { return }
+  waiting.megabytes_left -= clip.megabytes * (missing_before - missing)
+  if missing == 0 { waiting.short.retain(other => other.id != clip.id) }
+}
+
+// Returns how many more copies of a clip are worth making. There may be too few vehicles for all
+// that are required.
+fn Board.missing_copies(self, clip: Clip) -> Int {
+  wanted = min(@kit.copies, @kit.vehicles.size)
+  max(wanted - clearance.separate_copies(clip, @ledger.receipts(clip.id)).size, 0)
 }
 
 // Returns the jobs that are making progress, as far as this station knows, in order of their

@@ -33,7 +33,8 @@ test "it doesn't matter whether a card or its copies are heard of first" {
   entries.insert(each(0..=2), :card_inserted(fill))
   var view = empty_board()
   for entry in entries { view.apply(entry) }
-  expect view.cards[0] == Waiting { fill, short: [fill.clips[2], fill.clips[1]] }
+  expect view.cards[0]
+    == Waiting { fill, short: [fill.clips[2], fill.clips[1]], megabytes_left: 240 }
 }
 
 test "a refilled card is no source for its old clips" {

@@ -5,7 +5,7 @@
 // route that would finish it first. A copy whose route is busy waits for a later plan.
 import ./board { Board, Device, Job, Waiting }
 import ./footage { Clip, DriveId, VehicleId }
-import ./kit { Speed, time_to_move }
+import ./kit { DriveInfo, Speed, time_to_move }
 
 // The work that's booked on one card or drive.
 type Lane {
@@ -50,11 +50,7 @@ fn by_urgency(view: Board) -> List<read Waiting> {
     if slot is some(waiting) { cards.push(waiting) }
   }
 
-  cards.sort_by_int(
-    waiting => waiting.short.sum(
-      clip => clip.megabytes * min(view.missing_copies(clip), view.kit.vehicles.size)
-    )
-  )
+  cards.sort_by_int(waiting => waiting.megabytes_left)
   cards
 }
 
@@ -79,7 +75,7 @@ fn Draft.lane(self, device: Device) -> edit Lane {
 fn Draft.book_card(edit self, waiting: Waiting, running: [Job]) {
   for job in running { @give_right_of_way(job) }
 
-  var spreads = waiting.short.map(clip => @spread(clip, running))
+  var spreads = @next_clips(waiting, running)
   for edit spread in spreads {
     if spread.vehicles.is_empty() and @best_route(spread) is some(route) {
       @book(edit spread, route)
@@ -87,10 +83,22 @@ fn Draft.book_card(edit self, waiting: Waiting, running: [Job]) {
   }
 
   for edit spread in spreads {
-    while spread.vehicles.size < @view.kit.copies and @best_route(spread) is some(route) {
-      @book(edit spread, route)
-    }
+    while @best_route(spread) is some(route) { @book(edit spread, route) }
   }
+}
+
+// A plan is made after every change, so it only looks far enough ahead to keep each drive busy.
+// Clips that can't go anywhere are skipped, or they would hide those that can.
+fn Draft.next_clips(self, waiting: Waiting, running: [Job]) -> List<Spread> {
+  lookahead = 8 + 2 * @drive_lanes.size
+  var spreads = List<Spread>()
+  for clip in waiting.short {
+    spread = @spread(clip, running)
+    if @view.kit.drives.any(target => @can_take(target, spread)) { spreads.push(spread) }
+    if spreads.size == lookahead { break }
+  }
+
+  spreads
 }
 
 fn Draft.spread(self, clip: Clip, running: [Job]) -> Spread {
@@ -112,15 +120,20 @@ fn Draft.spread(self, clip: Clip, running: [Job]) -> Spread {
   spread
 }
 
+// A paused copy already has its room.
+fn Draft.can_take(self, target: DriveInfo, spread: Spread) -> Bool {
+  state = @view.drive(target.id)
+  spread.vehicles.size < @view.kit.copies
+    and state.is_plugged
+    and not spread.vehicles.has(target.vehicle)
+    and (spread.clip.megabytes <= @free_megabytes[Int(target.id)] or state.jobs.has(spread.clip.id))
+}
+
 fn Draft.best_route(self, spread: Spread) -> Route? {
   var best: Route? = none
   for target in @view.kit.drives {
-    state = @view.drive(target.id)
-    if not state.is_plugged or spread.vehicles.has(target.vehicle) { continue }
-
-    // A paused copy already has its room, and only needs the rest of its blocks.
-    paused = state.jobs.get(spread.clip.id)
-    if paused is none and spread.clip.megabytes > @free_megabytes[Int(target.id)] { continue }
+    if not @can_take(target, spread) { continue }
+    paused = @view.drive(target.id).jobs.get(spread.clip.id)
     for source in spread.sources {
       route = @route(spread.clip, source, target.id, paused?.blocks_done else 0)
       if best is not some(other) or @is_better(route, other) { best = route }

@@ -68,3 +68,9 @@ test "late clearances reach a refilled card, and are refused" {
   expect wipe_seconds(result).count(time => time is not none) == 2
   expect result.gear.drives.all(disk => disk.files.size == 4)
 }
+
+test "clips that fit nowhere don't stop a card's other clips from being copied" {
+  script = two_drives([listed(List.filled(30, 200_000) + List.filled(30, 10))])
+  result = run(script, seed: 1)
+  expect wipe_seconds(result) == [none] and result.gear.drives.all(disk => disk.files.size == 30)
+}

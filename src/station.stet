@@ -154,6 +154,7 @@ fn Station.clear_cards(edit self) {
   for info in @view.kit.cards {
     if info.station != @id or @clearances.has(info.id) { continue }
     waiting = @view.cards[Int(info.id)] else continue
+    if not waiting.short.is_empty() { continue }
     cleared = clearance.issue(waiting.fill, @view.ledger, @view.kit.copies) else continue
     @clearances[info.id] = cleared
     @actions.push(:tell_crew(cleared))
