@@ -34,6 +34,11 @@ pub type Board {
   pub readonly ledger: Ledger,
   pub readonly cards: List<Waiting?>,
   drives: List<DriveState>,
+
+  // The shoot's footage that's still short of copies, including what hasn't been shot yet, and how
+  // much of that each vehicle holds.
+  unsafe_megabytes: Int,
+  unsafe_held: List<Int>,
 }
 
 pub fn Board.new(equipment: Kit) -> Board {
@@ -42,6 +47,8 @@ pub fn Board.new(equipment: Kit) -> Board {
     ledger: Ledger(),
     cards: equipment.cards.map(_ => none),
     drives: equipment.drives.map(info => DriveState { free_megabytes: info.megabytes }),
+    unsafe_megabytes: equipment.expected_megabytes,
+    unsafe_held: equipment.vehicles.map(_ => 0),
   }
 }
 
@@ -79,10 +86,19 @@ fn Board.add_receipt(edit self, receipt: Receipt) {
   @drives[Int(receipt.drive)].jobs.swap_remove(clip.id)
   @ledger.add(receipt)
   missing = @missing_copies(clip)
+  if missing == missing_before { return }
+
+  @unsafe_held[Int(receipt.vehicle)] += clip.megabytes
+  if missing == 0 {
+    @unsafe_megabytes -= clip.megabytes
+    for counted in clearance.separate_copies(clip, @ledger.receipts(clip.id)) {
+      @unsafe_held[Int(counted.vehicle)] -= clip.megabytes
+    }
+  }
 
   edit waiting = @cards[Int(clip.id.card)] else return
   if waiting.fill.number != clip.id.fill { return }
-  waiting.megabytes_left -= clip.megabytes * (missing_before - missing)
+  waiting.megabytes_left -= clip.megabytes
   if missing == 0 { waiting.short.retain(other => other.id != clip.id) }
 }
 
@@ -91,6 +107,28 @@ fn Board.add_receipt(edit self, receipt: Receipt) {
 fn Board.missing_copies(self, clip: Clip) -> Int {
   wanted = min(@kit.copies, @kit.vehicles.size)
   max(wanted - clearance.separate_copies(clip, @ledger.receipts(clip.id)).size, 0)
+}
+
+// Says whether a free choice of vehicles could leave late clips with too few that have room. A
+// vehicle's room is only of use for footage that it doesn't hold yet, however much there is.
+pub fn Board.is_room_tight(self) -> Bool {
+  var room = @kit.vehicles.map(_ => 0)
+  for info in @kit.drives {
+    state = @drive(info.id)
+    if state.is_plugged {
+      room[Int(info.vehicle)] += state.free_megabytes
+        + state.jobs.values().sum(job => job.clip.megabytes)
+    }
+  }
+
+  if room.count(megabytes => megabytes > 0) <= @kit.copies { return false }  // There's no choice.
+
+  var usable = 0
+  for at, held in @unsafe_held { usable += min(room[at], @unsafe_megabytes - held) }
+  needed = @kit.copies * @unsafe_megabytes - @unsafe_held.sum()
+
+  // With a spare vehicle and ample room, the margin would be all of the unsafe footage.
+  usable - needed < @unsafe_megabytes / 2
 }
 
 // Returns the jobs that are making progress, as far as this station knows, in order of their

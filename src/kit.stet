@@ -25,6 +25,8 @@ pub data Kit {
   vehicles: List<Text>,
   drives: List<DriveInfo>,
   cards: List<CardInfo>,
+  // The footage of the whole shoot, which the drives have to make room for.
+  expected_megabytes: Int,
 }
 
 pub fn Kit.drive(self, id: DriveId) -> read DriveInfo { @drives[Int(id)] }

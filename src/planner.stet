@@ -29,6 +29,7 @@ type Draft {
   card_lanes: List<Lane>,
   drive_lanes: List<Lane>,
   free_megabytes: List<Int>,  // For each drive.
+  is_room_tight: Bool,
   starts: List<Job> = [],
 }
 
@@ -60,6 +61,7 @@ fn Draft.new(view: Board) -> Draft {
     card_lanes: view.kit.cards.map(info => Lane { speed: info.speed }),
     drive_lanes: view.kit.drives.map(info => Lane { speed: info.speed }),
     free_megabytes: view.kit.drives.map(info => view.drive(info.id).free_megabytes),
+    is_room_tight: view.is_room_tight(),
   }
 }
 
@@ -71,13 +73,14 @@ fn Draft.lane(self, device: Device) -> edit Lane {
 }
 
 // First copies are booked before the rest. Only the card can supply them, so it should never stand
-// idle, while the rest can be relayed from drives.
+// idle, while the rest can be relayed from drives. But when room is tight, each clip is booked
+// whole, or the last room might be in a vehicle that already has the clip that needs it.
 fn Draft.book_card(edit self, waiting: Waiting, running: [Job]) {
   for job in running { @give_right_of_way(job) }
 
   var spreads = @next_clips(waiting, running)
   for edit spread in spreads {
-    if spread.vehicles.is_empty() and @best_route(spread) is some(route) {
+    if not @is_room_tight and spread.vehicles.is_empty() and @best_route(spread) is some(route) {
       @book(edit spread, route)
     }
   }
@@ -163,7 +166,7 @@ fn Lane.finish(self, megabytes: Int) -> Duration {
 // Ties are broken by ids, and never by the order in which news arrived, so that stations agree.
 fn Draft.is_better(self, route: Route, other: Route) -> Bool { @rank(route) < @rank(other) }
 
-fn Draft.rank(self, route: Route) -> (Int, Int, Int, Int) {
+fn Draft.rank(self, route: Route) -> (Int, Int, Int, Int, Int) {
   source = match route.source.device {
     :drive(id) => Int(id)
     :card(_) => @drive_lanes.size
@@ -171,7 +174,21 @@ fn Draft.rank(self, route: Route) -> (Int, Int, Int, Int) {
 
   // Waiting leaves a device idle, so it has to be clearly quicker than starting now.
   cost = if route.is_open { route.finish } else { route.finish + route.finish / 4 }
-  (cost.micros(), -@free_megabytes[Int(route.target)], Int(route.target), source)
+
+  // Room comes before speed, since a card whose clips don't fit never comes back.
+  room = if @is_room_tight { @room_in(@view.kit.drive(route.target).vehicle) } else { 0 }
+  (-room, cost.micros(), -@free_megabytes[Int(route.target)], Int(route.target), source)
+}
+
+fn Draft.room_in(self, vehicle: VehicleId) -> Int {
+  var room = 0
+  for info in @view.kit.drives {
+    if info.vehicle == vehicle and @view.drive(info.id).is_plugged {
+      room += @free_megabytes[Int(info.id)]
+    }
+  }
+
+  room
 }
 
 fn Draft.book(edit self, edit spread: Spread, route: Route) {

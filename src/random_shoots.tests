@@ -14,6 +14,7 @@ fn random_kit(edit rng: Rng) -> Kit {
   station_count = 1 + rng.below(4)
   Kit {
     copies: pick(edit rng, [1, 2, 2, 2, 3]),
+    expected_megabytes: 0,
     stations: List.filled_by(station_count, at => "station{at}"),
     vehicles: ["van", "car", "bike"],
     drives: List.filled_by(rng.below(7), at => DriveInfo {
@@ -51,9 +52,10 @@ fn random_absence(edit rng: Rng) -> Absence {
 fn random_shoot(seed: Int) -> Shoot {
   var rng = random.new(seed)
   equipment = random_kit(edit rng)
+  fills = equipment.cards.map(_ => List.filled_by(1 + rng.below(3), _ => random_fill(edit rng)))
   Shoot {
-    kit: equipment,
-    fills: equipment.cards.map(_ => List.filled_by(1 + rng.below(3), _ => random_fill(edit rng))),
+    kit: Kit { ..equipment, expected_megabytes: fills.sum(shoot.total_megabytes) },
+    fills,
     unplugged: equipment.drives.map(
       _ => List.filled_by(rng.below(4), _ => random_absence(edit rng))
     ),

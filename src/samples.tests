@@ -34,6 +34,7 @@ pub fn equipment(
 ) -> Kit {
   Kit {
     copies: 2,
+    expected_megabytes: 0,
     stations: List.filled_by(drives.size, at => "station {at}"),
     vehicles: ["van", "car", "bike"],
     drives: List.filled_by(drives.size, at => DriveInfo {

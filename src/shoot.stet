@@ -103,11 +103,16 @@ pub fn parse(source: [u8]) -> Shoot {
       vehicles: listing.vehicles.map(name => Text(name)),
       drives,
       cards,
+      expected_megabytes: listing.cards.sum(listed => total_megabytes(listed.fills)),
     },
     fills: listing.cards.map(listed => listed.fills),
     unplugged: listing.drives.map(listed => listed.unplugged),
     faults: listing.faults,
   }
+}
+
+pub fn total_megabytes(fills: [ListedFill]) -> Int {
+  fills.sum(fill => fill.clips.sum(clip => clip.megabytes))
 }
 
 // Case and surrounding spaces are ignored, so that "Van" and "van " can't pass for two vehicles,

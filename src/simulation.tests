@@ -1,5 +1,6 @@
 import ./board { Job }
 import ./footage { ClipSize }
+import ./kit { Capacity, Kit, Speed }
 import ./samples
 import ./shoot { Absence, Faults, ListedClip, ListedFill }
 
@@ -10,7 +11,10 @@ fn listed(sizes: [ClipSize]) -> ListedFill {
 // The first card has these fills. It reads at 100 MB/s, and the two drives are four times as fast.
 fn two_drives(take fills: List<ListedFill>) -> Shoot {
   Shoot {
-    kit: samples.equipment([(0, 400), (1, 400)]),
+    kit: Kit {
+      ..samples.equipment([(0, 400), (1, 400)]),
+      expected_megabytes: shoot.total_megabytes(fills),
+    },
     fills: [fills, []],
     unplugged: [[], []],
     faults: Faults {},
@@ -73,4 +77,28 @@ test "clips that fit nowhere don't stop a card's other clips from being copied" 
   script = two_drives([listed(List.filled(30, 200_000) + List.filled(30, 10))])
   result = run(script, seed: 1)
   expect wipe_seconds(result) == [none] and result.gear.drives.all(disk => disk.files.size == 30)
+}
+
+// Three drives of these speeds and sizes travel separately, and the first card has these fills.
+fn three_vehicles(drives: [(Speed, Capacity)], take fills: List<ListedFill>) -> Shoot {
+  var equipment = samples.equipment(List.filled_by(3, at => (at, drives[at].0)))
+  for at, (_, megabytes) in drives { equipment.drives[at].megabytes = megabytes }
+  equipment.expected_megabytes = shoot.total_megabytes(fills)
+  Shoot { kit: equipment, fills: [fills, []], unplugged: [[], [], []], faults: Faults {} }
+}
+
+test "early fills don't use up two small fast drives, and leave later ones with one vehicle" {
+  script = three_vehicles([(900, 5000), (900, 5000), (50, 50_000)], List.filled(10, listed([1000])))
+  expect run(script, seed: 1).is_all_clear()
+}
+
+test "three clips fit twice each on three drives that hold two" {
+  script = three_vehicles([(900, 2000), (400, 2000), (50, 2000)], [listed([1000, 1000, 1000])])
+  expect run(script, seed: 1).is_all_clear()
+}
+
+test "with room to spare, a slow vehicle isn't used" {
+  script =
+    three_vehicles([(900, 50_000), (900, 50_000), (5, 90_000)], List.filled(10, listed([1000])))
+  expect run(script, seed: 1).gear.drives.map(disk => disk.files.size) == [10, 10, 0]
 }
