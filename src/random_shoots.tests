@@ -1,9 +1,11 @@
 // Tries the rules in NOTES.md on whole shoots that are made up from a seed. Several stations act at
 // once in most of them, with every kind of fault.
 import random { Rng }
+import ./board { Board, Entry }
 import ./drive { File }
 import ./footage { CardId, Clip, DriveId, StationId, VehicleId }
 import ./kit { CardInfo, DriveInfo, Kit }
+import ./planner
 import ./report
 import ./shoot { Absence, Faults, ListedClip, ListedFill, Shoot }
 import ./simulation { Run }
@@ -188,6 +190,34 @@ test "every card is cleared if there's just enough room, and the drives come bac
   for edit info in script.kit.drives { info.megabytes = total }
   for edit absences in script.unplugged { absences.retain(absence => absence.until is not none) }
   expect run_and_check(script, seed).is_all_clear()
+}
+
+fn author(entry: Entry, equipment: Kit) -> StationId {
+  match entry {
+    :card_inserted(fill) => equipment.card(fill.card).station
+    :card_removed(id) => equipment.card(id).station
+    :drive_unplugged(id) | :drive_plugged(id) | :job_dropped(id, _) => equipment.drive(id).station
+    :job_changed(job) => equipment.drive(job.drive).station
+    :verified(receipt) => equipment.drive(receipt.drive).station
+  }
+}
+
+fn plan_after(entries: [Entry], equipment: Kit) -> List<board.Job> {
+  var view = Board(equipment)
+  for entry in entries { view.apply(entry) }
+  planner.plan(view)
+}
+
+// If they disagreed, each station could leave a copy to another forever.
+test "stations with the same news make the same plan, whoever they heard from first" (seed: Int) {
+  script = random_shoot(seed)
+  timeline = simulation.run(script, seed).timeline
+  entries = timeline.filter_map(((_, note)) => if note is :announced(entry) { entry } else { none })
+  for count in 0..entries.size by 7 {
+    heard = entries[..count]
+    reordered = heard.sorted_by(entry => -Int(author(entry, script.kit)))
+    expect plan_after(heard, script.kit) == plan_after(reordered, script.kit)
+  }
 }
 
 // Keeps the tests above honest, since they would pass on shoots in which nothing happened.

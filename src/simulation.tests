@@ -102,3 +102,16 @@ test "with room to spare, a slow vehicle isn't used" {
     three_vehicles([(900, 50_000), (900, 50_000), (5, 90_000)], List.filled(10, listed([1000])))
   expect run(script, seed: 1).gear.drives.map(disk => disk.files.size) == [10, 10, 0]
 }
+
+test "a card is back soon after it could have been read once" {
+  result = run(two_drives([listed(List.filled(20, 1000))]), seed: 1)
+  expect wipe_seconds(result)[0] is some(seconds) and 200 <= seconds <= 220
+}
+
+test "a small card that's handed in later overtakes a large one" {
+  var script = two_drives([listed([50_000])])
+  script.fills[1] = [ListedFill { ..listed([1000]), shoot_seconds: 10 }]
+  script.kit.expected_megabytes += 1000
+  result = run(script, seed: 1)
+  expect wipe_seconds(result, card: 1)[0] is some(seconds) and seconds <= 10 + 25
+}
