@@ -106,3 +106,65 @@ test "bad input exits with 2" with scenarios {
     expect run_command("").exit_code == 2
   })
 }
+
+// One card holds a clip of 6,400 MB, which blue copies and verifies in 32 seconds. Usb goes home in
+// the same car.
+fn blue_and_usb(blue_is_out: Str, usb_speed: Int, is_usb_first: Bool) -> Text {
+  place = `"station": "cart", "vehicle": "car", "megabytes": 1000000`
+  blue = "\{\"name\": \"blue\", {place}, \"speed\": 400, \"unplugged\": [{blue_is_out}]}"
+  usb = "\{\"name\": \"usb\", {place}, \"speed\": {usb_speed}}"
+  """
+    \{"copies": 1, "stations": ["cart"], "vehicles": ["car"],
+      "drives": [{if is_usb_first { "{usb}, {blue}" } else { "{blue}, {usb}" }}],
+      "cards": [\{"name": "A", "station": "cart", "speed": 400,
+        "fills": [\{"clips": [\{"name": "C0001.MP4", "megabytes": 6400}]}]}]}
+    """
+}
+
+fn one_clip_cleared(time: Str, locations: Str) -> CommandResult {
+  stdout = """
+    Wipe clearances
+    card  fill  clips  handed in  verdict
+    A        1      1    0:00:00  cleared and wiped at {time}
+
+    Clip locations
+    path on each drive         MB  verified on
+    A/fill-1/001/C0001.MP4  6,400  {locations}
+
+    Messages: 1 sent, 0 lost
+
+    """
+  CommandResult { exit_code: 0, stdout }
+}
+
+test "a fast drive that comes back overtakes a slow one, if that halves the wait" with scenarios {
+  (blue_is_out, usb_speed, time, locations) = each(
+    (`{"at": 9, "until": 20}`, 10, "0:00:43", "blue (car)"),
+    (`{"at": 20, "until": 25}`, 10, "0:00:41", "blue (car)"),
+    (`{"at": 0, "until": 10}`, 10, "0:00:42", "blue (car)"),
+    (`{"at": 0, "until": 310}`, 40, "0:05:20", "usb (car)"),
+    (`{"at": 0}`, 10, "0:21:20", "usb (car)"),
+  )
+
+  input = blue_and_usb(blue_is_out, usb_speed, is_usb_first: each(false, true))
+  with_tool(() => {
+    expect run_command("-", input: input) == one_clip_cleared(time, locations)
+  })
+}
+
+test "a fast drive overtakes a slow one in a third vehicle" with scenarios {
+  input = """
+    \{"stations": ["cart"], "vehicles": ["van", "bike", "car"],
+      "drives": [
+        \{"name": "red", "station": "cart", "vehicle": "van", "megabytes": 1000000, "speed": 400},
+        \{"name": "usb", "station": "cart", "vehicle": "bike", "megabytes": 1000000, "speed": 10},
+        \{"name": "blue", "station": "cart", "vehicle": "car", "megabytes": 1000000, "speed": 400,
+          "unplugged": [\{"at": 0, "until": 100}]}],
+      "cards": [\{"name": "A", "station": "cart", "speed": 400,
+        "fills": [\{"clips": [\{"name": "C0001.MP4", "megabytes": 6400}]}]}]}
+    """
+
+  with_tool(() => {
+    expect run_command("-", input: input) == one_clip_cleared("0:02:12", "red (van), blue (car)")
+  })
+}

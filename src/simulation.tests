@@ -115,3 +115,20 @@ test "a small card that's handed in later overtakes a large one" {
   result = run(script, seed: 1)
   expect wipe_seconds(result, card: 1)[0] is some(seconds) and seconds <= 10 + 25
 }
+
+test "a two-second knock doesn't leave a card waiting on the slowest drive" {
+  var equipment =
+    samples.equipment([(0, 900), (1, 900), (1, 30)], card_speed: 900, megabytes: 1_000_000)
+  for edit info in equipment.drives { info.station = StationId(0) }
+  equipment.expected_megabytes = 40_000
+  script = Shoot {
+    kit: equipment,
+    fills: [[listed(List.filled(4, 10_000))], []],
+    unplugged: [[], [Absence { at: 40, until: 42 }], []],
+    faults: Faults {},
+  }
+
+  result = run(script, seed: 1)
+  expect wipe_seconds(result)[0] is some(seconds) and seconds < 120
+  expect result.gear.drives.map(disk => disk.files.size) == [4, 4, 0]
+}
