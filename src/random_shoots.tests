@@ -1,10 +1,10 @@
 // Tries the rules in NOTES.md on whole shoots that are made up from a seed. Several stations act at
 // once in most of them, with every kind of fault.
 import random { Rng }
-import ./board { Board, Entry }
+import ./board { Board, Device, Entry, Job }
 import ./drive { File }
-import ./footage { CardId, Clip, DriveId, StationId, VehicleId }
-import ./kit { CardInfo, DriveInfo, Kit }
+import ./footage { CardId, Clip, ClipId, DriveId, StationId, VehicleId }
+import ./kit { CardInfo, DriveInfo, Kit, Speed, time_to_move }
 import ./planner
 import ./report
 import ./shoot { Absence, Faults, ListedClip, ListedFill, Shoot }
@@ -192,6 +192,83 @@ test "every card is cleared if there's just enough room, and the drives come bac
   expect run_and_check(script, seed).is_all_clear()
 }
 
+// The shoot as an onlooker sees it, who also knows when each job began its present stage.
+type Scene { view: Board, since: Map<(DriveId, ClipId), Duration> = Map() }
+
+// The job can't be done sooner, since this takes it to have had its devices to itself.
+fn Scene.least_time_left(self, job: Job, now: Duration) -> Duration {
+  speed = @view.kit.drive(job.drive).speed
+  copying = match job.stage {
+    :copying(source) =>
+      time_to_move(job.clip.megabytes_after(job.blocks_done), min(speed, @speed_of(source)))
+    else => 0s
+  }
+
+  @since[(job.drive, job.clip.id)] + copying + time_to_move(job.clip.megabytes, speed) - now
+}
+
+// An idle drive can't need longer, since this has it read the card, and share evenly throughout.
+fn Scene.most_time_needed(self, idle: DriveInfo, clip: Clip) -> Duration {
+  left = clip.megabytes_after(@view.drive(idle.id).jobs.get(clip.id)?.blocks_done else 0)
+  max(@shared_time(:card(clip.id.card), left), @shared_time(:drive(idle.id), left))
+    + @shared_time(:drive(idle.id), clip.megabytes)
+}
+
+fn Scene.shared_time(self, device: Device, megabytes: Int) -> Duration {
+  readers = @view.running_jobs().count(job => job.stage == :copying(device))
+  time_to_move(megabytes * (readers + 1), @speed_of(device))
+}
+
+fn Scene.speed_of(self, device: Device) -> Speed {
+  match device {
+    :card(id) => @view.kit.card(id).speed
+    :drive(id) => @view.kit.drive(id).speed
+  }
+}
+
+fn Scene.expect_no_drive_could_halve_a_wait(self, now: Duration) {
+  running = @view.running_jobs()
+  for slow in running {
+    others = running.filter(job => job.clip == slow.clip and job.drive != slow.drive)
+    holders = others.map(job => job.drive) + @view.ledger.receipts(slow.clip.id).map(it => it.drive)
+    covered = Set.of(holders.map(id => @view.kit.drive(id).vehicle))
+    if covered.size >= @view.kit.copies { continue }
+    for info in @view.kit.drives {
+      is_idle = @view.drive(info.id).is_plugged and not running.any(job => job.drive == info.id)
+      if is_idle and not covered.has(info.vehicle) and @could_replace(slow, info, covered) {
+        expect @most_time_needed(info, slow.clip) * 2 >= @least_time_left(slow, now)
+      }
+    }
+  }
+}
+
+fn Scene.could_replace(self, slow: Job, idle: DriveInfo, covered: Set<VehicleId>) -> Bool {
+  covered.size + 1 == @view.kit.copies or idle.vehicle == @view.kit.drive(slow.drive).vehicle
+}
+
+test "a card never waits on a copy that an idle drive could make in under half the time" (
+  seed: Int,
+) {
+  var script = random_shoot(seed)
+  for edit info in script.kit.drives {
+    info.megabytes = 100_000
+    if info.speed == 20 { info.speed = 5 }
+  }
+
+  // Every station has heard the news, and answered it, once nothing has happened for this long.
+  settled = 50ms
+  script.faults = Faults { damaged_percent: script.faults.damaged_percent, max_delay_ms: 1 }
+
+  var scene = Scene { view: Board(script.kit) }, last = 0s
+  for (time, note) in run_and_check(script, seed).timeline {
+    if time > last + settled { scene.expect_no_drive_could_halve_a_wait(last + settled) }
+    last = time
+    :announced(entry) = note else continue
+    scene.view.apply(entry)
+    if entry is :job_changed(job) { scene.since[(job.drive, job.clip.id)] = time }
+  }
+}
+
 fn author(entry: Entry, equipment: Kit) -> StationId {
   match entry {
     :card_inserted(fill) => equipment.card(fill.card).station
@@ -202,7 +279,7 @@ fn author(entry: Entry, equipment: Kit) -> StationId {
   }
 }
 
-fn plan_after(entries: [Entry], equipment: Kit) -> List<board.Job> {
+fn plan_after(entries: [Entry], equipment: Kit) -> List<Job> {
   var view = Board(equipment)
   for entry in entries { view.apply(entry) }
   planner.plan(view)

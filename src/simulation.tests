@@ -1,6 +1,7 @@
+import random
 import ./board { Job }
 import ./footage { ClipSize }
-import ./kit { Capacity, Kit, Speed }
+import ./kit { Capacity, Kit, Speed, time_to_move }
 import ./samples
 import ./shoot { Absence, Faults, ListedClip, ListedFill }
 
@@ -131,4 +132,79 @@ test "a two-second knock doesn't leave a card waiting on the slowest drive" {
   result = run(script, seed: 1)
   expect wipe_seconds(result)[0] is some(seconds) and seconds < 120
   expect result.gear.drives.map(disk => disk.files.size) == [4, 4, 0]
+}
+
+// One copy of one clip is required. Drive 0 is slow and drive 1 is fast, unless they're swapped.
+data Race {
+  slow_speed: Speed,
+  fast_speed: Speed,
+  card_speed: Speed,
+  megabytes: ClipSize,
+  is_swapped: Bool,
+  is_same_vehicle: Bool,
+  is_same_station: Bool,
+}
+
+fn random_race(edit rng: random.Rng) -> Race {
+  Race {
+    slow_speed: 1 + rng.below(60),
+    fast_speed: 60 + rng.below(900),
+    card_speed: 30 + rng.below(900),
+    megabytes: 1 + rng.below(if rng.chance(0.3) { 200 } else { 7000 }),
+    is_swapped: rng.chance(0.5),
+    is_same_vehicle: rng.chance(0.5),
+    is_same_station: rng.chance(0.5),
+  }
+}
+
+fn Race.fast(self) -> Int {
+  if @is_swapped { 0 } else { 1 }
+}
+
+fn Race.time_alone(self, speed: Speed) -> Duration {
+  time_to_move(@megabytes, min(speed, @card_speed)) + time_to_move(@megabytes, speed)
+}
+
+fn Race.run(self, take fast_is_out: List<Absence>) -> Run {
+  var drives: List<(Int, Speed)> = [
+    (0, @slow_speed),
+    (if @is_same_vehicle { 0 } else { 1 }, @fast_speed),
+  ]
+  if @is_swapped { drives.reverse() }
+
+  var script = two_drives([listed([@megabytes])])
+  script.kit = Kit {
+    ..samples.equipment(drives, @card_speed, megabytes: @megabytes),
+    copies: 1,
+    expected_megabytes: @megabytes,
+  }
+
+  if @is_same_station { script.kit.drives[1].station = StationId(0) }
+  script.unplugged[@fast()] = fast_is_out
+  run(script, seed: 1)
+}
+
+test "a late drive takes a clip over just when that halves the wait" (seed: Int) {
+  var rng = random.new(seed)
+  race = random_race(edit rng)
+  slow_time = race.time_alone(race.slow_speed)
+  fast_time = race.time_alone(race.fast_speed)
+  plugged_at = 1 + rng.below(slow_time.seconds() + 1)
+  slow_left = slow_time - 1s * plugged_at
+
+  result = race.run([Absence { at: 0, until: plugged_at }])
+  wiped = result.fills[0][0].wiped else panic("both drives are in")
+  fast_files = result.gear.drives[race.fast()].files.size
+  slow_files = result.gear.drives[1 - race.fast()].files.size
+
+  // A station can't tell how far a drive has got with its present block.
+  news = 50ms
+  slow_block = time_to_move(64, min(race.slow_speed, race.card_speed))
+  if fast_time * 2 < slow_left - news {
+    expect wiped <= 1s * plugged_at + fast_time + time_to_move(64, race.card_speed) + news
+    expect fast_files == 1 and slow_files == 0
+  } else if fast_time * 2 > slow_left + slow_block + news {
+    expect wiped <= slow_time + news
+    expect copies_begun(result).size == 1 and fast_files == 0 and slow_files == 1
+  }
 }
