@@ -12,7 +12,13 @@ pub type Device = card(CardId) | drive(DriveId)
 pub type Stage = copying(source: Device) | verifying | paused
 
 // A copy that has begun and isn't verified yet. It holds room on its drive, even while it's paused.
-pub data Job { drive: DriveId, clip: Clip, stage: Stage, blocks_done: Int = 0 }
+pub data Job {
+  drive: DriveId,
+  clip: Clip,
+  stage: Stage,
+  blocks_done: Int = 0,
+  blocks_read_back: Int = 0,
+}
 
 pub type Entry =
   | card_inserted(Fill)

@@ -27,10 +27,8 @@ pub type Hardware {
   rng: random.Rng,
 }
 
-// A step that's under way. A copy is read back a block at a time, so that it holds up no other job.
-pub data Operation { step: Step, began: Duration, blocks_read: Int = 0 }
-
-pub type Progress = ended(Outcome) | continues(Operation)
+// A step that's under way.
+pub data Operation { step: Step, began: Duration }
 
 pub fn Hardware.new(equipment: Kit, damaged_percent: Chance, take rng: random.Rng) -> Hardware {
   Hardware {
@@ -62,8 +60,9 @@ pub fn Hardware.plug(edit self, id: DriveId, now: Duration) -> Bool {
   cable.absences == 0
 }
 
-// Queues an operation's next block, and returns the time at which to call `finish_block`.
-pub fn Hardware.queue_block(edit self, operation: Operation, now: Duration) -> Duration {
+// Queues an operation's block, and returns the time at which to call `finish`. It returns none for
+// an operation that moves no block, and so takes no time.
+pub fn Hardware.queue_block(edit self, operation: Operation, now: Duration) -> Duration? {
   if not @is_connected(operation) { return now + missing_timeout }
 
   step = operation.step
@@ -72,12 +71,13 @@ pub fn Hardware.queue_block(edit self, operation: Operation, now: Duration) -> D
       megabytes = block_size(step.clip, index)
       max(@occupy(source, megabytes, now), @occupy(:drive(step.drive), megabytes, now))
     }
-    :verify => @occupy(:drive(step.drive), block_size(step.clip, operation.blocks_read), now)
+    :read_back(index) => @occupy(:drive(step.drive), block_size(step.clip, index), now)
+    :verify => none
   }
 }
 
-pub fn Hardware.finish_block(edit self, operation: Operation) -> Progress {
-  if not @is_connected(operation) { return :ended(:interrupted) }
+pub fn Hardware.finish(edit self, operation: Operation) -> Outcome {
+  if not @is_connected(operation) { return :interrupted }
 
   step = operation.step
   match step.work {
@@ -87,13 +87,12 @@ pub fn Hardware.finish_block(edit self, operation: Operation) -> Progress {
         panic("a station only writes the next block of a copy that it has room for")
       }
 
-      :ended(:block_copied)
+      :block_copied
     }
-    :verify if operation.blocks_read + 1 < step.clip.block_count() =>
-      :continues(Operation { ..operation, blocks_read: operation.blocks_read + 1 })
+    :read_back(_) => :block_read_back
     :verify => match @drive(step.drive).verify(step.clip) {
-      some(receipt) => :ended(:verified(receipt))
-      none => :ended(:damaged)
+      some(receipt) => :verified(receipt)
+      none => :damaged
     }
   }
 }
@@ -118,7 +117,7 @@ fn Hardware.is_connected(self, operation: Operation) -> Bool {
   has_source = match step.work {
     :copy_block(:card(id), _) => @card(id).contents?.number == step.clip.id.fill
     :copy_block(:drive(id), _) => @has_been_plugged_since(id, operation.began)
-    :verify => true
+    :read_back(_) | :verify => true
   }
 
   has_source and @has_been_plugged_since(step.drive, operation.began)

@@ -1,4 +1,5 @@
 import ./samples
+import ./station { Work }
 
 const first = DriveId(0)
 const second = DriveId(1)
@@ -10,22 +11,24 @@ fn bench(damaged_percent: Chance = 0) -> Hardware {
   gear
 }
 
-fn copy_block(target: DriveId, index: Int, source: Device = :card(CardId(0))) -> Operation {
-  Operation {
-    step: Step { drive: target, clip: samples.clip(), work: :copy_block(source, index) },
-    began: 0s,
-  }
+fn operation_on(target: DriveId, work: Work) -> Operation {
+  Operation { step: Step { drive: target, clip: samples.clip(), work }, began: 0s }
 }
 
-fn copy_and_verify(edit gear: Hardware, target: DriveId, source: Device) -> Progress {
+fn copy_block(target: DriveId, index: Int, source: Device = :card(CardId(0))) -> Operation {
+  operation_on(target, :copy_block(source, index))
+}
+
+fn copy_and_verify(edit gear: Hardware, target: DriveId, source: Device) -> Outcome {
   for index in 0..2 {
-    expect gear.finish_block(copy_block(target, index, source)) == :ended(:block_copied)
+    expect gear.finish(copy_block(target, index, source)) == :block_copied
   }
 
-  step = Step { drive: target, clip: samples.clip(), work: :verify }
-  :continues(rest) =
-    gear.finish_block(Operation { step, began: 0s }) else panic("it has two blocks")
-  gear.finish_block(rest)
+  for index in 0..2 {
+    expect gear.finish(operation_on(target, :read_back(index))) == :block_read_back
+  }
+
+  gear.finish(operation_on(target, :verify))
 }
 
 test "a block takes as long as its slower end, and waits for those before it" {
@@ -36,20 +39,20 @@ test "a block takes as long as its slower end, and waits for those before it" {
 
 test "a clip is copied from its card, and relayed" {
   var gear = bench()
-  expect copy_and_verify(edit gear, first, :card(CardId(0))) is :ended(:verified(_))
-  expect copy_and_verify(edit gear, second, :drive(first)) is :ended(:verified(_))
+  expect copy_and_verify(edit gear, first, :card(CardId(0))) is :verified(_)
+  expect copy_and_verify(edit gear, second, :drive(first)) is :verified(_)
 }
 
 test "damage is found when the copy is read back" {
   var gear = bench(damaged_percent: 99)
-  expect copy_and_verify(edit gear, first, :card(CardId(0))) == :ended(:damaged)
+  expect copy_and_verify(edit gear, first, :card(CardId(0))) == :damaged
 }
 
 test "a block is lost if its drive was out at any time, even if it's back" {
   var gear = bench()
   expect gear.unplug(first) and not gear.unplug(first)
   expect not gear.plug(first, 100ms) and gear.plug(first, 200ms)
-  expect gear.finish_block(copy_block(first, 0)) == :ended(:interrupted)
+  expect gear.finish(copy_block(first, 0)) == :interrupted
   expect gear.drive(first).files.is_empty()
 }
 
@@ -57,5 +60,5 @@ test "a card that doesn't hold the clip's fill can't be read" {
   var gear = bench()
   operation = copy_block(first, 0, source: :card(CardId(1)))
   expect gear.queue_block(operation, 0s) == missing_timeout
-  expect gear.finish_block(operation) == :ended(:interrupted)
+  expect gear.finish(operation) == :interrupted
 }

@@ -92,7 +92,7 @@ fn World.station_of(self, id: DriveId) -> StationId { @script.kit.drive(id).stat
 fn World.carry_out(edit self, happening: Happening) {
   match happening {
     :event(id, event) => @tell(id, event)
-    :block_due(operation) => @finish_block(operation)
+    :block_due(operation) => @finish(operation)
     :clearance_arrives(cleared) => @try_to_wipe(cleared)
     :unplug(id) => if @run.gear.unplug(id) { @tell(@station_of(id), :drive_unplugged(id)) }
     :plug(id) => if @run.gear.plug(id, @now) { @tell(@station_of(id), :drive_plugged(id)) }
@@ -110,7 +110,7 @@ fn World.tell(edit self, id: StationId, event: Event) {
 
 fn World.perform(edit self, id: StationId, action: Action) {
   match action {
-    :begin(step) => @queue_block(Operation { step, began: @now })
+    :begin(step) => @begin(Operation { step, began: @now })
     :discard(target, clip) => {
       if not @run.gear.is_plugged(target) { panic("a station only erases from a drive that's in") }
       @run.gear.drive(target).discard(clip) catch _ { panic("a station keeps its verified copies") }
@@ -125,20 +125,16 @@ fn World.transmit(edit self, arrival: Happening) {
   for delay in @run.wire.send() { @schedule(@now + delay, arrival) }
 }
 
-fn World.queue_block(edit self, take operation: Operation) {
-  due = @run.gear.queue_block(operation, @now)
+fn World.begin(edit self, take operation: Operation) {
+  due = @run.gear.queue_block(operation, @now) else return @finish(operation)
   @schedule(due, :block_due(operation))
 }
 
-fn World.finish_block(edit self, operation: Operation) {
+fn World.finish(edit self, operation: Operation) {
   step = operation.step
-  match @run.gear.finish_block(operation) {
-    :continues(rest) => @queue_block(rest)
-    :ended(outcome) => {
-      if outcome is :damaged { @note(:damage_found(step.drive, step.clip.id)) }
-      @tell(@station_of(step.drive), :step_ended(step.drive, step.clip.id, outcome))
-    }
-  }
+  outcome = @run.gear.finish(operation)
+  if outcome is :damaged { @note(:damage_found(step.drive, step.clip.id)) }
+  @tell(@station_of(step.drive), :step_ended(step.drive, step.clip.id, outcome))
 }
 
 // The crew acts on every clearance that reaches them, wherever its card is by then.

@@ -22,8 +22,8 @@ pub type Event =
 // A job has one step under way at a time, and each step ends with a `step_ended`. A job is only
 // stopped between steps, so a late outcome can never be taken for that of a newer job.
 pub data Step { drive: DriveId, clip: Clip, work: Work }
-pub type Work = copy_block(source: Device, index: Int) | verify
-pub type Outcome = block_copied | verified(Receipt) | damaged | interrupted
+pub type Work = copy_block(source: Device, index: Int) | read_back(index: Int) | verify
+pub type Outcome = block_copied | block_read_back | verified(Receipt) | damaged | interrupted
 
 pub type Action =
   | begin(Step)
@@ -34,14 +34,16 @@ pub type Action =
 
 const resend_interval = 1s
 
+type Progress { blocks_done: Int, blocks_read_back: Int }
+
 pub type Station {
   id: StationId,
   view: Board,
   log: Journal<Entry>,
   entries_read: List<Size>,  // From each station's journal.
 
-  // Progress is only announced when a job changes its stage, so the board's count is older.
-  blocks_done: Map<(DriveId, ClipId), Int> = Map(),
+  // Progress is only announced when a job changes its stage, so the board's counts are older.
+  progress: Map<(DriveId, ClipId), Progress> = Map(),
 
   // These are repeated until the crew takes the card out.
   clearances: Map<CardId, Clearance> = Map(),
@@ -161,13 +163,20 @@ fn Station.clear_cards(edit self) {
   }
 }
 
+// Brings one of this station's running jobs up to date.
+fn Station.with_progress(self, job: Job) -> Job {
+  progress = @progress.get((job.drive, job.clip.id)) else panic("a running job has begun a step")
+  Job { ..job, blocks_done: progress.blocks_done, blocks_read_back: progress.blocks_read_back }
+}
+
 fn Station.end_step(edit self, id: DriveId, clip: ClipId, outcome: Outcome) {
   announced = @view.drive(id).jobs.get(clip) else panic("a job outlasts its steps")
-  blocks_done = @blocks_done.swap_remove((id, clip)) else panic("the step was begun")
-  job = Job { ..announced, blocks_done }
+  job = @with_progress(announced)
+  @progress.swap_remove((id, clip))
   match outcome {
-    :block_copied => @advance(Job { ..job, blocks_done: blocks_done + 1 })
-    :interrupted => @advance(job)
+    :block_copied => @advance(Job { ..job, blocks_done: job.blocks_done + 1 })
+    :block_read_back => @advance(Job { ..job, blocks_read_back: job.blocks_read_back + 1 })
+    :interrupted => @advance(Job { ..job, blocks_read_back: 0 })
     :damaged => @discard(job)
     :verified(receipt) => @announce(:verified(receipt))
   }
@@ -176,17 +185,23 @@ fn Station.end_step(edit self, id: DriveId, clip: ClipId, outcome: Outcome) {
 // Begins a job's next step, or pauses the job.
 fn Station.advance(edit self, job: Job) {
   work = @next_work(job) else return @announce(:job_changed(Job { ..job, stage: :paused }))
-  if work is :verify and job.stage is not :verifying {
+  if work is :read_back(_) and job.stage is not :verifying {
     @announce(:job_changed(Job { ..job, stage: :verifying }))
   }
 
-  @blocks_done[(job.drive, job.clip.id)] = job.blocks_done
+  @progress[(job.drive, job.clip.id)] = Progress {
+    blocks_done: job.blocks_done,
+    blocks_read_back: job.blocks_read_back,
+  }
+
   @actions.push(:begin(Step { drive: job.drive, clip: job.clip, work }))
 }
 
 fn Station.next_work(self, job: Job) -> Work? {
-  if not @view.drive(job.drive).is_plugged or @view.should_give_way(job) { return none }
-  if job.blocks_done == job.clip.block_count() { return :verify }
+  if not @view.drive(job.drive).is_plugged { return none }
+  if job.blocks_read_back == 0 and @view.should_give_way(job) { return none }
+  if job.blocks_read_back == job.clip.block_count() { return :verify }
+  if job.blocks_done == job.clip.block_count() { return :read_back(job.blocks_read_back) }
 
   :copying(source) = job.stage else panic("a running job with blocks left is copying")
   if @view.can_read(source, job.clip.id) { :copy_block(source, job.blocks_done) } else { none }

@@ -27,9 +27,17 @@ fn halfway() -> Station {
   node
 }
 
-test "a card is cleared once another station's copy is heard of, until it's taken out" {
+// Returns station 0 as it's reading back the last block of that clip.
+fn nearly_verified() -> Station {
   var node = halfway()
-  expect work_in(node.handle(ended(:block_copied))) == [:verify]
+  expect work_in(node.handle(ended(:block_copied))) == [:read_back(0)]
+  expect work_in(node.handle(ended(:block_read_back))) == [:read_back(1)]
+  node
+}
+
+test "a card is cleared once another station's copy is heard of, until it's taken out" {
+  var node = nearly_verified()
+  expect work_in(node.handle(ended(:block_read_back))) == [:verify]
   own = samples.receipt(samples.clip(), on_drive: 0, in_vehicle: 0)
   expect not has_clearance(node.handle(ended(:verified(own))))
 
@@ -55,9 +63,14 @@ test "a drive that's back before its step has failed doesn't get a second step" 
   expect work_in(node.handle(ended(:interrupted))) == [from_card(1)]
 }
 
+test "an interrupted read-back starts again" {
+  var node = nearly_verified()
+  expect work_in(node.handle(ended(:interrupted))) == [:read_back(0)]
+}
+
 test "a damaged copy is erased and made again" {
-  var node = halfway()
-  _ = node.handle(ended(:block_copied))
+  var node = nearly_verified()
+  _ = node.handle(ended(:block_read_back))
   actions = node.handle(ended(:damaged))
   expect actions[0] == :discard(own_drive, samples.clip().id)
   expect work_in(actions) == [from_card(0)]
