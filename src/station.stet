@@ -198,7 +198,9 @@ fn Station.advance(edit self, job: Job) {
 }
 
 fn Station.next_work(self, job: Job) -> Work? {
-  if not @view.drive(job.drive).is_plugged { return none }
+  if not @view.drive(job.drive).is_plugged or @view.is_surplus(job, rivals: []) { return none }
+
+  // A read-back hinders no other drive, and a pause would lose it, so it gives way to no rival.
   if job.blocks_read_back == 0 and @view.should_give_way(job) { return none }
   if job.blocks_read_back == job.clip.block_count() { return :verify }
   if job.blocks_done == job.clip.block_count() { return :read_back(job.blocks_read_back) }

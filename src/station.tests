@@ -68,6 +68,14 @@ test "an interrupted read-back starts again" {
   expect work_in(node.handle(ended(:interrupted))) == [:read_back(0)]
 }
 
+test "a copy that others have made useless is erased, even if it has all been read back" {
+  var node = nearly_verified()
+  receipts = [1, 2].map(at => samples.receipt(samples.clip(), on_drive: 1, in_vehicle: at))
+  _ = node.handle(news(from: 1, receipts.map(receipt => :verified(receipt))))
+  actions = node.handle(ended(:block_read_back))
+  expect actions[0] == :discard(own_drive, samples.clip().id) and work_in(actions).is_empty()
+}
+
 test "a damaged copy is erased and made again" {
   var node = nearly_verified()
   _ = node.handle(ended(:block_read_back))
