@@ -3,7 +3,7 @@
 // the same picture, however the journals were interleaved.
 import ./clearance { Ledger }
 import ./drive { Receipt }
-import ./footage { CardId, Clip, ClipId, DriveId, Fill }
+import ./footage { CardId, Clip, ClipId, DriveId, Fill, VehicleId }
 import ./kit { Kit }
 
 // Something that footage can be read from.
@@ -115,26 +115,74 @@ fn Board.missing_copies(self, clip: Clip) -> Int {
   max(wanted - clearance.separate_copies(clip, @ledger.receipts(clip.id)).size, 0)
 }
 
+// Returns a drive's room for unsafe footage, including what its unfinished copies have taken.
+fn Board.room_on(self, id: DriveId) -> Int {
+  state = @drive(id)
+  if not state.is_plugged { return 0 }
+  state.free_megabytes + state.jobs.values().sum(job => job.clip.megabytes)
+}
+
+fn Board.room_by_vehicle(self) -> List<Int> {
+  var room = @kit.vehicles.map(_ => 0)
+  for info in @kit.drives { room[Int(info.vehicle)] += @room_on(info.id) }
+  room
+}
+
+// Returns the total size of the copies that the shoot still needs.
+fn Board.megabytes_needed(self) -> Int { @kit.copies * @unsafe_megabytes - @unsafe_held.sum() }
+
 // Says whether a free choice of vehicles could leave late clips with too few that have room. A
 // vehicle's room is only of use for footage that it doesn't hold yet, however much there is.
 pub fn Board.is_room_tight(self) -> Bool {
-  var room = @kit.vehicles.map(_ => 0)
-  for info in @kit.drives {
-    state = @drive(info.id)
-    if state.is_plugged {
-      room[Int(info.vehicle)] += state.free_megabytes
-        + state.jobs.values().sum(job => job.clip.megabytes)
-    }
-  }
-
+  room = @room_by_vehicle()
   if room.count(megabytes => megabytes > 0) <= @kit.copies { return false }  // There's no choice.
 
   var usable = 0
   for at, held in @unsafe_held { usable += min(room[at], @unsafe_megabytes - held) }
-  needed = @kit.copies * @unsafe_megabytes - @unsafe_held.sum()
 
   // With a spare vehicle and ample room, the margin would be all of the unsafe footage.
-  usable - needed < @unsafe_megabytes / 2
+  usable - @megabytes_needed() < @unsafe_megabytes / 2
+}
+
+// Says whether a clip can go on `target` in place of `other`, just for speed, and leave room for
+// the rest of the shoot.
+pub fn Board.can_spare_room(self, clip: Clip, target: DriveId, other: DriveId) -> Bool {
+  state = @drive(target)
+  if clip.megabytes > state.free_megabytes and not state.jobs.has(clip.id) { return false }
+
+  vehicle = @kit.drive(target).vehicle
+  needed = @megabytes_needed() - clip.megabytes
+  var usable = 0, roomy = List<VehicleId>()
+  for at, held in @unsafe_held {
+    id = VehicleId(at)
+    lacking = @unsafe_megabytes - held - (if id == vehicle { clip.megabytes } else { 0 })
+    wanted = min(lacking, needed)
+    rooms = @kit.drives
+      .filter(info => info.vehicle == id)
+      .map(info => @room_on(info.id) - (if info.id == target { clip.megabytes } else { 0 }))
+
+    fitting = sure_to_fit(wanted, rooms, @kit.largest_clip_megabytes)
+    usable += fitting
+    if fitting == wanted { roomy.push(id) }
+  }
+
+  // Nothing is lost if this vehicle, or enough others, can still take all that they lack.
+  if roomy.has(vehicle) or roomy.size >= @kit.copies { return true }
+
+  // When room is tight, the vehicles have to fill evenly.
+  room = @room_by_vehicle()
+  is_even = room[Int(vehicle)] >= room[Int(@kit.drive(other).vehicle)]
+  usable >= needed and (is_even or not @is_room_tight())
+}
+
+// Returns how many of the wanted megabytes are sure to fit on drives with these rooms. Clips can't
+// be split, so nearly a clip's room may be wasted on each drive.
+fn sure_to_fit(wanted: Int, rooms: [Int], largest_clip: Int) -> Int {
+  waste = rooms.map(room => min(room, largest_clip - 1))
+  sure = rooms.sum() - waste.sum()
+
+  // A clip that's turned away is larger than any drive's waste, and is part of what's wanted.
+  if wanted <= sure + (waste.max() else 0) { wanted } else { sure }
 }
 
 // Returns the jobs that are making progress, as far as this station knows, in order of their

@@ -1,3 +1,6 @@
+import random
+import ./footage { ClipSize }
+import ./kit { Capacity }
 import ./samples
 
 // Drives 0 and 1 travel together.
@@ -51,4 +54,55 @@ test "of too many jobs for a clip, the first drives in separate vehicles keep th
 
   view.apply(:drive_unplugged(DriveId(0)))
   expect not view.should_give_way(job_on(1))
+}
+
+// Each drive is given as its vehicle and size. Can drive 0 take the first clip from drive 1?
+fn can_spare(copies: Int, drives: [(Int, Capacity)], sizes: [ClipSize]) -> Bool {
+  var equipment = samples.equipment(drives.map(((vehicle, _)) => (vehicle, 100)))
+  equipment.copies = copies
+  for at, (_, megabytes) in drives { equipment.drives[at].megabytes = megabytes }
+  view = Board(samples.expecting(equipment, [samples.listed(sizes)]))
+  view.can_spare_room(samples.clip(megabytes: sizes[0]), DriveId(0), DriveId(1))
+}
+
+test "a drive can spare the room for a clip that just fits, if nothing else needs it" {
+  vehicle = each(0, 1)
+  expect can_spare(1, [(0, 600), (vehicle, 600)], [600])
+  expect not can_spare(1, [(0, 599), (vehicle, 600)], [600])
+  expect can_spare(1, [(0, 600), (vehicle, 2000)], [600, 1000, 1000])
+}
+
+test "a drive can't spare the only room that a large clip fits in" {
+  vehicle = each(0, 1)
+  expect not can_spare(1, [(0, 1000), (vehicle, 600)], [600, 1000])
+  expect can_spare(1, [(0, 1600), (vehicle, 600)], [600, 1000])
+}
+
+test "room can be spared in a shoot that's larger than any drive" {
+  expect can_spare(1, [(0, 2500), (0, 2500)], [1000, 1000, 1000, 1000])
+  expect can_spare(2, [(0, 8800), (1, 9000), (2, 9000)], List.filled(100, 100))
+}
+
+test "when room is tight, a clip only moves to a vehicle with as much" {
+  expect not can_spare(2, [(0, 7000), (1, 8000), (2, 8000)], List.filled(100, 100))
+  expect can_spare(2, [(0, 8000), (1, 7000), (2, 8000)], List.filled(100, 100))
+  expect can_spare(2, [(0, 4000), (0, 4000), (1, 7000), (2, 8000)], List.filled(100, 100))
+}
+
+type SmallSize = Int where 1 <= it <= 12
+
+test "what's sure to fit does, wherever each clip is put" (sizes: List<SmallSize>, seed: Int) {
+  var rng = random.new(seed)
+  total = sizes.sum()
+  var rooms = List.filled_by(1 + rng.below(3), _ => rng.below(total + 2))
+  sure = sure_to_fit(total, rooms, sizes.max() else 1)
+  var placed = 0
+  for size in sizes {
+    open = List.filled_by(rooms.size, at => at).filter(at => size <= rooms[at])
+    at = rng.choice(open) else break
+    rooms[at] -= size
+    placed += size
+  }
+
+  expect placed >= sure
 }

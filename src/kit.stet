@@ -27,6 +27,7 @@ pub data Kit {
   cards: List<CardInfo>,
   // The footage of the whole shoot, which the drives have to make room for.
   expected_megabytes: Int,
+  largest_clip_megabytes: Int,
 }
 
 pub fn Kit.drive(self, id: DriveId) -> read DriveInfo { @drives[Int(id)] }

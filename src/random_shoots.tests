@@ -7,6 +7,7 @@ import ./footage { CardId, Clip, ClipId, DriveId, StationId, VehicleId }
 import ./kit { CardInfo, DriveInfo, Kit, Speed, time_to_move }
 import ./planner
 import ./report
+import ./samples
 import ./shoot { Absence, Faults, ListedClip, ListedFill, Shoot }
 import ./simulation { Run }
 
@@ -17,6 +18,7 @@ fn random_kit(edit rng: Rng) -> Kit {
   Kit {
     copies: pick(edit rng, [1, 2, 2, 2, 3]),
     expected_megabytes: 0,
+    largest_clip_megabytes: 0,
     stations: List.filled_by(station_count, at => "station{at}"),
     vehicles: ["van", "car", "bike"],
     drives: List.filled_by(rng.below(7), at => DriveInfo {
@@ -56,7 +58,7 @@ fn random_shoot(seed: Int) -> Shoot {
   equipment = random_kit(edit rng)
   fills = equipment.cards.map(_ => List.filled_by(1 + rng.below(3), _ => random_fill(edit rng)))
   Shoot {
-    kit: Kit { ..equipment, expected_megabytes: fills.sum(shoot.total_megabytes) },
+    kit: samples.expecting(equipment, fills.flat_map(of_card => of_card)),
     fills,
     unplugged: equipment.drives.map(
       _ => List.filled_by(rng.below(4), _ => random_absence(edit rng))

@@ -2,6 +2,7 @@
 import ./drive { Drive, Receipt }
 import ./footage { CardId, Clip, ClipId, ClipSize, DriveId, Fill, StationId, VehicleId }
 import ./kit { Capacity, CardInfo, DriveInfo, Kit, Speed }
+import ./shoot { ListedClip, ListedFill }
 
 // Every sample clip has the same file name.
 pub fn clip(card: Size = 0, fill: Int = 1, position: Int = 1, megabytes: ClipSize = 100) -> Clip {
@@ -25,6 +26,19 @@ pub fn fill(sizes: [ClipSize], card: Size = 0, number: Int = 1) -> Fill {
   Fill { card: CardId(card), number, clips }
 }
 
+// Tells the stations what footage to expect, as reading a shoot file does.
+pub fn expecting(equipment: Kit, fills: [ListedFill]) -> Kit {
+  Kit {
+    ..equipment,
+    expected_megabytes: shoot.total_megabytes(fills),
+    largest_clip_megabytes: shoot.largest_clip(fills),
+  }
+}
+
+pub fn listed(sizes: [ClipSize]) -> ListedFill {
+  ListedFill { clips: sizes.map(megabytes => ListedClip { name: "C0001.MP4", megabytes }) }
+}
+
 // Each drive is given as its vehicle and speed, and is at the station with its own number. There
 // are two cards, both at station 0, and two copies are required.
 pub fn equipment(
@@ -35,6 +49,7 @@ pub fn equipment(
   Kit {
     copies: 2,
     expected_megabytes: 0,
+    largest_clip_megabytes: 0,
     stations: List.filled_by(drives.size, at => "station {at}"),
     vehicles: ["van", "car", "bike"],
     drives: List.filled_by(drives.size, at => DriveInfo {

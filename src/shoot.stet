@@ -96,6 +96,7 @@ pub fn parse(source: [u8]) -> Shoot {
     cards.push(CardInfo { id: CardId(at), name: listed.name, station, speed: listed.speed })
   }
 
+  fills = listing.cards.map(listed => listed.fills)
   Shoot {
     kit: Kit {
       copies: listing.copies,
@@ -103,9 +104,10 @@ pub fn parse(source: [u8]) -> Shoot {
       vehicles: listing.vehicles.map(name => Text(name)),
       drives,
       cards,
-      expected_megabytes: listing.cards.sum(listed => total_megabytes(listed.fills)),
+      expected_megabytes: fills.sum(total_megabytes),
+      largest_clip_megabytes: largest_clip(fills.flat_map(of_card => of_card)),
     },
-    fills: listing.cards.map(listed => listed.fills),
+    fills,
     unplugged: listing.drives.map(listed => listed.unplugged),
     faults: listing.faults,
   }
@@ -113,6 +115,10 @@ pub fn parse(source: [u8]) -> Shoot {
 
 pub fn total_megabytes(fills: [ListedFill]) -> Int {
   fills.sum(fill => fill.clips.sum(clip => clip.megabytes))
+}
+
+pub fn largest_clip(fills: [ListedFill]) -> Int {
+  fills.flat_map(fill => fill.clips.map(clip => clip.megabytes)).max() else 0
 }
 
 // Case and surrounding spaces are ignored, so that "Van" and "van " can't pass for two vehicles,

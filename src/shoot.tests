@@ -32,6 +32,12 @@ test "names become ids, whatever their case" {
     == "A/fill-2/001/C1.MP4"
 }
 
+test "the stations are told how much footage to expect, and the largest clip" {
+  second_fill = `70}]}, {"clips": [{"name": "a", "megabytes": 90}, {"name": "b", "megabytes": 5}]}`
+  read = parse(listing.replace(`70}]}`, second_fill))
+  expect read.kit.expected_megabytes == 165 and read.kit.largest_clip_megabytes == 90
+}
+
 test "a misspelled or repeated vehicle can't pass for another one" {
   expect refusal(`" Car"`, `"carr"`) == `the vehicle "carr" isn't listed`
   expect refusal(`"van"`, `"CAR "`) == `the vehicle "car" is listed twice`

@@ -2,20 +2,13 @@ import random
 import ./board { Job }
 import ./footage { ClipSize }
 import ./kit { Capacity, Kit, Speed, time_to_move }
-import ./samples
-import ./shoot { Absence, Faults, ListedClip, ListedFill }
-
-fn listed(sizes: [ClipSize]) -> ListedFill {
-  ListedFill { clips: sizes.map(megabytes => ListedClip { name: "C0001.MP4", megabytes }) }
-}
+import ./samples { listed }
+import ./shoot { Absence, Faults, ListedFill }
 
 // The first card has these fills. It reads at 100 MB/s, and the two drives are four times as fast.
 fn two_drives(take fills: List<ListedFill>) -> Shoot {
   Shoot {
-    kit: Kit {
-      ..samples.equipment([(0, 400), (1, 400)]),
-      expected_megabytes: shoot.total_megabytes(fills),
-    },
+    kit: samples.expecting(samples.equipment([(0, 400), (1, 400)]), fills),
     fills: [fills, []],
     unplugged: [[], []],
     faults: Faults {},
@@ -84,7 +77,7 @@ test "clips that fit nowhere don't stop a card's other clips from being copied" 
 fn three_vehicles(drives: [(Speed, Capacity)], take fills: List<ListedFill>) -> Shoot {
   var equipment = samples.equipment(List.filled_by(3, at => (at, drives[at].0)))
   for at, (_, megabytes) in drives { equipment.drives[at].megabytes = megabytes }
-  equipment.expected_megabytes = shoot.total_megabytes(fills)
+  equipment = samples.expecting(equipment, fills)
   Shoot { kit: equipment, fills: [fills, []], unplugged: [[], [], []], faults: Faults {} }
 }
 
@@ -121,10 +114,10 @@ test "a two-second knock doesn't leave a card waiting on the slowest drive" {
   var equipment =
     samples.equipment([(0, 900), (1, 900), (1, 30)], card_speed: 900, megabytes: 1_000_000)
   for edit info in equipment.drives { info.station = StationId(0) }
-  equipment.expected_megabytes = 40_000
+  fills: List<ListedFill> = [listed(List.filled(4, 10_000))]
   script = Shoot {
-    kit: equipment,
-    fills: [[listed(List.filled(4, 10_000))], []],
+    kit: samples.expecting(equipment, fills),
+    fills: [fills, []],
     unplugged: [[], [Absence { at: 40, until: 42 }], []],
     faults: Faults {},
   }
@@ -177,6 +170,7 @@ fn Race.run(self, take fast_is_out: List<Absence>) -> Run {
     ..samples.equipment(drives, @card_speed, megabytes: @megabytes),
     copies: 1,
     expected_megabytes: @megabytes,
+    largest_clip_megabytes: @megabytes,
   }
 
   if @is_same_station { script.kit.drives[1].station = StationId(0) }
