@@ -4,7 +4,7 @@
 import ./clearance { Ledger }
 import ./drive { Receipt }
 import ./footage { CardId, Clip, ClipId, DriveId, Fill, VehicleId }
-import ./kit { Kit }
+import ./kit { Kit, Speed }
 
 // Something that footage can be read from.
 pub type Device = card(CardId) | drive(DriveId)
@@ -59,6 +59,13 @@ pub fn Board.new(equipment: Kit) -> Board {
 }
 
 pub fn Board.drive(self, id: DriveId) -> read DriveState { @drives[Int(id)] }
+
+pub fn Board.speed_of(self, device: Device) -> Speed {
+  match device {
+    :card(id) => @kit.card(id).speed
+    :drive(id) => @kit.drive(id).speed
+  }
+}
 
 pub fn Board.apply(edit self, entry: Entry) {
   match entry {

@@ -1,0 +1,79 @@
+// The rule for taking a copy away from a slow drive: an idle one has to be able to make and verify
+// it in under half the time that the slow one still needs. The margin keeps two drives from handing
+// a copy back and forth.
+import ./board { Board, Device, Job }
+import ./footage { Clip, DriveId }
+import ./kit { Speed, time_to_move }
+
+// Returns the quickest job with which one of the idle drives may overtake `slow`. `rivals` are the
+// other drives that are making its clip, and `traffic` is all the jobs that are under way.
+pub fn overtaker(
+  view: Board,
+  slow: Job,
+  idle: [DriveId],
+  rivals: [DriveId],
+  traffic: [Job],
+) -> Job? {
+  others = traffic.filter(job => job.drive != slow.drive or job.clip.id != slow.clip.id)
+  var best: Job? = none, limit = time_needed(view, slow, others) / 2
+  for id in idle {
+    blocks_done = view.drive(id).jobs.get(slow.clip.id)?.blocks_done else 0
+    for source in sources(view, slow.clip) {
+      job = Job { drive: id, clip: slow.clip, stage: :copying(source), blocks_done }
+      if view.is_surplus(job, rivals) { break }
+
+      // The slow copy only gets out of the way if the clip can do without it.
+      gives_way = view.is_surplus(slow, rivals + [id])
+      time = time_needed(view, job, if gives_way { others } else { traffic })
+      if time < limit and view.can_spare_room(slow.clip, id, slow.drive) {
+        best = job
+        limit = time
+      }
+    }
+  }
+
+  best
+}
+
+// They're in the kit's order, and not that of the news, so that stations break ties alike.
+fn sources(view: Board, clip: Clip) -> List<Device> {
+  holders = view.ledger.receipts(clip.id).map(receipt => receipt.drive).sorted_by(id => Int(id))
+  devices = holders.map(id => Device.drive(id)) + [Device.card(clip.id.card)]
+  devices.filter(device => view.can_read(device, clip.id))
+}
+
+// Returns how long a job needs until it's verified, as it shares its devices with the others.
+pub fn time_needed(view: Board, job: Job, others: [Job]) -> Duration {
+  target = Device.drive(job.drive)
+  var copying = time_to_move(to_copy(job), pace(view, job))
+  if job.stage is :copying(source) { copying = max(copying, time_on(view, source, job, others)) }
+  reading_back = time_to_move(to_read_back(job), view.speed_of(target))
+  max(copying + reading_back, time_on(view, target, job, others))
+}
+
+// Returns how long a device takes over a job's megabytes, and what it moves for others meanwhile.
+// Jobs take turns, but one that's held back by its other end misses some of them.
+fn time_on(view: Board, device: Device, job: Job, others: [Job]) -> Duration {
+  speed = view.speed_of(device)
+  own = megabytes_on(device, job)
+  meanwhile = others.sum(other => {
+    theirs = pace(view, other)
+    min(megabytes_on(device, other), own * theirs / max(speed - theirs, theirs))
+  })
+
+  time_to_move(own + meanwhile, speed)
+}
+
+// Returns a job's speed when it has its devices to itself.
+fn pace(view: Board, job: Job) -> Speed {
+  speed = view.speed_of(:drive(job.drive))
+  if job.stage is :copying(source) { min(speed, view.speed_of(source)) } else { speed }
+}
+
+fn megabytes_on(device: Device, job: Job) -> Int {
+  if device == :drive(job.drive) { return to_copy(job) + to_read_back(job) }
+  if job.stage == :copying(device) { to_copy(job) } else { 0 }
+}
+
+fn to_copy(job: Job) -> Int { job.clip.megabytes_after(job.blocks_done) }
+fn to_read_back(job: Job) -> Int { job.clip.megabytes_after(job.blocks_read_back) }

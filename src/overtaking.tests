@@ -1,0 +1,69 @@
+import ./footage { CardId }
+import ./samples
+
+// Drive 0 is slow, and shares its vehicle with drive 1. The card holds two clips of 6,400 MB.
+fn sample_board(card_speed: Speed = 400) -> Board {
+  var view = Board(samples.equipment([(0, 40), (0, 400), (1, 400), (2, 800)], card_speed))
+  view.apply(:card_inserted(samples.fill([6400, 6400])))
+  view
+}
+
+fn from_card(drive: Int, position: Int = 1, blocks_done: Int = 0) -> Job {
+  clip = samples.clip(position: position, megabytes: 6400)
+  Job { drive: DriveId(drive), clip, stage: :copying(:card(CardId(0))), blocks_done }
+}
+
+fn reading_back(blocks_read_back: Int) -> Job {
+  Job { ..from_card(0), stage: :verifying, blocks_done: 100, blocks_read_back }
+}
+
+fn overtaker_among(view: Board, slow: Job, idle: [Int], rivals: [Int] = []) -> Job? {
+  overtaker(view, slow, idle.map(id => DriveId(id)), rivals.map(id => DriveId(id)), [slow])
+}
+
+test "a job needs time for what it has left to copy and read back" {
+  expect time_needed(sample_board(), from_card(0), []) == 160s + 160s
+  expect time_needed(sample_board(100), from_card(1, blocks_done: 50), []) == 32s + 16s
+  expect time_needed(sample_board(), reading_back(75), []) == 40s
+}
+
+test "jobs that share a device hold each other up, for as long as both last" {
+  view = sample_board(card_speed: 200)
+  expect time_needed(view, from_card(0), [from_card(0, position: 2)]) == 640s
+  expect time_needed(view, from_card(1), [from_card(2, position: 2)]) == 64s + 16s
+  expect time_needed(view, from_card(1), [from_card(2, position: 2, blocks_done: 75)]) == 40s + 16s
+  expect time_needed(view, from_card(1), [from_card(0, position: 2)]) == 40s + 16s
+}
+
+test "exactly half the time isn't enough" {
+  expect overtaker_among(sample_board(), reading_back(59), idle: [1]) == from_card(1)
+  expect overtaker_among(sample_board(), reading_back(60), idle: [1]) is none
+}
+
+test "a drive's part of the clip counts, and is carried on from" {
+  var view = sample_board()
+  view.apply(:job_changed(Job { ..from_card(1, blocks_done: 50), stage: :paused }))
+  expect overtaker_among(view, reading_back(60), idle: [1]) == from_card(1, blocks_done: 50)
+}
+
+test "the quickest drive is chosen, from the vehicles that lack the clip" {
+  expect overtaker_among(sample_board(), from_card(0), idle: [1, 2, 3]) == from_card(3)
+  expect overtaker_among(sample_board(), from_card(0), idle: [0, 2], rivals: [3]) == from_card(2)
+  expect overtaker_among(sample_board(), from_card(3), idle: [1], rivals: [0]) is none
+}
+
+test "a verified copy is relayed if the card is too slow" {
+  var view = sample_board(card_speed: 20)
+  expect overtaker_among(view, from_card(0), idle: [1]) is none
+
+  view.apply(:verified(samples.receipt(from_card(0).clip, on_drive: 2, in_vehicle: 1)))
+  expect overtaker_among(view, from_card(0), idle: [1])?.stage == :copying(:drive(DriveId(2)))
+}
+
+test "a slow copy that's still needed goes on sharing the card" {
+  equipment = samples.equipment([(0, 90), (0, 9000), (1, 9000)], card_speed: 100)
+  var view = Board(equipment)
+  view.apply(:card_inserted(samples.fill([6400])))
+  expect overtaker_among(view, from_card(0), idle: [1]) == from_card(1)
+  expect overtaker_among(view, from_card(0), idle: [2]) is none
+}
