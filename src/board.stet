@@ -12,13 +12,20 @@ pub type Device = card(CardId) | drive(DriveId)
 pub type Stage = copying(source: Device) | verifying | paused
 
 // A copy that has begun and isn't verified yet. It holds room on its drive, even while it's paused.
+// Only its own station knows how far it has got, so no drive overtakes it until it's offered.
 pub data Job {
   drive: DriveId,
   clip: Clip,
   stage: Stage,
   blocks_done: Int = 0,
   blocks_read_back: Int = 0,
+  offered_to: DriveId? = none,
+  is_overtaking: Bool = false,
 }
+
+pub type JobId = (DriveId, ClipId)
+
+pub fn Job.id(self) -> JobId { (@drive, @clip.id) }
 
 pub type Entry =
   | card_inserted(Fill)
@@ -26,6 +33,7 @@ pub type Entry =
   | drive_unplugged(DriveId)
   | drive_plugged(DriveId)
   | job_changed(Job)
+  | offer_changed(Job)
   | job_dropped(DriveId, ClipId)
   | verified(Receipt)
 
@@ -79,7 +87,7 @@ pub fn Board.apply(edit self, entry: Entry) {
     :card_removed(id) => @cards[Int(id)] = none
     :drive_unplugged(id) => @drives[Int(id)].is_plugged = false
     :drive_plugged(id) => @drives[Int(id)].is_plugged = true
-    :job_changed(job) => {
+    :job_changed(job) | :offer_changed(job) => {
       edit state = @drives[Int(job.drive)]
       if not state.jobs.has(job.clip.id) { state.free_megabytes -= job.clip.megabytes }
       state.jobs[job.clip.id] = job
@@ -135,9 +143,6 @@ fn Board.room_by_vehicle(self) -> List<Int> {
   room
 }
 
-// Returns the total size of the copies that the shoot still needs.
-fn Board.megabytes_needed(self) -> Int { @kit.copies * @unsafe_megabytes - @unsafe_held.sum() }
-
 // Says whether a free choice of vehicles could leave late clips with too few that have room. A
 // vehicle's room is only of use for footage that it doesn't hold yet, however much there is.
 pub fn Board.is_room_tight(self) -> Bool {
@@ -146,40 +151,68 @@ pub fn Board.is_room_tight(self) -> Bool {
 
   var usable = 0
   for at, held in @unsafe_held { usable += min(room[at], @unsafe_megabytes - held) }
+  needed = @kit.copies * @unsafe_megabytes - @unsafe_held.sum()
 
   // With a spare vehicle and ample room, the margin would be all of the unsafe footage.
-  usable - @megabytes_needed() < @unsafe_megabytes / 2
+  usable - needed < @unsafe_megabytes / 2
 }
 
-// Says whether a clip can go on `target` in place of `other`, just for speed, and leave room for
-// the rest of the shoot.
-pub fn Board.can_spare_room(self, clip: Clip, target: DriveId, other: DriveId) -> Bool {
-  state = @drive(target)
-  if clip.megabytes > state.free_megabytes and not state.jobs.has(clip.id) { return false }
+// Says whether a job that's only there for speed leaves room for the rest of the shoot. It takes
+// the place of one on the drive `replaced`, and `others` are the jobs that go on.
+pub fn Board.can_spare_room(self, job: Job, replaced: DriveId, others: [Job]) -> Bool {
+  state = @drive(job.drive)
+  if job.clip.megabytes > state.free_megabytes and not state.jobs.has(job.clip.id) { return false }
 
-  vehicle = @kit.drive(target).vehicle
-  needed = @megabytes_needed() - clip.megabytes
+  rest = @rest_after([job] + others)
   var usable = 0, roomy = List<VehicleId>()
-  for at, held in @unsafe_held {
-    id = VehicleId(at)
-    lacking = @unsafe_megabytes - held - (if id == vehicle { clip.megabytes } else { 0 })
-    wanted = min(lacking, needed)
-    rooms = @kit.drives
-      .filter(info => info.vehicle == id)
-      .map(info => @room_on(info.id) - (if info.id == target { clip.megabytes } else { 0 }))
-
-    fitting = sure_to_fit(wanted, rooms, @kit.largest_clip_megabytes)
+  for at, held in rest.held {
+    drives = @kit.drives.filter(info => info.vehicle == VehicleId(at))
+    rooms = drives.map(info => rest.rooms[Int(info.id)])
+    fitting = sure_to_fit(rest.megabytes - held, rooms, @kit.largest_clip_megabytes)
     usable += fitting
-    if fitting == wanted { roomy.push(id) }
+    if fitting == rest.megabytes - held { roomy.push(VehicleId(at)) }
   }
 
   // Nothing is lost if this vehicle, or enough others, can still take all that they lack.
+  vehicle = @kit.drive(job.drive).vehicle
   if roomy.has(vehicle) or roomy.size >= @kit.copies { return true }
 
-  // When room is tight, the vehicles have to fill evenly.
+  // A clip only moves to a fuller vehicle if room is far from tight, as `is_room_tight` reckons it.
   room = @room_by_vehicle()
-  is_even = room[Int(vehicle)] >= room[Int(@kit.drive(other).vehicle)]
-  usable >= needed and (is_even or not @is_room_tight())
+  is_fuller = room[Int(vehicle)] < room[Int(@kit.drive(replaced).vehicle)]
+  needed = @kit.copies * rest.megabytes - rest.held.sum()
+  usable - needed >= if is_fuller { rest.megabytes / 2 } else { 0 }
+}
+
+// The footage that will still be short of copies, how much of it each vehicle will hold, and the
+// room that each drive will have.
+type Rest { megabytes: Int, held: List<Int>, rooms: List<Int> }
+
+// Returns what's left to fit once these jobs are verified, and all others are erased.
+fn Board.rest_after(self, jobs: [Job]) -> Rest {
+  var rest = Rest {
+    megabytes: @unsafe_megabytes,
+    held: @unsafe_held,
+    rooms: @kit.drives.map(info => @room_on(info.id)),
+  }
+
+  var holders = Map<ClipId, Set<VehicleId>>()
+  for job in jobs.sorted_by(job => @precedence(job)) {
+    clip = job.clip
+    vehicle = @kit.drive(job.drive).vehicle
+    edit vehicles = holders.get_or_insert_by(clip.id, () => @vehicles_with(clip.id))
+    if vehicles.size >= @kit.copies or vehicles.has(vehicle) { continue }
+
+    vehicles.add(vehicle)
+    rest.rooms[Int(job.drive)] -= clip.megabytes
+    rest.held[Int(vehicle)] += clip.megabytes
+    if vehicles.size == @kit.copies {
+      rest.megabytes -= clip.megabytes
+      for id in vehicles { rest.held[Int(id)] -= clip.megabytes }
+    }
+  }
+
+  rest
 }
 
 // Returns how many of the wanted megabytes are sure to fit on drives with these rooms. Clips can't
@@ -208,22 +241,48 @@ pub fn Board.can_read(self, source: Device, clip: ClipId) -> Bool {
   }
 }
 
+fn Board.vehicles_with(self, clip: ClipId) -> Set<VehicleId> {
+  Set.of(@ledger.receipts(clip).map(receipt => receipt.vehicle))
+}
+
 // Says whether a job would add nothing to the verified copies and those that `rivals` are making.
 pub fn Board.is_surplus(self, job: Job, rivals: [DriveId]) -> Bool {
-  var vehicles = Set.of(@ledger.receipts(job.clip.id).map(receipt => receipt.vehicle))
+  var vehicles = @vehicles_with(job.clip.id)
   for rival in rivals { vehicles.add(@kit.drive(rival).vehicle) }
   vehicles.size >= @kit.copies or vehicles.has(@kit.drive(job.drive).vehicle)
 }
 
-// Two stations may start the same copy before they hear from each other. The drive that's listed
-// first then keeps it, so they never both give way.
+// A clip has too many jobs when one is overtaken, or when two stations start the same copy before
+// they hear from each other. The jobs are put in one order, so they never all give way.
 pub fn Board.should_give_way(self, job: Job) -> Bool {
-  rivals =
-    @kit.drives[..Int(job.drive)].map(info => info.id).filter(id => @is_making(id, job.clip.id))
+  rivals = @kit.drives.map(info => info.id).filter(id => {
+    id != job.drive
+      and @running_job(id, job.clip.id) is some(other)
+      and @precedence(other) < @precedence(job)
+  })
+
   @is_surplus(job, rivals)
 }
 
-pub fn Board.is_making(self, id: DriveId, clip: ClipId) -> Bool {
+fn Board.precedence(self, job: Job) -> (Bool, Bool, Int) {
+  (@is_overtaken(job), not job.is_overtaking, Int(job.drive))
+}
+
+// Says whether a job's offer has been taken up.
+pub fn Board.is_overtaken(self, job: Job) -> Bool {
+  id = job.offered_to else return false
+  @running_job(id, job.clip.id) is not none
+    or @ledger.receipts(job.clip.id).any(receipt => receipt.drive == id)
+}
+
+fn Board.running_job(self, id: DriveId, clip: ClipId) -> read Job? {
   state = @drive(id)
-  state.is_plugged and state.jobs.get(clip) is some(job) and job.stage != :paused
+  job = try state.jobs.get(clip)
+  if state.is_plugged and job.stage != :paused { job } else { none }
+}
+
+// A drive that's only being relayed from is idle too.
+pub fn Board.is_idle(self, id: DriveId) -> Bool {
+  state = @drive(id)
+  state.is_plugged and state.jobs.all((_, job) => job.stage == :paused)
 }

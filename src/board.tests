@@ -56,13 +56,44 @@ test "of too many jobs for a clip, the first drives in separate vehicles keep th
   expect not view.should_give_way(job_on(1))
 }
 
-// Each drive is given as its vehicle and size. Can drive 0 take the first clip from drive 1?
-fn can_spare(copies: Int, drives: [(Int, Capacity)], sizes: [ClipSize]) -> Bool {
+test "an overtaking job keeps its place, and the one that it overtakes gives way first" {
+  jobs = [
+    Job { ..job_on(0), offered_to: DriveId(3) },
+    job_on(1),
+    job_on(2),
+    Job { ..job_on(3), is_overtaking: true },
+  ]
+
+  var view = empty_board()
+  for job in jobs { view.apply(:job_changed(job)) }
+  expect jobs.map(job => view.should_give_way(job)) == [true, false, true, false]
+}
+
+test "an offer changes nothing until it's taken up" {
+  jobs = [Job { ..job_on(0), offered_to: DriveId(3) }, job_on(1)]
+  var view = empty_board()
+  for job in jobs { view.apply(:job_changed(job)) }
+  expect jobs.map(job => view.should_give_way(job)) == [false, true]
+}
+
+// Each drive is given as its vehicle and size. Can drive 0 take the first clip from drive 1, while
+// the `others` are copying it too?
+fn can_spare(
+  copies: Int,
+  drives: [(Int, Capacity)],
+  sizes: [ClipSize],
+  others: [Int] = [],
+) -> Bool {
   var equipment = samples.equipment(drives.map(((vehicle, _)) => (vehicle, 100)))
   equipment.copies = copies
   for at, (_, megabytes) in drives { equipment.drives[at].megabytes = megabytes }
   view = Board(samples.expecting(equipment, [samples.listed(sizes)]))
-  view.can_spare_room(samples.clip(megabytes: sizes[0]), DriveId(0), DriveId(1))
+  clip = samples.clip(megabytes: sizes[0])
+  view.can_spare_room(
+    Job { ..job_on(0), clip },
+    DriveId(1),
+    others.map(id => Job { ..job_on(id), clip }),
+  )
 }
 
 test "a drive can spare the room for a clip that just fits, if nothing else needs it" {
@@ -87,6 +118,11 @@ test "when room is tight, a clip only moves to a vehicle with as much" {
   expect not can_spare(2, [(0, 7000), (1, 8000), (2, 8000)], List.filled(100, 100))
   expect can_spare(2, [(0, 8000), (1, 7000), (2, 8000)], List.filled(100, 100))
   expect can_spare(2, [(0, 4000), (0, 4000), (1, 7000), (2, 8000)], List.filled(100, 100))
+}
+
+test "two vehicles' last room doesn't go to the same clip" {
+  expect not can_spare(2, [(0, 100), (1, 9000), (2, 100)], [100, 100], others: [2])
+  expect can_spare(2, [(0, 100), (1, 9000), (2, 200)], [100, 100], others: [2])
 }
 
 type SmallSize = Int where 1 <= it <= 12

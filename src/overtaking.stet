@@ -14,18 +14,25 @@ pub fn overtaker(
   rivals: [DriveId],
   traffic: [Job],
 ) -> Job? {
-  others = traffic.filter(job => job.drive != slow.drive or job.clip.id != slow.clip.id)
+  others = traffic.filter(job => job.id() != slow.id())
   var best: Job? = none, limit = time_needed(view, slow, others) / 2
   for id in idle {
     blocks_done = view.drive(id).jobs.get(slow.clip.id)?.blocks_done else 0
     for source in sources(view, slow.clip) {
-      job = Job { drive: id, clip: slow.clip, stage: :copying(source), blocks_done }
+      job = Job {
+        drive: id,
+        clip: slow.clip,
+        stage: :copying(source),
+        blocks_done,
+        is_overtaking: true,
+      }
+
       if view.is_surplus(job, rivals) { break }
 
       // The slow copy only gets out of the way if the clip can do without it.
-      gives_way = view.is_surplus(slow, rivals + [id])
-      time = time_needed(view, job, if gives_way { others } else { traffic })
-      if time < limit and view.can_spare_room(slow.clip, id, slow.drive) {
+      going_on = if view.is_surplus(slow, rivals + [id]) { others[..] } else { traffic }
+      time = time_needed(view, job, going_on)
+      if time < limit and view.can_spare_room(job, slow.drive, going_on) {
         best = job
         limit = time
       }

@@ -13,6 +13,10 @@ fn from_card(drive: Int, position: Int = 1, blocks_done: Int = 0) -> Job {
   Job { drive: DriveId(drive), clip, stage: :copying(:card(CardId(0))), blocks_done }
 }
 
+fn overtaking_from_card(drive: Int, blocks_done: Int = 0) -> Job {
+  Job { ..from_card(drive, blocks_done: blocks_done), is_overtaking: true }
+}
+
 fn reading_back(blocks_read_back: Int) -> Job {
   Job { ..from_card(0), stage: :verifying, blocks_done: 100, blocks_read_back }
 }
@@ -36,19 +40,21 @@ test "jobs that share a device hold each other up, for as long as both last" {
 }
 
 test "exactly half the time isn't enough" {
-  expect overtaker_among(sample_board(), reading_back(59), idle: [1]) == from_card(1)
+  expect overtaker_among(sample_board(), reading_back(59), idle: [1]) == overtaking_from_card(1)
   expect overtaker_among(sample_board(), reading_back(60), idle: [1]) is none
 }
 
 test "a drive's part of the clip counts, and is carried on from" {
   var view = sample_board()
   view.apply(:job_changed(Job { ..from_card(1, blocks_done: 50), stage: :paused }))
-  expect overtaker_among(view, reading_back(60), idle: [1]) == from_card(1, blocks_done: 50)
+  expect overtaker_among(view, reading_back(60), idle: [1])
+    == overtaking_from_card(1, blocks_done: 50)
 }
 
 test "the quickest drive is chosen, from the vehicles that lack the clip" {
-  expect overtaker_among(sample_board(), from_card(0), idle: [1, 2, 3]) == from_card(3)
-  expect overtaker_among(sample_board(), from_card(0), idle: [0, 2], rivals: [3]) == from_card(2)
+  expect overtaker_among(sample_board(), from_card(0), idle: [1, 2, 3]) == overtaking_from_card(3)
+  expect overtaker_among(sample_board(), from_card(0), idle: [0, 2], rivals: [3])
+    == overtaking_from_card(2)
   expect overtaker_among(sample_board(), from_card(3), idle: [1], rivals: [0]) is none
 }
 
@@ -64,6 +70,6 @@ test "a slow copy that's still needed goes on sharing the card" {
   equipment = samples.equipment([(0, 90), (0, 9000), (1, 9000)], card_speed: 100)
   var view = Board(equipment)
   view.apply(:card_inserted(samples.fill([6400])))
-  expect overtaker_among(view, from_card(0), idle: [1]) == from_card(1)
+  expect overtaker_among(view, from_card(0), idle: [1]) == overtaking_from_card(1)
   expect overtaker_among(view, from_card(0), idle: [2]) is none
 }

@@ -2,10 +2,23 @@
 // so stations with the same board divide the work with no leader and no bargaining.
 //
 // The plan goes through the missing copies from the most urgent to the least, and books each on the
-// route that would finish it first. A copy whose route is busy waits for a later plan.
-import ./board { Board, Device, Job, Waiting }
-import ./footage { Clip, DriveId, VehicleId }
+// route that would finish it first. A copy whose route is busy waits for a later plan. A drive
+// that a card leaves with nothing to start may overtake one of its slow copies.
+import ./board { Board, Device, Job, JobId, Waiting }
+import ./footage { CardId, Clip, DriveId, VehicleId }
 import ./kit { DriveInfo, Speed, time_to_move }
+import ./overtaking
+
+// What a station knows beyond its board. The others learn what follows from it through its offers.
+pub data Insight {
+  own_jobs: Map<JobId, Job> = Map(),  // Those that are running, as far as they've really got.
+
+  // Drives whose stations gave them work before an offer could have reached them.
+  just_idle: Set<DriveId> = Set(),
+}
+
+// `offers` names the drive that's to overtake a running job.
+pub data Plan { starts: List<Job>, offers: Map<JobId, DriveId> }
 
 // The work that's booked on one card or drive.
 type Lane {
@@ -26,22 +39,28 @@ type Route { source: Source, target: DriveId, blocks_done: Int, finish: Duration
 
 type Draft {
   view: read Board,
+  insight: read Insight,
   card_lanes: List<Lane>,
   drive_lanes: List<Lane>,
   free_megabytes: List<Int>,  // For each drive.
   is_room_tight: Bool,
   starts: List<Job> = [],
+  offers: Map<JobId, DriveId> = Map(),
 }
 
-pub fn plan(view: Board) -> List<Job> {
-  var draft = Draft(view)
+pub fn plan(view: Board, insight: Insight) -> Plan {
+  var draft = Draft(view, insight)
   running = view.running_jobs()
   for job in running { draft.count_as_behind(job) }
+  var served = Set<CardId>()
   for waiting in by_urgency(view) {
-    draft.book_card(waiting, running.filter(job => job.clip.id.card == waiting.fill.card))
+    card = waiting.fill.card
+    served.add(card)
+    draft.book_card(waiting, running.filter(job => job.clip.id.card == card))
+    draft.overtake_slow_copies(card, served, running)
   }
 
-  draft.starts
+  Plan { starts: draft.starts, offers: draft.offers }
 }
 
 // Finishing the card with the least work left first gives the shortest average wait.
@@ -55,9 +74,10 @@ fn by_urgency(view: Board) -> List<read Waiting> {
   cards
 }
 
-fn Draft.new(view: Board) -> Draft {
+fn Draft.new(view: Board, insight: Insight) -> Draft {
   Draft {
     view,
+    insight,
     card_lanes: view.kit.cards.map(info => Lane { speed: info.speed }),
     drive_lanes: view.kit.drives.map(info => Lane { speed: info.speed }),
     free_megabytes: view.kit.drives.map(info => view.drive(info.id).free_megabytes),
@@ -199,18 +219,91 @@ fn Draft.book(edit self, edit spread: Spread, route: Route) {
     blocks_done: route.blocks_done,
   }
 
-  if route.is_open {
-    @starts.push(job)
-    @reserve_speed(job)
-  }
+  if route.is_open { @start(job) }
+  @set_aside_for(job)
+  spread.vehicles.push(@view.kit.drive(job.drive).vehicle)
+  spread.sources.push(Source { device: :drive(job.drive), ready: route.finish })
+}
 
+fn Draft.start(edit self, job: Job) {
+  @starts.push(job)
+  @reserve_speed(job)
+}
+
+fn Draft.set_aside_for(edit self, job: Job) {
   for (device, time) in @work(job) { @lane(device).ahead += time }
   if not @view.drive(job.drive).jobs.has(job.clip.id) {
     @free_megabytes[Int(job.drive)] -= job.clip.megabytes
   }
+}
 
-  spread.vehicles.push(@view.kit.drive(job.drive).vehicle)
-  spread.sources.push(Source { device: :drive(job.drive), ready: route.finish })
+// This comes after the card's own copies are booked, since a slow drive is a help while the fast
+// ones have those to make. `served` has this card and those that are more urgent.
+fn Draft.overtake_slow_copies(edit self, card: CardId, served: Set<CardId>, running: [Job]) {
+  if @unclaimed_drives(served, running).is_empty() { return }
+
+  var copies = running.filter(job => job.clip.id.card == card and not @view.should_give_way(job))
+  copies.extend(@starts.filter(job => job.clip.id.card == card))
+
+  // The longest goes first, by the board's figures, which every station has.
+  var queue = copies.sorted_by(job => -overtaking.time_needed(@view, job, []).micros())
+  while @next_overtaking(queue, copies, served, running) is some((slow, fast)) {
+    copies.push(fast)
+    if @view.is_surplus(slow, rivals_of(slow, copies)) {
+      queue.retain(job => job != slow)
+      copies.retain(job => job != slow)
+      @starts.retain(job => job != slow)
+    }
+
+    if running.has(slow) and not @offers.has(slow.id()) { @offers[slow.id()] = fast.drive }
+    @start(fast)
+    @set_aside_for(fast)
+  }
+}
+
+fn Draft.unclaimed_drives(self, served: Set<CardId>, running: [Job]) -> List<DriveId> {
+  @view.kit.drives.map(info => info.id).filter(id => {
+    @view.drive(id).is_plugged
+      and not @starts.any(job => job.drive == id)
+      and not running.any(job => job.drive == id and served.has(job.clip.id.card))
+  })
+}
+
+fn Draft.next_overtaking(
+  self,
+  queue: [Job],
+  copies: [Job],
+  served: Set<CardId>,
+  running: [Job],
+) -> (Job, Job)? {
+  unclaimed = @unclaimed_drives(served, running)
+  for slow in queue {
+    idle = unclaimed.filter(id => @may_overtake(id, slow))
+    if idle.is_empty() { continue }
+
+    // Progress is only used for the slow drive, so that it doesn't matter where the others are.
+    latest = @insight.own_jobs.get(slow.id()) else slow
+    var traffic = running.map(job => {
+      if job.drive == slow.drive { @insight.own_jobs.get(job.id()) else job } else { job }
+    })
+
+    traffic.extend(@starts)
+    fast = overtaking.overtaker(@view, latest, idle, rivals_of(slow, copies), traffic) else continue
+    return (slow, fast)
+  }
+
+  none
+}
+
+// An offer stays good if its drive takes on less urgent work, which it may do before it hears.
+fn Draft.may_overtake(self, id: DriveId, slow: Job) -> Bool {
+  if slow.offered_to == id { return true }
+  if @insight.own_jobs.has(slow.id()) { return @view.is_idle(id) or @insight.just_idle.has(id) }
+  @starts.has(slow) and @view.is_idle(id)
+}
+
+fn rivals_of(job: Job, copies: [Job]) -> List<DriveId> {
+  copies.filter(other => other.clip.id == job.clip.id and other != job).map(other => other.drive)
 }
 
 fn Lane.has_spare_speed(self) -> Bool { @speed_in_use < @speed }

@@ -2,9 +2,11 @@ import ./footage { CardId }
 import ./kit { Kit }
 import ./samples
 
+fn jobs_started(view: Board) -> List<Job> { plan(view, Insight {}).starts }
+
 // Describes each start as its card, its clip's size, its source and its drive.
 fn starts(view: Board) -> List<Text> {
-  plan(view).map(job => {
+  jobs_started(view).map(job => {
     :copying(source) = job.stage else panic("a plan only starts copies")
     from = match source {
       :card(_) => "card"
@@ -26,7 +28,7 @@ test "a slow card is read once, and its clips are relayed meanwhile" {
   var view = board_with(samples.equipment([(0, 400), (1, 400), (2, 400)]), [:card_inserted(fill)])
   expect starts(view) == ["0/900: card to 0"]
 
-  view.apply(:job_changed(plan(view)[0]))
+  view.apply(:job_changed(jobs_started(view)[0]))
   expect starts(view).is_empty()
 
   view.apply(:verified(samples.receipt(fill.clips[0], on_drive: 0, in_vehicle: 0)))
@@ -50,7 +52,7 @@ test "the card with the least work left gets the drives" {
 test "a nearly free card doesn't wait for a long copy of another" {
   equipment = samples.equipment([(0, 100), (1, 100)], card_speed: 200)
   var view = board_with(equipment, [:card_inserted(samples.fill([90_000], card: 0))])
-  for job in plan(view) { view.apply(:job_changed(job)) }
+  for job in jobs_started(view) { view.apply(:job_changed(job)) }
   expect starts(view).is_empty()
 
   view.apply(:card_inserted(samples.fill([100], card: 1)))
@@ -74,7 +76,7 @@ test "a paused copy is resumed, though its drive has no other room" {
   fill = samples.fill([900])
   paused = Job { drive: DriveId(1), clip: fill.clips[0], stage: :paused, blocks_done: 10 }
   equipment = samples.equipment([(0, 100), (1, 100)], megabytes: 900)
-  expect plan(board_with(equipment, [:card_inserted(fill), :job_changed(paused)]))
+  expect jobs_started(board_with(equipment, [:card_inserted(fill), :job_changed(paused)]))
     == [Job { ..paused, stage: :copying(:card(CardId(0))) }]
 }
 

@@ -234,7 +234,10 @@ fn Scene.expect_no_drive_could_halve_a_wait(self, now: Duration) {
     others = running.filter(job => job.clip == slow.clip and job.drive != slow.drive)
     holders = others.map(job => job.drive) + @view.ledger.receipts(slow.clip.id).map(it => it.drive)
     covered = Set.of(holders.map(id => @view.kit.drive(id).vehicle))
-    if covered.size >= @view.kit.copies { continue }
+    if covered.size >= @view.kit.copies or covered.has(@view.kit.drive(slow.drive).vehicle) {
+      continue  // The card isn't waiting on this copy.
+    }
+
     for info in @view.kit.drives {
       is_idle = @view.drive(info.id).is_plugged and not running.any(job => job.drive == info.id)
       if is_idle and not covered.has(info.vehicle) and @could_replace(slow, info, covered) {
@@ -276,7 +279,7 @@ fn author(entry: Entry, equipment: Kit) -> StationId {
     :card_inserted(fill) => equipment.card(fill.card).station
     :card_removed(id) => equipment.card(id).station
     :drive_unplugged(id) | :drive_plugged(id) | :job_dropped(id, _) => equipment.drive(id).station
-    :job_changed(job) => equipment.drive(job.drive).station
+    :job_changed(job) | :offer_changed(job) => equipment.drive(job.drive).station
     :verified(receipt) => equipment.drive(receipt.drive).station
   }
 }
@@ -284,7 +287,7 @@ fn author(entry: Entry, equipment: Kit) -> StationId {
 fn plan_after(entries: [Entry], equipment: Kit) -> List<Job> {
   var view = Board(equipment)
   for entry in entries { view.apply(entry) }
-  planner.plan(view)
+  planner.plan(view, planner.Insight {}).starts
 }
 
 // If they disagreed, each station could leave a copy to another forever.
@@ -309,6 +312,7 @@ test "the random shoots reach every kind of trouble" {
       match note {
         :damage_found(_, _) => seen.add("damage")
         :old_clearance_refused(_, _) => seen.add("old clearance")
+        :announced(:job_changed(job)) if job.is_overtaking => seen.add("overtaking")
         :announced(:job_changed(job)) if job.stage is :copying(:drive(_)) and job.blocks_done > 0 =>
           seen.add("resumed relay")
         else => continue
@@ -317,5 +321,5 @@ test "the random shoots reach every kind of trouble" {
   }
 
   expect seen.keys().sorted()
-    == ["all clear", "damage", "old clearance", "resumed relay", "withheld"]
+    == ["all clear", "damage", "old clearance", "overtaking", "resumed relay", "withheld"]
 }

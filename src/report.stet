@@ -95,12 +95,15 @@ fn obstacles(clip: Clip, equipment: Kit, result: Run) -> Text {
 
 // Returns a line for each thing that a station or the crew did, in order.
 pub fn timeline(equipment: Kit, result: Run) -> Text {
-  rows: List<List<Text>> =
-    result.timeline.map(((time, note)) => [clock(time), describe(note, equipment)])
+  var rows = List<List<Text>>()
+  for (time, note) in result.timeline {
+    if describe(note, equipment) is some(text) { rows.push([clock(time), text]) }
+  }
+
   "Timeline\n{unicode.format_table(rows, [:right])}\n"
 }
 
-fn describe(note: Note, equipment: Kit) -> Text {
+fn describe(note: Note, equipment: Kit) -> Text? {
   match note {
     :announced(:card_inserted(fill)) =>
       "card {equipment.card(fill.card).name} is handed in with fill {fill.number}"
@@ -109,6 +112,7 @@ fn describe(note: Note, equipment: Kit) -> Text {
     :announced(:drive_plugged(id)) => "{equipment.drive(id).name} is plugged in"
     :announced(:job_changed(job)) =>
       "{equipment.drive(job.drive).name} {describe_job(job, equipment)}"
+    :announced(:offer_changed(_)) => none  // The copy and the pause that follow tell the story.
     :announced(:job_dropped(id, clip)) =>
       "{equipment.drive(id).name} erases its unverified {equipment.folder(clip)}"
     :announced(:verified(receipt)) =>

@@ -1,12 +1,12 @@
 // The rules that every station follows. A station takes an event and returns what to do about it.
 // It has no clock, and learns of the other stations only from their messages.
-import ./board { Board, Device, Entry, Job }
+import ./board { Board, Device, Entry, Job, JobId }
 import ./clearance { Clearance }
 import ./drive { Receipt }
 import ./footage { CardId, Clip, ClipId, DriveId, Fill, StationId }
 import ./journal { Excerpt, Journal }
 import ./kit { Kit }
-import ./planner
+import ./planner { Insight }
 
 pub type Message = news(Excerpt<Entry>) | confirmation(entries_read: Size)
 
@@ -43,7 +43,10 @@ pub type Station {
   entries_read: List<Size>,  // From each station's journal.
 
   // Progress is only announced when a job changes its stage, so the board's counts are older.
-  progress: Map<(DriveId, ClipId), Progress> = Map(),
+  progress: Map<JobId, Progress> = Map(),
+
+  // Drives that were idle until news that hasn't been reviewed yet.
+  just_idle: Set<DriveId> = Set(),
 
   // These are repeated until the crew takes the card out.
   clearances: Map<CardId, Clearance> = Map(),
@@ -101,6 +104,7 @@ fn Station.announce(edit self, entry: Entry) {
 
 fn Station.read_news(edit self, from: StationId, excerpt: Excerpt<Entry>) {
   for entry in excerpt.after(@entries_read[Int(from)]) {
+    if entry is :job_changed(job) and @view.is_idle(job.drive) { @just_idle.add(job.drive) }
     @view.apply(entry)
     @entries_read[Int(from)] += 1
     @needs_review = true
@@ -123,7 +127,15 @@ fn Station.send_news(edit self) {
 fn Station.review(edit self) {
   @discard_leftovers()
   @clear_cards()
-  for job in planner.plan(@view) {
+  own_jobs = @view.running_jobs().filter(job => @view.kit.drive(job.drive).station == @id)
+  insight = Insight {
+    own_jobs: Map.of(own_jobs, job => (job.id(), @with_progress(job))),
+    just_idle: replace(edit @just_idle, Set()),
+  }
+
+  plan = planner.plan(@view, insight)
+  for id, job in insight.own_jobs { @update_offer(job, plan.offers.get(id)) }
+  for job in plan.starts {
     if @view.kit.drive(job.drive).station == @id {
       @announce(:job_changed(job))
       @advance(job)
@@ -131,6 +143,12 @@ fn Station.review(edit self) {
   }
 
   @needs_review = false
+}
+
+// An offer that has been taken up stands, since it's what makes this job the one to give way.
+fn Station.update_offer(edit self, job: Job, offered_to: DriveId?) {
+  if job.offered_to == offered_to or (offered_to is none and @view.is_overtaken(job)) { return }
+  @announce(:offer_changed(Job { ..job, offered_to }))
 }
 
 // A paused copy is kept until verified ones make it useless, since running ones may yet fail.
@@ -165,7 +183,7 @@ fn Station.clear_cards(edit self) {
 
 // Brings one of this station's running jobs up to date.
 fn Station.with_progress(self, job: Job) -> Job {
-  progress = @progress.get((job.drive, job.clip.id)) else panic("a running job has begun a step")
+  progress = @progress.get(job.id()) else panic("a running job has begun a step")
   Job { ..job, blocks_done: progress.blocks_done, blocks_read_back: progress.blocks_read_back }
 }
 
@@ -189,7 +207,7 @@ fn Station.advance(edit self, job: Job) {
     @announce(:job_changed(Job { ..job, stage: :verifying }))
   }
 
-  @progress[(job.drive, job.clip.id)] = Progress {
+  @progress[job.id()] = Progress {
     blocks_done: job.blocks_done,
     blocks_read_back: job.blocks_read_back,
   }
@@ -197,11 +215,17 @@ fn Station.advance(edit self, job: Job) {
   @actions.push(:begin(Step { drive: job.drive, clip: job.clip, work }))
 }
 
-fn Station.next_work(self, job: Job) -> Work? {
-  if not @view.drive(job.drive).is_plugged or @view.is_surplus(job, rivals: []) { return none }
+// A read-back hinders no other drive, and a pause would lose it, so only verified copies stop it.
+fn Station.should_stop(self, job: Job) -> Bool {
+  if job.blocks_read_back > 0 {
+    @view.is_surplus(job, rivals: [])
+  } else {
+    @view.should_give_way(job)
+  }
+}
 
-  // A read-back hinders no other drive, and a pause would lose it, so it gives way to no rival.
-  if job.blocks_read_back == 0 and @view.should_give_way(job) { return none }
+fn Station.next_work(self, job: Job) -> Work? {
+  if not @view.drive(job.drive).is_plugged or @should_stop(job) { return none }
   if job.blocks_read_back == job.clip.block_count() { return :verify }
   if job.blocks_done == job.clip.block_count() { return :read_back(job.blocks_read_back) }
 
