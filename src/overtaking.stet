@@ -42,10 +42,11 @@ pub fn overtaker(
   best
 }
 
-// They're in the kit's order, and not that of the news, so that stations break ties alike.
+// The first wins a tie, so their order mustn't depend on the news. The card leads, since a relay
+// can hold up a drive's read-back as well as its copying.
 fn sources(view: Board, clip: Clip) -> List<Device> {
   holders = view.ledger.receipts(clip.id).map(receipt => receipt.drive).sorted_by(id => Int(id))
-  devices = holders.map(id => Device.drive(id)) + [Device.card(clip.id.card)]
+  devices = [Device.card(clip.id.card)] + holders.map(id => Device.drive(id))
   devices.filter(device => view.can_read(device, clip.id))
 }
 

@@ -66,6 +66,12 @@ test "a verified copy is relayed if the card is too slow" {
   expect overtaker_among(view, from_card(0), idle: [1])?.stage == :copying(:drive(DriveId(2)))
 }
 
+test "the card is read if that's as quick as a relay" {
+  var view = sample_board()
+  view.apply(:verified(samples.receipt(from_card(0).clip, on_drive: 2, in_vehicle: 1)))
+  expect overtaker_among(view, from_card(0), idle: [1]) == overtaking_from_card(1)
+}
+
 test "a slow copy that's still needed goes on sharing the card" {
   equipment = samples.equipment([(0, 90), (0, 9000), (1, 9000)], card_speed: 100)
   var view = Board(equipment)
