@@ -111,20 +111,27 @@ test "a small card that's handed in later overtakes a large one" {
 }
 
 test "a two-second knock doesn't leave a card waiting on the slowest drive" {
-  var equipment =
-    samples.equipment([(0, 900), (1, 900), (1, 30)], card_speed: 900, megabytes: 1_000_000)
-  for edit info in equipment.drives { info.station = StationId(0) }
+  (red, blue, usb) = each((0, 1, 2), (0, 2, 1), (1, 2, 0))
+  var drives = List.filled(3, (1, Speed(900)))
+  drives[red] = (0, 900)
+  drives[usb] = (each(1, 2), 30)
+  var equipment = samples.equipment(drives, card_speed: 900, megabytes: 1_000_000)
+  if each(true, false) {
+    for edit info in equipment.drives { info.station = StationId(0) }
+  }
+
   fills: List<ListedFill> = [listed(List.filled(4, 10_000))]
-  script = Shoot {
+  var script = Shoot {
     kit: samples.expecting(equipment, fills),
     fills: [fills, []],
-    unplugged: [[], [Absence { at: 40, until: 42 }], []],
+    unplugged: [[], [], []],
     faults: Faults {},
   }
 
+  script.unplugged[blue] = [Absence { at: 40, until: 42 }]
   result = run(script, seed: 1)
   expect wipe_seconds(result)[0] is some(seconds) and seconds < 120
-  expect result.gear.drives.map(disk => disk.files.size) == [4, 4, 0]
+  expect [red, blue, usb].map(at => result.gear.drives[at].files.size) == [4, 4, 0]
 }
 
 // One copy of one clip is required. Drive 0 is slow and drive 1 is fast, unless they're swapped.
@@ -201,4 +208,50 @@ test "a late drive takes a clip over just when that halves the wait" (seed: Int)
     expect wiped <= slow_time + news
     expect copies_begun(result).size == 1 and fast_files == 0 and slow_files == 1
   }
+}
+
+// One copy is required. Drive 0 takes 320 s over a clip of 6,400 MB. Drive 1 takes 32 s, is in the
+// same vehicle, and isn't plugged in until `plugged_at`.
+fn slow_and_late(plugged_at: Int, take fills: List<List<ListedFill>>) -> Shoot {
+  equipment = Kit { ..samples.equipment([(0, 40), (0, 400)], card_speed: 400), copies: 1 }
+  Shoot {
+    kit: samples.expecting(equipment, fills.flat_map(of_card => of_card)),
+    fills,
+    unplugged: [[], [Absence { at: 0, until: plugged_at }]],
+    faults: Faults {},
+  }
+}
+
+test "an overtaken copy carries on from where it was if the fast drive drops out" {
+  var script = slow_and_late(100, [[listed([6400])], []])
+  script.unplugged[1].push(Absence { at: 110 })
+  result = run(script, seed: 1)
+  expect copies_begun(result).map(job => (Int(job.drive), job.blocks_done))
+    == [(0, 0), (1, 0), (0, 63)]
+  expect wipe_seconds(result) == [320 + 9]
+}
+
+test "an overtaken read-back loses nothing if the fast drive drops out" {
+  var script = slow_and_late(200, [[listed([6400])], []])
+  expect wipe_seconds(run(script, seed: 1)) == [200 + 32]
+
+  script.unplugged[1].push(Absence { at: 220 })
+  expect wipe_seconds(run(script, seed: 1)) == [320]
+}
+
+test "a slow copy is overtaken though a less urgent card has work for the fast drive" {
+  later = ListedFill { ..listed(List.filled(20, 3200)), shoot_seconds: 5 }
+  var script = slow_and_late(10, [[listed([6400])], [later]])
+  script.kit.drives[1].station = StationId(each(0, 1))
+  expect wipe_seconds(run(script, seed: 1))[0] is some(seconds) and seconds <= 10 + 32 + 16
+}
+
+test "a slow drive keeps its clip if a later one needs the fast drive's room" {
+  var script = slow_and_late(10, [[listed([6400]), listed([10_000])], []])
+  script.kit.drives[0].megabytes = 6400
+  script.kit.drives[1].megabytes = 16_399
+  expect wipe_seconds(run(script, seed: 1)) == [320, 320 + 50]
+
+  script.kit.drives[1].megabytes = 16_400
+  expect wipe_seconds(run(script, seed: 1)) == [10 + 32, 10 + 32 + 50]
 }

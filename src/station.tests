@@ -89,6 +89,35 @@ test "a station starts only its own share of the plan" {
   expect work_in(node.handle(news(from: 0, [:card_inserted(samples.fill([100]))]))).is_empty()
 }
 
+// Drive 0 is copying a clip of 100 blocks, and drive 1 is ten times as fast, but unplugged.
+fn slow_station() -> Station {
+  var node = Station(StationId(0), samples.equipment([(0, 40), (0, 400)], card_speed: 400))
+  _ = node.handle(news(from: 1, [:drive_unplugged(DriveId(1))]))
+  expect work_in(node.handle(:card_inserted(samples.fill([6400])))) == [from_card(0)]
+  node
+}
+
+fn Station.hear(edit self, take entry: Entry) {
+  excerpt = Excerpt<Entry> { first: @entries_read[1], entries: [entry] }
+  _ = @handle(:received(StationId(1), :news(excerpt)))
+}
+
+fn Station.offers(self) -> List<(Int, DriveId?)> {
+  @entries().filter_map(entry => {
+    if entry is :offer_changed(job) { (job.blocks_done, job.offered_to) } else { none }
+  })
+}
+
+test "a slow copy goes on until its offer is taken up, and the offer ends if the drive leaves" {
+  var node = slow_station()
+  _ = node.handle(ended(:block_copied))
+  node.hear(:drive_plugged(DriveId(1)))
+  expect work_in(node.handle(ended(:block_copied))) == [from_card(2)]
+
+  node.hear(:drive_unplugged(DriveId(1)))
+  expect node.offers() == [(1, DriveId(1)), (2, none)]
+}
+
 test "news is sent again until it's confirmed" {
   var node = station_at(0)
   first = node.handle(:drive_unplugged(own_drive))
