@@ -91,6 +91,16 @@ test "three clips fit twice each on three drives that hold two" {
   expect run(script, seed: 1).is_all_clear()
 }
 
+test "clips of one size fill three drives exactly, whatever their speeds" (seed: Int) {
+  var rng = random.new(seed)
+  count = 1 + rng.below(10)
+  first = rng.below(count + 1)
+  second = count - rng.below(first + 1)
+  clips_held: List<Int> = [first, second, 2 * count - first - second]
+  drives = clips_held.map(held => (Speed(5 + 300 * rng.below(3)), Capacity(1000 * held)))
+  expect run(three_vehicles(drives, List.filled(count, listed([1000]))), seed).is_all_clear()
+}
+
 test "with room to spare, a slow vehicle isn't used" {
   script =
     three_vehicles([(900, 50_000), (900, 50_000), (5, 90_000)], List.filled(10, listed([1000])))
