@@ -1,15 +1,7 @@
 # Notes
 
 ## Open questions
-- **Does a verified copy still count once its drive is unplugged?** Here it does: the copy was read
-  back in full, and drives have to be unplugged to go home. A drive that breaks later isn't
-  simulated, since that's what the copy in the other vehicle is for.
-- **How many copies are required?** The spec doesn't say. The crew chooses, and it's 2 if they don't.
-- **What does "soonest" mean when cards compete?** Here the card with the least copying left goes
-  first, so that the director gets some card back early. It's a rule of thumb, and not a search for
-  the best schedule. When room is tight, fitting the whole shoot comes before speed.
-- **Can a station fail?** The spec names only unplugged drives and lost messages, so stations never
-  crash and are never cut off for good.
+None.
 
 ## Rules that must always hold
 1. A card is cleared only when every clip on it has the required number of verified copies, each in
@@ -21,8 +13,14 @@
 5. Unplugged drives and lost messages only delay a card. If enough drives with room come back, the
    card is cleared, and an interrupted copy that's still needed carries on from where it stopped.
 6. The location list names exactly the drives that hold a verified copy of each clip.
+7. A card never waits on a slow copy that an idle drive with room to spare could make and verify in
+   under half the time.
 
 ## Other rules
+- A verified copy still counts once its drive is unplugged. A drive that breaks later isn't
+  simulated, since that's what the copy in the other vehicle is for.
+- Stations never crash, and are never cut off for good.
+- When room is tight, fitting the whole shoot comes before speed.
 - The camera is taken to write a checksum beside each clip, which is what a copy is verified against.
 - A station reads any number of cards at once, and any drive can copy from any station's cards and
   drives. Only cards and drives limit the speed. The network's faults hit messages, and not footage.
@@ -32,6 +30,16 @@
   and the report says what's missing and why.
 - Another drive may take over an unplugged drive's copy. The unfinished one is erased once verified
   copies make it useless, and is never listed as a location.
+- A drive is idle if it's writing and reading back nothing, though others may be relaying from it.
+  It starts any other copy that it can for the same card, or a more urgent one, before it overtakes.
+- The times that decide an overtaking allow for other copies on the same cards and drives. The block
+  of 64 MB that the slow drive is working on counts as still to do.
+- A drive has room to spare for a clip if its vehicle, or `copies` others, could still take all the
+  footage that they lack. Failing that, the rest of the shoot has to fit on the drives that are in,
+  with a clip's room wasted on each, and with half as much again as that footage to spare if the clip
+  would move to a fuller vehicle.
+- An overtaken copy pauses, unless it's being read back. A read-back goes on until verified copies
+  make it useless, and starts again if its own drive is unplugged.
 - Stations that haven't heard from each other yet may make a copy more than is required. It's kept.
 - Two clips in one fill may have the same name.
 - Names of stations, vehicles, drives and cards ignore case and surrounding spaces, and each is

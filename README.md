@@ -46,6 +46,12 @@ every drive, and starts those for its own. The plan (src/planner.stet) serves th
 work left first, and relays from verified copies when that's quicker than the card. A card's own
 station clears it, and the crew checks the clearance against the card before they wipe it.
 
+An idle drive with room to spare overtakes a slow copy if it can make and verify its own in under
+half the time that the slow one still needs (src/overtaking.stet). It carries on from any part that
+it has. Only the slow drive's station knows how far that has got, so it offers the copy, which takes
+a message each way. The slow copy is kept, in case the fast drive drops out, until verified copies
+make it useless.
+
 ## What's proved
 - A drive gives a receipt exactly when its copy is whole and has the camera's checksum. No other code
   can make one.
@@ -66,7 +72,9 @@ relays from an unverified copy.
 ## What's only tested
 On random shoots with every kind of fault: that a card is withheld only when no drive can take a
 missing copy, that stations agree on a plan, that the report matches the drives, and that no two
-clips share a path. Resuming, relaying and how soon cards come back are tested on examples.
+clips share a path. On random shoots with ample room and prompt messages: that no card waits on a
+copy that an idle drive could make in under half the time, and that a lone copy is otherwise left to
+finish. Resuming, relaying and how soon cards come back are tested on examples.
 
 The plan is a rule of thumb, so it isn't always the quickest. With drives that are almost exactly
 full, it can also miss a way to fit everything, and the card is then withheld. A shoot of 4,800 clips
