@@ -168,3 +168,47 @@ test "a fast drive overtakes a slow one in a third vehicle" with scenarios {
     expect run_command("-", input: input) == one_clip_cleared("0:02:12", "red (van), blue (car)")
   })
 }
+
+// Three fills of 1,000 MB go to three drives in separate vehicles.
+fn three_fills(drive_megabytes: Int, green_is_out: Str) -> Text {
+  drive = "\"station\": \"cart\", \"megabytes\": {drive_megabytes}, \"speed\": 100"
+  fill = `{"clips": [{"name": "C0001.MP4", "megabytes": 1000}]}`
+  """
+    \{"stations": ["cart"], "vehicles": ["van", "car", "bike"],
+      "drives": [
+        \{"name": "red", "vehicle": "van", {drive}},
+        \{"name": "blue", "vehicle": "car", {drive}},
+        \{"name": "green", "vehicle": "bike", {drive}, "unplugged": [{green_is_out}]}],
+      "cards": [\{"name": "A", "station": "cart", "speed": 100, "fills": [{fill}, {fill}, {fill}]}]}
+    """
+}
+
+test "no room is held back for a drive that's out, so a card can be withheld" with scenarios {
+  expected = """
+    Wipe clearances
+    card  fill  clips  handed in  verdict
+    A        1      1    0:00:00  cleared and wiped at 0:00:30
+    A        2      1    0:00:30  cleared and wiped at 0:01:00
+    A        3      1    0:01:00  DO NOT WIPE: 1 clip is short of copies
+
+    Clip locations
+    path on each drive         MB  verified on
+    A/fill-1/001/C0001.MP4  1,000  red (van), blue (car)
+    A/fill-2/001/C0001.MP4  1,000  red (van), blue (car)
+    A/fill-3/001/C0001.MP4  1,000  green (bike); needs 1 more, but red has no room and blue has no room
+
+    Messages: 2 sent, 0 lost
+
+    """
+
+  late = `{"at": 0, "until": 120}`
+  with_tool(() => {
+    expect run_command("-", input: three_fills(2000, late))
+      == CommandResult { exit_code: 1, stdout: expected }
+    expect run_command("-", input: three_fills(2000, "")).exit_code == 0
+
+    // README.md calls 3,000 MB enough, and any less isn't.
+    expect run_command("-", input: three_fills(2999, late)).exit_code == 1
+    expect run_command("-", input: three_fills(3000, late)).exit_code == 0
+  })
+}

@@ -194,6 +194,28 @@ test "every card is cleared if there's just enough room, and the drives come bac
   expect run_and_check(script, seed).is_all_clear()
 }
 
+// The first three drives travel separately. The rest may be of any size, and may never come back.
+test "every card is cleared with the room that README.md calls enough" (seed: Int) {
+  var script = random_shoot(seed), rng = random.stream(seed, 2)
+  if script.kit.drives.size < script.kit.copies { return }
+
+  for at in 0..script.kit.copies {
+    script.kit.drives[at].megabytes = script.kit.expected_megabytes
+    script.unplugged[at].retain(absence => absence.until is not none)
+  }
+
+  // Drives of very different speeds keep dropping out, so copies change hands again and again.
+  for edit info in script.kit.drives { info.speed = pick(edit rng, [2, 20, 100, 900]) }
+  for edit absences in script.unplugged {
+    for _ in 0..rng.below(30) {
+      at = rng.below(300)
+      absences.push(Absence { at, until: at + pick(edit rng, [1, 2, 10]) })
+    }
+  }
+
+  expect run_and_check(script, seed).is_all_clear()
+}
+
 // The shoot as an onlooker sees it, who also knows when each job began its present stage.
 type Scene { view: Board, since: Map<(DriveId, ClipId), Duration> = Map() }
 
