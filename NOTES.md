@@ -10,8 +10,9 @@ None.
 3. An old clearance never wipes a card that has been refilled.
 4. Different clips never overwrite each other, even with the same file name, and a verified copy is
    never changed or erased.
-5. Unplugged drives and lost messages only delay a card. If enough drives with room come back, the
-   card is cleared, and an interrupted copy that's still needed carries on from where it stopped.
+5. With enough room, unplugged drives and lost messages only delay a card, and an interrupted copy
+   that's still needed carries on from where it stopped. Room is enough when `copies` vehicles each
+   have a drive that could hold the whole shoot, and that comes back whenever it's unplugged.
 6. The location list names exactly the drives that hold a verified copy of each clip.
 7. A card never waits on a slow copy that an idle drive with room to spare could make and verify in
    under half the time.
@@ -20,7 +21,9 @@ None.
 - A verified copy still counts once its drive is unplugged. A drive that breaks later isn't
   simulated, since that's what the copy in the other vehicle is for.
 - Stations never crash, and are never cut off for good.
-- When room is tight, fitting the whole shoot comes before speed.
+- When room is tight, fitting the whole shoot comes before speed. But stations use the drives that are
+  in, and hold no room back for one that's out. So with less than enough room, an unplugged drive can
+  withhold a card for good, even if it comes back.
 - The camera is taken to write a checksum beside each clip, which is what a copy is verified against.
 - A station reads any number of cards at once, and any drive can copy from any station's cards and
   drives. Only cards and drives limit the speed. The network's faults hit messages, and not footage.
@@ -36,8 +39,8 @@ None.
   of 64 MB that the slow drive is working on counts as still to do.
 - A drive has room to spare for a clip if its vehicle, or `copies` others, could still take all the
   footage that they lack. Failing that, the rest of the shoot has to fit on the drives that are in,
-  with a clip's room wasted on each, and with half as much again as that footage to spare if the clip
-  would move to a fuller vehicle.
+  with the largest clip's room wasted on each. If the clip would move to a fuller vehicle, there
+  also has to be room left over for half of that footage.
 - An overtaken copy pauses, unless it's being read back. A read-back goes on until verified copies
   make it useless, and starts again if its own drive is unplugged.
 - Stations that haven't heard from each other yet may make a copy more than is required. It's kept.

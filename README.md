@@ -39,6 +39,19 @@ megabytes, and speeds in megabytes a second.
 | `cards` | Each has a `name`, the `station` that reads it, `speed` and `fills`. A fill has `clips`, each with a `name` and `megabytes`, and is handed in `shoot_seconds` (0 by default) after the start or the card's last wipe. |
 | `faults` | Optional. `lost_percent` and `repeated_percent` of messages and `damaged_percent` of copies are each from 0, the default, to 99. A message takes up to `max_delay_ms`, which is 10 by default. |
 
+## How much room is enough
+Every card is sure to be cleared if `copies` vehicles each have one drive that could hold the whole
+shoot, meaning every clip of every fill, and those drives come back whenever they're unplugged. The
+other drives can be of any size.
+
+With less, a card may be withheld, even if the drives have room to spare between them:
+- Stations can't know whether a drive will come back, so they use the drives that are in and hold no
+  room back. Say that three fills of 1,000 MB go to three drives of 2,000 MB in three vehicles. They
+  all fit, but if one drive is out for the first two fills, those fill the other two. The third fill
+  then has only one vehicle to go to, and is marked DO NOT WIPE. Drives of 3,000 MB are enough.
+- A clip can't be split between drives, and the plan can miss a way to fit everything.
+- Stations that haven't heard from each other yet may spend room on an extra copy.
+
 ## How it works
 There's no leader. Each station (src/station.stet) keeps a journal of its own cards and drives, and
 resends it until the others confirm it. From all the journals it builds a board, plans the copies for
@@ -70,12 +83,12 @@ clip is in fewer vehicles than the crew asked for. It also stops if a station ov
 relays from an unverified copy.
 
 ## What's only tested
-On random shoots with every kind of fault: that a card is withheld only when no drive can take a
-missing copy, that stations agree on a plan, that the report matches the drives, and that no two
-clips share a path. On random shoots with ample room and prompt messages: that no card waits on a
-copy that an idle drive could make in under half the time, and that a lone copy is otherwise left to
-finish. Resuming, relaying and how soon cards come back are tested on examples.
+On random shoots with every kind of fault: that every card is cleared if there's enough room, that a
+card is withheld only when no drive can take a missing copy, that stations agree on a plan, that the
+report matches the drives, and that no two clips share a path. On random shoots with ample room and
+prompt messages: that no card waits on a copy that an idle drive could make in under half the time,
+and that a lone copy is otherwise left to finish. Resuming, relaying and how soon cards come back are
+tested on examples.
 
-The plan is a rule of thumb, so it isn't always the quickest. With drives that are almost exactly
-full, it can also miss a way to fit everything, and the card is then withheld. A shoot of 4,800 clips
-on 8 drives takes about ten seconds to simulate.
+The plan is a rule of thumb, so it isn't always the quickest. A shoot of 4,800 clips on 8 drives
+takes about fifteen seconds to simulate.
