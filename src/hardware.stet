@@ -44,10 +44,13 @@ pub fn Hardware.new(equipment: Kit, damaged_percent: Chance, take rng: random.Rn
 
 pub fn Hardware.card(self, id: CardId) -> edit Card { @cards[Int(id)] }
 pub fn Hardware.drive(self, id: DriveId) -> edit Drive { @drives[Int(id)] }
-pub fn Hardware.is_plugged(self, id: DriveId) -> Bool { @cables[Int(id)].absences == 0 }
+pub fn Hardware.is_plugged(self, id: DriveId) -> Bool { @drive(id).is_plugged }
 
 // Returns false if the drive was out already.
 pub fn Hardware.unplug(edit self, id: DriveId) -> Bool {
+  claim not @is_plugged(id)
+
+  @drive(id).unplug()
   @cables[Int(id)].absences += 1
   @cables[Int(id)].absences == 1
 }
@@ -57,7 +60,9 @@ pub fn Hardware.plug(edit self, id: DriveId, now: Duration) -> Bool {
   edit cable = @cables[Int(id)]
   cable.absences -= 1
   cable.plugged_at = now
-  cable.absences == 0
+  if cable.absences > 0 { return false }
+  @drives[Int(id)].plug()
+  true
 }
 
 // Queues an operation's block, and returns the time at which to call `finish`. It returns none for
@@ -77,6 +82,11 @@ pub fn Hardware.queue_block(edit self, operation: Operation, now: Duration) -> D
 }
 
 pub fn Hardware.finish(edit self, operation: Operation) -> Outcome {
+  // However a station counts, its last step earns nothing unless the drive has read every block.
+  claim if result is :verified(_) {
+    (old self).drive(operation.step.drive).has_read_back(operation.step.clip)
+  }
+
   if not @is_connected(operation) { return :interrupted }
 
   step = operation.step
@@ -89,10 +99,19 @@ pub fn Hardware.finish(edit self, operation: Operation) -> Outcome {
 
       :block_copied
     }
-    :read_back(_) => :block_read_back
-    :verify => match @drive(step.drive).verify(step.clip) {
-      some(receipt) => :verified(receipt)
-      none => :damaged
+    :read_back(index) => {
+      @drive(step.drive).read_back(step.clip.id, index) catch _ {
+        panic("a station reads a copy back in order, and starts again after an unplugging")
+      }
+
+      :block_read_back
+    }
+    :verify => {
+      verdict = @drive(step.drive).verify(step.clip) catch _ {
+        panic("a station only asks for a receipt once every block has been read back")
+      }
+
+      if verdict is some(receipt) { :verified(receipt) } else { :damaged }
     }
   }
 }

@@ -56,6 +56,14 @@ test "a block is lost if its drive was out at any time, even if it's back" {
   expect gear.drive(first).files.is_empty()
 }
 
+test "a knock between two steps loses the read-back, though neither step was interrupted" {
+  var gear = bench()
+  for index in 0..2 { _ = gear.finish(copy_block(first, index)) }
+  for index in 0..2 { _ = gear.finish(operation_on(first, :read_back(index))) }
+  expect gear.unplug(first) and gear.plug(first, 0s)
+  expect gear.drive(first).verify(samples.clip()) fails :not_read_back
+}
+
 test "a card that doesn't hold the clip's fill can't be read" {
   var gear = bench()
   operation = copy_block(first, 0, source: :card(CardId(1)))

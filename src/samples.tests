@@ -15,10 +15,20 @@ pub fn write_whole(edit target: Drive, source: Clip) {
   }
 }
 
+pub fn read_whole(edit target: Drive, source: Clip) {
+  for index in 0..source.block_count() { target.read_back(source.id, index) }
+}
+
+pub fn verified_copy(edit target: Drive, source: Clip) -> Receipt? {
+  write_whole(edit target, source)
+  read_whole(edit target, source)
+  target.verify(source)
+}
+
 pub fn receipt(source: Clip, on_drive: Size, in_vehicle: Size) -> Receipt {
   var target = Drive(DriveId(on_drive), VehicleId(in_vehicle), source.megabytes)
-  write_whole(edit target, source) catch _ { panic("the drive is empty, and just large enough") }
-  target.verify(source) else panic("the copy is whole")
+  verdict = verified_copy(edit target, source) catch _ { panic("the drive is just large enough") }
+  verdict else panic("the copy is whole")
 }
 
 pub fn fill(sizes: [ClipSize], card: Size = 0, number: Int = 1) -> Fill {
