@@ -1,6 +1,8 @@
 // A station's picture of the whole shoot, built from every station's journal. Each card and each
 // drive is written about by one station only, so two stations that have read the same entries have
 // the same picture, however the journals were interleaved.
+part giving_way
+
 import ./clearance { Ledger }
 import ./drive { Receipt }
 import ./footage { CardId, Clip, ClipId, DriveId, Fill, VehicleId }
@@ -54,8 +56,14 @@ pub type Board {
   unsafe_megabytes: Int,
   unsafe_held: List<Int>,
 }
+  claim @kit.has_ids_in_order() and @drives.size == @kit.drives.size
+  claim every at, state in @drives {
+    every clip, job in state.jobs { Int(job.drive) == at and job.clip.id == clip }
+  }
 
 pub fn Board.new(equipment: Kit) -> Board {
+  proved require equipment.has_ids_in_order()
+
   Board {
     kit: equipment,
     ledger: Ledger(),
@@ -239,46 +247,6 @@ pub fn Board.can_read(self, source: Device, clip: ClipId) -> Bool {
     :card(id) => @cards[Int(id)] is some(waiting) and waiting.fill.number == clip.fill
     :drive(id) => @drive(id).is_plugged
   }
-}
-
-fn Board.vehicles_with(self, clip: ClipId) -> Set<VehicleId> {
-  Set.of(@ledger.receipts(clip).map(receipt => receipt.vehicle))
-}
-
-// Says whether a job would add nothing to the verified copies and those that `rivals` are making.
-pub fn Board.is_surplus(self, job: Job, rivals: [DriveId]) -> Bool {
-  var vehicles = @vehicles_with(job.clip.id)
-  for rival in rivals { vehicles.add(@kit.drive(rival).vehicle) }
-  vehicles.size >= @kit.copies or vehicles.has(@kit.drive(job.drive).vehicle)
-}
-
-// A clip has too many jobs when one is overtaken, or when two stations start the same copy before
-// they hear from each other. The jobs are put in one order, so they never all give way.
-pub fn Board.should_give_way(self, job: Job) -> Bool {
-  rivals = @kit.drives.map(info => info.id).filter(id => {
-    id != job.drive
-      and @running_job(id, job.clip.id) is some(other)
-      and @precedence(other) < @precedence(job)
-  })
-
-  @is_surplus(job, rivals)
-}
-
-fn Board.precedence(self, job: Job) -> (Bool, Bool, Int) {
-  (@is_overtaken(job), not job.is_overtaking, Int(job.drive))
-}
-
-// Says whether a job's offer has been taken up.
-pub fn Board.is_overtaken(self, job: Job) -> Bool {
-  id = job.offered_to else return false
-  @running_job(id, job.clip.id) is not none
-    or @ledger.receipts(job.clip.id).any(receipt => receipt.drive == id)
-}
-
-fn Board.running_job(self, id: DriveId, clip: ClipId) -> read Job? {
-  state = @drive(id)
-  job = try state.jobs.get(clip)
-  if state.is_plugged and job.stage != :paused { job } else { none }
 }
 
 // A drive that's only being relayed from is idle too.

@@ -6,14 +6,23 @@ pub type Copies = Int where it >= 1
 
 // The verified copies that a station has heard of.
 pub type Ledger { by_clip: Map<ClipId, List<Receipt>> = Map() }
+  claim every id, receipts in @by_clip {
+    every receipt in receipts { receipt.clip.id == id }
+  }
 
 pub fn Ledger.new() -> Ledger { Ledger {} }
 
 pub fn Ledger.add(edit self, receipt: Receipt) {
+  claim every other: Receipt { @has(other) == (other == receipt or (old self).has(other)) }
+
   @by_clip.get_or_insert(receipt.clip.id, []).push(receipt)
 }
 
 pub fn Ledger.receipts(self, id: ClipId) -> [Receipt] { @by_clip.get(id) else [] }
+
+pub spec fn Ledger.has(self, receipt: Receipt) -> Bool {
+  @by_clip.get(receipt.clip.id) is some(receipts) and receipts.has(receipt)
+}
 
 // Permission to wipe one fill of one card. `evidence` has a list of receipts for each of its clips.
 pub type Clearance {

@@ -30,6 +30,11 @@ pub data Kit {
   largest_clip_megabytes: Int,
 }
 
+pub spec fn Kit.has_ids_in_order(self) -> Bool {
+  (every at, info in @drives { Int(info.id) == at })
+    and every at, info in @cards { Int(info.id) == at }
+}
+
 pub fn Kit.drive(self, id: DriveId) -> read DriveInfo { @drives[Int(id)] }
 pub fn Kit.card(self, id: CardId) -> read CardInfo { @cards[Int(id)] }
 

@@ -73,6 +73,8 @@ Listing is Json
 pub data InvalidShoot { message: Text }
 
 pub fn parse(source: [u8]) -> Shoot {
+  claim if succeeds { result.kit.has_ids_in_order() }
+
   listing = json.decode_strict<Listing>(source) catch e { fail InvalidShoot { message: "{e}" } }
   stations = Names.of("station", listing.stations)
   vehicles = Names.of("vehicle", listing.vehicles)

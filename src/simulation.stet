@@ -52,6 +52,8 @@ type World {
 }
 
 pub fn run(script: Shoot, seed: Int) -> Run {
+  proved require script.kit.has_ids_in_order()
+
   var world = World(script, seed)
   for info in script.kit.drives {
     for absence in script.unplugged[Int(info.id)] {
@@ -70,6 +72,8 @@ pub fn run(script: Shoot, seed: Int) -> Run {
 }
 
 fn World.new(script: Shoot, seed: Int) -> World {
+  proved require script.kit.has_ids_in_order()
+
   World {
     script,
     stations: List.filled_by(script.kit.stations.size, at => Station(StationId(at), script.kit)),

@@ -56,6 +56,8 @@ pub type Station {
 }
 
 pub fn Station.new(id: StationId, equipment: Kit) -> Station {
+  proved require equipment.has_ids_in_order()
+
   Station {
     id,
     view: Board(equipment),
@@ -217,6 +219,10 @@ fn Station.advance(edit self, job: Job) {
 
 // A read-back hinders no other drive, and a pause would lose it, so only verified copies stop it.
 fn Station.should_stop(self, job: Job) -> Bool {
+  claim if result { @view.gives_way(job) }
+  claim if @view.can_do_without(job.drive, job.clip.id, []) { result }
+
+  proof board.more_copies_never_hurt(@view, job.clip.id, [], @view.drives_ahead_of(job))
   if job.blocks_read_back > 0 {
     @view.is_surplus(job, rivals: [])
   } else {
@@ -225,6 +231,13 @@ fn Station.should_stop(self, job: Job) -> Bool {
 }
 
 fn Station.next_work(self, job: Job) -> Work? {
+  // A job only pauses if it gives way, or its drive or its source is gone.
+  claim if result is none {
+    @view.gives_way(job)
+      or not @view.drive(job.drive).is_plugged
+      or (job.stage is :copying(source) and not @view.can_read(source, job.clip.id))
+  }
+
   if not @view.drive(job.drive).is_plugged or @should_stop(job) { return none }
   if job.blocks_read_back == job.clip.block_count() { return :verify }
   if job.blocks_done == job.clip.block_count() { return :read_back(job.blocks_read_back) }
