@@ -55,6 +55,9 @@ pub type Board {
   // much of that each vehicle holds.
   unsafe_megabytes: Int,
   unsafe_held: List<Int>,
+
+  // Every entry that this picture was built from, in order.
+  pub readonly applied: ProofOnly<List<Entry>> = proof_only([]),
 }
   claim @kit.has_ids_in_order() and @drives.size == @kit.drives.size
   claim every at, state in @drives {
@@ -84,6 +87,9 @@ pub fn Board.speed_of(self, device: Device) -> Speed {
 }
 
 pub fn Board.apply(edit self, entry: Entry) {
+  claim @applied == old @applied + [entry] and @kit == old @kit
+
+  @applied = proof_only(@applied + [entry])
   match entry {
     :card_inserted(fill) => {
       // The news of a copy can overtake the news of its card.

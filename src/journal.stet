@@ -21,7 +21,7 @@ pub fn Journal.confirm(edit self, peer: StationId, count: Size) {
   @confirmed[peer] = max(@confirmed_by(peer), count)
 }
 
-fn Journal.confirmed_by(self, peer: StationId) -> Size { @confirmed.get(peer) else 0 }
+pub fn Journal.confirmed_by(self, peer: StationId) -> Size { @confirmed.get(peer) else 0 }
 
 pub fn Journal.is_read_by(self, peer: StationId) -> Bool { @confirmed_by(peer) == @entries.size }
 

@@ -1,5 +1,7 @@
 // The rules that every station follows. A station takes an event and returns what to do about it.
 // It has no clock, and learns of the other stations only from their messages.
+part station_rules
+
 import ./board { Board, Device, Entry, Job, JobId }
 import ./clearance { Clearance }
 import ./drive { Receipt }
@@ -37,10 +39,10 @@ const resend_interval = 1s
 type Progress { blocks_done: Int, blocks_read_back: Int }
 
 pub type Station {
-  id: StationId,
-  view: Board,
-  log: Journal<Entry>,
-  entries_read: List<Size>,  // From each station's journal.
+  pub readonly id: StationId,
+  pub readonly view: Board,
+  pub readonly log: Journal<Entry>,
+  pub readonly entries_read: List<Size>,  // From each station's journal.
 
   // Progress is only announced when a job changes its stage, so the board's counts are older.
   progress: Map<JobId, Progress> = Map(),
@@ -54,6 +56,10 @@ pub type Station {
   needs_review: Bool = false,
   actions: List<Action> = [],
 }
+  claim @entries_read.size == @view.kit.stations.size
+  claim every action in @actions { @may_do(action) }
+  claim every method { @id == old @id and @view.kit == old @view.kit }
+  claim every method except [handle, read_news] { only_adds(old self, self) }
 
 pub fn Station.new(id: StationId, equipment: Kit) -> Station {
   proved require equipment.has_ids_in_order()
@@ -70,6 +76,11 @@ pub fn Station.new(id: StationId, equipment: Kit) -> Station {
 pub fn Station.entries(self) -> [Entry] { @log.entries }
 
 pub fn Station.handle(edit self, event: Event) -> List<Action> {
+  require @actions.is_empty()
+  claim every action in result { @may_do(action) }
+  claim keeps_count(old self, event, self)
+  claim keeps_in_touch(old self, event, self, result)
+
   entries_before = @log.entries.size
   match event {
     :card_inserted(fill) => @announce(:card_inserted(fill))
@@ -105,6 +116,10 @@ fn Station.announce(edit self, entry: Entry) {
 }
 
 fn Station.read_news(edit self, from: StationId, excerpt: Excerpt<Entry>) {
+  claim keeps_count(old self, :received(from, :news(excerpt)), self)
+  claim identical(@log, old @log) and @is_timer_set == old @is_timer_set
+  claim @actions.has(:send(from, :confirmation(@entries_read[Int(from)])))
+
   for entry in excerpt.after(@entries_read[Int(from)]) {
     if entry is :job_changed(job) and @view.is_idle(job.drive) { @just_idle.add(job.drive) }
     @view.apply(entry)
@@ -117,11 +132,18 @@ fn Station.read_news(edit self, from: StationId, excerpt: Excerpt<Entry>) {
 }
 
 fn Station.peers_behind(self) -> List<StationId> {
+  claim every peer: StationId { result.has(peer) == @is_behind(peer) }
+
   everyone = List.filled_by(@view.kit.stations.size, at => StationId(at))
   everyone.filter(peer => peer != @id and not @log.is_read_by(peer))
 }
 
 fn Station.send_news(edit self) {
+  claim identical(@log, old @log)
+  claim every peer: StationId {
+    if @is_behind(peer) { @brings_up_to_date(peer, @actions) }
+  }
+
   for peer in @peers_behind() { @actions.push(:send(peer, :news(@log.excerpt_for(peer)))) }
 }
 
