@@ -1,10 +1,13 @@
 // Runs the stations against simulated hardware, a simulated network and a simulated crew, until
 // nothing more can happen. The same shoot and seed always give the same run.
+part simulation_rules
+
 import random
 import ./board { Entry }
 import ./clearance { Clearance }
 import ./footage { CardId, ClipId, DriveId, Fill, StationId }
 import ./hardware { Hardware, Operation }
+import ./journal { Excerpt }
 import ./network { Network }
 import ./shoot { Shoot }
 import ./station { Action, Event, Station }
@@ -50,6 +53,14 @@ type World {
   scheduled_count: Int = 0,
   now: Duration = 0s,
 }
+  claim @stations.size == @script.kit.stations.size
+  claim every at, node in @stations { Int(node.id) == at and node.view.kit == @script.kit }
+  claim every reader in @stations {
+    every writer in @stations { counts_agree(reader, writer) }
+  }
+
+  claim every next in @agenda.items() { @may_happen(next.happening) }
+  claim every method { only_grows(old self, self) }
 
 pub fn run(script: Shoot, seed: Int) -> Run {
   proved require script.kit.has_ids_in_order()
@@ -86,6 +97,8 @@ fn World.new(script: Shoot, seed: Int) -> World {
 }
 
 fn World.schedule(edit self, time: Duration, take happening: Happening) {
+  proved require @may_happen(happening)
+
   @scheduled_count += 1
   @agenda.push(Scheduled { time, order: @scheduled_count, happening }, is_earlier)
 }
@@ -94,6 +107,8 @@ fn World.note(edit self, take note: Note) { @run.timeline.push((@now, note)) }
 fn World.station_of(self, id: DriveId) -> StationId { @script.kit.drive(id).station }
 
 fn World.carry_out(edit self, happening: Happening) {
+  proved require @may_happen(happening)
+
   match happening {
     :event(id, event) => @tell(id, event)
     :block_due(operation) => @finish(operation)
@@ -105,14 +120,29 @@ fn World.carry_out(edit self, happening: Happening) {
 
 // Gives a station an event, and does what it asks.
 fn World.tell(edit self, id: StationId, event: Event) {
+  proved require @may_happen(:event(id, event))
+
+  actions = @deliver(id, event)
+  for action in actions { @perform(id, action) }
+}
+
+fn World.deliver(edit self, id: StationId, event: Event) -> List<Action> {
+  proved require @may_happen(:event(id, event))
+  claim every action in result { @may_perform(id, action) }
+  claim if event is :received(from, :news(excerpt)) {
+    catches_up(old self, id, from, excerpt, self)
+  }
+
   edit node = @stations[Int(id)]
   entries_before = node.entries().size
   actions = node.handle(event)
   for entry in node.entries()[entries_before..] { @run.timeline.push((@now, :announced(entry))) }
-  for action in actions { @perform(id, action) }
+  actions
 }
 
 fn World.perform(edit self, id: StationId, action: Action) {
+  proved require @may_perform(id, action)
+
   match action {
     :begin(step) => @begin(Operation { step, began: @now })
     :discard(target, clip) => {
@@ -126,6 +156,8 @@ fn World.perform(edit self, id: StationId, action: Action) {
 }
 
 fn World.transmit(edit self, arrival: Happening) {
+  proved require @may_happen(arrival)
+
   for delay in @run.wire.send() { @schedule(@now + delay, arrival) }
 }
 

@@ -3,7 +3,8 @@ part of station
 
 pub spec fn Station.may_do(self, action: Action) -> Bool {
   match action {
-    :send(_, :news(excerpt)) => journal.is_from(excerpt, @log.entries)
+    :send(to, :news(excerpt)) =>
+      journal.is_from(excerpt, @log.entries) and excerpt.first <= @log.confirmed_by(to)
     :send(to, :confirmation(count)) => @entries_read.get(Int(to)) is some(read) and count <= read
     :begin(_) | :discard(_, _) | :tell_crew(_) | :set_timer(_) => true
   }
