@@ -88,6 +88,18 @@ pub fn Board.speed_of(self, device: Device) -> Speed {
 
 pub fn Board.apply(edit self, entry: Entry) {
   claim @applied == old @applied + [entry] and @kit == old @kit
+  claim every receipt: Receipt {
+    @ledger.has(receipt) == (entry == :verified(receipt) or (old @ledger).has(receipt))
+  }
+
+  // A copy that verified ones have made useless stays so.
+  claim every clip: ClipId {
+    every id: DriveId {
+      if (old self).can_do_without(id, clip, []) { @can_do_without(id, clip, []) }
+    }
+  } by {
+    subset_is_no_larger((old self).vehicles_after(clip, []), @vehicles_after(clip, []))
+  }
 
   @applied = proof_only(@applied + [entry])
   match entry {

@@ -55,9 +55,11 @@ pub type Station {
   is_timer_set: Bool = false,
   needs_review: Bool = false,
   actions: List<Action> = [],
+  cause: ProofOnly<Event?> = proof_only(none),  // The event that the actions answer.
 }
   claim @entries_read.size == @view.kit.stations.size
-  claim every action in @actions { @may_do(action) }
+  claim every action in @actions { @may_do(action) and @is_called_for(action, @cause) }
+  claim every method except [handle] { @cause == old @cause }
   claim every method { @id == old @id and @view.kit == old @view.kit }
   claim every method except [handle, read_news] { only_adds(old self, self) }
 
@@ -77,10 +79,11 @@ pub fn Station.entries(self) -> [Entry] { @log.entries }
 
 pub fn Station.handle(edit self, event: Event) -> List<Action> {
   require @actions.is_empty()
-  claim every action in result { @may_do(action) }
+  claim every action in result { @may_do(action) and @is_called_for(action, event) }
   claim keeps_count(old self, event, self)
   claim keeps_in_touch(old self, event, self, result)
 
+  @cause = proof_only(event)
   entries_before = @log.entries.size
   match event {
     :card_inserted(fill) => @announce(:card_inserted(fill))
@@ -190,6 +193,13 @@ fn Station.discard_leftovers(edit self) {
 }
 
 fn Station.discard(edit self, job: Job) {
+  proved require @is_called_for(:discard(job.drive, job.clip.id), @cause)
+  claim every clip: ClipId {
+    every id: DriveId {
+      if (old @view).can_do_without(id, clip, []) { @view.can_do_without(id, clip, []) }
+    }
+  }
+
   @actions.push(:discard(job.drive, job.clip.id))
   @announce(:job_dropped(job.drive, job.clip.id))
 }
@@ -212,6 +222,8 @@ fn Station.with_progress(self, job: Job) -> Job {
 }
 
 fn Station.end_step(edit self, id: DriveId, clip: ClipId, outcome: Outcome) {
+  proved require @cause == :step_ended(id, clip, outcome)
+
   announced = @view.drive(id).jobs.get(clip) else panic("a job outlasts its steps")
   job = @with_progress(announced)
   @progress.swap_remove((id, clip))

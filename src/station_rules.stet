@@ -10,6 +10,16 @@ pub spec fn Station.may_do(self, action: Action) -> Bool {
   }
 }
 
+// A copy is only erased if it has just been found damaged, or if verified copies alone have made it
+// useless. A copy that's still being made, such as one that overtakes it, is no reason.
+spec fn Station.is_called_for(self, action: Action, cause: Event?) -> Bool {
+  match action {
+    :discard(id, clip) =>
+      cause == :step_ended(id, clip, :damaged) or @view.can_do_without(id, clip, [])
+    :begin(_) | :send(_, _) | :tell_crew(_) | :set_timer(_) => true
+  }
+}
+
 // Returns the entries that an event brings, and that this station hasn't read yet.
 pub spec fn Station.unread(self, event: Event) -> [Entry] {
   :received(from, :news(excerpt)) = event else return []
