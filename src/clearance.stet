@@ -24,6 +24,12 @@ pub spec fn Ledger.has(self, receipt: Receipt) -> Bool {
   @by_clip.get(receipt.clip.id) is some(receipts) and receipts.has(receipt)
 }
 
+pub spec fn Ledger.has_all(self, earlier: Ledger) -> Bool {
+  every receipt: Receipt {
+    if earlier.has(receipt) { @has(receipt) }
+  }
+}
+
 // Permission to wipe one fill of one card. `evidence` has a list of receipts for each of its clips.
 pub type Clearance {
   pub readonly fill: Fill,
@@ -34,6 +40,12 @@ pub type Clearance {
   claim every at, clip in @fill.clips {
     @evidence[at].size >= @required and travel_separately(clip, @evidence[at])
   }
+
+pub spec fn Clearance.rests_on(self, ledger: Ledger) -> Bool {
+  every receipts in @evidence {
+    every receipt in receipts { ledger.has(receipt) }
+  }
+}
 
 // All the receipts are for this clip, and no two are for the same vehicle.
 pub spec fn travel_separately(clip: Clip, receipts: [Receipt]) -> Bool {
@@ -61,6 +73,7 @@ pub fn separate_copies(clip: Clip, receipts: [Receipt]) -> List<Receipt> {
 
 pub fn issue(fill: Fill, ledger: Ledger, required: Copies) -> Clearance? {
   claim if result is some(issued) { issued.fill == fill and issued.required == required }
+  claim if result is some(issued) { issued.rests_on(ledger) }
 
   // It's withheld only if some clip is short of copies.
   claim if result is none {

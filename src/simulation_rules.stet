@@ -51,6 +51,7 @@ spec fn only_grows(before: World, after: World) -> Bool {
 
 spec fn has_grown(before: Station, after: Station) -> Bool {
   before.log.entries.is_prefix_of(after.log.entries)
+    and after.view.ledger.has_all(before.view.ledger)
     and after.entries_read.size == before.entries_read.size
     and (every at, count in before.entries_read { count <= after.entries_read[at] })
     and every peer: StationId {

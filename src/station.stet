@@ -50,6 +50,9 @@ pub type Station {
   // Drives that were idle until news that hasn't been reviewed yet.
   just_idle: Set<DriveId> = Set(),
 
+  // What the crew has put in this station's own readers. No peer's news can change it.
+  in_readers: Map<CardId, Fill> = Map(),
+
   // These are repeated until the crew takes the card out.
   clearances: Map<CardId, Clearance> = Map(),
   is_timer_set: Bool = false,
@@ -59,8 +62,14 @@ pub type Station {
 }
   claim @entries_read.size == @view.kit.stations.size
   claim every action in @actions { @may_do(action) and @is_called_for(action, @cause) }
-  claim every method except [handle] { @cause == old @cause }
+  claim every card, fill in @in_readers { fill.card == card }
+  claim every card, cleared in @clearances {
+    @in_readers.get(card) == cleared.fill and @may_do(:tell_crew(cleared))
+  }
+
+  claim every method except [handle] { @cause == old @cause and @in_readers == old @in_readers }
   claim every method { @id == old @id and @view.kit == old @view.kit }
+  claim every method { @view.ledger.has_all(old @view.ledger) }
   claim every method except [handle, read_news] { only_adds(old self, self) }
 
 pub fn Station.new(id: StationId, equipment: Kit) -> Station {
@@ -80,14 +89,20 @@ pub fn Station.entries(self) -> [Entry] { @log.entries }
 pub fn Station.handle(edit self, event: Event) -> List<Action> {
   require @actions.is_empty()
   claim every action in result { @may_do(action) and @is_called_for(action, event) }
+  claim follows_the_crew(old self, event, self)
   claim keeps_count(old self, event, self)
   claim keeps_in_touch(old self, event, self, result)
 
   @cause = proof_only(event)
   entries_before = @log.entries.size
   match event {
-    :card_inserted(fill) => @announce(:card_inserted(fill))
+    :card_inserted(fill) => {
+      @in_readers[fill.card] = fill
+      @clearances.swap_remove(fill.card)
+      @announce(:card_inserted(fill))
+    }
     :card_removed(id) => {
+      @in_readers.swap_remove(id)
       @clearances.swap_remove(id)
       @announce(:card_removed(id))
     }
@@ -206,10 +221,11 @@ fn Station.discard(edit self, job: Job) {
 
 fn Station.clear_cards(edit self) {
   for info in @view.kit.cards {
-    if info.station != @id or @clearances.has(info.id) { continue }
+    fill = @in_readers.get(info.id) else continue
+    if @clearances.has(info.id) { continue }
     waiting = @view.cards[Int(info.id)] else continue
     if not waiting.short.is_empty() { continue }
-    cleared = clearance.issue(waiting.fill, @view.ledger, @view.kit.copies) else continue
+    cleared = clearance.issue(fill, @view.ledger, @view.kit.copies) else continue
     @clearances[info.id] = cleared
     @actions.push(:tell_crew(cleared))
   }

@@ -49,6 +49,30 @@ test "a card is cleared once another station's copy is heard of, until it's take
   expect not has_clearance(node.handle(:timer_rang))
 }
 
+// Returns station 0 once it has cleared a card's first fill.
+fn with_clearance() -> Station {
+  var node = station_at(0)
+  _ = node.handle(news(from: 1, two_copies()))
+  expect has_clearance(node.handle(:card_inserted(samples.fill([100]))))
+  node
+}
+
+fn two_copies() -> List<Entry> {
+  List.filled_by(2, at => :verified(samples.receipt(samples.clip(), on_drive: at, in_vehicle: at)))
+}
+
+test "a clearance isn't repeated for a refill, even if the card was never seen to come out" {
+  var node = with_clearance()
+  expect not has_clearance(node.handle(:card_inserted(samples.fill([100], number: 2))))
+  expect not has_clearance(node.handle(:timer_rang))
+}
+
+test "a station doesn't clear a card that it has only heard of" {
+  var node = station_at(0)
+  heard: List<Entry> = [:card_inserted(samples.fill([100]))]
+  expect not has_clearance(node.handle(news(from: 1, heard + two_copies())))
+}
+
 test "a copy resumes from the block where its drive was unplugged" {
   var node = halfway()
   _ = node.handle(:drive_unplugged(own_drive))

@@ -1,22 +1,39 @@
 // The words in which a station's claims are stated.
 part of station
 
+// News is a true excerpt that leaves no gap, a confirmation is for entries that have been read, and
+// a clearance is for the crew's `copies`. All of this stays true, however late they arrive.
 pub spec fn Station.may_do(self, action: Action) -> Bool {
   match action {
     :send(to, :news(excerpt)) =>
       journal.is_from(excerpt, @log.entries) and excerpt.first <= @log.confirmed_by(to)
     :send(to, :confirmation(count)) => @entries_read.get(Int(to)) is some(read) and count <= read
-    :begin(_) | :discard(_, _) | :tell_crew(_) | :set_timer(_) => true
+    :tell_crew(cleared) => cleared.required == @view.kit.copies and cleared.rests_on(@view.ledger)
+    :begin(_) | :discard(_, _) | :set_timer(_) => true
   }
 }
 
+// A clearance is only for the fill that's in the reader now.
+//
 // A copy is only erased if it has just been found damaged, or if verified copies alone have made it
 // useless. A copy that's still being made, such as one that overtakes it, is no reason.
 spec fn Station.is_called_for(self, action: Action, cause: Event?) -> Bool {
   match action {
     :discard(id, clip) =>
       cause == :step_ended(id, clip, :damaged) or @view.can_do_without(id, clip, [])
-    :begin(_) | :send(_, _) | :tell_crew(_) | :set_timer(_) => true
+    :tell_crew(cleared) => @in_readers.get(cleared.fill.card) == cleared.fill
+    :begin(_) | :send(_, _) | :set_timer(_) => true
+  }
+}
+
+// A reader holds the fill that was last put in it, until the crew takes that out.
+spec fn follows_the_crew(before: Station, event: Event, after: Station) -> Bool {
+  every card: CardId {
+    after.in_readers.get(card) == match event {
+      :card_inserted(fill) if fill.card == card => some(fill)
+      :card_removed(id) if id == card => none
+      else => before.in_readers.get(card)
+    }
   }
 }
 
