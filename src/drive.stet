@@ -37,6 +37,8 @@ pub type Drive {
     }
   }
 
+  claim every method { @id == old @id and @vehicle == old @vehicle }
+
   // A verified copy is never changed or erased.
   claim every method {
     every id, file in old @files {
@@ -64,6 +66,11 @@ pub fn Drive.unplug(edit self) {
 }
 
 pub fn Drive.plug(edit self) { @is_plugged = true }
+
+// By the claim on Drive, such a copy is whole and has the camera's checksum.
+pub spec fn Drive.has_verified(self, clip: Clip) -> Bool {
+  @files.get(clip.id) is some(file) and file.is_verified and file.clip == clip
+}
 
 pub spec fn others_are_untouched(before: Drive, after: Drive, id: ClipId) -> Bool {
   every other: ClipId {

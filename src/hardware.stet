@@ -2,7 +2,7 @@
 import random
 import ./board { Device }
 import ./card { Card }
-import ./drive { Drive }
+import ./drive { Drive, Receipt }
 import ./footage { Block, CardId, Clip, DriveId }
 import ./kit { Kit, Speed, time_to_move }
 import ./shoot { Chance }
@@ -18,7 +18,7 @@ type Queue { speed: Speed, free_at: Duration = 0s }
 type Cable { absences: Int = 0, plugged_at: Duration = 0s }
 
 pub type Hardware {
-  cards: List<Card>,
+  pub readonly cards: List<Card>,
   pub readonly drives: List<Drive>,
   card_queues: List<Queue>,
   drive_queues: List<Queue>,
@@ -26,11 +26,16 @@ pub type Hardware {
   damaged_percent: Chance,
   rng: random.Rng,
 }
+  claim every at, disk in @drives { Int(disk.id) == at }
+  claim every method except [card, drive] { @keeps_copies(old self) and @cards == old @cards }
 
 // A step that's under way.
 pub data Operation { step: Step, began: Duration }
 
 pub fn Hardware.new(equipment: Kit, damaged_percent: Chance, take rng: random.Rng) -> Hardware {
+  proved require equipment.has_ids_in_order()
+  claim result.is_as_listed(equipment)
+
   Hardware {
     cards: equipment.cards.map(info => Card(info.id)),
     drives: equipment.drives.map(info => Drive(info.id, info.vehicle, info.megabytes)),
@@ -39,6 +44,30 @@ pub fn Hardware.new(equipment: Kit, damaged_percent: Chance, take rng: random.Rn
     cables: equipment.drives.map(_ => Cable {}),
     damaged_percent,
     rng,
+  }
+}
+
+// Each drive goes home in the vehicle that the crew listed for it.
+pub spec fn Hardware.is_as_listed(self, equipment: Kit) -> Bool {
+  @drives.size == equipment.drives.size
+    and every at, info in equipment.drives { @drives[at].vehicle == info.vehicle }
+}
+
+pub spec fn Hardware.has_verified(self, id: DriveId, clip: Clip) -> Bool {
+  @drives.get(Int(id)) is some(disk) and disk.has_verified(clip)
+}
+
+// Says whether a receipt's drive really has that copy, and really goes home in that vehicle.
+pub spec fn Hardware.bears_out(self, receipt: Receipt) -> Bool {
+  @has_verified(receipt.drive, receipt.clip)
+    and @drives[Int(receipt.drive)].vehicle == receipt.vehicle
+}
+
+pub spec fn Hardware.keeps_copies(self, earlier: Hardware) -> Bool {
+  @drives.size == earlier.drives.size and every at, disk in earlier.drives {
+    @drives[at].vehicle == disk.vehicle and every clip: Clip {
+      if disk.has_verified(clip) { @drives[at].has_verified(clip) }
+    }
   }
 }
 
@@ -82,6 +111,8 @@ pub fn Hardware.queue_block(edit self, operation: Operation, now: Duration) -> D
 }
 
 pub fn Hardware.finish(edit self, operation: Operation) -> Outcome {
+  claim if result is :verified(receipt) { @bears_out(receipt) }
+
   // However a station counts, its last step earns nothing unless the drive has read every block.
   claim if result is :verified(_) {
     (old self).drive(operation.step.drive).has_read_back(operation.step.clip)

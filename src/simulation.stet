@@ -5,6 +5,7 @@ part simulation_rules
 import random
 import ./board { Entry }
 import ./clearance { Clearance }
+import ./drive { Receipt }
 import ./footage { CardId, ClipId, DriveId, Fill, StationId }
 import ./hardware { Hardware, Operation }
 import ./journal { Excerpt }
@@ -57,6 +58,14 @@ type World {
   claim every at, node in @stations { Int(node.id) == at and node.view.kit == @script.kit }
   claim every reader in @stations {
     every writer in @stations { counts_agree(reader, writer) }
+  }
+
+  // No station believes in a copy that isn't there, or puts one in the wrong vehicle.
+  claim @run.gear.is_as_listed(@script.kit)
+  claim every node in @stations {
+    every receipt: Receipt {
+      if node.view.ledger.has(receipt) { @run.gear.bears_out(receipt) }
+    }
   }
 
   claim every next in @agenda.items() { @may_happen(next.happening) }
@@ -175,6 +184,8 @@ fn World.finish(edit self, operation: Operation) {
 
 // The crew acts on every clearance that reaches them, wherever its card is by then.
 fn World.try_to_wipe(edit self, cleared: Clearance) {
+  proved require @may_happen(:clearance_arrives(cleared))
+
   id = cleared.fill.card
   footage_at_stake = copy @run.gear.card(id).contents else return
   if not @run.gear.card(id).wipe(cleared) {

@@ -7,10 +7,16 @@ spec fn counts_agree(reader: Station, writer: Station) -> Bool {
     and writer.log.confirmed_by(reader.id) <= count <= writer.log.entries.size
 }
 
-// However late a message is, it's still one that its sender could send.
+// However late a message is, it's still one that its sender could send. Every receipt on its way is
+// true, and every clearance is for the crew's `copies`.
 spec fn World.may_happen(self, happening: Happening) -> Bool {
   match happening {
     :event(to, :received(from, message)) => @may_perform(from, :send(to, message))
+    :event(_, :step_ended(_, _, :verified(receipt))) => @run.gear.bears_out(receipt)
+    :clearance_arrives(cleared) => cleared.required == @script.kit.copies
+      and every receipts in cleared.evidence {
+        every receipt in receipts { @run.gear.bears_out(receipt) }
+      }
     else => true
   }
 }
@@ -45,6 +51,7 @@ spec fn catches_up(
 // Nothing that happens makes a message that's on its way untrue.
 spec fn only_grows(before: World, after: World) -> Bool {
   after.script.kit == before.script.kit
+    and after.run.gear.keeps_copies(before.run.gear)
     and after.stations.size == before.stations.size
     and every at, node in before.stations { has_grown(node, after.stations[at]) }
 }

@@ -62,6 +62,9 @@ pub type Station {
 }
   claim @entries_read.size == @view.kit.stations.size
   claim every action in @actions { @may_do(action) and @is_called_for(action, @cause) }
+  claim every entry in @log.entries {
+    if entry is :verified(receipt) { @view.ledger.has(receipt) }
+  }
   claim every card, fill in @in_readers { fill.card == card }
   claim every card, cleared in @clearances {
     @in_readers.get(card) == cleared.fill and @may_do(:tell_crew(cleared))
@@ -90,6 +93,7 @@ pub fn Station.handle(edit self, event: Event) -> List<Action> {
   require @actions.is_empty()
   claim every action in result { @may_do(action) and @is_called_for(action, event) }
   claim follows_the_crew(old self, event, self)
+  claim invents_no_receipt(old self, event, self)
   claim keeps_count(old self, event, self)
   claim keeps_in_touch(old self, event, self, result)
 
@@ -128,6 +132,8 @@ pub fn Station.handle(edit self, event: Event) -> List<Action> {
 }
 
 fn Station.announce(edit self, entry: Entry) {
+  proved require entry is not :verified(receipt) or is_outcome(receipt, @cause)
+
   @view.apply(entry)
   @log.append(entry)
   @needs_review = true
@@ -135,6 +141,7 @@ fn Station.announce(edit self, entry: Entry) {
 
 fn Station.read_news(edit self, from: StationId, excerpt: Excerpt<Entry>) {
   claim keeps_count(old self, :received(from, :news(excerpt)), self)
+  claim invents_no_receipt(old self, :received(from, :news(excerpt)), self)
   claim identical(@log, old @log) and @is_timer_set == old @is_timer_set
   claim @actions.has(:send(from, :confirmation(@entries_read[Int(from)])))
 

@@ -37,6 +37,21 @@ spec fn follows_the_crew(before: Station, event: Event, after: Station) -> Bool 
   }
 }
 
+// A station only learns of a verified copy from a step that has ended, or from a peer's news.
+spec fn invents_no_receipt(before: Station, event: Event, after: Station) -> Bool {
+  every receipt: Receipt {
+    if after.view.ledger.has(receipt) {
+      before.view.ledger.has(receipt)
+        or is_outcome(receipt, event)
+        or before.unread(event).has(:verified(receipt))
+    }
+  }
+}
+
+spec fn is_outcome(receipt: Receipt, event: Event?) -> Bool {
+  event is some(:step_ended(_, _, :verified(given))) and given == receipt
+}
+
 // Returns the entries that an event brings, and that this station hasn't read yet.
 pub spec fn Station.unread(self, event: Event) -> [Entry] {
   :received(from, :news(excerpt)) = event else return []
@@ -103,6 +118,11 @@ spec fn only_adds(before: Station, after: Station) -> Bool {
   before.actions.is_prefix_of(after.actions)
     and before.log.entries.is_prefix_of(after.log.entries)
     and after.view.applied == before.view.applied + after.log.entries[before.log.entries.size..]
+    and (every receipt: Receipt {
+      if after.view.ledger.has(receipt) {
+        before.view.ledger.has(receipt) or is_outcome(receipt, before.cause)
+      }
+    })
     and after.entries_read == before.entries_read
     and after.is_timer_set == before.is_timer_set
     and every peer: StationId {
