@@ -27,6 +27,7 @@ pub type Hardware {
   rng: random.Rng,
 }
   claim every at, disk in @drives { Int(disk.id) == at }
+  claim every at, memory_card in @cards { Int(memory_card.id) == at }
   claim every method except [card, drive] { @keeps_copies(old self) and @cards == old @cards }
 
 // A step that's under way.
@@ -34,7 +35,10 @@ pub data Operation { step: Step, began: Duration }
 
 pub fn Hardware.new(equipment: Kit, damaged_percent: Chance, take rng: random.Rng) -> Hardware {
   proved require equipment.has_ids_in_order()
-  claim result.is_as_listed(equipment)
+  claim result.is_as_listed(equipment) and result.cards.size == equipment.cards.size
+  claim every memory_card in result.cards {
+    memory_card.fill_count == 0 and memory_card.contents is none
+  }
 
   Hardware {
     cards: equipment.cards.map(info => Card(info.id)),

@@ -6,9 +6,10 @@ import random
 import ./board { Entry }
 import ./clearance { Clearance }
 import ./drive { Receipt }
-import ./footage { CardId, ClipId, DriveId, Fill, StationId }
+import ./footage { CardId, Clip, ClipId, DriveId, Fill, StationId, VehicleId }
 import ./hardware { Hardware, Operation }
 import ./journal { Excerpt }
+import ./kit { Kit }
 import ./network { Network }
 import ./shoot { Shoot }
 import ./station { Action, Event, Station }
@@ -68,11 +69,15 @@ type World {
     }
   }
 
+  claim @run.numbers_clips_in_order(@script.kit)
+  claim @run.loses_no_footage(@script.kit)
   claim every next in @agenda.items() { @may_happen(next.happening) }
   claim every method { only_grows(old self, self) }
 
 pub fn run(script: Shoot, seed: Int) -> Run {
   proved require script.kit.has_ids_in_order()
+  claim result.loses_no_footage(script.kit)
+  claim result.numbers_clips_in_order(script.kit) and result.gear.is_as_listed(script.kit)
 
   var world = World(script, seed)
   for info in script.kit.drives {
@@ -192,8 +197,12 @@ fn World.try_to_wipe(edit self, cleared: Clearance) {
     return @note(:old_clearance_refused(id, cleared.fill.number))
   }
 
-  if not @is_backed_up(footage_at_stake) { panic("a card was wiped before its clips were safe") }
+  prove every at, clip in footage_at_stake.clips { is_safe(clip, @script.kit, @run.gear) } by {
+    cleared_clip_is_safe(cleared, at, @script.kit, @run.gear)
+  }
+
   @run.fills[Int(id)][footage_at_stake.number - 1].wiped = @now
+  if not @is_backed_up(footage_at_stake) { panic("a card was wiped before its clips were safe") }
   @tell(@script.kit.card(id).station, :card_removed(id))
   @shoot_next_fill(id)
 }

@@ -1,6 +1,58 @@
 // What's true of the whole simulation at every moment, whatever is lost, repeated or delayed.
 part of simulation
 
+// The harm to rule out. Each fill that was shot is still on its card, unless it's recorded as
+// wiped, and then each of its clips is safe on the drives.
+pub spec fn Run.loses_no_footage(self, equipment: Kit) -> Bool {
+  @fills.size == @gear.cards.size and every card, histories in @fills {
+    every history in histories {
+      if history.wiped is none {
+        @gear.cards[card].contents == history.fill
+      } else {
+        every clip in history.fill.clips { is_safe(clip, equipment, @gear) }
+      }
+    }
+  }
+}
+
+// If fewer vehicles are lost than the crew's `copies`, one that arrives has a verified copy. This
+// goes by the drives' contents and the crew's list, and by no receipt.
+spec fn is_safe(clip: Clip, equipment: Kit, gear: Hardware) -> Bool {
+  every lost: List<VehicleId> {
+    lost.size >= equipment.copies or any at, info in equipment.drives {
+      not lost.has(info.vehicle) and gear.has_verified(DriveId(at), clip)
+    }
+  }
+}
+
+proof fn cleared_clip_is_safe(cleared: Clearance, at: Int, equipment: Kit, gear: Hardware) {
+  require 0 <= at < cleared.fill.clips.size, cleared.required == equipment.copies
+  require gear.is_as_listed(equipment),
+    every receipt in cleared.evidence[at] { gear.bears_out(receipt) }
+  claim is_safe(cleared.fill.clips[at], equipment, gear)
+
+  prove every lost: List<VehicleId> {
+    if lost.size < equipment.copies {
+      any receipt in cleared.evidence[at] { not lost.has(receipt.vehicle) }
+    }
+  } by {
+    clearance.survives_lost_vehicles(cleared, at, lost)
+  }
+}
+
+// Every fill that a card has had is recorded, and each clip's id says where, so no two share one.
+pub spec fn Run.numbers_clips_in_order(self, equipment: Kit) -> Bool {
+  @fills.size == equipment.cards.size
+    and @fills.size == @gear.cards.size
+    and every card, histories in @fills {
+      histories.size == @gear.cards[card].fill_count and every at, history in histories {
+        history.fill.number == at + 1 and every position, clip in history.fill.clips {
+          Int(clip.id.card) == card and clip.id.fill == at + 1 and clip.id.position == position + 1
+        }
+      }
+    }
+}
+
 // A reader is never past the end of a journal, or behind where its writer takes it to be.
 spec fn counts_agree(reader: Station, writer: Station) -> Bool {
   reader.entries_read.get(Int(writer.id)) is some(count)
