@@ -43,4 +43,50 @@ pub fn Kit.folder(self, id: ClipId) -> Text {
   "{@card(id.card).name}/fill-{id.fill}/{id.position.zero_pad(3)}"
 }
 
-pub fn Kit.path(self, id: ClipId, name: Str) -> Text { "{@folder(id)}/{name}" }
+pub fn Kit.path(self, id: ClipId, name: Str) -> Text {
+  claim result == @spelled_path(id, name)
+
+  "{@folder(id)}/{name}"
+}
+
+pub spec fn Kit.spelled_path(self, id: ClipId, name: [u8]) -> [u8] {
+  opaque
+  info = @cards.get(Int(id.card)) else return []
+  info.name
+    + "/"
+    + ("fill-" + signed_decimal(id.fill) + "/" + (zero_padded(id.position, 3) + "/" + name))
+}
+
+pub spec fn Kit.has_a_folder_for_each_card(self) -> Bool {
+  @cards.all_distinct(info => info.name) and every info in @cards { not info.name.has('/') }
+}
+
+// Different clips have different paths, whatever they and their cards are called.
+pub proof fn paths_differ(equipment: Kit, a: ClipId, a_name: Str, b: ClipId, b_name: Str) {
+  require equipment.has_a_folder_for_each_card(), a != b
+  require 0 <= Int(a.card) < equipment.cards.size, 0 <= Int(b.card) < equipment.cards.size
+  claim equipment.spelled_path(a, a_name) != equipment.spelled_path(b, b_name)
+
+  a_file = zero_padded(a.position, 3) + "/" + a_name
+  b_file = zero_padded(b.position, 3) + "/" + b_name
+  a_fill = "fill-" + signed_decimal(a.fill)
+  b_fill = "fill-" + signed_decimal(b.fill)
+  splits_at_first_slash(
+    equipment.cards[Int(a.card)].name,
+    a_fill + "/" + a_file,
+    equipment.cards[Int(b.card)].name,
+    b_fill + "/" + b_file,
+  )
+  splits_at_first_slash(a_fill, a_file, b_fill, b_file)
+  splits_at_first_slash(zero_padded(a.position, 3), a_name, zero_padded(b.position, 3), b_name)
+  distinct_ints_print_differently(a.fill, b.fill)
+  int_reads_back(a.position, 3)
+  int_reads_back(b.position, 3)
+}
+
+proof fn splits_at_first_slash(a: [u8], a_rest: [u8], b: [u8], b_rest: [u8]) {
+  require not a.has('/'), not b.has('/')
+  claim if a + "/" + a_rest == b + "/" + b_rest { a == b and a_rest == b_rest }
+
+  prove (a + "/" + a_rest)[a.size] == '/' and (b + "/" + b_rest)[b.size] == '/'
+}

@@ -7,6 +7,9 @@ import ./shoot { Shoot }
 import ./simulation { FillHistory, Note, Run }
 
 pub fn summary(script: Shoot, result: Run) -> Text {
+  proved require script.kit.has_ids_in_order() and script.kit.has_a_folder_for_each_card()
+  proved require result.numbers_clips_in_order(script.kit)
+
   messages = "{result.wire.sent.with_commas()} sent, {result.wire.lost.with_commas()} lost"
   sections: List<Text> = [
     "Wipe clearances\n{clearances(script, result)}",
@@ -43,37 +46,103 @@ fn verdict_on(history: FillHistory, equipment: Kit, result: Run) -> Text {
   "DO NOT WIPE: {short.with_noun("clip is", "clips are")} short of copies"
 }
 
-fn locations(equipment: Kit, result: Run) -> Text {
-  var rows: List<List<Text>> = [["path on each drive", "MB", "verified on"]]
-  for histories in result.fills {
-    for history in histories {
-      for clip in history.fill.clips {
-        rows.push([
-          equipment.path(clip.id, clip.name),
-          clip.megabytes.with_commas(),
-          whereabouts(clip, equipment, result),
-        ])
-      }
-    }
-  }
+fn locations(equipment: Kit, outcome: Run) -> Text {
+  proved require equipment.has_ids_in_order() and equipment.has_a_folder_for_each_card()
+  proved require outcome.numbers_clips_in_order(equipment)
 
+  var rows: List<List<Text>> = [["path on each drive", "MB", "verified on"]]
+  rows.append(location_rows(equipment, outcome))
   unicode.format_table(rows, [:left, :right])
 }
 
-fn whereabouts(clip: Clip, equipment: Kit, result: Run) -> Text {
-  places: List<Text> = holders(clip, equipment, result)
-    .map(info => "{info.name} ({equipment.vehicles[Int(info.vehicle)]})")
-  found = if places.is_empty() { "no drive" } else { places.join(", ") }
-  missing = missing_copies(clip, equipment, result)
+fn location_rows(equipment: Kit, outcome: Run) -> List<List<Text>> {
+  proved require equipment.has_ids_in_order() and equipment.has_a_folder_for_each_card()
+  proved require outcome.numbers_clips_in_order(equipment)
+
+  // Each clip that was shot has one row, which names exactly the drives with a verified copy of it.
+  claim result.size == clips_shot(equipment, outcome).size
+  claim every at, clip in clips_shot(equipment, outcome) {
+    result[at] is [path, _, found]
+      and path == equipment.path(clip.id, clip.name)
+      and names_just(found, verified_on(clip, equipment, outcome), equipment)
+  }
+
+  // No two rows have the same path.
+  claim result.all_distinct(row => row.first())
+
+  clips = clips_shot(equipment, outcome)
+  prove every i in 0..clips.size {
+    every j in 0..i {
+      equipment.spelled_path(clips[i].id, clips[i].name)
+        != equipment.spelled_path(clips[j].id, clips[j].name)
+    }
+  } by {
+    kit.paths_differ(equipment, clips[i].id, clips[i].name, clips[j].id, clips[j].name)
+  }
+
+  clips.map(clip => [
+    equipment.path(clip.id, clip.name),
+    clip.megabytes.with_commas(),
+    whereabouts(clip, equipment, outcome),
+  ])
+}
+
+fn clips_shot(equipment: Kit, outcome: Run) -> List<Clip> {
+  proved require outcome.numbers_clips_in_order(equipment)
+  claim result
+    == outcome.fills.flat_map(histories => histories.flat_map(history => history.fill.clips))
+  claim result.all_distinct(clip => clip.id)
+  claim every clip in result { 0 <= Int(clip.id.card) < equipment.cards.size }
+
+  var clips = List<Clip>()
+  for card, histories in outcome.fills {
+    invariant clips.all_distinct(clip => clip.id)
+    invariant every clip in clips { 0 <= Int(clip.id.card) < card }
+
+    for at, history in histories {
+      invariant clips.all_distinct(clip => clip.id)
+      invariant every clip in clips {
+        0 <= Int(clip.id.card) <= card and (Int(clip.id.card) < card or clip.id.fill <= at)
+      }
+
+      clips.extend(history.fill.clips)
+    }
+  }
+
+  clips
+}
+
+spec fn verified_on(clip: Clip, equipment: Kit, outcome: Run) -> [DriveInfo] {
+  equipment.drives.filter(info => outcome.gear.has_verified(info.id, clip))
+}
+
+spec fn names_just(cell: Str, drives: [DriveInfo], equipment: Kit) -> Bool {
+  cell == places(drives, equipment) or cell.starts_with(places(drives, equipment) + "; needs ")
+}
+
+fn whereabouts(clip: Clip, equipment: Kit, outcome: Run) -> Text {
+  claim names_just(result, verified_on(clip, equipment, outcome), equipment)
+
+  found = places(holders(clip, equipment, outcome), equipment)
+  missing = missing_copies(clip, equipment, outcome)
   if missing <= 0 { return found }
-  "{found}; needs {missing} more, but {obstacles(clip, equipment, result)}"
+  "{found}; needs {missing} more, but {obstacles(clip, equipment, outcome)}"
+}
+
+fn places(drives: [DriveInfo], equipment: Kit) -> Text {
+  named: List<Text> = drives.map(info => "{info.name} ({equipment.vehicles[Int(info.vehicle)]})")
+  if named.is_empty() { "no drive" } else { named.join(", ") }
 }
 
 // This looks at the drives themselves, and not at what the stations believe.
-fn holders(clip: Clip, equipment: Kit, result: Run) -> List<DriveInfo> {
-  equipment.drives.filter(
-    info => result.gear.drive(info.id).files.get(clip.id)?.is_verified == true
-  )
+fn holders(clip: Clip, equipment: Kit, outcome: Run) -> List<DriveInfo> {
+  claim result == verified_on(clip, equipment, outcome)
+
+  equipment.drives.filter(info => {
+    outcome.gear.drive(info.id).files.get(clip.id) is some(file)
+      and file.is_verified
+      and file.clip == clip
+  })
 }
 
 fn missing_copies(clip: Clip, equipment: Kit, result: Run) -> Int {

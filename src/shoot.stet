@@ -73,7 +73,9 @@ Listing is Json
 pub data InvalidShoot { message: Text }
 
 pub fn parse(source: [u8]) -> Shoot {
-  claim if succeeds { result.kit.has_ids_in_order() }
+  claim if succeeds {
+    result.kit.has_ids_in_order() and result.kit.has_a_folder_for_each_card()
+  }
 
   listing = json.decode_strict<Listing>(source) catch e { fail InvalidShoot { message: "{e}" } }
   stations = Names.of("station", listing.stations)
@@ -128,6 +130,8 @@ pub fn largest_clip(fills: [ListedFill]) -> Int {
 type Names { kind: Text, positions: Map<Text, Int> }
 
 fn Names.of(kind: Str, names: [Text]) -> Names {
+  claim if succeeds { names.all_distinct(name => name) }
+
   var positions = Map<Text, Int>()
   for at, name in names {
     key = unicode.name_key(name)

@@ -1,0 +1,108 @@
+import json
+import random
+import ./footage
+
+// Names are made of pieces that look like a path's own parts, that differ only in case or in how an
+// accent is typed, or that take up no columns or two.
+const pieces: List<Text> = [
+  "A",
+  "a",
+  " ",
+  ".",
+  "fill-1",
+  "001",
+  "é",
+  "e\u{301}",
+  "日本",
+  "\u{200B}",
+  "\u{A0}",
+  "\u{FFFD}",
+  "\"",
+]
+
+// These would divide a path, or be changed or dropped when the table is printed.
+const forbidden: List<Text> = [
+  "/",
+  "\\",
+  "\t",
+  "\n",
+  "\u{1B}",
+  "\u{85}",
+  "\u{200E}",
+  "\u{200F}",
+  "\u{61C}",
+  "\u{202E}",
+  "\u{2066}",
+]
+
+fn odd_name(edit rng: random.Rng) -> Text {
+  List.filled_by(1 + rng.below(3), _ => pieces[rng.below(pieces.size)]).join("")
+}
+
+// Every card is filled twice with clips of these names.
+fn listing(cards: [Text], clips: [Text]) -> Text {
+  listed: List<Text> = clips.map(name => "\{\"name\": {json.encode(name)}, \"megabytes\": 7}")
+  fill = "\{\"clips\": [{listed.join(", ")}]}"
+  rest = "\"station\": \"cart\", \"speed\": 100, \"fills\": [{fill}, {fill}]"
+  entries: List<Text> = cards.map(name => "\{\"name\": {json.encode(name)}, {rest}}")
+  """
+    \{"stations": ["cart"], "vehicles": ["van", "car"],
+      "drives": [
+        \{"name": "red", "station": "cart", "vehicle": "van", "megabytes": 90000, "speed": 400},
+        \{"name": "blue", "station": "cart", "vehicle": "car", "megabytes": 90000, "speed": 400}],
+      "cards": [{entries.join(", ")}]}
+    """
+}
+
+fn expect_a_folder_for_each_clip(cards: [Text], clips: [Text]) {
+  script = shoot.parse(listing(cards, clips))
+  printed = locations(script.kit, simulation.run(script, seed: 1))
+  lines = printed.lines()[1..]
+  expect lines.size == cards.size * 2 * clips.size
+
+  // The folders have to differ on a drive that ignores case, too.
+  var folders = Set<Text>()
+  for at, line in lines {
+    card = cards[at / (2 * clips.size)]
+    position = at % clips.size
+    path = "{card}/fill-{at / clips.size % 2 + 1}/{(position + 1).zero_pad(3)}/{clips[position]}"
+    expect line.strip_prefix(path)?.trim() == "7  red (van), blue (car)"
+    expect folders.add(unicode.name_key(line.cut_last('/').0))
+  }
+}
+
+fn is_allowed(name: Str) -> Bool {
+  not unicode.trim(name).is_empty() and name != "." and name != ".."
+}
+
+test "odd names are printed as they were given, and no two clips share a folder" (seed: Int) {
+  var rng = random.new(seed)
+  cards = List.filled_by(3, _ => odd_name(edit rng))
+  clips = List.filled_by(2, _ => odd_name(edit rng))
+  is_repeated = Set.of(cards.map(name => unicode.name_key(name))).size < cards.size
+  if is_repeated or not (cards + clips).all(name => is_allowed(name)) {
+    expect shoot.parse(listing(cards, clips)) fails shoot.InvalidShoot { .. }
+  } else {
+    expect_a_folder_for_each_clip(cards, clips)
+  }
+}
+
+test "a card can't have a name that would print, or be stored, as another's" {
+  for twin in forbidden.map(piece => "é{piece}") + ["É", " é", "é\u{A0}", "e\u{301}"] {
+    expect shoot.parse(listing(["é", twin], ["C1.MP4"])) fails shoot.InvalidShoot { .. }
+  }
+}
+
+test "a clip can't have a name that would print as another" {
+  for piece in forbidden {
+    expect shoot.parse(listing(["A"], ["C{piece}1.MP4"])) fails shoot.InvalidShoot { .. }
+  }
+}
+
+test "the thousandth clip of a fill doesn't share the first one's folder" {
+  script = shoot.parse(listing(["A"], ["C"]))
+  paths = [1, 1000, 1001].map(
+    position => script.kit.path(footage.ClipId { card: footage.CardId(0), fill: 1, position }, "C")
+  )
+  expect paths == ["A/fill-1/001/C", "A/fill-1/1000/C", "A/fill-1/1001/C"]
+}
