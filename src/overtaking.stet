@@ -14,6 +14,15 @@ pub fn overtaker(
   rivals: [DriveId],
   traffic: [Job],
 ) -> Job? {
+  // An overtaker is an idle drive that the clip has a use for, and it reads a source that's there.
+  claim if result is some(fast) {
+    idle.has(fast.drive)
+      and fast.clip == slow.clip
+      and not view.can_do_without(fast.drive, slow.clip.id, rivals)
+      and fast.stage is :copying(source)
+      and view.can_read(source, slow.clip.id)
+  }
+
   others = traffic.filter(job => job.id() != slow.id())
   var best: Job? = none, limit = time_needed(view, slow, others) / 2
   for id in idle {

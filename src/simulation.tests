@@ -241,6 +241,19 @@ test "an overtaken copy carries on from where it was if the fast drive drops out
   expect wipe_seconds(result) == [320 + 9]
 }
 
+test "an overtaken copy is erased when the fast one is verified, and no sooner" {
+  result = run(slow_and_late(100, [[listed([6400])], []]), seed: 1)
+  endings = result.timeline.filter_map(((time, note)) => match note {
+    :announced(:job_changed(job)) if job.stage is :paused =>
+      some("{time.seconds()} pause {Int(job.drive)}")
+    :announced(:verified(receipt)) => some("{time.seconds()} verify {Int(receipt.drive)}")
+    :announced(:job_dropped(id, _)) => some("{time.seconds()} erase {Int(id)}")
+    else => none
+  })
+
+  expect endings == ["100 pause 0", "132 verify 1", "132 erase 0"]
+}
+
 test "an overtaken read-back loses nothing if the fast drive drops out" {
   var script = slow_and_late(200, [[listed([6400])], []])
   expect wipe_seconds(run(script, seed: 1)) == [200 + 32]

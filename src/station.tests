@@ -121,9 +121,9 @@ fn slow_station() -> Station {
   node
 }
 
-fn Station.hear(edit self, take entry: Entry) {
+fn Station.hear(edit self, take entry: Entry) -> List<Action> {
   excerpt = Excerpt<Entry> { first: @entries_read[1], entries: [entry] }
-  _ = @handle(:received(StationId(1), :news(excerpt)))
+  @handle(:received(StationId(1), :news(excerpt)))
 }
 
 fn Station.offers(self) -> List<(Int, DriveId?)> {
@@ -135,11 +135,28 @@ fn Station.offers(self) -> List<(Int, DriveId?)> {
 test "a slow copy goes on until its offer is taken up, and the offer ends if the drive leaves" {
   var node = slow_station()
   _ = node.handle(ended(:block_copied))
-  node.hear(:drive_plugged(DriveId(1)))
+  _ = node.hear(:drive_plugged(DriveId(1)))
   expect work_in(node.handle(ended(:block_copied))) == [from_card(2)]
 
-  node.hear(:drive_unplugged(DriveId(1)))
+  _ = node.hear(:drive_unplugged(DriveId(1)))
   expect node.offers() == [(1, DriveId(1)), (2, none)]
+}
+
+// The proof that they never all give way is about one board. Here the news is out of date.
+test "a copy that gave way to one that had stopped is kept, and carries on once that's known" {
+  var node = slow_station()
+  _ = node.hear(:drive_plugged(DriveId(1)))
+  fast = Job {
+    drive: DriveId(1),
+    clip: samples.clip(megabytes: 6400),
+    stage: :copying(:card(CardId(0))),
+    is_overtaking: true,
+  }
+
+  _ = node.hear(:job_changed(fast))
+  actions = node.handle(ended(:block_copied))
+  expect actions.all(action => action is :send(_, _))
+  expect work_in(node.hear(:drive_unplugged(DriveId(1)))) == [from_card(1)]
 }
 
 test "news is sent again until it's confirmed" {
