@@ -78,6 +78,27 @@ pub fn parse(source: [u8]) -> Shoot {
   }
 
   listing = json.decode_strict<Listing>(source) catch e { fail InvalidShoot { message: "{e}" } }
+  resolve(listing)
+}
+
+// Turns names into ids.
+fn resolve(listing: Listing) -> Shoot {
+  claim if succeeds {
+    result.kit.has_ids_in_order() and result.kit.has_a_folder_for_each_card()
+  }
+
+  claim if succeeds { result.kit.copies == listing.copies }
+
+  // Each drive is in the vehicle that's listed for it, and no vehicle is there under two spellings.
+  claim if succeeds {
+    result.kit.vehicles == listing.vehicles
+      and listing.vehicles.all_distinct(name => unicode.name_key(name))
+      and result.kit.drives.size == listing.drives.size
+      and every at, info in result.kit.drives {
+        is_as_listed(info, listing.drives[at], listing.vehicles)
+      }
+  }
+
   stations = Names.of("station", listing.stations)
   vehicles = Names.of("vehicle", listing.vehicles)
   _ = Names.of("drive", listing.drives.map(listed => listed.name))
@@ -85,6 +106,11 @@ pub fn parse(source: [u8]) -> Shoot {
 
   var drives = List<DriveInfo>(), cards = List<CardInfo>()
   for at, listed in listing.drives {
+    invariant drives.size == at
+    invariant every done, info in drives {
+      is_as_listed(info, listing.drives[done], listing.vehicles)
+    }
+
     drives.push(DriveInfo {
       id: DriveId(at),
       name: listed.name,
@@ -117,6 +143,12 @@ pub fn parse(source: [u8]) -> Shoot {
   }
 }
 
+spec fn is_as_listed(info: DriveInfo, listed: ListedDrive, vehicles: [Text]) -> Bool {
+  info.name == listed.name
+    and vehicles.get(Int(info.vehicle)) is some(vehicle)
+    and unicode.name_key(vehicle) == unicode.name_key(listed.vehicle)
+}
+
 pub fn total_megabytes(fills: [ListedFill]) -> Int {
   fills.sum(fill => fill.clips.sum(clip => clip.megabytes))
 }
@@ -130,7 +162,12 @@ pub fn largest_clip(fills: [ListedFill]) -> Int {
 type Names { kind: Text, positions: Map<Text, Int> }
 
 fn Names.of(kind: Str, names: [Text]) -> Names {
-  claim if succeeds { names.all_distinct(name => name) }
+  claim if succeeds { names.all_distinct(name => unicode.name_key(name)) }
+  claim if succeeds {
+    every key, at in result.positions {
+      names.get(at) is some(name) and unicode.name_key(name) == key
+    }
+  }
 
   var positions = Map<Text, Int>()
   for at, name in names {

@@ -32,6 +32,27 @@ test "names become ids, whatever their case" {
     == "A/fill-2/001/C1.MP4"
 }
 
+test "the crew's copies and each card's station are kept" {
+  changed = listing.replace(`"stations"`, `"copies": 3, "stations"`)
+  read = parse(changed.replace(`"A", "station": "cart"`, `"A", "station": "TRUCK"`))
+  expect read.kit.copies == 3 and read.kit.cards.map(info => Int(info.station)) == [1]
+}
+
+test "each number is accepted up to its limit, and no further" {
+  (from, field, low, high) = each(
+    (`"megabytes": 70`, "megabytes", 1, 100_000_000),
+    (`"megabytes": 900`, "megabytes", 0, 1_000_000_000_000),
+    (`"speed": 400`, "speed", 1, 1_000_000),
+    (`"until": 9`, "until", 6, 31_536_000),
+    (`"lost_percent": 20`, "damaged_percent", 0, 99),
+    (`"lost_percent": 20`, "max_delay_ms", 1, 600_000),
+  )
+
+  for value in [low - 1, low, high, high + 1] {
+    expect (refusal(from, "\"{field}\": {value}") == "accepted") == (low <= value <= high)
+  }
+}
+
 test "the stations are told how much footage to expect, and the largest clip" {
   second_fill = `70}]}, {"clips": [{"name": "a", "megabytes": 90}, {"name": "b", "megabytes": 5}]}`
   read = parse(listing.replace(`70}]}`, second_fill))
