@@ -62,6 +62,36 @@ test "drives that share one vehicle are never enough for two copies" with scenar
   })
 }
 
+// The only drive can hold the first clip, and not the second.
+const one_vehicle = """
+  \{"copies": 3, "stations": ["cart"], "vehicles": ["van"],
+    "drives": [
+      \{"name": "red", "station": "cart", "vehicle": "van", "megabytes": 900, "speed": 100}],
+    "cards": [\{"name": "A", "station": "cart", "speed": 100, "fills": [
+      \{"shoot_seconds": 36061,
+        "clips": [\{"name": "a", "megabytes": 800}, \{"name": "b", "megabytes": 901}]}]}]}
+  """
+
+test "the report says how many clips are short, and by how many copies" with scenarios {
+  expected = """
+    Wipe clearances
+    card  fill  clips  handed in  verdict
+    A        1      2   10:01:01  DO NOT WIPE: 2 clips are short of copies
+
+    Clip locations
+    path on each drive   MB  verified on
+    A/fill-1/001/a      800  red (van); needs 2 more, but no other vehicle has a drive
+    A/fill-1/002/b      901  no drive; needs 3 more, but red has no room
+
+    Messages: 0 sent, 0 lost
+
+    """
+
+  with_tool(() => {
+    expect run_command("-", input: one_vehicle) == CommandResult { exit_code: 1, stdout: expected }
+  })
+}
+
 test "the timeline comes before the report, and doesn't change it" with scenarios {
   beginning = """
     Timeline

@@ -1,6 +1,7 @@
 import json
 import random
-import ./footage
+import ./footage { CardId, ClipId, DriveId }
+import ./samples
 
 // Names are made of pieces that look like a path's own parts, that differ only in case or in how an
 // accent is typed, or that take up no columns or two.
@@ -102,7 +103,42 @@ test "a clip can't have a name that would print as another" {
 test "the thousandth clip of a fill doesn't share the first one's folder" {
   script = shoot.parse(listing(["A"], ["C"]))
   paths = [1, 1000, 1001].map(
-    position => script.kit.path(footage.ClipId { card: footage.CardId(0), fill: 1, position }, "C")
+    position => script.kit.path(ClipId { card: CardId(0), fill: 1, position }, "C")
   )
   expect paths == ["A/fill-1/001/C", "A/fill-1/1000/C", "A/fill-1/1001/C"]
+}
+
+// Nothing is shot, so the drives only hold what a test puts on them. Drives 0 and 1 travel
+// together.
+fn idle_shoot() -> Shoot {
+  equipment = samples.equipment([(0, 400), (0, 400), (1, 400)])
+  Shoot { kit: equipment, fills: [[], []], unplugged: [[], [], []], faults: shoot.Faults {} }
+}
+
+test "two copies in one vehicle are both listed but count once, and an unverified one is neither" {
+  script = idle_shoot()
+  var outcome = simulation.run(script, seed: 1)
+  for id in 0..2 {
+    _ = samples.verified_copy(edit outcome.gear.drive(DriveId(id)), samples.clip())
+  }
+
+  samples.write_whole(edit outcome.gear.drive(DriveId(2)), samples.clip())
+  _ = outcome.gear.unplug(DriveId(2))
+  expect whereabouts(samples.clip(), script.kit, outcome)
+    == "drive 0 (van), drive 1 (van); needs 1 more, but drive 2 is unplugged"
+}
+
+test "the timeline tells of damage, erased copies and refused clearances" {
+  clip = samples.clip().id
+  notes: List<Note> = [
+    :damage_found(DriveId(1), clip),
+    :announced(:job_dropped(DriveId(1), clip)),
+    :old_clearance_refused(CardId(1), 2),
+  ]
+
+  expect notes.filter_map(note => describe(note, idle_shoot().kit)) == [
+    "drive 1 finds damage in card 0/fill-1/001",
+    "drive 1 erases its unverified card 0/fill-1/001",
+    "card card 1 has been refilled, so a late clearance for fill 2 is refused",
+  ]
 }
