@@ -125,6 +125,37 @@ test "two vehicles' last room doesn't go to the same clip" {
   expect can_spare(2, [(0, 100), (1, 9000), (2, 200)], [100, 100], others: [2])
 }
 
+// Two clips of 1,000 MB go to three vehicles, each with one drive of this size.
+fn three_vehicles(megabytes: Capacity) -> Board {
+  equipment = samples.equipment([(0, 100), (1, 100), (2, 100)], megabytes: megabytes)
+  Board(samples.expecting(equipment, [samples.listed([1000, 1000])]))
+}
+
+test "a clip that's safe needs no more room" {
+  var view = three_vehicles(1500)
+  expect view.is_room_tight()
+
+  clip = samples.clip(megabytes: 1000)
+  for at in 0..2 {
+    view.apply(:verified(samples.receipt(clip, on_drive: at, in_vehicle: at)))
+  }
+
+  expect view.unsafe_megabytes == 1000 and view.unsafe_held == [0, 0, 0]
+  expect not view.is_room_tight()
+}
+
+test "an unplugged drive's room isn't counted on" {
+  var view = three_vehicles(2000)
+  view.apply(:drive_unplugged(DriveId(1)))
+  expect view.room_by_vehicle() == [2000, 0, 2000]
+}
+
+test "a card isn't waiting on copies that there are too few vehicles for" {
+  var view = Board(kit.Kit { ..samples.equipment([(0, 100)]), copies: 5 })
+  view.apply(:card_inserted(samples.fill([100])))
+  expect view.cards[0]?.megabytes_left == 300
+}
+
 type SmallSize = Int where 1 <= it <= 12
 
 test "what's sure to fit does, wherever each clip is put" (sizes: List<SmallSize>, seed: Int) {

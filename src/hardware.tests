@@ -70,3 +70,16 @@ test "a card that doesn't hold the clip's fill can't be read" {
   expect gear.queue_block(operation, 0s) == missing_timeout
   expect gear.finish(operation) == :interrupted
 }
+
+test "a card that has been refilled can't be read for its old clip" {
+  var gear = bench()
+  earlier = Step { ..copy_block(first, 0).step, clip: samples.clip(fill: 0) }
+  expect gear.finish(Operation { step: earlier, began: 0s }) == :interrupted
+}
+
+test "a relayed block is lost if its source was out at any time, even if it's back" {
+  var gear = bench()
+  _ = copy_and_verify(edit gear, first, :card(CardId(0)))
+  expect gear.unplug(first) and gear.plug(first, 100ms)
+  expect gear.finish(copy_block(second, 0, source: :drive(first))) == :interrupted
+}

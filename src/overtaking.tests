@@ -72,6 +72,17 @@ test "the card is read if that's as quick as a relay" {
   expect overtaker_among(view, from_card(0), idle: [1]) == overtaking_from_card(1)
 }
 
+test "of two relays that are as quick, it doesn't matter which was heard of first" {
+  equipment = samples.equipment([(0, 40), (0, 400), (1, 400), (1, 400)], card_speed: 20)
+  var view = Board(equipment)
+  view.apply(:card_inserted(samples.fill([6400])))
+  for id in each([2, 3], [3, 2]) {
+    view.apply(:verified(samples.receipt(from_card(0).clip, on_drive: id, in_vehicle: 1)))
+  }
+
+  expect overtaker_among(view, from_card(0), idle: [1])?.stage == :copying(:drive(DriveId(2)))
+}
+
 test "a slow copy that's still needed goes on sharing the card" {
   equipment = samples.equipment([(0, 90), (0, 9000), (1, 9000)], card_speed: 100)
   var view = Board(equipment)

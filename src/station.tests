@@ -142,18 +142,35 @@ test "a slow copy goes on until its offer is taken up, and the offer ends if the
   expect node.offers() == [(1, DriveId(1)), (2, none)]
 }
 
-// The proof that they never all give way is about one board. Here the news is out of date.
-test "a copy that gave way to one that had stopped is kept, and carries on once that's known" {
-  var node = slow_station()
-  _ = node.hear(:drive_plugged(DriveId(1)))
-  fast = Job {
+fn overtaking_job() -> Job {
+  Job {
     drive: DriveId(1),
     clip: samples.clip(megabytes: 6400),
     stage: :copying(:card(CardId(0))),
     is_overtaking: true,
   }
+}
 
-  _ = node.hear(:job_changed(fast))
+test "an offer that has been taken up isn't withdrawn" {
+  var node = slow_station()
+  _ = node.hear(:drive_plugged(DriveId(1)))
+  _ = node.hear(:job_changed(overtaking_job()))
+  expect node.offers() == [(0, DriveId(1))]
+}
+
+test "an overtaken copy goes on once a block of it has been read back" {
+  var node = slow_station()
+  for _ in 0..100 { _ = node.handle(ended(:block_copied)) }
+  _ = node.hear(:drive_plugged(DriveId(1)))
+  _ = node.hear(:job_changed(overtaking_job()))
+  expect work_in(node.handle(ended(:block_read_back))) == [:read_back(1)]
+}
+
+// The proof that they never all give way is about one board. Here the news is out of date.
+test "a copy that gave way to one that had stopped is kept, and carries on once that's known" {
+  var node = slow_station()
+  _ = node.hear(:drive_plugged(DriveId(1)))
+  _ = node.hear(:job_changed(overtaking_job()))
   actions = node.handle(ended(:block_copied))
   expect actions.all(action => action is :send(_, _))
   expect work_in(node.hear(:drive_unplugged(DriveId(1)))) == [from_card(1)]
