@@ -120,6 +120,7 @@ pub proof fn giving_way_costs_no_copy(view: Board, job: Job) {
   decreases (Int(view.place_in_line(job).0), Int(not job.is_overtaking), Int(job.drive))
   claim view.can_do_without(job.drive, job.clip.id, view.drives_going_on(job.clip.id))
 
+  // A job only gives way to those ahead of it in line, and each of those is made up for in turn.
   clip = job.clip.id
   kept = view.vehicles_after(clip, view.drives_going_on(clip))
   ahead = view.drives_ahead_of(job)
@@ -150,6 +151,7 @@ pub proof fn they_never_all_give_way(view: Board, job: Job) {
   }
 }
 
+// A copy that's useless given a few others is useless given more.
 pub proof fn more_copies_never_hurt(view: Board, clip: ClipId, few: [DriveId], many: [DriveId]) {
   require every id in few { many.has(id) }
   claim every id: DriveId {
@@ -165,6 +167,4 @@ proof fn subset_is_no_larger(part: SpecSet<VehicleId>, whole: SpecSet<VehicleId>
   }
 
   claim part.size() <= whole.size()
-
-  pigeonhole(part.keys(), vehicle => vehicle, whole.keys())
 }

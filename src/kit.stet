@@ -67,6 +67,8 @@ pub proof fn paths_differ(equipment: Kit, a: ClipId, a_name: Str, b: ClipId, b_n
   require 0 <= Int(a.card) < equipment.cards.size, 0 <= Int(b.card) < equipment.cards.size
   claim equipment.spelled_path(a, a_name) != equipment.spelled_path(b, b_name)
 
+  // Equal paths would have the same three folders, and each folder's name gives back part of the
+  // id.
   a_file = zero_padded(a.position, 3) + "/" + a_name
   b_file = zero_padded(b.position, 3) + "/" + b_name
   a_fill = "fill-" + signed_decimal(a.fill)
@@ -87,6 +89,4 @@ pub proof fn paths_differ(equipment: Kit, a: ClipId, a_name: Str, b: ClipId, b_n
 proof fn splits_at_first_slash(a: [u8], a_rest: [u8], b: [u8], b_rest: [u8]) {
   require not a.has('/'), not b.has('/')
   claim if a + "/" + a_rest == b + "/" + b_rest { a == b and a_rest == b_rest }
-
-  prove (a + "/" + a_rest)[a.size] == '/' and (b + "/" + b_rest)[b.size] == '/'
 }

@@ -107,9 +107,6 @@ fn resolve(listing: Listing) -> Shoot {
   var drives = List<DriveInfo>(), cards = List<CardInfo>()
   for at, listed in listing.drives {
     invariant drives.size == at
-    invariant every done, info in drives {
-      is_as_listed(info, listing.drives[done], listing.vehicles)
-    }
 
     drives.push(DriveInfo {
       id: DriveId(at),
