@@ -124,10 +124,7 @@ pub spec fn Drive.has_read_back(self, clip: Clip) -> Bool {
 pub fn Drive.verify(edit self, clip: Clip) -> Receipt? {
   claim others_are_untouched(old self, self, clip.id)
   claim succeeds == (old self).has_read_back(clip)
-  claim if succeeds {
-    (result is not none) == ((old @files).get(clip.id) is some(file) and is_intact(file, clip))
-  }
-
+  claim if succeeds { (result is not none) == (old self).has_intact(clip) }
   claim if succeeds and result is some(receipt) {
     receipt.clip == clip and receipt.drive == @id and receipt.vehicle == @vehicle
   }
@@ -145,6 +142,10 @@ pub fn Drive.verify(edit self, clip: Clip) -> Receipt? {
   if footage.checksum(file.blocks) != clip.checksum { return none }
   file.is_verified = true
   Receipt { clip, drive: @id, vehicle: @vehicle }
+}
+
+pub spec fn Drive.has_intact(self, clip: Clip) -> Bool {
+  @files.get(clip.id) is some(file) and is_intact(file, clip)
 }
 
 spec fn is_intact(file: File, clip: Clip) -> Bool {

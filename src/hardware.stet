@@ -117,6 +117,11 @@ pub fn Hardware.queue_block(edit self, operation: Operation, now: Duration) -> D
 pub fn Hardware.finish(edit self, operation: Operation) -> Outcome {
   claim if result is :verified(receipt) { @bears_out(receipt) }
 
+  // A station erases what's called damaged, so a good copy never is.
+  claim if result is :damaged {
+    not (old self).drive(operation.step.drive).has_intact(operation.step.clip)
+  }
+
   // However a station counts, its last step earns nothing unless the drive has read every block.
   claim if result is :verified(_) {
     (old self).drive(operation.step.drive).has_read_back(operation.step.clip)
