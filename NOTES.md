@@ -6,7 +6,8 @@ None.
 ## Rules that must always hold
 1. A card is cleared only when every clip on it has the required number of verified copies, each in
    a different vehicle.
-2. A damaged or unfinished copy never counts as verified.
+2. A damaged or unfinished copy never counts as verified, and nor does one whose drive hasn't itself
+   read back every block with no unplugging.
 3. An old clearance never wipes a card that has been refilled.
 4. Different clips never overwrite each other, even with the same file name, and a verified copy is
    never changed or erased.
@@ -16,6 +17,8 @@ None.
 6. The location list names exactly the drives that hold a verified copy of each clip.
 7. A card never waits on a slow copy that an idle drive with room to spare could make and verify in
    under half the time.
+8. Of several copies of a clip that still needs one, they never all give way on the same news. No
+   copy is erased unless it's damaged, or verified copies have made it useless.
 
 ## Other rules
 - A verified copy still counts once its drive is unplugged. A drive that breaks later isn't

@@ -66,29 +66,64 @@ a message each way. The slow copy is kept, in case the fast drive drops out, unt
 make it useless.
 
 ## What's proved
-- A drive gives a receipt exactly when its copy is whole and has the camera's checksum. No other code
-  can make one.
-- Every clearance holds, for each clip, receipts from as many different vehicles as it requires. So
-  if fewer vehicles than that are lost, each clip has a verified copy in one that arrives.
+These hold for every shoot and every fault. They say that nothing wrong happens in a run that
+finishes, and not that a card is ever cleared.
+
+**No footage is lost** (src/simulation_rules.stet).
+- At the end of a run, each fill that was shot is still on its card, or else each of its clips is
+  verified on drives in `copies` different vehicles. That goes by what the drives hold, and by the
+  `copies` and vehicles that were read from the file.
+- Every receipt that a station holds is for a verified copy that's still on its drive, and names the
+  vehicle that's listed for that drive.
+- A station's clearance is for the crew's `copies`, and for the fill that it was last told is in its
+  reader. It has receipts from that many vehicles for each clip.
 - A card is wiped only by a clearance for exactly what it holds now. One for an earlier fill or
   another card is refused.
-- Each recorded clip is identified by its card, fill and position. Writing, verifying or erasing one
-  leaves all others on the drive alone, whatever their names, and a verified copy never changes.
-- Reading any excerpt of a journal gives the next entries in order, with none skipped or repeated.
-  That stations send and count excerpts correctly is only tested.
+
+**A verified copy is a good one** (src/drive.stet).
+- A drive gives a receipt exactly when it has itself read back every block, in order and with no
+  unplugging since the first, and the copy is whole and has the camera's checksum. No other code can
+  make one. The proofs go by that checksum, and don't show that damage always changes it.
+- Writing, verifying or erasing one clip leaves all others on the drive alone, whatever their names,
+  and a verified copy never changes.
+
+**Overtaking costs no copy** (src/giving_way.stet, src/station_rules.stet).
+- On any one station's board, a clip's running copies never all give way, unless verified copies have
+  made them useless. For each that gives way, the verified ones and those that go on are in its
+  vehicle, or in `copies` vehicles. Stations with different news can still all pause for a while.
+- A station erases a copy only if it has just been found damaged, or if verified copies are in its
+  vehicle or in `copies` vehicles. A good copy is never reported as damaged.
+
+**News arrives whole and in order** (src/station_rules.stet, src/simulation_rules.stet).
+- However messages are lost, repeated or delayed, an excerpt that arrives brings its reader up to
+  its end, with no entry skipped or read twice. No station takes a peer to have read more than it has.
+- A station confirms all news. While a peer is behind, it keeps its timer set, and sends all that the
+  peer lacks each time that it rings.
+
+**The location list is exact** (src/report.stet).
+- It has one row for each clip that was shot, which is made from exactly the drives that hold a
+  verified copy. No two rows have the same path, whatever the cards and clips are called. Spelling
+  out those drives' names and laying out the table are only tested.
+- Paths are compared byte for byte, so two may look alike, as with a zero-width space in a name.
 
 ## What's checked on every run
-At each wipe, the simulator compares the drives' real contents with the footage, and stops if any
-clip is in fewer vehicles than the crew asked for. It also stops if a station overfills a drive or
-relays from an unverified copy.
+At each wipe, the simulator compares the drives' real contents with the footage, trusting no
+checksum, and stops if any clip is in fewer vehicles than the crew asked for. It also stops if a
+station overfills a drive, relays from an unverified copy, erases from a drive that's out, writes or
+reads back out of order, or asks for a receipt too soon.
 
 ## What's only tested
 On random shoots with every kind of fault: that every card is cleared if there's enough room, that a
-card is withheld only when no drive can take a missing copy, that stations agree on a plan, that the
-report matches the drives, and that no two clips share a path. On random shoots with ample room and
+card is withheld only when no drive can take a missing copy, that stations agree on a plan, and that
+the printed verdicts and locations match the cards and drives. On random shoots with ample room and
 prompt messages: that no card waits on a copy that an idle drive could make in under half the time,
-and that a lone copy is otherwise left to finish. Resuming, relaying and how soon cards come back are
-tested on examples.
+and that a lone copy is otherwise left to finish. On random odd names: that each is printed as it was
+given, and that no two folders differ only in case. On random blocks: that a change to one changes
+the checksum.
+
+On examples: resuming, also after giving way on stale news; relaying; how soon cards come back; that
+the simulator shoots the listed clips and unplugs drives at the listed times; the rest of reading
+the file; the reasons for a missing copy; the timeline; and the exit codes.
 
 The plan is a rule of thumb, so it isn't always the quickest. A shoot of 4,800 clips on 8 drives
 takes about fifteen seconds to simulate.

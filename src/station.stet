@@ -60,6 +60,7 @@ pub type Station {
   actions: List<Action> = [],
   cause: ProofOnly<Event?> = proof_only(none),  // The event that the actions answer.
 }
+  // The rules that these claims name are in station_rules.stet.
   claim @entries_read.size == @view.kit.stations.size
   claim every action in @actions { @may_do(action) and @is_called_for(action, @cause) }
   claim every entry in @log.entries {
