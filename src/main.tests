@@ -62,6 +62,15 @@ test "drives that share one vehicle are never enough for two copies" with scenar
   })
 }
 
+test "one vehicle can't pass for two by a character that can't be seen" with scenarios {
+  (van, twin) = each(("van", "van\u{200B}"), ("grip van", "grip\u{A0}van"))
+  input = short_of_drives.replace(`"van"`, "\"{van}\"").replace(`"car"`, "\"{twin}\"")
+  with_tool(() => {
+    result = run_command("-", input: input)
+    expect result.exit_code == 2 and result.stderr.ends_with("is listed twice\n")
+  })
+}
+
 // The only drive can hold the first clip, and not the second.
 const one_vehicle = """
   \{"copies": 3, "stations": ["cart"], "vehicles": ["van"],
