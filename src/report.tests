@@ -72,15 +72,18 @@ fn expect_a_folder_for_each_clip(cards: [Text], clips: [Text]) {
   }
 }
 
-fn is_allowed(name: Str) -> Bool {
-  not unicode.trim(name).is_empty() and name != "." and name != ".."
+// Returns a name that's made of the pieces as someone would read it out.
+fn as_read(name: Str) -> Text {
+  unicode.name_key(name.replace("\u{200B}", "").replace("\u{A0}", " ").words().list().join(" "))
 }
+
+fn is_allowed(name: Str) -> Bool { as_read(name) is not "" | "." | ".." }
 
 test "odd names are printed as they were given, and no two clips share a folder" (seed: Int) {
   var rng = random.new(seed)
   cards = List.filled_by(3, _ => odd_name(edit rng))
   clips = List.filled_by(2, _ => odd_name(edit rng))
-  is_repeated = Set.of(cards.map(name => unicode.name_key(name))).size < cards.size
+  is_repeated = Set.of(cards.map(name => as_read(name))).size < cards.size
   if is_repeated or not (cards + clips).all(name => is_allowed(name)) {
     expect shoot.parse(listing(cards, clips)) fails shoot.InvalidShoot { .. }
   } else {

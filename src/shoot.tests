@@ -1,3 +1,5 @@
+import random
+import unicode
 import ./footage { ClipId }
 
 const listing = """
@@ -62,6 +64,67 @@ test "the stations are told how much footage to expect, and the largest clip" {
 test "a misspelled or repeated vehicle can't pass for another one" {
   expect refusal(`" Car"`, `"carr"`) == `the vehicle "carr" isn't listed`
   expect refusal(`"van"`, `"CAR "`) == `the vehicle "car" is listed twice`
+}
+
+// Draws any character that has a Unicode property and that a name may have.
+fn drawn_char(edit rng: random.Rng, property: Str) -> Char {
+  bounds = unicode.property_ranges(property) else panic("Unicode has this property")
+  loop {
+    at = 2 * rng.below(bounds.size / 2)
+    code = bounds[at] + rng.below(bounds[at + 1] - bounds[at] + 1)
+    if Char.of(u32(code)) is some(c) and not c.is_unsafe_to_print() { return c }
+  }
+}
+
+// Returns a name that reads the same, with invisible characters anywhere, and any spaces at its
+// ends and between its words.
+fn disguised(edit rng: random.Rng, name: Str) -> Text {
+  var twin = ""
+  for c in " {name} ".chars {
+    if c != ' ' {
+      twin.push_char(c)
+    } else {
+      for _ in 0..=rng.below(2) { twin.push_char(drawn_char(edit rng, "White_Space")) }
+    }
+
+    if rng.chance(0.3) {
+      twin.push_char(drawn_char(edit rng, "Default_Ignorable_Code_Point"))
+    }
+  }
+
+  twin
+}
+
+test "a name means the same, whatever is hidden in it" (seed: Int) {
+  var rng = random.new(seed)
+  name = each("van", "grip van 2")
+  twin = disguised(edit rng, name)
+
+  // Nothing can be listed under both.
+  card = `"station": "cart", "speed": 1, "fills": []`
+  drive = `"station": "cart", "vehicle": "car", "megabytes": 1, "speed": 1`
+  for (list, entry) in [
+    ("stations", `"NAME"`),
+    ("vehicles", `"NAME"`),
+    ("cards", "\{\"name\": \"NAME\", {card}}"),
+    ("drives", "\{\"name\": \"NAME\", {drive}}"),
+  ] {
+    start = "\"{list}\": ["
+    both = "{entry.replace("NAME", name)}, {entry.replace("NAME", twin)}, "
+    expect refusal(start, start + both).ends_with("is listed twice")
+  }
+
+  // Drives that are said to be in one and the other travel together.
+  renamed = listing.replace(`"car"`, "\"{name} b\"").replace(`" Car"`, "\"{twin}b\"")
+  expect parse(renamed).kit.drives.map(info => Int(info.vehicle)) == [1, 1]
+}
+
+test "a name that reads as blank, . or .. is refused like one" (seed: Int) {
+  var rng = random.new(seed)
+  twin = disguised(edit rng, each("", ".", ".."))
+  expect refusal("C1.MP4", twin).starts_with(`"cards[0].fills[0].clips[0].name": can't be`)
+  expect refusal(`"A"`, "\"{twin}\"").starts_with(`"cards[0].name": can't be`)
+  expect refusal("van", disguised(edit rng, "")).starts_with(`"vehicles[0]": can't be`)
 }
 
 test "a mistake is refused, with where it is" {
