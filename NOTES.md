@@ -48,8 +48,9 @@ None.
   make it useless, and starts again if its own drive is unplugged.
 - Stations that haven't heard from each other yet may make a copy more than is required. It's kept.
 - Two clips in one fill may have the same name.
-- Names of stations, vehicles, drives and cards ignore case and surrounding spaces, and each is
-  listed once. A card's or a clip's name has no slashes, and isn't . or ..
+- Names of stations, vehicles, drives and cards ignore case, surrounding spaces, the kind and number
+  of spaces between words, and characters that can't be seen. Each is listed once. A card's or a
+  clip's name has no slashes, and doesn't read as . or ..
 - An unknown field is an error, so that a misspelled `copies` doesn't quietly become 2.
 - To keep the arithmetic in range, a clip is from 1 MB to 100 TB, a drive at most 10^12 MB, a speed
   from 1 to 1,000,000 MB/s, a listed time at most a year, and a message's delay at most ten minutes.

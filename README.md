@@ -104,7 +104,7 @@ finishes, and not that a card is ever cleared.
 - It has one row for each clip that was shot, which is made from exactly the drives that hold a
   verified copy. No two rows have the same path, whatever the cards and clips are called. Spelling
   out those drives' names and laying out the table are only tested.
-- Paths are compared byte for byte, so two may look alike, as with a zero-width space in a name.
+- Paths are compared byte for byte, so two may look alike, as with a Latin A and a Greek one.
 
 ## What's checked on every run
 At each wipe, the simulator compares the drives' real contents with the footage, trusting no
@@ -118,8 +118,8 @@ card is withheld only when no drive can take a missing copy, that stations agree
 the printed verdicts and locations match the cards and drives. On random shoots with ample room and
 prompt messages: that no card waits on a copy that an idle drive could make in under half the time,
 and that a lone copy is otherwise left to finish. On random odd names: that each is printed as it was
-given, and that no two folders differ only in case. On random blocks: that a change to one changes
-the checksum.
+given, that no two folders differ only in case, and that odd spaces and invisible characters can't
+make one vehicle pass for two. On random blocks: that a change to one changes the checksum.
 
 On examples: resuming, also after giving way on stale news; relaying; how soon cards come back; that
 the simulator shoots the listed clips and unplugs drives at the listed times; the rest of reading

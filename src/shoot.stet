@@ -40,12 +40,24 @@ type Name = Text where is_name(it), "can't be blank or have control characters"
 pub type FileName = Text
   where is_file_name(it), "can't be blank, . or .., or have slashes or control characters"
 
+// Returns what's left of a name without its case, its spacing and the characters that can't be
+// seen. Every rule about names goes by this, so that "Van" and "van " can't pass for two vehicles,
+// and two cards can't share a folder on a drive that ignores case.
+fn name_key(name: Str) -> Text {
+  var visible = ""
+  for c in name.chars {
+    if not unicode.is_default_ignorable(c) { visible.push_char(c) }
+  }
+
+  unicode.name_key(unicode.words(visible).join(" "))
+}
+
 fn is_name(text: Str) -> Bool {
-  not unicode.trim(text).is_empty() and not text.chars.any(c => c.is_unsafe_to_print())
+  not name_key(text).is_empty() and not text.chars.any(c => c.is_unsafe_to_print())
 }
 
 fn is_file_name(text: Str) -> Bool {
-  is_name(text) and text != "." and text != ".." and not text.has('/') and not text.has('\\')
+  is_name(text) and name_key(text) is not "." | ".." and not text.has('/') and not text.has('\\')
 }
 
 data Listing {
@@ -92,7 +104,7 @@ fn resolve(listing: Listing) -> Shoot {
   // Each drive is in the vehicle that's listed for it, and no vehicle is there under two spellings.
   claim if succeeds {
     result.kit.vehicles == listing.vehicles
-      and listing.vehicles.all_distinct(name => unicode.name_key(name))
+      and listing.vehicles.all_distinct(name => name_key(name))
       and result.kit.drives.size == listing.drives.size
       and every at, info in result.kit.drives {
         is_as_listed(info, listing.drives[at], listing.vehicles)
@@ -143,7 +155,7 @@ fn resolve(listing: Listing) -> Shoot {
 spec fn is_as_listed(info: DriveInfo, listed: ListedDrive, vehicles: [Text]) -> Bool {
   info.name == listed.name
     and vehicles.get(Int(info.vehicle)) is some(vehicle)
-    and unicode.name_key(vehicle) == unicode.name_key(listed.vehicle)
+    and name_key(vehicle) == name_key(listed.vehicle)
 }
 
 pub fn total_megabytes(fills: [ListedFill]) -> Int {
@@ -154,21 +166,18 @@ pub fn largest_clip(fills: [ListedFill]) -> Int {
   fills.flat_map(fill => fill.clips.map(clip => clip.megabytes)).max() else 0
 }
 
-// Case and surrounding spaces are ignored, so that "Van" and "van " can't pass for two vehicles,
-// and two cards can't share a folder on a drive that ignores case.
+// The position of each name in one of the crew's lists, by its key.
 type Names { kind: Text, positions: Map<Text, Int> }
 
 fn Names.of(kind: Str, names: [Text]) -> Names {
-  claim if succeeds { names.all_distinct(name => unicode.name_key(name)) }
+  claim if succeeds { names.all_distinct(name => name_key(name)) }
   claim if succeeds {
-    every key, at in result.positions {
-      names.get(at) is some(name) and unicode.name_key(name) == key
-    }
+    every key, at in result.positions { names.get(at) is some(name) and name_key(name) == key }
   }
 
   var positions = Map<Text, Int>()
   for at, name in names {
-    key = unicode.name_key(name)
+    key = name_key(name)
     if positions.has(key) {
       fail InvalidShoot { message: "the {kind} \"{name}\" is listed twice" }
     }
@@ -180,6 +189,6 @@ fn Names.of(kind: Str, names: [Text]) -> Names {
 }
 
 fn Names.position(self, name: Str) -> Int {
-  @positions.get(unicode.name_key(name))
+  @positions.get(name_key(name))
     else fail InvalidShoot { message: "the {@kind} \"{name}\" isn't listed" }
 }
