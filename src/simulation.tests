@@ -278,3 +278,9 @@ test "a slow drive keeps its clip if a later one needs the fast drive's room" {
   script.kit.drives[1].megabytes = 16_400
   expect wipe_seconds(run(script, seed: 1)) == [10 + 32, 10 + 32 + 50]
 }
+
+test "any number of copies that's too many just withholds the card" {
+  var script = slow_and_late(10, [[listed([6400]), listed([200_000])], []])
+  script.kit.copies = each(4, Int.max_value())
+  expect wipe_seconds(run(script, seed: 1)) == [none]
+}
