@@ -184,6 +184,25 @@ fn run_and_check(script: Shoot, seed: Int) -> Run {
 
 test "the rules hold on any shoot" (seed: Int) { _ = run_and_check(random_shoot(seed), seed) }
 
+// The largest clip takes too long for this, so test/large.sh has it.
+test "the rules hold with numbers at their limits" (seed: Int) {
+  var script = random_shoot(seed), rng = random.stream(seed, 2)
+  year = 365 * 24 * 3600
+  script.kit.copies = pick(edit rng, [1, 2, Int.max_value(), Int.max_value()])
+  for edit info in script.kit.drives {
+    info.megabytes = pick(edit rng, [0, 700, 700, 1_000_000_000_000])
+    info.speed = pick(edit rng, [1, 1_000_000])
+  }
+
+  for edit info in script.kit.cards { info.speed = pick(edit rng, [1, 1_000_000]) }
+  for edit fills in script.fills { fills[0].shoot_seconds = pick(edit rng, [0, 0, year]) }
+  for edit absences in script.unplugged {
+    if rng.chance(0.2) { absences.push(Absence { at: 0, until: year }) }
+  }
+
+  _ = run_and_check(script, seed)
+}
+
 test "every card is cleared if there's just enough room, and the drives come back" (seed: Int) {
   var script = random_shoot(seed)
   if script.kit.drives.size < script.kit.copies { return }

@@ -32,3 +32,17 @@ test "$(grep -c 'cleared and wiped' out)" = 16
 # Every clip has a path of its own, and is in at least two vehicles.
 test "$(grep '/C.MP4 ' out | cut -d ' ' -f 1 | sort -u | wc -l)" -eq 4800
 test "$(grep -cE 'v0.*v[12]|v1.*v[02]|v2.*v[01]' out)" = 4800
+
+# The largest clip, on the slowest card and the largest drives.
+cat > shoot.json << 'END'
+{"stations": ["cart"], "vehicles": ["van", "car"],
+ "drives": [
+   {"name": "red", "station": "cart", "vehicle": "van", "megabytes": 1000000000000, "speed": 1},
+   {"name": "blue", "station": "cart", "vehicle": "car", "megabytes": 1000000000000,
+    "speed": 1000000, "unplugged": [{"at": 0, "until": 31536000}]}],
+ "cards": [{"name": "A", "station": "cart", "speed": 1,
+   "fills": [{"clips": [{"name": "C.MP4", "megabytes": 100000000}]}]}]}
+END
+
+"$PROGRAM" shoot.json > out
+grep -qF '100,000,000  red (van), blue (car)' out
