@@ -149,11 +149,12 @@ fn Board.add_receipt(edit self, receipt: Receipt) {
   if missing == 0 { waiting.short.retain(other => other.id != clip.id) }
 }
 
-// Returns how many more copies of a clip are worth making. There may be too few vehicles for all
-// that are required.
+// Returns how many copies of each clip are worth making, and so need room. There may be too few
+// vehicles for all that are required.
+fn Board.wanted_copies(self) -> Int { min(@kit.copies, @kit.vehicles.size) }
+
 fn Board.missing_copies(self, clip: Clip) -> Int {
-  wanted = min(@kit.copies, @kit.vehicles.size)
-  max(wanted - clearance.separate_copies(clip, @ledger.receipts(clip.id)).size, 0)
+  max(@wanted_copies() - clearance.separate_copies(clip, @ledger.receipts(clip.id)).size, 0)
 }
 
 // Returns a drive's room for unsafe footage, including what its unfinished copies have taken.
@@ -173,11 +174,12 @@ fn Board.room_by_vehicle(self) -> List<Int> {
 // vehicle's room is only of use for footage that it doesn't hold yet, however much there is.
 pub fn Board.is_room_tight(self) -> Bool {
   room = @room_by_vehicle()
-  if room.count(megabytes => megabytes > 0) <= @kit.copies { return false }  // There's no choice.
+  has_choice = room.count(megabytes => megabytes > 0) > @wanted_copies()
+  if not has_choice { return false }
 
   var usable = 0
   for at, held in @unsafe_held { usable += min(room[at], @unsafe_megabytes - held) }
-  needed = @kit.copies * @unsafe_megabytes - @unsafe_held.sum()
+  needed = @wanted_copies() * @unsafe_megabytes - @unsafe_held.sum()
 
   // With a spare vehicle and ample room, the margin would be all of the unsafe footage.
   usable - needed < @unsafe_megabytes / 2
@@ -201,12 +203,12 @@ pub fn Board.can_spare_room(self, job: Job, replaced: DriveId, others: [Job]) ->
 
   // Nothing is lost if this vehicle, or enough others, can still take all that they lack.
   vehicle = @kit.drive(job.drive).vehicle
-  if roomy.has(vehicle) or roomy.size >= @kit.copies { return true }
+  if roomy.has(vehicle) or roomy.size >= @wanted_copies() { return true }
 
   // A clip only moves to a fuller vehicle if room is far from tight, as `is_room_tight` reckons it.
   room = @room_by_vehicle()
   is_fuller = room[Int(vehicle)] < room[Int(@kit.drive(replaced).vehicle)]
-  needed = @kit.copies * rest.megabytes - rest.held.sum()
+  needed = @wanted_copies() * rest.megabytes - rest.held.sum()
   usable - needed >= if is_fuller { rest.megabytes / 2 } else { 0 }
 }
 
@@ -227,12 +229,12 @@ fn Board.rest_after(self, jobs: [Job]) -> Rest {
     clip = job.clip
     vehicle = @kit.drive(job.drive).vehicle
     edit vehicles = holders.get_or_insert_by(clip.id, () => @vehicles_with(clip.id))
-    if vehicles.size >= @kit.copies or vehicles.has(vehicle) { continue }
+    if vehicles.size >= @wanted_copies() or vehicles.has(vehicle) { continue }
 
     vehicles.add(vehicle)
     rest.rooms[Int(job.drive)] -= clip.megabytes
     rest.held[Int(vehicle)] += clip.megabytes
-    if vehicles.size == @kit.copies {
+    if vehicles.size == @wanted_copies() {
       rest.megabytes -= clip.megabytes
       for id in vehicles { rest.held[Int(id)] -= clip.megabytes }
     }
