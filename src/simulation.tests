@@ -284,3 +284,20 @@ test "any number of copies that's too many just withholds the card" {
   script.kit.copies = each(4, Int.max_value())
   expect wipe_seconds(run(script, seed: 1)) == [none]
 }
+
+// Room is tight, so the plan gives the second clip to slow drives 0 and 1. As drive 0 starts on it,
+// drive 2 is idle, and can make a copy in under half the time.
+test "a copy is overtaken as it starts, whichever station the idle drive is at" {
+  fills: List<ListedFill> = [listed([6000, 6000]), listed([20_000])]
+  var equipment = samples.equipment([(0, 10), (1, 30), (2, 30), (0, 400)], card_speed: 30)
+  for at, station in [1, 1, each(1, 0), 0] { equipment.drives[at].station = StationId(station) }
+  for edit info in equipment.drives[2..] { info.megabytes = 6000 }
+  script = Shoot {
+    kit: samples.expecting(equipment, fills),
+    fills: [fills, []],
+    unplugged: [[], [], [], []],
+    faults: Faults {},
+  }
+
+  expect wipe_seconds(run(script, seed: 1))[0] == 1100
+}
