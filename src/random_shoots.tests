@@ -281,26 +281,24 @@ fn Scene.expect_no_drive_could_halve_a_wait(self, now: Duration) {
 
     for info in @view.kit.drives {
       is_idle = @view.drive(info.id).is_plugged and not running.any(job => job.drive == info.id)
-      if is_idle and not covered.has(info.vehicle) and @could_replace(slow, info, covered) {
+      if is_idle and not covered.has(info.vehicle) and @has_room_to_spare(info, slow.clip) {
         expect @most_time_needed(info, slow.clip) * 2 >= @least_time_left(slow, now)
       }
     }
   }
 }
 
-fn Scene.could_replace(self, slow: Job, idle: DriveInfo, covered: Set<VehicleId>) -> Bool {
-  covered.size + 1 == @view.kit.copies or idle.vehicle == @view.kit.drive(slow.drive).vehicle
+// The room that's left on a drive can't matter while it, or enough others, could take everything.
+fn Scene.has_room_to_spare(self, idle: DriveInfo, clip: Clip) -> Bool {
+  large = @view.kit.drives.filter(info => {
+    info.megabytes >= @view.kit.expected_megabytes and @view.drive(info.id).is_plugged
+  })
+
+  clip.megabytes <= @view.drive(idle.id).free_megabytes
+    and (large.has(idle) or Set.of(large.map(info => info.vehicle)).size >= @view.kit.copies)
 }
 
-test "a card never waits on a copy that an idle drive could make in under half the time" (
-  seed: Int,
-) {
-  var script = random_shoot(seed)
-  for edit info in script.kit.drives {
-    info.megabytes = 100_000
-    if info.speed == 20 { info.speed = 5 }
-  }
-
+fn expect_no_drive_could_halve_a_wait(take script: Shoot, seed: Int) {
   // Every station has heard the news, and answered it, once nothing has happened for this long.
   settled = 50ms
   script.faults = Faults { damaged_percent: script.faults.damaged_percent, max_delay_ms: 1 }
@@ -313,6 +311,31 @@ test "a card never waits on a copy that an idle drive could make in under half t
     scene.view.apply(entry)
     if entry is :job_changed(job) { scene.since[(job.drive, job.clip.id)] = time }
   }
+}
+
+test "a card never waits on a copy that an idle drive could make in under half the time" (
+  seed: Int,
+) {
+  var script = random_shoot(seed)
+  for edit info in script.kit.drives {
+    info.megabytes = 100_000
+    if info.speed == 20 { info.speed = 5 }
+  }
+
+  expect_no_drive_could_halve_a_wait(script, seed)
+}
+
+// Room is tight in these, so the plan prefers the slow drives, and the fast ones have to overtake.
+test "nor does it wait if the idle drive is a small one" (seed: Int) {
+  var script = random_shoot(seed), rng = random.stream(seed, 2)
+  script.kit.copies = 2
+  for edit info in script.kit.drives {
+    is_small = info.vehicle == VehicleId(2)
+    info.megabytes = if is_small { script.kit.expected_megabytes / 4 } else { 100_000 }
+    info.speed = if is_small { 400 } else { pick(edit rng, [5, 20]) }
+  }
+
+  expect_no_drive_could_halve_a_wait(script, seed)
 }
 
 fn author(entry: Entry, equipment: Kit) -> StationId {
