@@ -115,8 +115,8 @@ reads back out of order, or asks for a receipt too soon.
 ## What's only tested
 On random shoots with every kind of fault: that every card is cleared if there's enough room, that a
 card is withheld only when no drive can take a missing copy, that stations agree on a plan, and that
-the printed verdicts and locations match the cards and drives. On random shoots with ample room and
-prompt messages: that no card waits on a copy that an idle drive could make in under half the time,
+the printed verdicts and locations match the cards and drives. On random shoots with prompt messages:
+that no card waits on a copy that an idle drive with room to spare could make in under half the time,
 and that a lone copy is otherwise left to finish. On random odd names: that each is printed as it was
 given, that no two folders differ only in case, and that odd spaces and invisible characters can't
 make one vehicle pass for two. On random blocks: that a change to one changes the checksum.

@@ -173,13 +173,19 @@ fn Station.send_news(edit self) {
   for peer in @peers_behind() { @actions.push(:send(peer, :news(@log.excerpt_for(peer)))) }
 }
 
-// Does whatever the board now calls for.
+// Does whatever the board now calls for. Peers may hear of this station's starts before they plan,
+// so it plans again after those, until its offers are for the board that they will see.
 fn Station.review(edit self) {
   @discard_leftovers()
   @clear_cards()
-  own_jobs = @view.running_jobs().filter(job => @view.kit.drive(job.drive).station == @id)
+  while @follow_plan() {}
+  @needs_review = false
+}
+
+// Makes this station's share of a plan's offers and starts, and says whether more jobs are running.
+fn Station.follow_plan(edit self) -> Bool {
   insight = Insight {
-    own_jobs: Map.of(own_jobs, job => (job.id(), @with_progress(job))),
+    own_jobs: Map.of(@own_jobs(), job => (job.id(), @with_progress(job))),
     just_idle: replace(edit @just_idle, Set()),
   }
 
@@ -192,7 +198,11 @@ fn Station.review(edit self) {
     }
   }
 
-  @needs_review = false
+  @own_jobs().size > insight.own_jobs.size
+}
+
+fn Station.own_jobs(self) -> List<Job> {
+  @view.running_jobs().filter(job => @view.kit.drive(job.drive).station == @id)
 }
 
 // An offer that has been taken up stands, since it's what makes this job the one to give way.
