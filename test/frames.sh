@@ -1,0 +1,28 @@
+#!/bin/sh
+# A raw camera writes a file for each frame, so twenty minutes make a card of 30,000. That takes a
+# second or two, and has to even while most of them can't go anywhere.
+set -eu
+
+# Takes the exit code to expect, and the fields of the second vehicle's drive.
+run_frames() {
+  awk -v blue="$2" 'BEGIN {
+    printf "{\"stations\": [\"cart\", \"truck\"], \"vehicles\": [\"van\", \"car\"], \"drives\": ["
+    printf "{\"name\": \"red\", \"station\": \"cart\", \"speed\": 400, \"vehicle\": \"van\","
+    printf "\"megabytes\": 500000}, {\"name\": \"blue\", \"station\": \"truck\", \"speed\": 400, %s}],", blue
+    printf "\"cards\": [{\"name\": \"A\", \"station\": \"cart\", \"speed\": 200, \"fills\": [{\"clips\": ["
+    for (n = 0; n < 30000; n++)
+      printf "%s{\"name\": \"%d.DNG\", \"megabytes\": %d}", n ? "," : "", n, 5 + n % 3
+    print "]}]}]}"
+  }' > shoot.json
+
+  code=0
+  timeout 30 "$PROGRAM" shoot.json > out || code=$?
+  if [ "$code" != "$1" ]; then
+    echo "with $2: expected exit code $1, but got $code, where 124 means over 30 seconds"
+    exit 1
+  fi
+
+  test "$(grep -c "(van)" out)" = 30000
+}
+
+run_frames 0 '"vehicle": "car", "megabytes": 500000, "unplugged": [{"at": 0, "until": 3600}]'
