@@ -25,4 +25,9 @@ run_frames() {
   test "$(grep -c "(van)" out)" = 30000
 }
 
+# The second copies wait for a drive that comes back, never comes back, has too little room, or
+# travels with the first.
 run_frames 0 '"vehicle": "car", "megabytes": 500000, "unplugged": [{"at": 0, "until": 3600}]'
+run_frames 1 '"vehicle": "car", "megabytes": 500000, "unplugged": [{"at": 0}]'
+run_frames 1 '"vehicle": "car", "megabytes": 100'
+run_frames 1 '"vehicle": "van", "megabytes": 500000'
