@@ -7,6 +7,7 @@ import ./clearance { Ledger }
 import ./drive { Receipt }
 import ./footage { CardId, Clip, ClipId, DriveId, Fill, VehicleId }
 import ./kit { Kit, Speed }
+import ./backlog { Waiting }
 
 // Something that footage can be read from.
 pub type Device = card(CardId) | drive(DriveId)
@@ -38,10 +39,6 @@ pub type Entry =
   | offer_changed(Job)
   | job_dropped(DriveId, ClipId)
   | verified(Receipt)
-
-// A card in a reader. `short` has the clips that need more copies, largest first, and
-// `megabytes_left` is the total size of those copies.
-pub data Waiting { fill: Fill, short: List<Clip>, megabytes_left: Int }
 
 pub data DriveState { is_plugged: Bool = true, free_megabytes: Int, jobs: Map<ClipId, Job> = Map() }
 
@@ -103,13 +100,7 @@ pub fn Board.apply(edit self, entry: Entry) {
 
   @applied = proof_only(@applied + [entry])
   match entry {
-    :card_inserted(fill) => {
-      // The news of a copy can overtake the news of its card.
-      short =
-        fill.clips.filter(clip => @missing_copies(clip) > 0).sorted_by(clip => -clip.megabytes)
-      megabytes_left = short.sum(clip => clip.megabytes * @missing_copies(clip))
-      @cards[Int(fill.card)] = Waiting { fill, short, megabytes_left }
-    }
+    :card_inserted(fill) => @cards[Int(fill.card)] = @waiting_for(fill)
     :card_removed(id) => @cards[Int(id)] = none
     :drive_unplugged(id) => @drives[Int(id)].is_plugged = false
     :drive_plugged(id) => @drives[Int(id)].is_plugged = true
@@ -125,6 +116,19 @@ pub fn Board.apply(edit self, entry: Entry) {
     }
     :verified(receipt) => @add_receipt(receipt)
   }
+}
+
+// The news of a copy can overtake the news of its card.
+fn Board.waiting_for(self, fill: Fill) -> Waiting {
+  var waiting = Waiting(fill, @kit.vehicles.size, @wanted_copies())
+  for clip in fill.clips {
+    counted = clearance.separate_copies(clip, @ledger.receipts(clip.id))
+    for at, receipt in counted.first_items(@wanted_copies()) {
+      waiting.count_copy(clip, receipt.vehicle, is_last: at + 1 == @wanted_copies())
+    }
+  }
+
+  waiting
 }
 
 fn Board.add_receipt(edit self, receipt: Receipt) {
@@ -144,9 +148,7 @@ fn Board.add_receipt(edit self, receipt: Receipt) {
   }
 
   edit waiting = @cards[Int(clip.id.card)] else return
-  if waiting.fill.number != clip.id.fill { return }
-  waiting.megabytes_left -= clip.megabytes
-  if missing == 0 { waiting.short.retain(other => other.id != clip.id) }
+  if waiting.fill.number == clip.id.fill { waiting.count_copy(clip, receipt.vehicle, missing == 0) }
 }
 
 // Returns how many copies of each clip are worth making, and so need room. There may be too few

@@ -36,8 +36,10 @@ test "it doesn't matter whether a card or its copies are heard of first" {
   entries.insert(each(0..=2), :card_inserted(fill))
   var view = empty_board()
   for entry in entries { view.apply(entry) }
-  expect view.cards[0]
-    == Waiting { fill, short: [fill.clips[2], fill.clips[1]], megabytes_left: 240 }
+  waiting = view.cards[0] else panic("the card is in")
+  expect waiting.fill == fill and waiting.megabytes_left == 240
+  short = waiting.next_for(VehicleId(each(0..3)), room: 100, count: 3)
+  expect short.reversed().map(place => waiting.clip(place)) == [fill.clips[2], fill.clips[1]]
 }
 
 test "a refilled card is no source for its old clips" {

@@ -4,7 +4,8 @@
 // The plan goes through the missing copies from the most urgent to the least, and books each on the
 // route that would finish it first. A copy whose route is busy waits for a later plan. A drive
 // that a card leaves with nothing to start may overtake one of its slow copies.
-import ./board { Board, Device, Job, JobId, Waiting }
+import ./backlog { Priority, Waiting }
+import ./board { Board, Device, Job, JobId }
 import ./footage { CardId, Clip, DriveId, VehicleId }
 import ./kit { DriveInfo, Speed, time_to_move }
 import ./overtaking
@@ -115,13 +116,37 @@ fn Draft.book_card(edit self, waiting: Waiting, running: [Job]) {
 fn Draft.next_clips(self, waiting: Waiting, running: [Job]) -> List<Spread> {
   lookahead = 8 + 2 * @drive_lanes.size
   var spreads = List<Spread>()
-  for clip in waiting.short {
-    spread = @spread(clip, running)
+
+  // Of the clips that a drive has room for and that its vehicle lacks, only running ones are
+  // skipped.
+  for place in reverse @candidates(waiting, lookahead + running.size) {
+    spread = @spread(waiting.clip(place), running)
     if @view.kit.drives.any(target => @can_take(target, spread)) { spreads.push(spread) }
     if spreads.size == lookahead { break }
   }
 
   spreads
+}
+
+// Returns the clips that drives have begun, and the first `count` that each vehicle could begin.
+fn Draft.candidates(self, waiting: Waiting, count: Size) -> List<Priority> {
+  var places = List<Priority>(), most_room = @view.kit.vehicles.map(_ => 0)
+  for info in @view.kit.drives {
+    state = @view.drive(info.id)
+    if not state.is_plugged { continue }
+    edit room = most_room[Int(info.vehicle)]
+    room = max(room, @free_megabytes[Int(info.id)])
+    for id, job in state.jobs {
+      if id.card == waiting.fill.card and id.fill == waiting.fill.number {
+        places.push(backlog.priority(job.clip))
+      }
+    }
+  }
+
+  for at, room in most_room { places.extend(waiting.next_for(VehicleId(at), room, count)) }
+  places.sort()
+  places.dedup()
+  places
 }
 
 fn Draft.spread(self, clip: Clip, running: [Job]) -> Spread {

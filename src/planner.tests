@@ -1,4 +1,5 @@
-import ./footage { CardId }
+import random
+import ./footage { CardId, ClipSize }
 import ./kit { Kit }
 import ./samples
 
@@ -86,4 +87,42 @@ test "a card isn't held up by a drive that's reading a copy back" {
   equipment = samples.equipment([(0, 900), (0, 400)], card_speed: 100)
   expect starts(board_with(equipment, [:card_inserted(fill), :job_changed(reading_back)]))
     == ["0/800: card to 1"]
+}
+
+// Goes through every clip on the card.
+fn Draft.plain_next_clips(self, waiting: Waiting, running: [Job]) -> List<Spread> {
+  spreads =
+    waiting.fill.clips.sorted_by(clip => -clip.megabytes).map(clip => @spread(clip, running))
+  open = spreads.filter(spread => @view.kit.drives.any(target => @can_take(target, spread)))
+  copy open.first_items(8 + 2 * @view.kit.drives.size)
+}
+
+test "a card's next clips are its largest that some drive can take" (seed: Int) {
+  var rng = random.new(seed)
+  var equipment = samples.equipment(List.filled_by(1 + rng.below(4), _ => (rng.below(3), 100)))
+  equipment.copies = 1 + rng.below(4)
+  fill = samples.fill(List.filled_by(rng.below(60), _ => ClipSize(1 + rng.below(6))))
+
+  var entries = List<board.Entry>()
+  for edit info in equipment.drives {
+    info.megabytes = rng.below(8)
+    if rng.chance(0.2) { entries.push(:drive_unplugged(info.id)) }
+    for clip in fill.clips {
+      if rng.chance(0.6) { continue }
+      info.megabytes += clip.megabytes
+      stage: board.Stage = if rng.chance(0.3) { :paused } else { :verifying }
+      entries.push(:job_changed(Job { drive: info.id, clip, stage }))
+      if rng.chance(0.6) {
+        entries.push(:verified(samples.receipt(clip, Int(info.id), Int(info.vehicle))))
+      }
+    }
+  }
+
+  entries.insert(rng.below(entries.size + 1), :card_inserted(fill))
+  view = board_with(equipment, entries)
+  insight = Insight {}
+  draft = Draft(view, insight)
+  waiting = view.cards[0] else panic("the card is in")
+  running = view.running_jobs()
+  expect draft.next_clips(waiting, running) == draft.plain_next_clips(waiting, running)
 }

@@ -242,7 +242,7 @@ fn Station.clear_cards(edit self) {
     fill = @in_readers.get(info.id) else continue
     if @clearances.has(info.id) { continue }
     waiting = @view.cards[Int(info.id)] else continue
-    if not waiting.short.is_empty() { continue }
+    if waiting.megabytes_left > 0 { continue }
     cleared = clearance.issue(fill, @view.ledger, @view.kit.copies) else continue
     @clearances[info.id] = cleared
     @actions.push(:tell_crew(cleared))
