@@ -1,7 +1,29 @@
 # Notes
 
 ## Open questions
-None.
+1. Should a fast drive overtake while it's only trickling from a slow card? Today only an idle one
+   does. With one copy, drives of 900, 10 and 10 MB/s, card A (60,000 MB at 900 MB/s) and card B
+   (30,000 MB at 30 MB/s), A is back at 0:02:17. With the fast drive out from second 20 until 22,
+   it's back at 0:19:11, since that drive is busy with B at a thirtieth of its speed. The
+   alternative is to let a drive overtake with its spare speed.
+2. Should a copy go back to a faster source? Today it keeps the one that it has. With a card of
+   100,000 MB at 90 MB/s and two drives of 900 MB/s, a two-second knock to the first drive as it
+   relays moves the second onto the card for good, and the card is back at 0:36:34 and not 0:24:04.
+   The alternative is to switch sources when that halves the time.
+3. Is an estimate good enough for rule 7? Where copies share a card or a drive, the times are
+   estimated, and a few drawn shoots in 30,000 waited up to 2.5 times as long as an idle drive
+   needed. A finer estimate would narrow that. A lower bar would also overtake copies that should be
+   left.
+4. Should clips be packed tightly? Today they're spread, so two drives of 3,000 MB in one vehicle
+   withhold the last of three fills of 1,000, 1,000 and 3,000 MB, with one copy and no faults. Late
+   news can cost a card too: with 20% of room to spare on three drives, losing 30% of messages and
+   delaying them up to five seconds withheld a card in 25 of 1,500 drawn shoots that otherwise
+   cleared. Stations would need the sizes of later clips to pack, and to wait for each other to save
+   room.
+5. Should names in mixed alphabets be refused? Today "van" with a Cyrillic a can be listed as a
+   second vehicle, and a card is then cleared with both copies in one van. Cards "A" and "A." count
+   as different too, though Windows would give them one folder. Refusing these would refuse some
+   honest names as well.
 
 ## Rules that must always hold
 1. A card is cleared only when every clip on it has the required number of verified copies, each in
@@ -38,8 +60,8 @@ None.
   copies make it useless, and is never listed as a location.
 - A drive is idle if it's writing and reading back nothing, though others may be relaying from it.
   It starts any other copy that it can for the same card, or a more urgent one, before it overtakes.
-- The times that decide an overtaking allow for other copies on the same cards and drives. The block
-  of 64 MB that the slow drive is working on counts as still to do.
+- The times that decide an overtaking are estimates, which allow for other copies on the same cards
+  and drives. The block of 64 MB that the slow drive is working on counts as still to do.
 - A drive has room to spare for a clip if its vehicle, or `copies` others, could still take all the
   footage that they lack. Failing that, the rest of the shoot has to fit on the drives that are in,
   with the largest clip's room wasted on each. If the clip would move to a fuller vehicle, there

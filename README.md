@@ -115,15 +115,17 @@ reads back out of order, or asks for a receipt too soon.
 ## What's only tested
 On random shoots with every kind of fault: that every card is cleared if there's enough room, that a
 card is withheld only when no drive can take a missing copy, that stations agree on a plan, and that
-the printed verdicts and locations match the cards and drives. On random shoots with prompt messages:
-that no card waits on a copy that an idle drive with room to spare could make in under half the time,
-and that a lone copy is otherwise left to finish. On random odd names: that each is printed as it was
-given, that no two folders differ only in case, and that odd spaces and invisible characters can't
-make one vehicle pass for two. On random blocks: that a change to one changes the checksum.
+the printed verdicts and locations match the cards and drives. On random shoots with prompt
+messages: that no card waits on a copy that an idle drive with room to spare could make in under
+half the time, and that a lone copy is otherwise left to finish. Where copies share a card or a
+drive, that half is an estimate. On random odd names: that each is printed as it was given, that no
+two folders differ only in case, and that odd spaces and invisible characters can't make one vehicle
+pass for two. On random blocks: that a change to one changes the checksum.
 
 On examples: resuming, also after giving way on stale news; relaying; how soon cards come back; that
 the simulator shoots the listed clips and unplugs drives at the listed times; the rest of reading
 the file; the reasons for a missing copy; the timeline; and the exit codes.
 
 The plan is a rule of thumb, so it isn't always the quickest. A shoot of 4,800 clips on 8 drives
-takes about fifteen seconds to simulate.
+takes about fifteen seconds to simulate, and a card of 30,000 small files on two drives about one.
+NOTES.md has the known cases where a card comes back much later than it could.
