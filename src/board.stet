@@ -3,11 +3,11 @@
 // the same picture, however the journals were interleaved.
 part giving_way
 
+import ./backlog { Waiting }
 import ./clearance { Ledger }
 import ./drive { Receipt }
 import ./footage { CardId, Clip, ClipId, DriveId, Fill, VehicleId }
 import ./kit { Kit, Speed }
-import ./backlog { Waiting }
 
 // Something that footage can be read from.
 pub type Device = card(CardId) | drive(DriveId)

@@ -116,6 +116,9 @@ fn resolve(listing: Listing) -> Shoot {
   _ = Names.of("drive", listing.drives.map(listed => listed.name))
   _ = Names.of("card", listing.cards.map(listed => listed.name))
 
+  // Names with different keys are different. Without this step, the proof needs a long search.
+  prove listing.cards.all_distinct(listed => listed.name)
+
   var drives = List<DriveInfo>(), cards = List<CardInfo>()
   for at, listed in listing.drives {
     invariant drives.size == at
@@ -131,6 +134,8 @@ fn resolve(listing: Listing) -> Shoot {
   }
 
   for at, listed in listing.cards {
+    invariant cards.size == at and every i, info in cards { info.name == listing.cards[i].name }
+
     station = StationId(stations.position(listed.station))
     cards.push(CardInfo { id: CardId(at), name: listed.name, station, speed: listed.speed })
   }
