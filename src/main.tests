@@ -71,6 +71,13 @@ test "one vehicle can't pass for two by a character that can't be seen" with sce
   })
 }
 
+test "two cards that Windows would give one folder are refused" with scenarios {
+  with_tool(() => {
+    expect run_command("-", input: short_of_drives.replace(`"B"`, `"A."`))
+      == CommandResult { exit_code: 2, stderr: "safewipe: the card \"A.\" is listed twice\n" }
+  })
+}
+
 // The only drive can hold the first clip, and not the second.
 const one_vehicle = """
   \{"copies": 3, "stations": ["cart"], "vehicles": ["van"],
