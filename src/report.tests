@@ -55,20 +55,26 @@ fn listing(cards: [Text], clips: [Text]) -> Text {
     """
 }
 
+// Windows ignores case, and drops the dots and spaces from the end of a folder's name.
+fn as_stored(folder: Str) -> Text {
+  var stored = unicode.name_key(folder)
+  while stored.ends_with(".") or stored.ends_with(" ") { _ = stored.pop() }
+  stored
+}
+
 fn expect_a_folder_for_each_clip(cards: [Text], clips: [Text]) {
   script = shoot.parse(listing(cards, clips))
   printed = locations(script.kit, simulation.run(script, seed: 1))
   lines = printed.lines()[1..]
   expect lines.size == cards.size * 2 * clips.size
 
-  // The folders have to differ on a drive that ignores case, too.
-  var folders = Set<Text>()
+  var folders = Set<List<Text>>()
   for at, line in lines {
     card = cards[at / (2 * clips.size)]
     position = at % clips.size
     path = "{card}/fill-{at / clips.size % 2 + 1}/{(position + 1).zero_pad(3)}/{clips[position]}"
     expect line.strip_prefix(path)?.trim() == "7  red (van), blue (car)"
-    expect folders.add(unicode.name_key(line.cut_last('/').0))
+    expect folders.add(line.cut_last('/').0.split('/').map(folder => as_stored(folder)))
   }
 }
 
@@ -81,9 +87,10 @@ fn is_allowed(name: Str) -> Bool { as_read(name) is not "" | "." | ".." }
 
 test "odd names are printed as they were given, and no two clips share a folder" (seed: Int) {
   var rng = random.new(seed)
-  cards = List.filled_by(3, _ => odd_name(edit rng))
+  var cards = List.filled_by(3, _ => odd_name(edit rng))
+  if rng.chance(0.5) { cards[rng.below(2)] = cards[2] + odd_name(edit rng) }  // A near twin.
   clips = List.filled_by(2, _ => odd_name(edit rng))
-  is_repeated = Set.of(cards.map(name => as_read(name))).size < cards.size
+  is_repeated = Set.of(cards.map(name => as_stored(as_read(name)))).size < cards.size
   if is_repeated or not (cards + clips).all(name => is_allowed(name)) {
     expect shoot.parse(listing(cards, clips)) fails shoot.InvalidShoot { .. }
   } else {

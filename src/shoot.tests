@@ -119,6 +119,17 @@ test "a name means the same, whatever is hidden in it" (seed: Int) {
   expect parse(renamed).kit.drives.map(info => Int(info.vehicle)) == [1, 1]
 }
 
+test "dots and spaces make no difference at the end of a card's name, and do anywhere else" {
+  twin = each("A.", "a...", "A .", "A. . ", `A.\u200B`, `A\u00A0.`)
+  card = `"cards": [{"name": "NAME", "station": "cart", "speed": 1, "fills": []}, `
+  expect refusal(`"cards": [`, card.replace("NAME", twin)) == `the card "A" is listed twice`
+  for other in [".A", "A.B", "A,"] {
+    expect refusal(`"cards": [`, card.replace("NAME", other)) == "accepted"
+  }
+
+  expect refusal(`"van"`, `"car."`) == "accepted" and refusal(`"blue"`, `"red."`) == "accepted"
+}
+
 test "a name that reads as blank, . or .. is refused like one" (seed: Int) {
   var rng = random.new(seed)
   twin = disguised(edit rng, each("", ".", ".."))
