@@ -20,10 +20,6 @@
    delaying them up to five seconds withheld a card in 25 of 1,500 drawn shoots that otherwise
    cleared. Stations would need the sizes of later clips to pack, and to wait for each other to save
    room.
-5. Should names in mixed alphabets be refused? Today "van" with a Cyrillic a can be listed as a
-   second vehicle, and a card is then cleared with both copies in one van. Cards "A" and "A." count
-   as different too, though Windows would give them one folder. Refusing these would refuse some
-   honest names as well.
 
 ## Rules that must always hold
 1. A card is cleared only when every clip on it has the required number of verified copies, each in
@@ -73,6 +69,8 @@
 - Names of stations, vehicles, drives and cards ignore case, surrounding spaces, the kind and number
   of spaces between words, and characters that can't be seen. Each is listed once. A card's or a
   clip's name has no slashes, and doesn't read as . or ..
+- Cards whose names differ only by dots and spaces at the end count as listed twice, since Windows
+  would give them one folder.
 - An unknown field is an error, so that a misspelled `copies` doesn't quietly become 2.
 - To keep the arithmetic in range, a clip is from 1 MB to 100 TB, a drive at most 10^12 MB, a speed
   from 1 to 1,000,000 MB/s, a listed time at most a year, and a message's delay at most ten minutes.

@@ -39,6 +39,10 @@ megabytes, and speeds in megabytes a second.
 | `cards` | Each has a `name`, the `station` that reads it, `speed` and `fills`. A fill has `clips`, each with a `name` and `megabytes`, and is handed in `shoot_seconds` (0 by default) after the start or the card's last wipe. |
 | `faults` | Optional. `lost_percent` and `repeated_percent` of messages and `damaged_percent` of copies are each from 0, the default, to 99. A message takes up to `max_delay_ms`, which is 10 by default. |
 
+**Take care over the vehicles' names.** Names may mix alphabets, so two that only look alike, such as
+"van" with a Latin a and "van" with a Cyrillic one, count as two vehicles. If they're really one, a
+card can be cleared with both copies in it.
+
 ## How much room is enough
 Every card is sure to be cleared if `copies` vehicles each have one drive that could hold the whole
 shoot, meaning every clip of every fill, and those drives come back whenever they're unplugged. The
@@ -119,7 +123,7 @@ the printed verdicts and locations match the cards and drives. On random shoots 
 messages: that no card waits on a copy that an idle drive with room to spare could make in under
 half the time, and that a lone copy is otherwise left to finish. Where copies share a card or a
 drive, that half is an estimate. On random odd names: that each is printed as it was given, that no
-two folders differ only in case, and that odd spaces and invisible characters can't make one vehicle
+two folders differ only in case or in dots and spaces at the end, and that odd spaces and invisible characters can't make one vehicle
 pass for two. On random blocks: that a change to one changes the checksum.
 
 On examples: resuming, also after giving way on stale news; relaying; how soon cards come back; that

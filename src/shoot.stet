@@ -52,6 +52,9 @@ fn name_key(name: Str) -> Text {
   unicode.name_key(unicode.words(visible).join(" "))
 }
 
+// Windows also drops the dots and spaces from the end of a folder's name.
+fn folder_key(name: Str) -> Text { name_key(name).trim_end_chars(ascii_set(". ")) }
+
 fn is_name(text: Str) -> Bool {
   not name_key(text).is_empty() and not text.chars.any(c => c.is_unsafe_to_print())
 }
@@ -111,10 +114,15 @@ fn resolve(listing: Listing) -> Shoot {
       }
   }
 
+  // No two cards would be stored in one folder.
+  claim if succeeds {
+    listing.cards.all_distinct(listed => folder_key(listed.name))
+  }
+
   stations = Names.of("station", listing.stations)
   vehicles = Names.of("vehicle", listing.vehicles)
   _ = Names.of("drive", listing.drives.map(listed => listed.name))
-  _ = Names.of("card", listing.cards.map(listed => listed.name))
+  refuse_shared_folders(listing.cards)
 
   // Names with different keys are different. Without this step, the proof needs a long search.
   prove listing.cards.all_distinct(listed => listed.name)
@@ -157,6 +165,23 @@ fn resolve(listing: Listing) -> Shoot {
   }
 }
 
+fn refuse_shared_folders(cards: [ListedCard]) {
+  claim succeeds == cards.all_distinct(listed => folder_key(listed.name))
+
+  var folders = Set<Text>()
+  for at, listed in cards {
+    invariant every key: Text {
+      folders.has(key) == any i in 0..at { folder_key(cards[i].name) == key }
+    }
+
+    if not folders.add(folder_key(listed.name)) { fail listed_twice("card", listed.name) }
+  }
+}
+
+fn listed_twice(kind: Str, name: Str) -> InvalidShoot {
+  InvalidShoot { message: "the {kind} \"{name}\" is listed twice" }
+}
+
 spec fn is_as_listed(info: DriveInfo, listed: ListedDrive, vehicles: [Text]) -> Bool {
   info.name == listed.name
     and vehicles.get(Int(info.vehicle)) is some(vehicle)
@@ -183,10 +208,7 @@ fn Names.of(kind: Str, names: [Text]) -> Names {
   var positions = Map<Text, Int>()
   for at, name in names {
     key = name_key(name)
-    if positions.has(key) {
-      fail InvalidShoot { message: "the {kind} \"{name}\" is listed twice" }
-    }
-
+    if positions.has(key) { fail listed_twice(kind, name) }
     positions[key] = at
   }
 
