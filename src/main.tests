@@ -167,15 +167,16 @@ fn blue_and_usb(blue_is_out: Str, usb_speed: Int, is_usb_first: Bool) -> Text {
     """
 }
 
-fn one_clip_cleared(time: Str, locations: Str) -> CommandResult {
+fn one_clip_cleared(time: Str, locations: Str, megabytes: Int = 6400) -> CommandResult {
+  size = megabytes.with_commas()
   stdout = """
     Wipe clearances
     card  fill  clips  handed in  verdict
     A        1      1    0:00:00  cleared and wiped at {time}
 
     Clip locations
-    path on each drive         MB  verified on
-    A/fill-1/001/C0001.MP4  6,400  {locations}
+    path on each drive      {"MB".pad_start(size.size)}  verified on
+    A/fill-1/001/C0001.MP4  {size}  {locations}
 
     Messages: 1 sent, 0 lost
 
@@ -212,6 +213,55 @@ test "a fast drive overtakes a slow one in a third vehicle" with scenarios {
 
   with_tool(() => {
     expect run_command("-", input: input) == one_clip_cleared("0:02:12", "red (van), blue (car)")
+  })
+}
+
+// One card holds one clip. Red and blue run at 900 MB/s, and travel separately.
+fn red_and_blue(card_speed: Int, megabytes: Int, red_is_out: Str, blue_is_out: Str) -> Text {
+  drive = `"station": "cart", "megabytes": 1000000, "speed": 900`
+  """
+    \{"stations": ["cart"], "vehicles": ["car", "van"],
+      "drives": [
+        \{"name": "red", "vehicle": "van", {drive}, "unplugged": [{red_is_out}]},
+        \{"name": "blue", "vehicle": "car", {drive}, "unplugged": [{blue_is_out}]}],
+      "cards": [\{"name": "A", "station": "cart", "speed": {card_speed},
+        "fills": [\{"clips": [\{"name": "C0001.MP4", "megabytes": {megabytes}}]}]}]}
+    """
+}
+
+test "a copy leaves a slow card for a verified copy, if that halves the time" with scenarios {
+  late = `{"at": 0, "until": 400}`
+  knock = `{"at": 410, "until": 412}`
+  knocks = knock + `, {"at": 420, "until": 426}, {"at": 430, "until": 432}`
+  (card_speed, megabytes, red_is_out, blue_is_out, time) = each(
+    (90, 100_000, "", "", "0:24:04"),
+    (90, 100_000, `{"at": 1250, "until": 1252}`, "", "0:24:06"),
+    (100, 32_000, knock, late, "0:07:53"),
+    (100, 32_000, knocks, late, "0:08:01"),
+    (100, 32_960, `{"at": 300, "until": 302}`, "", "0:07:44"),
+    (500, 32_000, knock, late, "0:08:11"),
+  )
+
+  with_tool(() => {
+    expect run_command("-", input: red_and_blue(card_speed, megabytes, red_is_out, blue_is_out))
+      == one_clip_cleared(time, "red (van), blue (car)", megabytes)
+  })
+}
+
+test "a change of source is a pause and a resume, at the end of a block" with scenarios {
+  middle = """
+    0:06:50  red is unplugged
+    0:06:50  blue pauses A/fill-1/001 at 8,960 MB
+    0:06:50  blue resumes A/fill-1/001 at 8,960 MB from card A
+    0:06:52  red is plugged in
+    0:06:52  blue pauses A/fill-1/001 at 9,216 MB
+    0:06:52  blue resumes A/fill-1/001 at 9,216 MB from red
+    0:07:17  blue reads back A/fill-1/001
+    """
+
+  input = red_and_blue(100, 32_000, `{"at": 410, "until": 412}`, `{"at": 0, "until": 400}`)
+  with_tool(() => {
+    expect run_command("- --timeline", input: input).stdout.contains(middle)
   })
 }
 
