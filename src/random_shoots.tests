@@ -298,14 +298,53 @@ fn Scene.has_room_to_spare(self, idle: DriveInfo, clip: Clip) -> Bool {
     and (large.has(idle) or Set.of(large.map(info => info.vehicle)).size >= @view.kit.copies)
 }
 
-fn expect_no_drive_could_halve_a_wait(take script: Shoot, seed: Int) {
+fn Scene.sources(self, clip: Clip) -> List<Device> {
+  holders = @view.ledger.receipts(clip.id).map(receipt => Device.drive(receipt.drive))
+  ([Device.card(clip.id.card)] + holders).filter(device => @view.can_read(device, clip.id))
+}
+
+// A block can't be quicker than this, which has both of its ends to itself.
+fn Scene.least_block_time(self, job: Job, source: Device) -> Duration {
+  time_to_move(64, min(@speed_of(source), @speed_of(:drive(job.drive))))
+}
+
+// Nor can it be slower than this, which waits for a block of every other job at each end.
+fn Scene.most_block_time(self, job: Job, source: Device) -> Duration {
+  jobs = @view.kit.drives.flat_map(info => @view.drive(info.id).jobs.values())
+  others = jobs.filter(other => other.id() != job.id() and other.stage != :paused)
+  var most = 0s
+  for device in [source, Device.drive(job.drive)] {
+    sharers =
+      others.count(other => device == :drive(other.drive) or other.stage == :copying(device))
+    most = max(most, time_to_move(64 * (sharers + 1), @speed_of(device)))
+  }
+
+  most
+}
+
+// A copy may finish its block first, or take a second to find that the block was cut off.
+fn Scene.expect_no_source_could_halve_a_wait(self, unchanged_for: Duration) {
+  for job in @view.running_jobs() {
+    :copying(source) = job.stage else continue
+    if unchanged_for <= @most_block_time(job, source) + 1s { continue }
+    for other in @sources(job.clip) {
+      expect @most_block_time(job, other) >= @least_block_time(job, source) / 2
+    }
+  }
+}
+
+fn expect_no_wait_could_be_halved(take script: Shoot, seed: Int) {
   // Every station has heard the news, and answered it, once nothing has happened for this long.
   settled = 50ms
   script.faults = Faults { damaged_percent: script.faults.damaged_percent, max_delay_ms: 1 }
 
   var scene = Scene { view: Board(script.kit) }, last = 0s
   for (time, note) in run_and_check(script, seed).timeline {
-    if time > last + settled { scene.expect_no_drive_could_halve_a_wait(last + settled) }
+    if time > last + settled {
+      scene.expect_no_drive_could_halve_a_wait(last + settled)
+      scene.expect_no_source_could_halve_a_wait(unchanged_for: time - last - settled)
+    }
+
     last = time
     :announced(entry) = note else continue
     scene.view.apply(entry)
@@ -322,7 +361,7 @@ test "a card never waits on a copy that an idle drive could make in under half t
     if info.speed == 20 { info.speed = 5 }
   }
 
-  expect_no_drive_could_halve_a_wait(script, seed)
+  expect_no_wait_could_be_halved(script, seed)
 }
 
 // Room is tight in these, so the plan prefers the slow drives, and the fast ones have to overtake.
@@ -335,7 +374,36 @@ test "nor does it wait if the idle drive is a small one" (seed: Int) {
     info.speed = if is_small { 400 } else { pick(edit rng, [5, 20]) }
   }
 
-  expect_no_drive_could_halve_a_wait(script, seed)
+  expect_no_wait_could_be_halved(script, seed)
+}
+
+// The clips are long, and the speeds far apart, so it matters which way each one is copied.
+fn shoot_with_knocks(seed: Int) -> Shoot {
+  var script = random_shoot(seed), rng = random.stream(seed, 2)
+  for edit fills in script.fills {
+    fills.truncate(1)
+    for edit clip in fills[0].clips { clip.megabytes = 1 + rng.below(4000) }
+  }
+
+  script.kit = samples.expecting(script.kit, script.fills.flat_map(of_card => of_card))
+  for edit info in script.kit.cards { info.speed = pick(edit rng, [30, 90, 900]) }
+  for edit info in script.kit.drives {
+    info.megabytes = 100_000
+    info.speed = pick(edit rng, [10, 100, 900, 900])
+  }
+
+  for edit absences in script.unplugged {
+    absences = List.filled_by(rng.below(8), _ => {
+      at = rng.below(200)
+      Absence { at, until: at + pick(edit rng, [2, 2, 30]) }
+    })
+  }
+
+  script
+}
+
+test "no wait could be halved after knocks, by another drive or another source" (seed: Int) {
+  expect_no_wait_could_be_halved(shoot_with_knocks(seed), seed)
 }
 
 fn author(entry: Entry, equipment: Kit) -> StationId {

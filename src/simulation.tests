@@ -220,6 +220,37 @@ test "a late drive takes a clip over just when that halves the wait" (seed: Int)
   }
 }
 
+// Drive 0 has a verified copy by second 1,000. It's then out for a while, and drive 1 is plugged in
+// and starts on the card. Some of the speeds are exactly twice others.
+test "a copy changes source just when that halves the time, and loses nothing" (seed: Int) {
+  var rng = random.new(seed)
+  speeds = List.filled_by(3, _ => Speed(30 * (1 + rng.below(4)) * (1 + rng.below(6))))
+  [card_speed, first_speed, second_speed] = speeds else panic("three were drawn")
+  from_card = min(card_speed, second_speed)
+  from_drive = min(first_speed, second_speed)
+  megabytes = 6400 + rng.below(6400)
+  out_for = 1 + rng.below(megabytes / from_card - 5)
+
+  var script = two_drives([listed([megabytes])])
+  script.kit.cards[0].speed = card_speed
+  script.kit.drives[0].speed = first_speed
+  script.kit.drives[1].speed = second_speed
+  script.kit.drives[1].station = StationId(rng.below(2))
+  script.unplugged = [
+    [Absence { at: 999, until: 1000 + out_for }],
+    [Absence { at: 0, until: 1000 }],
+  ]
+
+  wiped = run(script, seed: 1).fills[0][0].wiped else panic("both drives are in")
+  left = megabytes - from_card * out_for
+  pace = if from_drive > 2 * from_card { from_drive } else { from_card }
+  soonest = 1s * (1000 + out_for) + time_to_move(left, pace) + time_to_move(megabytes, second_speed)
+
+  // The block that's under way is finished from the card, and news takes a moment.
+  slack = time_to_move(64, from_card) - time_to_move(64, pace)
+  expect soonest - 1ms <= wiped <= soonest + slack + 50ms
+}
+
 // One copy is required. Drive 0 takes 320 s over a clip of 6,400 MB. Drive 1 takes 32 s, is in the
 // same vehicle, and isn't plugged in until `plugged_at`.
 fn slow_and_late(plugged_at: Int, take fills: List<List<ListedFill>>) -> Shoot {
