@@ -6,15 +6,11 @@
    (30,000 MB at 30 MB/s), A is back at 0:02:17. With the fast drive out from second 20 until 22,
    it's back at 0:19:11, since that drive is busy with B at a thirtieth of its speed. The
    alternative is to let a drive overtake with its spare speed.
-2. Should a copy go back to a faster source? Today it keeps the one that it has. With a card of
-   100,000 MB at 90 MB/s and two drives of 900 MB/s, a two-second knock to the first drive as it
-   relays moves the second onto the card for good, and the card is back at 0:36:34 and not 0:24:04.
-   The alternative is to switch sources when that halves the time.
-3. Is an estimate good enough for rule 7? Where copies share a card or a drive, the times are
+2. Is an estimate good enough for rule 7? Where copies share a card or a drive, the times are
    estimated, and a few drawn shoots in 30,000 waited up to 2.5 times as long as an idle drive
    needed. A finer estimate would narrow that. A lower bar would also overtake copies that should be
    left.
-4. Should clips be packed tightly? Today they're spread, so two drives of 3,000 MB in one vehicle
+3. Should clips be packed tightly? Today they're spread, so two drives of 3,000 MB in one vehicle
    withhold the last of three fills of 1,000, 1,000 and 3,000 MB, with one copy and no faults. Late
    news can cost a card too: with 20% of room to spare on three drives, losing 30% of messages and
    delaying them up to five seconds withheld a card in 25 of 1,500 drawn shoots that otherwise
@@ -31,12 +27,15 @@
    never changed or erased.
 5. With enough room, unplugged drives and lost messages only delay a card, and an interrupted copy
    that's still needed carries on from where it stopped. Room is enough when `copies` vehicles each
-   have a drive that could hold the whole shoot, and that comes back whenever it's unplugged.
+   have a drive that could hold the whole shoot, and that comes back whenever it's unplugged. Copies
+   never change sources or drives for ever.
 6. The location list names exactly the drives that hold a verified copy of each clip.
-7. A card never waits on a slow copy that an idle drive with room to spare could make and verify in
-   under half the time.
+7. A card never waits on a copy that another source, or an idle drive with room to spare, could
+   finish in under half the time.
 8. Of several copies of a clip that still needs one, they never all give way on the same news. No
    copy is erased unless it's damaged, or verified copies have made it useless.
+9. However often a copy changes source, it's read only from the card or from verified copies, loses
+   no progress, and counts only once it has been read back whole.
 
 ## Other rules
 - A verified copy still counts once its drive is unplugged. A drive that breaks later isn't
@@ -58,6 +57,8 @@
   It starts any other copy that it can for the same card, or a more urgent one, before it overtakes.
 - The times that decide an overtaking are estimates, which allow for other copies on the same cards
   and drives. The block of 64 MB that the slow drive is working on counts as still to do.
+- A source's time is that of copying the rest, without the read-back, and no faster than the drive
+  can write. A copy that's about to change source is only overtaken if that halves its new time.
 - A drive has room to spare for a clip if its vehicle, or `copies` others, could still take all the
   footage that they lack. Failing that, the rest of the shoot has to fit on the drives that are in,
   with the largest clip's room wasted on each. If the clip would move to a fuller vehicle, there

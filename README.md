@@ -69,6 +69,10 @@ it has. Only the slow drive's station knows how far that has got, so it offers t
 a message each way. The slow copy is kept, in case the fast drive drops out, until verified copies
 make it useless.
 
+A copy changes source if the card, or a verified copy on a drive that's in, could supply the rest in
+under half the time. It finishes its block of 64 MB first, and carries on from there. The timeline
+shows a pause and a resume.
+
 ## What's proved
 These hold for every shoot and every fault. They say that nothing wrong happens in a run that
 finishes, and not that a card is ever cleared.

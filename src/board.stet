@@ -37,6 +37,7 @@ pub type Entry =
   | drive_plugged(DriveId)
   | job_changed(Job)
   | offer_changed(Job)
+  | source_changed(Job)
   | job_dropped(DriveId, ClipId)
   | verified(Receipt)
 
@@ -104,7 +105,7 @@ pub fn Board.apply(edit self, entry: Entry) {
     :card_removed(id) => @cards[Int(id)] = none
     :drive_unplugged(id) => @drives[Int(id)].is_plugged = false
     :drive_plugged(id) => @drives[Int(id)].is_plugged = true
-    :job_changed(job) | :offer_changed(job) => {
+    :job_changed(job) | :offer_changed(job) | :source_changed(job) => {
       edit state = @drives[Int(job.drive)]
       if not state.jobs.has(job.clip.id) { state.free_megabytes -= job.clip.megabytes }
       state.jobs[job.clip.id] = job
@@ -258,9 +259,14 @@ fn sure_to_fit(wanted: Int, rooms: [Int], largest_clip: Int) -> Int {
 // Returns the jobs that are making progress, as far as this station knows, in order of their
 // drives.
 pub fn Board.running_jobs(self) -> List<Job> {
-  @drives
-    .filter(state => state.is_plugged)
-    .flat_map(state => state.jobs.values().filter(job => job.stage != :paused))
+  var running = List<Job>()
+  for state in @drives {
+    for _, job in state.jobs {
+      if state.is_plugged and job.stage != :paused { running.push(job) }
+    }
+  }
+
+  running
 }
 
 // Says whether a source that had this clip is still there to read it from.

@@ -1,6 +1,6 @@
-// The rule for taking a copy away from a slow drive: an idle one has to be able to make and verify
-// it in under half the time that the slow one still needs. The margin keeps two drives from handing
-// a copy back and forth.
+// The rules for hurrying a slow copy. An idle drive has to be able to make and verify it, or
+// another source to supply the rest of it, in under half the time that it still needs. The margin
+// keeps a copy from being handed back and forth.
 import ./board { Board, Device, Job }
 import ./footage { Clip, DriveId }
 import ./kit { Speed, time_to_move }
@@ -24,7 +24,7 @@ pub fn overtaker(
   }
 
   others = traffic.filter(job => job.id() != slow.id())
-  var best: Job? = none, limit = time_needed(view, slow, others) / 2
+  var best: Job? = none, limit = time_if_left_alone(view, slow, others) / 2
   for id in idle {
     blocks_done = view.drive(id).jobs.get(slow.clip.id)?.blocks_done else 0
     for source in sources(view, slow.clip) {
@@ -51,6 +51,44 @@ pub fn overtaker(
   best
 }
 
+// A copy that's about to change source is only slow until the end of its block.
+fn time_if_left_alone(view: Board, job: Job, others: [Job]) -> Duration {
+  rest = Job { ..job, blocks_done: job.blocks_done + 1 }
+  moved = from_faster_source(view, rest, others) else return time_needed(view, job, others)
+  time_to_move(footage.block_megabytes, pace(view, job)) + time_needed(view, moved, others)
+}
+
+// Returns the job with the quickest source that it may change to, as it shares its devices with the
+// others.
+pub fn from_faster_source(view: Board, job: Job, others: [Job]) -> Job? {
+  // Nothing changes but the source, and the new one is there and has a good copy.
+  claim if result is some(moved) {
+    moved == Job { ..job, stage: moved.stage }
+      and moved.stage is :copying(source)
+      and view.can_read(source, job.clip.id)
+      and is_original_or_verified(view, source, job.clip)
+  }
+
+  var best: Job? = none, limit = time_to_copy(view, job, others) / 2
+  for source in sources(view, job.clip) {
+    moved = Job { ..job, stage: :copying(source) }
+    time = time_to_copy(view, moved, others)
+    if time < limit {
+      best = moved
+      limit = time
+    }
+  }
+
+  best
+}
+
+pub spec fn is_original_or_verified(view: Board, source: Device, clip: Clip) -> Bool {
+  match source {
+    :card(id) => id == clip.id.card
+    :drive(id) => any receipt in view.ledger.receipts(clip.id) { receipt.drive == id }
+  }
+}
+
 // The first wins a tie, so their order mustn't depend on the news. The card leads, since a relay
 // can hold up a drive's read-back as well as its copying.
 fn sources(view: Board, clip: Clip) -> List<Device> {
@@ -63,16 +101,25 @@ fn sources(view: Board, clip: Clip) -> List<Device> {
 pub fn time_needed(view: Board, job: Job, others: [Job]) -> Duration {
   target = Device.drive(job.drive)
   var copying = time_to_move(to_copy(job), pace(view, job))
-  if job.stage is :copying(source) { copying = max(copying, time_on(view, source, job, others)) }
+  if job.stage is :copying(source) {
+    copying = max(copying, time_on(view, source, to_copy(job), others))
+  }
+
   reading_back = time_to_move(to_read_back(job), view.speed_of(target))
-  max(copying + reading_back, time_on(view, target, job, others))
+  max(copying + reading_back, time_on(view, target, megabytes_on(target, job), others))
 }
 
-// Returns how long a device takes over a job's megabytes, and what it moves for others meanwhile.
-// Jobs take turns, but one that's held back by its other end misses some of them.
-fn time_on(view: Board, device: Device, job: Job, others: [Job]) -> Duration {
+// No source can supply a clip faster than its drive can write it.
+fn time_to_copy(view: Board, job: Job, others: [Job]) -> Duration {
+  :copying(source) = job.stage else return 0s
+  left = to_copy(job)
+  max(time_on(view, source, left, others), time_on(view, :drive(job.drive), left, others))
+}
+
+// Returns how long a device takes over a job's `own` megabytes, and what it moves for others
+// meanwhile. Jobs take turns, but one that's held back by its other end misses some of them.
+fn time_on(view: Board, device: Device, own: Int, others: [Job]) -> Duration {
   speed = view.speed_of(device)
-  own = megabytes_on(device, job)
   meanwhile = others.sum(other => {
     theirs = pace(view, other)
     min(megabytes_on(device, other), own * theirs / max(speed - theirs, theirs))

@@ -90,3 +90,49 @@ test "a slow copy that's still needed goes on sharing the card" {
   expect overtaker_among(view, from_card(0), idle: [1]) == overtaking_from_card(1)
   expect overtaker_among(view, from_card(0), idle: [2]) is none
 }
+
+// Drive 2 has verified the first clip.
+fn board_with_relay(card_speed: Speed) -> Board {
+  var view = sample_board(card_speed)
+  view.apply(:verified(samples.receipt(from_card(0).clip, on_drive: 2, in_vehicle: 1)))
+  view
+}
+
+fn relayed(job: Job) -> Job { Job { ..job, stage: :copying(:drive(DriveId(2))) } }
+
+test "a source has to halve the time, at a speed that the drive can write" {
+  job = from_card(1, blocks_done: 30)
+  expect from_faster_source(board_with_relay(199), job, []) == relayed(job)
+  expect from_faster_source(board_with_relay(200), job, []) is none
+  expect from_faster_source(board_with_relay(20), from_card(0), []) is none
+}
+
+test "a relay moves to the card, if that halves the time" {
+  expect from_faster_source(board_with_relay(800), relayed(from_card(3)), []) is none
+
+  // Another relay takes half of drive 2's speed.
+  others = [relayed(from_card(1, position: 2))]
+  expect from_faster_source(board_with_relay(800), relayed(from_card(3)), others) == from_card(3)
+}
+
+test "a source is no faster than what other copies leave of it, or of the drive" {
+  other = each(relayed(from_card(3, position: 2)), Job { ..reading_back(0), drive: DriveId(1) })
+  expect from_faster_source(board_with_relay(99), from_card(1), [other]) == relayed(from_card(1))
+  expect from_faster_source(board_with_relay(100), from_card(1), [other]) is none
+}
+
+test "a copy that's unverified or unplugged is no source" {
+  var view = board_with_relay(20)
+  view.apply(:drive_unplugged(DriveId(2)))
+  view.apply(:job_changed(Job { ..reading_back(99), drive: DriveId(3) }))
+  expect from_faster_source(view, from_card(1), []) is none
+}
+
+// From the card, the rest would take 160 s, and drive 3 needs 24 s to relay and verify it all.
+test "a copy isn't overtaken if it's about to be nearly as quick from another source" {
+  expect overtaker_among(board_with_relay(20), from_card(1, blocks_done: 50), idle: [3]) is none
+
+  // Here the block that it's on takes 64 s.
+  expect overtaker_among(board_with_relay(1), from_card(1, blocks_done: 50), idle: [3])
+    == relayed(overtaking_from_card(3))
+}

@@ -238,16 +238,24 @@ test "every card is cleared with the room that README.md calls enough" (seed: In
 // The shoot as an onlooker sees it, who also knows when each job began its present stage.
 type Scene { view: Board, since: Map<(DriveId, ClipId), Duration> = Map() }
 
-// The job can't be done sooner, since this takes it to have had its devices to itself.
+// The job can't be done sooner, since this takes it to have had its devices to itself, and to
+// change now to any source that might halve its time.
 fn Scene.least_time_left(self, job: Job, now: Duration) -> Duration {
   speed = @view.kit.drive(job.drive).speed
-  copying = match job.stage {
-    :copying(source) =>
-      time_to_move(job.clip.megabytes_after(job.blocks_done), min(speed, @speed_of(source)))
-    else => 0s
+  reading_back = time_to_move(job.clip.megabytes, speed)
+  spent = now - @since[(job.drive, job.clip.id)]
+  :copying(source) = job.stage else return reading_back - spent
+
+  pace = min(speed, @speed_of(source))
+  copying = time_to_move(job.clip.megabytes_after(job.blocks_done), pace) - spent
+  var best_pace = pace
+  for other in @sources(job.clip) {
+    if @least_block_time(job, other) * 2 < @most_block_time(job, source) {
+      best_pace = max(best_pace, min(speed, @speed_of(other)))
+    }
   }
 
-  @since[(job.drive, job.clip.id)] + copying + time_to_move(job.clip.megabytes, speed) - now
+  copying * pace / best_pace + reading_back
 }
 
 // An idle drive can't need longer, since this has it read the card, and share evenly throughout.
@@ -348,7 +356,9 @@ fn expect_no_wait_could_be_halved(take script: Shoot, seed: Int) {
     last = time
     :announced(entry) = note else continue
     scene.view.apply(entry)
-    if entry is :job_changed(job) { scene.since[(job.drive, job.clip.id)] = time }
+    if entry is :job_changed(job) | :source_changed(job) {
+      scene.since[(job.drive, job.clip.id)] = time
+    }
   }
 }
 
@@ -406,12 +416,17 @@ test "no wait could be halved after knocks, by another drive or another source" 
   expect_no_wait_could_be_halved(shoot_with_knocks(seed), seed)
 }
 
+test "a copy that's a block away from a faster source isn't a wait to be halved" {
+  expect_no_wait_could_be_halved(shoot_with_knocks(36869), 36869)
+}
+
 fn author(entry: Entry, equipment: Kit) -> StationId {
   match entry {
     :card_inserted(fill) => equipment.card(fill.card).station
     :card_removed(id) => equipment.card(id).station
     :drive_unplugged(id) | :drive_plugged(id) | :job_dropped(id, _) => equipment.drive(id).station
-    :job_changed(job) | :offer_changed(job) => equipment.drive(job.drive).station
+    :job_changed(job) | :offer_changed(job) | :source_changed(job) =>
+      equipment.drive(job.drive).station
     :verified(receipt) => equipment.drive(receipt.drive).station
   }
 }
@@ -444,6 +459,7 @@ test "the random shoots reach every kind of trouble" {
       match note {
         :damage_found(_, _) => seen.add("damage")
         :old_clearance_refused(_, _) => seen.add("old clearance")
+        :announced(:source_changed(_)) => seen.add("change of source")
         :announced(:job_changed(job)) if job.is_overtaking => seen.add("overtaking")
         :announced(:job_changed(job)) if job.stage is :copying(:drive(_)) and job.blocks_done > 0 =>
           seen.add("resumed relay")
@@ -452,6 +468,8 @@ test "the random shoots reach every kind of trouble" {
     }
   }
 
-  expect seen.keys().sorted()
-    == ["all clear", "damage", "old clearance", "overtaking", "resumed relay", "withheld"]
+  expect seen.keys().sorted() == [
+    "all clear", "change of source", "damage", "old clearance", "overtaking", "resumed relay",
+    "withheld",
+  ]
 }

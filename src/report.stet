@@ -166,6 +166,11 @@ fn obstacles(clip: Clip, equipment: Kit, result: Run) -> Text {
 pub fn timeline(equipment: Kit, result: Run) -> Text {
   var rows = List<List<Text>>()
   for (time, note) in result.timeline {
+    // A change of source is one entry in a journal, and reads as a pause and a resume.
+    if note is :announced(:source_changed(job)) {
+      rows.push([clock(time), describe_job(Job { ..job, stage: :paused }, equipment)])
+    }
+
     if describe(note, equipment) is some(text) { rows.push([clock(time), text]) }
   }
 
@@ -179,8 +184,7 @@ fn describe(note: Note, equipment: Kit) -> Text? {
     :announced(:card_removed(id)) => "card {equipment.card(id).name} is cleared and wiped"
     :announced(:drive_unplugged(id)) => "{equipment.drive(id).name} is unplugged"
     :announced(:drive_plugged(id)) => "{equipment.drive(id).name} is plugged in"
-    :announced(:job_changed(job)) =>
-      "{equipment.drive(job.drive).name} {describe_job(job, equipment)}"
+    :announced(:job_changed(job) | :source_changed(job)) => describe_job(job, equipment)
     :announced(:offer_changed(_)) => none  // The copy and the pause that follow tell the story.
     :announced(:job_dropped(id, clip)) =>
       "{equipment.drive(id).name} erases its unverified {equipment.folder(clip)}"
@@ -194,13 +198,15 @@ fn describe(note: Note, equipment: Kit) -> Text? {
 fn describe_job(job: Job, equipment: Kit) -> Text {
   clip = equipment.folder(job.clip.id)
   done = (job.clip.megabytes - job.clip.megabytes_after(job.blocks_done)).with_commas()
-  match job.stage {
+  doing = match job.stage {
     :copying(source) if job.blocks_done > 0 =>
       "resumes {clip} at {done} MB from {name_of(source, equipment)}"
     :copying(source) => "copies {clip} from {name_of(source, equipment)}"
     :verifying => "reads back {clip}"
     :paused => "pauses {clip} at {done} MB"
   }
+
+  "{equipment.drive(job.drive).name} {doing}"
 }
 
 fn name_of(device: Device, equipment: Kit) -> Text {

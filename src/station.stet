@@ -8,6 +8,7 @@ import ./drive { Receipt }
 import ./footage { CardId, Clip, ClipId, DriveId, Fill, StationId }
 import ./journal { Excerpt, Journal }
 import ./kit { Kit }
+import ./overtaking
 import ./planner { Insight }
 
 pub type Message = news(Excerpt<Entry>) | confirmation(entries_read: Size)
@@ -262,12 +263,35 @@ fn Station.end_step(edit self, id: DriveId, clip: ClipId, outcome: Outcome) {
   job = @with_progress(announced)
   @progress.swap_remove((id, clip))
   match outcome {
-    :block_copied => @advance(Job { ..job, blocks_done: job.blocks_done + 1 })
+    :block_copied => @carry_on(Job { ..job, blocks_done: job.blocks_done + 1 })
     :block_read_back => @advance(Job { ..job, blocks_read_back: job.blocks_read_back + 1 })
-    :interrupted => @advance(Job { ..job, blocks_read_back: 0 })
+    :interrupted => @carry_on(Job { ..job, blocks_read_back: 0 })
     :damaged => @discard(job)
     :verified(receipt) => @announce(:verified(receipt))
   }
+}
+
+// A copy only changes source once a step has ended, so it can't do so for ever and get nowhere.
+fn Station.carry_on(edit self, job: Job) {
+  if @from_faster_source(job) is some(moved) and @next_work(job) is not none {
+    @announce(:source_changed(moved))
+    @advance(moved)
+  } else {
+    @advance(job)
+  }
+}
+
+// Progress is only used for the job's own drive, so that it doesn't matter where the others are.
+fn Station.from_faster_source(self, job: Job) -> Job? {
+  if @view.ledger.receipts(job.clip.id).is_empty() { return none }  // There's only the card.
+
+  var others = @view.running_jobs()
+  others.retain(other => other.id() != job.id())
+  for edit other in others {
+    if other.drive == job.drive { other = @with_progress(other) }
+  }
+
+  overtaking.from_faster_source(@view, job, others)
 }
 
 // Begins a job's next step, or pauses the job.

@@ -176,6 +176,28 @@ test "a copy that gave way to one that had stopped is kept, and carries on once 
   expect work_in(node.hear(:drive_unplugged(DriveId(1)))) == [from_card(1)]
 }
 
+// Drive 0 is on the first block from a slow card when it hears that drive 1 has a verified copy.
+fn station_with_faster_source() -> Station {
+  var node = station_at(0)
+  expect work_in(node.handle(:card_inserted(samples.fill([100])))) == [from_card(0)]
+  receipt = samples.receipt(samples.clip(), on_drive: 1, in_vehicle: 1)
+  expect work_in(node.hear(:verified(receipt))).is_empty()
+  node
+}
+
+test "a copy changes source once its block has ended, and repeats one that was cut off" {
+  (outcome, index) = each((Outcome.block_copied, 1), (Outcome.interrupted, 0))
+  var node = station_with_faster_source()
+  expect work_in(node.handle(ended(outcome))) == [:copy_block(:drive(DriveId(1)), index)]
+}
+
+test "a copy that has to pause doesn't change source first" {
+  var node = station_with_faster_source()
+  _ = node.handle(:drive_unplugged(own_drive))
+  expect work_in(node.handle(ended(:interrupted))).is_empty()
+  expect not node.entries().any(entry => entry is :source_changed(_))
+}
+
 test "news is sent again until it's confirmed" {
   var node = station_at(0)
   first = node.handle(:drive_unplugged(own_drive))
