@@ -265,6 +265,51 @@ test "a change of source is a pause and a resume, at the end of a block" with sc
   })
 }
 
+// One copy is required. Red is plugged in after usb has begun card A's clip, and starts on card B.
+fn two_cards(a_megabytes: Int, b_megabytes: Int, b_speed: Int) -> Text {
+  """
+    \{"copies": 1, "stations": ["cart"], "vehicles": ["van"],
+      "drives": [
+        \{"name": "red", "station": "cart", "vehicle": "van", "megabytes": 1000000, "speed": 1000,
+          "unplugged": [\{"at": 0, "until": 10}]},
+        \{"name": "usb", "station": "cart", "vehicle": "van", "megabytes": {a_megabytes},
+          "speed": 10}],
+      "cards": [
+        \{"name": "A", "station": "cart", "speed": 1000,
+          "fills": [\{"clips": [\{"name": "C0001.MP4", "megabytes": {a_megabytes}}]}]},
+        \{"name": "B", "station": "cart", "speed": {b_speed}, "fills": [
+          \{"shoot_seconds": 5, "clips": [\{"name": "C0001.MP4", "megabytes": {b_megabytes}}]}]}]}
+    """
+}
+
+test "a drive overtakes while it's copying a card, if it has speed to spare" with scenarios {
+  (a_megabytes, b_megabytes, b_speed, a_time, b_time) = each(
+    (59_840, 29_960, 30, "0:02:13", "0:17:18"),
+    (60_000, 20_160, 400, "0:02:50", "0:01:40"),
+    (59_840, 30_200, 600, "0:03:30", "0:01:30"),
+  )
+
+  stdout = """
+    Wipe clearances
+    card  fill  clips  handed in  verdict
+    A        1      1    0:00:00  cleared and wiped at {a_time}
+    B        1      1    0:00:05  cleared and wiped at {b_time}
+
+    Clip locations
+    path on each drive          MB  verified on
+    A/fill-1/001/C0001.MP4  {a_megabytes.with_commas()}  red (van)
+    B/fill-1/001/C0001.MP4  {b_megabytes.with_commas()}  red (van)
+
+    Messages: 2 sent, 0 lost
+
+    """
+
+  with_tool(() => {
+    expect run_command("-", input: two_cards(a_megabytes, b_megabytes, b_speed))
+      == CommandResult { exit_code: 0, stdout }
+  })
+}
+
 // Three fills of 1,000 MB go to three drives in separate vehicles.
 fn three_fills(drive_megabytes: Int, green_is_out: Str) -> Text {
   drive = "\"station\": \"cart\", \"megabytes\": {drive_megabytes}, \"speed\": 100"

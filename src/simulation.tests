@@ -332,3 +332,20 @@ test "a copy is overtaken as it starts, whichever station the idle drive is at" 
 
   expect wipe_seconds(run(script, seed: 1))[0] == 1100
 }
+
+test "a knock doesn't leave a card on a slow drive while a fast one trickles from another card" {
+  var equipment = Kit { ..samples.equipment([(0, 900), (1, 10), (2, 10)]), copies: 1 }
+  equipment.cards[0].speed = 900
+  equipment.cards[1].speed = 30
+  for edit info in equipment.drives { info.station = StationId(each(0..3)) }
+
+  fills: List<List<ListedFill>> = [[listed([60_000])], [listed([30_000])]]
+  script = Shoot {
+    kit: samples.expecting(equipment, fills.flat_map(of_card => of_card)),
+    fills,
+    unplugged: [[Absence { at: 20, until: 22 }], [], []],
+    faults: Faults {},
+  }
+
+  expect wipe_seconds(run(script, seed: 1))[0] is some(seconds) and seconds <= 150
+}
