@@ -258,16 +258,28 @@ fn Scene.least_time_left(self, job: Job, now: Duration) -> Duration {
   copying * pace / best_pace + reading_back
 }
 
-// An idle drive can't need longer, since this has it read the card, and share evenly throughout.
-fn Scene.most_time_needed(self, idle: DriveInfo, clip: Clip) -> Duration {
-  left = clip.megabytes_after(@view.drive(idle.id).jobs.get(clip.id)?.blocks_done else 0)
-  max(@shared_time(:card(clip.id.card), left), @shared_time(:drive(idle.id), left))
-    + @shared_time(:drive(idle.id), clip.megabytes)
+// Another drive can't need longer, since this has it read the card, and share evenly throughout.
+fn Scene.most_time_needed(self, fast: DriveInfo, clip: Clip) -> Duration {
+  left = clip.megabytes_after(@view.drive(fast.id).jobs.get(clip.id)?.blocks_done else 0)
+  max(@shared_time(:card(clip.id.card), left), @shared_time(:drive(fast.id), left))
+    + @shared_time(:drive(fast.id), clip.megabytes)
 }
 
 fn Scene.shared_time(self, device: Device, megabytes: Int) -> Duration {
-  readers = @view.running_jobs().count(job => job.stage == :copying(device))
-  time_to_move(megabytes * (readers + 1), @speed_of(device))
+  sharers = @view.running_jobs().count(job => is_on(device, job))
+  time_to_move(megabytes * (sharers + 1), @speed_of(device))
+}
+
+fn is_on(device: Device, job: Job) -> Bool {
+  device == :drive(job.drive) or job.stage == :copying(device)
+}
+
+fn Scene.has_speed_to_spare(self, info: DriveInfo) -> Bool {
+  jobs = @view.running_jobs().filter(job => job.drive == info.id)
+  speeds = jobs.filter_map(job => if job.stage is :copying(from) { @speed_of(from) } else { none })
+  @view.drive(info.id).is_plugged
+    and not jobs.any(job => job.stage is :verifying)
+    and speeds.sum(speed => Int(speed)) * 2 <= info.speed
 }
 
 fn Scene.speed_of(self, device: Device) -> Speed {
@@ -288,8 +300,8 @@ fn Scene.expect_no_drive_could_halve_a_wait(self, now: Duration) {
     }
 
     for info in @view.kit.drives {
-      is_idle = @view.drive(info.id).is_plugged and not running.any(job => job.drive == info.id)
-      if is_idle and not covered.has(info.vehicle) and @has_room_to_spare(info, slow.clip) {
+      if info.id == slow.drive or covered.has(info.vehicle) { continue }
+      if @has_speed_to_spare(info) and @has_room_to_spare(info, slow.clip) {
         expect @most_time_needed(info, slow.clip) * 2 >= @least_time_left(slow, now)
       }
     }
@@ -297,13 +309,13 @@ fn Scene.expect_no_drive_could_halve_a_wait(self, now: Duration) {
 }
 
 // The room that's left on a drive can't matter while it, or enough others, could take everything.
-fn Scene.has_room_to_spare(self, idle: DriveInfo, clip: Clip) -> Bool {
+fn Scene.has_room_to_spare(self, fast: DriveInfo, clip: Clip) -> Bool {
   large = @view.kit.drives.filter(info => {
     info.megabytes >= @view.kit.expected_megabytes and @view.drive(info.id).is_plugged
   })
 
-  clip.megabytes <= @view.drive(idle.id).free_megabytes
-    and (large.has(idle) or Set.of(large.map(info => info.vehicle)).size >= @view.kit.copies)
+  clip.megabytes <= @view.drive(fast.id).free_megabytes
+    and (large.has(fast) or Set.of(large.map(info => info.vehicle)).size >= @view.kit.copies)
 }
 
 fn Scene.sources(self, clip: Clip) -> List<Device> {
@@ -322,8 +334,7 @@ fn Scene.most_block_time(self, job: Job, source: Device) -> Duration {
   others = jobs.filter(other => other.id() != job.id() and other.stage != :paused)
   var most = 0s
   for device in [source, Device.drive(job.drive)] {
-    sharers =
-      others.count(other => device == :drive(other.drive) or other.stage == :copying(device))
+    sharers = others.count(other => is_on(device, other))
     most = max(most, time_to_move(64 * (sharers + 1), @speed_of(device)))
   }
 
@@ -362,9 +373,7 @@ fn expect_no_wait_could_be_halved(take script: Shoot, seed: Int) {
   }
 }
 
-test "a card never waits on a copy that an idle drive could make in under half the time" (
-  seed: Int,
-) {
+test "a card never waits on a copy that a drive with speed to spare could halve" (seed: Int) {
   var script = random_shoot(seed)
   for edit info in script.kit.drives {
     info.megabytes = 100_000
@@ -375,7 +384,7 @@ test "a card never waits on a copy that an idle drive could make in under half t
 }
 
 // Room is tight in these, so the plan prefers the slow drives, and the fast ones have to overtake.
-test "nor does it wait if the idle drive is a small one" (seed: Int) {
+test "nor does it wait if that drive is a small one" (seed: Int) {
   var script = random_shoot(seed), rng = random.stream(seed, 2)
   script.kit.copies = 2
   for edit info in script.kit.drives {

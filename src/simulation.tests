@@ -1,7 +1,7 @@
 import random
 import ./board { Job }
 import ./footage { ClipSize }
-import ./kit { Capacity, Kit, Speed, time_to_move }
+import ./kit { Capacity, CardInfo, Kit, Speed, time_to_move }
 import ./samples { listed }
 import ./shoot { Absence, Faults, ListedFill }
 
@@ -348,4 +348,43 @@ test "a knock doesn't leave a card on a slow drive while a fast one trickles fro
   }
 
   expect wipe_seconds(run(script, seed: 1))[0] is some(seconds) and seconds <= 150
+}
+
+// Drive 1 is slow, and has room for just card 0's clip. Drive 0 is plugged in at second 10, and
+// first starts on the other cards, which are more urgent. Together they're near half its speed.
+test "a drive overtakes just when its other copies add up to half its speed or less" (seed: Int) {
+  var rng = random.new(seed)
+  trickles = List.filled_by(1 + rng.below(3), _ => 20 + rng.below(100))
+  margin = rng.below(3) - 1
+  fast_speed = Speed(2 * trickles.sum() + margin)
+
+  var equipment = Kit { ..samples.equipment([(0, fast_speed), (0, 1)]), copies: 1, cards: [] }
+  for at, speed in [1000] + trickles {
+    station = StationId(rng.below(2))
+    equipment.cards.push(CardInfo { id: CardId(at), name: "card {at}", station, speed })
+  }
+
+  equipment.drives[1].station = StationId(rng.below(2))
+  equipment.drives[1].megabytes = 6400
+  var fills: List<List<ListedFill>> = [[listed([6400])]]
+  for _ in trickles {
+    fills.push([ListedFill { ..listed([3200]), shoot_seconds: 5 }])
+  }
+
+  script = Shoot {
+    kit: samples.expecting(equipment, fills.flat_map(of_card => of_card)),
+    fills,
+    unplugged: [[Absence { at: 0, until: 10 }], []],
+    faults: Faults {},
+  }
+
+  early = run(script, seed: 1).timeline.filter_map(((time, note)) => match note {
+    :announced(:job_changed(job)) if time < 30s and job.drive == DriveId(0) => some(job)
+    else => none
+  })
+
+  // No copy pauses, and the overtaking comes last.
+  expect early.all(job => job.stage is :copying(_))
+  expect early.map(job => job.is_overtaking)
+    == trickles.map(_ => false) + List.filled(if margin >= 0 { 1 } else { 0 }, true)
 }
