@@ -1,22 +1,5 @@
 # Notes
 
-## Open questions
-1. Should a fast drive overtake while it's only trickling from a slow card? Today only an idle one
-   does. With one copy, drives of 900, 10 and 10 MB/s, card A (60,000 MB at 900 MB/s) and card B
-   (30,000 MB at 30 MB/s), A is back at 0:02:17. With the fast drive out from second 20 until 22,
-   it's back at 0:19:11, since that drive is busy with B at a thirtieth of its speed. The
-   alternative is to let a drive overtake with its spare speed.
-2. Is an estimate good enough for rule 7? Where copies share a card or a drive, the times are
-   estimated, and a few drawn shoots in 30,000 waited up to 2.5 times as long as an idle drive
-   needed. A finer estimate would narrow that. A lower bar would also overtake copies that should be
-   left.
-3. Should clips be packed tightly? Today they're spread, so two drives of 3,000 MB in one vehicle
-   withhold the last of three fills of 1,000, 1,000 and 3,000 MB, with one copy and no faults. Late
-   news can cost a card too: with 20% of room to spare on three drives, losing 30% of messages and
-   delaying them up to five seconds withheld a card in 25 of 1,500 drawn shoots that otherwise
-   cleared. Stations would need the sizes of later clips to pack, and to wait for each other to save
-   room.
-
 ## Rules that must always hold
 1. A card is cleared only when every clip on it has the required number of verified copies, each in
    a different vehicle.
@@ -30,7 +13,7 @@
    have a drive that could hold the whole shoot, and that comes back whenever it's unplugged. Copies
    never change sources or drives for ever.
 6. The location list names exactly the drives that hold a verified copy of each clip.
-7. A card never waits on a copy that another source, or an idle drive with room to spare, could
+7. A card never waits on a copy that another source, or a drive with speed and room to spare, could
    finish in under half the time.
 8. Of several copies of a clip that still needs one, they never all give way on the same news. No
    copy is erased unless it's damaged, or verified copies have made it useless.
@@ -44,6 +27,7 @@
 - When room is tight, fitting the whole shoot comes before speed. But stations use the drives that are
   in, and hold no room back for one that's out. So with less than enough room, an unplugged drive can
   withhold a card for good, even if it comes back.
+- Clips are spread, and not packed tightly, so a card can be withheld though some packing would fit.
 - The camera is taken to write a checksum beside each clip, which is what a copy is verified against.
 - A station reads any number of cards at once, and any drive can copy from any station's cards and
   drives. Only cards and drives limit the speed. The network's faults hit messages, and not footage.
@@ -53,10 +37,12 @@
   and the report says what's missing and why.
 - Another drive may take over an unplugged drive's copy. The unfinished one is erased once verified
   copies make it useless, and is never listed as a location.
-- A drive is idle if it's writing and reading back nothing, though others may be relaying from it.
-  It starts any other copy that it can for the same card, or a more urgent one, before it overtakes.
-- The times that decide an overtaking are estimates, which allow for other copies on the same cards
-  and drives. The block of 64 MB that the slow drive is working on counts as still to do.
+- Relays from a drive don't count against its speed to spare. It starts any other copy that it can
+  for the same card, or a more urgent one, before it overtakes, and those do count. So does less
+  urgent work, unless it began before the offer could have arrived.
+- The times that decide an overtaking or a change of source are estimates, which allow for other
+  copies on the same cards and drives. The block of 64 MB that an overtaken drive is working on
+  counts as still to do.
 - A source's time is that of copying the rest, without the read-back, and no faster than the drive
   can write. A copy that's about to change source is only overtaken if that halves its new time.
 - A drive has room to spare for a clip if its vehicle, or `copies` others, could still take all the

@@ -63,11 +63,13 @@ every drive, and starts those for its own. The plan (src/planner.stet) serves th
 work left first, and relays from verified copies when that's quicker than the card. A card's own
 station clears it, and the crew checks the clearance against the card before they wipe it.
 
-An idle drive with room to spare overtakes a slow copy if it can make and verify its own in under
-half the time that the slow one still needs (src/overtaking.stet). It carries on from any part that
-it has. Only the slow drive's station knows how far that has got, so it offers the copy, which takes
-a message each way. The slow copy is kept, in case the fast drive drops out, until verified copies
-make it useless.
+A drive has speed to spare if it's reading nothing back, and the copies that it's writing, each at
+its source's full speed, add up to half of its own speed or less. With room to spare too, it
+overtakes a slow copy if it can make and verify its own in under half the time that the slow one
+still needs (src/overtaking.stet). Its other copies go on, and it carries on from any part of the
+clip that it has. Only the slow drive's station knows how far that has got, so it offers the copy,
+which takes a message each way. The slow copy is kept, in case the fast drive drops out, until
+verified copies make it useless.
 
 A copy changes source if the card, or a verified copy on a drive that's in, could supply the rest in
 under half the time. It finishes its block of 64 MB first, and carries on from there. The timeline
@@ -124,8 +126,8 @@ reads back out of order, or asks for a receipt too soon.
 On random shoots with every kind of fault: that every card is cleared if there's enough room, that a
 card is withheld only when no drive can take a missing copy, that stations agree on a plan, and that
 the printed verdicts and locations match the cards and drives. On random shoots with prompt
-messages: that no card waits on a copy that an idle drive with room to spare could make in under
-half the time, and that a lone copy is otherwise left to finish. Where copies share a card or a
+messages: that no card waits on a copy that another source, or a drive with speed and room to
+spare, could finish in under half the time, and that a lone copy is otherwise left to finish. Where copies share a card or a
 drive, that half is an estimate. On random odd names: that each is printed as it was given, that no
 two folders differ only in case or in dots and spaces at the end, and that odd spaces and invisible characters can't make one vehicle
 pass for two. On random blocks: that a change to one changes the checksum.

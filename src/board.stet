@@ -191,10 +191,14 @@ pub fn Board.is_room_tight(self) -> Bool {
 // Says whether a job that's only there for speed leaves room for the rest of the shoot. It takes
 // the place of one on the drive `replaced`, and `others` are the jobs that go on.
 pub fn Board.can_spare_room(self, job: Job, replaced: DriveId, others: [Job]) -> Bool {
-  state = @drive(job.drive)
-  if job.clip.megabytes > state.free_megabytes and not state.jobs.has(job.clip.id) { return false }
+  jobs = [job] + others
 
-  rest = @rest_after([job] + others)
+  // The drive may be about to start other copies, which the board hasn't taken room for yet.
+  state = @drive(job.drive)
+  starting = jobs.filter(other => other.drive == job.drive and not state.jobs.has(other.clip.id))
+  if starting.sum(other => other.clip.megabytes) > state.free_megabytes { return false }
+
+  rest = @rest_after(jobs)
   var usable = 0, roomy = List<VehicleId>()
   for at, held in rest.held {
     drives = @kit.drives.filter(info => info.vehicle == VehicleId(at))
@@ -277,8 +281,16 @@ pub fn Board.can_read(self, source: Device, clip: ClipId) -> Bool {
   }
 }
 
-// A drive that's only being relayed from is idle too.
-pub fn Board.is_idle(self, id: DriveId) -> Bool {
-  state = @drive(id)
-  state.is_plugged and state.jobs.all((_, job) => job.stage == :paused)
+// A copy counts at its source's full speed, and a read-back takes all of its drive's.
+pub fn Board.speed_taken_by(self, job: Job) -> Int {
+  match job.stage {
+    :copying(source) => @speed_of(source)
+    :verifying => @speed_of(:drive(job.drive))
+    :paused => 0
+  }
+}
+
+// `taken` is the total for the drive's own jobs, so relays from it don't count.
+pub fn Board.has_speed_to_spare(self, id: DriveId, taken: Int) -> Bool {
+  @drive(id).is_plugged and 2 * taken <= @kit.drive(id).speed
 }

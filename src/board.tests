@@ -105,6 +105,16 @@ test "a drive can spare the room for a clip that just fits, if nothing else need
   expect can_spare(1, [(0, 600), (vehicle, 2000)], [600, 1000, 1000])
 }
 
+test "a drive can't spare the room that another of its starts is about to take" {
+  megabytes = each(199, 200)
+  var equipment = samples.equipment([(0, 100), (1, 100), (2, 100)])
+  equipment.drives[0].megabytes = megabytes
+  var view = Board(samples.expecting(equipment, [samples.listed([100, 100])]))
+  other = Job { ..job_on(0), clip: samples.clip(position: 2) }
+  if each(false, true) { view.apply(:job_changed(other)) }
+  expect view.can_spare_room(job_on(0), DriveId(1), [other]) == (megabytes == 200)
+}
+
 test "a drive can't spare the only room that a large clip fits in" {
   vehicle = each(0, 1)
   expect not can_spare(1, [(0, 1000), (vehicle, 600)], [600, 1000])

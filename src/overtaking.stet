@@ -1,23 +1,25 @@
-// The rules for hurrying a slow copy. An idle drive has to be able to make and verify it, or
-// another source to supply the rest of it, in under half the time that it still needs. The margin
-// keeps a copy from being handed back and forth.
+// The rules for hurrying a slow copy. A drive with speed to spare has to be able to make and verify
+// it, or another source to supply the rest of it, in under half the time that it still needs. The
+// margin keeps a copy from being handed back and forth.
 import ./board { Board, Device, Job }
 import ./footage { Clip, DriveId }
 import ./kit { Speed, time_to_move }
 
-// Returns the quickest job with which one of the idle drives may overtake `slow`. `rivals` are the
-// other drives that are making its clip, and `traffic` is all the jobs that are under way.
+// Returns the quickest job with which one of the `spare` drives may overtake `slow`. `rivals` are
+// the other drives that are making its clip, and `traffic` is all the jobs that are under way.
 pub fn overtaker(
   view: Board,
   slow: Job,
-  idle: [DriveId],
+  spare: [DriveId],
   rivals: [DriveId],
   traffic: [Job],
 ) -> Job? {
-  // An overtaker is an idle drive that the clip has a use for, and it reads a source that's there.
+  // An overtaker is a spare drive that the clip has a use for, and that isn't making it already. It
+  // reads a source that's there.
   claim if result is some(fast) {
-    idle.has(fast.drive)
+    spare.has(fast.drive)
       and fast.clip == slow.clip
+      and not traffic.any(job => job.id() == fast.id())
       and not view.can_do_without(fast.drive, slow.clip.id, rivals)
       and fast.stage is :copying(source)
       and view.can_read(source, slow.clip.id)
@@ -25,7 +27,8 @@ pub fn overtaker(
 
   others = traffic.filter(job => job.id() != slow.id())
   var best: Job? = none, limit = time_if_left_alone(view, slow, others) / 2
-  for id in idle {
+  for id in spare {
+    if traffic.any(job => job.id() == (id, slow.clip.id)) { continue }
     blocks_done = view.drive(id).jobs.get(slow.clip.id)?.blocks_done else 0
     for source in sources(view, slow.clip) {
       job = Job {

@@ -3,7 +3,7 @@
 //
 // The plan goes through the missing copies from the most urgent to the least, and books each on the
 // route that would finish it first. A copy whose route is busy waits for a later plan. A drive
-// that a card leaves with nothing to start may overtake one of its slow copies.
+// that a card leaves with speed to spare may overtake its slow copies.
 import ./backlog { Priority, Waiting }
 import ./board { Board, Device, Job, JobId }
 import ./footage { CardId, Clip, DriveId, VehicleId }
@@ -14,8 +14,8 @@ import ./overtaking
 pub data Insight {
   own_jobs: Map<JobId, Job> = Map(),  // Those that are running, as far as they've really got.
 
-  // Drives whose stations gave them work before an offer could have reached them.
-  just_idle: Set<DriveId> = Set(),
+  // Copies that took up a drive's spare speed before an offer could have reached its station.
+  just_started: Set<JobId> = Set(),
 }
 
 // `offers` names the drive that's to overtake a running job.
@@ -265,7 +265,7 @@ fn Draft.set_aside_for(edit self, job: Job) {
 // This comes after the card's own copies are booked, since a slow drive is a help while the fast
 // ones have those to make. `served` has this card and those that are more urgent.
 fn Draft.overtake_slow_copies(edit self, card: CardId, served: Set<CardId>, running: [Job]) {
-  if @unclaimed_drives(served, running).is_empty() { return }
+  if @spare_drives(running, job => served.has(job.clip.id.card)).is_empty() { return }
 
   var copies = running.filter(job => job.clip.id.card == card and not @view.should_give_way(job))
   copies.extend(@starts.filter(job => job.clip.id.card == card))
@@ -286,12 +286,15 @@ fn Draft.overtake_slow_copies(edit self, card: CardId, served: Set<CardId>, runn
   }
 }
 
-fn Draft.unclaimed_drives(self, served: Set<CardId>, running: [Job]) -> List<DriveId> {
-  @view.kit.drives.map(info => info.id).filter(id => {
-    @view.drive(id).is_plugged
-      and not @starts.any(job => job.drive == id)
-      and not running.any(job => job.drive == id and served.has(job.clip.id.card))
-  })
+// Returns the drives that have speed to spare beside their starts, and the running jobs that count.
+fn Draft.spare_drives(self, running: [Job], counts: fn(Job) -> Bool) -> List<DriveId> {
+  var taken = @view.kit.drives.map(_ => 0)
+  for job in @starts { taken[Int(job.drive)] += @view.speed_taken_by(job) }
+  for job in running {
+    if counts(job) { taken[Int(job.drive)] += @view.speed_taken_by(job) }
+  }
+
+  @view.kit.drives.map(info => info.id).filter(id => @view.has_speed_to_spare(id, taken[Int(id)]))
 }
 
 fn Draft.next_overtaking(
@@ -301,10 +304,21 @@ fn Draft.next_overtaking(
   served: Set<CardId>,
   running: [Job],
 ) -> (Job, Job)? {
-  unclaimed = @unclaimed_drives(served, running)
+  // An offer stays good if its drive takes on less urgent work, which it may do before it hears.
+  unclaimed = @spare_drives(running, job => served.has(job.clip.id.card))
+  spare = @spare_drives(running, _ => true)
+  just_spare = @spare_drives(running, job => {
+    served.has(job.clip.id.card) or not @insight.just_started.has(job.id())
+  })
+
   for slow in queue {
-    idle = unclaimed.filter(id => @may_overtake(id, slow))
-    if idle.is_empty() { continue }
+    drives = unclaimed.filter(id => {
+      slow.offered_to == id
+        or (@insight.own_jobs.has(slow.id()) and just_spare.has(id))
+        or (@starts.has(slow) and spare.has(id))
+    })
+
+    if drives.is_empty() { continue }
 
     // Progress is only used for the slow drive, so that it doesn't matter where the others are.
     latest = @insight.own_jobs.get(slow.id()) else slow
@@ -313,18 +327,12 @@ fn Draft.next_overtaking(
     })
 
     traffic.extend(@starts)
-    fast = overtaking.overtaker(@view, latest, idle, rivals_of(slow, copies), traffic) else continue
+    fast =
+      overtaking.overtaker(@view, latest, drives, rivals_of(slow, copies), traffic) else continue
     return (slow, fast)
   }
 
   none
-}
-
-// An offer stays good if its drive takes on less urgent work, which it may do before it hears.
-fn Draft.may_overtake(self, id: DriveId, slow: Job) -> Bool {
-  if slow.offered_to == id { return true }
-  if @insight.own_jobs.has(slow.id()) { return @view.is_idle(id) or @insight.just_idle.has(id) }
-  @starts.has(slow) and @view.is_idle(id)
 }
 
 fn rivals_of(job: Job, copies: [Job]) -> List<DriveId> {

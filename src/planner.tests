@@ -1,6 +1,6 @@
 import random
 import ./footage { CardId, ClipSize }
-import ./kit { Kit }
+import ./kit { Kit, Speed }
 import ./samples
 
 fn jobs_started(view: Board) -> List<Job> { plan(view, Insight {}).starts }
@@ -87,6 +87,36 @@ test "a card isn't held up by a drive that's reading a copy back" {
   equipment = samples.equipment([(0, 900), (0, 400)], card_speed: 100)
   expect starts(board_with(equipment, [:card_inserted(fill), :job_changed(reading_back)]))
     == ["0/800: card to 1"]
+}
+
+// One copy is required. Drive 0 is making card 0's, and drive 1 is ten times as fast, but is at
+// this stage with a larger card. Returns whether the plan has drive 1 overtake.
+fn overtakes_beside(stage: board.Stage, card_speed: Speed, is_just_started: Bool = false) -> Bool {
+  var equipment = Kit { ..samples.equipment([(0, 40), (0, 400)], card_speed: 400), copies: 1 }
+  equipment.cards[1].speed = card_speed
+  (small, large) = (samples.fill([6400]), samples.fill([9000], card: 1))
+  slow = Job { drive: DriveId(0), clip: small.clips[0], stage: :copying(:card(CardId(0))) }
+  other = Job { drive: DriveId(1), clip: large.clips[0], stage }
+  view = board_with(equipment, [
+    :card_inserted(small),
+    :card_inserted(large),
+    :job_changed(slow),
+    :job_changed(other),
+  ])
+
+  var insight = Insight { own_jobs: Map.of([slow], job => (job.id(), job)) }
+  if is_just_started { insight.just_started.add(other.id()) }
+  plan(view, insight).offers.get(slow.id()) == DriveId(1)
+}
+
+test "a drive has no speed to spare while it reads back, or copies at over half its speed" {
+  expect overtakes_beside(:paused, 400) and not overtakes_beside(:verifying, 1)
+  expect overtakes_beside(:copying(:card(CardId(1))), 200)
+  expect not overtakes_beside(:copying(:card(CardId(1))), 201)
+}
+
+test "less urgent work that began before an offer could arrive doesn't stop the offer" {
+  expect overtakes_beside(:copying(:card(CardId(1))), 201, is_just_started: true)
 }
 
 // Goes through every clip on the card.

@@ -384,7 +384,7 @@ test "a card never waits on a copy that a drive with speed to spare could halve"
 }
 
 // Room is tight in these, so the plan prefers the slow drives, and the fast ones have to overtake.
-test "nor does it wait if that drive is a small one" (seed: Int) {
+fn shoot_with_small_fast_drives(seed: Int) -> Shoot {
   var script = random_shoot(seed), rng = random.stream(seed, 2)
   script.kit.copies = 2
   for edit info in script.kit.drives {
@@ -393,7 +393,15 @@ test "nor does it wait if that drive is a small one" (seed: Int) {
     info.speed = if is_small { 400 } else { pick(edit rng, [5, 20]) }
   }
 
-  expect_no_wait_could_be_halved(script, seed)
+  script
+}
+
+test "nor does it wait if that drive is a small one" (seed: Int) {
+  expect_no_wait_could_be_halved(shoot_with_small_fast_drives(seed), seed)
+}
+
+test "a small drive that starts a copy and overtakes at once isn't overfilled" {
+  expect_no_wait_could_be_halved(shoot_with_small_fast_drives(50_000), 50_000)
 }
 
 // The clips are long, and the speeds far apart, so it matters which way each one is copied.

@@ -300,6 +300,17 @@ test "a slow copy is overtaken though a less urgent card has work for the fast d
   expect wipe_seconds(run(script, seed: 1))[0] is some(seconds) and seconds <= 10 + 32 + 16
 }
 
+test "it's still overtaken if that drive first starts on a slow card that's more urgent" {
+  later = ListedFill { ..listed(List.filled(20, 9000)), shoot_seconds: 5 }
+  urgent = ListedFill { ..listed([3200]), shoot_seconds: 5 }
+  var script = slow_and_late(10, [[listed([6400])], [later], [urgent]])
+  script.kit.cards.push(CardInfo { id: CardId(2), name: "slow", station: StationId(0), speed: 20 })
+  script.kit.drives[0].megabytes = 6400
+  script.kit.drives[1].megabytes = 1_000_000
+  script.kit.drives[1].station = StationId(each(0, 1))
+  expect wipe_seconds(run(script, seed: 1))[0] is some(seconds) and seconds <= 10 + 2 * 34
+}
+
 test "a slow drive keeps its clip if a later one needs the fast drive's room" {
   var script = slow_and_late(10, [[listed([6400]), listed([10_000])], []])
   script.kit.drives[0].megabytes = 6400
@@ -378,8 +389,9 @@ test "a drive overtakes just when its other copies add up to half its speed or l
     faults: Faults {},
   }
 
+  // None of these copies can be ready to read back by second 18.
   early = run(script, seed: 1).timeline.filter_map(((time, note)) => match note {
-    :announced(:job_changed(job)) if time < 30s and job.drive == DriveId(0) => some(job)
+    :announced(:job_changed(job)) if time < 18s and job.drive == DriveId(0) => some(job)
     else => none
   })
 

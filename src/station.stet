@@ -48,8 +48,8 @@ pub type Station {
   // Progress is only announced when a job changes its stage, so the board's counts are older.
   progress: Map<JobId, Progress> = Map(),
 
-  // Drives that were idle until news that hasn't been reviewed yet.
-  just_idle: Set<DriveId> = Set(),
+  // Copies that drives with speed to spare began, in news that hasn't been reviewed yet.
+  just_started: Set<JobId> = Set(),
 
   // What the crew has put in this station's own readers. No peer's news can change it.
   in_readers: Map<CardId, Fill> = Map(),
@@ -148,7 +148,7 @@ fn Station.read_news(edit self, from: StationId, excerpt: Excerpt<Entry>) {
   claim @actions.has(:send(from, :confirmation(@entries_read[Int(from)])))
 
   for entry in excerpt.after(@entries_read[Int(from)]) {
-    if entry is :job_changed(job) and @view.is_idle(job.drive) { @just_idle.add(job.drive) }
+    if entry is :job_changed(job) and @takes_spare_speed(job) { @just_started.add(job.id()) }
     @view.apply(entry)
     @entries_read[Int(from)] += 1
     @needs_review = true
@@ -156,6 +156,16 @@ fn Station.read_news(edit self, from: StationId, excerpt: Excerpt<Entry>) {
 
   // Old news is confirmed too, since it means that a confirmation was lost.
   @actions.push(:send(from, :confirmation(@entries_read[Int(from)])))
+}
+
+// Says whether a job is starting on a drive that had speed to spare, but for its other new starts.
+fn Station.takes_spare_speed(self, job: Job) -> Bool {
+  var taken = 0
+  for _, other in @view.drive(job.drive).jobs {
+    if not @just_started.has(other.id()) { taken += @view.speed_taken_by(other) }
+  }
+
+  job.stage is :copying(_) and @view.has_speed_to_spare(job.drive, taken)
 }
 
 fn Station.peers_behind(self) -> List<StationId> {
@@ -187,7 +197,7 @@ fn Station.review(edit self) {
 fn Station.follow_plan(edit self) -> Bool {
   insight = Insight {
     own_jobs: Map.of(@own_jobs(), job => (job.id(), @with_progress(job))),
-    just_idle: replace(edit @just_idle, Set()),
+    just_started: replace(edit @just_started, Set()),
   }
 
   plan = planner.plan(@view, insight)
