@@ -433,6 +433,12 @@ test "no wait could be halved after knocks, by another drive or another source" 
   expect_no_wait_could_be_halved(shoot_with_knocks(seed), seed)
 }
 
+// On late news, copies can all change to the same source, or to one that has gone.
+test "every card is cleared after knocks, however late the news is" (seed: Int) {
+  script = shoot_with_knocks(seed)
+  expect run_and_check(script, seed).is_all_clear() or script.kit.drives.size < script.kit.copies
+}
+
 test "a copy that's a block away from a faster source isn't a wait to be halved" {
   expect_no_wait_could_be_halved(shoot_with_knocks(36869), 36869)
 }
