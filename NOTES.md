@@ -1,5 +1,12 @@
 # Notes
 
+## Open questions
+1. Should stations wait a few seconds for a knocked drive? Today another drive starts its clip again
+   at once, so a knock while a slow card is being read can still cost minutes. With a card of
+   100,000 MB at 90 MB/s and two drives of 900 MB/s, a two-second knock at second 500 brings the
+   card back at 0:31:35 and not 0:24:04. No source or drive halves that wait, so rule 7 holds. The
+   alternative is to wait before starting again, which delays a card if the drive is really gone.
+
 ## Rules that must always hold
 1. A card is cleared only when every clip on it has the required number of verified copies, each in
    a different vehicle.

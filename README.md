@@ -104,6 +104,12 @@ finishes, and not that a card is ever cleared.
 - A station erases a copy only if it has just been found damaged, or if verified copies are in its
   vehicle or in `copies` vehicles. A good copy is never reported as damaged.
 
+**A change of source is to a good one** (src/overtaking.stet).
+- The new source that's chosen is the clip's card, or a drive that the station has a receipt from,
+  and is in as far as the station knows. Nothing else about the job changes, so it keeps its
+  progress. When a station changes source is only tested, and what's really read and written is
+  checked on every run.
+
 **News arrives whole and in order** (src/station_rules.stet, src/simulation_rules.stet).
 - However messages are lost, repeated or delayed, an excerpt that arrives brings its reader up to
   its end, with no entry skipped or read twice. No station takes a peer to have read more than it has.
@@ -126,11 +132,12 @@ reads back out of order, or asks for a receipt too soon.
 On random shoots with every kind of fault: that every card is cleared if there's enough room, that a
 card is withheld only when no drive can take a missing copy, that stations agree on a plan, and that
 the printed verdicts and locations match the cards and drives. On random shoots with prompt
-messages: that no card waits on a copy that another source, or a drive with speed and room to
-spare, could finish in under half the time, and that a lone copy is otherwise left to finish. Where copies share a card or a
-drive, that half is an estimate. On random odd names: that each is printed as it was given, that no
-two folders differ only in case or in dots and spaces at the end, and that odd spaces and invisible characters can't make one vehicle
-pass for two. On random blocks: that a change to one changes the checksum.
+messages: that no card waits on a copy that another source, or a drive with speed and room to spare,
+could finish in under half the time, and that a lone copy otherwise keeps its source and is left to
+finish. Where copies share a card or a drive, that half is an estimate. On random odd names: that
+each is printed as it was given, that no two folders differ only in case or in dots and spaces at
+the end, and that odd spaces and invisible characters can't make one vehicle pass for two. On random
+blocks: that a change to one changes the checksum.
 
 On examples: resuming, also after giving way on stale news; relaying; how soon cards come back; that
 the simulator shoots the listed clips and unplugs drives at the listed times; the rest of reading
@@ -138,4 +145,4 @@ the file; the reasons for a missing copy; the timeline; and the exit codes.
 
 The plan is a rule of thumb, so it isn't always the quickest. A shoot of 4,800 clips on 8 drives
 takes about fifteen seconds to simulate, and a card of 30,000 small files on two drives about one.
-NOTES.md has the known cases where a card comes back much later than it could.
+NOTES.md has the known case where a card comes back much later than it could.

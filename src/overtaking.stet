@@ -85,7 +85,7 @@ pub fn from_faster_source(view: Board, job: Job, others: [Job]) -> Job? {
   best
 }
 
-pub spec fn is_original_or_verified(view: Board, source: Device, clip: Clip) -> Bool {
+spec fn is_original_or_verified(view: Board, source: Device, clip: Clip) -> Bool {
   match source {
     :card(id) => id == clip.id.card
     :drive(id) => any receipt in view.ledger.receipts(clip.id) { receipt.drive == id }
