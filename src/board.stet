@@ -281,11 +281,12 @@ pub fn Board.can_read(self, source: Device, clip: ClipId) -> Bool {
   }
 }
 
-// A copy counts at its source's full speed, and a read-back takes all of its drive's.
+// A copy counts at its source's full speed, and a read-back takes all of its drive's. A copy that
+// resumes with no blocks left goes straight to its read-back.
 pub fn Board.speed_taken_by(self, job: Job) -> Int {
   match job.stage {
-    :copying(source) => @speed_of(source)
-    :verifying => @speed_of(:drive(job.drive))
+    :copying(source) if job.blocks_done < job.clip.block_count() => @speed_of(source)
+    :copying(_) | :verifying => @speed_of(:drive(job.drive))
     :paused => 0
   }
 }

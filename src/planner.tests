@@ -119,6 +119,24 @@ test "less urgent work that began before an offer could arrive doesn't stop the 
   expect overtakes_beside(:copying(:card(CardId(1))), 201, is_just_started: true)
 }
 
+test "a drive that resumes a copy with no blocks left is reading back, and doesn't overtake" {
+  var equipment = Kit { ..samples.equipment([(0, 40), (0, 400)], card_speed: 400), copies: 1 }
+  equipment.cards[1].speed = 20
+  (large, small) = (samples.fill([6400]), samples.fill([3200], card: 1))
+  blocks_done = each(49, 50)
+  slow = Job { drive: DriveId(0), clip: large.clips[0], stage: :copying(:card(CardId(0))) }
+  paused = Job { drive: DriveId(1), clip: small.clips[0], stage: :paused, blocks_done }
+  view = board_with(equipment, [
+    :card_inserted(large),
+    :card_inserted(small),
+    :job_changed(slow),
+    :job_changed(paused),
+  ])
+
+  made = plan(view, Insight { own_jobs: Map.of([slow], job => (job.id(), job)) })
+  expect made.starts[0].id() == paused.id() and made.offers.has(slow.id()) == (blocks_done == 49)
+}
+
 // Goes through every clip on the card.
 fn Draft.plain_next_clips(self, waiting: Waiting, running: [Job]) -> List<Spread> {
   spreads =
