@@ -11,7 +11,7 @@ prints
     Wipe clearances
     card  fill  clips  handed in  verdict
     A        1      2    0:00:00  cleared and wiped at 0:06:08
-    A        2      1    0:16:08  cleared and wiped at 0:20:25
+    A        2      1    0:16:08  cleared and wiped at 0:20:00
     B        1      1    0:00:30  cleared and wiped at 0:02:07
 
     Clip locations
@@ -21,7 +21,7 @@ prints
     A/fill-2/001/C0001.MP4  12,000  red (van), blue (car)
     B/fill-1/001/C0001.MP4   4,200  red (van), blue (car)
 
-    Messages: 144 sent, 29 lost
+    Messages: 148 sent, 30 lost
 
 `--timeline` first prints each copy, pause and wipe, and `--seed N` draws other faults. The same file
 and seed always give the same output. It exits with 0 if every card was cleared, 1 if one is marked
