@@ -1,35 +1,48 @@
 # Notes
 
 ## Open questions
-1. Should stations wait a few seconds for a knocked drive? Today another drive starts its clip again
-   at once, so a knock while a slow card is being read can still cost minutes. With a card of
-   100,000 MB at 90 MB/s and two drives of 900 MB/s, a two-second knock at second 500 brings the
-   card back at 0:31:35 and not 0:24:04. No source or drive halves that wait, so rule 7 holds. The
-   alternative is to wait before starting again, which delays a card if the drive is really gone.
+1. When room is short, should a replacement leave it for a waiting card? A replacement never waits
+   while a drive that has its clip and one with room for it are both idle. So an idle drive may give
+   its last room to a wiped card's clip just before a waiting card needs it, and that card is then
+   withheld. The alternative is to hold the room back, which leaves wiped footage short of a copy.
 
 ## Rules that must always hold
-1. A card is cleared only when every clip on it has the required number of verified copies, each in
-   a different vehicle.
+1. A card is wiped only if, at that moment, every clip on it has the required number of verified
+   copies, each in a different vehicle, on drives that haven't failed.
 2. A damaged or unfinished copy never counts as verified, and nor does one whose drive hasn't itself
    read back every block with no unplugging.
 3. An old clearance never wipes a card that has been refilled.
 4. Different clips never overwrite each other, even with the same file name, and a verified copy is
-   never changed or erased.
-5. With enough room, unplugged drives and lost messages only delay a card, and an interrupted copy
-   that's still needed carries on from where it stopped. Room is enough when `copies` vehicles each
-   have a drive that could hold the whole shoot, and that comes back whenever it's unplugged. Copies
+   never changed or erased. It's only lost if its drive fails.
+5. With enough room, unplugged drives, failed drives and lost messages only delay a card, and every
+   clip ends with its copies unless none is left to read. An interrupted copy that's still needed
+   carries on from where it stopped. Room is enough when `copies` vehicles each have a drive that
+   could hold the whole shoot, that never fails, and that comes back whenever it's unplugged. Copies
    never change sources or drives for ever.
-6. The location list names exactly the drives that hold a verified copy of each clip.
+6. The location list names exactly the drives that hold a verified copy of each clip, and so never
+   one that has failed.
 7. A card never waits on a copy that another source, or a drive with speed and room to spare, could
    finish in under half the time.
 8. Of several copies of a clip that still needs one, they never all give way on the same news. No
    copy is erased unless it's damaged, or verified copies have made it useless.
 9. However often a copy changes source, it's read only from the card or from verified copies, loses
    no progress, and counts only once it has been read back whole.
+10. A wiped card's clip is only started with speed that waiting cards leave unused, and then goes on.
+    It never waits while a drive that has it and one that could take it are both idle.
 
 ## Other rules
-- A verified copy still counts once its drive is unplugged. A drive that breaks later isn't
-  simulated, since that's what the copy in the other vehicle is for.
+- A verified copy still counts once its drive is unplugged, but not once it has failed.
+- Drives that fail in the same second are all gone before any station acts. A failure happens even
+  if it's listed for long after the last wipe.
+- The crew goes by the copies that there are. A clearance that names a failed drive is still good if
+  other copies make up for it.
+- A replacement starts when half or more of the speed is unused at both ends, so that it needn't
+  slow what's there. Clips with the fewest copies go first, then those that are begun, then the
+  largest. A drive that's at work keeps the room that's planned for a waiting card's next clips.
+- An unfinished copy of a lost clip isn't erased, so it keeps its room.
+- A station that hasn't heard of a failure may erase an unfinished copy that the failed drive had
+  made useless.
+- A clip with no verified copy is short, and not lost, while it's still on its card.
 - Stations never crash, and are never cut off for good.
 - When room is tight, fitting the whole shoot comes before speed. But stations use the drives that are
   in, and hold no room back for one that's out. So with less than enough room, an unplugged drive can
