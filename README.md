@@ -145,4 +145,7 @@ the file; the reasons for a missing copy; the timeline; and the exit codes.
 
 The plan is a rule of thumb, so it isn't always the quickest. A shoot of 4,800 clips on 8 drives
 takes about fifteen seconds to simulate, and a card of 30,000 small files on two drives about one.
-NOTES.md has the known case where a card comes back much later than it could.
+
+Stations don't wait for a knocked drive. Another drive starts its clip again at once, so a knock
+while a slow card is being read can cost minutes. With a card of 100,000 MB at 90 MB/s and two drives
+of 900 MB/s, a two-second knock at second 500 brings the card back at 0:31:35 and not 0:24:04.
