@@ -35,13 +35,20 @@ pub type Entry =
   | card_removed(CardId)
   | drive_unplugged(DriveId)
   | drive_plugged(DriveId)
+  | drive_failed(DriveId)
   | job_changed(Job)
   | offer_changed(Job)
   | source_changed(Job)
   | job_dropped(DriveId, ClipId)
   | verified(Receipt)
 
-pub data DriveState { is_plugged: Bool = true, free_megabytes: Int, jobs: Map<ClipId, Job> = Map() }
+// A drive that has failed is out for good, and has no jobs.
+pub data DriveState {
+  is_plugged: Bool = true,
+  has_failed: Bool = false,
+  free_megabytes: Int,
+  jobs: Map<ClipId, Job> = Map(),
+}
 
 pub type Board {
   pub readonly kit: Kit,
@@ -105,6 +112,7 @@ pub fn Board.apply(edit self, entry: Entry) {
     :card_removed(id) => @cards[Int(id)] = none
     :drive_unplugged(id) => @drives[Int(id)].is_plugged = false
     :drive_plugged(id) => @drives[Int(id)].is_plugged = true
+    :drive_failed(id) => @write_off(id)
     :job_changed(job) | :offer_changed(job) | :source_changed(job) => {
       edit state = @drives[Int(job.drive)]
       if not state.jobs.has(job.clip.id) { state.free_megabytes -= job.clip.megabytes }
@@ -136,20 +144,32 @@ fn Board.add_receipt(edit self, receipt: Receipt) {
   clip = receipt.clip
   missing_before = @missing_copies(clip)
   @drives[Int(receipt.drive)].jobs.swap_remove(clip.id)
+  @tally_if_unsafe(clip, -clip.megabytes)
   @ledger.add(receipt)
+  @tally_if_unsafe(clip, clip.megabytes)
   missing = @missing_copies(clip)
   if missing == missing_before { return }
 
-  @unsafe_held[Int(receipt.vehicle)] += clip.megabytes
-  if missing == 0 {
-    @unsafe_megabytes -= clip.megabytes
-    for counted in clearance.separate_copies(clip, @ledger.receipts(clip.id)) {
-      @unsafe_held[Int(counted.vehicle)] -= clip.megabytes
-    }
-  }
-
   edit waiting = @cards[Int(clip.id.card)] else return
   if waiting.fill.number == clip.id.fill { waiting.count_copy(clip, receipt.vehicle, missing == 0) }
+}
+
+fn Board.write_off(edit self, id: DriveId) {
+  @drives[Int(id)] = DriveState { is_plugged: false, has_failed: true, free_megabytes: 0 }
+  clips = @ledger.clips_on(id)
+  for clip in clips { @tally_if_unsafe(clip, -clip.megabytes) }
+  @ledger.write_off(id)
+  for clip in clips { @tally_if_unsafe(clip, clip.megabytes) }
+  @cards = @cards.map(slot => slot.map(waiting => @waiting_for(waiting.fill)))
+}
+
+// A clip is taken out of the totals before its receipts change, and put back afterward.
+fn Board.tally_if_unsafe(edit self, clip: Clip, megabytes: Int) {
+  counted = clearance.separate_copies(clip, @ledger.receipts(clip.id))
+  if counted.size >= @wanted_copies() { return }
+
+  @unsafe_megabytes += megabytes
+  for receipt in counted { @unsafe_held[Int(receipt.vehicle)] += megabytes }
 }
 
 // Returns how many copies of each clip are worth making, and so need room. There may be too few

@@ -185,3 +185,19 @@ test "what's sure to fit does, wherever each clip is put" (sizes: List<SmallSize
 
   expect placed >= sure
 }
+
+test "a failed drive's copies stop counting, and its jobs are gone" {
+  fill = samples.fill([100, 50])
+  var entries: List<Entry> = [
+    :verified(samples.receipt(fill.clips[0], on_drive: 0, in_vehicle: 0)),
+    :verified(samples.receipt(fill.clips[0], on_drive: 2, in_vehicle: 1)),
+    :job_changed(Job { ..job_on(0), clip: fill.clips[1] }),
+    :drive_failed(DriveId(0)),
+  ]
+
+  entries.insert(each(0..=4), :card_inserted(fill))
+  var view = Board(samples.expecting(empty_board().kit, [samples.listed([100, 50])]))
+  for entry in entries { view.apply(entry) }
+  expect view.cards[0]?.megabytes_left == 200 and view.drive(DriveId(0)).jobs.is_empty()
+  expect view.unsafe_megabytes == 150 and view.unsafe_held == [0, 100, 0]
+}

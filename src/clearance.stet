@@ -1,13 +1,17 @@
 // The rule that decides whether a card may be wiped. Only this module can make a Clearance.
 import ./drive { Receipt }
-import ./footage { Clip, ClipId, Fill, VehicleId }
+import ./footage { Clip, ClipId, DriveId, Fill, VehicleId }
 
 pub type Copies = Int where it >= 1
 
-// The verified copies that a station has heard of.
-pub type Ledger { by_clip: Map<ClipId, List<Receipt>> = Map() }
+// The verified copies that a station has heard of, but for those on drives that it knows have
+// failed.
+pub type Ledger {
+  by_clip: Map<ClipId, List<Receipt>> = Map(),
+  ever_added: ProofOnly<List<Receipt>> = proof_only([]),
+}
   claim every id, receipts in @by_clip {
-    every receipt in receipts { receipt.clip.id == id }
+    every receipt in receipts { receipt.clip.id == id and @ever_added.has(receipt) }
   }
 
 pub fn Ledger.new() -> Ledger { Ledger {} }
@@ -16,13 +20,22 @@ pub fn Ledger.add(edit self, receipt: Receipt) {
   claim every other: Receipt { @has(other) == (other == receipt or (old self).has(other)) }
 
   @by_clip.get_or_insert(receipt.clip.id, []).push(receipt)
+  @ever_added = proof_only(@ever_added + [receipt])
+}
+
+pub fn Ledger.clips_on(self, id: DriveId) -> List<Clip> {
+  @by_clip.filter_map((_, receipts) => receipts.first_where(receipt => receipt.drive == id)?.clip)
+}
+
+// Stops counting a failed drive's copies.
+pub fn Ledger.write_off(edit self, id: DriveId) {
+  for _, edit receipts in @by_clip { receipts.retain(receipt => receipt.drive != id) }
 }
 
 pub fn Ledger.receipts(self, id: ClipId) -> [Receipt] { @by_clip.get(id) else [] }
 
-pub spec fn Ledger.has(self, receipt: Receipt) -> Bool {
-  @by_clip.get(receipt.clip.id) is some(receipts) and receipts.has(receipt)
-}
+// This stays true if the receipt is written off.
+pub spec fn Ledger.has(self, receipt: Receipt) -> Bool { @ever_added.has(receipt) }
 
 pub spec fn Ledger.has_all(self, earlier: Ledger) -> Bool {
   every receipt: Receipt {

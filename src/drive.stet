@@ -13,6 +13,9 @@ pub type Drive {
   pub readonly files: Map<ClipId, File> = Map(),
   pub readonly is_plugged: Bool = true,
 
+  // A failed drive is never in again, so its files are only a record of what it held.
+  pub readonly has_failed: Bool = false,
+
   // For each read-back that's under way, how many blocks it has read, in order from the first.
   pub readonly read_backs: Map<ClipId, Int> = Map(),
 }
@@ -38,6 +41,8 @@ pub type Drive {
   }
 
   claim every method { @id == old @id and @vehicle == old @vehicle }
+  claim not (@has_failed and @is_plugged)
+  claim every method except [break_down] { @has_failed == old @has_failed }
 
   // A verified copy is never changed or erased.
   claim every method {
@@ -65,7 +70,14 @@ pub fn Drive.unplug(edit self) {
   @read_backs.clear()
 }
 
-pub fn Drive.plug(edit self) { @is_plugged = true }
+pub fn Drive.plug(edit self) { @is_plugged = not @has_failed }
+
+pub fn Drive.break_down(edit self) {
+  claim @has_failed
+
+  @unplug()
+  @has_failed = true
+}
 
 // By the claim on Drive, such a copy is whole and has the camera's checksum.
 pub spec fn Drive.has_verified(self, clip: Clip) -> Bool {

@@ -61,6 +61,10 @@ pub spec fn Hardware.has_verified(self, id: DriveId, clip: Clip) -> Bool {
   @drives.get(Int(id)) is some(disk) and disk.has_verified(clip)
 }
 
+pub spec fn Hardware.still_has(self, id: DriveId, clip: Clip) -> Bool {
+  @has_verified(id, clip) and not @drives[Int(id)].has_failed
+}
+
 // Says whether a receipt's drive really has that copy, and really goes home in that vehicle.
 pub spec fn Hardware.bears_out(self, receipt: Receipt) -> Bool {
   @has_verified(receipt.drive, receipt.clip)
@@ -96,6 +100,14 @@ pub fn Hardware.plug(edit self, id: DriveId, now: Duration) -> Bool {
   if cable.absences > 0 { return false }
   @drives[Int(id)].plug()
   true
+}
+
+// A failure is an absence that never ends, so no listed one makes any difference after it.
+pub fn Hardware.break_down(edit self, id: DriveId) {
+  claim @drive(id).has_failed
+
+  @drive(id).break_down()
+  @cables[Int(id)].absences += 1
 }
 
 // Queues an operation's block, and returns the time at which to call `finish`. It returns none for

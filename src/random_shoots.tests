@@ -448,6 +448,7 @@ fn author(entry: Entry, equipment: Kit) -> StationId {
     :card_inserted(fill) => equipment.card(fill.card).station
     :card_removed(id) => equipment.card(id).station
     :drive_unplugged(id) | :drive_plugged(id) | :job_dropped(id, _) => equipment.drive(id).station
+    :drive_failed(id) => equipment.drive(id).station
     :job_changed(job) | :offer_changed(job) | :source_changed(job) =>
       equipment.drive(job.drive).station
     :verified(receipt) => equipment.drive(receipt.drive).station

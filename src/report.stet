@@ -113,7 +113,7 @@ fn clips_shot(equipment: Kit, outcome: Run) -> List<Clip> {
 }
 
 spec fn verified_on(clip: Clip, equipment: Kit, outcome: Run) -> [DriveInfo] {
-  equipment.drives.filter(info => outcome.gear.has_verified(info.id, clip))
+  equipment.drives.filter(info => outcome.gear.still_has(info.id, clip))
 }
 
 spec fn names_just(cell: Str, drives: [DriveInfo], equipment: Kit) -> Bool {
@@ -139,7 +139,9 @@ fn holders(clip: Clip, equipment: Kit, outcome: Run) -> List<DriveInfo> {
   claim result == verified_on(clip, equipment, outcome)
 
   equipment.drives.filter(info => {
-    outcome.gear.drive(info.id).files.get(clip.id) is some(file)
+    disk = outcome.gear.drive(info.id)
+    not disk.has_failed
+      and disk.files.get(clip.id) is some(file)
       and file.is_verified
       and file.clip == clip
   })
@@ -149,17 +151,24 @@ fn missing_copies(clip: Clip, equipment: Kit, result: Run) -> Int {
   equipment.copies - Set.of(holders(clip, equipment, result).map(info => info.vehicle)).size
 }
 
-// A run only ends once no drive can take a missing copy, so each one is either out or full.
+// A run only ends once no drive can take a missing copy, so each one is failed, out or full.
 fn obstacles(clip: Clip, equipment: Kit, result: Run) -> Text {
   covered = holders(clip, equipment, result).map(info => info.vehicle)
   others = equipment.drives.filter(info => not covered.has(info.vehicle))
   if others.is_empty() { return "no other vehicle has a drive" }
 
   reasons: List<Text> = others.map(info => {
-    "{info.name} {if result.gear.is_plugged(info.id) { "has no room" } else { "is unplugged" }}"
+    disk = result.gear.drive(info.id)
+    "{info.name} {obstacle(disk.has_failed, disk.is_plugged)}"
   })
 
   reasons.join(" and ")
+}
+
+table obstacle(has_failed: Bool, is_plugged: Bool) -> Str {
+  true  | _     => "has failed"
+  false | false => "is unplugged"
+  false | true  => "has no room"
 }
 
 // Returns a line for each thing that a station or the crew did, in order.
@@ -184,6 +193,7 @@ fn describe(note: Note, equipment: Kit) -> Text? {
     :announced(:card_removed(id)) => "card {equipment.card(id).name} is cleared and wiped"
     :announced(:drive_unplugged(id)) => "{equipment.drive(id).name} is unplugged"
     :announced(:drive_plugged(id)) => "{equipment.drive(id).name} is plugged in"
+    :announced(:drive_failed(_)) => none  // The failure itself has the line.
     :announced(:job_changed(job) | :source_changed(job)) => describe_job(job, equipment)
     :announced(:offer_changed(_)) => none  // The copy and the pause that follow tell the story.
     :announced(:job_dropped(id, clip)) =>
@@ -191,6 +201,7 @@ fn describe(note: Note, equipment: Kit) -> Text? {
     :announced(:verified(receipt)) =>
       "{equipment.drive(receipt.drive).name} has verified {equipment.folder(receipt.clip.id)}"
     :damage_found(id, clip) => "{equipment.drive(id).name} finds damage in {equipment.folder(clip)}"
+    :drive_failed(id) => "{equipment.drive(id).name} has failed"
     :old_clearance_refused(id, fill) => "card {equipment.card(id).name} has been refilled, so a late clearance for fill {fill} is refused"
   }
 }

@@ -10,6 +10,7 @@ pub data Shoot {
   kit: Kit,
   fills: List<List<ListedFill>>,   // For each card.
   unplugged: List<List<Absence>>,  // For each drive.
+  fails_at: Map<DriveId, Seconds> = Map(),
   faults: Faults,
 }
 
@@ -79,6 +80,7 @@ data ListedDrive {
   megabytes: Capacity,
   speed: Speed,
   unplugged: List<Absence> = [],
+  fails_at: Seconds? = none,
 }
 
 data ListedCard { name: FileName, station: Name, speed: Speed, fills: List<ListedFill> }
@@ -161,8 +163,18 @@ fn resolve(listing: Listing) -> Shoot {
     },
     fills,
     unplugged: listing.drives.map(listed => listed.unplugged),
+    fails_at: failure_times(listing.drives),
     faults: listing.faults,
   }
+}
+
+fn failure_times(drives: [ListedDrive]) -> Map<DriveId, Seconds> {
+  var times = Map<DriveId, Seconds>()
+  for at, listed in drives {
+    if listed.fails_at is some(time) { times[DriveId(at)] = time }
+  }
+
+  times
 }
 
 fn refuse_shared_folders(cards: [ListedCard]) {

@@ -55,6 +55,16 @@ test "each number is accepted up to its limit, and no further" {
   }
 }
 
+test "a drive may fail at any time that can be listed" {
+  time = each(-1, 0, 31_536_000, 31_536_001)
+  changed = listing.replace(`"speed": 300`, "\"speed\": 300, \"fails_at\": {time}")
+  if 0 <= time <= 31_536_000 {
+    expect parse(changed).fails_at == Map.of_pairs([(DriveId(1), Seconds(time))])
+  } else {
+    expect parse(changed) fails InvalidShoot { .. }
+  }
+}
+
 test "the stations are told how much footage to expect, and the largest clip" {
   second_fill = `70}]}, {"clips": [{"name": "a", "megabytes": 90}, {"name": "b", "megabytes": 5}]}`
   read = parse(listing.replace(`70}]}`, second_fill))

@@ -20,6 +20,7 @@ pub data FillHistory { fill: Fill, handed_in: Duration, wiped: Duration? = none 
 pub type Note =
   | announced(Entry)
   | damage_found(DriveId, ClipId)
+  | drive_failed(DriveId)
   | old_clearance_refused(CardId, fill: Int)
 
 pub data Run {
@@ -39,6 +40,7 @@ type Happening =
   | clearance_arrives(Clearance)
   | unplug(DriveId)
   | plug(DriveId)
+  | break_down(List<DriveId>)
 
 // Happenings that are due at the same time take place in the order they were scheduled.
 type Scheduled { time: Duration, order: Int, happening: Happening }
@@ -80,6 +82,12 @@ pub fn run(script: Shoot, seed: Int) -> Run {
   claim result.numbers_clips_in_order(script.kit) and result.gear.is_as_listed(script.kit)
 
   var world = World(script, seed)
+
+  // Failures are scheduled first, so they come before anything else at the same instant.
+  for time, ids in script.fails_at.keys().group_by(id => script.fails_at[id]) {
+    world.schedule(Duration.from_seconds(time), :break_down(ids))
+  }
+
   for info in script.kit.drives {
     for absence in script.unplugged[Int(info.id)] {
       world.schedule(Duration.from_seconds(absence.at), :unplug(info.id))
@@ -129,7 +137,18 @@ fn World.carry_out(edit self, happening: Happening) {
     :clearance_arrives(cleared) => @try_to_wipe(cleared)
     :unplug(id) => if @run.gear.unplug(id) { @tell(@station_of(id), :drive_unplugged(id)) }
     :plug(id) => if @run.gear.plug(id, @now) { @tell(@station_of(id), :drive_plugged(id)) }
+    :break_down(ids) => @break_down(ids)
   }
+}
+
+// Drives that fail together are all gone before any station acts.
+fn World.break_down(edit self, ids: [DriveId]) {
+  for id in ids {
+    @run.gear.break_down(id)
+    @note(:drive_failed(id))
+  }
+
+  for owner, own in ids.group_by(id => @station_of(id)) { @tell(owner, :drives_failed(own)) }
 }
 
 // Gives a station an event, and does what it asks.

@@ -18,6 +18,7 @@ pub type Event =
   | card_removed(CardId)
   | drive_unplugged(DriveId)
   | drive_plugged(DriveId)
+  | drives_failed(List<DriveId>)
   | step_ended(DriveId, ClipId, Outcome)
   | received(from: StationId, Message)
   | timer_rang
@@ -114,6 +115,7 @@ pub fn Station.handle(edit self, event: Event) -> List<Action> {
     }
     :drive_unplugged(id) => @announce(:drive_unplugged(id))
     :drive_plugged(id) => @announce(:drive_plugged(id))
+    :drives_failed(ids) => for id in ids { @announce(:drive_failed(id)) }
     :step_ended(id, clip, outcome) => @end_step(id, clip, outcome)
     :received(from, :news(excerpt)) => @read_news(from, excerpt)
     :received(from, :confirmation(count)) => @log.confirm(from, count)
@@ -268,6 +270,11 @@ fn Station.with_progress(self, job: Job) -> Job {
 
 fn Station.end_step(edit self, id: DriveId, clip: ClipId, outcome: Outcome) {
   proved require @cause == :step_ended(id, clip, outcome)
+
+  if @view.drive(id).has_failed {
+    @progress.swap_remove((id, clip))
+    return  // The job went with its drive.
+  }
 
   announced = @view.drive(id).jobs.get(clip) else panic("a job outlasts its steps")
   job = @with_progress(announced)

@@ -1,0 +1,94 @@
+// Shoots in which a drive fails, from the file to what's printed.
+import ./report
+import ./shoot
+import ./simulation
+
+// `more` has any other fields, each after a comma.
+fn drive(name: Str, vehicle: Str, more: Str = "", speed: Int = 100, at: Str = "cart") -> Text {
+  place = "\"station\": \"{at}\", \"vehicle\": \"{vehicle}\""
+  "\{\"name\": \"{name}\", {place}, \"megabytes\": 100000, \"speed\": {speed}{more}}"
+}
+
+fn dies(at: Int) -> Text { ", \"fails_at\": {at}" }
+fn out(at: Int, until: Int) -> Text { ", \"unplugged\": [\{\"at\": {at}, \"until\": {until}}]" }
+
+fn fill(sizes: [Int], shoot_seconds: Int = 0) -> Text {
+  clips: List<Text> = sizes.map(size => "\{\"name\": \"C0001.MP4\", \"megabytes\": {size}}")
+  "\{\"shoot_seconds\": {shoot_seconds}, \"clips\": [{clips.join(", ")}]}"
+}
+
+fn card(name: Str, fills: [Text], speed: Int = 1000) -> Text {
+  "\{\"name\": \"{name}\", \"station\": \"cart\", \"speed\": {speed}, \"fills\": [{fills.join(", ")}]}"
+}
+
+// A drive of 100 MB/s copies this card's clip in just over 100 seconds, and reads it back in as
+// many.
+fn card_a() -> Text { card("A", [fill([10_025])]) }
+
+// There's a second station only if a drive is at it.
+fn listing(drives: [Text], cards: [Text], more: Str = "") -> Text {
+  stations = if drives.any(text => text.contains("truck")) { `"cart", "truck"` } else { `"cart"` }
+  """
+    \{"stations": [{stations}], "vehicles": ["bike", "car", "van"],
+      "drives": [{drives.join(", ")}], "cards": [{cards.join(", ")}]{more}}
+    """
+}
+
+// Returns the timeline and the report.
+fn printed(drives: [Text], cards: [Text] = [card_a()], more: Str = "") -> Text {
+  script = shoot.parse(listing(drives, cards, more))
+  result = simulation.run(script, seed: 1)
+  report.timeline(script.kit, result) + report.summary(script, result)
+}
+
+test "a card is withheld if a drive fails with one of its copies, and no other can take it" {
+  text = printed([drive("red", "van", dies(300)), drive("blue", "car", speed: 10)])
+  expect text.contains("0:00:00  DO NOT WIPE: 1 clip is short of copies\n")
+  expect text.contains("10,025  blue (car); needs 1 more, but red has failed\n")
+}
+
+test "a card's lost copy is made again before it's cleared" {
+  text = printed([
+    drive("red", "van", dies(300), at: each("cart", "truck")),
+    drive("blue", "car", speed: 10),
+    drive("spare", "van", out(0, 3000)),
+  ])
+
+  expect text.contains("cleared and wiped at 0:53:20\n")
+  expect text.contains("10,025  blue (car), spare (van)\n")
+}
+
+// Red is copying, reading back, out, or about to come out or go in.
+test "nothing more is said of a drive once it has failed" {
+  (time, absence) = each(
+    (0, out(0, 9)),
+    (50, out(50, 60)),
+    (55, out(50, 60)),
+    (60, out(50, 60)),
+    (150, out(170, 180)),
+  )
+  text = printed([
+    drive("red", "van", dies(time) + absence),
+    drive("blue", "car"),
+    drive("spare", "van", out(0, 400)),
+  ])
+  (before, some(after)) = text.cut_text("red has failed\n") else panic("red fails")
+  expect not after.cut_text("Wipe clearances").0.contains(" red ")
+  expect before.count(before.last_bytes(9)) == 1  // It's the first line with its time.
+  expect text.contains("10,025  blue (car), spare (van)\n")
+}
+
+test "drives that fail together are both gone before a station acts" {
+  text = printed(
+    [
+      drive("red", "van", dies(300)),
+      drive("blue", "car", dies(300), at: each("cart", "truck")),
+      drive("spare", "van", out(0, 250)),
+    ],
+    [card_a()],
+    `, "copies": 3`,
+  )
+
+  expect text.contains("0:05:00  red has failed\n0:05:00  blue has failed\n0:05:00  spare copies")
+  expect text.contains("10,025  spare (van); needs 2 more, but blue has failed\n")
+}
