@@ -92,3 +92,28 @@ test "drives that fail together are both gone before a station acts" {
   expect text.contains("0:05:00  red has failed\n0:05:00  blue has failed\n0:05:00  spare copies")
   expect text.contains("10,025  spare (van); needs 2 more, but blue has failed\n")
 }
+
+const refusal = "card A has lost a copy, so a clearance for fill 1 is refused"
+const slow_messages = `, "faults": {"max_delay_ms": 60000}`
+
+// Both copies are verified at 200.5 seconds, and the first clearance arrives some seconds later.
+test "a clearance that's on its way is refused, and the card is cleared once it has its copies" {
+  drives = [
+    drive("red", "van", dies(202)),
+    drive("blue", "car"),
+    drive("spare", "van", out(0, 400)),
+  ]
+  text = printed(drives, more: slow_messages)
+  expect text.count(refusal) == 2
+  expect text.cut_text("0:10:00  spare has verified").1?.contains("card A is cleared and wiped")
+    == true
+}
+
+// The copy is verified half a millisecond before the failure, and each message takes a whole one.
+test "so is a clearance from a station that hasn't heard" {
+  drives = [drive("red", "van", dies(2), speed: 4000, at: "truck")]
+  cards = [card("A", [fill([3997])], speed: 4000)]
+  text = printed(drives, cards, `, "copies": 1, "faults": {"max_delay_ms": 1}`)
+  expect text.contains("0:00:02  red has failed\n0:00:02  {refusal}\n\n")
+  expect text.contains("3,997  no drive; needs 1 more, but red has failed\n")
+}

@@ -3,7 +3,7 @@ import random
 import ./board { Device }
 import ./card { Card }
 import ./drive { Drive, Receipt }
-import ./footage { Block, CardId, Clip, DriveId }
+import ./footage { Block, CardId, Clip, DriveId, VehicleId }
 import ./kit { Kit, Speed, time_to_move }
 import ./shoot { Chance }
 import ./station { Outcome, Step }
@@ -82,6 +82,27 @@ pub spec fn Hardware.keeps_copies(self, earlier: Hardware) -> Bool {
 pub fn Hardware.card(self, id: CardId) -> edit Card { @cards[Int(id)] }
 pub fn Hardware.drive(self, id: DriveId) -> edit Drive { @drives[Int(id)] }
 pub fn Hardware.is_plugged(self, id: DriveId) -> Bool { @drive(id).is_plugged }
+
+// Says whether a drive has a verified copy of a clip, and hasn't failed.
+pub fn Hardware.holds(self, id: DriveId, clip: Clip) -> Bool {
+  claim result == @still_has(id, clip)
+
+  disk = @drive(id)
+  not disk.has_failed
+    and disk.files.get(clip.id) is some(file)
+    and file.is_verified
+    and file.clip == clip
+}
+
+// This looks at the drives themselves, and not at what the stations believe.
+pub fn Hardware.vehicles_with(self, clip: Clip) -> List<VehicleId> {
+  var vehicles = List<VehicleId>()
+  for disk in @drives {
+    if @holds(disk.id, clip) { vehicles.push_unique(disk.vehicle) }
+  }
+
+  vehicles
+}
 
 // Returns false if the drive was out already.
 pub fn Hardware.unplug(edit self, id: DriveId) -> Bool {

@@ -138,17 +138,11 @@ fn places(drives: [DriveInfo], equipment: Kit) -> Text {
 fn holders(clip: Clip, equipment: Kit, outcome: Run) -> List<DriveInfo> {
   claim result == verified_on(clip, equipment, outcome)
 
-  equipment.drives.filter(info => {
-    disk = outcome.gear.drive(info.id)
-    not disk.has_failed
-      and disk.files.get(clip.id) is some(file)
-      and file.is_verified
-      and file.clip == clip
-  })
+  equipment.drives.filter(info => outcome.gear.holds(info.id, clip))
 }
 
 fn missing_copies(clip: Clip, equipment: Kit, result: Run) -> Int {
-  equipment.copies - Set.of(holders(clip, equipment, result).map(info => info.vehicle)).size
+  equipment.copies - result.gear.vehicles_with(clip).size
 }
 
 // A run only ends once no drive can take a missing copy, so each one is failed, out or full.
@@ -203,6 +197,8 @@ fn describe(note: Note, equipment: Kit) -> Text? {
     :damage_found(id, clip) => "{equipment.drive(id).name} finds damage in {equipment.folder(clip)}"
     :drive_failed(id) => "{equipment.drive(id).name} has failed"
     :old_clearance_refused(id, fill) => "card {equipment.card(id).name} has been refilled, so a late clearance for fill {fill} is refused"
+    :unsafe_clearance_refused(id, fill) =>
+      "card {equipment.card(id).name} has lost a copy, so a clearance for fill {fill} is refused"
   }
 }
 

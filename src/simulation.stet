@@ -22,6 +22,7 @@ pub type Note =
   | damage_found(DriveId, ClipId)
   | drive_failed(DriveId)
   | old_clearance_refused(CardId, fill: Int)
+  | unsafe_clearance_refused(CardId, fill: Int)
 
 pub data Run {
   gear: Hardware,
@@ -212,6 +213,10 @@ fn World.try_to_wipe(edit self, cleared: Clearance) {
 
   id = cleared.fill.card
   footage_at_stake = copy @run.gear.card(id).contents else return
+  if footage_at_stake == cleared.fill and @has_lost_a_copy(cleared) {
+    return @note(:unsafe_clearance_refused(id, cleared.fill.number))
+  }
+
   if not @run.gear.card(id).wipe(cleared) {
     return @note(:old_clearance_refused(id, cleared.fill.number))
   }
@@ -226,12 +231,20 @@ fn World.try_to_wipe(edit self, cleared: Clearance) {
   @shoot_next_fill(id)
 }
 
+// The crew knows of a failure at once, so they can tell that a clearance is out of date. It's still
+// good if other copies make up for the ones that it names.
+fn World.has_lost_a_copy(self, cleared: Clearance) -> Bool {
+  cleared.fill.clips.any(clip => @run.gear.vehicles_with(clip).size < cleared.required)
+}
+
 // Compares what's really on the drives with the footage, trusting no receipt and no checksum.
 fn World.is_backed_up(self, fill: Fill) -> Bool {
   fill.clips.all(clip => {
     original = List.filled_by(clip.block_count(), index => clip.id.original_block(index))
     holders = @script.kit.drives.filter(info => {
-      @run.gear.drive(info.id).files.get(clip.id) is some(file)
+      disk = @run.gear.drive(info.id)
+      not disk.has_failed
+        and disk.files.get(clip.id) is some(file)
         and file.is_verified
         and file.blocks == original
     })

@@ -400,3 +400,20 @@ test "a drive overtakes just when its other copies add up to half its speed or l
   expect early.map(job => job.is_overtaking)
     == trickles.map(_ => false) + List.filled(if margin >= 0 { 1 } else { 0 }, true)
 }
+
+test "a clearance that names a failed drive is good just if another vehicle makes up for it" {
+  script = three_vehicles(List.filled(3, (100, 1000)), [listed([100])])
+  var world = World(script, seed: 1), ledger = clearance.Ledger()
+  world.shoot_next_fill(CardId(0))
+  fill = world.run.fills[0][0].fill
+  copy_count = each(2, 3)
+  for at in 0..copy_count {
+    receipt = samples.verified_copy(edit world.run.gear.drive(DriveId(at)), fill.clips[0])
+    ledger.add(receipt else panic("the copy is whole"))
+  }
+
+  world.tell(StationId(0), :card_inserted(fill))
+  world.break_down([DriveId(0)])
+  world.try_to_wipe(clearance.issue(fill, ledger, 2) else panic("it has its copies"))
+  expect world.run.is_all_clear() == (copy_count == 3)
+}

@@ -55,7 +55,7 @@ pub type Station {
   // What the crew has put in this station's own readers. No peer's news can change it.
   in_readers: Map<CardId, Fill> = Map(),
 
-  // These are repeated until the crew takes the card out.
+  // These are repeated until the crew takes the card out, or a failure leaves it short of copies.
   clearances: Map<CardId, Clearance> = Map(),
   is_timer_set: Bool = false,
   needs_review: Bool = false,
@@ -253,9 +253,13 @@ fn Station.discard(edit self, job: Job) {
 fn Station.clear_cards(edit self) {
   for info in @view.kit.cards {
     fill = @in_readers.get(info.id) else continue
-    if @clearances.has(info.id) { continue }
     waiting = @view.cards[Int(info.id)] else continue
-    if waiting.megabytes_left > 0 { continue }
+    if waiting.megabytes_left > 0 {
+      @clearances.swap_remove(info.id)
+      continue
+    }
+
+    if @clearances.has(info.id) { continue }
     cleared = clearance.issue(fill, @view.ledger, @view.kit.copies) else continue
     @clearances[info.id] = cleared
     @actions.push(:tell_crew(cleared))

@@ -67,6 +67,15 @@ test "a clearance isn't repeated for a refill, even if the card was never seen t
   expect not has_clearance(node.handle(:timer_rang))
 }
 
+test "a clearance is withdrawn when one of its drives fails, until the card has its copies again" {
+  var node = with_clearance()
+  expect not has_clearance(node.handle(:drives_failed([own_drive])))
+  expect not has_clearance(node.handle(:timer_rang))
+
+  replacement = samples.receipt(samples.clip(), on_drive: 1, in_vehicle: 2)
+  expect has_clearance(node.handle(news(from: 1, two_copies() + [:verified(replacement)])))
+}
+
 test "a station doesn't clear a card that it has only heard of" {
   var node = station_at(0)
   heard: List<Entry> = [:card_inserted(samples.fill([100]))]
