@@ -1,38 +1,8 @@
 // Shoots in which a drive fails, from the file to what's printed.
+import ./listings { card, card_a, dies, drive, fill, listing, out }
 import ./report
 import ./shoot
 import ./simulation
-
-// `more` has any other fields, each after a comma.
-fn drive(name: Str, vehicle: Str, more: Str = "", speed: Int = 100, at: Str = "cart") -> Text {
-  place = "\"station\": \"{at}\", \"vehicle\": \"{vehicle}\""
-  "\{\"name\": \"{name}\", {place}, \"megabytes\": 100000, \"speed\": {speed}{more}}"
-}
-
-fn dies(at: Int) -> Text { ", \"fails_at\": {at}" }
-fn out(at: Int, until: Int) -> Text { ", \"unplugged\": [\{\"at\": {at}, \"until\": {until}}]" }
-
-fn fill(sizes: [Int], shoot_seconds: Int = 0) -> Text {
-  clips: List<Text> = sizes.map(size => "\{\"name\": \"C0001.MP4\", \"megabytes\": {size}}")
-  "\{\"shoot_seconds\": {shoot_seconds}, \"clips\": [{clips.join(", ")}]}"
-}
-
-fn card(name: Str, fills: [Text], speed: Int = 1000) -> Text {
-  "\{\"name\": \"{name}\", \"station\": \"cart\", \"speed\": {speed}, \"fills\": [{fills.join(", ")}]}"
-}
-
-// A drive of 100 MB/s copies this card's clip in just over 100 seconds, and reads it back in as
-// many.
-fn card_a() -> Text { card("A", [fill([10_025])]) }
-
-// There's a second station only if a drive is at it.
-fn listing(drives: [Text], cards: [Text], more: Str = "") -> Text {
-  stations = if drives.any(text => text.contains("truck")) { `"cart", "truck"` } else { `"cart"` }
-  """
-    \{"stations": [{stations}], "vehicles": ["bike", "car", "van"],
-      "drives": [{drives.join(", ")}], "cards": [{cards.join(", ")}]{more}}
-    """
-}
 
 // Returns the timeline and the report.
 fn printed(drives: [Text], cards: [Text] = [card_a()], more: Str = "") -> Text {
@@ -116,4 +86,21 @@ test "so is a clearance from a station that hasn't heard" {
   text = printed(drives, cards, `, "copies": 1, "faults": {"max_delay_ms": 1}`)
   expect text.contains("0:00:02  red has failed\n0:00:02  {refusal}\n\n")
   expect text.contains("3,997  no drive; needs 1 more, but red has failed\n")
+}
+
+test "a clip with no copy isn't lost while it's still on its card" {
+  text = printed([drive("red", "van", dies(300))])
+  expect text.contains("10,025  no drive; needs 2 more, but red has failed\n")
+  expect text.contains("red failed at 0:05:00 with 1 clip: 1 short of copies, 0 lost\n")
+}
+
+test "failed drives are given in listed order, and an unfinished copy isn't counted" {
+  text = printed([drive("red", "van", dies(150)), drive("blue", "car", dies(0))])
+  expect text.contains("""
+    Failed drives
+    red failed at 0:02:30 with 0 clips: all safe from 0:02:30
+    blue failed at 0:00:00 with 0 clips: all safe from 0:00:00
+
+    Messages
+    """)
 }

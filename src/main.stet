@@ -1,5 +1,5 @@
-// Exits with 0 if every card was cleared, 1 if one is withheld, 2 for bad input, and 3 if output
-// was lost.
+// Exits with 0 if all is safe, 1 if a card is withheld or a clip ends short of copies or lost, 2
+// for bad input, and 3 if output was lost.
 import cli
 import io
 import system
@@ -30,5 +30,5 @@ fn main() -> u8 {
     return complain(3, "the output is incomplete: {e}")
   }
 
-  if result.is_all_clear() { 0 } else { 1 }
+  if result.is_all_clear() and result.has_every_copy(script.kit) { 0 } else { 1 }
 }

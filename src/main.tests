@@ -1,5 +1,6 @@
 // These tests run the real main on a simulated machine.
 import server/scenarios { CommandResult, run_command }
+import ./listings { card, card_a, dies, drive, fill, listing, out }
 
 const music_video: [u8] = embed "../examples/music-video.json"
 
@@ -352,4 +353,88 @@ test "no room is held back for a drive that's out, so a card can be withheld" wi
     expect run_command("-", input: three_fills(2999, late)).exit_code == 1
     expect run_command("-", input: three_fills(3000, late)).exit_code == 0
   })
+}
+
+// Card A's clip is on red and blue when the card is wiped, at 0:03:20.
+fn wiped_before_failures(exit_code: Int, locations: Str, failures: [Str]) -> CommandResult {
+  stdout = one_clip_cleared("0:03:20", locations, 10_025).stdout
+  section = "Failed drives\n{failures.join("\n")}\n\n"
+  CommandResult { exit_code, stdout: stdout.replace("Messages", section + "Messages") }
+}
+
+fn run_with(drives: [Text], cards: [Text] = [card_a()], options: Str = "") -> CommandResult {
+  run_command("-{options}", input: listing(drives, cards))
+}
+
+test "a wiped card's clip ends short if it has no target, or no source" with scenarios {
+  (red_is_out, blue_is_out, spare_vehicle, reason) = each(
+    (out(500, 700), "", "car", "red has failed"),
+    ("", `, "unplugged": [{"at": 500}]`, "van", "no copy is plugged in"),
+  )
+
+  drives = [
+    drive("red", "van", dies(600) + red_is_out),
+    drive("blue", "car", blue_is_out),
+    drive("spare", spare_vehicle, out(0, 400)),
+  ]
+
+  failure = "red failed at 0:10:00 with 1 clip: 1 short of copies, 0 lost"
+  with_tool(() => {
+    expect run_with(drives)
+      == wiped_before_failures(1, "blue (car); needs 1 more, but {reason}", [failure])
+  })
+}
+
+test "a clip is lost if its last copy fails before another is written" with scenarios {
+  drives = [
+    drive("red", "van", dies(600)),
+    drive("blue", "car", dies(650)),
+    drive("spare", "van", out(0, 400)),
+  ]
+
+  with_tool(() => {
+    expect run_with(drives) == wiped_before_failures(1, "LOST", [
+      "red failed at 0:10:00 with 1 clip: 0 short of copies, 1 lost",
+      "blue failed at 0:10:50 with 1 clip: 0 short of copies, 1 lost",
+    ])
+  })
+}
+
+test "a card that loses a copy is withheld, and its next fill is never shot" with scenarios {
+  stdout = """
+    Wipe clearances
+    card  fill  clips  handed in  verdict
+    A        1      1    0:00:00  DO NOT WIPE: 1 clip is short of copies
+    A        2      1          -  not shot, since the card never came back
+
+    Clip locations
+    path on each drive          MB  verified on
+    A/fill-1/001/C0001.MP4  10,025  blue (car); needs 1 more, but red has failed
+
+    Failed drives
+    red failed at 0:05:00 with 1 clip: 1 short of copies, 0 lost
+
+    Messages: 0 sent, 0 lost
+
+    """
+
+  drives = [drive("red", "van", dies(300)), drive("blue", "car", speed: 10)]
+  cards = [card("A", [fill([10_025]), fill([500], shoot_seconds: 60)])]
+  with_tool(() => {
+    expect run_with(drives, cards) == CommandResult { exit_code: 1, stdout }
+  })
+}
+
+test "a card that loses a copy is cleared once a spare has made another" with scenarios {
+  drives = [
+    drive("red", "van", dies(300)),
+    drive("blue", "car", speed: 10),
+    drive("spare", "van", out(0, 3000)),
+  ]
+
+  var expected = wiped_before_failures(0, "blue (car), spare (van)", [
+    "red failed at 0:05:00 with 1 clip: all safe from 0:53:20",
+  ])
+  expected.stdout = expected.stdout.replace("0:03:20", "0:53:20")
+  with_tool(() => { expect run_with(drives) == expected })
 }

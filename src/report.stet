@@ -1,7 +1,8 @@
 // What the crew reads at the end: a verdict for each fill of each card, and where each clip is.
 import unicode
 import ./board { Device, Job }
-import ./footage { Clip }
+import ./clearance
+import ./footage { Clip, ClipId, DriveId }
 import ./kit { DriveInfo, Kit }
 import ./shoot { Shoot }
 import ./simulation { FillHistory, Note, Run }
@@ -11,12 +12,14 @@ pub fn summary(script: Shoot, result: Run) -> Text {
   proved require result.numbers_clips_in_order(script.kit)
 
   messages = "{result.wire.sent.with_commas()} sent, {result.wire.lost.with_commas()} lost"
-  sections: List<Text> = [
+  var sections: List<Text> = [
     "Wipe clearances\n{clearances(script, result)}",
     "Clip locations\n{locations(script.kit, result)}",
-    "Messages: {messages}\n",
   ]
 
+  failures = failed_drives(script.kit, result)
+  if not failures.is_empty() { sections.push("Failed drives\n{failures}") }
+  sections.push("Messages: {messages}\n")
   sections.join("\n")
 }
 
@@ -64,7 +67,7 @@ fn location_rows(equipment: Kit, outcome: Run) -> List<List<Text>> {
   claim every at, clip in clips_shot(equipment, outcome) {
     result[at] is [path, _, found]
       and path == equipment.path(clip.id, clip.name)
-      and names_just(found, verified_on(clip, equipment, outcome), equipment)
+      and locates(found, clip, equipment, outcome)
   }
 
   // No two rows have the same path.
@@ -116,12 +119,24 @@ spec fn verified_on(clip: Clip, equipment: Kit, outcome: Run) -> [DriveInfo] {
   equipment.drives.filter(info => outcome.gear.still_has(info.id, clip))
 }
 
+// A clip is called lost just if its card was wiped and no drive that's left has a verified copy.
+spec fn locates(cell: Str, clip: Clip, equipment: Kit, outcome: Run) -> Bool {
+  drives = verified_on(clip, equipment, outcome)
+  if drives.is_empty() and outcome.was_wiped(clip.id) {
+    cell == "LOST"
+  } else {
+    names_just(cell, drives, equipment)
+  }
+}
+
 spec fn names_just(cell: Str, drives: [DriveInfo], equipment: Kit) -> Bool {
   cell == places(drives, equipment) or cell.starts_with(places(drives, equipment) + "; needs ")
 }
 
 fn whereabouts(clip: Clip, equipment: Kit, outcome: Run) -> Text {
-  claim names_just(result, verified_on(clip, equipment, outcome), equipment)
+  claim locates(result, clip, equipment, outcome)
+
+  if is_lost(clip, equipment, outcome) { return "LOST" }
 
   found = places(holders(clip, equipment, outcome), equipment)
   missing = missing_copies(clip, equipment, outcome)
@@ -145,9 +160,19 @@ fn missing_copies(clip: Clip, equipment: Kit, result: Run) -> Int {
   equipment.copies - result.gear.vehicles_with(clip).size
 }
 
-// A run only ends once no drive can take a missing copy, so each one is failed, out or full.
+fn is_lost(clip: Clip, equipment: Kit, result: Run) -> Bool {
+  result.was_wiped(clip.id) and holders(clip, equipment, result).is_empty()
+}
+
+// A run only ends once a missing copy has no source, or each drive for it has failed, is out or is
+// full.
 fn obstacles(clip: Clip, equipment: Kit, result: Run) -> Text {
-  covered = holders(clip, equipment, result).map(info => info.vehicle)
+  sources = holders(clip, equipment, result)
+  if result.was_wiped(clip.id) and not sources.any(info => result.gear.is_plugged(info.id)) {
+    return "no copy is plugged in"
+  }
+
+  covered = sources.map(info => info.vehicle)
   others = equipment.drives.filter(info => not covered.has(info.vehicle))
   if others.is_empty() { return "no other vehicle has a drive" }
 
@@ -163,6 +188,51 @@ table obstacle(has_failed: Bool, is_plugged: Bool) -> Str {
   true  | _     => "has failed"
   false | false => "is unplugged"
   false | true  => "has no room"
+}
+
+// Returns a line for each drive that failed, on how the clips that it held have ended.
+fn failed_drives(equipment: Kit, result: Run) -> Text {
+  if not result.gear.drives.any(disk => disk.has_failed) { return "" }
+
+  past = Past.of(equipment, result)
+  var lines = ""
+  for info in equipment.drives {
+    time = past.failed_at.get(info.id) else continue
+    files = result.gear.drive(info.id).files
+    clips = files.filter_map((_, file) => if file.is_verified { file.clip } else { none })
+    lost = clips.count(clip => is_lost(clip, equipment, result))
+    short = clips.count(clip => missing_copies(clip, equipment, result) > 0) - lost
+    ending = if short + lost > 0 {
+      "{short.with_commas()} short of copies, {lost.with_commas()} lost"
+    } else {
+      made_safe = clips.map(clip => past.last_short_at[clip.id]).max() else time
+      "all safe from {clock(max(made_safe, time))}"
+    }
+
+    lines.add("{info.name} failed at {clock(time)} with {clips.size.with_noun("clip")}: {ending}\n")
+  }
+
+  lines
+}
+
+// A clip that ends with its copies has had them ever since it was last short as one was verified.
+type Past { failed_at: Map<DriveId, Duration>, last_short_at: Map<ClipId, Duration> }
+
+fn Past.of(equipment: Kit, result: Run) -> Past {
+  var past = Past { failed_at: Map(), last_short_at: Map() }, ledger = clearance.Ledger()
+  for (time, note) in result.timeline {
+    if note is :drive_failed(id) {
+      past.failed_at[id] = time
+      ledger.write_off(id)
+    }
+
+    :announced(:verified(receipt)) = note else continue
+    counted = clearance.separate_copies(receipt.clip, ledger.receipts(receipt.clip.id))
+    if counted.size < equipment.copies { past.last_short_at[receipt.clip.id] = time }
+    ledger.add(receipt)
+  }
+
+  past
 }
 
 // Returns a line for each thing that a station or the crew did, in order.

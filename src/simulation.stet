@@ -35,6 +35,16 @@ pub fn Run.is_all_clear(self) -> Bool {
   @fills.all(histories => histories.all(history => history.wiped is not none))
 }
 
+pub fn Run.has_every_copy(self, equipment: Kit) -> Bool {
+  @fills.all(histories => histories.all(history => {
+    history.fill.clips.all(clip => @gear.vehicles_with(clip).size >= equipment.copies)
+  }))
+}
+
+pub fn Run.was_wiped(self, id: ClipId) -> Bool {
+  @fills[Int(id.card)].get(id.fill - 1)?.wiped is not none
+}
+
 type Happening =
   | event(StationId, Event)
   | block_due(Operation)
