@@ -8,6 +8,7 @@ import ./clearance { Ledger }
 import ./drive { Receipt }
 import ./footage { CardId, Clip, ClipId, DriveId, Fill, VehicleId }
 import ./kit { Kit, Speed }
+import ./replacements { Replacements }
 
 // Something that footage can be read from.
 pub type Device = card(CardId) | drive(DriveId)
@@ -56,6 +57,11 @@ pub type Board {
   pub readonly cards: List<Waiting?>,
   drives: List<DriveState>,
 
+  // A wiped clip can seem short just because news is late, so it's only replaced if it lost a copy.
+  pub readonly replacements: Replacements = Replacements(),
+  fills_wiped: List<Int>,  // For each card.
+  lost_a_copy: Set<ClipId> = Set(),
+
   // The shoot's footage that's still short of copies, including what hasn't been shot yet, and how
   // much of that each vehicle holds.
   unsafe_megabytes: Int,
@@ -77,6 +83,7 @@ pub fn Board.new(equipment: Kit) -> Board {
     ledger: Ledger(),
     cards: equipment.cards.map(_ => none),
     drives: equipment.drives.map(info => DriveState { free_megabytes: info.megabytes }),
+    fills_wiped: equipment.cards.map(_ => 0),
     unsafe_megabytes: equipment.expected_megabytes,
     unsafe_held: equipment.vehicles.map(_ => 0),
   }
@@ -109,7 +116,7 @@ pub fn Board.apply(edit self, entry: Entry) {
   @applied = proof_only(@applied + [entry])
   match entry {
     :card_inserted(fill) => @cards[Int(fill.card)] = @waiting_for(fill)
-    :card_removed(id) => @cards[Int(id)] = none
+    :card_removed(id) => @remove_card(id)
     :drive_unplugged(id) => @drives[Int(id)].is_plugged = false
     :drive_plugged(id) => @drives[Int(id)].is_plugged = true
     :drive_failed(id) => @write_off(id)
@@ -140,6 +147,21 @@ fn Board.waiting_for(self, fill: Fill) -> Waiting {
   waiting
 }
 
+fn Board.remove_card(edit self, id: CardId) {
+  waiting = @cards[Int(id)].take() else return
+  @fills_wiped[Int(id)] = waiting.fill.number
+  for clip in waiting.fill.clips { @update_replacements(clip) }
+}
+
+fn Board.update_replacements(edit self, clip: Clip) {
+  if not @lost_a_copy.has(clip.id) or clip.id.fill > @fills_wiped[Int(clip.id.card)] { return }
+
+  @replacements.remove(clip)
+  if @missing_copies(clip) > 0 {
+    @replacements.add(clip, @ledger.receipts(clip.id).map(receipt => receipt.drive))
+  }
+}
+
 fn Board.add_receipt(edit self, receipt: Receipt) {
   clip = receipt.clip
   missing_before = @missing_copies(clip)
@@ -147,6 +169,7 @@ fn Board.add_receipt(edit self, receipt: Receipt) {
   @tally_if_unsafe(clip, -clip.megabytes)
   @ledger.add(receipt)
   @tally_if_unsafe(clip, clip.megabytes)
+  @update_replacements(clip)
   missing = @missing_copies(clip)
   if missing == missing_before { return }
 
@@ -159,7 +182,12 @@ fn Board.write_off(edit self, id: DriveId) {
   clips = @ledger.clips_on(id)
   for clip in clips { @tally_if_unsafe(clip, -clip.megabytes) }
   @ledger.write_off(id)
-  for clip in clips { @tally_if_unsafe(clip, clip.megabytes) }
+  for clip in clips {
+    @tally_if_unsafe(clip, clip.megabytes)
+    @lost_a_copy.add(clip.id)
+    @update_replacements(clip)
+  }
+
   @cards = @cards.map(slot => slot.map(waiting => @waiting_for(waiting.fill)))
 }
 

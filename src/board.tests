@@ -201,3 +201,23 @@ test "a failed drive's copies stop counting, and its jobs are gone" {
   expect view.cards[0]?.megabytes_left == 200 and view.drive(DriveId(0)).jobs.is_empty()
   expect view.unsafe_megabytes == 150 and view.unsafe_held == [0, 100, 0]
 }
+
+test "a wiped clip is only replaced once it's known to have lost a copy, in any order of news" {
+  clip = samples.clip()
+  var view = empty_board()
+  view.apply(:card_inserted(samples.fill([100])))
+  view.apply(:verified(samples.receipt(clip, on_drive: 0, in_vehicle: 0)))
+  var entries: List<Entry> = [:card_removed(CardId(0)), :drive_failed(DriveId(0))]
+  if each(false, true) { entries.reverse() }
+  for entry in entries {
+    expect view.replacements.is_empty()
+    view.apply(entry)
+  }
+
+  for at in [2, 3] {
+    expect view.replacements.has(clip.id)
+    view.apply(:verified(samples.receipt(clip, on_drive: at, in_vehicle: at - 1)))
+  }
+
+  expect view.replacements.is_empty()
+}

@@ -104,3 +104,51 @@ test "failed drives are given in listed order, and an unfinished copy isn't coun
     Messages
     """)
 }
+
+// Card A is wiped at 0:03:20, and one of its two copies is lost at 0:10:00.
+fn red_fails() -> List<Text> { [drive("red", "van", dies(600)), drive("blue", "car")] }
+
+test "a replacement doesn't hold up its own card's next fill, and goes on meanwhile" {
+  cards = [card("A", [fill([10_025]), fill([640], shoot_seconds: 410)])]
+  text = printed(red_fails() + [drive("spare", "van", out(0, 400))], cards)
+  expect text.contains("0:10:10  spare copies A/fill-2/001 from card A\n")
+  expect not text.contains("pauses") and text.contains("1 clip: all safe from")
+}
+
+test "a replacement starts beside a waiting card just if that leaves half of the speed unused" {
+  speed = each(50, 51)
+  cards = [card_a(), card("B", [fill([20_000], shoot_seconds: 500)], speed: speed)]
+  text = printed(red_fails() + [drive("spare", "van", out(0, 400))], cards)
+  expect text.contains("0:10:00  spare copies A/fill-1/001 from blue\n") == (speed == 50)
+}
+
+test "nor does it start beside a waiting card's read-back that's starting again" {
+  knocked = `, "unplugged": [{"at": 0, "until": 400}, {"at": 590, "until": 700}]`
+  cards = [card_a(), card("B", [fill([5000], shoot_seconds: 450)], speed: 50)]
+  drives = [
+    drive("red", "van", dies(600) + out(400, 9000)),
+    drive("blue", "car", out(400, 560)),
+    drive("spare", "van", knocked),
+  ]
+  text = printed(drives, cards)
+  expect text.contains("0:11:40  spare reads back B/fill-1/001\n")
+  expect not text.contains("0:11:40  spare copies A/")
+}
+
+test "a replacement resumes from another copy when its source fails" {
+  drives = [drive("green", "bike", dies(650))] + red_fails() + [drive("spare", "van", out(0, 400))]
+  text = printed(drives, more: `, "copies": 3`)
+  expect text.contains("0:10:00  spare copies A/fill-1/001 from green\n")
+  expect text.contains("0:10:50  spare resumes A/fill-1/001 at 4,992 MB from blue\n")
+  expect text.contains("blue (car), spare (van); needs 1 more, but green has failed\n")
+}
+
+test "clips are safe from the end of their last break, even one that a later failure made" {
+  drives = red_fails()
+    + [drive("spare", "van", out(0, 400) + dies(2000)), drive("green", "bike", out(0, 900))]
+
+  expect printed(drives).contains("""
+    red failed at 0:10:00 with 1 clip: all safe from 0:36:40
+    spare failed at 0:33:20 with 1 clip: all safe from 0:36:40
+    """)
+}

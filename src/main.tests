@@ -438,3 +438,82 @@ test "a card that loses a copy is cleared once a spare has made another" with sc
   expected.stdout = expected.stdout.replace("0:03:20", "0:53:20")
   with_tool(() => { expect run_with(drives) == expected })
 }
+
+test "a wiped card's lost copy is replaced from the one that's left" with scenarios {
+  timeline = """
+    Timeline
+    0:00:00  spare is unplugged
+    0:00:00  card A is handed in with fill 1
+    0:00:00  red copies A/fill-1/001 from card A
+    0:00:00  blue copies A/fill-1/001 from card A
+    0:01:40  red reads back A/fill-1/001
+    0:01:40  blue reads back A/fill-1/001
+    0:03:20  red has verified A/fill-1/001
+    0:03:20  blue has verified A/fill-1/001
+    0:03:20  card A is cleared and wiped
+    0:06:40  spare is plugged in
+    0:10:00  red has failed
+    0:10:00  spare copies A/fill-1/001 from blue
+    0:11:40  spare reads back A/fill-1/001
+    0:13:20  spare has verified A/fill-1/001
+    """
+
+  drives = [
+    drive("red", "van", dies(600)),
+    drive("blue", "car"),
+    drive("spare", "van", out(0, 400)),
+  ]
+  summary = wiped_before_failures(0, "blue (car), spare (van)", [
+    "red failed at 0:10:00 with 1 clip: all safe from 0:13:20",
+  ])
+  with_tool(() => {
+    expect run_with(drives, options: " --timeline")
+      == CommandResult { exit_code: 0, stdout: "{timeline}\n\n{summary.stdout}" }
+  })
+}
+
+test "a replacement that's written in full outlives its source" with scenarios {
+  drives = [
+    drive("red", "van", dies(600)),
+    drive("blue", "car", dies(750)),
+    drive("spare", "van", out(0, 400)),
+    drive("green", "bike", out(0, 900)),
+  ]
+
+  with_tool(() => {
+    expect run_with(drives) == wiped_before_failures(0, "spare (van), green (bike)", [
+      "red failed at 0:10:00 with 1 clip: all safe from 0:18:20",
+      "blue failed at 0:12:30 with 1 clip: all safe from 0:18:20",
+    ])
+  })
+}
+
+test "a waiting card gets a spare drive before a wiped one does" with scenarios {
+  stdout = """
+    Wipe clearances
+    card  fill  clips  handed in  verdict
+    A        1      1    0:00:00  cleared and wiped at 0:03:20
+    B        1      1    0:11:40  cleared and wiped at 0:18:20
+
+    Clip locations
+    path on each drive          MB  verified on
+    A/fill-1/001/C0001.MP4  10,025  blue (car), spare (van)
+    B/fill-1/001/C0001.MP4   5,010  blue (car), spare (van)
+
+    Failed drives
+    red failed at 0:10:00 with 1 clip: all safe from 0:21:40
+
+    Messages: 2 sent, 0 lost
+
+    """
+
+  drives = [
+    drive("red", "van", dies(600)),
+    drive("blue", "car"),
+    drive("spare", "van", out(0, 1000)),
+  ]
+  with_tool(() => {
+    expect run_with(drives, [card_a(), card("B", [fill([5010], shoot_seconds: 700)])])
+      == CommandResult { exit_code: 0, stdout }
+  })
+}

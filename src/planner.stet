@@ -3,12 +3,16 @@
 //
 // The plan goes through the missing copies from the most urgent to the least, and books each on the
 // route that would finish it first. A copy whose route is busy waits for a later plan. A drive
-// that a card leaves with speed to spare may overtake its slow copies.
+// that a card leaves with speed to spare may overtake its slow copies. Wiped cards' lost copies
+// come last, and get the speed that's left.
+part recovery
+
 import ./backlog { Priority, Waiting }
 import ./board { Board, Device, Job, JobId }
 import ./footage { CardId, Clip, DriveId, VehicleId }
 import ./kit { DriveInfo, Speed, time_to_move }
 import ./overtaking
+import ./replacements
 
 // What a station knows beyond its board. The others learn what follows from it through its offers.
 pub data Insight {
@@ -20,6 +24,13 @@ pub data Insight {
 
 // `offers` names the drive that's to overtake a running job.
 pub data Plan { starts: List<Job>, offers: Map<JobId, DriveId> }
+
+// What a job is for. A replacement isn't for its card, even if that's back with a later fill.
+type Errand = card(CardId) | recovery
+
+fn errand_of(job: Job, view: Board) -> Errand {
+  if view.replacements.has(job.clip.id) { :recovery } else { :card(job.clip.id.card) }
+}
 
 // The work that's booked on one card or drive.
 type Lane {
@@ -53,13 +64,15 @@ pub fn plan(view: Board, insight: Insight) -> Plan {
   var draft = Draft(view, insight)
   running = view.running_jobs()
   for job in running { draft.count_as_behind(job) }
-  var served = Set<CardId>()
+  var served = Set<Errand>()
   for waiting in by_urgency(view) {
-    card = waiting.fill.card
-    served.add(card)
-    draft.book_card(waiting, running.filter(job => job.clip.id.card == card))
-    draft.overtake_slow_copies(card, served, running)
+    errand = Errand.card(waiting.fill.card)
+    served.add(errand)
+    draft.book_card(waiting, running.filter(job => errand_of(job, view) == errand))
+    draft.overtake_slow_copies(errand, served, running)
   }
+
+  if not view.replacements.is_empty() { draft.start_replacements(running) }
 
   Plan { starts: draft.starts, offers: draft.offers }
 }
@@ -177,13 +190,16 @@ fn Draft.can_take(self, target: DriveInfo, spread: Spread) -> Bool {
     and (spread.clip.megabytes <= @free_megabytes[Int(target.id)] or state.jobs.has(spread.clip.id))
 }
 
-fn Draft.best_route(self, spread: Spread) -> Route? {
+fn Draft.best_route(self, spread: Spread) -> Route? { @best_route_where(spread, _ => true) }
+
+fn Draft.best_route_where(self, spread: Spread, is_allowed: fn(Route) -> Bool) -> Route? {
   var best: Route? = none
   for target in @view.kit.drives {
     if not @can_take(target, spread) { continue }
     paused = @view.drive(target.id).jobs.get(spread.clip.id)
     for source in spread.sources {
       route = @route(spread.clip, source, target.id, paused?.blocks_done else 0)
+      if not is_allowed(route) { continue }
       if best is not some(other) or @is_better(route, other) { best = route }
     }
   }
@@ -236,14 +252,12 @@ fn Draft.room_in(self, vehicle: VehicleId) -> Int {
   room
 }
 
-fn Draft.book(edit self, edit spread: Spread, route: Route) {
-  job = Job {
-    drive: route.target,
-    clip: spread.clip,
-    stage: :copying(route.source.device),
-    blocks_done: route.blocks_done,
-  }
+fn Route.job(self, clip: Clip) -> Job {
+  Job { drive: @target, clip, stage: :copying(@source.device), blocks_done: @blocks_done }
+}
 
+fn Draft.book(edit self, edit spread: Spread, route: Route) {
+  job = route.job(spread.clip)
   if route.is_open { @start(job) }
   @set_aside_for(job)
   spread.vehicles.push(@view.kit.drive(job.drive).vehicle)
@@ -264,11 +278,12 @@ fn Draft.set_aside_for(edit self, job: Job) {
 
 // This comes after the card's own copies are booked, since a slow drive is a help while the fast
 // ones have those to make. `served` has this card and those that are more urgent.
-fn Draft.overtake_slow_copies(edit self, card: CardId, served: Set<CardId>, running: [Job]) {
-  if @spare_drives(running, job => served.has(job.clip.id.card)).is_empty() { return }
+fn Draft.overtake_slow_copies(edit self, errand: Errand, served: Set<Errand>, running: [Job]) {
+  if @spare_drives(running, job => served.has(errand_of(job, @view))).is_empty() { return }
 
-  var copies = running.filter(job => job.clip.id.card == card and not @view.should_give_way(job))
-  copies.extend(@starts.filter(job => job.clip.id.card == card))
+  var copies =
+    running.filter(job => errand_of(job, @view) == errand and not @view.should_give_way(job))
+  copies.extend(@starts.filter(job => errand_of(job, @view) == errand))
 
   // The longest goes first, by the board's figures, which every station has.
   var queue = copies.sorted_by(job => -overtaking.time_needed(@view, job, []).micros())
@@ -301,14 +316,14 @@ fn Draft.next_overtaking(
   self,
   queue: [Job],
   copies: [Job],
-  served: Set<CardId>,
+  served: Set<Errand>,
   running: [Job],
 ) -> (Job, Job)? {
   // An offer stays good if its drive takes on less urgent work, which it may do before it hears.
-  unclaimed = @spare_drives(running, job => served.has(job.clip.id.card))
+  unclaimed = @spare_drives(running, job => served.has(errand_of(job, @view)))
   spare = @spare_drives(running, _ => true)
   just_spare = @spare_drives(running, job => {
-    served.has(job.clip.id.card) or not @insight.just_started.has(job.id())
+    served.has(errand_of(job, @view)) or not @insight.just_started.has(job.id())
   })
 
   for slow in queue {

@@ -1,0 +1,72 @@
+// Replaces the copies that wiped cards' clips have lost. Nothing is booked ahead for these, so a
+// replacement never waits for a better route while one is free.
+part of planner
+
+fn Draft.start_replacements(edit self, running: [Job]) {
+  for job in running {
+    if errand_of(job, @view) is :recovery { @give_right_of_way(job) }
+  }
+
+  // An idle drive doesn't wait for the copies that are booked on it, so it holds no room for them.
+  for info in @view.kit.drives {
+    if @lane(:drive(info.id)).speed_in_use > 0 { continue }
+    @free_megabytes[Int(info.id)] = @view.drive(info.id).free_megabytes
+  }
+
+  while @next_replacement(running) is some(job) {
+    @start(job)
+    @set_aside_for(job)
+  }
+}
+
+fn Draft.next_replacement(self, running: [Job]) -> Job? {
+  open = @drives_with_unused_speed(running)
+  under_way = running + @starts
+  for clip in @short_clips(open, under_way.size + 1) {
+    spread = @spread(clip, under_way)
+    route = @best_route_where(spread, route => is_between(open, route)) else continue
+    return route.job(clip)
+  }
+
+  none
+}
+
+// Jobs take turns, so one more can take up to half of a drive's speed from those that are there.
+fn Draft.drives_with_unused_speed(self, running: [Job]) -> List<DriveId> {
+  @spare_drives(running, _ => true)
+    .filter(id => { @view.has_speed_to_spare(id, @lane(:drive(id)).speed_in_use) })
+}
+
+fn is_between(drives: [DriveId], route: Route) -> Bool {
+  route.is_open
+    and drives.has(route.target)
+    and route.source.device is :drive(id)
+    and drives.has(id)
+}
+
+// Returns the clips that the `open` drives have begun, and the first `count` of each kind that they
+// could begin. Those with the fewest copies left go first, and then those that are begun.
+fn Draft.short_clips(self, open: [DriveId], count: Size) -> List<read Clip> {
+  var clips = @view.replacements.next(count, holders => @room_for_a_copy(holders, open))
+  for id in open {
+    for _, job in @view.drive(id).jobs {
+      if errand_of(job, @view) is :recovery { clips.push(job.clip) }
+    }
+  }
+
+  clips.sort_by(clip => {
+    is_begun = open.any(id => @view.drive(id).jobs.has(clip.id))
+    (@view.ledger.receipts(clip.id).size, not is_begun, replacements.turn(clip))
+  })
+
+  clips
+}
+
+// Returns the largest clip that could go from one of these holders to a vehicle that lacks it.
+fn Draft.room_for_a_copy(self, holders: [DriveId], open: [DriveId]) -> Int {
+  if not holders.any(id => open.has(id)) { return 0 }
+
+  covered = holders.map(id => @view.kit.drive(id).vehicle)
+  targets = open.filter(id => not covered.has(@view.kit.drive(id).vehicle))
+  targets.map(id => @free_megabytes[Int(id)]).max() else 0
+}
