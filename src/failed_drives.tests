@@ -152,3 +152,20 @@ test "clips are safe from the end of their last break, even one that a later fai
     spare failed at 0:33:20 with 1 clip: all safe from 0:36:40
     """)
 }
+
+// Spare is knocked as it reads back, and blue is gone by the time that it's in again.
+test "a replacement that's written in full is read back again with no source" {
+  knocked = `, "unplugged": [{"at": 0, "until": 400}, {"at": 720, "until": 800}]`
+  (blue_is_gone, ending) = each(
+    (dies(750), "spare (van); needs 1 more, but blue has failed"),
+    (`, "unplugged": [{"at": 750}]`, "blue (car), spare (van)"),
+  )
+
+  text = printed([
+    drive("red", "van", dies(600)),
+    drive("blue", "car", blue_is_gone),
+    drive("spare", "van", knocked),
+  ])
+  expect text.contains("0:13:20  spare is plugged in\n0:13:20  spare reads back A/fill-1/001\n")
+  expect text.contains("0:15:00  spare has verified") and text.contains("10,025  {ending}\n")
+}

@@ -24,11 +24,22 @@ fn Draft.next_replacement(self, running: [Job]) -> Job? {
   under_way = running + @starts
   for clip in @short_clips(open, under_way.size + 1) {
     spread = @spread(clip, under_way)
-    route = @best_route_where(spread, route => is_between(open, route)) else continue
-    return route.job(clip)
+    route = @best_route_where(spread, route => is_between(open, route))
+    if (route?.job(clip) else @read_back_for(spread, open)) is some(job) { return job }
   }
 
   none
+}
+
+// A copy that's written in full needs no source, and may be all that's left of its clip.
+fn Draft.read_back_for(self, spread: Spread, open: [DriveId]) -> Job? {
+  clip = spread.clip
+  id = try open.first_where(id => {
+    @view.drive(id).jobs.get(clip.id)?.blocks_done == clip.block_count()
+      and @can_take(@view.kit.drive(id), spread)
+  })
+
+  Job { drive: id, clip, stage: :verifying, blocks_done: clip.block_count() }
 }
 
 // Jobs take turns, so one more can take up to half of a drive's speed from those that are there.
