@@ -169,3 +169,40 @@ test "a replacement that's written in full is read back again with no source" {
   expect text.contains("0:13:20  spare is plugged in\n0:13:20  spare reads back A/fill-1/001\n")
   expect text.contains("0:15:00  spare has verified") and text.contains("10,025  {ending}\n")
 }
+
+// Usb would need over half an hour for the replacement, and spare needs 200 seconds.
+fn usb_then_spare(spare_station: Str) -> List<Text> {
+  red_fails() + [
+    drive("usb", "van", out(0, 400), speed: 10),
+    drive("spare", "van", out(0, 700), at: spare_station),
+  ]
+}
+
+test "a slow replacement is overtaken" {
+  text = printed(usb_then_spare(each("cart", "truck")))
+  expect text.contains("0:10:00  usb copies A/fill-1/001 from blue\n")
+  expect text.contains("0:11:40  spare copies A/fill-1/001 from blue\n")
+  expect text.contains("usb erases") and text.contains("10,025  blue (car), spare (van)\n")
+}
+
+// Card B's clip is too large for any drive but blue, which is busy with it for over 20 minutes.
+test "but not from a drive that a waiting card keeps busy" {
+  var drives = usb_then_spare(each("cart", "truck"))
+  drives[1] = drives[1].replace("100000", "200000")
+  text = printed(drives, [card_a(), card("B", [fill([100_001], shoot_seconds: 650)])])
+  expect text.contains("0:10:50  blue copies B/fill-1/001") and not text.contains("spare copies")
+  expect text.contains("10,025  blue (car), usb (van)\n")
+}
+
+test "a replacement changes to a faster source that comes back" {
+  drives = [
+    drive("red", "van", dies(9000)),
+    drive("blue", "car", out(8000, 9100)),
+    drive("usb", "bike", speed: 10),
+    drive("spare", "van", out(0, 8000)),
+  ]
+
+  text = printed(drives, more: `, "copies": 3`)
+  expect text.contains("2:30:00  spare copies A/fill-1/001 from usb\n")
+  expect text.contains("2:31:42  spare resumes A/fill-1/001 at 1,024 MB from blue\n")
+}

@@ -6,13 +6,15 @@ import ./footage { Clip, DriveId }
 import ./kit { Speed, time_to_move }
 
 // Returns the quickest job with which one of the `spare` drives may overtake `slow`. `rivals` are
-// the other drives that are making its clip, and `traffic` is all the jobs that are under way.
+// the other drives that are making its clip, and `traffic` is all the jobs that are under way. It
+// neither reads nor writes the `reserved` drives.
 pub fn overtaker(
   view: Board,
   slow: Job,
   spare: [DriveId],
   rivals: [DriveId],
   traffic: [Job],
+  reserved: [DriveId] = [],
 ) -> Job? {
   // An overtaker is a spare drive that the clip has a use for, and that isn't making it already. It
   // reads a source that's there.
@@ -28,9 +30,10 @@ pub fn overtaker(
   others = traffic.filter(job => job.id() != slow.id())
   var best: Job? = none, limit = time_if_left_alone(view, slow, others) / 2
   for id in spare {
-    if traffic.any(job => job.id() == (id, slow.clip.id)) { continue }
+    if reserved.has(id) or traffic.any(job => job.id() == (id, slow.clip.id)) { continue }
     blocks_done = view.drive(id).jobs.get(slow.clip.id)?.blocks_done else 0
     for source in sources(view, slow.clip) {
+      if source is :drive(holder) and reserved.has(holder) { continue }
       job = Job {
         drive: id,
         clip: slow.clip,

@@ -56,6 +56,7 @@ type Draft {
   drive_lanes: List<Lane>,
   free_megabytes: List<Int>,  // For each drive.
   is_room_tight: Bool,
+  reserved: List<DriveId> = [],  // Once the cards are booked, the drives that they keep busy.
   starts: List<Job> = [],
   offers: Map<JobId, DriveId> = Map(),
 }
@@ -72,7 +73,7 @@ pub fn plan(view: Board, insight: Insight) -> Plan {
     draft.overtake_slow_copies(errand, served, running)
   }
 
-  if not view.replacements.is_empty() { draft.start_replacements(running) }
+  if not view.replacements.is_empty() { draft.start_replacements(served, running) }
 
   Plan { starts: draft.starts, offers: draft.offers }
 }
@@ -342,8 +343,8 @@ fn Draft.next_overtaking(
     })
 
     traffic.extend(@starts)
-    fast =
-      overtaking.overtaker(@view, latest, drives, rivals_of(slow, copies), traffic) else continue
+    fast = overtaking.overtaker(@view, latest, drives, rivals_of(slow, copies), traffic, @reserved)
+      else continue
     return (slow, fast)
   }
 

@@ -2,7 +2,10 @@
 // replacement never waits for a better route while one is free.
 part of planner
 
-fn Draft.start_replacements(edit self, running: [Job]) {
+fn Draft.start_replacements(edit self, take served: Set<Errand>, running: [Job]) {
+  left_by_cards =
+    @drives_with_unused_speed(running.filter(job => served.has(errand_of(job, @view))))
+  @reserved = @view.kit.drives.map(info => info.id).filter(id => not left_by_cards.has(id))
   for job in running {
     if errand_of(job, @view) is :recovery { @give_right_of_way(job) }
   }
@@ -17,6 +20,9 @@ fn Draft.start_replacements(edit self, running: [Job]) {
     @start(job)
     @set_aside_for(job)
   }
+
+  served.add(:recovery)
+  @overtake_slow_copies(:recovery, served, running)
 }
 
 fn Draft.next_replacement(self, running: [Job]) -> Job? {
