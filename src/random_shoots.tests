@@ -2,7 +2,7 @@
 // once in most of them, with every kind of fault.
 import random { Rng }
 import ./board { Board, Device, Entry, Job }
-import ./drive { File }
+import ./drive { File, Receipt }
 import ./footage { CardId, Clip, ClipId, DriveId, StationId, VehicleId }
 import ./kit { CardInfo, DriveInfo, Kit, Speed, time_to_move }
 import ./planner
@@ -77,7 +77,15 @@ fn is_true_copy(file: File, clip: Clip) -> Bool {
   file.clip == clip and file.blocks == List.filled_by(block_count, at => clip.id.original_block(at))
 }
 
+fn has_failed_by(time: Duration, id: DriveId, script: Shoot) -> Bool {
+  script.fails_at.get(id) is some(at) and Duration.from_seconds(at) <= time
+}
+
 fn drives_with(clip: Clip, script: Shoot, result: Run) -> List<DriveInfo> {
+  drives_that_had(clip, script, result).filter(info => not script.fails_at.has(info.id))
+}
+
+fn drives_that_had(clip: Clip, script: Shoot, result: Run) -> List<DriveInfo> {
   script.kit.drives.filter(info => {
     result.gear.drive(info.id).files.get(clip.id) is some(file)
       and file.is_verified
@@ -89,18 +97,23 @@ fn clips_shot(result: Run) -> List<Clip> {
   result.fills.flat_map(histories => histories.flat_map(history => history.fill.clips))
 }
 
+fn has_its_copies(clip: Clip, verified: [Receipt], time: Duration, script: Shoot) -> Bool {
+  left = verified.filter(it => it.clip == clip and not has_failed_by(time, it.drive, script))
+  Set.of(left.map(it => script.kit.drive(it.drive).vehicle)).size >= script.kit.copies
+}
+
 fn expect_no_early_wipe(script: Shoot, result: Run) {
-  var verified = List<(Clip, VehicleId)>(), wipes = List.filled(script.kit.cards.size, 0)
-  for (_, note) in result.timeline {
+  var verified = List<Receipt>(), wipes = List.filled(script.kit.cards.size, 0)
+  for (time, note) in result.timeline {
     if note is :announced(:verified(receipt)) {
-      // The copy has to be on the drive still, at the end of the day.
-      expect drives_with(receipt.clip, script, result).any(info => info.id == receipt.drive)
-      verified.push_unique((receipt.clip, script.kit.drive(receipt.drive).vehicle))
+      // The copy has to be on the drive still, at the end of the day or when the drive fails.
+      expect drives_that_had(receipt.clip, script, result).any(info => info.id == receipt.drive)
+      verified.push(receipt)
     }
 
     if note is :announced(:card_removed(id)) {
       for clip in result.fills[Int(id)][wipes[Int(id)]].fill.clips {
-        expect verified.count(((copied, _)) => copied == clip) >= script.kit.copies
+        expect has_its_copies(clip, verified, time, script)
       }
 
       wipes[Int(id)] += 1
@@ -127,14 +140,65 @@ fn expect_no_needless_wait(script: Shoot, result: Run) {
       covered = Set.of(drives_with(clip, script, result).map(info => info.vehicle))
       if covered.size >= script.kit.copies { continue }
       short += 1
-      for info in script.kit.drives {
-        is_gone = script.unplugged[Int(info.id)].any(absence => absence.until is none)
-        room = info.megabytes - megabytes_on(info.id, result)
-        expect covered.has(info.vehicle) or is_gone or room < clip.megabytes
-      }
+      expect_no_drive_could_take(clip, script, result)
     }
 
     expect short > 0
+  }
+}
+
+fn is_gone(id: DriveId, script: Shoot) -> Bool {
+  script.fails_at.has(id) or script.unplugged[Int(id)].any(absence => absence.until is none)
+}
+
+fn expect_no_drive_could_take(clip: Clip, script: Shoot, result: Run) {
+  covered = drives_with(clip, script, result).map(info => info.vehicle)
+  for info in script.kit.drives {
+    if covered.has(info.vehicle) or is_gone(info.id, script) { continue }
+
+    // A replacement holds its room even if it lost its source before its first block.
+    files = result.gear.drive(info.id).files
+    unwritten = final_board(script, result).drive(info.id).jobs.values().filter(job => {
+      has_no_source(job.clip, script, result) and not files.has(job.clip.id)
+    })
+
+    taken = megabytes_on(info.id, result) + unwritten.sum(job => job.clip.megabytes)
+    expect info.megabytes - taken < clip.megabytes
+  }
+}
+
+fn final_board(script: Shoot, result: Run) -> Board {
+  var view = Board(script.kit)
+  for (_, note) in result.timeline {
+    if note is :announced(entry) { view.apply(entry) }
+  }
+
+  view
+}
+
+fn is_on_its_card(clip: Clip, result: Run) -> Bool {
+  result.gear.card(clip.id.card).contents is some(fill) and fill.clips.has(clip)
+}
+
+fn has_no_source(clip: Clip, script: Shoot, result: Run) -> Bool {
+  not is_on_its_card(clip, result)
+    and drives_with(clip, script, result).all(info => is_gone(info.id, script))
+}
+
+fn is_short(clip: Clip, script: Shoot, result: Run) -> Bool {
+  Set.of(drives_with(clip, script, result).map(info => info.vehicle)).size < script.kit.copies
+}
+
+fn is_lost(clip: Clip, script: Shoot, result: Run) -> Bool {
+  not is_on_its_card(clip, result) and drives_with(clip, script, result).is_empty()
+}
+
+// A clip only ends short if there's nothing to read, or nowhere to write.
+fn expect_no_needless_shortfall(script: Shoot, result: Run) {
+  short = clips_shot(result).filter(clip => is_short(clip, script, result))
+  expect result.has_every_copy(script.kit) == short.is_empty()
+  for clip in short {
+    if not has_no_source(clip, script, result) { expect_no_drive_could_take(clip, script, result) }
   }
 }
 
@@ -145,9 +209,46 @@ fn megabytes_on(id: DriveId, result: Run) -> Int {
 fn expect_tidy_drives(script: Shoot, result: Run) {
   for info in script.kit.drives {
     expect megabytes_on(info.id, result) <= info.megabytes
-    if result.gear.is_plugged(info.id) {
-      expect result.gear.drive(info.id).files.all((_, file) => file.is_verified)
+    if not result.gear.is_plugged(info.id) { continue }
+    for _, file in result.gear.drive(info.id).files {
+      is_stranded = file.blocks.size < file.clip.block_count()
+        and is_short(file.clip, script, result)
+        and has_no_source(file.clip, script, result)
+      expect file.is_verified or is_stranded
     }
+  }
+}
+
+fn clock(time: Duration) -> Text {
+  seconds = time.seconds()
+  "{seconds / 3600}:{(seconds % 3600 / 60).zero_pad(2)}:{(seconds % 60).zero_pad(2)}"
+}
+
+// Works out a failed drive's line slowly, by looking at all of its clips after each note.
+fn failure_line(info: DriveInfo, script: Shoot, result: Run) -> Text {
+  failed_at = Duration.from_seconds(script.fails_at[info.id])
+  held = clips_shot(result).filter(clip => drives_that_had(clip, script, result).has(info))
+  var verified = List<Receipt>(), safe_from: Duration? = none
+  for (time, note) in result.timeline {
+    if note is :announced(:verified(receipt)) { verified.push(receipt) }
+    if time < failed_at or note is not :announced(:verified(_)) | :drive_failed(_) { continue }
+    is_safe = held.all(clip => has_its_copies(clip, verified, time, script))
+    safe_from = if is_safe { safe_from else time } else { none }
+  }
+
+  lost = held.count(clip => is_lost(clip, script, result))
+  short = held.count(clip => is_short(clip, script, result) and not is_lost(clip, script, result))
+  ending =
+    safe_from.map(time => "all safe from {clock(time)}") else "{short} short of copies, {lost} lost"
+  "{info.name} failed at {clock(failed_at)} with {held.size.with_noun("clip")}: {ending}\n"
+}
+
+fn expect_silence_after_failures(script: Shoot, result: Run) {
+  lines = report.timeline(script.kit, result).lines()
+  for id, at in script.fails_at {
+    name = script.kit.drive(id).name
+    last = lines.last_where(line => line.contains("  {name} ")) else panic("it fails")
+    expect last.trim() == "{clock(Duration.from_seconds(at))}  {name} has failed"
   }
 }
 
@@ -165,7 +266,18 @@ fn expect_true_report(script: Shoot, result: Run) {
       place = "{info.name} ({script.kit.vehicles[Int(info.vehicle)]})"
       expect lines[at].contains(place) == drives_with(clip, script, result).has(info)
     }
+
+    is_wiped_and_lost = is_lost(clip, script, result)
+    is_short_of_copies = is_short(clip, script, result) and not is_wiped_and_lost
+    expect lines[at].ends_with("  LOST") == is_wiped_and_lost
+    expect lines[at].contains("; needs ") == is_short_of_copies
+    expect lines[at].ends_with("but no copy is plugged in")
+      == (is_short_of_copies and has_no_source(clip, script, result))
   }
+
+  failed = script.kit.drives.filter(info => script.fails_at.has(info.id))
+  failures = failed.map(info => failure_line(info, script, result)).join("")
+  expect text.contains("\n\nFailed drives\n{failures}\nMessages") == not failed.is_empty()
 
   still_full = script.kit.cards.count(info => result.gear.card(info.id).contents is not none)
   expect text.count("DO NOT WIPE") == still_full and result.is_all_clear() == (still_full == 0)
@@ -177,7 +289,9 @@ fn run_and_check(script: Shoot, seed: Int) -> Run {
   result = simulation.run(script, seed)
   expect_no_early_wipe(script, result)
   expect_no_needless_wait(script, result)
+  expect_no_needless_shortfall(script, result)
   expect_tidy_drives(script, result)
+  expect_silence_after_failures(script, result)
   expect_true_report(script, result)
   result
 }
@@ -233,6 +347,65 @@ test "every card is cleared with the room that README.md calls enough" (seed: In
   }
 
   expect run_and_check(script, seed).is_all_clear()
+}
+
+// Drives fail in the thick of it, as a clearance is on its way, together, and long afterward.
+fn with_failures(take script: Shoot, seed: Int) -> Shoot {
+  var rng = random.stream(seed, 3)
+  wipes =
+    simulation.run(script, seed).fills.flat_map(histories => histories.filter_map(it => it.wiped))
+  var times = wipes.map(time => time.seconds())
+  times.push(rng.below(100))
+  for info in script.kit.drives {
+    if not rng.chance(0.35) { continue }
+    script.fails_at[info.id] =
+      pick(edit rng, times) + pick(edit rng, [0, 0, 1, rng.below(30), 2000])
+  }
+
+  script
+}
+
+// Two drives more make it likely that a lost copy has somewhere to go.
+fn with_spares(take script: Shoot, seed: Int) -> Shoot {
+  var rng = random.stream(seed, 4)
+  for _ in 0..2 {
+    at = script.kit.drives.size
+    script.kit.drives.push(DriveInfo {
+      id: DriveId(at),
+      name: "drive{at}",
+      station: StationId(rng.below(script.kit.stations.size)),
+      vehicle: VehicleId(if at < 3 { at } else { rng.below(3) }),
+      megabytes: pick(edit rng, [700, 100_000, 100_000]),
+      speed: pick(edit rng, [5, 100, 400]),
+    })
+
+    script.unplugged.push(List.filled_by(rng.below(3), _ => random_absence(edit rng)))
+  }
+
+  script
+}
+
+fn failing_shoot(seed: Int) -> Shoot { with_failures(with_spares(random_shoot(seed), seed), seed) }
+
+test "the rules hold when drives fail" (seed: Int) { _ = run_and_check(failing_shoot(seed), seed) }
+
+test "with enough room on drives that never fail, only a clip with no source ends short" (
+  seed: Int,
+) {
+  var script = failing_shoot(seed)
+  if script.kit.drives.size < script.kit.copies { return }
+
+  for at in 0..script.kit.copies {
+    script.kit.drives[at].megabytes = script.kit.expected_megabytes
+    script.unplugged[at].retain(absence => absence.until is not none)
+    script.fails_at.swap_remove(DriveId(at))
+  }
+
+  result = run_and_check(script, seed)
+  expect result.is_all_clear()
+  for clip in clips_shot(result) {
+    expect not is_short(clip, script, result) or has_no_source(clip, script, result)
+  }
 }
 
 // The shoot as an onlooker sees it, who also knows when each job began its present stage.
@@ -463,7 +636,7 @@ fn plan_after(entries: [Entry], equipment: Kit) -> List<Job> {
 
 // If they disagreed, each station could leave a copy to another forever.
 test "stations with the same news make the same plan, whoever they heard from first" (seed: Int) {
-  script = random_shoot(seed)
+  script = if each(false, true) { failing_shoot(seed) } else { random_shoot(seed) }
   timeline = simulation.run(script, seed).timeline
   entries = timeline.filter_map(((_, note)) => if note is :announced(entry) { entry } else { none })
   for count in 0..entries.size by 7 {
@@ -496,4 +669,24 @@ test "the random shoots reach every kind of trouble" {
     "all clear", "change of source", "damage", "old clearance", "overtaking", "resumed relay",
     "withheld",
   ]
+}
+
+test "the failing shoots reach every kind of ending" {
+  var seen = Set<Text>()
+  kinds: List<Text> = [
+    "has lost a copy",
+    "LOST",
+    "no copy is plugged in",
+    "has failed and",
+    "clips: all safe from",
+  ]
+
+  for seed in 0..100 {
+    script = failing_shoot(seed)
+    result = simulation.run(script, seed)
+    text = report.timeline(script.kit, result) + report.summary(script, result)
+    seen.extend(kinds.filter(kind => text.contains(kind)))
+  }
+
+  expect seen == Set.of(kinds)
 }
