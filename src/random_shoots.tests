@@ -409,7 +409,16 @@ test "with enough room on drives that never fail, only a clip with no source end
 }
 
 // The shoot as an onlooker sees it, who also knows when each job began its present stage.
-type Scene { view: Board, since: Map<(DriveId, ClipId), Duration> = Map() }
+type Scene { view: Board, since: Map<(DriveId, ClipId), Duration> = Map(), wiped: List<Clip> = [] }
+
+fn Scene.apply(edit self, entry: Entry, time: Duration) {
+  if entry is :card_removed(id) and @view.cards[Int(id)] is some(waiting) {
+    @wiped.extend(waiting.fill.clips)
+  }
+
+  @view.apply(entry)
+  if entry is :job_changed(job) | :source_changed(job) { @since[job.id()] = time }
+}
 
 // The job can't be done sooner, since this takes it to have had its devices to itself, and to
 // change now to any source that might halve its time.
@@ -431,10 +440,11 @@ fn Scene.least_time_left(self, job: Job, now: Duration) -> Duration {
   copying * pace / best_pace + reading_back
 }
 
-// Another drive can't need longer, since this has it read the card, and share evenly throughout.
+// Another drive can't need longer, since this has it read the first source, which is the card if
+// that's there, and share evenly throughout.
 fn Scene.most_time_needed(self, fast: DriveInfo, clip: Clip) -> Duration {
   left = clip.megabytes_after(@view.drive(fast.id).jobs.get(clip.id)?.blocks_done else 0)
-  max(@shared_time(:card(clip.id.card), left), @shared_time(:drive(fast.id), left))
+  max(@shared_time(@sources(clip)[0], left), @shared_time(:drive(fast.id), left))
     + @shared_time(:drive(fast.id), clip.megabytes)
 }
 
@@ -464,7 +474,10 @@ fn Scene.speed_of(self, device: Device) -> Speed {
 
 fn Scene.expect_no_drive_could_halve_a_wait(self, now: Duration) {
   running = @view.running_jobs()
+  is_copying_a_card = running.any(job => not @wiped.has(job.clip))
   for slow in running {
+    if @wiped.has(slow.clip) and (is_copying_a_card or @sources(slow.clip).is_empty()) { continue }
+
     others = running.filter(job => job.clip == slow.clip and job.drive != slow.drive)
     holders = others.map(job => job.drive) + @view.ledger.receipts(slow.clip.id).map(it => it.drive)
     covered = Set.of(holders.map(id => @view.kit.drive(id).vehicle))
@@ -525,6 +538,25 @@ fn Scene.expect_no_source_could_halve_a_wait(self, unchanged_for: Duration) {
   }
 }
 
+fn Scene.expect_no_replacement_waits_for_idle_drives(self) {
+  running = @view.running_jobs()
+  idle = @view.kit.drives.filter(info => {
+    @view.drive(info.id).is_plugged and not running.any(job => is_on(:drive(info.id), job))
+  })
+
+  for clip in @wiped {
+    holders = @view.ledger.receipts(clip.id).map(receipt => receipt.drive)
+    makers = running.filter(job => job.clip == clip).map(job => job.drive)
+    covered = Set.of((holders + makers).map(id => @view.kit.drive(id).vehicle))
+    if covered.size >= @view.kit.copies or not idle.any(info => holders.has(info.id)) { continue }
+    for info in idle {
+      state = @view.drive(info.id)
+      has_room = state.free_megabytes >= clip.megabytes or state.jobs.has(clip.id)
+      expect covered.has(info.vehicle) or not has_room
+    }
+  }
+}
+
 fn expect_no_wait_could_be_halved(take script: Shoot, seed: Int) {
   // Every station has heard the news, and answered it, once nothing has happened for this long.
   settled = 50ms
@@ -534,15 +566,12 @@ fn expect_no_wait_could_be_halved(take script: Shoot, seed: Int) {
   for (time, note) in run_and_check(script, seed).timeline {
     if time > last + settled {
       scene.expect_no_drive_could_halve_a_wait(last + settled)
+      scene.expect_no_replacement_waits_for_idle_drives()
       scene.expect_no_source_could_halve_a_wait(unchanged_for: time - last - settled)
     }
 
     last = time
-    :announced(entry) = note else continue
-    scene.view.apply(entry)
-    if entry is :job_changed(job) | :source_changed(job) {
-      scene.since[(job.drive, job.clip.id)] = time
-    }
+    if note is :announced(entry) { scene.apply(entry, time) }
   }
 }
 
@@ -614,6 +643,44 @@ test "every card is cleared after knocks, however late the news is" (seed: Int) 
 
 test "a copy that's a block away from a faster source isn't a wait to be halved" {
   expect_no_wait_could_be_halved(shoot_with_knocks(36869), 36869)
+}
+
+test "after failures, no wait could be halved, and no replacement waits for idle drives" (
+  seed: Int,
+) {
+  var script = if each(false, true) { shoot_with_knocks(seed) } else { random_shoot(seed) }
+  script.faults = Faults { damaged_percent: script.faults.damaged_percent, max_delay_ms: 1 }
+  expect_no_wait_could_be_halved(with_failures(with_spares(script, seed), seed), seed)
+}
+
+// Returns the speed that waiting cards' copies could use on a drive, as its source or its target.
+fn Scene.speed_used_by_cards(self, id: DriveId) -> Int {
+  jobs = @view.running_jobs().filter(job => is_on(:drive(id), job) and not @wiped.has(job.clip))
+  jobs.sum(job => {
+    speed = @speed_of(:drive(job.drive))
+    if job.stage is :copying(source) { min(speed, @speed_of(source)) } else { speed }
+  })
+}
+
+// There's one station, so it knows of every copy as soon as it starts.
+test "a replacement only starts with speed that waiting cards leave unused" (seed: Int) {
+  var script = with_spares(random_shoot(seed), seed)
+  for edit info in script.kit.drives { info.station = StationId(0) }
+  for edit info in script.kit.cards { info.station = StationId(0) }
+  script = with_failures(script, seed)
+
+  var scene = Scene { view: Board(script.kit) }
+  for (time, note) in run_and_check(script, seed).timeline {
+    :announced(entry) = note else continue
+    if entry is :job_changed(job) and scene.wiped.has(job.clip) and job.stage != :paused {
+      is_start = not scene.view.running_jobs().any(other => other.id() == job.id())
+      for info in script.kit.drives.filter(info => is_start and is_on(:drive(info.id), job)) {
+        expect 2 * scene.speed_used_by_cards(info.id) <= info.speed
+      }
+    }
+
+    scene.apply(entry, time)
+  }
 }
 
 fn author(entry: Entry, equipment: Kit) -> StationId {
