@@ -3,7 +3,7 @@
 # second or two, and has to even while most of them can't go anywhere.
 set -eu
 
-# Takes the exit code to expect, and the fields of the second vehicle's drive.
+# Takes the exit code to expect, and the fields of the second vehicle's drive, and any more drives.
 run_frames() {
   awk -v blue="$2" 'BEGIN {
     printf "{\"stations\": [\"cart\", \"truck\"], \"vehicles\": [\"van\", \"car\"], \"drives\": ["
@@ -31,3 +31,11 @@ run_frames 0 '"vehicle": "car", "megabytes": 500000, "unplugged": [{"at": 0, "un
 run_frames 1 '"vehicle": "car", "megabytes": 500000, "unplugged": [{"at": 0}]'
 run_frames 1 '"vehicle": "car", "megabytes": 100'
 run_frames 1 '"vehicle": "van", "megabytes": 500000'
+
+# Blue fails once the card is wiped, and every frame is replaced on a spare, if it has the room.
+failing='"vehicle": "car", "megabytes": 500000, "fails_at": 3600}, {"name": "spare", "speed": 400,'
+failing="$failing"' "station": "truck", "vehicle": "car", "unplugged": [{"at": 0, "until": 3000}]'
+run_frames 0 "$failing"', "megabytes": 500000'
+grep -qF 'blue failed at 1:00:00 with 30,000 clips: all safe from' out
+run_frames 1 "$failing"', "megabytes": 70000'
+grep -qF 'with 30,000 clips: 20,000 short of copies, 0 lost' out

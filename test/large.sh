@@ -33,6 +33,15 @@ test "$(grep -c 'cleared and wiped' out)" = 16
 test "$(grep '/C.MP4 ' out | cut -d ' ' -f 1 | sort -u | wc -l)" -eq 4800
 test "$(grep -cE 'v0.*v[12]|v1.*v[02]|v2.*v[01]' out)" = 4800
 
+# The same shoot, with one drive failing in the middle, and two more during its recovery and after.
+sed -e 's/"name": "d0",/& "fails_at": 3000,/' -e 's/"name": "d3",/& "fails_at": 9000,/' \
+  -e 's/"name": "d1",/& "fails_at": 90000,/' shoot.json > failing.json
+"$PROGRAM" failing.json > out
+test "$(grep -c 'cleared and wiped' out)" = 16
+test "$(grep -c 'clips: all safe from' out)" = 3
+test "$(grep -cE 'v0.*v[12]|v1.*v[02]|v2.*v[01]' out)" = 4800
+test "$(grep -cE 'd[013] \(' out)" = 0
+
 # The largest clip, on the slowest card and the largest drives.
 cat > shoot.json << 'END'
 {"stations": ["cart"], "vehicles": ["van", "car"],
