@@ -104,13 +104,20 @@ pub fn Board.apply(edit self, entry: Entry) {
     @ledger.has(receipt) == (entry == :verified(receipt) or (old @ledger).has(receipt))
   }
 
-  // A copy that verified ones have made useless stays so.
+  // A failure takes that drive's copies off the board, and no others.
+  claim if entry is :drive_failed(id) { @ledger.is_without(id, old @ledger) }
+
+  // A copy that verified ones have made useless stays so, until a drive fails.
   claim every clip: ClipId {
     every id: DriveId {
-      if (old self).can_do_without(id, clip, []) { @can_do_without(id, clip, []) }
+      if entry is not :drive_failed(_) and (old self).can_do_without(id, clip, []) {
+        @can_do_without(id, clip, [])
+      }
     }
   } by {
-    subset_is_no_larger((old self).vehicles_after(clip, []), @vehicles_after(clip, []))
+    if entry is not :drive_failed(_) {
+      subset_is_no_larger((old self).vehicles_after(clip, []), @vehicles_after(clip, []))
+    }
   }
 
   @applied = proof_only(@applied + [entry])

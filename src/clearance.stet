@@ -29,6 +29,8 @@ pub fn Ledger.clips_on(self, id: DriveId) -> List<Clip> {
 
 // Stops counting a failed drive's copies.
 pub fn Ledger.write_off(edit self, id: DriveId) {
+  claim @is_without(id, old self)
+
   for _, edit receipts in @by_clip { receipts.retain(receipt => receipt.drive != id) }
 }
 
@@ -36,6 +38,14 @@ pub fn Ledger.receipts(self, id: ClipId) -> [Receipt] { @by_clip.get(id) else []
 
 // This stays true if the receipt is written off.
 pub spec fn Ledger.has(self, receipt: Receipt) -> Bool { @ever_added.has(receipt) }
+
+pub spec fn Ledger.is_without(self, id: DriveId, earlier: Ledger) -> Bool {
+  every clip: ClipId {
+    every receipt: Receipt {
+      @receipts(clip).has(receipt) == (earlier.receipts(clip).has(receipt) and receipt.drive != id)
+    }
+  }
+}
 
 pub spec fn Ledger.has_all(self, earlier: Ledger) -> Bool {
   every receipt: Receipt {

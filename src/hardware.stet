@@ -96,6 +96,12 @@ pub fn Hardware.holds(self, id: DriveId, clip: Clip) -> Bool {
 
 // This looks at the drives themselves, and not at what the stations believe.
 pub fn Hardware.vehicles_with(self, clip: Clip) -> List<VehicleId> {
+  claim result.all_distinct(vehicle => vehicle)
+  claim every vehicle: VehicleId {
+    result.has(vehicle)
+      == any disk in @drives { disk.vehicle == vehicle and @still_has(disk.id, clip) }
+  }
+
   var vehicles = List<VehicleId>()
   for disk in @drives {
     if @holds(disk.id, clip) { vehicles.push_unique(disk.vehicle) }

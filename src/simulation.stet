@@ -86,6 +86,12 @@ type World {
   claim @run.loses_no_footage(@script.kit)
   claim every next in @agenda.items() { @may_happen(next.happening) }
   claim every method { only_grows(old self, self) }
+  claim every method {
+    wipes_only_what_is_safe(old @run.gear, @run.gear, @script.kit)
+  }
+  claim every method except [carry_out, try_to_wipe, shoot_next_fill] {
+    @run.gear.cards == old @run.gear.cards
+  }
 
 pub fn run(script: Shoot, seed: Int) -> Run {
   proved require script.kit.has_ids_in_order()
@@ -244,7 +250,31 @@ fn World.try_to_wipe(edit self, cleared: Clearance) {
 // The crew knows of a failure at once, so they can tell that a clearance is out of date. It's still
 // good if other copies make up for the ones that it names.
 fn World.has_lost_a_copy(self, cleared: Clearance) -> Bool {
-  cleared.fill.clips.any(clip => @run.gear.vehicles_with(clip).size < cleared.required)
+  proved require @may_happen(:clearance_arrives(cleared))
+  claim result
+    or every clip in cleared.fill.clips { is_safe_on_working_drives(clip, @script.kit, @run.gear) }
+
+  // Only the failure of a drive that it names can spoil a clearance.
+  claim if result {
+    any receipts in cleared.evidence {
+      any receipt in receipts { not @run.gear.still_has(receipt.drive, receipt.clip) }
+    }
+  }
+
+  for at, clip in cleared.fill.clips {
+    vehicles = @run.gear.vehicles_with(clip)
+    if vehicles.size < cleared.required {
+      proof if cleared.evidence[at].all(receipt => vehicles.has(receipt.vehicle)) {
+        pigeonhole(cleared.evidence[at], receipt => receipt.vehicle, vehicles)
+      }
+
+      return true
+    }
+
+    proof enough_vehicles_are_safe(clip, @script.kit, @run.gear, vehicles)
+  }
+
+  false
 }
 
 // Compares what's really on the drives with the footage, trusting no receipt and no checksum.

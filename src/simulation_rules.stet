@@ -15,13 +15,54 @@ pub spec fn Run.loses_no_footage(self, equipment: Kit) -> Bool {
   }
 }
 
-// If fewer vehicles are lost than the crew's `copies`, one that arrives has a verified copy. This
-// goes by the drives' contents and the crew's list, and by no receipt.
+// If fewer vehicles are lost than the crew's `copies`, one that arrives has a verified copy, unless
+// its drive has failed. This goes by the drives' contents and the crew's list, and by no receipt.
 spec fn is_safe(clip: Clip, equipment: Kit, gear: Hardware) -> Bool {
   every lost: List<VehicleId> {
     lost.size >= equipment.copies or any at, info in equipment.drives {
       not lost.has(info.vehicle) and gear.has_verified(DriveId(at), clip)
     }
+  }
+}
+
+// The harm that a failure adds is a wipe on the strength of a dead drive. Footage only leaves a
+// card if it was safe at that moment, on drives that hadn't failed.
+spec fn wipes_only_what_is_safe(before: Hardware, after: Hardware, equipment: Kit) -> Bool {
+  every at, memory_card in before.cards {
+    if memory_card.contents is some(fill) and after.cards.get(at)?.contents != fill {
+      every clip in fill.clips { is_safe_on_working_drives(clip, equipment, before) }
+    }
+  }
+}
+
+spec fn is_safe_on_working_drives(clip: Clip, equipment: Kit, gear: Hardware) -> Bool {
+  every lost: List<VehicleId> {
+    lost.size >= equipment.copies or any at, info in equipment.drives {
+      not lost.has(info.vehicle) and gear.still_has(DriveId(at), clip)
+    }
+  }
+}
+
+proof fn enough_vehicles_are_safe(
+  clip: Clip,
+  equipment: Kit,
+  gear: Hardware,
+  vehicles: [VehicleId],
+) {
+  require gear.is_as_listed(equipment), vehicles.size >= equipment.copies
+  require vehicles.all_distinct(vehicle => vehicle),
+    every vehicle in vehicles {
+      any disk in gear.drives { disk.vehicle == vehicle and gear.still_has(disk.id, clip) }
+    }
+
+  claim is_safe_on_working_drives(clip, equipment, gear)
+
+  prove every lost: List<VehicleId> {
+    if lost.size < equipment.copies {
+      any vehicle in vehicles { not lost.has(vehicle) }
+    }
+  } by {
+    if vehicles.all(vehicle => lost.has(vehicle)) { pigeonhole(vehicles, vehicle => vehicle, lost) }
   }
 }
 

@@ -138,12 +138,16 @@ pub fn Station.handle(edit self, event: Event) -> List<Action> {
 fn Station.announce(edit self, entry: Entry) {
   proved require entry is not :verified(receipt) or is_outcome(receipt, @cause)
 
+  // A failure can make a useless copy useful again, so it's learned of before anything is erased.
+  proved require entry is not :drive_failed(_) or @actions.is_empty()
+
   @view.apply(entry)
   @log.append(entry)
   @needs_review = true
 }
 
 fn Station.read_news(edit self, from: StationId, excerpt: Excerpt<Entry>) {
+  proved require @actions.is_empty()
   claim keeps_count(old self, :received(from, :news(excerpt)), self)
   claim invents_no_receipt(old self, :received(from, :news(excerpt)), self)
   claim identical(@log, old @log) and @is_timer_set == old @is_timer_set
