@@ -145,9 +145,11 @@ pub proof fn they_never_all_give_way(view: Board, job: Job) {
   going_on = view.drives_going_on(job.clip.id)
   if going_on.first() is some(id) {
     prove view.kit.drives[Int(id)].id == id
+
+    // The first drive that goes on is the one that the claim asks for.
     prove view.job_under_way(id, job.clip.id) is some(other) and not view.gives_way(other)
   } else {
-    prove going_on == []
+    prove going_on == []  // Then verified copies alone would have made the job useless.
   }
 }
 

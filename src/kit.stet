@@ -79,11 +79,13 @@ pub proof fn paths_differ(equipment: Kit, a: ClipId, a_name: Str, b: ClipId, b_n
     equipment.cards[Int(b.card)].name,
     b_fill + "/" + b_file,
   )
-  splits_at_first_slash(a_fill, a_file, b_fill, b_file)
+  splits_at_first_slash(a_fill, a_file, b_fill, b_file)  // The fills' folders match.
+
+  // So do the clips' folders.
   splits_at_first_slash(zero_padded(a.position, 3), a_name, zero_padded(b.position, 3), b_name)
-  distinct_ints_print_differently(a.fill, b.fill)
-  int_reads_back(a.position, 3)
-  int_reads_back(b.position, 3)
+  distinct_ints_print_differently(a.fill, b.fill)  // So the fills are the same.
+  int_reads_back(a.position, 3)                    // One folder's name gives back its position.
+  int_reads_back(b.position, 3)                    // So does the other's.
 }
 
 proof fn splits_at_first_slash(a: [u8], a_rest: [u8], b: [u8], b_rest: [u8]) {

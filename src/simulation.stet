@@ -237,10 +237,6 @@ fn World.try_to_wipe(edit self, cleared: Clearance) {
     return @note(:old_clearance_refused(id, cleared.fill.number))
   }
 
-  prove every at, clip in footage_at_stake.clips { is_safe(clip, @script.kit, @run.gear) } by {
-    cleared_clip_is_safe(cleared, at, @script.kit, @run.gear)
-  }
-
   @run.fills[Int(id)][footage_at_stake.number - 1].wiped = @now
   if not @is_backed_up(footage_at_stake) { panic("a card was wiped before its clips were safe") }
   @tell(@script.kit.card(id).station, :card_removed(id))

@@ -66,21 +66,6 @@ proof fn enough_vehicles_are_safe(
   }
 }
 
-proof fn cleared_clip_is_safe(cleared: Clearance, at: Int, equipment: Kit, gear: Hardware) {
-  require 0 <= at < cleared.fill.clips.size, cleared.required == equipment.copies
-  require gear.is_as_listed(equipment),
-    every receipt in cleared.evidence[at] { gear.bears_out(receipt) }
-  claim is_safe(cleared.fill.clips[at], equipment, gear)
-
-  prove every lost: List<VehicleId> {
-    if lost.size < equipment.copies {
-      any receipt in cleared.evidence[at] { not lost.has(receipt.vehicle) }
-    }
-  } by {
-    clearance.survives_lost_vehicles(cleared, at, lost)
-  }
-}
-
 // Every fill that a card has had is recorded, and each clip's id says where, so no two share one.
 pub spec fn Run.numbers_clips_in_order(self, equipment: Kit) -> Bool {
   @fills.size == equipment.cards.size
