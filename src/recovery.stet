@@ -48,10 +48,11 @@ fn Draft.read_back_for(self, spread: Spread, open: [DriveId]) -> Job? {
   Job { drive: id, clip, stage: :verifying, blocks_done: clip.block_count() }
 }
 
-// Jobs take turns, so one more can take up to half of a drive's speed from those that are there.
+// Jobs take turns, so one more can take up to half of a drive's speed from those that are there. A
+// lane counts the relays from its drive, and `spare_drives` a read-back that's starting again.
 fn Draft.drives_with_unused_speed(self, running: [Job]) -> List<DriveId> {
-  @spare_drives(running, _ => true)
-    .filter(id => { @view.has_speed_to_spare(id, @lane(:drive(id)).speed_in_use) })
+  spare = @spare_drives(running, _ => true)
+  spare.filter(id => @view.has_speed_to_spare(id, @lane(:drive(id)).speed_in_use))
 }
 
 fn is_between(drives: [DriveId], route: Route) -> Bool {
