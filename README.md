@@ -23,9 +23,9 @@ prints
 
     Messages: 148 sent, 30 lost
 
-`--timeline` first prints each copy, pause and wipe, and `--seed N` draws other faults. The same file
-and seed always give the same output. It exits with 0 if every card was cleared, 1 if one is marked
-DO NOT WIPE, 2 for bad input, and 3 if the output was lost.
+`--timeline` first prints each copy, pause and wipe, and `--seed N` draws other faults. The same
+file and seed always give the same output. It exits with 0 if all is safe, 1 if a card is marked DO
+NOT WIPE or a clip ends short of copies or lost, 2 for bad input, and 3 if the output was lost.
 
 ## The shoot file
 It's JSON, as in [examples/music-video.json](examples/music-video.json). Sizes are in whole
@@ -35,18 +35,39 @@ megabytes, and speeds in megabytes a second.
 |-|-|
 | `copies` | How many vehicles each clip has to be verified in. It's 2 by default. |
 | `stations`, `vehicles` | Lists of names. |
-| `drives` | Each has a `name`, the `station` it's plugged into, the `vehicle` it goes home in, `megabytes` and `speed`. The optional `unplugged` lists `{"at": 150, "until": 240}`, in seconds from the start. With no `until`, it never comes back. |
+| `drives` | Each has a `name`, the `station` it's plugged into, the `vehicle` it goes home in, `megabytes` and `speed`. The optional `unplugged` lists `{"at": 150, "until": 240}`, in seconds from the start. With no `until`, it never comes back. At the optional `fails_at`, also in seconds, it's gone for good with all that it holds. |
 | `cards` | Each has a `name`, the `station` that reads it, `speed` and `fills`. A fill has `clips`, each with a `name` and `megabytes`, and is handed in `shoot_seconds` (0 by default) after the start or the card's last wipe. |
 | `faults` | Optional. `lost_percent` and `repeated_percent` of messages and `damaged_percent` of copies are each from 0, the default, to 99. A message takes up to `max_delay_ms`, which is 10 by default. |
 
-**Take care over the vehicles' names.** Names may mix alphabets, so two that only look alike, such as
-"van" with a Latin a and "van" with a Cyrillic one, count as two vehicles. If they're really one, a
-card can be cleared with both copies in it.
+**Take care over the vehicles' names.** Names may mix alphabets, so two that only look alike, such
+as "van" with a Latin a and "van" with a Cyrillic one, count as two vehicles. If they're really one,
+a card can be cleared with both copies in it.
+
+## When a drive fails
+An unplugged drive's copies still count, but a failed drive's don't. The crew and its own station
+know at once, and the other stations learn by messages. If it leaves a clip short, the crew refuses
+any clearance for that card until it has its copies again.
+
+Stations replace the missing copies, in any vehicle that lacks the clip, even for cards that were
+wiped long ago. Waiting cards come first. A wiped card's clip is started when both of its drives
+have half or more of their speed unused, and then goes on like any other copy. One that's written in
+full can still be verified if its source fails.
+
+The report goes by how things end. A failed drive is never a location. A wiped card's clip is `LOST`
+if it has no verified copy, and the reason that it's short is `no copy is plugged in` if all of its
+copies are out. A section before the messages counts the verified clips that each failed drive held:
+
+    Failed drives
+    red failed at 0:10:00 with 2 clips: all safe from 0:13:20
+    blue failed at 0:20:00 with 1 clip: 0 short of copies, 1 lost
+
+"All safe from" is the time since which all of those clips have had their copies without a break.
 
 ## How much room is enough
 Every card is sure to be cleared if `copies` vehicles each have one drive that could hold the whole
-shoot, meaning every clip of every fill, and those drives come back whenever they're unplugged. The
-other drives can be of any size.
+shoot, meaning every clip of every fill, and those drives never fail, and come back whenever they're
+unplugged. Every clip then ends with its copies too, unless none is left to read. The other drives
+can be of any size.
 
 With less, a card may be withheld, even if the drives have room to spare between them:
 - Stations can't know whether a drive will come back, so they use the drives that are in and hold no
@@ -55,13 +76,15 @@ With less, a card may be withheld, even if the drives have room to spare between
   then has only one vehicle to go to, and is marked DO NOT WIPE. Drives of 3,000 MB are enough.
 - A clip can't be split between drives, and the plan can miss a way to fit everything.
 - Stations that haven't heard from each other yet may spend room on an extra copy.
+- An idle drive may spend its room on a wiped card's clip just before a waiting card needs it.
 
 ## How it works
 There's no leader. Each station (src/station.stet) keeps a journal of its own cards and drives, and
-resends it until the others confirm it. From all the journals it builds a board, plans the copies for
-every drive, and starts those for its own. The plan (src/planner.stet) serves the card with the least
-work left first, and relays from verified copies when that's quicker than the card. A card's own
-station clears it, and the crew checks the clearance against the card before they wipe it.
+resends it until the others confirm it. From all the journals it builds a board, plans the copies
+for every drive, and starts those for its own. The plan (src/planner.stet) serves the card with the
+least work left first, and relays from verified copies when that's quicker than the card. Wiped
+cards' lost copies get the speed that's left (src/recovery.stet). A card's own station clears it,
+and the crew checks the clearance against the card and the drives that are left before they wipe it.
 
 A drive has speed to spare if it's reading nothing back, and the copies that it's writing, each at
 its source's full speed, add up to half of its own speed or less. With room to spare too, it
@@ -79,12 +102,17 @@ shows a pause and a resume.
 These hold for every shoot and every fault. They say that nothing wrong happens in a run that
 finishes, and not that a card is ever cleared.
 
-**No footage is lost** (src/simulation_rules.stet).
+**No card is wiped too soon** (src/simulation_rules.stet).
+- Footage only leaves a card if, at that moment, each clip is verified in `copies` different
+  vehicles on drives that haven't failed. That goes by what the drives hold, and by the `copies` and
+  vehicles that were read from the file. The crew only refuses a clearance for a lost copy if a
+  drive that it names has failed.
 - At the end of a run, each fill that was shot is still on its card, or else each of its clips is
-  verified on drives in `copies` different vehicles. That goes by what the drives hold, and by the
-  `copies` and vehicles that were read from the file.
-- Every receipt that a station holds is for a verified copy that's still on its drive, and names the
-  vehicle that's listed for that drive.
+  verified in that many vehicles, counting what failed drives held. So with no failure, no footage
+  is lost. That lost copies are replaced is only tested.
+- Every receipt that a station holds is for a verified copy that's still on its drive, unless that
+  has failed, and names the vehicle that's listed for that drive. News of a failure takes that
+  drive's receipts off a station's board, and no others.
 - A station's clearance is for the crew's `copies`, and for the fill that it was last told is in its
   reader. It has receipts from that many vehicles for each clip.
 - A card is wiped only by a clearance for exactly what it holds now. One for an earlier fill or
@@ -98,11 +126,12 @@ finishes, and not that a card is ever cleared.
   and a verified copy never changes.
 
 **Overtaking costs no copy** (src/giving_way.stet, src/station_rules.stet).
-- On any one station's board, a clip's running copies never all give way, unless verified copies have
-  made them useless. For each that gives way, the verified ones and those that go on are in its
+- On any one station's board, a clip's running copies never all give way, unless verified copies
+  have made them useless. For each that gives way, the verified ones and those that go on are in its
   vehicle, or in `copies` vehicles. Stations with different news can still all pause for a while.
 - A station erases a copy only if it has just been found damaged, or if verified copies are in its
-  vehicle or in `copies` vehicles. A good copy is never reported as damaged.
+  vehicle or in `copies` vehicles, on drives that it hasn't heard have failed. A good copy is never
+  reported as damaged.
 
 **A change of source is to a good one** (src/overtaking.stet).
 - The new source that's chosen is the clip's card, or a drive that the station has a receipt from,
@@ -112,21 +141,23 @@ finishes, and not that a card is ever cleared.
 
 **News arrives whole and in order** (src/station_rules.stet, src/simulation_rules.stet).
 - However messages are lost, repeated or delayed, an excerpt that arrives brings its reader up to
-  its end, with no entry skipped or read twice. No station takes a peer to have read more than it has.
-- A station confirms all news. While a peer is behind, it keeps its timer set, and sends all that the
-  peer lacks each time that it rings.
+  its end, with no entry skipped or read twice. No station takes a peer to have read more than it
+  has.
+- A station confirms all news. While a peer is behind, it keeps its timer set, and sends all that
+  the peer lacks each time that it rings.
 
 **The location list is exact** (src/report.stet).
 - It has one row for each clip that was shot, which is made from exactly the drives that hold a
-  verified copy. No two rows have the same path, whatever the cards and clips are called. Spelling
-  out those drives' names and laying out the table are only tested.
+  verified copy and haven't failed. It's `LOST` if there are none and its card was wiped. No two
+  rows have the same path, whatever the cards and clips are called. Spelling out those drives' names
+  and laying out the table are only tested.
 - Paths are compared byte for byte, so two may look alike, as with a Latin A and a Greek one.
 
 ## What's checked on every run
 At each wipe, the simulator compares the drives' real contents with the footage, trusting no
-checksum, and stops if any clip is in fewer vehicles than the crew asked for. It also stops if a
-station overfills a drive, relays from an unverified copy, erases from a drive that's out, writes or
-reads back out of order, or asks for a receipt too soon.
+checksum, and stops if any clip is in fewer vehicles than the crew asked for, leaving out failed
+drives. It also stops if a station overfills a drive, relays from an unverified copy, erases from a
+drive that's out, writes or reads back out of order, or asks for a receipt too soon.
 
 ## What's only tested
 On random shoots with every kind of fault: that every card is cleared if there's enough room, that a
@@ -139,13 +170,20 @@ each is printed as it was given, that no two folders differ only in case or in d
 the end, and that odd spaces and invisible characters can't make one vehicle pass for two. On random
 blocks: that a change to one changes the checksum.
 
+On random shoots in which drives fail: that a clip only ends short if there's nothing to read or
+nowhere to write, that the timeline says no more of a failed drive, and that `Failed drives` matches
+a slow count. With prompt messages: that a replacement never waits while its two drives are idle,
+and is overtaken like any other copy. With one station: that it only starts with unused speed.
+
 On examples: resuming, also after giving way on stale news; relaying; how soon cards come back; that
 the simulator shoots the listed clips and unplugs drives at the listed times; the rest of reading
 the file; the reasons for a missing copy; the timeline; and the exit codes.
 
 The plan is a rule of thumb, so it isn't always the quickest. A shoot of 4,800 clips on 8 drives
-takes about fifteen seconds to simulate, and a card of 30,000 small files on two drives about one.
+takes about fifteen seconds to simulate, and a card of 30,000 small files on two drives about one,
+or four if they all have to be replaced.
 
 Stations don't wait for a knocked drive. Another drive starts its clip again at once, so a knock
-while a slow card is being read can cost minutes. With a card of 100,000 MB at 90 MB/s and two drives
-of 900 MB/s, a two-second knock at second 500 brings the card back at 0:31:35 and not 0:24:04.
+while a slow card is being read can cost minutes. With a card of 100,000 MB at 90 MB/s and two
+drives of 900 MB/s, a two-second knock at second 500 brings the card back at 0:31:35 and not
+0:24:04.
