@@ -130,8 +130,8 @@ finishes, and not that a card is ever cleared.
   have made them useless. For each that gives way, the verified ones and those that go on are in its
   vehicle, or in `copies` vehicles. Stations with different news can still all pause for a while.
 - A station erases a copy only if it has just been found damaged, or if verified copies are in its
-  vehicle or in `copies` vehicles, on drives that it hasn't heard have failed. A good copy is never
-  reported as damaged.
+  vehicle or in `copies` vehicles, as far as its board shows. A good copy is never reported as
+  damaged.
 
 **A change of source is to a good one** (src/overtaking.stet).
 - The new source that's chosen is the clip's card, or a drive that the station has a receipt from,

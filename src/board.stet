@@ -104,6 +104,11 @@ pub fn Board.apply(edit self, entry: Entry) {
     @ledger.has(receipt) == (entry == :verified(receipt) or (old @ledger).has(receipt))
   }
 
+  claim every receipt: Receipt {
+    entry is :drive_failed(_)
+      or @ledger.counts(receipt) == (entry == :verified(receipt) or (old @ledger).counts(receipt))
+  }
+
   // A failure takes that drive's copies off the board, and no others.
   claim if entry is :drive_failed(id) { @ledger.is_without(id, old @ledger) }
 

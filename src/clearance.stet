@@ -18,6 +18,9 @@ pub fn Ledger.new() -> Ledger { Ledger {} }
 
 pub fn Ledger.add(edit self, receipt: Receipt) {
   claim every other: Receipt { @has(other) == (other == receipt or (old self).has(other)) }
+  claim every other: Receipt {
+    @counts(other) == (other == receipt or (old self).counts(other))
+  }
 
   @by_clip.get_or_insert(receipt.clip.id, []).push(receipt)
   @ever_added = proof_only(@ever_added + [receipt])
@@ -38,6 +41,10 @@ pub fn Ledger.receipts(self, id: ClipId) -> [Receipt] { @by_clip.get(id) else []
 
 // This stays true if the receipt is written off.
 pub spec fn Ledger.has(self, receipt: Receipt) -> Bool { @ever_added.has(receipt) }
+
+pub spec fn Ledger.counts(self, receipt: Receipt) -> Bool {
+  @by_clip.get(receipt.clip.id) is some(receipts) and receipts.has(receipt)
+}
 
 pub spec fn Ledger.is_without(self, id: DriveId, earlier: Ledger) -> Bool {
   every clip: ClipId {
