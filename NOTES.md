@@ -1,10 +1,10 @@
 # Notes
 
 ## Open questions
-1. When room is short, should a replacement leave it for a waiting card? A replacement never waits
-   while a drive that has its clip and one with room for it are both idle. So an idle drive may give
-   its last room to a wiped card's clip just before a waiting card needs it, and that card is then
-   withheld. The alternative is to hold the room back, which leaves wiped footage short of a copy.
+1. With `--flat`, where should two clips of one fill go if they have the same name? Side by side,
+   one would overwrite the other, against rule 4. So for now both keep their numbered folders, and
+   the fill's other clips are side by side. The alternatives are to rename one, though names are to
+   be printed as given, or to refuse the shoot, though `--flat` is never to hold up a card.
 
 ## Rules that must always hold
 1. A card is wiped only if, at that moment, every clip on it has the required number of verified
@@ -12,8 +12,8 @@
 2. A damaged or unfinished copy never counts as verified, and nor does one whose drive hasn't itself
    read back every block with no unplugging.
 3. An old clearance never wipes a card that has been refilled.
-4. Different clips never overwrite each other, even with the same file name, and a verified copy is
-   never changed or erased. It's only lost if its drive fails.
+4. Different clips never overwrite each other, even with the same file name or with `--flat`, and a
+   verified copy is never changed or erased. It's only lost if its drive fails.
 5. With enough room, unplugged drives, failed drives and lost messages only delay a card, and every
    clip ends with its copies unless none is left to read. An interrupted copy that's still needed
    carries on from where it stopped. Room is enough when `copies` vehicles each have a drive that
@@ -29,6 +29,8 @@
    no progress, and counts only once it has been read back whole.
 10. A wiped card's clip is only started with speed that waiting cards leave unused, and then goes on.
     It never waits while a drive that has it and one that could take it are both idle.
+11. `--flat` only changes the paths in the location list, and never when a card is cleared or which
+    drives get a clip.
 
 ## Other rules
 - A verified copy still counts once its drive is unplugged, but not once it has failed.
@@ -72,7 +74,9 @@
 - An overtaken copy pauses, unless it's being read back. A read-back goes on until verified copies
   make it useless, and starts again if its own drive is unplugged.
 - Stations that haven't heard from each other yet may make a copy more than is required. It's kept.
-- Two clips in one fill may have the same name.
+- Two clips in one fill may have the same name. With `--flat`, both keep their numbered folders, and
+  so does a clip that's named like a folder that's kept, such as `002`. For this, clips' names are
+  compared as cards' names are, so case and dots at the end make no difference.
 - Names of stations, vehicles, drives and cards ignore case, surrounding spaces, the kind and number
   of spaces between words, and characters that can't be seen. Each is listed once. A card's or a
   clip's name has no slashes, and doesn't read as . or ..

@@ -76,7 +76,8 @@ With less, a card may be withheld, even if the drives have room to spare between
   then has only one vehicle to go to, and is marked DO NOT WIPE. Drives of 3,000 MB are enough.
 - A clip can't be split between drives, and the plan can miss a way to fit everything.
 - Stations that haven't heard from each other yet may spend room on an extra copy.
-- An idle drive may spend its room on a wiped card's clip just before a waiting card needs it.
+- An idle drive may spend its room on a wiped card's clip just before a waiting card needs it. It
+  holds none back, since that card's footage is still on the card, and a wiped clip's isn't.
 
 ## How it works
 There's no leader. Each station (src/station.stet) keeps a journal of its own cards and drives, and
