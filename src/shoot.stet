@@ -53,8 +53,8 @@ fn name_key(name: Str) -> Text {
   unicode.name_key(unicode.words(visible).join(" "))
 }
 
-// Windows also drops the dots and spaces from the end of a folder's name.
-fn folder_key(name: Str) -> Text { name_key(name).trim_end_chars(ascii_set(". ")) }
+// Windows also drops the dots and spaces from the end of a folder's name, or a file's.
+pub fn folder_key(name: Str) -> Text { name_key(name).trim_end_chars(ascii_set(". ")) }
 
 fn is_name(text: Str) -> Bool {
   not name_key(text).is_empty() and not text.chars.any(c => c.is_unsafe_to_print())
