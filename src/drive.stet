@@ -4,8 +4,8 @@ import ./footage { Block, Clip, ClipId, DriveId, VehicleId }
 
 pub data File { clip: Clip, blocks: List<Block> = [], is_verified: Bool = false }
 
-// Each clip has a folder of its own, which is named after its id. A file takes up its full size
-// from its first block on, so a copy that has begun can always finish.
+// A file goes by its clip's id, and the report gives each a path of its own. It takes up its full
+// size from its first block on, so a copy that has begun can always finish.
 pub type Drive {
   pub readonly id: DriveId,
   pub readonly vehicle: VehicleId,

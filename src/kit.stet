@@ -38,23 +38,26 @@ pub spec fn Kit.has_ids_in_order(self) -> Bool {
 pub fn Kit.drive(self, id: DriveId) -> read DriveInfo { @drives[Int(id)] }
 pub fn Kit.card(self, id: CardId) -> read CardInfo { @cards[Int(id)] }
 
-// Returns the folder that a clip has to itself, which is the same on every drive.
-pub fn Kit.folder(self, id: ClipId) -> Text {
-  "{@card(id.card).name}/fill-{id.fill}/{id.position.zero_pad(3)}"
+fn Kit.fill_folder(self, id: ClipId) -> Text { "{@card(id.card).name}/fill-{id.fill}" }
+
+// Returns a clip's numbered folder, which is the same on every drive. The timeline calls the clip
+// by this, even if its path leaves the number out.
+pub fn Kit.folder(self, id: ClipId) -> Text { "{@fill_folder(id)}/{id.position.zero_pad(3)}" }
+
+pub fn Kit.path(self, id: ClipId, name: Str, is_numbered: Bool = true) -> Text {
+  claim result == @spelled_path(id, name, is_numbered)
+
+  if is_numbered { "{@folder(id)}/{name}" } else { "{@fill_folder(id)}/{name}" }
 }
 
-pub fn Kit.path(self, id: ClipId, name: Str) -> Text {
-  claim result == @spelled_path(id, name)
-
-  "{@folder(id)}/{name}"
-}
-
-pub spec fn Kit.spelled_path(self, id: ClipId, name: [u8]) -> [u8] {
+pub spec fn Kit.spelled_path(self, id: ClipId, name: [u8], is_numbered: Bool) -> [u8] {
   opaque
   info = @cards.get(Int(id.card)) else return []
-  info.name
-    + "/"
-    + ("fill-" + signed_decimal(id.fill) + "/" + (zero_padded(id.position, 3) + "/" + name))
+  info.name + "/" + ("fill-" + signed_decimal(id.fill) + "/" + within_fill(id, name, is_numbered))
+}
+
+spec fn within_fill(id: ClipId, name: [u8], is_numbered: Bool) -> [u8] {
+  if is_numbered { zero_padded(id.position, 3) + "/" + name } else { name }
 }
 
 pub spec fn Kit.has_a_folder_for_each_card(self) -> Bool {
@@ -65,7 +68,7 @@ pub spec fn Kit.has_a_folder_for_each_card(self) -> Bool {
 pub proof fn paths_differ(equipment: Kit, a: ClipId, a_name: Str, b: ClipId, b_name: Str) {
   require equipment.has_a_folder_for_each_card(), a != b
   require 0 <= Int(a.card) < equipment.cards.size, 0 <= Int(b.card) < equipment.cards.size
-  claim equipment.spelled_path(a, a_name) != equipment.spelled_path(b, b_name)
+  claim equipment.spelled_path(a, a_name, true) != equipment.spelled_path(b, b_name, true)
 
   // Equal paths would have the same three folders, and each folder's name gives back part of the
   // id.

@@ -13,9 +13,14 @@ fn folder_slot(clip: Clip) -> Slot {
   Slot { card: clip.id.card, fill: clip.id.fill, key: clip.id.position.zero_pad(3) }
 }
 
+// Returns whether each clip goes in its numbered folder.
+pub fn numbered(clips: [Clip], is_flat: Bool) -> List<Bool> {
+  if is_flat { folders_needed(clips) } else { List.filled(clips.size, true) }
+}
+
 // Returns whether each clip has to keep its numbered folder, because another clip of its fill has
 // its name, or because a folder that's kept has.
-pub fn folders_needed(clips: [Clip]) -> List<Bool> {
+fn folders_needed(clips: [Clip]) -> List<Bool> {
   slots = clips.map(clip => file_slot(clip))
   var first_in = Map<Slot, Int>(), clashing = List<Int>()
   for at, slot in slots {

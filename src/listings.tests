@@ -10,7 +10,11 @@ pub fn dies(at: Int) -> Text { ", \"fails_at\": {at}" }
 pub fn out(at: Int, until: Int) -> Text { ", \"unplugged\": [\{\"at\": {at}, \"until\": {until}}]" }
 
 pub fn fill(sizes: [Int], shoot_seconds: Int = 0) -> Text {
-  clips: List<Text> = sizes.map(size => "\{\"name\": \"C0001.MP4\", \"megabytes\": {size}}")
+  named_fill(sizes.map(size => ("C0001.MP4", size)), shoot_seconds)
+}
+
+pub fn named_fill(files: [(Str, Int)], shoot_seconds: Int = 0) -> Text {
+  clips: List<Text> = files.map(((name, size)) => "\{\"name\": \"{name}\", \"megabytes\": {size}}")
   "\{\"shoot_seconds\": {shoot_seconds}, \"clips\": [{clips.join(", ")}]}"
 }
 

@@ -12,6 +12,7 @@ data Options {
   file: cli.FileOrDash,  // the shoot, in JSON, or - for standard input
   seed: Int = 1,         // chooses which messages are lost and which copies are damaged
   timeline: Bool,        // first print each copy, pause and wipe as it happened
+  flat: Bool,            // put a fill's clips side by side, unless their names clash
 }
 
 Options is cli.Cli { file as "SHOOT" }
@@ -26,7 +27,7 @@ fn main() -> u8 {
   script = shoot.parse(source) catch e { return complain(2, e.message) }
   result = simulation.run(script, options.seed)
   timeline = if options.timeline { report.timeline(script.kit, result) } else { "" }
-  io.write_stdout(timeline + report.summary(script, result)) catch e {
+  io.write_stdout(timeline + report.summary(script, result, options.flat)) catch e {
     return complain(3, "the output is incomplete: {e}")
   }
 

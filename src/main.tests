@@ -1,6 +1,6 @@
 // These tests run the real main on a simulated machine.
 import server/scenarios { CommandResult, run_command }
-import ./listings { card, card_a, dies, drive, fill, listing, out }
+import ./listings { card, card_a, dies, drive, fill, listing, named_fill, out }
 
 const music_video: [u8] = embed "../examples/music-video.json"
 
@@ -515,5 +515,177 @@ test "a waiting card gets a spare drive before a wiped one does" with scenarios 
   with_tool(() => {
     expect run_with(drives, [card_a(), card("B", [fill([5010], shoot_seconds: 700)])])
       == CommandResult { exit_code: 0, stdout }
+  })
+}
+
+fn red_and_blue_drives() -> List<Text> { [drive("red", "van"), drive("blue", "car")] }
+
+test "--flat leaves out the numbered folders, and nothing else" with scenarios {
+  flat = """
+    Wipe clearances
+    card  fill  clips  handed in  verdict
+    A        1      2    0:00:00  cleared and wiped at 0:05:00
+    A        2      1    0:15:00  cleared and wiped at 0:15:40
+    B        1      1    0:33:20  cleared and wiped at 0:34:40
+
+    Clip locations
+    path on each drive          MB  verified on
+    A/fill-1/C0001.MP4      10,025  red (van), blue (car)
+    A/fill-1/C0002.MP4       5,010  red (van), blue (car)
+    A/fill-2/C0003.MP4       2,010  red (van), blue (car)
+    B/fill-1/B001_0107.MOV   4,010  red (van), blue (car)
+
+    Messages: 3 sent, 0 lost
+
+    """
+
+  numbered = """
+    Wipe clearances
+    card  fill  clips  handed in  verdict
+    A        1      2    0:00:00  cleared and wiped at 0:05:00
+    A        2      1    0:15:00  cleared and wiped at 0:15:40
+    B        1      1    0:33:20  cleared and wiped at 0:34:40
+
+    Clip locations
+    path on each drive              MB  verified on
+    A/fill-1/001/C0001.MP4      10,025  red (van), blue (car)
+    A/fill-1/002/C0002.MP4       5,010  red (van), blue (car)
+    A/fill-2/001/C0003.MP4       2,010  red (van), blue (car)
+    B/fill-1/001/B001_0107.MOV   4,010  red (van), blue (car)
+
+    Messages: 3 sent, 0 lost
+
+    """
+
+  first = named_fill([("C0001.MP4", 10_025), ("C0002.MP4", 5010)])
+  cards = [
+    card("A", [first, named_fill([("C0003.MP4", 2010)], shoot_seconds: 600)]),
+    card("B", [named_fill([("B001_0107.MOV", 4010)], shoot_seconds: 2000)]),
+  ]
+
+  with_tool(() => {
+    scenarios.write_file("shoot.json", listing(red_and_blue_drives(), cards))
+    expect run_command("shoot.json --flat") == CommandResult { exit_code: 0, stdout: flat }
+    expect run_command("shoot.json") == CommandResult { exit_code: 0, stdout: numbered }
+  })
+}
+
+test "--flat goes with the other options, and the timeline keeps its numbers" with scenarios {
+  stdout = """
+    Timeline
+    0:00:00  card A is handed in with fill 1
+    0:00:00  red copies A/fill-1/001 from card A
+    0:00:00  blue copies A/fill-1/001 from card A
+    0:01:40  red reads back A/fill-1/001
+    0:01:40  blue reads back A/fill-1/001
+    0:03:20  red has verified A/fill-1/001
+    0:03:20  blue has verified A/fill-1/001
+    0:03:20  card A is cleared and wiped
+
+    Wipe clearances
+    card  fill  clips  handed in  verdict
+    A        1      1    0:00:00  cleared and wiped at 0:03:20
+
+    Clip locations
+    path on each drive      MB  verified on
+    A/fill-1/C0001.MP4  10,025  red (van), blue (car)
+
+    Messages: 1 sent, 0 lost
+
+    """
+
+  line = each("--flat shoot.json --timeline --seed 7", "--seed 7 --timeline --flat shoot.json")
+  with_tool(() => {
+    scenarios.write_file("shoot.json", listing(red_and_blue_drives(), [card_a()]))
+    expect run_command(line) == CommandResult { exit_code: 0, stdout }
+    expect run_command("--help").stdout.contains("--flat")
+  })
+}
+
+test "--flat keeps the order of the rows" with scenarios {
+  stdout = """
+    Wipe clearances
+    card  fill  clips  handed in  verdict
+    A        1      0    0:00:00  cleared and wiped at 0:00:00
+    A        2      3    0:01:00  cleared and wiped at 0:03:22
+
+    Clip locations
+    path on each drive     MB  verified on
+    A/fill-2/z.mov      5,010  red (van), blue (car)
+    A/fill-2/b 2.mov    2,010  red (van), blue (car)
+    A/fill-2/a.wav        110  red (van), blue (car)
+
+    Messages: 2 sent, 0 lost
+
+    """
+
+  second = named_fill([("z.mov", 5010), ("b 2.mov", 2010), ("a.wav", 110)], shoot_seconds: 60)
+  with_tool(() => {
+    expect run_with(red_and_blue_drives(), [card("A", [fill([]), second])], " --flat")
+      == CommandResult { exit_code: 0, stdout }
+  })
+}
+
+test "--flat shortens the path of a clip that's short of copies" with scenarios {
+  stdout = """
+    Wipe clearances
+    card   fill  clips  handed in  verdict
+    Cam A     1      2    0:00:00  DO NOT WIPE: 1 clip is short of copies
+
+    Clip locations
+    path on each drive                       MB  verified on
+    Cam A/fill-1/wide shot, take 1.braw  10,025  red (van); needs 1 more, but blue has no room
+    Cam A/fill-1/close.braw               5,010  red (van), blue (car)
+
+    Messages: 0 sent, 0 lost
+
+    """
+
+  drives = [drive("red", "van"), drive("blue", "car").replace("100000", "6000")]
+  clips = named_fill([("wide shot, take 1.braw", 10_025), ("close.braw", 5010)])
+  with_tool(() => {
+    expect run_with(drives, [card("Cam A", [clips])], " --flat")
+      == CommandResult { exit_code: 1, stdout }
+  })
+}
+
+test "--flat shortens the path of a clip that's lost" with scenarios {
+  stdout = """
+    Wipe clearances
+    card  fill  clips  handed in  verdict
+    A        1      1    0:00:00  cleared and wiped at 0:03:20
+
+    Clip locations
+    path on each drive      MB  verified on
+    A/fill-1/C0001.MP4  10,025  LOST
+
+    Failed drives
+    red failed at 0:10:00 with 1 clip: 0 short of copies, 1 lost
+    blue failed at 0:10:50 with 1 clip: 0 short of copies, 1 lost
+
+    Messages: 1 sent, 0 lost
+
+    """
+
+  drives = [drive("red", "van", dies(600)), drive("blue", "car", dies(650))]
+  with_tool(() => {
+    expect run_with(drives, options: " --flat") == CommandResult { exit_code: 1, stdout }
+  })
+}
+
+test "with --flat, clips that would overwrite each other keep their folders" with scenarios {
+  locations = """
+    path on each drive      MB  verified on
+    A/fill-1/001/C0001.MP4  10  red (van), blue (car)
+    A/fill-1/C0002.MP4      20  red (van), blue (car)
+    A/fill-1/003/c0001.mp4  30  red (van), blue (car)
+    A/fill-1/004/003        40  red (van), blue (car)
+    A/fill-2/C0001.MP4      50  red (van), blue (car)
+    """
+
+  first = named_fill([("C0001.MP4", 10), ("C0002.MP4", 20), ("c0001.mp4", 30), ("003", 40)])
+  with_tool(() => {
+    result = run_with(red_and_blue_drives(), [card("A", [first, fill([50])])], " --flat")
+    expect result.exit_code == 0 and result.stdout.contains("\n{locations}\n\n")
   })
 }

@@ -4,17 +4,18 @@ import ./board { Device, Job }
 import ./clearance
 import ./footage { Clip, ClipId, DriveId }
 import ./kit { DriveInfo, Kit }
+import ./layout
 import ./shoot { Shoot }
 import ./simulation { FillHistory, Note, Run }
 
-pub fn summary(script: Shoot, result: Run) -> Text {
+pub fn summary(script: Shoot, result: Run, is_flat: Bool = false) -> Text {
   proved require script.kit.has_ids_in_order() and script.kit.has_a_folder_for_each_card()
   proved require result.numbers_clips_in_order(script.kit)
 
   messages = "{result.wire.sent.with_commas()} sent, {result.wire.lost.with_commas()} lost"
   var sections: List<Text> = [
     "Wipe clearances\n{clearances(script, result)}",
-    "Clip locations\n{locations(script.kit, result)}",
+    "Clip locations\n{locations(script.kit, result, is_flat)}",
   ]
 
   failures = failed_drives(script.kit, result)
@@ -49,16 +50,16 @@ fn verdict_on(history: FillHistory, equipment: Kit, result: Run) -> Text {
   "DO NOT WIPE: {short.with_noun("clip is", "clips are")} short of copies"
 }
 
-fn locations(equipment: Kit, outcome: Run) -> Text {
+fn locations(equipment: Kit, outcome: Run, is_flat: Bool) -> Text {
   proved require equipment.has_ids_in_order() and equipment.has_a_folder_for_each_card()
   proved require outcome.numbers_clips_in_order(equipment)
 
   var rows: List<List<Text>> = [["path on each drive", "MB", "verified on"]]
-  rows.append(location_rows(equipment, outcome))
+  rows.append(location_rows(equipment, outcome, is_flat))
   unicode.format_table(rows, [:left, :right])
 }
 
-fn location_rows(equipment: Kit, outcome: Run) -> List<List<Text>> {
+fn location_rows(equipment: Kit, outcome: Run, is_flat: Bool) -> List<List<Text>> {
   proved require equipment.has_ids_in_order() and equipment.has_a_folder_for_each_card()
   proved require outcome.numbers_clips_in_order(equipment)
 
@@ -66,7 +67,8 @@ fn location_rows(equipment: Kit, outcome: Run) -> List<List<Text>> {
   claim result.size == clips_shot(equipment, outcome).size
   claim every at, clip in clips_shot(equipment, outcome) {
     result[at] is [path, _, found]
-      and path == equipment.path(clip.id, clip.name)
+      and (path == equipment.path(clip.id, clip.name)
+        or is_flat and path == equipment.path(clip.id, clip.name, is_numbered: false))
       and locates(found, clip, equipment, outcome)
   }
 
@@ -74,19 +76,20 @@ fn location_rows(equipment: Kit, outcome: Run) -> List<List<Text>> {
   claim result.all_distinct(row => row.first())
 
   clips = clips_shot(equipment, outcome)
+  is_numbered = layout.numbered(clips, is_flat)
   prove every i in 0..clips.size {
     every j in 0..i {
-      equipment.spelled_path(clips[i].id, clips[i].name)
-        != equipment.spelled_path(clips[j].id, clips[j].name)
+      equipment.spelled_path(clips[i].id, clips[i].name, true)
+        != equipment.spelled_path(clips[j].id, clips[j].name, true)
     }
   } by {
     kit.paths_differ(equipment, clips[i].id, clips[i].name, clips[j].id, clips[j].name)
   }
 
-  clips.map(clip => [
-    equipment.path(clip.id, clip.name),
-    clip.megabytes.with_commas(),
-    whereabouts(clip, equipment, outcome),
+  List.filled_by(clips.size, at => [
+    equipment.path(clips[at].id, clips[at].name, is_numbered[at]),
+    clips[at].megabytes.with_commas(),
+    whereabouts(clips[at], equipment, outcome),
   ])
 }
 

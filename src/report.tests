@@ -64,7 +64,7 @@ fn as_stored(folder: Str) -> Text {
 
 fn expect_a_folder_for_each_clip(cards: [Text], clips: [Text]) {
   script = shoot.parse(listing(cards, clips))
-  printed = locations(script.kit, simulation.run(script, seed: 1))
+  printed = locations(script.kit, simulation.run(script, seed: 1), is_flat: false)
   lines = printed.lines()[1..]
   expect lines.size == cards.size * 2 * clips.size
 
