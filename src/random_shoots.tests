@@ -285,6 +285,23 @@ fn expect_true_report(script: Shoot, result: Run) {
     == result.fills.sum(histories => histories.size) - still_full
 }
 
+fn words_of(line: Str) -> List<Text> { line.words().map(word => Text(word)) }
+
+// Apart from the columns' widths, all that changes is the path of a clip with a name of its own.
+fn expect_only_shorter_paths_if_flat(script: Shoot, result: Run) {
+  var expected = report.summary(script, result)
+  for history in result.fills.flat_map(histories => histories) {
+    for clip in history.fill.clips {
+      if history.fill.clips.count(other => other.name == clip.name) > 1 { continue }
+      folder = "card{Int(clip.id.card)}/fill-{clip.id.fill}/"
+      expected = expected.replace("{folder}00{clip.id.position}/", folder)
+    }
+  }
+
+  flat = report.summary(script, result, is_flat: true)
+  expect flat.lines().map(words_of) == expected.lines().map(words_of)
+}
+
 fn run_and_check(script: Shoot, seed: Int) -> Run {
   result = simulation.run(script, seed)
   expect_no_early_wipe(script, result)
@@ -293,6 +310,7 @@ fn run_and_check(script: Shoot, seed: Int) -> Run {
   expect_tidy_drives(script, result)
   expect_silence_after_failures(script, result)
   expect_true_report(script, result)
+  expect_only_shorter_paths_if_flat(script, result)
   result
 }
 

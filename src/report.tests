@@ -98,6 +98,30 @@ test "odd names are printed as they were given, and no two clips share a folder"
   }
 }
 
+test "with --flat, odd names are printed as given, and no clip is in another's way" (seed: Int) {
+  var rng = random.new(seed)
+  var clips = List.filled_by(3, _ => odd_name(edit rng))
+  for _ in 0..3 {
+    near = if rng.chance(0.5) { clips[rng.below(clips.size)] } else { "00{1 + rng.below(6)}" }
+    clips.insert(rng.below(clips.size), near + ["", ".", " ", odd_name(edit rng)][rng.below(4)])
+  }
+
+  clips.retain(name => is_allowed(name))
+  script = shoot.parse(listing(["A"], clips))
+  lines = locations(script.kit, simulation.run(script, seed: 1), is_flat: true).lines()[1..]
+  expect lines.size == 2 * clips.size
+
+  // A file can't be stored under the name of another, or of a folder.
+  var stored = Set<(Int, Text)>()
+  for at, line in lines {
+    fill = at / clips.size + 1
+    rest = line.strip_prefix("A/fill-{fill}/") else panic("it's in its fill's folder")
+    (name, number) = (clips[at % clips.size], "00{at % clips.size + 1}")
+    expect rest.trim_prefix("{number}/").strip_prefix(name)?.trim() == "7  red (van), blue (car)"
+    expect stored.add((fill, as_stored(if rest.has('/') { number } else { name })))
+  }
+}
+
 test "a card can't have a name that would print, or be stored, as another's" {
   for twin in forbidden.map(piece => "é{piece}") + ["É", " é", "é\u{A0}", "e\u{301}"] {
     expect shoot.parse(listing(["é", twin], ["C1.MP4"])) fails shoot.InvalidShoot { .. }
