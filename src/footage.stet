@@ -19,8 +19,11 @@ pub type Block = u64
 // fill's clips are both counted from 1.
 pub data ClipId { card: CardId, fill: Int, position: Int }
 
+// With a slash, a name could spell another clip's path.
+pub type ClipName = Text where not it.has('/')
+
 // The checksum is the one that the camera wrote beside the clip.
-pub data Clip { id: ClipId, name: Text, megabytes: ClipSize, checksum: u64 }
+pub data Clip { id: ClipId, name: ClipName, megabytes: ClipSize, checksum: u64 }
 
 // All that's on a card between one wipe and the next.
 pub data Fill { card: CardId, number: Int, clips: List<Clip> }

@@ -64,16 +64,27 @@ pub spec fn Kit.has_a_folder_for_each_card(self) -> Bool {
   @cards.all_distinct(info => info.name) and every info in @cards { not info.name.has('/') }
 }
 
-// Different clips have different paths, whatever they and their cards are called.
-pub proof fn paths_differ(equipment: Kit, a: ClipId, a_name: Str, b: ClipId, b_name: Str) {
+// Different clips have different paths, whatever they and their cards are called, unless two of one
+// fill have the same name and neither is in its numbered folder.
+pub proof fn paths_differ(
+  equipment: Kit,
+  a: ClipId,
+  a_name: Str,
+  is_a_numbered: Bool,
+  b: ClipId,
+  b_name: Str,
+  is_b_numbered: Bool,
+) {
   require equipment.has_a_folder_for_each_card(), a != b
   require 0 <= Int(a.card) < equipment.cards.size, 0 <= Int(b.card) < equipment.cards.size
-  claim equipment.spelled_path(a, a_name, true) != equipment.spelled_path(b, b_name, true)
+  require not a_name.has('/'), not b_name.has('/')
+  require is_a_numbered or is_b_numbered or a.card != b.card or a.fill != b.fill or a_name != b_name
+  claim equipment.spelled_path(a, a_name, is_a_numbered)
+    != equipment.spelled_path(b, b_name, is_b_numbered)
 
-  // Equal paths would have the same three folders, and each folder's name gives back part of the
-  // id.
-  a_file = zero_padded(a.position, 3) + "/" + a_name
-  b_file = zero_padded(b.position, 3) + "/" + b_name
+  // Equal paths would have the same folders, and each folder's name gives back part of the id.
+  a_file = within_fill(a, a_name, is_a_numbered)
+  b_file = within_fill(b, b_name, is_b_numbered)
   a_fill = "fill-" + signed_decimal(a.fill)
   b_fill = "fill-" + signed_decimal(b.fill)
   splits_at_first_slash(
@@ -84,7 +95,7 @@ pub proof fn paths_differ(equipment: Kit, a: ClipId, a_name: Str, b: ClipId, b_n
   )
   splits_at_first_slash(a_fill, a_file, b_fill, b_file)  // The fills' folders match.
 
-  // So do the clips' folders.
+  // So do the clips' folders, if they have any.
   splits_at_first_slash(zero_padded(a.position, 3), a_name, zero_padded(b.position, 3), b_name)
   distinct_ints_print_differently(a.fill, b.fill)  // So the fills are the same.
   int_reads_back(a.position, 3)                    // One folder's name gives back its position.

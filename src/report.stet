@@ -67,8 +67,11 @@ fn location_rows(equipment: Kit, outcome: Run, is_flat: Bool) -> List<List<Text>
   claim result.size == clips_shot(equipment, outcome).size
   claim every at, clip in clips_shot(equipment, outcome) {
     result[at] is [path, _, found]
-      and (path == equipment.path(clip.id, clip.name)
-        or is_flat and path == equipment.path(clip.id, clip.name, is_numbered: false))
+      and path == equipment.path(
+        clip.id,
+        clip.name,
+        layout.numbered(clips_shot(equipment, outcome), is_flat)[at],
+      )
       and locates(found, clip, equipment, outcome)
   }
 
@@ -79,11 +82,19 @@ fn location_rows(equipment: Kit, outcome: Run, is_flat: Bool) -> List<List<Text>
   is_numbered = layout.numbered(clips, is_flat)
   prove every i in 0..clips.size {
     every j in 0..i {
-      equipment.spelled_path(clips[i].id, clips[i].name, true)
-        != equipment.spelled_path(clips[j].id, clips[j].name, true)
+      equipment.spelled_path(clips[i].id, clips[i].name, is_numbered[i])
+        != equipment.spelled_path(clips[j].id, clips[j].name, is_numbered[j])
     }
   } by {
-    kit.paths_differ(equipment, clips[i].id, clips[i].name, clips[j].id, clips[j].name)
+    kit.paths_differ(
+      equipment,
+      clips[i].id,
+      clips[i].name,
+      is_numbered[i],
+      clips[j].id,
+      clips[j].name,
+      is_numbered[j],
+    )
   }
 
   List.filled_by(clips.size, at => [
