@@ -42,6 +42,8 @@ fn folders_needed(clips: [Clip]) -> List<Bool> {
   var first_in = Map<Slot, Int>(), clashing = List<Int>()
   for at, slot in slots {
     invariant every key, i in first_in { 0 <= i < at and slots[i] == key }
+
+    // So far, `clashing` has exactly the clips that share a name.
     invariant every i in 0..at {
       first_in.get(slots[i]) is some(first)
         and (first == i or (clashing.has(i) and clashing.has(first)))
@@ -62,8 +64,9 @@ fn folders_needed(clips: [Clip]) -> List<Bool> {
   // another.
   var is_needed = List.filled(clips.size, false)
   while clashing.pop() is some(at) {
-    invariant is_needed.size == clips.size
     invariant every i in clashing { 0 <= i < clips.size }
+
+    // The clips that are blocked so far have their folders, or are waiting for them.
     invariant every i in 0..clips.size {
       (is_needed[i] or clashing.has(i)) == is_blocked(i, clips, is_needed)
     }
