@@ -27,6 +27,29 @@ prints
 file and seed always give the same output. It exits with 0 if all is safe, 1 if a card is marked DO
 NOT WIPE or a clip ends short of copies or lost, 2 for bad input, and 3 if the output was lost.
 
+## Clips side by side
+`--flat` leaves out the numbered folders, so that a fill's clips are together for the edit. It only
+changes the paths in `Clip locations`, and the timeline still calls a clip `A/fill-1/002`.
+
+    tmp/main examples/music-video.json --flat
+
+lists
+
+    path on each drive      MB  verified on
+    A/fill-1/C0001.MP4  18,000  red (van), blue (car)
+    A/fill-1/C0002.MP4   9,500  red (van), blue (car)
+    A/fill-2/C0001.MP4  12,000  red (van), blue (car)
+    B/fill-1/C0001.MP4   4,200  red (van), blue (car)
+
+Clips of one fill that have the same name keep their numbered folders, since one would overwrite the
+other. Case, spacing, characters that can't be seen and dots at the end make no difference to that.
+A clip that's named like a folder that's kept, such as `003` here, keeps its own too:
+
+    A/fill-1/001/C0001.MP4
+    A/fill-1/C0002.MP4
+    A/fill-1/003/c0001.mp4
+    A/fill-1/004/003
+
 ## The shoot file
 It's JSON, as in [examples/music-video.json](examples/music-video.json). Sizes are in whole
 megabytes, and speeds in megabytes a second.
@@ -150,8 +173,11 @@ finishes, and not that a card is ever cleared.
 **The location list is exact** (src/report.stet).
 - It has one row for each clip that was shot, which is made from exactly the drives that hold a
   verified copy and haven't failed. It's `LOST` if there are none and its card was wiped. No two
-  rows have the same path, whatever the cards and clips are called. Spelling out those drives' names
-  and laying out the table are only tested.
+  rows have the same path, whatever the cards and clips are called, with or without `--flat`.
+  Spelling out those drives' names and laying out the table are only tested.
+- With `--flat`, a clip is in its numbered folder exactly if another clip of its fill, or a folder
+  that's kept there, has its name (src/layout.stet). Without it, every clip is. Which spellings
+  count as one name is only tested.
 - Paths are compared byte for byte, so two may look alike, as with a Latin A and a Greek one.
 
 ## What's checked on every run
@@ -175,6 +201,10 @@ On random shoots in which drives fail: that a clip only ends short if there's no
 nowhere to write, that the timeline says no more of a failed drive, and that `Failed drives` matches
 a slow count. With prompt messages: that a replacement never waits while its two drives are idle,
 and is overtaken like any other copy. With one station: that it only starts with unused speed.
+
+With `--flat`, on random shoots: that the report is the same but for the paths. On random names:
+that no clip would be stored under another's name or a folder's, and that the folders that are kept
+are those of a slow model.
 
 On examples: resuming, also after giving way on stale news; relaying; how soon cards come back; that
 the simulator shoots the listed clips and unplugs drives at the listed times; the rest of reading
