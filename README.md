@@ -124,61 +124,66 @@ shows a pause and a resume.
 
 ## What's proved
 These hold for every shoot and every fault. They say that nothing wrong happens in a run that
-finishes, and not that a card is ever cleared.
+finishes, and not that a card is ever cleared, or how soon.
+
+The proofs leave out some steps at either end, which are only tested:
+- that the simulator shoots the listed clips, and unplugs and fails drives at the listed times
+- which spellings count as one name, for vehicles, cards and clips alike
+- the printed verdicts, the "needs 1 more" beside a short clip, `Failed drives` and the exit code
 
 **No card is wiped too soon** (src/simulation_rules.stet).
 - Footage only leaves a card if, at that moment, each clip is verified in `copies` different
-  vehicles on drives that haven't failed. That goes by what the drives hold, and by the `copies` and
-  vehicles that were read from the file. The crew only refuses a clearance for a lost copy if a
-  drive that it names has failed.
-- At the end of a run, each fill that was shot is still on its card, or else each of its clips is
-  verified in that many vehicles, counting what failed drives held. So with no failure, no footage
-  is lost. That lost copies are replaced is only tested.
-- Every receipt that a station holds is for a verified copy that's still on its drive, unless that
-  has failed, and names the vehicle that's listed for that drive. News of a failure takes that
-  drive's receipts off a station's board, and no others.
-- A station's clearance is for the crew's `copies`, and for the fill that it was last told is in its
-  reader. It has receipts from that many vehicles for each clip.
+  vehicles, on drives that haven't failed. That goes by what the drives really hold. A drive that's
+  unplugged still counts, even if it never comes back.
+- At the end of a run, each fill that was shot is still on its card, or else each of its clips has
+  been verified in that many vehicles. So if no drive fails, no footage is lost. That a failed
+  drive's copies are replaced is only tested.
+- A station only believes in copies that were really verified, and puts each in its drive's listed
+  vehicle. When it hears of a failure, it stops counting that drive's copies, and no others.
+- A station only clears the fill that's in its reader, and only once it knows of verified copies of
+  each clip in `copies` vehicles. The crew only refuses that as short of copies if one of those
+  drives has failed.
 - A card is wiped only by a clearance for exactly what it holds now. One for an earlier fill or
   another card is refused.
 
 **A verified copy is a good one** (src/drive.stet).
-- A drive gives a receipt exactly when it has itself read back every block, in order and with no
-  unplugging since the first, and the copy is whole and has the camera's checksum. No other code can
-  make one. The proofs go by that checksum, and don't show that damage always changes it.
+- A copy passes exactly if it's whole and has the camera's checksum, and its own drive has read back
+  every block, in order and with no unplugging since the first. That damage changes the checksum is
+  only tested.
 - Writing, verifying or erasing one clip leaves all others on the drive alone, whatever their names,
   and a verified copy never changes.
 
-**Overtaking costs no copy** (src/giving_way.stet, src/station_rules.stet).
-- On any one station's board, a clip's running copies never all give way, unless verified copies
-  have made them useless. For each that gives way, the verified ones and those that go on are in its
-  vehicle, or in `copies` vehicles. Stations with different news can still all pause for a while.
-- A station erases a copy only if it has just been found damaged, or if verified copies are in its
-  vehicle or in `copies` vehicles, as far as its board shows. A good copy is never reported as
-  damaged.
+**A station doesn't give up a copy that it knows is needed** (src/giving_way.stet,
+src/station_rules.stet).
+- By any one station's news, a clip's running copies never all give way to each other. One only
+  gives way if the verified copies and those that go on are in its vehicle, or in `copies` vehicles.
+  Stations with different news can still all pause for a while.
+- A station only erases a copy that has just been found damaged, or that verified copies have made
+  useless, by being in its vehicle or in `copies` vehicles. A good copy is never found damaged.
+- Both go by the station's news, so it may count on a drive that has just failed, and erase what
+  was the last copy of a wiped clip. That overtaking leaves room for later clips is only tested.
 
-**A change of source is to a good one** (src/overtaking.stet).
-- The new source that's chosen is the clip's card, or a drive that the station has a receipt from,
-  and is in as far as the station knows. Nothing else about the job changes, so it keeps its
-  progress. When a station changes source is only tested, and what's really read and written is
-  checked on every run.
+**A copy only changes to a good source** (src/overtaking.stet).
+- The new source is the clip's card or a verified copy, and is plugged in as far as the station
+  knows. The copy keeps its progress. When a station changes source is only tested, and what's
+  really read and written is checked on every run.
 
-**News arrives whole and in order** (src/station_rules.stet, src/simulation_rules.stet).
-- However messages are lost, repeated or delayed, an excerpt that arrives brings its reader up to
-  its end, with no entry skipped or read twice. No station takes a peer to have read more than it
-  has.
-- A station confirms all news. While a peer is behind, it keeps its timer set, and sends all that
-  the peer lacks each time that it rings.
+**News is read whole and in order** (src/station_rules.stet, src/simulation_rules.stet).
+- However messages are lost, repeated or delayed, a station reads another's news in order, with
+  nothing skipped or read twice. It never takes another to have read more than it has.
+- A station confirms all news that it gets, and keeps resending its own until that's confirmed.
 
-**The location list is exact** (src/report.stet).
-- It has one row for each clip that was shot, which is made from exactly the drives that hold a
-  verified copy and haven't failed. It's `LOST` if there are none and its card was wiped. No two
-  rows have the same path, whatever the cards and clips are called, with or without `--flat`.
-  Spelling out those drives' names and laying out the table are only tested.
-- With `--flat`, a clip is in its numbered folder exactly if another clip of its fill, or a folder
-  that's kept there, has its name (src/layout.stet). Without it, every clip is. Which spellings
-  count as one name is only tested.
-- Paths are compared byte for byte, so two may look alike, as with a Latin A and a Greek one.
+**The location list names just the verified copies** (src/report.stet, src/layout.stet).
+- It has one row for each clip that was shot, made from exactly the drives that hold a verified copy
+  and haven't failed. Spelling out their names and laying out the table are only tested.
+- A clip is only `LOST` if there's no such drive. It's `LOST` whenever there's none and its card was
+  wiped, but looking up whether it was wiped is only tested.
+- No two rows have the same path, whatever the cards and clips are called, with or without `--flat`.
+  That compares them byte for byte, so two may look alike, as with a Latin A and a Greek one. That
+  a drive which ignores case would keep them apart too is only tested.
+- With `--flat`, a clip is in its numbered folder exactly if its name clashes with another clip of
+  its fill, or with a folder that's kept there. What counts as a clash is only tested. Without
+  `--flat`, every clip is in its folder.
 
 ## What's checked on every run
 At each wipe, the simulator compares the drives' real contents with the footage, trusting no
@@ -190,12 +195,13 @@ drive that's out, writes or reads back out of order, or asks for a receipt too s
 On random shoots with every kind of fault: that every card is cleared if there's enough room, that a
 card is withheld only when no drive can take a missing copy, that stations agree on a plan, and that
 the printed verdicts and locations match the cards and drives. On random shoots with prompt
-messages: that no card waits on a copy that another source, or a drive with speed and room to spare,
-could finish in under half the time, and that a lone copy otherwise keeps its source and is left to
-finish. Where copies share a card or a drive, that half is an estimate. On random odd names: that
-each is printed as it was given, that no two folders differ only in case or in dots and spaces at
-the end, and that odd spaces and invisible characters can't make one vehicle pass for two. On random
-blocks: that a change to one changes the checksum.
+messages: that no card waits on a running copy that another source, or a drive with speed and room
+to spare, could finish in under half the time, and that a lone copy otherwise keeps its source and
+is left to finish. Where copies share a card or a drive, that half is an estimate. That test leaves
+out copies that are paused or not yet begun, and a card can wait far longer on those (REVIEWS.md).
+On random odd names: that each is printed as it was given, that no two folders differ only in case
+or in dots and spaces at the end, and that odd spaces and invisible characters can't make one
+vehicle pass for two. On random blocks: that a change to one changes the checksum.
 
 On random shoots in which drives fail: that a clip only ends short if there's nothing to read or
 nowhere to write, that the timeline says no more of a failed drive, and that `Failed drives` matches
