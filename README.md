@@ -189,7 +189,7 @@ src/station_rules.stet).
 At each wipe, the simulator compares the drives' real contents with the footage, trusting no
 checksum, and stops if any clip is in fewer vehicles than the crew asked for, leaving out failed
 drives. It also stops if a station overfills a drive, relays from an unverified copy, erases from a
-drive that's out, writes or reads back out of order, or asks for a receipt too soon.
+drive that's out, writes or reads back out of order, or tries to verify a copy too soon.
 
 ## What's only tested
 On random shoots with every kind of fault: that every card is cleared if there's enough room, that a
