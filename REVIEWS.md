@@ -1,5 +1,89 @@
 # Reviews
 
+## 2027-01-07, second review, of 0477d93
+Two more bugs about time, and a trifle. I found no unsafe wipe, wrong location or panic in a run.
+The code hasn't changed since the first review, which is below, so its bugs and gaps still stand.
+
+### What I tried
+- 110,000 drawn shoots with knocks, failures and damage, about half with late or lost messages and
+  10,000 with tight room, replayed for what the first checker left out. No copy beat its devices'
+  speeds or was erased without cause (leaving out gap 4), no replacement waited a minute between
+  idle drives, and each "needs 1 more", "has no room" and "is unplugged" was true.
+- 40,000 shoots in which up to seven slow cards share a drive, timing each relay. That found bug 1.
+- 16,000 shoots run again with each drive left out. No drive doubled a card's wait, except with
+  small clips and late messages.
+- Cards of 30,000 frames with bad networks, 2,000 knocks or 12 stations, and one of 200,000. Looking
+  at when the card came back, and not just at how long the simulator took, found bug 2.
+- 5,000 shoots against a build from before `--flat`. Without it, the output was the same byte for
+  byte, and with it, only the paths changed.
+- The command line, links, a folder, pipes, its own output as input, UTF-16, closed and full
+  outputs, and names in other languages.
+
+### Bug 1: a card waits on a crawling relay, though the idle card is three times as fast
+Seven slow cards are being copied to red when blue needs its last clip. There are no faults.
+
+    python3 -c 'import json; print(json.dumps({
+      "stations": ["cart"], "vehicles": ["van", "car"],
+      "drives": [
+        {"name": "red", "station": "cart", "vehicle": "van", "megabytes": 2000000, "speed": 500},
+        {"name": "blue", "station": "cart", "vehicle": "car", "megabytes": 2000000, "speed": 200}],
+      "cards": [{"name": "A", "station": "cart", "speed": 900, "fills": [{"clips": [
+        {"name": "a", "megabytes": 100000}, {"name": "b", "megabytes": 100000}]}]}]
+        + [{"name": c, "station": "cart", "speed": 80, "fills": [{"shoot_seconds": 900, "clips": [
+          {"name": "c", "megabytes": 120000}]}]} for c in "BCDEFGH"]}))' | tmp/main - --timeline
+
+**Right:** A is cleared at about 0:33:20. From 0:16:40, blue has only this copy to make, and nothing
+is reading card A, which could supply it in 500 seconds. Red takes 1,600. NOTES.md's rule 7 and
+README.md both say that a copy changes source if that would take under half the time. They call the
+times estimates, but ones that allow for other copies on the same drives, and here those were all
+running before the relay began. Changing source would also have left more of red to the other cards.
+
+**It did:** relayed the whole clip from red, and cleared A at 0:51:40.
+
+    0:16:40  blue copies A/fill-1/001 from red
+    0:43:20  blue reads back A/fill-1/001
+    0:51:40  blue has verified A/fill-1/001
+
+Of 20,000 drawn shoots of this shape, 179 had a relay that took over twice as long as the idle card
+would have. The worst took 3.5 times as long, and four slow cards were enough.
+
+### Bug 2: with late messages, a card of frames takes hours while both drives are mostly idle
+This is the card of test/frames.sh, with one drive in each of two vehicles, and no message lost:
+
+    python3 -c 'import json; print(json.dumps({
+      "stations": ["cart", "truck"], "vehicles": ["van", "car"], "faults": {"max_delay_ms": 15000},
+      "drives": [
+        {"name": "red", "station": "cart", "vehicle": "van", "megabytes": 500000, "speed": 400},
+        {"name": "blue", "station": "truck", "vehicle": "car", "megabytes": 500000, "speed": 400}],
+      "cards": [{"name": "A", "station": "cart", "speed": 200, "fills": [{"clips": [
+        {"name": f"{n}.DNG", "megabytes": 5 + n % 3} for n in range(30000)]}]}]}))' | tmp/main -
+
+**Right:** A is cleared within about 40 minutes. With prompt messages it takes 0:23:48. Each drive
+needs every frame, so the stations have nothing to agree on, and even with no relays at all, the
+card could be read twice in 30 minutes. The same footage as one clip takes 0:37:30 with prompt
+messages, and 0:37:39 with these. SPEC.md asks for transfers that free cards soonest, and rule 7
+says that a card never waits on a copy that a drive with speed to spare could make in half the time.
+
+**It did:** cleared it at 2:13:56, though each drive has only 15 minutes of work. A milder network
+shows it too: with the example's delay of 1,500 ms and loss of 20%, it takes 0:47:46.
+
+### Bug 3, a trifle: lost help exits with 101
+`tmp/main --help > /dev/full` should exit with 3, which README.md gives for lost output, as a report
+does. It exits with 101.
+
+### More known gaps, for the owner to decide
+These follow on from the first review's seven, and I saw both happen.
+
+8. **Extra copies can withhold a card.** README.md says that stations may spend room on "an extra
+   copy", but with small clips it's hundreds. Take 3,000 clips of 50 MB on a card of 200 MB/s, and
+   three drives of 104,000 MB and 400 MB/s, each with its own station and vehicle. With prompt
+   messages, the card is cleared. With a delay of 1,500 ms and a loss of 20%, 275 clips get a third
+   copy, and 18 are left short, so it's marked DO NOT WIPE. Should stations wait for each other's
+   news when room is tight?
+9. **Turkish capitals make one vehicle two.** "izmir" and "İzmir", or "sarı" and "SARI", can both be
+   listed, and a card is then cleared with a copy in each. NOTES.md says that names ignore case, and
+   README.md only warns of mixed alphabets. Should all four forms of i count as one letter?
+
 ## 2027-01-07, of c4d20c2
 Two bugs, both about time. I found no unsafe wipe, wrong location or panic.
 
