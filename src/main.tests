@@ -72,6 +72,45 @@ test "one vehicle can't pass for two by a character that can't be seen" with sce
   })
 }
 
+test "nor by a Turkish i, or a blank Braille character" with scenarios {
+  (van, twin) = each(
+    ("sarı", "SARI"),
+    ("izmir", "İzmir"),
+    ("van", "van\u{2800}"),
+    ("grip van", "grip\u{2800}van"),
+  )
+
+  input = short_of_drives.replace(`"van"`, "\"{van}\"").replace(`"car"`, "\"{twin}\"")
+  with_tool(() => {
+    result = run_command("-", input: input)
+    expect result.exit_code == 2 and result.stdout == ""
+    expect result.stderr.ends_with("is listed twice\n")
+  })
+}
+
+test "drives in two spellings of one vehicle travel together, under its listed name"
+    with scenarios {
+  stdout = """
+    Wipe clearances
+    card  fill  clips  handed in  verdict
+    A        1      1    0:00:00  DO NOT WIPE: 1 clip is short of copies
+
+    Clip locations
+    path on each drive     MB  verified on
+    A/fill-1/001/c1     1,000  red (sarı); needs 1 more, but no other vehicle has a drive
+
+    Messages: 0 sent, 0 lost
+
+    """
+
+  drives = [drive("red", "sarı", speed: 400), drive("blue", "SARI")]
+  input = listing(drives, [card("A", [named_fill([("c1", 1000)])], speed: 200)])
+  with_tool(() => {
+    expect run_command("-", input: input.replace(`"bike", "car", "van"`, `"sarı"`))
+      == CommandResult { exit_code: 1, stdout }
+  })
+}
+
 test "two cards that Windows would give one folder are refused" with scenarios {
   with_tool(() => {
     expect run_command("-", input: short_of_drives.replace(`"B"`, `"A."`))
@@ -687,5 +726,28 @@ test "with --flat, clips that would overwrite each other keep their folders" wit
   with_tool(() => {
     result = run_with(red_and_blue_drives(), [card("A", [first, fill([50])])], " --flat")
     expect result.exit_code == 0 and result.stdout.contains("\n{locations}\n\n")
+  })
+}
+
+test "with --flat, so do clips whose names differ by a Turkish i" with scenarios {
+  stdout = """
+    Wipe clearances
+    card  fill  clips  handed in  verdict
+    A        1      3    0:00:00  cleared and wiped at 0:01:00
+
+    Clip locations
+    path on each drive     MB  verified on
+    A/fill-1/001/ı.mov  1,000  red (van)
+    A/fill-1/002/I.MOV  1,000  red (van)
+    A/fill-1/j.mov      1,000  red (van)
+
+    Messages: 1 sent, 0 lost
+
+    """
+
+  clips = named_fill([("ı.mov", 1000), ("I.MOV", 1000), ("j.mov", 1000)])
+  input = listing([drive("red", "van")], [card("A", [clips], speed: 100)], `, "copies": 1`)
+  with_tool(() => {
+    expect run_command("- --flat", input: input) == CommandResult { exit_code: 0, stdout }
   })
 }
