@@ -86,6 +86,10 @@ fn drawn_char(edit rng: random.Rng, property: Str) -> Char {
   }
 }
 
+fn drawn_space(edit rng: random.Rng) -> Char {
+  if rng.chance(0.2) { '\u{2800}' } else { drawn_char(edit rng, "White_Space") }
+}
+
 // Returns a name that reads the same, with invisible characters anywhere, and any spaces at its
 // ends and between its words.
 fn disguised(edit rng: random.Rng, name: Str) -> Text {
@@ -94,7 +98,7 @@ fn disguised(edit rng: random.Rng, name: Str) -> Text {
     if c != ' ' {
       twin.push_char(c)
     } else {
-      for _ in 0..=rng.below(2) { twin.push_char(drawn_char(edit rng, "White_Space")) }
+      for _ in 0..=rng.below(2) { twin.push_char(drawn_space(edit rng)) }
     }
 
     if rng.chance(0.3) {
@@ -127,6 +131,80 @@ test "a name means the same, whatever is hidden in it" (seed: Int) {
   // Drives that are said to be in one and the other travel together.
   renamed = listing.replace(`"car"`, "\"{name} b\"").replace(`" Car"`, "\"{twin}b\"")
   expect parse(renamed).kit.drives.map(info => Int(info.vehicle)) == [1, 1]
+}
+
+fn are_one_vehicle(name: Str, twin: Str) -> Bool {
+  refusal(`"van"`, "\"{name}\", \"{twin}\"").ends_with("is listed twice")
+}
+
+test "every letter is the same name in each of its cases" {
+  bounds = unicode.property_ranges("Cased") else panic("Unicode has this property")
+  for range in bounds.chunks(2) {
+    for code in range[0]..=range[1] {
+      letter = Char.of(u32(code)) else panic("a letter is a character")
+      name = "{letter}"
+      for twin in [unicode.upper(name), unicode.lower(name), "{unicode.title_char(letter)}"] {
+        expect name_key(twin) == name_key(name)
+      }
+    }
+  }
+}
+
+// Letters with awkward cases, and marks that go above, below and after them.
+fn drawn_word(edit rng: random.Rng) -> Text {
+  letters = "iIıİíịįjßﬁςz".char_list()
+  marks = "\u{301}\u{307}\u{323}\u{328}\u{903}".char_list()
+  var word = ""
+  for _ in 0..=rng.below(3) {
+    word.push_char(letters[rng.below(letters.size)])
+    for _ in 0..rng.below(3) { word.push_char(marks[rng.below(marks.size)]) }
+  }
+
+  word
+}
+
+// Returns the word as someone else might type it, in English or in Turkish.
+fn retyped(edit rng: random.Rng, word: Str) -> Text {
+  forms_of_i: List<Text> = ["i", "I", "ı", "İ"]
+  match rng.below(5) {
+    0 => unicode.upper(word)
+    1 => unicode.lower(word)
+    2 => unicode.nfc(word)
+    3 => unicode.nfd(word)
+    else => word.replace(forms_of_i[rng.below(4)], forms_of_i[rng.below(4)])
+  }
+}
+
+test "a vehicle is one vehicle, however its case, its accents and its i's are typed" (seed: Int) {
+  var rng = random.new(seed)
+  name = drawn_word(edit rng)
+  var twin = name
+  for _ in 0..12 {
+    twin = retyped(edit rng, twin)
+    expect are_one_vehicle(name, twin)
+  }
+}
+
+test "a vehicle is one vehicle, wherever its spaces and blanks are" (seed: Int) {
+  var rng = random.new(seed), twin = ""
+  for c in "gripvan2".chars {
+    twin.push_char(c)
+    if rng.chance(0.3) { twin.push(' ') }
+  }
+
+  expect are_one_vehicle("grip van 2", disguised(edit rng, twin))
+}
+
+test "other letters, accents and Braille cells still tell vehicles apart" {
+  (name, other) = each(
+    ("sari", "sarj"),
+    ("sari", "sarí"),
+    ("iz", "iż"),
+    ("i2", "i2\u{307}"),
+    ("van", "van\u{2801}"),
+  )
+
+  expect refusal(`"van"`, "\"{name}\", \"{other}\"") == "accepted"
 }
 
 test "dots and spaces make no difference at the end of a card's name, and do anywhere else" {
