@@ -1,10 +1,9 @@
 # Notes
 
 ## Open questions
-1. With `--flat`, where should two clips of one fill go if they have the same name? Side by side,
-   one would overwrite the other, against rule 4. So for now both keep their numbered folders, and
-   the fill's other clips are side by side. The alternatives are to rename one, though names are to
-   be printed as given, or to refuse the shoot, though `--flat` is never to hold up a card.
+1. Are "grip van" and "gripvan" one vehicle? Spellings that differ only in spacing are never to count
+   as two, so for now listing both is refused. That also refuses "van 1 2" beside "van 12". Other
+   names still differ by where their words break.
 
 ## Rules that must always hold
 1. A card is wiped only if, at that moment, every clip on it has the required number of verified
@@ -31,6 +30,7 @@
     It never waits while a drive that has it and one that could take it are both idle.
 11. `--flat` only changes the paths in the location list, and never when a card is cleared or which
     drives get a clip.
+12. Spellings that differ only in case, spacing or blank characters never count as two vehicles.
 
 ## Other rules
 - A verified copy still counts once its drive is unplugged, but not once it has failed.
@@ -75,11 +75,14 @@
   make it useless, and starts again if its own drive is unplugged.
 - Stations that haven't heard from each other yet may make a copy more than is required. It's kept.
 - Two clips in one fill may have the same name. With `--flat`, both keep their numbered folders, and
-  so does a clip that's named like a folder that's kept, such as `002`. For this, clips' names are
-  compared as cards' names are, so case and dots at the end make no difference.
+  so does a clip that's named like a folder that's kept, such as `002`. None is renamed or refused.
+  For this, clips' names are compared as cards' names are, so case and dots at the end make no
+  difference.
 - Names of stations, vehicles, drives and cards ignore case, surrounding spaces, the kind and number
   of spaces between words, and characters that can't be seen. Each is listed once. A card's or a
   clip's name has no slashes, and doesn't read as . or ..
+- Wherever names are compared, i, I, ı and İ are one letter, and a blank Braille character (U+2800)
+  is a space. Names are printed as they were listed.
 - Cards whose names differ only by dots and spaces at the end count as listed twice, since Windows
   would give them one folder.
 - An unknown field is an error, so that a misspelled `copies` doesn't quietly become 2.

@@ -47,11 +47,34 @@ pub type FileName = Text
 fn name_key(name: Str) -> Text {
   var visible = ""
   for c in name.chars {
-    if not unicode.is_default_ignorable(c) { visible.push_char(c) }
+    if c == blank_braille {
+      visible.push(' ')
+    } else if not unicode.is_default_ignorable(c) {
+      visible.push_char(c)
+    }
   }
 
-  unicode.name_key(unicode.words(visible).join(" "))
+  with_one_i(unicode.name_key(unicode.words(visible).join(" ")))
 }
+
+const blank_braille = '\u{2800}'
+const dot_above = '\u{307}'
+
+// Turkish pairs i with İ, and ı with I, so all four are one letter. In lower case, İ is an i with a
+// separate dot, which may come after the letter's other accents.
+fn with_one_i(lower_case: Str) -> Text {
+  var key = "", is_on_i = false
+  for c in unicode.nfd(lower_case.replace("ı", "i")).chars {
+    if unicode.category(c) is not :nonspacing_mark | :spacing_mark { is_on_i = c == 'i' }
+    if not (is_on_i and c == dot_above) { key.push_char(c) }
+  }
+
+  key
+}
+
+// A blank that one reader sees as a space is nothing at all to another, and no difference of that
+// kind may make two vehicles out of one.
+fn vehicle_key(name: Str) -> Text { name_key(name).replace(" ", "") }
 
 // Windows also drops the dots and spaces from the end of a folder's name, or a file's.
 pub fn folder_key(name: Str) -> Text { name_key(name).trim_end_chars(ascii_set(". ")) }
@@ -110,6 +133,7 @@ fn resolve(listing: Listing) -> Shoot {
   claim if succeeds {
     result.kit.vehicles == listing.vehicles
       and listing.vehicles.all_distinct(name => name_key(name))
+      and listing.vehicles.all_distinct(name => vehicle_key(name))
       and result.kit.drives.size == listing.drives.size
       and every at, info in result.kit.drives {
         is_as_listed(info, listing.drives[at], listing.vehicles)
@@ -123,8 +147,9 @@ fn resolve(listing: Listing) -> Shoot {
 
   stations = Names.of("station", listing.stations)
   vehicles = Names.of("vehicle", listing.vehicles)
+  refuse_twins("vehicle", listing.vehicles, name => vehicle_key(name))
   _ = Names.of("drive", listing.drives.map(listed => listed.name))
-  refuse_shared_folders(listing.cards)
+  refuse_twins("card", listing.cards.map(listed => listed.name), name => folder_key(name))
 
   // Names with different keys are different. Without this step, the proof needs a long search.
   prove listing.cards.all_distinct(listed => listed.name)
@@ -177,16 +202,16 @@ fn failure_times(drives: [ListedDrive]) -> Map<DriveId, Seconds> {
   times
 }
 
-fn refuse_shared_folders(cards: [ListedCard]) {
-  claim succeeds == cards.all_distinct(listed => folder_key(listed.name))
+fn refuse_twins(kind: Str, names: [Text], key_of: fn(Str) -> Text) {
+  claim succeeds == names.all_distinct(name => key_of(name))
 
-  var folders = Set<Text>()
-  for at, listed in cards {
+  var keys = Set<Text>()
+  for at, name in names {
     invariant every key: Text {
-      folders.has(key) == any i in 0..at { folder_key(cards[i].name) == key }
+      keys.has(key) == any i in 0..at { key_of(names[i]) == key }
     }
 
-    if not folders.add(folder_key(listed.name)) { fail listed_twice("card", listed.name) }
+    if not keys.add(key_of(name)) { fail listed_twice(kind, name) }
   }
 }
 

@@ -153,7 +153,7 @@ test "every letter is the same name in each of its cases" {
 // Letters with awkward cases, and marks that go above, below and after them.
 fn drawn_word(edit rng: random.Rng) -> Text {
   letters = "iIıİíịįjßﬁςz".char_list()
-  marks = "\u{301}\u{307}\u{323}\u{328}\u{903}".char_list()
+  marks = "\u{301}\u{307}\u{323}\u{328}\u{903}\u{302E}".char_list()
   var word = ""
   for _ in 0..=rng.below(3) {
     word.push_char(letters[rng.below(letters.size)])
