@@ -6,6 +6,10 @@ pub fn drive(name: Str, vehicle: Str, more: Str = "", speed: Int = 100, at: Str 
   "\{\"name\": \"{name}\", {place}, \"megabytes\": 100000, \"speed\": {speed}{more}}"
 }
 
+pub fn sized(drive_text: Str, megabytes: Int) -> Text {
+  drive_text.replace("100000", "{megabytes}")
+}
+
 pub fn dies(at: Int) -> Text { ", \"fails_at\": {at}" }
 pub fn out(at: Int, until: Int) -> Text { ", \"unplugged\": [\{\"at\": {at}, \"until\": {until}}]" }
 

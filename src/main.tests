@@ -1,6 +1,6 @@
 // These tests run the real main on a simulated machine.
 import server/scenarios { CommandResult, run_command }
-import ./listings { card, card_a, dies, drive, fill, listing, named_fill, out }
+import ./listings { card, card_a, dies, drive, fill, listing, named_fill, out, sized }
 
 const music_video: [u8] = embed "../examples/music-video.json"
 
@@ -749,5 +749,63 @@ test "with --flat, so do clips whose names differ by a Turkish i" with scenarios
   input = listing([drive("red", "van")], [card("A", [clips], speed: 100)], `, "copies": 1`)
   with_tool(() => {
     expect run_command("- --flat", input: input) == CommandResult { exit_code: 0, stdout }
+  })
+}
+
+// Room is tight, since blue is too small for A's second fill.
+test "a drive that's knocked as it reads back carries on, though a slow one has more room"
+    with scenarios {
+  stdout = """
+    Wipe clearances
+    card  fill  clips  handed in  verdict
+    A        1      1    0:00:00  cleared and wiped at 0:05:27
+    A        2      1    2:05:27  cleared and wiped at 4:52:07
+    B        1      1    0:00:00  cleared and wiped at 0:38:52
+
+    Clip locations
+    path on each drive       MB  verified on
+    A/fill-1/001/c1      50,000  red (van), blue (car)
+    A/fill-2/001/c1     100,000  red (van), slow (bike)
+    B/fill-1/001/c1      20,000  red (van), slow (bike)
+
+    Messages: 3 sent, 0 lost
+
+    """
+
+  drives = [
+    sized(drive("red", "van", speed: 400), 1_000_000),
+    sized(drive("blue", "car", out(200, 202), speed: 400), 64_000),
+    sized(drive("slow", "bike", speed: 20), 1_000_000),
+  ]
+
+  cards = [
+    card("A", [named_fill([("c1", 50_000)]), named_fill([("c1", 100_000)], 7200)], speed: 900),
+    card("B", [named_fill([("c1", 20_000)])], speed: 30),
+  ]
+
+  with_tool(() => {
+    expect run_with(drives, cards) == CommandResult { exit_code: 0, stdout }
+  })
+}
+
+// Red is free from 0:24:40, and needs 1,000 seconds for A's last copy.
+test "an idle drive makes a copy that's waiting for a slow one" with scenarios {
+  drives = [
+    sized(drive("red", "van", at: "truck"), 1_000_000),
+    sized(drive("blue", "car", speed: 400, at: "truck"), 64_000),
+    sized(drive("slow", "bike", speed: 20), 1_000_000),
+  ]
+
+  cards = [
+    card("A", [fill([50_000])], speed: 200),
+    card("B", [fill([1000, 4000, 20_000], 100), fill([500], 100)], 200).replace("cart", "truck"),
+    card("C", [fill([50_000])], speed: 900),
+  ]
+
+  with_tool(() => {
+    result = run_with(drives, cards)
+    verdict = result.stdout.lines()[2]
+    expect result.exit_code == 0 and verdict.starts_with("A ")
+    expect verdict.cut_text("cleared and wiped at ").1 is some(time) and time <= "0:42:00"
   })
 }
