@@ -9,7 +9,7 @@ import ./planner
 import ./report
 import ./samples
 import ./shoot { Absence, Faults, ListedClip, ListedFill, Shoot }
-import ./simulation { Run }
+import ./simulation { Note, Run }
 
 fn pick(edit rng: Rng, choices: [Int]) -> Int { choices[rng.below(choices.size)] }
 
@@ -252,6 +252,8 @@ fn expect_silence_after_failures(script: Shoot, result: Run) {
   }
 }
 
+fn number_of(clip: Clip) -> Text { clip.id.position.zero_pad(3) }
+
 fn expect_true_report(script: Shoot, result: Run) {
   text = report.summary(script, result)
   lines = text.lines().filter(line => line.contains("/fill-"))
@@ -260,7 +262,7 @@ fn expect_true_report(script: Shoot, result: Run) {
   expect Set.of(lines.map(line => Text(line.cut(' ').0))).size == clips.size
   for at, clip in clips {
     expect lines[at].starts_with(
-      "card{Int(clip.id.card)}/fill-{clip.id.fill}/00{clip.id.position}/{clip.name} "
+      "card{Int(clip.id.card)}/fill-{clip.id.fill}/{number_of(clip)}/{clip.name} "
     )
     for info in script.kit.drives {
       place = "{info.name} ({script.kit.vehicles[Int(info.vehicle)]})"
@@ -294,7 +296,7 @@ fn expect_only_shorter_paths_if_flat(script: Shoot, result: Run) {
     for clip in history.fill.clips {
       if history.fill.clips.count(other => other.name == clip.name) > 1 { continue }
       folder = "card{Int(clip.id.card)}/fill-{clip.id.fill}/"
-      expected = expected.replace("{folder}00{clip.id.position}/", folder)
+      expected = expected.replace("{folder}{number_of(clip)}/", folder)
     }
   }
 
@@ -518,7 +520,8 @@ fn Scene.has_room_to_spare(self, fast: DriveInfo, clip: Clip) -> Bool {
     info.megabytes >= @view.kit.expected_megabytes and @view.drive(info.id).is_plugged
   })
 
-  clip.megabytes <= @view.drive(fast.id).free_megabytes
+  state = @view.drive(fast.id)
+  (clip.megabytes <= state.free_megabytes or state.jobs.has(clip.id))
     and (large.has(fast) or Set.of(large.map(info => info.vehicle)).size >= @view.kit.copies)
 }
 
@@ -575,14 +578,84 @@ fn Scene.expect_no_replacement_waits_for_idle_drives(self) {
   }
 }
 
+fn Scene.is_idle(self, device: Device) -> Bool {
+  (device is not :drive(id) or @view.drive(id).is_plugged)
+    and not @view.running_jobs().any(job => is_on(device, job))
+}
+
+// Returns the vehicles that have a clip, or are getting it.
+fn Scene.vehicles_getting(self, clip: Clip) -> Set<VehicleId> {
+  makers = @view.running_jobs().filter(job => job.clip == clip).map(job => job.drive)
+  holders = @view.ledger.receipts(clip.id).map(receipt => receipt.drive)
+  Set.of((makers + holders).map(id => @view.kit.drive(id).vehicle))
+}
+
+// Looks ahead to when a job that nobody began would no longer have been of use. It stops early if
+// the job's devices get other work, or at anything that no station could have foreseen.
+fn Scene.end_of_chance(self, job: Job, future: [(Duration, Note)]) -> Duration? {
+  var vehicles = @vehicles_getting(job.clip)
+  own = @view.kit.drive(job.drive).vehicle
+  (time, _) = try future.first_where(((_, note)) => match note {
+    :announced(:verified(receipt)) => {
+      if receipt.clip == job.clip { vehicles.add(receipt.vehicle) }
+      vehicles.has(own) or vehicles.size >= @view.kit.copies
+    }
+    :announced(:job_changed(other) | :source_changed(other)) =>
+      is_on(:drive(job.drive), other) or (job.stage is :copying(source) and is_on(source, other))
+    :announced(:card_inserted(_) | :drive_unplugged(_) | :drive_plugged(_)) => true
+    :drive_failed(_) | :damage_found(_, _) => true
+    else => false
+  })
+
+  time
+}
+
+// Returns the ways in which a drive could make a copy now, and how long each would take.
+fn Scene.chances(self, idle: DriveInfo, clip: Clip) -> List<(Job, Duration)> {
+  left = clip.megabytes_after(@view.drive(idle.id).jobs.get(clip.id)?.blocks_done else 0)
+  reading_back = time_to_move(clip.megabytes, idle.speed)
+  if left == 0 {
+    return [(Job { drive: idle.id, clip, stage: :verifying }, reading_back)]
+  }
+
+  @sources(clip).filter(source => @is_idle(source)).map(source => {
+    copying = time_to_move(left, min(@speed_of(source), idle.speed))
+    (Job { drive: idle.id, clip, stage: :copying(source) }, copying + reading_back)
+  })
+}
+
+// This goes by what really happened next, and by no estimate. It's for the copies that nobody is
+// making. On a card of many clips, a clip only counts once it lacks just one, since the card may
+// be waiting for some other drive to work through them all.
+fn Scene.expect_no_idle_drive_could_halve_a_wait(self, now: Duration, future: [(Duration, Note)]) {
+  for idle in @view.kit.drives.filter(info => @is_idle(:drive(info.id))) {
+    // A copy's blocks wait for those that are ahead of them.
+    slack = time_to_move(64, @view.kit.drives.map(info => info.speed).min() else idle.speed) + 1s
+    for slot in @view.cards {
+      clips = slot?.fill.clips else continue
+      for clip in clips {
+        vehicles = @vehicles_getting(clip)
+        missing = @view.kit.copies - vehicles.size
+        if missing < 1 or (missing > 1 and clips.size > 10) { continue }
+        if vehicles.has(idle.vehicle) or not @has_room_to_spare(idle, clip) { continue }
+        for (job, needed) in @chances(idle, clip) {
+          expect @end_of_chance(job, future) is some(end) and end - now <= needed * 2 + slack
+        }
+      }
+    }
+  }
+}
+
 fn expect_no_wait_could_be_halved(take script: Shoot, seed: Int) {
   // Every station has heard the news, and answered it, once nothing has happened for this long.
   settled = 50ms
   script.faults = Faults { damaged_percent: script.faults.damaged_percent, max_delay_ms: 1 }
 
   var scene = Scene { view: Board(script.kit) }, last = 0s
-  for (time, note) in run_and_check(script, seed).timeline {
+  timeline = run_and_check(script, seed).timeline
+  for at, (time, note) in timeline {
     if time > last + settled {
+      scene.expect_no_idle_drive_could_halve_a_wait(last + settled, timeline[at..])
       scene.expect_no_drive_could_halve_a_wait(last + settled)
       scene.expect_no_replacement_waits_for_idle_drives()
       scene.expect_no_source_could_halve_a_wait(unchanged_for: time - last - settled)
@@ -651,6 +724,36 @@ fn shoot_with_knocks(seed: Int) -> Shoot {
 
 test "no wait could be halved after knocks, by another drive or another source" (seed: Int) {
   expect_no_wait_could_be_halved(shoot_with_knocks(seed), seed)
+}
+
+// Only `copies` of the drives could hold the whole shoot, so the plan goes by room before speed.
+fn shoot_with_just_enough_room(seed: Int) -> Shoot {
+  var script = shoot_with_knocks(seed), rng = random.stream(seed, 5)
+  for at, edit info in script.kit.drives {
+    if at >= script.kit.copies {
+      info.megabytes = rng.below(script.kit.expected_megabytes / 2 + 1)
+    }
+  }
+
+  script
+}
+
+test "no wait could be halved when there's just enough room" (seed: Int) {
+  expect_no_wait_could_be_halved(shoot_with_just_enough_room(seed), seed)
+}
+
+// The first card has more clips than a plan looks at.
+fn shoot_with_many_clips(seed: Int) -> Shoot {
+  var script = random_shoot(seed), rng = random.stream(seed, 2)
+  for edit fills in script.fills { fills.truncate(1) }
+  script.fills[0][0] = samples.listed(List.filled_by(20 + rng.below(30), _ => 1 + rng.below(300)))
+  script.kit = samples.expecting(script.kit, script.fills.flat_map(of_card => of_card))
+  for edit info in script.kit.drives { info.megabytes = 100_000 }
+  script
+}
+
+test "no wait could be halved on a card of many clips" (seed: Int) {
+  expect_no_wait_could_be_halved(shoot_with_many_clips(seed), seed)
 }
 
 // On late news, copies can all change to the same source, or to one that has gone.

@@ -417,3 +417,22 @@ test "a clearance that names a failed drive is good just if another vehicle make
   world.try_to_wipe(clearance.issue(fill, ledger, 2) else panic("it has its copies"))
   expect world.run.is_all_clear() == (copy_count == 3)
 }
+
+// One copy is required, and the card is faster than both drives together.
+test "a slow drive helps with a long card, until it couldn't halve a clip's wait" (seed: Int) {
+  var rng = random.new(seed)
+  slow_speed = Speed(5 + rng.below(60))
+  count = 20 + rng.below(400)
+  var script = two_drives([listed(List.filled(count, 64))])
+  script.kit.copies = 1
+  script.kit.cards[0].speed = 900
+  script.kit.drives[1].speed = slow_speed
+  script.kit.drives[1].vehicle = VehicleId(rng.below(2))
+  script.kit.drives[1].station = StationId(0)
+
+  // Each clip is written and read back.
+  together = time_to_move(2 * 64 * count, 400 + slow_speed)
+  slow_clip = time_to_move(2 * 64, slow_speed)
+  wiped = run(script, seed: 1).fills[0][0].wiped else panic("both drives are in")
+  expect wiped <= together + slow_clip * 2 * slow_speed / 400 + 1s
+}
