@@ -21,7 +21,8 @@
 6. The location list names exactly the drives that hold a verified copy of each clip, and so never
    one that has failed.
 7. A card never waits on a copy that another source, or a drive with speed and room to spare, could
-   finish in under half the time.
+   finish in under half the time. With prompt messages, that goes for an idle drive even if the copy
+   is paused or not yet begun.
 8. Of several copies of a clip that still needs one, they never all give way on the same news. No
    copy is erased unless it's damaged, or verified copies have made it useless.
 9. However often a copy changes source, it's read only from the card or from verified copies, loses
@@ -71,6 +72,11 @@
   footage that they lack. Failing that, the rest of the shoot has to fit on the drives that are in,
   with the largest clip's room wasted on each. If the clip would move to a fuller vehicle, there
   also has to be room left over for half of that footage.
+- A drive is idle if no copy reads or writes it. It only starts a waiting copy from a source that
+  isn't at full speed, or with none if the copy is written in full. When room is tight, so may any
+  drive with speed to spare. The wait that it has to halve is the plan's estimate.
+- Past a card's next few clips, an idle drive takes the smallest, if that takes under half the time
+  that the card still needs. It leaves a clip that would still be waiting for a slower drive's copy.
 - An overtaken copy pauses, unless it's being read back. A read-back goes on until verified copies
   make it useless, and starts again if its own drive is unplugged.
 - Stations that haven't heard from each other yet may make a copy more than is required. It's kept.

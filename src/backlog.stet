@@ -39,4 +39,10 @@ pub fn Waiting.next_for(self, vehicle: VehicleId, room: Int, count: Size) -> [Pr
   clips[..clips.partition_point(((megabytes, _)) => megabytes <= room)].last_items(count)
 }
 
+// Returns all of those that come after `edge`, with the last first.
+pub fn Waiting.after(self, edge: Priority, vehicle: VehicleId, room: Int) -> [Priority] {
+  clips = @lacking[Int(vehicle)]
+  clips[..clips.partition_point(place => place < edge and place.0 <= room)]
+}
+
 pub fn Waiting.clip(self, place: Priority) -> read Clip { @fill.clips[-place.1 - 1] }

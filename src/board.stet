@@ -31,6 +31,10 @@ pub type JobId = (DriveId, ClipId)
 
 pub fn Job.id(self) -> JobId { (@drive, @clip.id) }
 
+pub fn Job.uses(self, device: Device) -> Bool {
+  device == :drive(@drive) or @stage == :copying(device)
+}
+
 pub type Entry =
   | card_inserted(Fill)
   | card_removed(CardId)

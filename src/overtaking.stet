@@ -97,7 +97,7 @@ spec fn is_original_or_verified(view: Board, source: Device, clip: Clip) -> Bool
 
 // The first wins a tie, so their order mustn't depend on the news. The card leads, since a relay
 // can hold up a drive's read-back as well as its copying.
-fn sources(view: Board, clip: Clip) -> List<Device> {
+pub fn sources(view: Board, clip: Clip) -> List<Device> {
   holders = view.ledger.receipts(clip.id).map(receipt => receipt.drive).sorted_by(id => Int(id))
   devices = [Device.card(clip.id.card)] + holders.map(id => Device.drive(id))
   devices.filter(device => view.can_read(device, clip.id))

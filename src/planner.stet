@@ -3,12 +3,12 @@
 //
 // The plan goes through the missing copies from the most urgent to the least, and books each on the
 // route that would finish it first. A copy whose route is busy waits for a later plan. A drive
-// that a card leaves with speed to spare may overtake its slow copies. Wiped cards' lost copies
-// come last, and get the speed that's left.
-part recovery
+// that a card leaves with speed to spare may overtake its slow copies, or start one that's waiting.
+// Wiped cards' lost copies come last, and get the speed that's left.
+part idle_drives, recovery
 
 import ./backlog { Priority, Waiting }
-import ./board { Board, Device, Job, JobId }
+import ./board { Board, Device, DriveState, Job, JobId }
 import ./footage { CardId, Clip, DriveId, VehicleId }
 import ./kit { DriveInfo, Speed, time_to_move }
 import ./overtaking
@@ -57,6 +57,7 @@ type Draft {
   free_megabytes: List<Int>,  // For each drive.
   is_room_tight: Bool,
   reserved: List<DriveId> = [],  // Once the cards are booked, the drives that they keep busy.
+  queue: List<Queued> = [],      // For the card that's being booked.
   starts: List<Job> = [],
   offers: Map<JobId, DriveId> = Map(),
 }
@@ -65,14 +66,19 @@ pub fn plan(view: Board, insight: Insight) -> Plan {
   var draft = Draft(view, insight)
   running = view.running_jobs()
   for job in running { draft.count_as_behind(job) }
-  var served = Set<Errand>()
+  var served = Set<Errand>(), tails = List<Tail>()
   for waiting in by_urgency(view) {
     errand = Errand.card(waiting.fill.card)
     served.add(errand)
     draft.book_card(waiting, running.filter(job => errand_of(job, view) == errand))
     draft.overtake_slow_copies(errand, served, running)
+
+    queue = replace(edit draft.queue, [])
+    if tail_of(waiting, queue) is some(tail) { tails.push(tail) }
+    draft.hurry_queued_copies(waiting, queue, running)
   }
 
+  for tail in tails { draft.work_ahead(tail, running) }
   if not view.replacements.is_empty() { draft.start_replacements(served, running) }
 
   Plan { starts: draft.starts, offers: draft.offers }
@@ -150,17 +156,20 @@ fn Draft.candidates(self, waiting: Waiting, count: Size) -> List<Priority> {
     if not state.is_plugged { continue }
     edit room = most_room[Int(info.vehicle)]
     room = max(room, @free_megabytes[Int(info.id)])
-    for id, job in state.jobs {
-      if id.card == waiting.fill.card and id.fill == waiting.fill.number {
-        places.push(backlog.priority(job.clip))
-      }
-    }
+    places.extend(begun(waiting, state))
   }
 
   for at, room in most_room { places.extend(waiting.next_for(VehicleId(at), room, count)) }
   places.sort()
   places.dedup()
   places
+}
+
+fn begun(waiting: Waiting, state: DriveState) -> List<Priority> {
+  state.jobs.filter_map((id, job) => {
+    is_on_card = id.card == waiting.fill.card and id.fill == waiting.fill.number
+    if is_on_card { backlog.priority(job.clip) } else { none }
+  })
 }
 
 fn Draft.spread(self, clip: Clip, running: [Job]) -> Spread {
@@ -210,8 +219,10 @@ fn Draft.best_route_where(self, spread: Spread, is_allowed: fn(Route) -> Bool) -
 
 fn Draft.route(self, clip: Clip, source: Source, target: DriveId, blocks_done: Int) -> Route {
   left = clip.megabytes_after(blocks_done)
-  from = @lane(source.device)
   to = @lane(:drive(target))
+
+  // A copy that's written in full doesn't wait for its source.
+  from = if left > 0 { @lane(source.device) } else { Lane { speed: to.speed } }
   alone = time_to_move(left, min(from.speed, to.speed))
   copied = max(max(from.finish(left), to.finish(left)), (source.ready else 0s) + alone)
   finish = copied + time_to_move(clip.megabytes, to.speed)
@@ -259,7 +270,12 @@ fn Route.job(self, clip: Clip) -> Job {
 
 fn Draft.book(edit self, edit spread: Spread, route: Route) {
   job = route.job(spread.clip)
-  if route.is_open { @start(job) }
+  if route.is_open {
+    @start(job)
+  } else {
+    @queue.push(Queued { place: backlog.priority(job.clip), route })
+  }
+
   @set_aside_for(job)
   spread.vehicles.push(@view.kit.drive(job.drive).vehicle)
   spread.sources.push(Source { device: :drive(job.drive), ready: route.finish })

@@ -89,6 +89,29 @@ test "a card isn't held up by a drive that's reading a copy back" {
     == ["0/800: card to 1"]
 }
 
+test "a copy that's written in full is read back, though its card is busy" {
+  fill = samples.fill([900, 800])
+  paused = Job { drive: DriveId(1), clip: fill.clips[0], stage: :paused, blocks_done: 15 }
+  from_card = board.Stage.copying(:card(CardId(0)))
+  copying = Job { drive: DriveId(0), clip: fill.clips[1], stage: from_card, blocks_done: 12 }
+  equipment = samples.equipment([(0, 400), (1, 400)])
+  view = board_with(equipment, [:card_inserted(fill), :job_changed(copying), :job_changed(paused)])
+  expect starts(view) == ["0/900: card to 1"]
+}
+
+// Room is tight, so the second clip is booked on drive 0, where it would be verified in a minute.
+test "an idle drive starts a waiting copy just if it halves the wait, and has room to spare" {
+  (speed, room, is_started) = each((67, 10_000, true), (66, 10_000, false), (67, 8000, false))
+  var equipment = Kit { ..samples.equipment([(0, 50), (1, speed)], card_speed: 900), copies: 1 }
+  equipment.drives[0].megabytes = room
+  equipment.drives[1].megabytes = 1000
+  equipment = samples.expecting(equipment, [samples.listed(List.filled(10, 1000))])
+  fill = samples.fill([1000, 1000])
+  reading_back = Job { drive: DriveId(0), clip: fill.clips[0], stage: :verifying, blocks_done: 16 }
+  view = board_with(equipment, [:card_inserted(fill), :job_changed(reading_back)])
+  expect starts(view) == if is_started { ["0/1000: card to 1"] } else { [] }
+}
+
 // One copy is required. Drive 0 is making card 0's, and drive 1 is ten times as fast, but is at
 // this stage with a larger card. Returns whether the plan has drive 1 overtake.
 fn overtakes_beside(stage: board.Stage, card_speed: Speed, is_just_started: Bool = false) -> Bool {

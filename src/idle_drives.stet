@@ -1,0 +1,121 @@
+// Finds work for the drives that the bookings pass over. Those go by room as well as speed, and
+// only cover a card's next few clips, so a copy can wait its turn while a drive could make it now.
+part of planner
+
+// A copy that's booked but not started.
+type Queued { place: Priority, route: Route }
+
+// The clips of a card that come after `edge`, which is the last in its queue. `finish` is how long
+// the card will take, at the rate of that queue.
+type Tail { waiting: read Waiting, edge: Priority, finish: Duration }
+
+fn tail_of(waiting: Waiting, queue: [Queued]) -> Tail? {
+  from waiting
+
+  edge = try queue.map(queued => queued.place).min()
+  longest = try queue.map(queued => queued.route.finish).max()
+  rounds =
+    waiting.megabytes_left.ceil_div(queue.sum(queued => waiting.clip(queued.place).megabytes))
+  Tail { waiting, edge, finish: longest * rounds }
+}
+
+// The longest wait goes first. Drives that are at work have had their chance in the bookings,
+// unless those went by room.
+fn Draft.hurry_queued_copies(
+  edit self,
+  waiting: Waiting,
+  take queue: List<Queued>,
+  running: [Job],
+) {
+  queue.sort_by_int(queued => queued.route.finish.micros())
+  while queue.pop() is some(slow) {
+    drives = if @is_room_tight { @spare_drives(running, _ => true) } else { @idle_drives(running) }
+    if drives.is_empty() { return }
+
+    rivals = queue.filter(other => other.place == slow.place).map(other => other.route.target)
+    jobs = @quick_starts(waiting.clip(slow.place), drives, slow.route.finish, running)
+    fast =
+      jobs.first_where(job => @can_replace(job, slow.route.target, rivals, running)) else continue
+    @start(fast)
+    @set_aside_for(fast)
+  }
+}
+
+// This comes after all of the cards' bookings, which are what frees them soonest.
+fn Draft.work_ahead(edit self, tail: Tail, running: [Job]) {
+  for id in @idle_drives(running) {
+    job = @job_ahead(tail, id, running) else continue
+    @start(job)
+    @set_aside_for(job)
+  }
+}
+
+// A drive tries the clips that it has begun, and then the smallest, which would wait the longest.
+fn Draft.job_ahead(self, tail: Tail, id: DriveId, running: [Job]) -> Job? {
+  state = @view.drive(id)
+  unbooked = tail.waiting.after(tail.edge, @view.kit.drive(id).vehicle, state.free_megabytes)
+  var places = begun(tail.waiting, state).filter(place => place < tail.edge).sorted()
+  places.extend(unbooked.first_items(running.size + @starts.size + 1))
+  for place in places {
+    job = @quick_starts(tail.waiting.clip(place), [id], tail.finish, running).first() else continue
+    if @hastens_its_clip(job, running) { return job }
+  }
+
+  none
+}
+
+// Says whether a job can take the place of its clip's slowest copy. If it's only one of the
+// quicker, the card is waiting for another drive, and would just seem more urgent than it is.
+fn Draft.hastens_its_clip(self, job: Job, running: [Job]) -> Bool {
+  var spread = @spread(job.clip, running + @starts), others = List<DriveId>()
+  while @best_route_where(spread, route => route.target != job.drive) is some(route) {
+    spread.vehicles.push(@view.kit.drive(route.target).vehicle)
+    others.push(route.target)
+  }
+
+  slowest = others.pop() else return @can_replace(job, job.drive, [], running)
+  spread.vehicles.size >= @view.kit.copies and @can_replace(job, slowest, others, running)
+}
+
+fn Draft.idle_drives(self, running: [Job]) -> List<DriveId> {
+  @view.kit.drives.map(info => info.id).filter(id => {
+    @view.drive(id).is_plugged
+      and not running.any(job => job.uses(:drive(id)))
+      and not @starts.any(job => job.uses(:drive(id)))
+  })
+}
+
+// Returns the ways in which these drives could copy a clip in under half of `wait`, quickest first.
+// A source that's at full speed is left alone, since sharing it would only change the order.
+fn Draft.quick_starts(
+  self,
+  clip: Clip,
+  drives: [DriveId],
+  wait: Duration,
+  running: [Job],
+) -> List<Job> {
+  traffic = running + @starts
+  var found = List<(Duration, Job)>()
+  for id in drives {
+    blocks_done = @view.drive(id).jobs.get(clip.id)?.blocks_done else 0
+    for device in overtaking.sources(@view, clip) {
+      route = @route(clip, Source { device }, id, blocks_done)
+      if not route.is_open { continue }
+
+      job = Job { ..route.job(clip), is_overtaking: true }
+      time = overtaking.time_needed(@view, job, traffic)
+      if time < wait / 2 { found.push((time, job)) }
+    }
+  }
+
+  found.sort_by_int(((time, _)) => time.micros())
+  found.map(((_, job)) => job)
+}
+
+// Says whether a job can take the place of the copy that's booked on the drive `replaced`. The
+// clip's other copies are under way, or booked on `others`.
+fn Draft.can_replace(self, job: Job, replaced: DriveId, others: [DriveId], running: [Job]) -> Bool {
+  under_way = running + @starts
+  makers = under_way.filter(other => other.clip.id == job.clip.id).map(other => other.drive)
+  not @view.is_surplus(job, makers + others) and @view.can_spare_room(job, replaced, under_way)
+}
