@@ -3,10 +3,12 @@
 # second or two, and has to even while most of them can't go anywhere.
 set -eu
 
-# Takes the exit code to expect, and the fields of the second vehicle's drive, and any more drives.
+# Takes the exit code to expect, the fields of the second vehicle's drive and any more drives, and
+# optionally the faults.
 run_frames() {
-  awk -v blue="$2" 'BEGIN {
-    printf "{\"stations\": [\"cart\", \"truck\"], \"vehicles\": [\"van\", \"car\"], \"drives\": ["
+  awk -v blue="$2" -v faults="${3-}" 'BEGIN {
+    printf "{\"faults\": {%s},", faults
+    printf "\"stations\": [\"cart\", \"truck\"], \"vehicles\": [\"van\", \"car\"], \"drives\": ["
     printf "{\"name\": \"red\", \"station\": \"cart\", \"speed\": 400, \"vehicle\": \"van\","
     printf "\"megabytes\": 500000}, {\"name\": \"blue\", \"station\": \"truck\", \"speed\": 400, %s}],", blue
     printf "\"cards\": [{\"name\": \"A\", \"station\": \"cart\", \"speed\": 200, \"fills\": [{\"clips\": ["
@@ -24,6 +26,20 @@ run_frames() {
 
   test "$(grep -c "(van)" out)" = 30000
 }
+
+# Takes the faults, and the time by which the card has to be cleared.
+expect_cleared_by() {
+  run_frames 0 '"vehicle": "car", "megabytes": 500000' "$1"
+  cleared=$(sed -n 's/.*cleared and wiped at //p' out)
+  if expr "$cleared" '>' "$2" > /dev/null; then
+    echo "with faults {$1}: the card is cleared at $cleared, and not by $2"
+    exit 1
+  fi
+}
+
+expect_cleared_by '' 0:23:48
+expect_cleared_by '"lost_percent": 20, "max_delay_ms": 1500' 0:40:00
+expect_cleared_by '"max_delay_ms": 15000' 0:40:00
 
 # The second copies wait for a drive that comes back, never comes back, has too little room, or
 # travels with the first.
