@@ -436,3 +436,25 @@ test "a slow drive helps with a long card, until it couldn't halve a clip's wait
   wiped = run(script, seed: 1).fills[0][0].wiped else panic("both drives are in")
   expect wiped <= together + slow_clip * 2 * slow_speed / 400 + 1s
 }
+
+// Each drive has its own station. With no messages at all, `copies` of them could each read the
+// whole card, so late news may cost that much, and a few round trips, but nothing for each clip.
+test "on any network, a card of frames is no slower than drives that work alone" (seed: Int) {
+  var rng = random.new(seed)
+  drive_speed = Speed(50 + rng.below(50))
+  card_speed = Speed(10 + rng.below(40))
+  fills: List<ListedFill> = [listed(List.filled_by(300, _ => 1 + rng.below(4)))]
+  drives =
+    List.filled_by(2 + rng.below(3), at => (if at < 2 { at } else { rng.below(3) }, drive_speed))
+  var equipment = samples.expecting(samples.equipment(drives, card_speed), fills)
+  equipment.copies = 1 + rng.below(2)
+  faults = Faults { lost_percent: 10 * rng.below(3), max_delay_ms: 1 + rng.below(3000) }
+  script = Shoot { kit: equipment, fills: [fills, []], unplugged: drives.map(_ => []), faults }
+
+  total = equipment.expected_megabytes
+  copying = time_to_move(equipment.copies * total, card_speed)
+  reading_back = time_to_move(total, drive_speed)
+  round_trip = Duration.from_ms(2 * faults.max_delay_ms) + 1s
+  wiped = run(script, seed).fills[0][0].wiped else panic("there's room")
+  expect wiped <= copying + reading_back + round_trip * 4
+}
