@@ -77,6 +77,9 @@
   drive with speed to spare. The wait that it has to halve is the plan's estimate.
 - Past a card's next few clips, an idle drive takes the smallest, if that takes under half the time
   that the card still needs. It leaves a clip that would still be waiting for a slower drive's copy.
+- A station's news is late if its last copy was verified before another station had confirmed its
+  start. Its drives then count as idle while they're only read, use sources that seem to be busy,
+  and take clips from anywhere in the rest of the card, so that they seldom pick the same one.
 - An overtaken copy pauses, unless it's being read back. A read-back goes on until verified copies
   make it useless, and starts again if its own drive is unplugged.
 - Stations that haven't heard from each other yet may make a copy more than is required. It's kept.

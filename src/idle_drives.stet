@@ -1,5 +1,8 @@
 // Finds work for the drives that the bookings pass over. Those go by room as well as speed, and
 // only cover a card's next few clips, so a copy can wait its turn while a drive could make it now.
+//
+// On late news, a drive that waited for the others would wait once for every few clips. So it takes
+// any work of theirs to be over, and carries on by itself further down the card.
 part of planner
 
 // A copy that's booked but not started.
@@ -55,20 +58,30 @@ fn Draft.job_ahead(self, tail: Tail, id: DriveId, running: [Job]) -> Job? {
   state = @view.drive(id)
   unbooked = tail.waiting.after(tail.edge, @view.kit.drive(id).vehicle, state.free_megabytes)
   var places = begun(tail.waiting, state).filter(place => place < tail.edge).sorted()
+  if @insight.is_news_late and not unbooked.is_empty() { places.push(drawn_for(id, unbooked)) }
   places.extend(unbooked.first_items(running.size + @starts.size + 1))
   for place in places {
-    job = @quick_starts(tail.waiting.clip(place), [id], tail.finish, running).first() else continue
+    clip = tail.waiting.clip(place)
+    jobs = @quick_starts(clip, [id], tail.finish, running, may_share: @insight.is_news_late)
+    job = jobs.first() else continue
     if @hastens_its_clip(job, running) { return job }
   }
 
   none
 }
 
+// Drives that went through the clips in one order would all copy the same ones before they heard.
+fn drawn_for(id: DriveId, places: [Priority]) -> Priority {
+  draw = footage.checksum([u64(Int(id)), u64(places.size)])
+  places[Int(draw % u64(places.size))]
+}
+
 // Says whether a job can take the place of its clip's slowest copy. If it's only one of the
 // quicker, the card is waiting for another drive, and would just seem more urgent than it is.
 fn Draft.hastens_its_clip(self, job: Job, running: [Job]) -> Bool {
   var spread = @spread(job.clip, running + @starts), others = List<DriveId>()
-  while @best_route_where(spread, route => route.target != job.drive) is some(route) {
+  while not @insight.is_news_late
+      and @best_route_where(spread, route => route.target != job.drive) is some(route) {
     spread.vehicles.push(@view.kit.drive(route.target).vehicle)
     others.push(route.target)
   }
@@ -80,19 +93,24 @@ fn Draft.hastens_its_clip(self, job: Job, running: [Job]) -> Bool {
 fn Draft.idle_drives(self, running: [Job]) -> List<DriveId> {
   @view.kit.drives.map(info => info.id).filter(id => {
     @view.drive(id).is_plugged
-      and not running.any(job => job.uses(:drive(id)))
-      and not @starts.any(job => job.uses(:drive(id)))
+      and not running.any(job => @occupies(job, id))
+      and not @starts.any(job => @occupies(job, id))
   })
 }
 
+fn Draft.occupies(self, job: Job, id: DriveId) -> Bool {
+  if @insight.is_news_late { job.drive == id } else { job.uses(:drive(id)) }
+}
+
 // Returns the ways in which these drives could copy a clip in under half of `wait`, quickest first.
-// A source that's at full speed is left alone, since sharing it would only change the order.
+// Sharing a source that's really at full speed would only change the order of its copies.
 fn Draft.quick_starts(
   self,
   clip: Clip,
   drives: [DriveId],
   wait: Duration,
   running: [Job],
+  may_share: Bool = false,
 ) -> List<Job> {
   traffic = running + @starts
   var found = List<(Duration, Job)>()
@@ -100,7 +118,7 @@ fn Draft.quick_starts(
     blocks_done = @view.drive(id).jobs.get(clip.id)?.blocks_done else 0
     for device in overtaking.sources(@view, clip) {
       route = @route(clip, Source { device }, id, blocks_done)
-      if not route.is_open { continue }
+      if not route.is_open and not may_share { continue }
 
       job = Job { ..route.job(clip), is_overtaking: true }
       time = overtaking.time_needed(@view, job, traffic)

@@ -20,6 +20,9 @@ pub data Insight {
 
   // Copies that took up a drive's spare speed before an offer could have reached its station.
   just_started: Set<JobId> = Set(),
+
+  // Its copies are quicker than its messages, so the others' copies on its board may be long over.
+  is_news_late: Bool = false,
 }
 
 // `offers` names the drive that's to overtake a running job.

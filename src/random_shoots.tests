@@ -756,6 +756,21 @@ test "no wait could be halved on a card of many clips" (seed: Int) {
   expect_no_wait_could_be_halved(shoot_with_many_clips(seed), seed)
 }
 
+test "the rules hold as drives work ahead on late news, and enough room is still enough" (
+  seed: Int,
+) {
+  var script = with_failures(shoot_with_many_clips(seed), seed), rng = random.stream(seed, 5)
+  script.faults.max_delay_ms = 8000
+  for at, edit info in script.kit.drives {
+    info.megabytes = script.kit.expected_megabytes
+      / if at < script.kit.copies { 1 } else { 1 + rng.below(9) }
+  }
+
+  has_enough = script.kit.drives.size >= script.kit.copies
+    and not script.kit.drives[..script.kit.copies].any(info => is_gone(info.id, script))
+  expect run_and_check(script, seed).is_all_clear() or not has_enough
+}
+
 // On late news, copies can all change to the same source, or to one that has gone.
 test "every card is cleared after knocks, however late the news is" (seed: Int) {
   script = shoot_with_knocks(seed)

@@ -437,8 +437,8 @@ test "a slow drive helps with a long card, until it couldn't halve a clip's wait
   expect wiped <= together + slow_clip * 2 * slow_speed / 400 + 1s
 }
 
-// Each drive has its own station. With no messages at all, `copies` of them could each read the
-// whole card, so late news may cost that much, and a few round trips, but nothing for each clip.
+// Each drive has its own station. With no messages at all, one in each of two vehicles could read
+// the whole card, so a poor network may cost that much and a few round trips, but no more.
 test "on any network, a card of frames is no slower than drives that work alone" (seed: Int) {
   var rng = random.new(seed)
   drive_speed = Speed(50 + rng.below(50))
@@ -452,9 +452,23 @@ test "on any network, a card of frames is no slower than drives that work alone"
   script = Shoot { kit: equipment, fills: [fills, []], unplugged: drives.map(_ => []), faults }
 
   total = equipment.expected_megabytes
-  copying = time_to_move(equipment.copies * total, card_speed)
+  copying = time_to_move(2 * total, card_speed)
   reading_back = time_to_move(total, drive_speed)
   round_trip = Duration.from_ms(2 * faults.max_delay_ms) + 1s
   wiped = run(script, seed).fills[0][0].wiped else panic("there's room")
   expect wiped <= copying + reading_back + round_trip * 4
+}
+
+test "drives that work alone seldom pick the same frames" {
+  fills: List<ListedFill> = [listed(List.filled(2000, 5))]
+  equipment = samples.equipment([(0, 100), (1, 100), (0, 100), (1, 100)])
+  script = Shoot {
+    kit: samples.expecting(equipment, fills),
+    fills: [fills, []],
+    unplugged: [[], [], [], []],
+    faults: Faults { lost_percent: 20, max_delay_ms: 1500 },
+  }
+
+  result = run(script, seed: 1)
+  expect result.is_all_clear() and result.gear.drives.sum(disk => disk.files.size) < 4000 + 200
 }

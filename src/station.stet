@@ -52,6 +52,9 @@ pub type Station {
   // Copies that drives with speed to spare began, in news that hasn't been reviewed yet.
   just_started: Set<JobId> = Set(),
 
+  // A peer hadn't yet confirmed the start of the last copy that was verified here.
+  is_news_late: Bool = false,
+
   // What the crew has put in this station's own readers. No peer's news can change it.
   in_readers: Map<CardId, Fill> = Map(),
 
@@ -204,6 +207,7 @@ fn Station.follow_plan(edit self) -> Bool {
   insight = Insight {
     own_jobs: Map.of(@own_jobs(), job => (job.id(), @with_progress(job))),
     just_started: replace(edit @just_started, Set()),
+    is_news_late: @is_news_late,
   }
 
   plan = planner.plan(@view, insight)
@@ -292,8 +296,17 @@ fn Station.end_step(edit self, id: DriveId, clip: ClipId, outcome: Outcome) {
     :block_read_back => @advance(Job { ..job, blocks_read_back: job.blocks_read_back + 1 })
     :interrupted => @carry_on(Job { ..job, blocks_read_back: 0 })
     :damaged => @discard(job)
-    :verified(receipt) => @announce(:verified(receipt))
+    :verified(receipt) => {
+      @is_news_late = @is_start_unconfirmed(job)
+      @announce(:verified(receipt))
+    }
   }
+}
+
+fn Station.is_start_unconfirmed(self, job: Job) -> Bool {
+  @peers_behind().any(peer => @log.entries[@log.confirmed_by(peer)..].any(entry => {
+    entry is :job_changed(started) and started.id() == job.id() and started.stage is :copying(_)
+  }))
 }
 
 // A copy only changes source once a step has ended, so it can't do so for ever and get nowhere.
