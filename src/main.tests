@@ -809,3 +809,37 @@ test "an idle drive makes a copy that's waiting for a slow one" with scenarios {
     expect verdict.cut_text("cleared and wiped at ").1 is some(time) and time <= "0:42:00"
   })
 }
+
+// Blue comes in once red has A's clip, and has seven other cards to copy.
+test "a copy is read from its idle card, and not from a crowded drive" with scenarios {
+  others = "BCDEFGH".char_list()
+  verdicts = others.map(
+    name => "{name}        1      1    0:15:00  DO NOT WIPE: 1 clip is short of copies\n"
+  )
+  locations = others.map(
+    name => "{name}/fill-1/001/c1     120,000  red (van); needs 1 more, but blue has no room\n"
+  )
+  stdout = """
+    Wipe clearances
+    card  fill  clips  handed in  verdict
+    A        1      1    0:00:00  cleared and wiped at 0:33:20
+    {verdicts.join("")}
+    Clip locations
+    path on each drive       MB  verified on
+    A/fill-1/001/c1     100,000  red (van), blue (car)
+    {locations.join("")}
+    Messages: 1 sent, 0 lost
+
+    """
+
+  drives = [
+    sized(drive("red", "van", speed: 500), 2_000_000),
+    drive("blue", "car", out(0, 1000), speed: 200),
+  ]
+
+  cards = [card("A", [named_fill([("c1", 100_000)])], speed: 900)]
+    + others.map(name => card("{name}", [named_fill([("c1", 120_000)], 900)], speed: 80))
+  with_tool(() => {
+    expect run_with(drives, cards) == CommandResult { exit_code: 1, stdout }
+  })
+}
