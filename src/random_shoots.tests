@@ -798,13 +798,15 @@ fn Scene.speed_used_by_cards(self, id: DriveId) -> Int {
   })
 }
 
-// There's one station, so it knows of every copy as soon as it starts.
-test "a replacement only starts with speed that waiting cards leave unused" (seed: Int) {
-  var script = with_spares(random_shoot(seed), seed)
+// One station knows of every copy as soon as it starts.
+fn at_one_station(take script: Shoot) -> Shoot {
   for edit info in script.kit.drives { info.station = StationId(0) }
   for edit info in script.kit.cards { info.station = StationId(0) }
-  script = with_failures(script, seed)
+  script
+}
 
+test "a replacement only starts with speed that waiting cards leave unused" (seed: Int) {
+  script = with_failures(at_one_station(with_spares(random_shoot(seed), seed)), seed)
   var scene = Scene { view: Board(script.kit) }
   for (time, note) in run_and_check(script, seed).timeline {
     :announced(entry) = note else continue
@@ -813,6 +815,34 @@ test "a replacement only starts with speed that waiting cards leave unused" (see
       for info in script.kit.drives.filter(info => is_start and is_on(:drive(info.id), job)) {
         expect 2 * scene.speed_used_by_cards(info.id) <= info.speed
       }
+    }
+
+    scene.apply(entry, time)
+  }
+}
+
+// This covers first starts, resumed copies, overtaking and changes of source alike.
+test "no copy starts from a drive that's busy with other cards, if its own card would do" (
+  seed: Int,
+) {
+  script = at_one_station(match each(0..3) {
+    0 => failing_shoot(seed)
+    1 => shoot_with_knocks(seed)
+    else => shoot_with_just_enough_room(seed)
+  })
+
+  var scene = Scene { view: Board(script.kit) }
+  for (time, note) in run_and_check(script, seed).timeline {
+    :announced(entry) = note else continue
+    if entry is :job_changed(job) | :source_changed(job) and job.stage is :copying(:drive(id)) {
+      card = Device.card(job.clip.id.card)
+      others = scene.view.running_jobs().filter(other => other.id() != job.id())
+      would_card_do = scene.view.can_read(card, job.clip.id)
+        and scene.speed_of(card) >= scene.speed_of(:drive(job.drive))
+        and not others.any(other => is_on(card, other))
+      is_busy =
+        others.any(other => is_on(:drive(id), other) and other.clip.id.card != job.clip.id.card)
+      expect not (is_busy and would_card_do)
     }
 
     scene.apply(entry, time)
