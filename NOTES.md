@@ -66,6 +66,8 @@
 - The times that decide an overtaking or a change of source are estimates, which allow for other
   copies on the same cards and drives. The block of 64 MB that an overtaken drive is working on
   counts as still to do.
+- A copy doesn't start from a drive that's being read or written for another card, if its own card
+  is otherwise idle and at least as fast as the drive to be written.
 - A source's time is that of copying the rest, without the read-back, and no faster than the drive
   can write. A copy that's about to change source is only overtaken if that halves its new time.
 - A drive has room to spare for a clip if its vehicle, or `copies` others, could still take all the

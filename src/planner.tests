@@ -42,6 +42,22 @@ test "a fast card feeds several drives at once, in separate vehicles" {
     == ["0/900: card to 0", "0/900: card to 2"]
 }
 
+// Drive 0 has the only copy of card 0's clip, and no other drive has room for card 1's.
+test "a relay moves to its idle card if that keeps up, even when its drive is only about to be busy" {
+  (card_speed, has_other_card) = (each(199, 200), each(false, true))
+  var equipment = samples.equipment([(0, 500), (1, 200)], card_speed)
+  equipment.drives[1].megabytes = 900
+  fill = samples.fill([900])
+  var view = board_with(equipment, [
+    :card_inserted(fill),
+    :verified(samples.receipt(fill.clips[0], on_drive: 0, in_vehicle: 0)),
+  ])
+
+  if has_other_card { view.apply(:card_inserted(samples.fill([5000], card: 1))) }
+  source = if has_other_card and card_speed == 200 { "card" } else { "0" }
+  expect starts(view)[0] == "0/900: {source} to 1"
+}
+
 test "the card with the least work left gets the drives" {
   equipment = samples.equipment([(0, 100), (1, 100)], card_speed: 200)
   large = samples.fill([500, 500], card: 0)
