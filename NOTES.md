@@ -80,8 +80,9 @@
 - Past a card's next few clips, an idle drive takes the smallest, if that takes under half the time
   that the card still needs. It leaves a clip that would still be waiting for a slower drive's copy.
 - A station's news is late if its last copy was verified before another station had confirmed its
-  start. Its drives then count as idle while they're only read, use sources that seem to be busy,
-  and take clips from anywhere in the rest of the card, so that they seldom pick the same one.
+  start, and until all have caught up. Its drives then count as idle while they're only read. They
+  take clips from anywhere in the rest of the card, so that they seldom pick the same one, and read
+  those from sources that seem to be busy.
 - An overtaken copy pauses, unless it's being read back. A read-back goes on until verified copies
   make it useless, and starts again if its own drive is unplugged.
 - Stations that haven't heard from each other yet may make a copy more than is required. It's kept.

@@ -52,7 +52,7 @@ pub type Station {
   // Copies that drives with speed to spare began, in news that hasn't been reviewed yet.
   just_started: Set<JobId> = Set(),
 
-  // A peer hadn't yet confirmed the start of the last copy that was verified here.
+  // A peer hadn't confirmed the start of the last copy that was verified here, and is still behind.
   is_news_late: Bool = false,
 
   // What the crew has put in this station's own readers. No peer's news can change it.
@@ -126,6 +126,12 @@ pub fn Station.handle(edit self, event: Event) -> List<Action> {
       @is_timer_set = false
       for _, cleared in @clearances { @actions.push(:tell_crew(cleared)) }
     }
+  }
+
+  // Stations that have all the news have to agree on a plan.
+  if @is_news_late and @peers_behind().is_empty() {
+    @is_news_late = false
+    @needs_review = true
   }
 
   if @needs_review { @review() }

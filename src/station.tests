@@ -35,6 +35,18 @@ fn nearly_verified() -> Station {
   node
 }
 
+test "news is late from when a copy outruns it, until the peers have caught up" {
+  is_start_confirmed = each(false, true)
+  var node = nearly_verified()
+  if is_start_confirmed { _ = node.handle(:received(StationId(1), :confirmation(2))) }
+  _ = node.handle(ended(:block_read_back))
+  _ = node.handle(ended(:verified(samples.receipt(samples.clip(), on_drive: 0, in_vehicle: 0))))
+  expect node.is_news_late != is_start_confirmed
+
+  _ = node.handle(:received(StationId(1), :confirmation(node.entries().size)))
+  expect not node.is_news_late
+}
+
 test "a card is cleared once another station's copy is heard of, until it's taken out" {
   var node = nearly_verified()
   expect work_in(node.handle(ended(:block_read_back))) == [:verify]
