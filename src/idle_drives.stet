@@ -22,8 +22,7 @@ fn tail_of(waiting: Waiting, queue: [Queued]) -> Tail? {
   Tail { waiting, edge, finish: longest * rounds }
 }
 
-// The longest wait goes first. Drives that are at work have had their chance in the bookings,
-// unless those went by room.
+// The longest wait goes first.
 fn Draft.hurry_queued_copies(
   edit self,
   waiting: Waiting,
@@ -31,17 +30,23 @@ fn Draft.hurry_queued_copies(
   running: [Job],
 ) {
   queue.sort_by_int(queued => queued.route.finish.micros())
-  while queue.pop() is some(slow) {
-    drives = if @is_room_tight { @spare_drives(running, _ => true) } else { @idle_drives(running) }
-    if drives.is_empty() { return }
+  var drives = @drives_to_hurry_with(running)
+  while not drives.is_empty() and queue.pop() is some(slow) {
+    jobs = @quick_starts(waiting.clip(slow.place), drives, slow.route.finish, running)
+    if jobs.is_empty() { continue }
 
     rivals = queue.filter(other => other.place == slow.place).map(other => other.route.target)
-    jobs = @quick_starts(waiting.clip(slow.place), drives, slow.route.finish, running)
     fast =
       jobs.first_where(job => @can_replace(job, slow.route.target, rivals, running)) else continue
     @start(fast)
     @set_aside_for(fast)
+    drives = @drives_to_hurry_with(running)
   }
+}
+
+// Drives that are at work have had their chance in the bookings, unless those went by room.
+fn Draft.drives_to_hurry_with(self, running: [Job]) -> List<DriveId> {
+  if @is_room_tight { @spare_drives(running, _ => true) } else { @idle_drives(running) }
 }
 
 // This comes after all of the cards' bookings, which are what frees them soonest.
@@ -71,9 +76,11 @@ fn Draft.job_ahead(self, tail: Tail, id: DriveId, running: [Job]) -> Job? {
 }
 
 // Drives that went through the clips in one order would all copy the same ones before they heard.
+// The further down the backlog a clip is, the longer it takes to cross off.
 fn drawn_for(id: DriveId, places: [Priority]) -> Priority {
   draw = footage.checksum([u64(Int(id)), u64(places.size)])
-  places[Int(draw % u64(places.size))]
+  nearest = places.last_items(10_000)
+  nearest[Int(draw % u64(nearest.size))]
 }
 
 // Says whether a job can take the place of its clip's slowest copy. If it's only one of the
@@ -112,6 +119,9 @@ fn Draft.quick_starts(
   running: [Job],
   may_share: Bool = false,
 ) -> List<Job> {
+  is_begun = drives.any(id => @view.drive(id).jobs.has(clip.id))
+  if not (may_share or is_begun or @has_open_source(clip)) { return [] }
+
   traffic = running + @starts
   var found = List<(Duration, Job)>()
   for id in drives {

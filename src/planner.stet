@@ -169,6 +169,11 @@ fn Draft.candidates(self, waiting: Waiting, count: Size) -> List<Priority> {
   places
 }
 
+fn Draft.has_open_source(self, clip: Clip) -> Bool {
+  @lane(:card(clip.id.card)).has_spare_speed()
+    or @view.ledger.receipts(clip.id).any(it => @lane(:drive(it.drive)).has_spare_speed())
+}
+
 fn begun(waiting: Waiting, state: DriveState) -> List<Priority> {
   state.jobs.filter_map((id, job) => {
     is_on_card = id.card == waiting.fill.card and id.fill == waiting.fill.number
@@ -207,21 +212,30 @@ fn Draft.can_take(self, target: DriveInfo, spread: Spread) -> Bool {
 fn Draft.best_route(self, spread: Spread) -> Route? { @best_route_where(spread, _ => true) }
 
 fn Draft.best_route_where(self, spread: Spread, is_allowed: fn(Route) -> Bool) -> Route? {
-  var best: Route? = none
+  if spread.vehicles.size >= @view.kit.copies { return none }
+
+  var best: Route? = none, best_rank: Rank? = none
   for target in @view.kit.drives {
     if not @can_take(target, spread) { continue }
     paused = @view.drive(target.id).jobs.get(spread.clip.id)
     for source in spread.sources {
       route = @route(spread.clip, source, target.id, paused?.blocks_done else 0)
       if not is_allowed(route) { continue }
-      if best is not some(other) or @is_better(route, other) { best = route }
+      rank = @rank(route)
+      if best_rank is not some(other) or rank < other { (best, best_rank) = (route, rank) }
     }
   }
 
   best
 }
 
-fn Draft.route(self, clip: Clip, source: Source, target: DriveId, blocks_done: Int) -> Route {
+inline fn Draft.route(
+  self,
+  clip: Clip,
+  source: Source,
+  target: DriveId,
+  blocks_done: Int,
+) -> Route {
   left = clip.megabytes_after(blocks_done)
   to = @lane(:drive(target))
 
@@ -240,10 +254,11 @@ fn Lane.finish(self, megabytes: Int) -> Duration {
   urgent + min(urgent, @behind)
 }
 
-// Ties are broken by ids, and never by the order in which news arrived, so that stations agree.
-fn Draft.is_better(self, route: Route, other: Route) -> Bool { @rank(route) < @rank(other) }
+// The least is the best. Ties are broken by ids, and never by the order in which news arrived, so
+// that stations agree.
+type Rank = (Int, Int, Int, Int, Int)
 
-fn Draft.rank(self, route: Route) -> (Int, Int, Int, Int, Int) {
+inline fn Draft.rank(self, route: Route) -> Rank {
   source = match route.source.device {
     :drive(id) => Int(id)
     :card(_) => @drive_lanes.size
