@@ -83,6 +83,9 @@
   start, and until all have caught up. Its drives then count as idle while they're only read. They
   take clips from anywhere in the rest of the card, so that they seldom pick the same one, and read
   those from sources that seem to be busy.
+- A card with over 500 clips to go isn't waiting on any one copy of 64 MB or less, so those aren't
+  overtaken while they're all that it has running. Only its next six clips are planned, and none
+  while they couldn't start.
 - An overtaken copy pauses, unless it's being read back. A read-back goes on until verified copies
   make it useless, and starts again if its own drive is unplugged.
 - Stations that haven't heard from each other yet may make a copy more than is required. It's kept.

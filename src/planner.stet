@@ -73,8 +73,13 @@ pub fn plan(view: Board, insight: Insight) -> Plan {
   for waiting in by_urgency(view) {
     errand = Errand.card(waiting.fill.card)
     served.add(errand)
-    draft.book_card(waiting, running.filter(job => errand_of(job, view) == errand))
-    draft.overtake_slow_copies(errand, served, running)
+    copies = running.filter(job => errand_of(job, view) == errand)
+    draft.book_card(waiting, copies)
+
+    // A card with far to go isn't waiting on any one of its frames.
+    if not waiting.has_far_to_go() or copies.any(job => job.clip.block_count() > 1) {
+      draft.overtake_slow_copies(errand, served, running)
+    }
 
     queue = replace(edit draft.queue, [])
     if tail_of(waiting, queue) is some(tail) { tails.push(tail) }
@@ -135,15 +140,19 @@ fn Draft.book_card(edit self, waiting: Waiting, running: [Job]) {
   }
 }
 
-// A plan is made after every change, so it only looks far enough ahead to keep each drive busy.
+// A plan is made after every change, so it only looks far enough ahead to keep each drive busy. A
+// card with far to go leaves that to `work_ahead`, and books nothing while nothing could start.
 // Clips that can't go anywhere are skipped, or they would hide those that can.
 fn Draft.next_clips(self, waiting: Waiting, running: [Job]) -> List<Spread> {
-  lookahead = 8 + 2 * @drive_lanes.size
-  var spreads = List<Spread>()
+  lookahead = if waiting.has_far_to_go() { 6 } else { 8 + 2 * @drive_lanes.size }
 
   // Of the clips that a drive has room for and that its vehicle lacks, only running ones are
   // skipped.
-  for place in reverse @candidates(waiting, lookahead + running.size) {
+  places = @candidates(waiting, lookahead + running.size)
+  if waiting.has_far_to_go() and not @could_start_any(waiting, places) { return [] }
+
+  var spreads = List<Spread>()
+  for place in reverse places {
     spread = @spread(waiting.clip(place), running)
     if @view.kit.drives.any(target => @can_take(target, spread)) { spreads.push(spread) }
     if spreads.size == lookahead { break }
@@ -167,6 +176,12 @@ fn Draft.candidates(self, waiting: Waiting, count: Size) -> List<Priority> {
   places.sort()
   places.dedup()
   places
+}
+
+fn Draft.could_start_any(self, waiting: Waiting, places: [Priority]) -> Bool {
+  @insight.is_news_late
+    or (@drive_lanes.any(lane => lane.has_spare_speed())
+      and places.any(place => @has_open_source(waiting.clip(place))))
 }
 
 fn Draft.has_open_source(self, clip: Clip) -> Bool {

@@ -176,6 +176,19 @@ test "a drive that resumes a copy with no blocks left is reading back, and doesn
   expect made.starts[0].id() == paused.id() and made.offers.has(slow.id()) == (blocks_done == 49)
 }
 
+// One copy is required. Drive 0 is copying the first clip, and drive 1 is a hundred times as fast,
+// but has no room for the rest.
+test "a card with over 500 clips to go only has its longer copies overtaken" {
+  (count, megabytes) = (each(500, 501), each(64, 65))
+  var equipment = Kit { ..samples.equipment([(0, 4), (0, 400)], card_speed: 400), copies: 1 }
+  equipment.drives[1].megabytes = 65
+  fill = samples.fill([ClipSize(megabytes)] + List.filled(count - 1, ClipSize(66)))
+  slow = Job { drive: DriveId(0), clip: fill.clips[0], stage: :copying(:card(CardId(0))) }
+  view = board_with(equipment, [:card_inserted(fill), :job_changed(slow)])
+  made = plan(view, Insight { own_jobs: Map.of([slow], job => (job.id(), job)) })
+  expect made.offers.has(slow.id()) == (count == 500 or megabytes == 65)
+}
+
 // Goes through every clip on the card.
 fn Draft.plain_next_clips(self, waiting: Waiting, running: [Job]) -> List<Spread> {
   spreads =

@@ -771,6 +771,14 @@ test "the rules hold as drives work ahead on late news, and enough room is still
   expect run_and_check(script, seed).is_all_clear() or not has_enough
 }
 
+test "the rules hold on a card with far to go" (seed: Int) {
+  var script = random_shoot(seed), rng = random.stream(seed, 2)
+  script.fills[0][0] = samples.listed(List.filled_by(560, _ => 1 + rng.below(8)))
+  script.kit = samples.expecting(script.kit, script.fills.flat_map(of_card => of_card))
+  script.faults.max_delay_ms = pick(edit rng, [1, 300])
+  _ = run_and_check(script, seed)
+}
+
 // On late news, copies can all change to the same source, or to one that has gone.
 test "every card is cleared after knocks, however late the news is" (seed: Int) {
   script = shoot_with_knocks(seed)
