@@ -931,3 +931,43 @@ test "the failing shoots reach every kind of ending" {
 
   expect seen == Set.of(kinds)
 }
+
+// Two vehicles have a drive that could hold everything. In half of these, the other drives are
+// small.
+fn ordinary_shoot(seed: Int) -> Shoot {
+  var script = random_shoot(seed), rng = random.stream(seed, 2)
+  script.kit.copies = 2
+  script.faults = Faults {}
+  for edit info in script.kit.cards { info.speed = pick(edit rng, [90, 160, 250, 900]) }
+  for edit fills in script.fills {
+    for edit fill in fills {
+      fill = samples.listed(List.filled_by(1 + rng.below(20), _ => 50 + rng.below(1000)))
+    }
+  }
+
+  script.kit = samples.expecting(script.kit, script.fills.flat_map(of_card => of_card))
+  total = script.kit.expected_megabytes
+  for at, edit info in script.kit.drives {
+    info.speed = pick(edit rng, [30, 100, 400, 400, 900])
+    info.megabytes = if at < 2 or seed % 2 == 0 { 2 * total } else { total / 4 }
+    script.unplugged[at].retain(absence => absence.until is not none)
+  }
+
+  script
+}
+
+// A rule that helps a few cards can easily cost all the others more. Lower the total as it
+// improves.
+test "on ordinary shoots, cards come back no later on average than they once did" {
+  set_time_limit(120s)
+  var total = 0s
+  for seed in 0..400 {
+    script = ordinary_shoot(seed)
+    if script.kit.drives.size < 2 { continue }
+    for history in simulation.run(script, seed).fills.flat_map(histories => histories) {
+      total += (history.wiped else panic("there's enough room")) - history.handed_in
+    }
+  }
+
+  expect total.seconds() <= 171_267
+}
