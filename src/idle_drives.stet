@@ -5,8 +5,15 @@
 // any work of theirs to be over, and carries on by itself further down the card.
 part of planner
 
-// A copy that's booked but not started.
-type Queued { place: Priority, route: Route }
+// A copy that's booked but not started, and how long it will be until it's verified.
+type Queued { place: Priority, target: DriveId, finish: Duration }
+
+// A route's own time leaves out that less urgent work slows the read-back too.
+fn Draft.queued(self, clip: Clip, route: Route) -> Queued {
+  megabytes = clip.megabytes_after(route.blocks_done) + clip.megabytes
+  finish = max(route.finish, @lane(:drive(route.target)).finish(megabytes))
+  Queued { place: backlog.priority(clip), target: route.target, finish }
+}
 
 // The clips of a card that come after `edge`, which is the last in its queue. `finish` is how long
 // the card will take, at the rate of that queue.
@@ -16,7 +23,7 @@ fn tail_of(waiting: Waiting, queue: [Queued]) -> Tail? {
   from waiting
 
   edge = try queue.map(queued => queued.place).min()
-  longest = try queue.map(queued => queued.route.finish).max()
+  longest = try queue.map(queued => queued.finish).max()
   rounds =
     waiting.megabytes_left.ceil_div(queue.sum(queued => waiting.clip(queued.place).megabytes))
   Tail { waiting, edge, finish: longest * rounds }
@@ -29,15 +36,14 @@ fn Draft.hurry_queued_copies(
   take queue: List<Queued>,
   running: [Job],
 ) {
-  queue.sort_by_int(queued => queued.route.finish.micros())
+  queue.sort_by_int(queued => queued.finish.micros())
   var drives = @drives_to_hurry_with(running)
   while not drives.is_empty() and queue.pop() is some(slow) {
-    jobs = @quick_starts(waiting.clip(slow.place), drives, slow.route.finish, running)
+    jobs = @quick_starts(waiting.clip(slow.place), drives, slow.finish, running)
     if jobs.is_empty() { continue }
 
-    rivals = queue.filter(other => other.place == slow.place).map(other => other.route.target)
-    fast =
-      jobs.first_where(job => @can_replace(job, slow.route.target, rivals, running)) else continue
+    rivals = queue.filter(other => other.place == slow.place).map(other => other.target)
+    fast = jobs.first_where(job => @can_replace(job, slow.target, rivals, running)) else continue
     @start(fast)
     @set_aside_for(fast)
     drives = @drives_to_hurry_with(running)

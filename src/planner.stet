@@ -304,11 +304,7 @@ fn Route.job(self, clip: Clip) -> Job {
 
 fn Draft.book(edit self, edit spread: Spread, route: Route) {
   job = route.job(spread.clip)
-  if route.is_open {
-    @start(job)
-  } else {
-    @queue.push(Queued { place: backlog.priority(job.clip), route })
-  }
+  if route.is_open { @start(job) } else { @queue.push(@queued(job.clip, route)) }
 
   @set_aside_for(job)
   spread.vehicles.push(@view.kit.drive(job.drive).vehicle)

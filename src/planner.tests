@@ -128,6 +128,34 @@ test "an idle drive starts a waiting copy just if it halves the wait, and has ro
   expect starts(view) == if is_started { ["0/1000: card to 1"] } else { [] }
 }
 
+// The second clip is booked on drive 0, where it would be verified in a minute if that were all. A
+// less urgent copy there doubles that, since it slows the read-back too.
+test "the wait for a booked copy allows for sharing its drive to the end" {
+  speed = each(33, 34)
+  var equipment = Kit { ..samples.equipment([(0, 50), (1, speed)], card_speed: 900), copies: 1 }
+  equipment.drives[0].megabytes = 12_000
+  equipment.drives[1].megabytes = 1000
+  equipment = samples.expecting(equipment, [samples.listed([1000, 1000, 9000])])
+  (urgent, other) = (samples.fill([1000, 1000]), samples.fill([9000], card: 1))
+  view = board_with(equipment, [
+    :card_inserted(urgent),
+    :card_inserted(other),
+    :job_changed(Job {
+      drive: DriveId(0),
+      clip: urgent.clips[0],
+      stage: :verifying,
+      blocks_done: 16,
+    }),
+    :job_changed(Job {
+      drive: DriveId(0),
+      clip: other.clips[0],
+      stage: :copying(:card(CardId(1))),
+    }),
+  ])
+
+  expect starts(view) == if speed == 34 { ["0/1000: card to 1"] } else { [] }
+}
+
 // One copy is required. Drive 0 is making card 0's, and drive 1 is ten times as fast, but is at
 // this stage with a larger card. Returns whether the plan has drive 1 overtake.
 fn overtakes_beside(stage: board.Stage, card_speed: Speed, is_just_started: Bool = false) -> Bool {
