@@ -10,8 +10,9 @@ type Queued { place: Priority, target: DriveId, finish: Duration }
 
 // A route's own time leaves out that less urgent work slows the read-back too.
 fn Draft.queued(self, clip: Clip, route: Route) -> Queued {
-  megabytes = clip.megabytes_after(route.blocks_done) + clip.megabytes
-  finish = max(route.finish, @lane(:drive(route.target)).finish(megabytes))
+  to = @lane(:drive(route.target))
+  work = time_to_move(clip.megabytes_after(route.blocks_done) + clip.megabytes, to.speed)
+  finish = max(route.finish, to.finish(work))
   Queued { place: backlog.priority(clip), target: route.target, finish }
 }
 

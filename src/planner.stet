@@ -252,20 +252,21 @@ inline fn Draft.route(
   blocks_done: Int,
 ) -> Route {
   left = clip.megabytes_after(blocks_done)
+  from = @lane(source.device)
   to = @lane(:drive(target))
+  (reading, writing) = (time_to_move(left, from.speed), time_to_move(left, to.speed))
+  alone = (source.ready else 0s) + max(reading, writing)
 
   // A copy that's written in full doesn't wait for its source.
-  from = if left > 0 { @lane(source.device) } else { Lane { speed: to.speed } }
-  alone = time_to_move(left, min(from.speed, to.speed))
-  copied = max(max(from.finish(left), to.finish(left)), (source.ready else 0s) + alone)
-  finish = copied + time_to_move(clip.megabytes, to.speed)
-  is_open = source.ready is none and from.has_spare_speed() and to.has_spare_speed()
+  supplied = if left > 0 { from.finish(reading) } else { 0s }
+  finish = max(max(supplied, to.finish(writing)), alone) + time_to_move(clip.megabytes, to.speed)
+  is_open = source.ready is none and (left == 0 or from.has_spare_speed()) and to.has_spare_speed()
   Route { source, target, blocks_done, finish, is_open }
 }
 
 // Less urgent jobs keep running, so they can slow this work down, by up to about half.
-fn Lane.finish(self, megabytes: Int) -> Duration {
-  urgent = @ahead + time_to_move(megabytes, @speed)
+fn Lane.finish(self, work: Duration) -> Duration {
+  urgent = @ahead + work
   urgent + min(urgent, @behind)
 }
 
@@ -305,7 +306,6 @@ fn Route.job(self, clip: Clip) -> Job {
 fn Draft.book(edit self, edit spread: Spread, route: Route) {
   job = route.job(spread.clip)
   if route.is_open { @start(job) } else { @queue.push(@queued(job.clip, route)) }
-
   @set_aside_for(job)
   spread.vehicles.push(@view.kit.drive(job.drive).vehicle)
   spread.sources.push(Source { device: :drive(job.drive), ready: route.finish })
