@@ -1,9 +1,9 @@
 # Notes
 
 ## Open questions
-1. Are "grip van" and "gripvan" one vehicle? Spellings that differ only in spacing are never to count
-   as two, so for now listing both is refused. That also refuses "van 1 2" beside "van 12". Other
-   names still differ by where their words break.
+1. Are "grip van" and "gripvan" one vehicle? Spellings that differ only in spacing are never to
+   count as two, so for now listing both is refused. That also refuses "van 1 2" beside "van 12".
+   Other names still differ by where their words break.
 
 ## Rules that must always hold
 1. A card is wiped only if, at that moment, every clip on it has the required number of verified
@@ -27,11 +27,12 @@
    copy is erased unless it's damaged, or verified copies have made it useless.
 9. However often a copy changes source, it's read only from the card or from verified copies, loses
    no progress, and counts only once it has been read back whole.
-10. A wiped card's clip is only started with speed that waiting cards leave unused, and then goes on.
-    It never waits while a drive that has it and one that could take it are both idle.
+10. A wiped card's clip is only started with speed that waiting cards leave unused, and then goes
+    on. It never waits while a drive that has it and one that could take it are both idle.
 11. `--flat` only changes the paths in the location list, and never when a card is cleared or which
     drives get a clip.
 12. Spellings that differ only in case, spacing or blank characters never count as two vehicles.
+13. No change to the plan makes cards later on average on ordinary shoots.
 
 ## Other rules
 - A verified copy still counts once its drive is unplugged, but not once it has failed.
@@ -47,11 +48,12 @@
   made useless.
 - A clip with no verified copy is short, and not lost, while it's still on its card.
 - Stations never crash, and are never cut off for good.
-- When room is tight, fitting the whole shoot comes before speed. But stations use the drives that are
-  in, and hold no room back for one that's out. So with less than enough room, an unplugged drive can
-  withhold a card for good, even if it comes back.
+- When room is tight, fitting the whole shoot comes before speed. But stations use the drives that
+  are in, and hold no room back for one that's out. So with less than enough room, an unplugged
+  drive can withhold a card for good, even if it comes back.
 - Clips are spread, and not packed tightly, so a card can be withheld though some packing would fit.
-- The camera is taken to write a checksum beside each clip, which is what a copy is verified against.
+- The camera is taken to write a checksum beside each clip, which is what a copy is verified
+  against.
 - A station reads any number of cards at once, and any drive can copy from any station's cards and
   drives. Only cards and drives limit the speed. The network's faults hit messages, and not footage.
 - A card is only refilled after a wipe. If it's withheld, its later fills are never shot.
@@ -64,8 +66,8 @@
   for the same card, or a more urgent one, before it overtakes, and those do count. So does less
   urgent work, unless it began before the offer could have arrived.
 - The times that decide an overtaking or a change of source are estimates, which allow for other
-  copies on the same cards and drives. The block of 64 MB that an overtaken drive is working on
-  counts as still to do.
+  copies on the same cards and drives, but can be well out on a crowded one. The block of 64 MB that
+  an overtaken drive is working on counts as still to do.
 - A copy doesn't start from a drive that's being read or written for another card, if its own card
   is otherwise idle and at least as fast as the drive to be written.
 - A source's time is that of copying the rest, without the read-back, and no faster than the drive

@@ -62,6 +62,9 @@ megabytes, and speeds in megabytes a second.
 | `cards` | Each has a `name`, the `station` that reads it, `speed` and `fills`. A fill has `clips`, each with a `name` and `megabytes`, and is handed in `shoot_seconds` (0 by default) after the start or the card's last wipe. |
 | `faults` | Optional. `lost_percent` and `repeated_percent` of messages and `damaged_percent` of copies are each from 0, the default, to 99. A message takes up to `max_delay_ms`, which is 10 by default. |
 
+Names ignore case, odd spaces and characters that can't be seen. In them, i, I, ı and İ are one
+letter, and a blank Braille character is a space. Two vehicles can't differ only in their spaces.
+
 **Take care over the vehicles' names.** Names may mix alphabets, so two that only look alike, such
 as "van" with a Latin a and "van" with a Cyrillic one, count as two vehicles. If they're really one,
 a card can be cleared with both copies in it.
@@ -98,7 +101,8 @@ With less, a card may be withheld, even if the drives have room to spare between
   all fit, but if one drive is out for the first two fills, those fill the other two. The third fill
   then has only one vehicle to go to, and is marked DO NOT WIPE. Drives of 3,000 MB are enough.
 - A clip can't be split between drives, and the plan can miss a way to fit everything.
-- Stations that haven't heard from each other yet may spend room on an extra copy.
+- Stations that haven't heard from each other yet may spend room on extra copies. With small clips
+  and a poor network, those can run to hundreds or more, and withhold a card when room is tight.
 - An idle drive may spend its room on a wiped card's clip just before a waiting card needs it. It
   holds none back, since that card's footage is still on the card, and a wiped clip's isn't.
 
@@ -120,7 +124,16 @@ verified copies make it useless.
 
 A copy changes source if the card, or a verified copy on a drive that's in, could supply the rest in
 under half the time. It finishes its block of 64 MB first, and carries on from there. The timeline
-shows a pause and a resume.
+shows a pause and a resume. A copy doesn't start from a drive that's busy with other cards' clips,
+if its own card is otherwise idle and at least as fast as the drive to be written.
+
+An idle drive with room to spare also takes a copy that's paused or not yet begun, if it can finish
+in under half the time that the copy would otherwise wait, from a source that isn't at full speed
+(src/idle_drives.stet). When a station's copies are quicker than its messages, as with frames on
+poor wifi, its drives don't wait to hear from the others, and take clips from all over the card.
+
+All of these times are estimates, and **they can be well out on a crowded drive.** A card can then
+wait over twice as long as another drive or source would have needed.
 
 ## What's proved
 These hold for every shoot and every fault. They say that nothing wrong happens in a run that
@@ -197,11 +210,16 @@ card is withheld only when no drive can take a missing copy, that stations agree
 the printed verdicts and locations match the cards and drives. On random shoots with prompt
 messages: that no card waits on a running copy that another source, or a drive with speed and room
 to spare, could finish in under half the time, and that a lone copy otherwise keeps its source and
-is left to finish. Where copies share a card or a drive, that half is an estimate. That test leaves
-out copies that are paused or not yet begun, and a card can wait far longer on those (REVIEWS.md).
+is left to finish. Where copies share a card or a drive, that half is an estimate. Also that a drive
+and a source never both stay idle for twice as long as they'd need for a copy that's paused or not
+yet begun. On a card of over ten clips, that only covers each clip's last copy. With one station:
+that no copy starts from a busy drive when its idle card would do. On random poor networks: that a
+card of frames takes little longer than it would to read it twice. On a fixed set of ordinary
+shoots: that the average wait hasn't grown.
+
 On random odd names: that each is printed as it was given, that no two folders differ only in case
-or in dots and spaces at the end, and that odd spaces and invisible characters can't make one
-vehicle pass for two. On random blocks: that a change to one changes the checksum.
+or in dots and spaces at the end, and that case, the forms of i, spaces and invisible characters
+can't make one vehicle pass for two. On random blocks: that a change to one changes the checksum.
 
 On random shoots in which drives fail: that a clip only ends short if there's nothing to read or
 nowhere to write, that the timeline says no more of a failed drive, and that `Failed drives` matches
@@ -217,8 +235,9 @@ the simulator shoots the listed clips and unplugs drives at the listed times; th
 the file; the reasons for a missing copy; the timeline; and the exit codes.
 
 The plan is a rule of thumb, so it isn't always the quickest. A shoot of 4,800 clips on 8 drives
-takes about fifteen seconds to simulate, and a card of 30,000 small files on two drives about one,
-or four if they all have to be replaced.
+takes about ten seconds to simulate, and a card of 30,000 small files on two drives about two, or
+four if they all have to be replaced. Three such cards on eight drives take about half a minute, and
+longer if messages take many seconds. slow/large_shoots.sh tries more shoots of that size.
 
 Stations don't wait for a knocked drive. Another drive starts its clip again at once, so a knock
 while a slow card is being read can cost minutes. With a card of 100,000 MB at 90 MB/s and two
