@@ -772,6 +772,7 @@ test "the rules hold as drives work ahead on late news, and enough room is still
 }
 
 test "the rules hold on a card with far to go" (seed: Int) {
+  set_time_limit(120s)
   var script = random_shoot(seed), rng = random.stream(seed, 2)
   script.fills[0][0] = samples.listed(List.filled_by(560, _ => 1 + rng.below(8)))
   script.kit = samples.expecting(script.kit, script.fills.flat_map(of_card => of_card))

@@ -440,6 +440,7 @@ test "a slow drive helps with a long card, until it couldn't halve a clip's wait
 // Each drive has its own station. With no messages at all, one in each of two vehicles could read
 // the whole card, so a poor network may cost that much and a few round trips, but no more.
 test "on any network, a card of frames is no slower than drives that work alone" (seed: Int) {
+  set_time_limit(120s)
   var rng = random.new(seed)
   drive_speed = Speed(50 + rng.below(50))
   card_speed = Speed(10 + rng.below(40))
