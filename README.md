@@ -62,6 +62,9 @@ megabytes, and speeds in megabytes a second.
 | `cards` | Each has a `name`, the `station` that reads it, `speed` and `fills`. A fill has `clips`, each with a `name` and `megabytes`, and is handed in `shoot_seconds` (0 by default) after the start or the card's last wipe. |
 | `faults` | Optional. `lost_percent` and `repeated_percent` of messages and `damaged_percent` of copies are each from 0, the default, to 99. A message takes up to `max_delay_ms`, which is 10 by default. |
 
+A clip is from 1 MB to 100 TB, a drive holds at most 10^12 MB, and a speed is from 1 to 1,000,000
+MB/s. A listed time is at most a year, and a message's delay at most ten minutes.
+
 Names ignore case, odd spaces and characters that can't be seen. In them, i, I, ı and İ are one
 letter, and a blank Braille character is a space. Two vehicles can't differ only in their spaces.
 
