@@ -1,40 +1,72 @@
-// Builds shoot files for tests.
+// Builds shoot files for tests. These types aren't the reader's own, so that a test can list what
+// the reader has to refuse. A field that's none is left out, and gets the reader's default.
+import json { Json }
 
-// `more` has any other fields, each after a comma.
-pub fn drive(name: Str, vehicle: Str, more: Str = "", speed: Int = 100, at: Str = "cart") -> Text {
-  place = "\"station\": \"{at}\", \"vehicle\": \"{vehicle}\""
-  "\{\"name\": \"{name}\", {place}, \"megabytes\": 100000, \"speed\": {speed}{more}}"
+pub data Drive {
+  name: Text,
+  station: Text,
+  vehicle: Text,
+  megabytes: Int,
+  speed: Int,
+  unplugged: List<Absence>?,
+  fails_at: Int?,
 }
 
-pub fn sized(drive_text: Str, megabytes: Int) -> Text {
-  drive_text.replace("100000", "{megabytes}")
+pub data Absence { at: Int, until: Int? }
+pub data Card { name: Text, station: Text, speed: Int, fills: List<Fill> }
+pub data Fill { shoot_seconds: Int?, clips: List<Clip> }
+pub data Clip { name: Text, megabytes: Int }
+data Faults { max_delay_ms: Int }
+
+data Listing is Json {
+  copies: Int?,
+  stations: List<Text>,
+  vehicles: List<Text>,
+  drives: List<Drive>,
+  cards: List<Card>,
+  faults: Faults?,
 }
 
-pub fn dies(at: Int) -> Text { ", \"fails_at\": {at}" }
-pub fn out(at: Int, until: Int) -> Text { ", \"unplugged\": [\{\"at\": {at}, \"until\": {until}}]" }
+pub fn drive(
+  name: Str,
+  vehicle: Str,
+  speed: Int = 100,
+  megabytes: Int = 100_000,
+  station: Str = "cart",
+  unplugged: [Absence] = [],
+  fails_at: Int? = none,
+) -> Drive {
+  absences: List<Absence>? = if unplugged.is_empty() { none } else { copy unplugged }
+  Drive { name, station, vehicle, megabytes, speed, unplugged: absences, fails_at }
+}
 
-pub fn fill(sizes: [Int], shoot_seconds: Int = 0) -> Text {
+pub fn out(at: Int, until: Int? = none) -> Absence { Absence { at, until } }
+
+pub fn fill(sizes: [Int], shoot_seconds: Int? = none) -> Fill {
   named_fill(sizes.map(size => ("C0001.MP4", size)), shoot_seconds)
 }
 
-pub fn named_fill(files: [(Str, Int)], shoot_seconds: Int = 0) -> Text {
-  clips: List<Text> = files.map(((name, size)) => "\{\"name\": \"{name}\", \"megabytes\": {size}}")
-  "\{\"shoot_seconds\": {shoot_seconds}, \"clips\": [{clips.join(", ")}]}"
+pub fn named_fill(files: [(Str, Int)], shoot_seconds: Int? = none) -> Fill {
+  Fill { shoot_seconds, clips: files.map(((name, megabytes)) => Clip { name, megabytes }) }
 }
 
-pub fn card(name: Str, fills: [Text], speed: Int = 1000) -> Text {
-  "\{\"name\": \"{name}\", \"station\": \"cart\", \"speed\": {speed}, \"fills\": [{fills.join(", ")}]}"
+pub fn card(name: Str, fills: [Fill], speed: Int = 1000, station: Str = "cart") -> Card {
+  Card { name, station, speed, fills }
 }
 
 // A drive of 100 MB/s copies this card's clip in just over 100 seconds, and reads it back in as
 // many.
-pub fn card_a() -> Text { card("A", [fill([10_025])]) }
+pub fn card_a() -> Card { card("A", [fill([10_025])]) }
 
-// There's a second station only if a drive is at it.
-pub fn listing(drives: [Text], cards: [Text], more: Str = "") -> Text {
-  stations = if drives.any(text => text.contains("truck")) { `"cart", "truck"` } else { `"cart"` }
-  """
-    \{"stations": [{stations}], "vehicles": ["bike", "car", "van"],
-      "drives": [{drives.join(", ")}], "cards": [{cards.join(", ")}]{more}}
-    """
+// The stations are those that the cards and drives are at.
+pub fn listing(
+  drives: [Drive],
+  cards: [Card],
+  copies: Int? = none,
+  vehicles: [Text] = ["bike", "car", "van"],
+  max_delay_ms: Int? = none,
+) -> Text {
+  stations = Set.of(cards.map(it => it.station) + drives.map(it => it.station)).keys()
+  faults = max_delay_ms.map(delay => Faults { max_delay_ms: delay })
+  json.encode(Listing { copies, stations, vehicles, drives, cards, faults })
 }

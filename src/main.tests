@@ -1,6 +1,6 @@
 // These tests run the real main on a simulated machine.
 import server/scenarios { CommandResult, run_command }
-import ./listings { card, card_a, dies, drive, fill, listing, named_fill, out, sized }
+import ./listings { Absence, Card, Drive, card, card_a, drive, fill, listing, named_fill, out }
 
 const music_video: [u8] = embed "../examples/music-video.json"
 
@@ -104,10 +104,9 @@ test "drives in two spellings of one vehicle travel together, under its listed n
     """
 
   drives = [drive("red", "sarı", speed: 400), drive("blue", "SARI")]
-  input = listing(drives, [card("A", [named_fill([("c1", 1000)])], speed: 200)])
+  input = listing(drives, [card("A", [named_fill([("c1", 1000)])], speed: 200)], vehicles: ["sarı"])
   with_tool(() => {
-    expect run_command("-", input: input.replace(`"bike", "car", "van"`, `"sarı"`))
-      == CommandResult { exit_code: 1, stdout }
+    expect run_command("-", input: input) == CommandResult { exit_code: 1, stdout }
   })
 }
 
@@ -401,20 +400,20 @@ fn wiped_before_failures(exit_code: Int, locations: Str, failures: [Str]) -> Com
   CommandResult { exit_code, stdout: stdout.replace("Messages", section + "Messages") }
 }
 
-fn run_with(drives: [Text], cards: [Text] = [card_a()], options: Str = "") -> CommandResult {
+fn run_with(drives: [Drive], cards: [Card] = [card_a()], options: Str = "") -> CommandResult {
   run_command("-{options}", input: listing(drives, cards))
 }
 
 test "a wiped card's clip ends short if it has no target, or no source" with scenarios {
-  (red_is_out, blue_is_out, spare_vehicle, reason) = each(
-    (out(500, 700), "", "car", "red has failed"),
-    ("", `, "unplugged": [{"at": 500}]`, "van", "no copy is plugged in"),
+  (red_is_out, blue_is_out, spare_vehicle, reason): (List<Absence>, List<Absence>, Str, Str) = each(
+    ([out(500, 700)], [], "car", "red has failed"),
+    ([], [out(500)], "van", "no copy is plugged in"),
   )
 
   drives = [
-    drive("red", "van", dies(600) + red_is_out),
-    drive("blue", "car", blue_is_out),
-    drive("spare", spare_vehicle, out(0, 400)),
+    drive("red", "van", unplugged: red_is_out, fails_at: 600),
+    drive("blue", "car", unplugged: blue_is_out),
+    drive("spare", spare_vehicle, unplugged: [out(0, 400)]),
   ]
 
   failure = "red failed at 0:10:00 with 1 clip: 1 short of copies, 0 lost"
@@ -426,9 +425,9 @@ test "a wiped card's clip ends short if it has no target, or no source" with sce
 
 test "a clip is lost if its last copy fails before another is written" with scenarios {
   drives = [
-    drive("red", "van", dies(600)),
-    drive("blue", "car", dies(650)),
-    drive("spare", "van", out(0, 400)),
+    drive("red", "van", fails_at: 600),
+    drive("blue", "car", fails_at: 650),
+    drive("spare", "van", unplugged: [out(0, 400)]),
   ]
 
   with_tool(() => {
@@ -457,7 +456,7 @@ test "a card that loses a copy is withheld, and its next fill is never shot" wit
 
     """
 
-  drives = [drive("red", "van", dies(300)), drive("blue", "car", speed: 10)]
+  drives = [drive("red", "van", fails_at: 300), drive("blue", "car", speed: 10)]
   cards = [card("A", [fill([10_025]), fill([500], shoot_seconds: 60)])]
   with_tool(() => {
     expect run_with(drives, cards) == CommandResult { exit_code: 1, stdout }
@@ -466,9 +465,9 @@ test "a card that loses a copy is withheld, and its next fill is never shot" wit
 
 test "a card that loses a copy is cleared once a spare has made another" with scenarios {
   drives = [
-    drive("red", "van", dies(300)),
+    drive("red", "van", fails_at: 300),
     drive("blue", "car", speed: 10),
-    drive("spare", "van", out(0, 3000)),
+    drive("spare", "van", unplugged: [out(0, 3000)]),
   ]
 
   var expected = wiped_before_failures(0, "blue (car), spare (van)", [
@@ -498,9 +497,9 @@ test "a wiped card's lost copy is replaced from the one that's left" with scenar
     """
 
   drives = [
-    drive("red", "van", dies(600)),
+    drive("red", "van", fails_at: 600),
     drive("blue", "car"),
-    drive("spare", "van", out(0, 400)),
+    drive("spare", "van", unplugged: [out(0, 400)]),
   ]
   summary = wiped_before_failures(0, "blue (car), spare (van)", [
     "red failed at 0:10:00 with 1 clip: all safe from 0:13:20",
@@ -513,10 +512,10 @@ test "a wiped card's lost copy is replaced from the one that's left" with scenar
 
 test "a replacement that's written in full outlives its source" with scenarios {
   drives = [
-    drive("red", "van", dies(600)),
-    drive("blue", "car", dies(750)),
-    drive("spare", "van", out(0, 400)),
-    drive("green", "bike", out(0, 900)),
+    drive("red", "van", fails_at: 600),
+    drive("blue", "car", fails_at: 750),
+    drive("spare", "van", unplugged: [out(0, 400)]),
+    drive("green", "bike", unplugged: [out(0, 900)]),
   ]
 
   with_tool(() => {
@@ -547,9 +546,9 @@ test "a waiting card gets a spare drive before a wiped one does" with scenarios 
     """
 
   drives = [
-    drive("red", "van", dies(600)),
+    drive("red", "van", fails_at: 600),
     drive("blue", "car"),
-    drive("spare", "van", out(0, 1000)),
+    drive("spare", "van", unplugged: [out(0, 1000)]),
   ]
   with_tool(() => {
     expect run_with(drives, [card_a(), card("B", [fill([5010], shoot_seconds: 700)])])
@@ -557,7 +556,7 @@ test "a waiting card gets a spare drive before a wiped one does" with scenarios 
   })
 }
 
-fn red_and_blue_drives() -> List<Text> { [drive("red", "van"), drive("blue", "car")] }
+fn red_and_blue_drives() -> List<Drive> { [drive("red", "van"), drive("blue", "car")] }
 
 test "--flat leaves out the numbered folders, and nothing else" with scenarios {
   flat = """
@@ -680,7 +679,7 @@ test "--flat shortens the path of a clip that's short of copies" with scenarios 
 
     """
 
-  drives = [drive("red", "van"), drive("blue", "car").replace("100000", "6000")]
+  drives = [drive("red", "van"), drive("blue", "car", megabytes: 6000)]
   clips = named_fill([("wide shot, take 1.braw", 10_025), ("close.braw", 5010)])
   with_tool(() => {
     expect run_with(drives, [card("Cam A", [clips])], " --flat")
@@ -706,7 +705,7 @@ test "--flat shortens the path of a clip that's lost" with scenarios {
 
     """
 
-  drives = [drive("red", "van", dies(600)), drive("blue", "car", dies(650))]
+  drives = [drive("red", "van", fails_at: 600), drive("blue", "car", fails_at: 650)]
   with_tool(() => {
     expect run_with(drives, options: " --flat") == CommandResult { exit_code: 1, stdout }
   })
@@ -746,7 +745,7 @@ test "with --flat, so do clips whose names differ by a Turkish i" with scenarios
     """
 
   clips = named_fill([("ı.mov", 1000), ("I.MOV", 1000), ("j.mov", 1000)])
-  input = listing([drive("red", "van")], [card("A", [clips], speed: 100)], `, "copies": 1`)
+  input = listing([drive("red", "van")], [card("A", [clips], speed: 100)], copies: 1)
   with_tool(() => {
     expect run_command("- --flat", input: input) == CommandResult { exit_code: 0, stdout }
   })
@@ -773,9 +772,9 @@ test "a drive that's knocked as it reads back carries on, though a slow one has 
     """
 
   drives = [
-    sized(drive("red", "van", speed: 400), 1_000_000),
-    sized(drive("blue", "car", out(200, 202), speed: 400), 64_000),
-    sized(drive("slow", "bike", speed: 20), 1_000_000),
+    drive("red", "van", speed: 400, megabytes: 1_000_000),
+    drive("blue", "car", speed: 400, megabytes: 64_000, unplugged: [out(200, 202)]),
+    drive("slow", "bike", speed: 20, megabytes: 1_000_000),
   ]
 
   cards = [
@@ -791,14 +790,14 @@ test "a drive that's knocked as it reads back carries on, though a slow one has 
 // Red is free from 0:24:40, and needs 1,000 seconds for A's last copy.
 test "an idle drive makes a copy that's waiting for a slow one" with scenarios {
   drives = [
-    sized(drive("red", "van", at: "truck"), 1_000_000),
-    sized(drive("blue", "car", speed: 400, at: "truck"), 64_000),
-    sized(drive("slow", "bike", speed: 20), 1_000_000),
+    drive("red", "van", megabytes: 1_000_000, station: "truck"),
+    drive("blue", "car", speed: 400, megabytes: 64_000, station: "truck"),
+    drive("slow", "bike", speed: 20, megabytes: 1_000_000),
   ]
 
   cards = [
     card("A", [fill([50_000])], speed: 200),
-    card("B", [fill([1000, 4000, 20_000], 100), fill([500], 100)], 200).replace("cart", "truck"),
+    card("B", [fill([1000, 4000, 20_000], 100), fill([500], 100)], speed: 200, station: "truck"),
     card("C", [fill([50_000])], speed: 900),
   ]
 
@@ -833,8 +832,8 @@ test "a copy is read from its idle card, and not from a crowded drive" with scen
     """
 
   drives = [
-    sized(drive("red", "van", speed: 500), 2_000_000),
-    drive("blue", "car", out(0, 1000), speed: 200),
+    drive("red", "van", speed: 500, megabytes: 2_000_000),
+    drive("blue", "car", speed: 200, unplugged: [out(0, 1000)]),
   ]
 
   cards = [card("A", [named_fill([("c1", 100_000)])], speed: 900)]
