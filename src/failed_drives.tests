@@ -11,7 +11,7 @@ fn printed(
   copies: Int? = none,
   max_delay_ms: Int? = none,
 ) -> Text {
-  script = shoot.parse(listing(drives, cards, copies, max_delay_ms: max_delay_ms))
+  script = shoot.parse(listing(drives, cards, copies, max_delay_ms: max_delay_ms).text())
   result = simulation.run(script, seed: 1)
   report.timeline(script.kit, result) + report.summary(script, result)
 }

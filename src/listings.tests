@@ -16,9 +16,9 @@ pub data Absence { at: Int, until: Int? }
 pub data Card { name: Text, station: Text, speed: Int, fills: List<Fill> }
 pub data Fill { shoot_seconds: Int?, clips: List<Clip> }
 pub data Clip { name: Text, megabytes: Int }
-data Faults { max_delay_ms: Int }
+pub data Faults { max_delay_ms: Int }
 
-data Listing is Json {
+pub data Listing {
   copies: Int?,
   stations: List<Text>,
   vehicles: List<Text>,
@@ -26,6 +26,10 @@ data Listing is Json {
   cards: List<Card>,
   faults: Faults?,
 }
+
+Listing is Json
+
+pub fn Listing.text(self) -> Text { json.encode(self) }
 
 pub fn drive(
   name: Str,
@@ -65,8 +69,8 @@ pub fn listing(
   copies: Int? = none,
   vehicles: [Text] = ["bike", "car", "van"],
   max_delay_ms: Int? = none,
-) -> Text {
+) -> Listing {
   stations = Set.of(cards.map(it => it.station) + drives.map(it => it.station)).keys()
   faults = max_delay_ms.map(delay => Faults { max_delay_ms: delay })
-  json.encode(Listing { copies, stations, vehicles, drives, cards, faults })
+  Listing { copies, stations, vehicles, drives, cards, faults }
 }

@@ -1,33 +1,35 @@
 // These tests run the real main on a simulated machine.
 import server/scenarios { CommandResult, run_command }
-import ./listings { Absence, Card, Drive, card, card_a, drive, fill, listing, named_fill, out }
+import ./listings {
+  Absence, Card, Drive, Listing, card, card_a, drive, fill, listing, named_fill, out,
+}
 
 const music_video: [u8] = embed "../examples/music-video.json"
 
 // Blue is gone after a minute, and grey can hold only the smaller of the second fill's clips.
-const short_of_drives = """
-  \{
-    "stations": ["cart"],
-    "vehicles": ["van", "car"],
-    "drives": [
-      \{"name": "red", "station": "cart", "vehicle": "van", "megabytes": 90000, "speed": 400},
-      \{"name": "blue", "station": "cart", "vehicle": "car", "megabytes": 90000, "speed": 400,
-        "unplugged": [\{"at": 60}]},
-      \{"name": "grey", "station": "cart", "vehicle": "car", "megabytes": 500, "speed": 100}
-    ],
-    "cards": [
-      \{"name": "A", "station": "cart", "speed": 100, "fills": [
-        \{"clips": [\{"name": "C1.MP4", "megabytes": 2000}]},
-        \{"shoot_seconds": 60,
-          "clips": [\{"name": "C1.MP4", "megabytes": 3000}, \{"name": "C1.MP4", "megabytes": 400}]},
-        \{"clips": []}
-      ]},
-      \{"name": "B", "station": "cart", "speed": 100, "fills": []}
-    ]
-  }
-  """
+fn short_of_drives() -> Listing {
+  drives = [
+    drive("red", "van", speed: 400, megabytes: 90_000),
+    drive("blue", "car", speed: 400, megabytes: 90_000, unplugged: [out(60)]),
+    drive("grey", "car", megabytes: 500),
+  ]
+
+  fills = [
+    named_fill([("C1.MP4", 2000)]),
+    named_fill([("C1.MP4", 3000), ("C1.MP4", 400)], shoot_seconds: 60),
+    fill([]),
+  ]
+
+  listing(drives, [card("A", fills, speed: 100), card("B", [], speed: 100)], vehicles: [
+    "van", "car",
+  ])
+}
 
 fn with_tool(scene: fn()) { scenarios.run(main, autostart: false, files: [], scene) }
+
+fn run_on(input: Listing, options: Str = "") -> CommandResult {
+  run_command("-{options}", input: input.text())
+}
 
 test "a card that's short of copies is withheld, with the reason" with scenarios {
   expected = """
@@ -49,25 +51,34 @@ test "a card that's short of copies is withheld, with the reason" with scenarios
     """
 
   with_tool(() => {
-    expect run_command("-", input: short_of_drives)
-      == CommandResult { exit_code: 1, stdout: expected }
+    expect run_on(short_of_drives()) == CommandResult { exit_code: 1, stdout: expected }
   })
 }
 
 test "drives that share one vehicle are never enough for two copies" with scenarios {
+  var input = short_of_drives()
+  for edit entry in input.drives { entry.vehicle = "van" }
   with_tool(() => {
-    result =
-      run_command("-", input: short_of_drives.replace(`"vehicle": "car"`, `"vehicle": "van"`))
+    result = run_on(input)
     expect result.exit_code == 1 and not result.stdout.contains("cleared")
     expect result.stdout.contains("red (van); needs 1 more, but no other vehicle has a drive")
   })
 }
 
+// Red travels in the first, and the other drives in the second.
+fn with_vehicles(van: Str, car: Str) -> Listing {
+  var input = Listing { ..short_of_drives(), vehicles: [van, car] }
+  for edit entry in input.drives {
+    entry.vehicle = if entry.name == "red" { van } else { car }
+  }
+
+  input
+}
+
 test "one vehicle can't pass for two by a character that can't be seen" with scenarios {
   (van, twin) = each(("van", "van\u{200B}"), ("grip van", "grip\u{A0}van"))
-  input = short_of_drives.replace(`"van"`, "\"{van}\"").replace(`"car"`, "\"{twin}\"")
   with_tool(() => {
-    result = run_command("-", input: input)
+    result = run_on(with_vehicles(van, twin))
     expect result.exit_code == 2 and result.stderr.ends_with("is listed twice\n")
   })
 }
@@ -80,9 +91,8 @@ test "nor by a Turkish i, or a blank Braille character" with scenarios {
     ("grip van", "grip\u{2800}van"),
   )
 
-  input = short_of_drives.replace(`"van"`, "\"{van}\"").replace(`"car"`, "\"{twin}\"")
   with_tool(() => {
-    result = run_command("-", input: input)
+    result = run_on(with_vehicles(van, twin))
     expect result.exit_code == 2 and result.stdout == ""
     expect result.stderr.ends_with("is listed twice\n")
   })
@@ -106,27 +116,20 @@ test "drives in two spellings of one vehicle travel together, under its listed n
   drives = [drive("red", "sarı", speed: 400), drive("blue", "SARI")]
   input = listing(drives, [card("A", [named_fill([("c1", 1000)])], speed: 200)], vehicles: ["sarı"])
   with_tool(() => {
-    expect run_command("-", input: input) == CommandResult { exit_code: 1, stdout }
+    expect run_on(input) == CommandResult { exit_code: 1, stdout }
   })
 }
 
 test "two cards that Windows would give one folder are refused" with scenarios {
+  var input = short_of_drives()
+  input.cards[1].name = "A."
   with_tool(() => {
-    expect run_command("-", input: short_of_drives.replace(`"B"`, `"A."`))
+    expect run_on(input)
       == CommandResult { exit_code: 2, stderr: "safewipe: the card \"A.\" is listed twice\n" }
   })
 }
 
 // The only drive can hold the first clip, and not the second.
-const one_vehicle = """
-  \{"copies": 3, "stations": ["cart"], "vehicles": ["van"],
-    "drives": [
-      \{"name": "red", "station": "cart", "vehicle": "van", "megabytes": 900, "speed": 100}],
-    "cards": [\{"name": "A", "station": "cart", "speed": 100, "fills": [
-      \{"shoot_seconds": 36061,
-        "clips": [\{"name": "a", "megabytes": 800}, \{"name": "b", "megabytes": 901}]}]}]}
-  """
-
 test "the report says how many clips are short, and by how many copies" with scenarios {
   expected = """
     Wipe clearances
@@ -142,8 +145,11 @@ test "the report says how many clips are short, and by how many copies" with sce
 
     """
 
+  clips = named_fill([("a", 800), ("b", 901)], shoot_seconds: 36_061)
+  drives = [drive("red", "van", megabytes: 900)]
+  input = listing(drives, [card("A", [clips], speed: 100)], copies: 3, vehicles: ["van"])
   with_tool(() => {
-    expect run_command("-", input: one_vehicle) == CommandResult { exit_code: 1, stdout: expected }
+    expect run_on(input) == CommandResult { exit_code: 1, stdout: expected }
   })
 }
 
@@ -164,11 +170,12 @@ test "the timeline comes before the report, and doesn't change it" with scenario
     0:00:48  card A is cleared and wiped
     """
 
-  input = short_of_drives.replace(`{"at": 60}`, `{"at": 27, "until": 40}`)
+  var input = short_of_drives()
+  input.drives[1].unplugged = [out(27, 40)]
   with_tool(() => {
-    output = run_command("- --timeline", input: input).stdout
+    output = run_on(input, " --timeline").stdout
     expect output.starts_with(beginning)
-    expect output.ends_with("\n\n" + run_command("-", input: input).stdout)
+    expect output.ends_with("\n\n" + run_on(input).stdout)
   })
 }
 
@@ -183,10 +190,12 @@ test "the example is cleared, and a seed repeats its run" with scenarios {
 }
 
 test "bad input exits with 2" with scenarios {
+  var input = short_of_drives()
+  input.drives[0].vehicle = "bus"
   with_tool(() => {
     expect run_command("x")
       == CommandResult { exit_code: 2, stderr: "safewipe: \"x\": no such file or folder\n" }
-    expect run_command("-", input: short_of_drives.replace(`"vehicle": "van"`, `"vehicle": "bus"`))
+    expect run_on(input)
       == CommandResult { exit_code: 2, stderr: "safewipe: the vehicle \"bus\" isn't listed\n" }
     expect run_command("").exit_code == 2
   })
@@ -194,16 +203,11 @@ test "bad input exits with 2" with scenarios {
 
 // One card holds a clip of 6,400 MB, which blue copies and verifies in 32 seconds. Usb goes home in
 // the same car.
-fn blue_and_usb(blue_is_out: Str, usb_speed: Int, is_usb_first: Bool) -> Text {
-  place = `"station": "cart", "vehicle": "car", "megabytes": 1000000`
-  blue = "\{\"name\": \"blue\", {place}, \"speed\": 400, \"unplugged\": [{blue_is_out}]}"
-  usb = "\{\"name\": \"usb\", {place}, \"speed\": {usb_speed}}"
-  """
-    \{"copies": 1, "stations": ["cart"], "vehicles": ["car"],
-      "drives": [{if is_usb_first { "{usb}, {blue}" } else { "{blue}, {usb}" }}],
-      "cards": [\{"name": "A", "station": "cart", "speed": 400,
-        "fills": [\{"clips": [\{"name": "C0001.MP4", "megabytes": 6400}]}]}]}
-    """
+fn blue_and_usb(blue_is_out: Absence, usb_speed: Int, is_usb_first: Bool) -> Listing {
+  blue = drive("blue", "car", speed: 400, megabytes: 1_000_000, unplugged: [blue_is_out])
+  usb = drive("usb", "car", speed: usb_speed, megabytes: 1_000_000)
+  drives = if is_usb_first { [usb, blue] } else { [blue, usb] }
+  listing(drives, [card("A", [fill([6400])], speed: 400)], copies: 1, vehicles: ["car"])
 }
 
 fn one_clip_cleared(time: Str, locations: Str, megabytes: Int = 6400) -> CommandResult {
@@ -225,64 +229,61 @@ fn one_clip_cleared(time: Str, locations: Str, megabytes: Int = 6400) -> Command
 
 test "a fast drive that comes back overtakes a slow one, if that halves the wait" with scenarios {
   (blue_is_out, usb_speed, time, locations) = each(
-    (`{"at": 9, "until": 20}`, 10, "0:00:43", "blue (car)"),
-    (`{"at": 20, "until": 25}`, 10, "0:00:41", "blue (car)"),
-    (`{"at": 0, "until": 10}`, 10, "0:00:42", "blue (car)"),
-    (`{"at": 0, "until": 310}`, 40, "0:05:20", "usb (car)"),
-    (`{"at": 0}`, 10, "0:21:20", "usb (car)"),
+    (out(9, 20), 10, "0:00:43", "blue (car)"),
+    (out(20, 25), 10, "0:00:41", "blue (car)"),
+    (out(0, 10), 10, "0:00:42", "blue (car)"),
+    (out(0, 310), 40, "0:05:20", "usb (car)"),
+    (out(0), 10, "0:21:20", "usb (car)"),
   )
 
   input = blue_and_usb(blue_is_out, usb_speed, is_usb_first: each(false, true))
-  with_tool(() => {
-    expect run_command("-", input: input) == one_clip_cleared(time, locations)
-  })
+  with_tool(() => { expect run_on(input) == one_clip_cleared(time, locations) })
 }
 
 test "a fast drive overtakes a slow one in a third vehicle" with scenarios {
-  input = """
-    \{"stations": ["cart"], "vehicles": ["van", "bike", "car"],
-      "drives": [
-        \{"name": "red", "station": "cart", "vehicle": "van", "megabytes": 1000000, "speed": 400},
-        \{"name": "usb", "station": "cart", "vehicle": "bike", "megabytes": 1000000, "speed": 10},
-        \{"name": "blue", "station": "cart", "vehicle": "car", "megabytes": 1000000, "speed": 400,
-          "unplugged": [\{"at": 0, "until": 100}]}],
-      "cards": [\{"name": "A", "station": "cart", "speed": 400,
-        "fills": [\{"clips": [\{"name": "C0001.MP4", "megabytes": 6400}]}]}]}
-    """
+  drives = [
+    drive("red", "van", speed: 400, megabytes: 1_000_000),
+    drive("usb", "bike", speed: 10, megabytes: 1_000_000),
+    drive("blue", "car", speed: 400, megabytes: 1_000_000, unplugged: [out(0, 100)]),
+  ]
 
+  input = listing(drives, [card("A", [fill([6400])], speed: 400)], vehicles: ["van", "bike", "car"])
   with_tool(() => {
-    expect run_command("-", input: input) == one_clip_cleared("0:02:12", "red (van), blue (car)")
+    expect run_on(input) == one_clip_cleared("0:02:12", "red (van), blue (car)")
   })
 }
 
 // One card holds one clip. Red and blue run at 900 MB/s, and travel separately.
-fn red_and_blue(card_speed: Int, megabytes: Int, red_is_out: Str, blue_is_out: Str) -> Text {
-  drive = `"station": "cart", "megabytes": 1000000, "speed": 900`
-  """
-    \{"stations": ["cart"], "vehicles": ["car", "van"],
-      "drives": [
-        \{"name": "red", "vehicle": "van", {drive}, "unplugged": [{red_is_out}]},
-        \{"name": "blue", "vehicle": "car", {drive}, "unplugged": [{blue_is_out}]}],
-      "cards": [\{"name": "A", "station": "cart", "speed": {card_speed},
-        "fills": [\{"clips": [\{"name": "C0001.MP4", "megabytes": {megabytes}}]}]}]}
-    """
+fn red_and_blue(
+  card_speed: Int,
+  megabytes: Int,
+  red_is_out: [Absence],
+  blue_is_out: [Absence],
+) -> Listing {
+  drives = [
+    drive("red", "van", speed: 900, megabytes: 1_000_000, unplugged: red_is_out),
+    drive("blue", "car", speed: 900, megabytes: 1_000_000, unplugged: blue_is_out),
+  ]
+
+  listing(drives, [card("A", [fill([megabytes])], speed: card_speed)], vehicles: ["car", "van"])
 }
 
 test "a copy leaves a slow card for a verified copy, if that halves the time" with scenarios {
-  late = `{"at": 0, "until": 400}`
-  knock = `{"at": 410, "until": 412}`
-  knocks = knock + `, {"at": 420, "until": 426}, {"at": 430, "until": 432}`
-  (card_speed, megabytes, red_is_out, blue_is_out, time) = each(
-    (90, 100_000, "", "", "0:24:04"),
-    (90, 100_000, `{"at": 1250, "until": 1252}`, "", "0:24:06"),
-    (100, 32_000, knock, late, "0:07:53"),
-    (100, 32_000, knocks, late, "0:08:01"),
-    (100, 32_960, `{"at": 300, "until": 302}`, "", "0:07:44"),
-    (500, 32_000, knock, late, "0:08:11"),
-  )
+  late = [out(0, 400)]
+  knock = [out(410, 412)]
+  knocks = [out(410, 412), out(420, 426), out(430, 432)]
+  (card_speed, megabytes, red_is_out, blue_is_out, time): (Int, Int, [Absence], [Absence], Str) =
+    each(
+      (90, 100_000, [], [], "0:24:04"),
+      (90, 100_000, [out(1250, 1252)], [], "0:24:06"),
+      (100, 32_000, knock, late, "0:07:53"),
+      (100, 32_000, knocks, late, "0:08:01"),
+      (100, 32_960, [out(300, 302)], [], "0:07:44"),
+      (500, 32_000, knock, late, "0:08:11"),
+    )
 
   with_tool(() => {
-    expect run_command("-", input: red_and_blue(card_speed, megabytes, red_is_out, blue_is_out))
+    expect run_on(red_and_blue(card_speed, megabytes, red_is_out, blue_is_out))
       == one_clip_cleared(time, "red (van), blue (car)", megabytes)
   })
 }
@@ -298,27 +299,23 @@ test "a change of source is a pause and a resume, at the end of a block" with sc
     0:07:17  blue reads back A/fill-1/001
     """
 
-  input = red_and_blue(100, 32_000, `{"at": 410, "until": 412}`, `{"at": 0, "until": 400}`)
-  with_tool(() => {
-    expect run_command("- --timeline", input: input).stdout.contains(middle)
-  })
+  input = red_and_blue(100, 32_000, [out(410, 412)], [out(0, 400)])
+  with_tool(() => { expect run_on(input, " --timeline").stdout.contains(middle) })
 }
 
 // One copy is required. Red is plugged in after usb has begun card A's clip, and starts on card B.
-fn two_cards(a_megabytes: Int, b_megabytes: Int, b_speed: Int) -> Text {
-  """
-    \{"copies": 1, "stations": ["cart"], "vehicles": ["van"],
-      "drives": [
-        \{"name": "red", "station": "cart", "vehicle": "van", "megabytes": 1000000, "speed": 1000,
-          "unplugged": [\{"at": 0, "until": 10}]},
-        \{"name": "usb", "station": "cart", "vehicle": "van", "megabytes": {a_megabytes},
-          "speed": 10}],
-      "cards": [
-        \{"name": "A", "station": "cart", "speed": 1000,
-          "fills": [\{"clips": [\{"name": "C0001.MP4", "megabytes": {a_megabytes}}]}]},
-        \{"name": "B", "station": "cart", "speed": {b_speed}, "fills": [
-          \{"shoot_seconds": 5, "clips": [\{"name": "C0001.MP4", "megabytes": {b_megabytes}}]}]}]}
-    """
+fn two_cards(a_megabytes: Int, b_megabytes: Int, b_speed: Int) -> Listing {
+  drives = [
+    drive("red", "van", speed: 1000, megabytes: 1_000_000, unplugged: [out(0, 10)]),
+    drive("usb", "van", speed: 10, megabytes: a_megabytes),
+  ]
+
+  cards = [
+    card("A", [fill([a_megabytes])]),
+    card("B", [fill([b_megabytes], shoot_seconds: 5)], speed: b_speed),
+  ]
+
+  listing(drives, cards, copies: 1, vehicles: ["van"])
 }
 
 test "a drive overtakes while it's copying a card, if it has speed to spare" with scenarios {
@@ -344,23 +341,21 @@ test "a drive overtakes while it's copying a card, if it has speed to spare" wit
     """
 
   with_tool(() => {
-    expect run_command("-", input: two_cards(a_megabytes, b_megabytes, b_speed))
+    expect run_on(two_cards(a_megabytes, b_megabytes, b_speed))
       == CommandResult { exit_code: 0, stdout }
   })
 }
 
 // Three fills of 1,000 MB go to three drives in separate vehicles.
-fn three_fills(drive_megabytes: Int, green_is_out: Str) -> Text {
-  drive = "\"station\": \"cart\", \"megabytes\": {drive_megabytes}, \"speed\": 100"
-  fill = `{"clips": [{"name": "C0001.MP4", "megabytes": 1000}]}`
-  """
-    \{"stations": ["cart"], "vehicles": ["van", "car", "bike"],
-      "drives": [
-        \{"name": "red", "vehicle": "van", {drive}},
-        \{"name": "blue", "vehicle": "car", {drive}},
-        \{"name": "green", "vehicle": "bike", {drive}, "unplugged": [{green_is_out}]}],
-      "cards": [\{"name": "A", "station": "cart", "speed": 100, "fills": [{fill}, {fill}, {fill}]}]}
-    """
+fn three_fills(drive_megabytes: Int, green_is_out: [Absence]) -> Listing {
+  drives = [
+    drive("red", "van", megabytes: drive_megabytes),
+    drive("blue", "car", megabytes: drive_megabytes),
+    drive("green", "bike", megabytes: drive_megabytes, unplugged: green_is_out),
+  ]
+
+  cards = [card("A", List.filled(3, fill([1000])), speed: 100)]
+  listing(drives, cards, vehicles: ["van", "car", "bike"])
 }
 
 test "no room is held back for a drive that's out, so a card can be withheld" with scenarios {
@@ -381,15 +376,14 @@ test "no room is held back for a drive that's out, so a card can be withheld" wi
 
     """
 
-  late = `{"at": 0, "until": 120}`
+  late = [out(0, 120)]
   with_tool(() => {
-    expect run_command("-", input: three_fills(2000, late))
-      == CommandResult { exit_code: 1, stdout: expected }
-    expect run_command("-", input: three_fills(2000, "")).exit_code == 0
+    expect run_on(three_fills(2000, late)) == CommandResult { exit_code: 1, stdout: expected }
+    expect run_on(three_fills(2000, [])).exit_code == 0
 
     // README.md calls 3,000 MB enough, and any less isn't.
-    expect run_command("-", input: three_fills(2999, late)).exit_code == 1
-    expect run_command("-", input: three_fills(3000, late)).exit_code == 0
+    expect run_on(three_fills(2999, late)).exit_code == 1
+    expect run_on(three_fills(3000, late)).exit_code == 0
   })
 }
 
@@ -401,11 +395,11 @@ fn wiped_before_failures(exit_code: Int, locations: Str, failures: [Str]) -> Com
 }
 
 fn run_with(drives: [Drive], cards: [Card] = [card_a()], options: Str = "") -> CommandResult {
-  run_command("-{options}", input: listing(drives, cards))
+  run_on(listing(drives, cards), options)
 }
 
 test "a wiped card's clip ends short if it has no target, or no source" with scenarios {
-  (red_is_out, blue_is_out, spare_vehicle, reason): (List<Absence>, List<Absence>, Str, Str) = each(
+  (red_is_out, blue_is_out, spare_vehicle, reason): ([Absence], [Absence], Str, Str) = each(
     ([out(500, 700)], [], "car", "red has failed"),
     ([], [out(500)], "van", "no copy is plugged in"),
   )
@@ -602,7 +596,7 @@ test "--flat leaves out the numbered folders, and nothing else" with scenarios {
   ]
 
   with_tool(() => {
-    scenarios.write_file("shoot.json", listing(red_and_blue_drives(), cards))
+    scenarios.write_file("shoot.json", listing(red_and_blue_drives(), cards).text())
     expect run_command("shoot.json --flat") == CommandResult { exit_code: 0, stdout: flat }
     expect run_command("shoot.json") == CommandResult { exit_code: 0, stdout: numbered }
   })
@@ -634,7 +628,7 @@ test "--flat goes with the other options, and the timeline keeps its numbers" wi
 
   line = each("--flat shoot.json --timeline --seed 7", "--seed 7 --timeline --flat shoot.json")
   with_tool(() => {
-    scenarios.write_file("shoot.json", listing(red_and_blue_drives(), [card_a()]))
+    scenarios.write_file("shoot.json", listing(red_and_blue_drives(), [card_a()]).text())
     expect run_command(line) == CommandResult { exit_code: 0, stdout }
     expect run_command("--help").stdout.contains("--flat")
   })
@@ -747,7 +741,7 @@ test "with --flat, so do clips whose names differ by a Turkish i" with scenarios
   clips = named_fill([("ı.mov", 1000), ("I.MOV", 1000), ("j.mov", 1000)])
   input = listing([drive("red", "van")], [card("A", [clips], speed: 100)], copies: 1)
   with_tool(() => {
-    expect run_command("- --flat", input: input) == CommandResult { exit_code: 0, stdout }
+    expect run_on(input, " --flat") == CommandResult { exit_code: 0, stdout }
   })
 }
 

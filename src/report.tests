@@ -1,6 +1,6 @@
-import json
 import random
 import ./footage { CardId, ClipId, DriveId }
+import ./listings { card, drive, listing, named_fill }
 import ./samples
 
 // Names are made of pieces that look like a path's own parts, that differ only in case or in how an
@@ -41,18 +41,15 @@ fn odd_name(edit rng: random.Rng) -> Text {
 }
 
 // Every card is filled twice with clips of these names.
-fn listing(cards: [Text], clips: [Text]) -> Text {
-  listed: List<Text> = clips.map(name => "\{\"name\": {json.encode(name)}, \"megabytes\": 7}")
-  fill = "\{\"clips\": [{listed.join(", ")}]}"
-  rest = "\"station\": \"cart\", \"speed\": 100, \"fills\": [{fill}, {fill}]"
-  entries: List<Text> = cards.map(name => "\{\"name\": {json.encode(name)}, {rest}}")
-  """
-    \{"stations": ["cart"], "vehicles": ["van", "car"],
-      "drives": [
-        \{"name": "red", "station": "cart", "vehicle": "van", "megabytes": 90000, "speed": 400},
-        \{"name": "blue", "station": "cart", "vehicle": "car", "megabytes": 90000, "speed": 400}],
-      "cards": [{entries.join(", ")}]}
-    """
+fn with_names(cards: [Text], clips: [Text]) -> Text {
+  drives = [
+    drive("red", "van", speed: 400, megabytes: 90_000),
+    drive("blue", "car", speed: 400, megabytes: 90_000),
+  ]
+
+  fill = named_fill(clips.map(name => (name[..], 7)))
+  entries = cards.map(name => card(name, [fill, fill], speed: 100))
+  listing(drives, entries, vehicles: ["van", "car"]).text()
 }
 
 // Windows ignores case, and drops the dots and spaces from the end of a folder's name.
@@ -63,16 +60,16 @@ fn as_stored(folder: Str) -> Text {
 }
 
 fn expect_a_folder_for_each_clip(cards: [Text], clips: [Text]) {
-  script = shoot.parse(listing(cards, clips))
+  script = shoot.parse(with_names(cards, clips))
   printed = locations(script.kit, simulation.run(script, seed: 1), is_flat: false)
   lines = printed.lines()[1..]
   expect lines.size == cards.size * 2 * clips.size
 
   var folders = Set<List<Text>>()
   for at, line in lines {
-    card = cards[at / (2 * clips.size)]
+    name = cards[at / (2 * clips.size)]
     position = at % clips.size
-    path = "{card}/fill-{at / clips.size % 2 + 1}/{(position + 1).zero_pad(3)}/{clips[position]}"
+    path = "{name}/fill-{at / clips.size % 2 + 1}/{(position + 1).zero_pad(3)}/{clips[position]}"
     expect line.strip_prefix(path)?.trim() == "7  red (van), blue (car)"
     expect folders.add(line.cut_last('/').0.split('/').map(folder => as_stored(folder)))
   }
@@ -92,7 +89,7 @@ test "odd names are printed as they were given, and no two clips share a folder"
   clips = List.filled_by(2, _ => odd_name(edit rng))
   is_repeated = Set.of(cards.map(name => as_stored(as_read(name)))).size < cards.size
   if is_repeated or not (cards + clips).all(name => is_allowed(name)) {
-    expect shoot.parse(listing(cards, clips)) fails shoot.InvalidShoot { .. }
+    expect shoot.parse(with_names(cards, clips)) fails shoot.InvalidShoot { .. }
   } else {
     expect_a_folder_for_each_clip(cards, clips)
   }
@@ -107,7 +104,7 @@ test "with --flat, odd names are printed as given, and no clip is in another's w
   }
 
   clips.retain(name => is_allowed(name))
-  script = shoot.parse(listing(["A"], clips))
+  script = shoot.parse(with_names(["A"], clips))
   lines = locations(script.kit, simulation.run(script, seed: 1), is_flat: true).lines()[1..]
   expect lines.size == 2 * clips.size
 
@@ -124,18 +121,18 @@ test "with --flat, odd names are printed as given, and no clip is in another's w
 
 test "a card can't have a name that would print, or be stored, as another's" {
   for twin in forbidden.map(piece => "é{piece}") + ["É", " é", "é\u{A0}", "e\u{301}"] {
-    expect shoot.parse(listing(["é", twin], ["C1.MP4"])) fails shoot.InvalidShoot { .. }
+    expect shoot.parse(with_names(["é", twin], ["C1.MP4"])) fails shoot.InvalidShoot { .. }
   }
 }
 
 test "a clip can't have a name that would print as another" {
   for piece in forbidden {
-    expect shoot.parse(listing(["A"], ["C{piece}1.MP4"])) fails shoot.InvalidShoot { .. }
+    expect shoot.parse(with_names(["A"], ["C{piece}1.MP4"])) fails shoot.InvalidShoot { .. }
   }
 }
 
 test "the thousandth clip of a fill doesn't share the first one's folder" {
-  script = shoot.parse(listing(["A"], ["C"]))
+  script = shoot.parse(with_names(["A"], ["C"]))
   paths = [1, 1000, 1001].map(
     position => script.kit.path(ClipId { card: CardId(0), fill: 1, position }, "C")
   )
