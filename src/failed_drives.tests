@@ -16,23 +16,6 @@ fn printed(
   report.timeline(script.kit, result) + report.summary(script, result)
 }
 
-test "a card is withheld if a drive fails with one of its copies, and no other can take it" {
-  text = printed([drive("red", "van", fails_at: 300), drive("blue", "car", speed: 10)])
-  expect text.contains("0:00:00  DO NOT WIPE: 1 clip is short of copies\n")
-  expect text.contains("10,025  blue (car); needs 1 more, but red has failed\n")
-}
-
-test "a card's lost copy is made again before it's cleared" {
-  text = printed([
-    drive("red", "van", station: each("cart", "truck"), fails_at: 300),
-    drive("blue", "car", speed: 10),
-    drive("spare", "van", unplugged: [out(0, 3000)]),
-  ])
-
-  expect text.contains("cleared and wiped at 0:53:20\n")
-  expect text.contains("10,025  blue (car), spare (van)\n")
-}
-
 // Red is copying, reading back, out, or about to come out or go in.
 test "nothing more is said of a drive once it has failed" {
   (time, absence) = each(

@@ -458,8 +458,9 @@ test "a card that loses a copy is withheld, and its next fill is never shot" wit
 }
 
 test "a card that loses a copy is cleared once a spare has made another" with scenarios {
+  (red_station, messages) = each(("cart", 1), ("truck", 25))
   drives = [
-    drive("red", "van", fails_at: 300),
+    drive("red", "van", station: red_station, fails_at: 300),
     drive("blue", "car", speed: 10),
     drive("spare", "van", unplugged: [out(0, 3000)]),
   ]
@@ -467,7 +468,8 @@ test "a card that loses a copy is cleared once a spare has made another" with sc
   var expected = wiped_before_failures(0, "blue (car), spare (van)", [
     "red failed at 0:05:00 with 1 clip: all safe from 0:53:20",
   ])
-  expected.stdout = expected.stdout.replace("0:03:20", "0:53:20")
+  expected.stdout =
+    expected.stdout.replace("0:03:20", "0:53:20").replace("1 sent", "{messages} sent")
   with_tool(() => { expect run_with(drives) == expected })
 }
 
