@@ -55,6 +55,36 @@ test "a card that's short of copies is withheld, with the reason" with scenarios
   })
 }
 
+test "each drive that could have made a missing copy has its reason" with scenarios {
+  stdout = """
+    Wipe clearances
+    card  fill  clips  handed in  verdict
+    A        1      2    0:01:01  DO NOT WIPE: 2 clips are short of copies
+    B        -      0          -  never used
+
+    Clip locations
+    path on each drive   MB  verified on
+    A/fill-1/001/c1     800  red (van); needs 1 more, but blue is unplugged and grey has no room
+    A/fill-1/002/c2     901  no drive; needs 2 more, but red has no room and blue is unplugged and grey has no room
+
+    Messages: 0 sent, 0 lost
+
+    """
+
+  drives = [
+    drive("red", "van", megabytes: 900),
+    drive("blue", "car", megabytes: 1_000_000, unplugged: [out(0)]),
+    drive("grey", "car", megabytes: 799),
+  ]
+
+  clips = named_fill([("c1", 800), ("c2", 901)], shoot_seconds: 61)
+  cards = [card("A", [clips], speed: 100), card("B", [], speed: 100)]
+  with_tool(() => {
+    expect run_on(listing(drives, cards, vehicles: ["van", "car"]))
+      == CommandResult { exit_code: 1, stdout }
+  })
+}
+
 test "drives that share one vehicle are never enough for two copies" with scenarios {
   var input = short_of_drives()
   for edit entry in input.drives { entry.vehicle = "van" }
@@ -120,12 +150,56 @@ test "drives in two spellings of one vehicle travel together, under its listed n
   })
 }
 
+test "a drive's station and vehicle may differ from their lists in case and spacing"
+    with scenarios {
+  stdout = """
+    Wipe clearances
+    card  fill  clips  handed in  verdict
+    A        1      1    0:00:00  cleared and wiped at 0:03:20
+
+    Clip locations
+    path on each drive      MB  verified on
+    A/fill-1/001/c1     10,025  red (Grip Van), blue (car), green (Bike)
+
+    Messages: 1 sent, 0 lost
+
+    """
+
+  drives = [
+    drive("red", " grip  van", megabytes: 1_000_000, station: "CART"),
+    drive("blue", "CAR", megabytes: 1_000_000, station: "cart "),
+    drive("green", "bike", megabytes: 1_000_000, station: "Cart"),
+  ]
+
+  cards = [card("A", [named_fill([("c1", 10_025)])])]
+  var input = listing(drives, cards, copies: 3, vehicles: ["Grip Van", "car", "Bike"])
+  input.stations = ["cart"]
+  with_tool(() => {
+    expect run_on(input) == CommandResult { exit_code: 0, stdout }
+  })
+}
+
+fn refused(message: Str) -> CommandResult {
+  CommandResult { exit_code: 2, stderr: "safewipe: {message}\n" }
+}
+
+test "a vehicle without its space is neither a second vehicle nor the listed one" with scenarios {
+  var misspelled = with_vehicles("grip van", "car")
+  misspelled.drives[0].vehicle = "gripvan"
+  with_tool(() => {
+    expect run_on(with_vehicles("grip van", "gripvan"))
+      == refused(`the vehicle "gripvan" is listed twice`)
+    expect run_on(with_vehicles("van 1 2", "van 12"))
+      == refused(`the vehicle "van 12" is listed twice`)
+    expect run_on(misspelled) == refused(`the vehicle "gripvan" isn't listed`)
+  })
+}
+
 test "two cards that Windows would give one folder are refused" with scenarios {
   var input = short_of_drives()
   input.cards[1].name = "A."
   with_tool(() => {
-    expect run_on(input)
-      == CommandResult { exit_code: 2, stderr: "safewipe: the card \"A.\" is listed twice\n" }
+    expect run_on(input) == refused(`the card "A." is listed twice`)
   })
 }
 
@@ -179,6 +253,38 @@ test "the timeline comes before the report, and doesn't change it" with scenario
   })
 }
 
+test "a drive whose absences overlap is out until the last one ends" with scenarios {
+  stdout = """
+    Timeline
+    0:00:00  card A is handed in with fill 1
+    0:00:00  red copies A/fill-1/001 from card A
+    0:00:10  red is unplugged
+    0:00:10  red pauses A/fill-1/001 at 960 MB
+    0:00:40  red is plugged in
+    0:00:40  red resumes A/fill-1/001 at 960 MB from card A
+    0:01:34  red reads back A/fill-1/001
+    0:02:38  red has verified A/fill-1/001
+    0:02:38  card A is cleared and wiped
+
+    Wipe clearances
+    card  fill  clips  handed in  verdict
+    A        1      1    0:00:00  cleared and wiped at 0:02:38
+
+    Clip locations
+    path on each drive     MB  verified on
+    A/fill-1/001/c1     6,400  red (van)
+
+    Messages: 1 sent, 0 lost
+
+    """
+
+  drives = [drive("red", "van", megabytes: 1_000_000, unplugged: [out(10, 30), out(20, 40)])]
+  input = listing(drives, [card("A", [named_fill([("c1", 6400)])])], copies: 1, vehicles: ["van"])
+  with_tool(() => {
+    expect run_on(input, " --timeline") == CommandResult { exit_code: 0, stdout }
+  })
+}
+
 test "the example is cleared, and a seed repeats its run" with scenarios {
   with_tool(() => {
     scenarios.write_file("shoot.json", music_video)
@@ -193,11 +299,17 @@ test "bad input exits with 2" with scenarios {
   var input = short_of_drives()
   input.drives[0].vehicle = "bus"
   with_tool(() => {
-    expect run_command("x")
-      == CommandResult { exit_code: 2, stderr: "safewipe: \"x\": no such file or folder\n" }
-    expect run_on(input)
-      == CommandResult { exit_code: 2, stderr: "safewipe: the vehicle \"bus\" isn't listed\n" }
+    expect run_command("x") == refused(`"x": no such file or folder`)
+    expect run_on(input) == refused(`the vehicle "bus" isn't listed`)
     expect run_command("").exit_code == 2
+  })
+}
+
+test "a misspelled field is refused, and doesn't quietly get its default" with scenarios {
+  input = Listing { ..short_of_drives(), copies: 3 }.text().replace("copies", "copeis")
+  with_tool(() => {
+    result = run_command("-", input: input)
+    expect result.exit_code == 2 and result.stdout == "" and result.stderr.contains("copeis")
   })
 }
 
@@ -238,6 +350,39 @@ test "a fast drive that comes back overtakes a slow one, if that halves the wait
 
   input = blue_and_usb(blue_is_out, usb_speed, is_usb_first: each(false, true))
   with_tool(() => { expect run_on(input) == one_clip_cleared(time, locations) })
+}
+
+test "the timeline shows an overtaken copy pause, and be erased at the end" with scenarios {
+  stdout = """
+    Timeline
+    0:00:00  blue is unplugged
+    0:00:00  card A is handed in with fill 1
+    0:00:00  usb copies A/fill-1/001 from card A
+    0:00:15  blue is plugged in
+    0:00:15  blue copies A/fill-1/001 from card A
+    0:00:19  usb pauses A/fill-1/001 at 192 MB
+    0:00:31  blue reads back A/fill-1/001
+    0:00:47  blue has verified A/fill-1/001
+    0:00:47  usb erases its unverified A/fill-1/001
+    0:00:47  card A is cleared and wiped
+
+    Wipe clearances
+    card  fill  clips  handed in  verdict
+    A        1      1    0:00:00  cleared and wiped at 0:00:47
+
+    Clip locations
+    path on each drive     MB  verified on
+    A/fill-1/001/c1     6,400  blue (car)
+
+    Messages: 1 sent, 0 lost
+
+    """
+
+  var input = blue_and_usb(out(0, 15), usb_speed: 10, is_usb_first: false)
+  input.cards[0].fills[0].clips[0].name = "c1"
+  with_tool(() => {
+    expect run_on(input, " --timeline") == CommandResult { exit_code: 0, stdout }
+  })
 }
 
 test "a fast drive overtakes a slow one in a third vehicle" with scenarios {
@@ -471,6 +616,36 @@ test "a card that loses a copy is cleared once a spare has made another" with sc
   expected.stdout =
     expected.stdout.replace("0:03:20", "0:53:20").replace("1 sent", "{messages} sent")
   with_tool(() => { expect run_with(drives) == expected })
+}
+
+test "a drive that fails as it reads back held no clips, and a spare makes its copy"
+    with scenarios {
+  stdout = """
+    Wipe clearances
+    card  fill  clips  handed in  verdict
+    A        1      1    0:00:00  cleared and wiped at 0:10:00
+
+    Clip locations
+    path on each drive      MB  verified on
+    A/fill-1/001/c1     10,025  blue (car), spare (van)
+
+    Failed drives
+    red failed at 0:02:30 with 0 clips: all safe from 0:02:30
+
+    Messages: 1 sent, 0 lost
+
+    """
+
+  drives = [
+    drive("red", "van", megabytes: 1_000_000, fails_at: 150),
+    drive("blue", "car", megabytes: 1_000_000),
+    drive("spare", "van", megabytes: 1_000_000, unplugged: [out(0, 400)]),
+  ]
+
+  input = listing(drives, [card("A", [named_fill([("c1", 10_025)])])], vehicles: ["van", "car"])
+  with_tool(() => {
+    expect run_on(input) == CommandResult { exit_code: 0, stdout }
+  })
 }
 
 test "a wiped card's lost copy is replaced from the one that's left" with scenarios {
