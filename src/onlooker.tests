@@ -32,8 +32,12 @@ pub fn Scene.speed_of(self, device: Device) -> Speed {
   }
 }
 
+fn Scene.holders(self, clip: Clip) -> List<DriveId> {
+  @view.ledger.receipts(clip.id).map(receipt => receipt.drive)
+}
+
 fn Scene.sources(self, clip: Clip) -> List<Device> {
-  holders = @view.ledger.receipts(clip.id).map(receipt => Device.drive(receipt.drive))
+  holders = @holders(clip).map(id => Device.drive(id))
   ([Device.card(clip.id.card)] + holders).filter(device => @view.can_read(device, clip.id))
 }
 
@@ -42,11 +46,14 @@ fn Scene.is_idle(self, device: Device) -> Bool {
     and not @view.running_jobs().any(job => is_on(device, job))
 }
 
-// Returns the vehicles that have a clip, or are getting it.
-fn Scene.vehicles_getting(self, clip: Clip) -> Set<VehicleId> {
-  makers = @view.running_jobs().filter(job => job.clip == clip).map(job => job.drive)
-  holders = @view.ledger.receipts(clip.id).map(receipt => receipt.drive)
-  Set.of((makers + holders).map(id => @view.kit.drive(id).vehicle))
+fn Scene.idle_drives(self) -> List<DriveInfo> {
+  @view.kit.drives.filter(info => @is_idle(:drive(info.id)))
+}
+
+// Returns the vehicles that have a clip or are getting it, leaving out the copy on one drive.
+fn Scene.vehicles_getting(self, clip: Clip, apart_from: DriveId? = none) -> Set<VehicleId> {
+  jobs = @view.running_jobs().filter(job => job.clip == clip and job.drive != apart_from)
+  Set.of((jobs.map(job => job.drive) + @holders(clip)).map(id => @view.kit.drive(id).vehicle))
 }
 
 fn Scene.has_speed_to_spare(self, info: DriveInfo) -> Bool {
@@ -57,14 +64,18 @@ fn Scene.has_speed_to_spare(self, info: DriveInfo) -> Bool {
     and speeds.sum(speed => Int(speed)) * 2 <= info.speed
 }
 
+fn Scene.has_room(self, id: DriveId, clip: Clip) -> Bool {
+  state = @view.drive(id)
+  clip.megabytes <= state.free_megabytes or state.jobs.has(clip.id)
+}
+
 // The room that's left on a drive can't matter while it, or enough others, could take everything.
 fn Scene.has_room_to_spare(self, fast: DriveInfo, clip: Clip) -> Bool {
   large = @view.kit.drives.filter(info => {
     info.megabytes >= @view.kit.expected_megabytes and @view.drive(info.id).is_plugged
   })
 
-  state = @view.drive(fast.id)
-  (clip.megabytes <= state.free_megabytes or state.jobs.has(clip.id))
+  @has_room(fast.id, clip)
     and (large.has(fast) or Set.of(large.map(info => info.vehicle)).size >= @view.kit.copies)
 }
 
@@ -83,9 +94,7 @@ pub fn Scene.expect_no_drive_could_halve_a_wait(self, now: Duration) {
   for slow in running {
     if @wiped.has(slow.clip) and (is_copying_a_card or @sources(slow.clip).is_empty()) { continue }
 
-    others = running.filter(job => job.clip == slow.clip and job.drive != slow.drive)
-    holders = others.map(job => job.drive) + @view.ledger.receipts(slow.clip.id).map(it => it.drive)
-    covered = Set.of(holders.map(id => @view.kit.drive(id).vehicle))
+    covered = @vehicles_getting(slow.clip, apart_from: slow.drive)
     if covered.size >= @view.kit.copies or covered.has(@view.kit.drive(slow.drive).vehicle) {
       continue  // The card isn't waiting on this copy.
     }
@@ -148,7 +157,7 @@ fn Scene.least_block_time(self, job: Job, source: Device) -> Duration {
   time_to_move(64, min(@speed_of(source), @speed_of(:drive(job.drive))))
 }
 
-// Nor can it be slower than this, which waits for a block of every other job at each end.
+// A block can't be slower than this, which waits for a block of every other job at each end.
 fn Scene.most_block_time(self, job: Job, source: Device) -> Duration {
   jobs = @view.kit.drives.flat_map(info => @view.drive(info.id).jobs.values())
   others = jobs.filter(other => other.id() != job.id() and other.stage != :paused)
@@ -162,20 +171,13 @@ fn Scene.most_block_time(self, job: Job, source: Device) -> Duration {
 }
 
 pub fn Scene.expect_no_replacement_waits_for_idle_drives(self) {
-  running = @view.running_jobs()
-  idle = @view.kit.drives.filter(info => {
-    @view.drive(info.id).is_plugged and not running.any(job => is_on(:drive(info.id), job))
-  })
-
+  idle = @idle_drives()
   for clip in @wiped {
-    holders = @view.ledger.receipts(clip.id).map(receipt => receipt.drive)
-    makers = running.filter(job => job.clip == clip).map(job => job.drive)
-    covered = Set.of((holders + makers).map(id => @view.kit.drive(id).vehicle))
+    holders = @holders(clip)
+    covered = @vehicles_getting(clip)
     if covered.size >= @view.kit.copies or not idle.any(info => holders.has(info.id)) { continue }
     for info in idle {
-      state = @view.drive(info.id)
-      has_room = state.free_megabytes >= clip.megabytes or state.jobs.has(clip.id)
-      expect covered.has(info.vehicle) or not has_room
+      expect covered.has(info.vehicle) or not @has_room(info.id, clip)
     }
   }
 }
@@ -188,7 +190,7 @@ pub fn Scene.expect_no_idle_drive_could_halve_a_wait(
   now: Duration,
   future: [(Duration, Note)],
 ) {
-  for idle in @view.kit.drives.filter(info => @is_idle(:drive(info.id))) {
+  for idle in @idle_drives() {
     // A copy's blocks wait for those that are ahead of them.
     slack = time_to_move(64, @view.kit.drives.map(info => info.speed).min() else idle.speed) + 1s
     for slot in @view.cards {
