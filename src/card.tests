@@ -28,7 +28,7 @@ test "an old clearance doesn't wipe a refill with the same names and sizes" {
   expect memory_card.wipe(clearance_for(memory_card))
 }
 
-test "another card's clearance doesn't wipe it" {
+test "a card isn't wiped by another card's clearance" {
   var memory_card = recorded(0)
   expect not memory_card.wipe(clearance_for(recorded(1)))
 }

@@ -8,7 +8,7 @@ test "a whole copy earns a receipt that names its drive and vehicle" {
     == Receipt { clip: samples.clip(), drive: DriveId(3), vehicle: VehicleId(1) }
 }
 
-test "a missing, unfinished or damaged copy earns none" {
+test "a missing, unfinished or damaged copy earns no receipt" {
   var disk = empty_drive()
   clip = samples.clip()
   expect disk.read_back(clip.id, 0) fails :out_of_order
@@ -26,7 +26,7 @@ test "a missing, unfinished or damaged copy earns none" {
   expect disk.files.is_empty() and disk.free_megabytes == 1000
 }
 
-test "a whole copy earns none until each of its blocks has been read back, in order" {
+test "a whole copy earns no receipt until each of its blocks has been read back, in order" {
   var disk = empty_drive()
   clip = samples.clip(megabytes: 129)
   samples.write_whole(edit disk, clip)

@@ -66,7 +66,7 @@ test "a clearance that's on its way is refused, and the card is cleared once it 
 }
 
 // The copy is verified half a millisecond before the failure, and each message takes a whole one.
-test "so is a clearance from a station that hasn't heard" {
+test "a clearance from a station that hasn't heard of a failure is refused" {
   drives = [drive("red", "van", speed: 4000, station: "truck", fails_at: 2)]
   cards = [card("A", [fill([3997])], speed: 4000)]
   text = printed(drives, cards, copies: 1, max_delay_ms: 1)
@@ -108,7 +108,7 @@ test "a replacement starts beside a waiting card just if that leaves half of the
   expect text.contains("0:10:00  spare copies A/fill-1/001 from blue\n") == (speed == 50)
 }
 
-test "nor does it start beside a waiting card's read-back that's starting again" {
+test "a replacement doesn't start beside a waiting card's read-back that's starting again" {
   knocked = [out(0, 400), out(590, 700)]
   cards = [card_a(), card("B", [fill([5000], shoot_seconds: 450)], speed: 50)]
   drives = [
@@ -173,7 +173,7 @@ test "a slow replacement is overtaken" {
 }
 
 // Card B's clip is too large for any drive but blue, which is busy with it for over 20 minutes.
-test "but not from a drive that a waiting card keeps busy" {
+test "a slow replacement isn't overtaken from a drive that a waiting card keeps busy" {
   var drives = usb_then_spare(each("cart", "truck"))
   drives[1].megabytes = 200_000
   text = printed(drives, [card_a(), card("B", [fill([100_001], shoot_seconds: 650)])])

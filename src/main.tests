@@ -113,7 +113,7 @@ test "one vehicle can't pass for two by a character that can't be seen" with sce
   })
 }
 
-test "nor by a Turkish i, or a blank Braille character" with scenarios {
+test "one vehicle can't pass for two by a Turkish i, or a blank Braille character" with scenarios {
   (van, twin) = each(
     ("sarı", "SARI"),
     ("izmir", "İzmir"),
@@ -899,7 +899,7 @@ test "with --flat, clips that would overwrite each other keep their folders" wit
   })
 }
 
-test "with --flat, so do clips whose names differ by a Turkish i" with scenarios {
+test "with --flat, clips whose names differ by a Turkish i keep their folders" with scenarios {
   stdout = """
     Wipe clearances
     card  fill  clips  handed in  verdict

@@ -39,7 +39,7 @@ test "jobs that share a device hold each other up, for as long as both last" {
   expect time_needed(view, from_card(1), [from_card(0, position: 2)]) == 40s + 16s
 }
 
-test "exactly half the time isn't enough" {
+test "a drive that needs exactly half the time doesn't overtake" {
   expect overtaker_among(sample_board(), reading_back(59), spare: [1]) == overtaking_from_card(1)
   expect overtaker_among(sample_board(), reading_back(60), spare: [1]) is none
 }

@@ -40,7 +40,7 @@ test "a card never waits on a copy that a drive with speed to spare could halve"
   expect_no_wait_could_be_halved(script, seed)
 }
 
-test "nor does it wait if that drive is a small one" (seed: Int) {
+test "a card never waits on a copy that a small, fast drive could halve" (seed: Int) {
   expect_no_wait_could_be_halved(shoot_with_small_fast_drives(seed), seed)
 }
 

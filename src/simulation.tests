@@ -300,7 +300,7 @@ test "a slow copy is overtaken though a less urgent card has work for the fast d
   expect wipe_seconds(run(script, seed: 1))[0] is some(seconds) and seconds <= 10 + 32 + 16
 }
 
-test "it's still overtaken if that drive first starts on a slow card that's more urgent" {
+test "a slow copy is overtaken though the fast drive first starts on a more urgent, slow card" {
   later = ListedFill { ..listed(List.filled(20, 9000)), shoot_seconds: 5 }
   urgent = ListedFill { ..listed([3200]), shoot_seconds: 5 }
   var script = slow_and_late(10, [[listed([6400])], [later], [urgent]])
