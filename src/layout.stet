@@ -1,12 +1,12 @@
 // Says which clips can go side by side in their fill's folder, with none overwriting another.
 import ./footage { CardId, Clip }
-import ./shoot
+import ./names
 
 // A name in a fill's folder, as a drive would compare it. Files and folders can't share one.
 data Slot { card: CardId, fill: Int, key: Text }
 
 fn file_slot(clip: Clip) -> Slot {
-  Slot { card: clip.id.card, fill: clip.id.fill, key: shoot.folder_key(clip.name) }
+  Slot { card: clip.id.card, fill: clip.id.fill, key: names.path_key(clip.name) }
 }
 
 fn folder_slot(clip: Clip) -> Slot {

@@ -1,9 +1,9 @@
 // Reads and checks the crew's description of a shoot.
 import json { Json }
-import unicode
 import ./clearance { Copies }
 import ./footage { CardId, ClipSize, DriveId, StationId, VehicleId }
 import ./kit { Capacity, CardInfo, DriveInfo, Kit, Speed }
+import ./names { FileName, Name, name_key, path_key, vehicle_key }
 
 // Only `kit` is told to the stations. They find out the rest as it happens.
 pub data Shoot {
@@ -34,58 +34,6 @@ pub type Delay = Int where 1 <= it <= 600_000
 
 // If every message were lost or every copy damaged, the stations would keep trying forever.
 pub type Chance = Int where 0 <= it <= 99
-
-type Name = Text where is_name(it), "can't be blank or have control characters"
-
-// A card's name becomes a folder's, so it has the same rule as a clip's.
-pub type FileName = Text
-  where is_file_name(it), "can't be blank, . or .., or have slashes or control characters"
-
-// Returns what's left of a name without its case, its spacing and the characters that can't be
-// seen. Every rule about names goes by this, so that "Van" and "van " can't pass for two vehicles,
-// and two cards can't share a folder on a drive that ignores case.
-fn name_key(name: Str) -> Text {
-  var visible = ""
-  for c in name.chars {
-    if c == blank_braille {
-      visible.push(' ')
-    } else if not unicode.is_default_ignorable(c) {
-      visible.push_char(c)
-    }
-  }
-
-  with_one_i(unicode.name_key(unicode.words(visible).join(" ")))
-}
-
-const blank_braille = '\u{2800}'
-const dot_above = '\u{307}'
-
-// Turkish pairs i with İ, and ı with I, so all four are one letter. In lower case, İ is an i with a
-// separate dot, which may come after the letter's other accents.
-fn with_one_i(lower_case: Str) -> Text {
-  var key = "", is_on_i = false
-  for c in unicode.nfd(lower_case.replace("ı", "i")).chars {
-    if unicode.category(c) is not :nonspacing_mark | :spacing_mark { is_on_i = c == 'i' }
-    if not (is_on_i and c == dot_above) { key.push_char(c) }
-  }
-
-  key
-}
-
-// A blank that one reader sees as a space is nothing at all to another, and no difference of that
-// kind may make two vehicles out of one.
-fn vehicle_key(name: Str) -> Text { name_key(name).replace(" ", "") }
-
-// Windows also drops the dots and spaces from the end of a folder's name, or a file's.
-pub fn folder_key(name: Str) -> Text { name_key(name).trim_end_chars(ascii_set(". ")) }
-
-fn is_name(text: Str) -> Bool {
-  not name_key(text).is_empty() and not text.chars.any(c => c.is_unsafe_to_print())
-}
-
-fn is_file_name(text: Str) -> Bool {
-  is_name(text) and name_key(text) is not "." | ".." and not text.has('/') and not text.has('\\')
-}
 
 data Listing {
   copies: Copies = 2,
@@ -141,15 +89,13 @@ fn resolve(listing: Listing) -> Shoot {
   }
 
   // No two cards would be stored in one folder.
-  claim if succeeds {
-    listing.cards.all_distinct(listed => folder_key(listed.name))
-  }
+  claim if succeeds { listing.cards.all_distinct(listed => path_key(listed.name)) }
 
   stations = Names.of("station", listing.stations)
   vehicles = Names.of("vehicle", listing.vehicles)
   refuse_twins("vehicle", listing.vehicles, name => vehicle_key(name))
   _ = Names.of("drive", listing.drives.map(listed => listed.name))
-  refuse_twins("card", listing.cards.map(listed => listed.name), name => folder_key(name))
+  refuse_twins("card", listing.cards.map(listed => listed.name), name => path_key(name))
 
   // Names with different keys are different. Without this step, the proof needs a long search.
   prove listing.cards.all_distinct(listed => listed.name)
@@ -202,13 +148,13 @@ fn failure_times(drives: [ListedDrive]) -> Map<DriveId, Seconds> {
   times
 }
 
-fn refuse_twins(kind: Str, names: [Text], key_of: fn(Str) -> Text) {
-  claim succeeds == names.all_distinct(name => key_of(name))
+fn refuse_twins(kind: Str, listed: [Text], key_of: fn(Str) -> Text) {
+  claim succeeds == listed.all_distinct(name => key_of(name))
 
   var keys = Set<Text>()
-  for at, name in names {
+  for at, name in listed {
     invariant every key: Text {
-      keys.has(key) == any i in 0..at { key_of(names[i]) == key }
+      keys.has(key) == any i in 0..at { key_of(listed[i]) == key }
     }
 
     if not keys.add(key_of(name)) { fail listed_twice(kind, name) }
@@ -236,14 +182,14 @@ pub fn largest_clip(fills: [ListedFill]) -> Int {
 // The position of each name in one of the crew's lists, by its key.
 type Names { kind: Text, positions: Map<Text, Int> }
 
-fn Names.of(kind: Str, names: [Text]) -> Names {
-  claim if succeeds { names.all_distinct(name => name_key(name)) }
+fn Names.of(kind: Str, listed: [Text]) -> Names {
+  claim if succeeds { listed.all_distinct(name => name_key(name)) }
   claim if succeeds {
-    every key, at in result.positions { names.get(at) is some(name) and name_key(name) == key }
+    every key, at in result.positions { listed.get(at) is some(name) and name_key(name) == key }
   }
 
   var positions = Map<Text, Int>()
-  for at, name in names {
+  for at, name in listed {
     key = name_key(name)
     if positions.has(key) { fail listed_twice(kind, name) }
     positions[key] = at
