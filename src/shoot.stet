@@ -80,7 +80,6 @@ fn resolve(listing: Listing) -> Shoot {
   // Each drive is in the vehicle that's listed for it, and no vehicle is there under two spellings.
   claim if succeeds {
     result.kit.vehicles == listing.vehicles
-      and listing.vehicles.all_distinct(name => name_key(name))
       and listing.vehicles.all_distinct(name => vehicle_key(name))
       and result.kit.drives.size == listing.drives.size
       and every at, info in result.kit.drives {
@@ -91,11 +90,9 @@ fn resolve(listing: Listing) -> Shoot {
   // No two cards would be stored in one folder.
   claim if succeeds { listing.cards.all_distinct(listed => path_key(listed.name)) }
 
-  stations = Names.of("station", listing.stations)
-  vehicles = Names.of("vehicle", listing.vehicles)
-  refuse_twins("vehicle", listing.vehicles, name => vehicle_key(name))
-  _ = Names.of("drive", listing.drives.map(listed => listed.name))
-  refuse_twins("card", listing.cards.map(listed => listed.name), name => path_key(name))
+  refuse_repeats(listing)
+  stations = Lookup("station", listing.stations)
+  vehicles = Lookup("vehicle", listing.vehicles)
 
   // Names with different keys are different. Without this step, the proof needs a long search.
   prove listing.cards.all_distinct(listed => listed.name)
@@ -148,6 +145,25 @@ fn failure_times(drives: [ListedDrive]) -> Map<DriveId, Seconds> {
   times
 }
 
+fn refuse_repeats(listing: Listing) {
+  claim if succeeds {
+    listing.stations.all_distinct(name => name_key(name))
+      and listing.vehicles.all_distinct(name => vehicle_key(name))
+      and listing.drives.all_distinct(listed => name_key(listed.name))
+      and listing.cards.all_distinct(listed => path_key(listed.name))
+  }
+
+  refuse_twins("station", listing.stations, name => name_key(name))
+
+  // The second would refuse the same lists alone. The first has the message name a plain repeat, if
+  // there is one, before a name that only differs from another in where its words break.
+  refuse_twins("vehicle", listing.vehicles, name => name_key(name))
+  refuse_twins("vehicle", listing.vehicles, name => vehicle_key(name))
+
+  refuse_twins("drive", listing.drives.map(listed => listed.name), name => name_key(name))
+  refuse_twins("card", listing.cards.map(listed => listed.name), name => path_key(name))
+}
+
 fn refuse_twins(kind: Str, listed: [Text], key_of: fn(Str) -> Text) {
   claim succeeds == listed.all_distinct(name => key_of(name))
 
@@ -157,12 +173,10 @@ fn refuse_twins(kind: Str, listed: [Text], key_of: fn(Str) -> Text) {
       keys.has(key) == any i in 0..at { key_of(listed[i]) == key }
     }
 
-    if not keys.add(key_of(name)) { fail listed_twice(kind, name) }
+    if not keys.add(key_of(name)) {
+      fail InvalidShoot { message: "the {kind} \"{name}\" is listed twice" }
+    }
   }
-}
-
-fn listed_twice(kind: Str, name: Str) -> InvalidShoot {
-  InvalidShoot { message: "the {kind} \"{name}\" is listed twice" }
 }
 
 spec fn is_as_listed(info: DriveInfo, listed: ListedDrive, vehicles: [Text]) -> Bool {
@@ -180,25 +194,17 @@ pub fn largest_clip(fills: [ListedFill]) -> Int {
 }
 
 // The position of each name in one of the crew's lists, by its key.
-type Names { kind: Text, positions: Map<Text, Int> }
+type Lookup { kind: Text, positions: Map<Text, Int> }
 
-fn Names.of(kind: Str, listed: [Text]) -> Names {
-  claim if succeeds { listed.all_distinct(name => name_key(name)) }
-  claim if succeeds {
-    every key, at in result.positions { listed.get(at) is some(name) and name_key(name) == key }
-  }
+fn Lookup.new(kind: Str, listed: [Text]) -> Lookup {
+  claim every key, at in result.positions { listed.get(at) is some(name) and name_key(name) == key }
 
   var positions = Map<Text, Int>()
-  for at, name in listed {
-    key = name_key(name)
-    if positions.has(key) { fail listed_twice(kind, name) }
-    positions[key] = at
-  }
-
-  Names { kind, positions }
+  for at, name in listed { positions[name_key(name)] = at }
+  Lookup { kind, positions }
 }
 
-fn Names.position(self, name: Str) -> Int {
+fn Lookup.position(self, name: Str) -> Int {
   @positions.get(name_key(name))
     else fail InvalidShoot { message: "the {@kind} \"{name}\" isn't listed" }
 }

@@ -76,6 +76,10 @@ test "a misspelled or repeated vehicle can't pass for another one" {
   expect refusal(`"van"`, `"CAR "`) == `the vehicle "car" is listed twice`
 }
 
+test "a vehicle that's plainly repeated is named before one that's only spaced differently" {
+  expect refusal(`"van"`, `"grip van", "gripvan", "CAR"`) == `the vehicle "car" is listed twice`
+}
+
 // Draws any character that has a Unicode property and that a name may have.
 fn drawn_char(edit rng: random.Rng, property: Str) -> Char {
   bounds = unicode.property_ranges(property) else panic("Unicode has this property")
