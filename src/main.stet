@@ -25,11 +25,11 @@ fn main() -> u8 {
   options = cli.read<Options>("safewipe") catch e { return cli.report(e) }
   source = io.reader_or_stdin(options.file.path()).read_all() catch e { return complain(2, "{e}") }
   script = shoot.parse(source) catch e { return complain(2, e.message) }
-  result = simulation.run(script, options.seed)
-  timeline = if options.timeline { report.timeline(script.kit, result) } else { "" }
-  io.write_stdout(timeline + report.summary(script, result, options.flat)) catch e {
+  run = simulation.run(script, options.seed)
+  timeline = if options.timeline { report.timeline(script.kit, run) } else { "" }
+  io.write_stdout(timeline + report.summary(script, run, options.flat)) catch e {
     return complain(3, "the output is incomplete: {e}")
   }
 
-  if result.is_all_clear() and result.has_every_copy(script.kit) { 0 } else { 1 }
+  if run.is_all_clear() and run.has_every_copy(script.kit) { 0 } else { 1 }
 }

@@ -148,14 +148,14 @@ fn idle_shoot() -> Shoot {
 
 test "two copies in one vehicle are both listed but count once, and an unverified one is neither" {
   script = idle_shoot()
-  var outcome = simulation.run(script, seed: 1)
+  var run = simulation.run(script, seed: 1)
   for id in 0..2 {
-    _ = samples.verified_copy(edit outcome.gear.drive(DriveId(id)), samples.clip())
+    _ = samples.verified_copy(edit run.gear.drive(DriveId(id)), samples.clip())
   }
 
-  samples.write_whole(edit outcome.gear.drive(DriveId(2)), samples.clip())
-  _ = outcome.gear.unplug(DriveId(2))
-  expect whereabouts(samples.clip(), script.kit, outcome)
+  samples.write_whole(edit run.gear.drive(DriveId(2)), samples.clip())
+  _ = run.gear.unplug(DriveId(2))
+  expect whereabouts(samples.clip(), script.kit, run)
     == "drive 0 (van), drive 1 (van); needs 1 more, but drive 2 is unplugged"
 }
 
