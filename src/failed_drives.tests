@@ -3,6 +3,7 @@ import ./listings { Card, Drive, card, card_a, drive, fill, listing, out }
 import ./report
 import ./shoot
 import ./simulation
+import ./timeline
 
 // Returns the timeline and the report.
 fn printed(
@@ -12,8 +13,8 @@ fn printed(
   max_delay_ms: Int? = none,
 ) -> Text {
   script = shoot.parse(listing(drives, cards, copies, max_delay_ms: max_delay_ms).text())
-  result = simulation.run(script, seed: 1)
-  report.timeline(script.kit, result) + report.summary(script, result)
+  run = simulation.run(script, seed: 1)
+  timeline.text(script.kit, run) + report.summary(script, run)
 }
 
 // Red is copying, reading back, out, or about to come out or go in.

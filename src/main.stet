@@ -6,6 +6,7 @@ import system
 import ./report
 import ./shoot
 import ./simulation
+import ./timeline
 
 // Simulates copying a shoot's camera cards to drives, and says which cards were safe to wipe.
 data Options {
@@ -26,8 +27,8 @@ fn main() -> u8 {
   source = io.reader_or_stdin(options.file.path()).read_all() catch e { return complain(2, "{e}") }
   script = shoot.parse(source) catch e { return complain(2, e.message) }
   run = simulation.run(script, options.seed)
-  timeline = if options.timeline { report.timeline(script.kit, run) } else { "" }
-  io.write_stdout(timeline + report.summary(script, run, options.flat)) catch e {
+  events = if options.timeline { timeline.text(script.kit, run) } else { "" }
+  io.write_stdout(events + report.summary(script, run, options.flat)) catch e {
     return complain(3, "the output is incomplete: {e}")
   }
 

@@ -12,6 +12,7 @@ import ./run_checks { clips_shot, has_no_source, is_gone, is_short, run_and_chec
 import ./samples
 import ./shoot { Absence }
 import ./simulation
+import ./timeline
 
 test "the rules hold on any shoot" (seed: Int) { _ = run_and_check(random_shoot(seed), seed) }
 
@@ -138,8 +139,8 @@ fn plan_after(entries: [Entry], equipment: Kit) -> List<Job> {
 // If they disagreed, each station could leave a copy to another forever.
 test "stations with the same news make the same plan, whoever they heard from first" (seed: Int) {
   script = if each(false, true) { failing_shoot(seed) } else { random_shoot(seed) }
-  timeline = simulation.run(script, seed).timeline
-  entries = timeline.filter_map(((_, note)) => if note is :announced(entry) { entry } else { none })
+  notes = simulation.run(script, seed).timeline
+  entries = notes.filter_map(((_, note)) => if note is :announced(entry) { entry } else { none })
   for count in 0..entries.size by 7 {
     heard = entries[..count]
     reordered = heard.sorted_by(entry => -Int(author(entry, script.kit)))
@@ -185,7 +186,7 @@ test "the failing shoots reach every kind of ending" {
   for seed in 0..100 {
     script = failing_shoot(seed)
     run = simulation.run(script, seed)
-    text = report.timeline(script.kit, run) + report.summary(script, run)
+    text = timeline.text(script.kit, run) + report.summary(script, run)
     seen.extend(kinds.filter(kind => text.contains(kind)))
   }
 

@@ -158,18 +158,3 @@ test "two copies in one vehicle are both listed but count once, and an unverifie
   expect whereabouts(samples.clip(), script.kit, run)
     == "drive 0 (van), drive 1 (van); needs 1 more, but drive 2 is unplugged"
 }
-
-test "the timeline tells of damage, erased copies and refused clearances" {
-  clip = samples.clip().id
-  notes: List<Note> = [
-    :damage_found(DriveId(1), clip),
-    :announced(:job_dropped(DriveId(1), clip)),
-    :old_clearance_refused(CardId(1), 2),
-  ]
-
-  expect notes.filter_map(note => describe(note, idle_shoot().kit)) == [
-    "drive 1 finds damage in card 0/fill-1/001",
-    "drive 1 erases its unverified card 0/fill-1/001",
-    "card card 1 has been refilled, so a late clearance for fill 2 is refused",
-  ]
-}

@@ -8,9 +8,10 @@ import ./run_checks {
 }
 import ./shoot { Shoot }
 import ./simulation { Run }
+import ./timeline
 
 pub fn expect_silence_after_failures(script: Shoot, run: Run) {
-  lines = report.timeline(script.kit, run).lines()
+  lines = timeline.text(script.kit, run).lines()
   for id, at in script.fails_at {
     name = script.kit.drive(id).name
     last = lines.last_where(line => line.contains("  {name} ")) else panic("it fails")
