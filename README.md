@@ -179,7 +179,7 @@ src/station_rules.stet).
 - Both go by the station's news, so it may count on a drive that has just failed, and erase what
   was the last copy of a wiped clip. That overtaking leaves room for later clips is only tested.
 
-**A copy only changes to a good source** (src/overtaking.stet).
+**A copy only changes to a good source** (src/sources.stet).
 - The new source is the clip's card or a verified copy, and is plugged in as far as the station
   knows. The copy keeps its progress. When a station changes source is only tested, and what's
   really read and written is checked on every run.

@@ -133,12 +133,12 @@ fn Draft.quick_starts(
   var found = List<(Duration, Job)>()
   for id in drives {
     blocks_done = @view.drive(id).jobs.get(clip.id)?.blocks_done else 0
-    for device in overtaking.sources(@view, clip) {
+    for device in sources.readable(@view, clip) {
       route = @route(clip, Source { device }, id, blocks_done)
       if not route.is_open and not may_share { continue }
 
       job = Job { ..route.job(clip), is_overtaking: true }
-      time = overtaking.time_needed(@view, job, traffic)
+      time = estimates.time_needed(@view, job, traffic)
       if time < wait / 2 { found.push((time, job)) }
     }
   }

@@ -9,10 +9,12 @@ part idle_drives, recovery
 
 import ./backlog { Priority, Waiting }
 import ./board { Board, Device, DriveState, Job, JobId }
+import ./estimates
 import ./footage { CardId, Clip, DriveId, VehicleId }
 import ./kit { DriveInfo, Speed, time_to_move }
 import ./overtaking
 import ./replacements
+import ./sources
 
 // What a station knows beyond its board. The others learn what follows from it through its offers.
 pub data Insight {
@@ -333,7 +335,7 @@ fn Draft.overtake_slow_copies(edit self, errand: Errand, served: Set<Errand>, ru
   copies.extend(@starts.filter(job => errand_of(job, @view) == errand))
 
   // The longest goes first, by the board's figures, which every station has.
-  var queue = copies.sorted_by(job => -overtaking.time_needed(@view, job, []).micros())
+  var queue = copies.sorted_by(job => -estimates.time_needed(@view, job, []).micros())
   while @next_overtaking(queue, copies, served, running) is some((slow, fast)) {
     copies.push(fast)
     if @view.is_surplus(slow, rivals_of(slow, copies)) {

@@ -8,8 +8,8 @@ import ./drive { Receipt }
 import ./footage { CardId, Clip, ClipId, DriveId, Fill, StationId }
 import ./journal { Excerpt, Journal }
 import ./kit { Kit }
-import ./overtaking
 import ./planner { Insight }
+import ./sources
 
 pub type Message = news(Excerpt<Entry>) | confirmation(entries_read: Size)
 
@@ -335,7 +335,7 @@ fn Station.from_faster_source(self, job: Job) -> Job? {
     if other.drive == job.drive { other = @with_progress(other) }
   }
 
-  overtaking.from_faster_source(@view, job, others)
+  sources.from_faster_source(@view, job, others)
 }
 
 // Begins a job's next step, or pauses the job.
