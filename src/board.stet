@@ -24,7 +24,10 @@ pub data Job {
   blocks_done: Int = 0,
   blocks_read_back: Int = 0,
   offered_to: DriveId? = none,
-  is_overtaking: Bool = false,
+
+  // It was begun to beat a slower copy, which may be running, paused or only planned. So if the
+  // clip has too many jobs, this one goes ahead of the ordinary ones.
+  is_for_speed: Bool = false,
 }
 
 pub type JobId = (DriveId, ClipId)

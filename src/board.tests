@@ -63,7 +63,7 @@ test "an overtaking job keeps its place, and the one that it overtakes gives way
     Job { ..job_on(0), offered_to: DriveId(3) },
     job_on(1),
     job_on(2),
-    Job { ..job_on(3), is_overtaking: true },
+    Job { ..job_on(3), is_for_speed: true },
   ]
 
   var view = empty_board()

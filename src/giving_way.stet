@@ -43,7 +43,7 @@ pub fn Board.should_give_way(self, job: Job) -> Bool {
 fn Board.precedence(self, job: Job) -> (Bool, Bool, Int) {
   claim result == @place_in_line(job)
 
-  (@is_overtaken(job), not job.is_overtaking, Int(job.drive))
+  (@is_overtaken(job), not job.is_for_speed, Int(job.drive))
 }
 
 // Says whether a job's offer has been taken up.
@@ -91,7 +91,7 @@ spec fn Board.place_in_line(self, job: Job) -> (Bool, Bool, Int) {
   is_overtaken = job.offered_to is some(id)
     and (@job_under_way(id, job.clip.id) is not none
       or any receipt in @ledger.receipts(job.clip.id) { receipt.drive == id })
-  (is_overtaken, not job.is_overtaking, Int(job.drive))
+  (is_overtaken, not job.is_for_speed, Int(job.drive))
 }
 
 pub spec fn Board.drives_ahead_of(self, job: Job) -> [DriveId] {
@@ -117,7 +117,7 @@ spec fn Board.drives_going_on(self, clip: ClipId) -> [DriveId] {
 // if all that should give way do so at once, the rest make up for each of them.
 pub proof fn giving_way_costs_no_copy(view: Board, job: Job) {
   require view.job_under_way(job.drive, job.clip.id) == job
-  decreases (Int(view.place_in_line(job).0), Int(not job.is_overtaking), Int(job.drive))
+  decreases (Int(view.place_in_line(job).0), Int(not job.is_for_speed), Int(job.drive))
   claim view.can_do_without(job.drive, job.clip.id, view.drives_going_on(job.clip.id))
 
   // A job only gives way to those ahead of it in line, and each of those is made up for in turn.

@@ -137,7 +137,7 @@ fn Draft.quick_starts(
       route = @route(clip, Source { device }, id, blocks_done)
       if not route.is_open and not may_share { continue }
 
-      job = Job { ..route.job(clip), is_overtaking: true }
+      job = Job { ..route.job(clip), is_for_speed: true }
       time = estimates.time_needed(@view, job, traffic)
       if time < wait / 2 { found.push((time, job)) }
     }

@@ -41,7 +41,7 @@ pub fn overtaker(
         clip: slow.clip,
         stage: :copying(source),
         blocks_done,
-        is_overtaking: true,
+        is_for_speed: true,
       }
 
       if view.is_surplus(job, rivals) { break }

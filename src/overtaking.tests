@@ -3,7 +3,7 @@ import ./sample_jobs { board_with_relay, from_card, reading_back, relayed, sampl
 import ./samples
 
 fn overtaking_from_card(drive: Int, blocks_done: Int = 0) -> Job {
-  Job { ..from_card(drive, blocks_done: blocks_done), is_overtaking: true }
+  Job { ..from_card(drive, blocks_done: blocks_done), is_for_speed: true }
 }
 
 fn overtaker_among(view: Board, slow: Job, spare: [Int], rivals: [Int] = []) -> Job? {

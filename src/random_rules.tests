@@ -159,7 +159,7 @@ test "the random shoots reach every kind of trouble" {
         :damage_found(_, _) => seen.add("damage")
         :old_clearance_refused(_, _) => seen.add("old clearance")
         :announced(:source_changed(_)) => seen.add("change of source")
-        :announced(:job_changed(job)) if job.is_overtaking => seen.add("overtaking")
+        :announced(:job_changed(job)) if job.is_for_speed => seen.add("copy for speed")
         :announced(:job_changed(job)) if job.stage is :copying(:drive(_)) and job.blocks_done > 0 =>
           seen.add("resumed relay")
         else => continue
@@ -168,7 +168,7 @@ test "the random shoots reach every kind of trouble" {
   }
 
   expect seen.keys().sorted() == [
-    "all clear", "change of source", "damage", "old clearance", "overtaking", "resumed relay",
+    "all clear", "change of source", "copy for speed", "damage", "old clearance", "resumed relay",
     "withheld",
   ]
 }

@@ -397,7 +397,7 @@ test "a drive overtakes just when its other copies add up to half its speed or l
 
   // No copy pauses, and the overtaking comes last.
   expect early.all(job => job.stage is :copying(_))
-  expect early.map(job => job.is_overtaking)
+  expect early.map(job => job.is_for_speed)
     == trickles.map(_ => false) + List.filled(if margin >= 0 { 1 } else { 0 }, true)
 }
 

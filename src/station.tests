@@ -168,7 +168,7 @@ fn overtaking_job() -> Job {
     drive: DriveId(1),
     clip: samples.clip(megabytes: 6400),
     stage: :copying(:card(CardId(0))),
-    is_overtaking: true,
+    is_for_speed: true,
   }
 }
 
