@@ -114,7 +114,7 @@ There's no leader. Each station (src/station.stet) keeps a journal of its own ca
 resends it until the others confirm it. From all the journals it builds a board, plans the copies
 for every drive, and starts those for its own. The plan (src/planner.stet) serves the card with the
 least work left first, and relays from verified copies when that's quicker than the card. Wiped
-cards' lost copies get the speed that's left (src/recovery.stet). A card's own station clears it,
+cards' lost copies get the speed that's left (src/planner/recovery.stet). A card's own station clears it,
 and the crew checks the clearance against the card and the drives that are left before they wipe it.
 
 A drive has speed to spare if it's reading nothing back, and the copies that it's writing, each at
@@ -132,7 +132,7 @@ if its own card is otherwise idle and at least as fast as the drive to be writte
 
 An idle drive with room to spare also takes a copy that's paused or not yet begun, if it can finish
 in under half the time that the copy would otherwise wait, from a source that isn't at full speed
-(src/idle_drives.stet). When a station's copies are quicker than its messages, as with frames on
+(src/planner/idle_drives.stet). When a station's copies are quicker than its messages, as with frames on
 poor wifi, its drives don't wait to hear from the others, and take clips from all over the card.
 
 All of these times are estimates, and **they can be well out on a crowded drive.** A card can then

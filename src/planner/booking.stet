@@ -1,0 +1,80 @@
+// Books the copies of a card's next few clips, each on its best route. One whose route is busy is
+// queued, and waits for a later plan.
+part of planner
+
+// First copies are booked before the rest. Only the card can supply them, so it should never stand
+// idle, while the rest can be relayed from drives. But when room is tight, each clip is booked
+// whole, or the last room might be in a vehicle that already has the clip that needs it.
+fn Draft.book_card(edit self, waiting: Waiting, running: [Job]) {
+  for job in running { @give_right_of_way(job) }
+
+  var spreads = @next_clips(waiting, running)
+  for edit spread in spreads {
+    if not @is_room_tight and spread.vehicles.is_empty() and @best_route(spread) is some(route) {
+      @book(edit spread, route)
+    }
+  }
+
+  for edit spread in spreads {
+    while @best_route(spread) is some(route) { @book(edit spread, route) }
+  }
+}
+
+// A plan is made after every change, so it only looks far enough ahead to keep each drive busy. A
+// card with far to go leaves that to `work_ahead`, and books nothing while nothing could start.
+// Clips that can't go anywhere are skipped, or they would hide those that can.
+fn Draft.next_clips(self, waiting: Waiting, running: [Job]) -> List<Spread> {
+  lookahead = if waiting.has_far_to_go() { 6 } else { 8 + 2 * @drive_lanes.size }
+
+  // Of the clips that a drive has room for and that its vehicle lacks, only running ones are
+  // skipped.
+  places = @candidates(waiting, lookahead + running.size)
+  if waiting.has_far_to_go() and not @could_start_any(waiting, places) { return [] }
+
+  var spreads = List<Spread>()
+  for place in reverse places {
+    spread = @spread(waiting.clip(place), running)
+    if @view.kit.drives.any(target => @can_take(target, spread)) { spreads.push(spread) }
+    if spreads.size == lookahead { break }
+  }
+
+  spreads
+}
+
+// Returns the clips that drives have begun, and the first `count` that each vehicle could begin.
+fn Draft.candidates(self, waiting: Waiting, count: Size) -> List<Priority> {
+  var places = List<Priority>(), most_room = @view.kit.vehicles.map(_ => 0)
+  for info in @view.kit.drives {
+    state = @view.drive(info.id)
+    if not state.is_plugged { continue }
+    edit room = most_room[Int(info.vehicle)]
+    room = max(room, @free_megabytes[Int(info.id)])
+    places.extend(begun(waiting, state))
+  }
+
+  for at, room in most_room { places.extend(waiting.next_for(VehicleId(at), room, count)) }
+  places.sort()
+  places.dedup()
+  places
+}
+
+fn Draft.could_start_any(self, waiting: Waiting, places: [Priority]) -> Bool {
+  @insight.is_news_late
+    or (@drive_lanes.any(lane => lane.has_spare_speed())
+      and places.any(place => @has_open_source(waiting.clip(place))))
+}
+
+fn begun(waiting: Waiting, state: DriveState) -> List<Priority> {
+  state.jobs.filter_map((id, job) => {
+    is_on_card = id.card == waiting.fill.card and id.fill == waiting.fill.number
+    if is_on_card { backlog.priority(job.clip) } else { none }
+  })
+}
+
+fn Draft.book(edit self, edit spread: Spread, route: Route) {
+  job = route.job(spread.clip)
+  if route.is_open { @start(job) } else { @queue.push(@queued(job.clip, route)) }
+  @set_aside_for(job)
+  spread.vehicles.push(@view.kit.drive(job.drive).vehicle)
+  spread.sources.push(Source { device: :drive(job.drive), ready: route.finish })
+}
