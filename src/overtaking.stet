@@ -8,14 +8,14 @@ import ./kit { time_to_move }
 import ./sources
 
 // Returns the quickest job with which one of the `spare` drives may overtake `slow`. `rivals` are
-// the other drives that are making its clip, and `traffic` is all the jobs that are under way. It
+// the other drives that are making its clip, and `under_way` has every job, `slow` included. It
 // neither reads nor writes the `reserved` drives.
 pub fn overtaker(
   view: Board,
   slow: Job,
   spare: [DriveId],
   rivals: [DriveId],
-  traffic: [Job],
+  under_way: [Job],
   reserved: [DriveId] = [],
 ) -> Job? {
   // An overtaker is a spare drive that the clip has a use for, and that isn't making it already. It
@@ -23,16 +23,16 @@ pub fn overtaker(
   claim if result is some(fast) {
     spare.has(fast.drive)
       and fast.clip == slow.clip
-      and not traffic.any(job => job.id() == fast.id())
+      and not under_way.any(job => job.id() == fast.id())
       and not view.can_do_without(fast.drive, slow.clip.id, rivals)
       and fast.stage is :copying(source)
       and view.can_read(source, slow.clip.id)
   }
 
-  others = traffic.filter(job => job.id() != slow.id())
+  others = under_way.filter(job => job.id() != slow.id())
   var best: Job? = none, limit = time_if_left_alone(view, slow, others) / 2
   for id in spare {
-    if reserved.has(id) or traffic.any(job => job.id() == (id, slow.clip.id)) { continue }
+    if reserved.has(id) or under_way.any(job => job.id() == (id, slow.clip.id)) { continue }
     blocks_done = view.drive(id).jobs.get(slow.clip.id)?.blocks_done else 0
     for source in sources.readable(view, slow.clip) {
       if source is :drive(holder) and reserved.has(holder) { continue }
@@ -47,7 +47,7 @@ pub fn overtaker(
       if view.is_surplus(job, rivals) { break }
 
       // The slow copy only gets out of the way if the clip can do without it.
-      going_on = if view.is_surplus(slow, rivals + [id]) { others[..] } else { traffic }
+      going_on = if view.is_surplus(slow, rivals + [id]) { others[..] } else { under_way }
       time = time_needed(view, job, going_on)
       if time < limit and view.can_spare_room(job, slow.drive, going_on) {
         best = job

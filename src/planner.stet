@@ -41,10 +41,12 @@ fn errand_of(job: Job, view: Board) -> Errand {
 type Draft {
   view: read Board,
   insight: read Insight,
+  running: [Job],  // The board's jobs, as they were before this plan.
   card_lanes: List<Lane>,
   drive_lanes: List<Lane>,
   free_megabytes: List<Int>,  // For each drive.
   is_room_tight: Bool,
+  served: Set<Errand> = Set(),   // The errand that's being planned, and all that are more urgent.
   reserved: List<DriveId> = [],  // Once the cards are booked, the drives that they keep busy.
   queue: List<Queued> = [],      // For the card that's being booked.
   starts: List<Job> = [],
@@ -52,30 +54,30 @@ type Draft {
 }
 
 pub fn plan(view: Board, insight: Insight) -> Plan {
-  var draft = Draft(view, insight)
   running = view.running_jobs()
+  var draft = Draft(view, insight, running)
   for job in running { draft.count_as_behind(job) }
-  var served = Set<Errand>(), tails = List<Tail>()
+  var tails = List<Tail>()
   for waiting in by_urgency(view) {
     errand = Errand.card(waiting.fill.card)
-    served.add(errand)
+    draft.served.add(errand)
     copies = running.filter(job => errand_of(job, view) == errand)
     draft.book_card(waiting, copies)
 
     // A card with far to go isn't waiting on any one of its frames.
     if not waiting.has_far_to_go() or copies.any(job => job.clip.block_count() > 1) {
-      draft.overtake_slow_copies(errand, served, running)
+      draft.overtake_slow_copies(errand)
     }
 
     queue = replace(edit draft.queue, [])
     if tail_of(waiting, queue) is some(tail) { tails.push(tail) }
-    draft.hurry_queued_copies(waiting, queue, running)
+    draft.hurry_queued_copies(waiting, queue)
   }
 
-  for tail in tails { draft.work_ahead(tail, running) }
-  if not view.replacements.is_empty() { draft.start_replacements(served, running) }
+  for tail in tails { draft.work_ahead(tail) }
+  if not view.replacements.is_empty() { draft.start_replacements() }
 
-  draft.avoid_crowded_sources(running)
+  draft.avoid_crowded_sources()
   Plan { starts: draft.starts, offers: draft.offers }
 }
 
@@ -90,16 +92,22 @@ fn by_urgency(view: Board) -> List<read Waiting> {
   cards
 }
 
-fn Draft.new(view: Board, insight: Insight) -> Draft {
+fn Draft.new(view: Board, insight: Insight, running: [Job]) -> Draft {
   Draft {
     view,
     insight,
+    running,
     card_lanes: view.kit.cards.map(info => Lane { speed: info.speed }),
     drive_lanes: view.kit.drives.map(info => Lane { speed: info.speed }),
     free_megabytes: view.kit.drives.map(info => view.drive(info.id).free_megabytes),
     is_room_tight: view.is_room_tight(),
   }
 }
+
+// Returns the jobs that will be making progress once the plan so far is followed.
+fn Draft.under_way(self) -> List<Job> { @running + @starts }
+
+fn Draft.is_urgent(self, job: Job) -> Bool { @served.has(errand_of(job, @view)) }
 
 fn Draft.start(edit self, job: Job) {
   @starts.push(job)

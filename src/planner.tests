@@ -249,8 +249,8 @@ test "a card's next clips are its largest that some drive can take" (seed: Int) 
   entries.insert(rng.below(entries.size + 1), :card_inserted(fill))
   view = board_with(equipment, entries)
   insight = Insight {}
-  draft = Draft(view, insight)
   waiting = view.cards[0] else panic("the card is in")
   running = view.running_jobs()
+  draft = Draft(view, insight, running)
   expect draft.next_clips(waiting, running) == draft.plain_next_clips(waiting, running)
 }

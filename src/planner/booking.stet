@@ -5,10 +5,11 @@ part of planner
 // First copies are booked before the rest. Only the card can supply them, so it should never stand
 // idle, while the rest can be relayed from drives. But when room is tight, each clip is booked
 // whole, or the last room might be in a vehicle that already has the clip that needs it.
-fn Draft.book_card(edit self, waiting: Waiting, running: [Job]) {
-  for job in running { @give_right_of_way(job) }
+// `copies` are the card's running jobs.
+fn Draft.book_card(edit self, waiting: Waiting, copies: [Job]) {
+  for job in copies { @give_right_of_way(job) }
 
-  var spreads = @next_clips(waiting, running)
+  var spreads = @next_clips(waiting, copies)
   for edit spread in spreads {
     if not @is_room_tight and spread.vehicles.is_empty() and @best_route(spread) is some(route) {
       @book(edit spread, route)
@@ -23,17 +24,17 @@ fn Draft.book_card(edit self, waiting: Waiting, running: [Job]) {
 // A plan is made after every change, so it only looks far enough ahead to keep each drive busy. A
 // card with far to go leaves that to `work_ahead`, and books nothing while nothing could start.
 // Clips that can't go anywhere are skipped, or they would hide those that can.
-fn Draft.next_clips(self, waiting: Waiting, running: [Job]) -> List<Spread> {
+fn Draft.next_clips(self, waiting: Waiting, copies: [Job]) -> List<Spread> {
   lookahead = if waiting.has_far_to_go() { 6 } else { 8 + 2 * @drive_lanes.size }
 
   // Of the clips that a drive has room for and that its vehicle lacks, only running ones are
   // skipped.
-  places = @candidates(waiting, lookahead + running.size)
+  places = @candidates(waiting, lookahead + copies.size)
   if waiting.has_far_to_go() and not @could_start_any(waiting, places) { return [] }
 
   var spreads = List<Spread>()
   for place in reverse places {
-    spread = @spread(waiting.clip(place), running)
+    spread = @spread(waiting.clip(place), copies)
     if @view.kit.drives.any(target => @can_take(target, spread)) { spreads.push(spread) }
     if spreads.size == lookahead { break }
   }

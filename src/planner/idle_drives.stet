@@ -31,52 +31,47 @@ fn tail_of(waiting: Waiting, queue: [Queued]) -> Tail? {
 }
 
 // The longest wait goes first.
-fn Draft.hurry_queued_copies(
-  edit self,
-  waiting: Waiting,
-  take queue: List<Queued>,
-  running: [Job],
-) {
+fn Draft.hurry_queued_copies(edit self, waiting: Waiting, take queue: List<Queued>) {
   queue.sort_by_int(queued => queued.finish.micros())
-  var drives = @drives_to_hurry_with(running)
+  var drives = @drives_to_hurry_with()
   while not drives.is_empty() and queue.pop() is some(slow) {
-    jobs = @quick_starts(waiting.clip(slow.place), drives, slow.finish, running)
+    jobs = @quick_starts(waiting.clip(slow.place), drives, slow.finish)
     if jobs.is_empty() { continue }
 
     rivals = queue.filter(other => other.place == slow.place).map(other => other.target)
-    fast = jobs.first_where(job => @can_replace(job, slow.target, rivals, running)) else continue
+    fast = jobs.first_where(job => @can_replace(job, slow.target, rivals)) else continue
     @start(fast)
     @set_aside_for(fast)
-    drives = @drives_to_hurry_with(running)
+    drives = @drives_to_hurry_with()
   }
 }
 
 // Drives that are at work have had their chance in the bookings, unless those went by room.
-fn Draft.drives_to_hurry_with(self, running: [Job]) -> List<DriveId> {
-  if @is_room_tight { @spare_drives(running, _ => true) } else { @idle_drives(running) }
+fn Draft.drives_to_hurry_with(self) -> List<DriveId> {
+  if @is_room_tight { @spare_drives(_ => true) } else { @idle_drives() }
 }
 
 // This comes after all of the cards' bookings, which are what frees them soonest.
-fn Draft.work_ahead(edit self, tail: Tail, running: [Job]) {
-  for id in @idle_drives(running) {
-    job = @job_ahead(tail, id, running) else continue
+fn Draft.work_ahead(edit self, tail: Tail) {
+  for id in @idle_drives() {
+    job = @job_ahead(tail, id) else continue
     @start(job)
     @set_aside_for(job)
   }
 }
 
 // A drive tries the clips that it has begun, and then the smallest, which would wait the longest.
-fn Draft.job_ahead(self, tail: Tail, id: DriveId, running: [Job]) -> Job? {
+fn Draft.job_ahead(self, tail: Tail, id: DriveId) -> Job? {
   state = @view.drive(id)
   unbooked = tail.waiting.after(tail.edge, @view.kit.drive(id).vehicle, state.free_megabytes)
   var places = begun(tail.waiting, state).filter(place => place < tail.edge).sorted()
   if @insight.is_news_late and not unbooked.is_empty() { places.push(drawn_for(id, unbooked)) }
-  places.extend(unbooked.first_items(running.size + @starts.size + 1))
+  places.extend(unbooked.first_items(@running.size + @starts.size + 1))
   for place in places {
     clip = tail.waiting.clip(place)
-    jobs = @quick_starts(clip, [id], tail.finish, running, may_share: @insight.is_news_late)
+    jobs = @quick_starts(clip, [id], tail.finish, may_share: @insight.is_news_late)
     job = jobs.first() else continue
-    if @hastens_its_clip(job, running) { return job }
+    if @hastens_its_clip(job) { return job }
   }
 
   none
@@ -92,22 +87,22 @@ fn drawn_for(id: DriveId, places: [Priority]) -> Priority {
 
 // Says whether a job can take the place of its clip's slowest copy. If it's only one of the
 // quicker, the card is waiting for another drive, and would just seem more urgent than it is.
-fn Draft.hastens_its_clip(self, job: Job, running: [Job]) -> Bool {
-  var spread = @spread(job.clip, running + @starts), others = List<DriveId>()
+fn Draft.hastens_its_clip(self, job: Job) -> Bool {
+  var spread = @spread(job.clip, @under_way()), others = List<DriveId>()
   while not @insight.is_news_late
       and @best_route_where(spread, route => route.target != job.drive) is some(route) {
     spread.vehicles.push(@view.kit.drive(route.target).vehicle)
     others.push(route.target)
   }
 
-  slowest = others.pop() else return @can_replace(job, job.drive, [], running)
-  spread.vehicles.size >= @view.kit.copies and @can_replace(job, slowest, others, running)
+  slowest = others.pop() else return @can_replace(job, job.drive, [])
+  spread.vehicles.size >= @view.kit.copies and @can_replace(job, slowest, others)
 }
 
-fn Draft.idle_drives(self, running: [Job]) -> List<DriveId> {
+fn Draft.idle_drives(self) -> List<DriveId> {
   @view.kit.drives.map(info => info.id).filter(id => {
     @view.drive(id).is_plugged
-      and not running.any(job => @occupies(job, id))
+      and not @running.any(job => @occupies(job, id))
       and not @starts.any(job => @occupies(job, id))
   })
 }
@@ -123,13 +118,12 @@ fn Draft.quick_starts(
   clip: Clip,
   drives: [DriveId],
   wait: Duration,
-  running: [Job],
   may_share: Bool = false,
 ) -> List<Job> {
   is_begun = drives.any(id => @view.drive(id).jobs.has(clip.id))
   if not (may_share or is_begun or @has_open_source(clip)) { return [] }
 
-  traffic = running + @starts
+  under_way = @under_way()
   var found = List<(Duration, Job)>()
   for id in drives {
     blocks_done = @view.drive(id).jobs.get(clip.id)?.blocks_done else 0
@@ -138,7 +132,7 @@ fn Draft.quick_starts(
       if not route.is_open and not may_share { continue }
 
       job = Job { ..route.job(clip), is_for_speed: true }
-      time = estimates.time_needed(@view, job, traffic)
+      time = estimates.time_needed(@view, job, under_way)
       if time < wait / 2 { found.push((time, job)) }
     }
   }
@@ -149,8 +143,8 @@ fn Draft.quick_starts(
 
 // Says whether a job can take the place of the copy that's booked on the drive `replaced`. The
 // clip's other copies are under way, or booked on `others`.
-fn Draft.can_replace(self, job: Job, replaced: DriveId, others: [DriveId], running: [Job]) -> Bool {
-  under_way = running + @starts
+fn Draft.can_replace(self, job: Job, replaced: DriveId, others: [DriveId]) -> Bool {
+  under_way = @under_way()
   makers = under_way.filter(other => other.clip.id == job.clip.id).map(other => other.drive)
   not @view.is_surplus(job, makers + others) and @view.can_spare_room(job, replaced, under_way)
 }

@@ -2,11 +2,10 @@
 // replacement never waits for a better route while one is free.
 part of planner
 
-fn Draft.start_replacements(edit self, take served: Set<Errand>, running: [Job]) {
-  left_by_cards =
-    @drives_with_unused_speed(running.filter(job => served.has(errand_of(job, @view))))
+fn Draft.start_replacements(edit self) {
+  left_by_cards = @drives_with_unused_speed(job => @is_urgent(job))
   @reserved = @view.kit.drives.map(info => info.id).filter(id => not left_by_cards.has(id))
-  for job in running {
+  for job in @running {
     if errand_of(job, @view) is :recovery { @give_right_of_way(job) }
   }
 
@@ -16,18 +15,18 @@ fn Draft.start_replacements(edit self, take served: Set<Errand>, running: [Job])
     @free_megabytes[Int(info.id)] = @view.drive(info.id).free_megabytes
   }
 
-  while @next_replacement(running) is some(job) {
+  while @next_replacement() is some(job) {
     @start(job)
     @set_aside_for(job)
   }
 
-  served.add(:recovery)
-  @overtake_slow_copies(:recovery, served, running)
+  @served.add(:recovery)
+  @overtake_slow_copies(:recovery)
 }
 
-fn Draft.next_replacement(self, running: [Job]) -> Job? {
-  open = @drives_with_unused_speed(running)
-  under_way = running + @starts
+fn Draft.next_replacement(self) -> Job? {
+  open = @drives_with_unused_speed(_ => true)
+  under_way = @under_way()
   for clip in @short_clips(open, under_way.size + 1) {
     spread = @spread(clip, under_way)
     route = @best_route_where(spread, route => is_between(open, route))
@@ -50,8 +49,8 @@ fn Draft.read_back_for(self, spread: Spread, open: [DriveId]) -> Job? {
 
 // Jobs take turns, so one more can take up to half of a drive's speed from those that are there. A
 // lane counts the relays from its drive, and `spare_drives` a read-back that's starting again.
-fn Draft.drives_with_unused_speed(self, running: [Job]) -> List<DriveId> {
-  spare = @spare_drives(running, _ => true)
+fn Draft.drives_with_unused_speed(self, counts: fn(Job) -> Bool) -> List<DriveId> {
+  spare = @spare_drives(counts)
   spare.filter(id => @view.has_speed_to_spare(id, @lane(:drive(id)).speed_in_use))
 }
 

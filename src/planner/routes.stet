@@ -14,7 +14,7 @@ fn Route.job(self, clip: Clip) -> Job {
   Job { drive: @target, clip, stage: :copying(@source.device), blocks_done: @blocks_done }
 }
 
-fn Draft.spread(self, clip: Clip, running: [Job]) -> Spread {
+fn Draft.spread(self, clip: Clip, jobs: [Job]) -> Spread {
   var spread = Spread { clip, sources: [Source { device: :card(clip.id.card) }], vehicles: [] }
 
   for receipt in @view.ledger.receipts(clip.id) {
@@ -23,7 +23,7 @@ fn Draft.spread(self, clip: Clip, running: [Job]) -> Spread {
     if @view.can_read(device, clip.id) { spread.sources.push(Source { device }) }
   }
 
-  for job in running {
+  for job in jobs {
     if job.clip.id != clip.id { continue }
     spread.vehicles.push_unique(@view.kit.drive(job.drive).vehicle)
     device = Device.drive(job.drive)
