@@ -5,8 +5,8 @@
 // route that would finish it first. A copy whose route is busy waits for a later plan. A drive
 // that a card leaves with speed to spare may overtake its slow copies, or start one that's waiting.
 // Wiped cards' lost copies come last, and get the speed that's left.
-part planner/booking, planner/crowded_sources, planner/idle_drives, planner/lanes, planner/offers
-part planner/recovery, planner/routes
+part planner/booking, planner/crowded_sources, planner/free_drives, planner/idle_drives
+part planner/lanes, planner/offers, planner/recovery, planner/routes
 
 import ./backlog { Priority, Waiting }
 import ./board { Board, Device, DriveState, Job, JobId }

@@ -61,7 +61,7 @@ fn Draft.candidates(self, waiting: Waiting, count: Size) -> List<Priority> {
 
 fn Draft.could_start_any(self, waiting: Waiting, places: [Priority]) -> Bool {
   @insight.is_news_late
-    or (@drive_lanes.any(lane => lane.has_spare_speed())
+    or (@drive_lanes.any(lane => lane.is_open())
       and places.any(place => @has_open_source(waiting.clip(place))))
 }
 

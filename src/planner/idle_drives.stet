@@ -33,22 +33,26 @@ fn tail_of(waiting: Waiting, queue: [Queued]) -> Tail? {
 // The longest wait goes first.
 fn Draft.hurry_queued_copies(edit self, waiting: Waiting, take queue: List<Queued>) {
   queue.sort_by_int(queued => queued.finish.micros())
-  var drives = @drives_to_hurry_with()
+  while @next_to_hurry(waiting, edit queue) is some(fast) {
+    @start(fast)
+    @set_aside_for(fast)
+  }
+}
+
+fn Draft.next_to_hurry(self, waiting: Waiting, edit queue: List<Queued>) -> Job? {
+  if queue.is_empty() { return none }
+
+  // Drives that are at work have had their chance in the bookings, unless those went by room.
+  drives = if @is_room_tight { @spare_drives(:all_jobs) } else { @idle_drives() }
   while not drives.is_empty() and queue.pop() is some(slow) {
     jobs = @quick_starts(waiting.clip(slow.place), drives, slow.finish)
     if jobs.is_empty() { continue }
 
     rivals = queue.filter(other => other.place == slow.place).map(other => other.target)
-    fast = jobs.first_where(job => @can_replace(job, slow.target, rivals)) else continue
-    @start(fast)
-    @set_aside_for(fast)
-    drives = @drives_to_hurry_with()
+    if jobs.first_where(job => @can_replace(job, slow.target, rivals)) is some(fast) { return fast }
   }
-}
 
-// Drives that are at work have had their chance in the bookings, unless those went by room.
-fn Draft.drives_to_hurry_with(self) -> List<DriveId> {
-  if @is_room_tight { @spare_drives(_ => true) } else { @idle_drives() }
+  none
 }
 
 // This comes after all of the cards' bookings, which are what frees them soonest.
@@ -97,18 +101,6 @@ fn Draft.hastens_its_clip(self, job: Job) -> Bool {
 
   slowest = others.pop() else return @can_replace(job, job.drive, [])
   spread.vehicles.size >= @view.kit.copies and @can_replace(job, slowest, others)
-}
-
-fn Draft.idle_drives(self) -> List<DriveId> {
-  @view.kit.drives.map(info => info.id).filter(id => {
-    @view.drive(id).is_plugged
-      and not @running.any(job => @occupies(job, id))
-      and not @starts.any(job => @occupies(job, id))
-  })
-}
-
-fn Draft.occupies(self, job: Job, id: DriveId) -> Bool {
-  if @insight.is_news_late { job.drive == id } else { job.uses(:drive(id)) }
 }
 
 // Returns the ways in which these drives could copy a clip in under half of `wait`, quickest first.

@@ -16,8 +16,6 @@ fn Draft.lane(self, device: Device) -> edit Lane {
   }
 }
 
-fn Lane.has_spare_speed(self) -> Bool { @speed_in_use < @speed }
-
 // Less urgent jobs keep running, so they can slow this work down, by up to about half.
 fn Lane.finish(self, work: Duration) -> Duration {
   urgent = @ahead + work

@@ -5,7 +5,7 @@ part of planner
 // This comes after the card's own copies are booked, since a slow drive is a help while the fast
 // ones have those to make.
 fn Draft.overtake_slow_copies(edit self, errand: Errand) {
-  if @spare_drives(job => @is_urgent(job)).is_empty() { return }
+  if @spare_drives(:urgent_jobs).is_empty() { return }
 
   var copies =
     @running.filter(job => errand_of(job, @view) == errand and not @view.should_give_way(job))
@@ -27,28 +27,16 @@ fn Draft.overtake_slow_copies(edit self, errand: Errand) {
   }
 }
 
-// Returns the drives that have speed to spare beside their starts, and the running jobs that count.
-fn Draft.spare_drives(self, counts: fn(Job) -> Bool) -> List<DriveId> {
-  var taken = @view.kit.drives.map(_ => 0)
-  for job in @starts { taken[Int(job.drive)] += @view.speed_taken_by(job) }
-  for job in @running {
-    if counts(job) { taken[Int(job.drive)] += @view.speed_taken_by(job) }
-  }
-
-  @view.kit.drives.map(info => info.id).filter(id => @view.has_speed_to_spare(id, taken[Int(id)]))
-}
-
 fn Draft.next_overtaking(self, queue: [Job], copies: [Job]) -> (Job, Job)? {
   // An offer stays good if its drive takes on less urgent work, which it may do before it hears.
-  unclaimed = @spare_drives(job => @is_urgent(job))
-  spare = @spare_drives(_ => true)
-  just_spare = @spare_drives(job => { @is_urgent(job) or not @insight.just_started.has(job.id()) })
-
+  for_old_offer = @spare_drives(:urgent_jobs)
+  for_new_offer = @spare_drives(:all_but_just_started)
+  for_handover = @spare_drives(:all_jobs)
   for slow in queue {
-    drives = unclaimed.filter(id => {
+    drives = for_old_offer.filter(id => {
       slow.offered_to == id
-        or (@insight.own_jobs.has(slow.id()) and just_spare.has(id))
-        or (@starts.has(slow) and spare.has(id))
+        or (@insight.own_jobs.has(slow.id()) and for_new_offer.has(id))
+        or (@starts.has(slow) and for_handover.has(id))
     })
 
     if drives.is_empty() { continue }

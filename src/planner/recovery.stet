@@ -3,7 +3,7 @@
 part of planner
 
 fn Draft.start_replacements(edit self) {
-  left_by_cards = @drives_with_unused_speed(job => @is_urgent(job))
+  left_by_cards = @spare_drives(:urgent_jobs, counts_relays: true)
   @reserved = @view.kit.drives.map(info => info.id).filter(id => not left_by_cards.has(id))
   for job in @running {
     if errand_of(job, @view) is :recovery { @give_right_of_way(job) }
@@ -25,33 +25,26 @@ fn Draft.start_replacements(edit self) {
 }
 
 fn Draft.next_replacement(self) -> Job? {
-  open = @drives_with_unused_speed(_ => true)
+  spare = @spare_drives(:all_jobs, counts_relays: true)
   under_way = @under_way()
-  for clip in @short_clips(open, under_way.size + 1) {
+  for clip in @short_clips(spare, under_way.size + 1) {
     spread = @spread(clip, under_way)
-    route = @best_route_where(spread, route => is_between(open, route))
-    if (route?.job(clip) else @read_back_for(spread, open)) is some(job) { return job }
+    route = @best_route_where(spread, route => is_between(spare, route))
+    if (route?.job(clip) else @read_back_for(spread, spare)) is some(job) { return job }
   }
 
   none
 }
 
 // A copy that's written in full needs no source, and may be all that's left of its clip.
-fn Draft.read_back_for(self, spread: Spread, open: [DriveId]) -> Job? {
+fn Draft.read_back_for(self, spread: Spread, spare: [DriveId]) -> Job? {
   clip = spread.clip
-  id = try open.first_where(id => {
+  id = try spare.first_where(id => {
     @view.drive(id).jobs.get(clip.id)?.blocks_done == clip.block_count()
       and @can_take(@view.kit.drive(id), spread)
   })
 
   Job { drive: id, clip, stage: :verifying, blocks_done: clip.block_count() }
-}
-
-// Jobs take turns, so one more can take up to half of a drive's speed from those that are there. A
-// lane counts the relays from its drive, and `spare_drives` a read-back that's starting again.
-fn Draft.drives_with_unused_speed(self, counts: fn(Job) -> Bool) -> List<DriveId> {
-  spare = @spare_drives(counts)
-  spare.filter(id => @view.has_speed_to_spare(id, @lane(:drive(id)).speed_in_use))
 }
 
 fn is_between(drives: [DriveId], route: Route) -> Bool {
@@ -61,18 +54,18 @@ fn is_between(drives: [DriveId], route: Route) -> Bool {
     and drives.has(id)
 }
 
-// Returns the clips that the `open` drives have begun, and the first `count` of each kind that they
-// could begin. Those with the fewest copies left go first, and then those that are begun.
-fn Draft.short_clips(self, open: [DriveId], count: Size) -> List<read Clip> {
-  var clips = @view.replacements.next(count, holders => @room_for_a_copy(holders, open))
-  for id in open {
+// Returns the clips that the `spare` drives have begun, and the first `count` of each kind that
+// they could begin. Those with the fewest copies left go first, and then those that are begun.
+fn Draft.short_clips(self, spare: [DriveId], count: Size) -> List<read Clip> {
+  var clips = @view.replacements.next(count, holders => @room_for_a_copy(holders, spare))
+  for id in spare {
     for _, job in @view.drive(id).jobs {
       if errand_of(job, @view) is :recovery { clips.push(job.clip) }
     }
   }
 
   clips.sort_by(clip => {
-    is_begun = open.any(id => @view.drive(id).jobs.has(clip.id))
+    is_begun = spare.any(id => @view.drive(id).jobs.has(clip.id))
     (@view.ledger.receipts(clip.id).size, not is_begun, replacements.turn(clip))
   })
 
@@ -80,10 +73,10 @@ fn Draft.short_clips(self, open: [DriveId], count: Size) -> List<read Clip> {
 }
 
 // Returns the largest clip that could go from one of these holders to a vehicle that lacks it.
-fn Draft.room_for_a_copy(self, holders: [DriveId], open: [DriveId]) -> Int {
-  if not holders.any(id => open.has(id)) { return 0 }
+fn Draft.room_for_a_copy(self, holders: [DriveId], spare: [DriveId]) -> Int {
+  if not holders.any(id => spare.has(id)) { return 0 }
 
   covered = holders.map(id => @view.kit.drive(id).vehicle)
-  targets = open.filter(id => not covered.has(@view.kit.drive(id).vehicle))
+  targets = spare.filter(id => not covered.has(@view.kit.drive(id).vehicle))
   targets.map(id => @free_megabytes[Int(id)]).max() else 0
 }

@@ -43,8 +43,8 @@ fn Draft.can_take(self, target: DriveInfo, spread: Spread) -> Bool {
 }
 
 fn Draft.has_open_source(self, clip: Clip) -> Bool {
-  @lane(:card(clip.id.card)).has_spare_speed()
-    or @view.ledger.receipts(clip.id).any(it => @lane(:drive(it.drive)).has_spare_speed())
+  @lane(:card(clip.id.card)).is_open()
+    or @view.ledger.receipts(clip.id).any(it => @lane(:drive(it.drive)).is_open())
 }
 
 fn Draft.best_route(self, spread: Spread) -> Route? { @best_route_where(spread, _ => true) }
@@ -83,7 +83,7 @@ inline fn Draft.route(
   // A copy that's written in full doesn't wait for its source.
   supplied = if left > 0 { from.finish(reading) } else { 0s }
   finish = max(max(supplied, to.finish(writing)), alone) + time_to_move(clip.megabytes, to.speed)
-  is_open = source.ready is none and (left == 0 or from.has_spare_speed()) and to.has_spare_speed()
+  is_open = source.ready is none and (left == 0 or from.is_open()) and to.is_open()
   Route { source, target, blocks_done, finish, is_open }
 }
 
