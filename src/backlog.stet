@@ -10,7 +10,7 @@ pub fn priority(clip: Clip) -> Priority { (clip.megabytes, -clip.id.position) }
 pub type Waiting {
   pub readonly fill: Fill,
   pub readonly megabytes_left: Int,  // The total size of the copies.
-  clips_left: Int,
+  pub readonly clips_left: Int,
 
   // For each vehicle, the clips that are short of copies and that it lacks, in rising order.
   lacking: List<List<Priority>>,
@@ -24,9 +24,6 @@ pub fn Waiting.new(fill: Fill, vehicle_count: Size, copies: Int) -> Waiting {
     lacking: List.filled(vehicle_count, fill.clips.map(priority).sorted()),
   }
 }
-
-// Such a card only needs its drives kept at work. The order of its clips matters near the end.
-pub fn Waiting.has_far_to_go(self) -> Bool { @clips_left > 500 }
 
 // Counts a vehicle's first verified copy of a short clip. After the last one, no vehicle needs it.
 pub fn Waiting.count_copy(edit self, clip: Clip, vehicle: VehicleId, is_last: Bool) {

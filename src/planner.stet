@@ -6,7 +6,7 @@
 // that a card leaves with speed to spare may overtake its slow copies, or start one that's waiting.
 // Wiped cards' lost copies come last, and get the speed that's left.
 part planner/booking, planner/crowded_sources, planner/free_drives, planner/idle_drives
-part planner/lanes, planner/offers, planner/recovery, planner/routes
+part planner/lanes, planner/long_cards, planner/offers, planner/recovery, planner/routes
 
 import ./backlog { Priority, Waiting }
 import ./board { Board, Device, DriveState, Job, JobId }
@@ -59,16 +59,7 @@ pub fn plan(view: Board, insight: Insight) -> Plan {
   for job in running { draft.count_as_behind(job) }
   var tails = List<Tail>()
   for waiting in by_urgency(view) {
-    errand = Errand.card(waiting.fill.card)
-    draft.served.add(errand)
-    copies = running.filter(job => errand_of(job, view) == errand)
-    draft.book_card(waiting, copies)
-
-    // A card with far to go isn't waiting on any one of its frames.
-    if not waiting.has_far_to_go() or copies.any(job => job.clip.block_count() > 1) {
-      draft.overtake_slow_copies(errand)
-    }
-
+    draft.serve_card(waiting)
     queue = replace(edit draft.queue, [])
     if tail_of(waiting, queue) is some(tail) { tails.push(tail) }
     draft.hurry_queued_copies(waiting, queue)
@@ -108,6 +99,17 @@ fn Draft.new(view: Board, insight: Insight, running: [Job]) -> Draft {
 fn Draft.under_way(self) -> List<Job> { @running + @starts }
 
 fn Draft.is_urgent(self, job: Job) -> Bool { @served.has(errand_of(job, @view)) }
+
+fn Draft.serve_card(edit self, waiting: Waiting) {
+  errand = Errand.card(waiting.fill.card)
+  @served.add(errand)
+  copies = @running.filter(job => errand_of(job, @view) == errand)
+  for job in copies { @give_right_of_way(job) }
+  if is_long(waiting) { return @serve_long_card(waiting, copies) }
+
+  @book_clips(@next_clips(waiting, copies))
+  @overtake_slow_copies(errand)
+}
 
 fn Draft.start(edit self, job: Job) {
   @starts.push(job)

@@ -5,11 +5,7 @@ part of planner
 // First copies are booked before the rest. Only the card can supply them, so it should never stand
 // idle, while the rest can be relayed from drives. But when room is tight, each clip is booked
 // whole, or the last room might be in a vehicle that already has the clip that needs it.
-// `copies` are the card's running jobs.
-fn Draft.book_card(edit self, waiting: Waiting, copies: [Job]) {
-  for job in copies { @give_right_of_way(job) }
-
-  var spreads = @next_clips(waiting, copies)
+fn Draft.book_clips(edit self, take spreads: List<Spread>) {
   for edit spread in spreads {
     if not @is_room_tight and spread.vehicles.is_empty() and @best_route(spread) is some(route) {
       @book(edit spread, route)
@@ -21,17 +17,24 @@ fn Draft.book_card(edit self, waiting: Waiting, copies: [Job]) {
   }
 }
 
-// A plan is made after every change, so it only looks far enough ahead to keep each drive busy. A
-// card with far to go leaves that to `work_ahead`, and books nothing while nothing could start.
-// Clips that can't go anywhere are skipped, or they would hide those that can.
+// A plan is made after every change, so it only looks far enough ahead to keep each drive busy.
+const base_lookahead = 8
+const lookahead_per_drive = 2
+
+// `copies` are the card's running jobs.
 fn Draft.next_clips(self, waiting: Waiting, copies: [Job]) -> List<Spread> {
-  lookahead = if waiting.has_far_to_go() { 6 } else { 8 + 2 * @drive_lanes.size }
+  lookahead = base_lookahead + lookahead_per_drive * @drive_lanes.size
+  @first_to_book(waiting, @candidates(waiting, lookahead, copies), lookahead, copies)
+}
 
-  // Of the clips that a drive has room for and that its vehicle lacks, only running ones are
-  // skipped.
-  places = @candidates(waiting, lookahead + copies.size)
-  if waiting.has_far_to_go() and not @could_start_any(waiting, places) { return [] }
-
+// Clips that can't go anywhere are skipped, or they would hide those that can.
+fn Draft.first_to_book(
+  self,
+  waiting: Waiting,
+  places: [Priority],
+  lookahead: Size,
+  copies: [Job],
+) -> List<Spread> {
   var spreads = List<Spread>()
   for place in reverse places {
     spread = @spread(waiting.clip(place), copies)
@@ -42,8 +45,10 @@ fn Draft.next_clips(self, waiting: Waiting, copies: [Job]) -> List<Spread> {
   spreads
 }
 
-// Returns the clips that drives have begun, and the first `count` that each vehicle could begin.
-fn Draft.candidates(self, waiting: Waiting, count: Size) -> List<Priority> {
+// Returns the clips that drives have begun, and the first few that each vehicle could begin. Only
+// those that are running will be skipped, so it takes one more for each of the `copies`.
+fn Draft.candidates(self, waiting: Waiting, lookahead: Size, copies: [Job]) -> List<Priority> {
+  count = lookahead + copies.size
   var places = List<Priority>(), most_room = @view.kit.vehicles.map(_ => 0)
   for info in @view.kit.drives {
     state = @view.drive(info.id)
@@ -57,12 +62,6 @@ fn Draft.candidates(self, waiting: Waiting, count: Size) -> List<Priority> {
   places.sort()
   places.dedup()
   places
-}
-
-fn Draft.could_start_any(self, waiting: Waiting, places: [Priority]) -> Bool {
-  @insight.is_news_late
-    or (@drive_lanes.any(lane => lane.is_open())
-      and places.any(place => @has_open_source(waiting.clip(place))))
 }
 
 fn begun(waiting: Waiting, state: DriveState) -> List<Priority> {
