@@ -30,9 +30,9 @@ pub fn Board.is_room_tight(self) -> Bool {
   usable - needed < @unsafe_megabytes / 2
 }
 
-// Says whether a job that's only there for speed leaves room for the rest of the shoot. It takes
-// the place of one on the drive `replaced`, and `others` are the jobs that go on.
-pub fn Board.can_spare_room(self, job: Job, replaced: DriveId, others: [Job]) -> Bool {
+// Says whether a job that's only there for speed leaves room for the rest of the shoot. It may
+// take the place of one on the drive `displaced`, and `others` are the jobs that go on.
+pub fn Board.can_spare_room(self, job: Job, displaced: DriveId?, others: [Job]) -> Bool {
   jobs = [job] + others
 
   // The drive may be about to start other copies, which the board hasn't taken room for yet.
@@ -56,7 +56,7 @@ pub fn Board.can_spare_room(self, job: Job, replaced: DriveId, others: [Job]) ->
 
   // A clip only moves to a fuller vehicle if room is far from tight, as `is_room_tight` reckons it.
   room = @room_by_vehicle()
-  is_fuller = room[Int(vehicle)] < room[Int(@kit.drive(replaced).vehicle)]
+  is_fuller = displaced is some(id) and room[Int(vehicle)] < room[Int(@kit.drive(id).vehicle)]
   needed = @wanted_copies() * rest.megabytes - rest.held.sum()
   usable - needed >= if is_fuller { rest.megabytes / 2 } else { 0 }
 }

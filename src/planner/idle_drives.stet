@@ -49,7 +49,7 @@ fn Draft.next_to_hurry(self, waiting: Waiting, edit queue: List<Queued>) -> Job?
     if jobs.is_empty() { continue }
 
     rivals = queue.filter(other => other.place == slow.place).map(other => other.target)
-    if jobs.first_where(job => @can_replace(job, slow.target, rivals)) is some(fast) { return fast }
+    if jobs.first_where(job => @can_add(job, rivals, slow.target)) is some(fast) { return fast }
   }
 
   none
@@ -99,8 +99,9 @@ fn Draft.hastens_its_clip(self, job: Job) -> Bool {
     others.push(route.target)
   }
 
-  slowest = others.pop() else return @can_replace(job, job.drive, [])
-  spread.vehicles.size >= @view.kit.copies and @can_replace(job, slowest, others)
+  // If no other drive would make a copy, the job takes nobody's place.
+  slowest = others.pop() else return @can_add(job)
+  spread.vehicles.size >= @view.kit.copies and @can_add(job, others, slowest)
 }
 
 // Returns the ways in which these drives could copy a clip in under half of `wait`, quickest first.
@@ -133,10 +134,10 @@ fn Draft.quick_starts(
   found.map(((_, job)) => job)
 }
 
-// Says whether a job can take the place of the copy that's booked on the drive `replaced`. The
-// clip's other copies are under way, or booked on `others`.
-fn Draft.can_replace(self, job: Job, replaced: DriveId, others: [DriveId]) -> Bool {
+// Says whether its clip has a use for a job, and there's room for it. The clip's other copies are
+// under way, or booked on `others`. One that was booked on `displaced` is given up for it.
+fn Draft.can_add(self, job: Job, others: [DriveId] = [], displaced: DriveId? = none) -> Bool {
   under_way = @under_way()
   makers = under_way.filter(other => other.clip.id == job.clip.id).map(other => other.drive)
-  not @view.is_surplus(job, makers + others) and @view.can_spare_room(job, replaced, under_way)
+  not @view.is_surplus(job, makers + others) and @view.can_spare_room(job, displaced, under_way)
 }
