@@ -6,8 +6,10 @@
 // that a card leaves with speed to spare may overtake its slow copies, or start one that's waiting.
 // Wiped cards' lost copies come last, and get the speed that's left.
 part planner/booking, planner/crowded_sources, planner/free_drives, planner/idle_drives
-part planner/lanes, planner/long_cards, planner/offers, planner/recovery, planner/routes
+part planner/lanes, planner/late_news, planner/long_cards, planner/offers
+part planner/recovery, planner/routes
 
+import splitmix
 import ./backlog { Priority, Waiting }
 import ./board { Board, Device, DriveState, Job, JobId }
 import ./estimates

@@ -37,14 +37,11 @@ fn Draft.spare_drives(self, load: Load, counts_relays: Bool = false) -> List<Dri
   })
 }
 
+// Late news can hide that a drive is idle, so late_news.stet says which jobs count.
 fn Draft.idle_drives(self) -> List<DriveId> {
   @view.kit.drives.map(info => info.id).filter(id => {
     @view.drive(id).is_plugged
-      and not @running.any(job => @occupies(job, id))
-      and not @starts.any(job => @occupies(job, id))
+      and not @running.any(job => @keeps_busy(job, id))
+      and not @starts.any(job => @keeps_busy(job, id))
   })
-}
-
-fn Draft.occupies(self, job: Job, id: DriveId) -> Bool {
-  if @insight.is_news_late { job.drive == id } else { job.uses(:drive(id)) }
 }

@@ -1,8 +1,5 @@
 // Finds work for the drives that the bookings pass over. Those go by room as well as speed, and
 // only cover a card's next few clips, so a copy can wait its turn while a drive could make it now.
-//
-// On late news, a drive that waited for the others would wait once for every few clips. So it takes
-// any work of theirs to be over, and carries on by itself further down the card.
 part of planner
 
 // A copy that's booked but not started, and how long it will be until it's verified.
@@ -58,43 +55,42 @@ fn Draft.next_to_hurry(self, waiting: Waiting, edit queue: List<Queued>) -> Job?
 // This comes after all of the cards' bookings, which are what frees them soonest.
 fn Draft.work_ahead(edit self, tail: Tail) {
   for id in @idle_drives() {
-    job = @job_ahead(tail, id) else continue
+    job = @job_for_idle_drive(tail, id) else continue
     @start(job)
     @set_aside_for(job)
   }
 }
 
-// A drive tries the clips that it has begun, and then the smallest, which would wait the longest.
 fn Draft.job_ahead(self, tail: Tail, id: DriveId) -> Job? {
-  state = @view.drive(id)
-  unbooked = tail.waiting.after(tail.edge, @view.kit.drive(id).vehicle, state.free_megabytes)
-  var places = begun(tail.waiting, state).filter(place => place < tail.edge).sorted()
-  if @insight.is_news_late and not unbooked.is_empty() { places.push(drawn_for(id, unbooked)) }
-  places.extend(unbooked.first_items(@running.size + @starts.size + 1))
-  for place in places {
-    clip = tail.waiting.clip(place)
-    jobs = @quick_starts(clip, [id], tail.finish, may_share: @insight.is_news_late)
-    job = jobs.first() else continue
-    if @hastens_its_clip(job) { return job }
+  for place in @clips_ahead(tail, id) {
+    jobs = @quick_starts(tail.waiting.clip(place), [id], tail.finish)
+    if jobs.first() is some(job) and @hastens_its_clip(job) { return job }
   }
 
   none
 }
 
-// Drives that went through the clips in one order would all copy the same ones before they heard.
-// The further down the backlog a clip is, the longer it takes to cross off.
-fn drawn_for(id: DriveId, places: [Priority]) -> Priority {
-  draw = footage.checksum([u64(Int(id)), u64(places.size)])
-  nearest = places.last_items(10_000)
-  nearest[Int(draw % u64(nearest.size))]
+// A drive tries the clips that it has begun, then any that it has `chosen`, and then the smallest,
+// which would wait the longest.
+fn Draft.clips_ahead(self, tail: Tail, id: DriveId, chosen: Priority? = none) -> List<Priority> {
+  var places = begun(tail.waiting, @view.drive(id)).filter(place => place < tail.edge).sorted()
+  if chosen is some(place) { places.push(place) }
+  places.extend(@unbooked(tail, id).first_items(@running.size + @starts.size + 1))
+  places
+}
+
+// Returns the clips of a tail that a drive could begin, with the last first.
+fn Draft.unbooked(self, tail: Tail, id: DriveId) -> [Priority] {
+  from tail
+
+  tail.waiting.after(tail.edge, @view.kit.drive(id).vehicle, @view.drive(id).free_megabytes)
 }
 
 // Says whether a job can take the place of its clip's slowest copy. If it's only one of the
 // quicker, the card is waiting for another drive, and would just seem more urgent than it is.
 fn Draft.hastens_its_clip(self, job: Job) -> Bool {
   var spread = @spread(job.clip, @under_way()), others = List<DriveId>()
-  while not @insight.is_news_late
-      and @best_route_where(spread, route => route.target != job.drive) is some(route) {
+  while @best_route_where(spread, route => route.target != job.drive) is some(route) {
     spread.vehicles.push(@view.kit.drive(route.target).vehicle)
     others.push(route.target)
   }

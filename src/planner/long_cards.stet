@@ -10,7 +10,7 @@ fn is_long(waiting: Waiting) -> Bool { waiting.clips_left > long_card_clips }
 
 fn Draft.serve_long_card(edit self, waiting: Waiting, copies: [Job]) {
   places = @candidates(waiting, long_card_lookahead, copies)
-  if @could_start_any(waiting, places) {
+  if @is_worth_booking(waiting, places) {
     @book_clips(@first_to_book(waiting, places, long_card_lookahead, copies))
   }
 
@@ -21,7 +21,6 @@ fn Draft.serve_long_card(edit self, waiting: Waiting, copies: [Job]) {
 fn is_frame(clip: Clip) -> Bool { clip.block_count() == 1 }
 
 fn Draft.could_start_any(self, waiting: Waiting, places: [Priority]) -> Bool {
-  @insight.is_news_late
-    or (@drive_lanes.any(lane => lane.is_open())
-      and places.any(place => @has_open_source(waiting.clip(place))))
+  @drive_lanes.any(lane => lane.is_open())
+    and places.any(place => @has_open_source(waiting.clip(place)))
 }
