@@ -39,7 +39,7 @@ test "it doesn't matter whether a card or its copies are heard of first" {
   waiting = view.cards[0] else panic("the card is in")
   expect waiting.fill == fill and waiting.megabytes_left == 240
   short = waiting.next_for(VehicleId(each(0..3)), room: 100, count: 3)
-  expect short.reversed().map(place => waiting.clip(place)) == [fill.clips[2], fill.clips[1]]
+  expect short.reversed().map(turn => waiting.clip(turn)) == [fill.clips[2], fill.clips[1]]
 }
 
 test "a refilled card is no source for its old clips" {

@@ -10,14 +10,14 @@ part planner/lanes, planner/late_news, planner/long_cards, planner/offers
 part planner/recovery, planner/routes
 
 import splitmix
-import ./backlog { Priority, Waiting }
+import ./backlog { Waiting }
 import ./board { Board, Device, DriveState, Job, JobId }
 import ./estimates
 import ./footage { CardId, Clip, DriveId, VehicleId }
 import ./kit { DriveInfo, Speed, time_to_move }
 import ./overtaking
-import ./replacements
 import ./sources
+import ./turns { Turn }
 
 // What a station knows beyond its board. The others learn what follows from it through its offers.
 pub data Insight {

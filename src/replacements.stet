@@ -3,17 +3,11 @@
 // the first few of each group.
 import sorted { SortedMap }
 import ./footage { Clip, ClipId, DriveId }
-
-// The least goes first, which is the largest clip, and then the earliest.
-pub type Turn = (Int, Int, Int, Int)
-
-pub fn turn(clip: Clip) -> Turn {
-  (-clip.megabytes, Int(clip.id.card), clip.id.fill, clip.id.position)
-}
+import ./turns { ShootTurn }
 
 pub type Replacements {
   holders: Map<ClipId, List<DriveId>> = Map(),
-  groups: Map<List<DriveId>, SortedMap<Turn, Clip>> = Map(),
+  groups: Map<List<DriveId>, SortedMap<ShootTurn, Clip>> = Map(),
 }
 
 pub fn Replacements.new() -> Replacements { Replacements {} }
@@ -24,13 +18,13 @@ pub fn Replacements.add(edit self, clip: Clip, holders: [DriveId]) {
   require not @has(clip.id)
 
   key = holders.sorted_by(id => Int(id))
-  _ = @groups.get_or_insert_by(key, () => SortedMap.new()).put(turn(clip), clip)
+  _ = @groups.get_or_insert_by(key, () => SortedMap.new()).put(turns.in_shoot(clip), clip)
   @holders[clip.id] = key
 }
 
 pub fn Replacements.remove(edit self, clip: Clip) {
   key = @holders.swap_remove(clip.id) else return
-  _ = @groups[key].remove(turn(clip))
+  _ = @groups[key].remove(turns.in_shoot(clip))
   if @groups[key].is_empty() { @groups.swap_remove(key) }
 }
 
@@ -40,7 +34,7 @@ pub fn Replacements.next(self, count: Size, room_for: fn([DriveId]) -> Int) -> L
   var found = List<read Clip>()
   for holders, clips in @groups {
     limit = found.size + count
-    for entry in clips.iter().at_least((-room_for(holders), 0, 0, 0)) {
+    for entry in clips.iter().at_least(turns.first_within(room_for(holders))) {
       if found.size == limit { break }
       found.push(entry.value)
     }

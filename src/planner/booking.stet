@@ -31,13 +31,13 @@ fn Draft.next_clips(self, waiting: Waiting, copies: [Job]) -> List<Spread> {
 fn Draft.first_to_book(
   self,
   waiting: Waiting,
-  places: [Priority],
+  clips: [Turn],
   lookahead: Size,
   copies: [Job],
 ) -> List<Spread> {
   var spreads = List<Spread>()
-  for place in reverse places {
-    spread = @spread(waiting.clip(place), copies)
+  for turn in reverse clips {
+    spread = @spread(waiting.clip(turn), copies)
     if @view.kit.drives.any(target => @can_take(target, spread)) { spreads.push(spread) }
     if spreads.size == lookahead { break }
   }
@@ -45,29 +45,29 @@ fn Draft.first_to_book(
   spreads
 }
 
-// Returns the clips that drives have begun, and the first few that each vehicle could begin. Only
-// those that are running will be skipped, so it takes one more for each of the `copies`.
-fn Draft.candidates(self, waiting: Waiting, lookahead: Size, copies: [Job]) -> List<Priority> {
+// Returns the clips that drives have begun, and the first few that each vehicle could begin, with
+// the last first. Only running ones will be skipped, so it takes one more for each of the `copies`.
+fn Draft.candidates(self, waiting: Waiting, lookahead: Size, copies: [Job]) -> List<Turn> {
   count = lookahead + copies.size
-  var places = List<Priority>(), most_room = @view.kit.vehicles.map(_ => 0)
+  var clips = List<Turn>(), most_room = @view.kit.vehicles.map(_ => 0)
   for info in @view.kit.drives {
     state = @view.drive(info.id)
     if not state.is_plugged { continue }
     edit room = most_room[Int(info.vehicle)]
     room = max(room, @free_megabytes[Int(info.id)])
-    places.extend(begun(waiting, state))
+    clips.extend(begun(waiting, state))
   }
 
-  for at, room in most_room { places.extend(waiting.next_for(VehicleId(at), room, count)) }
-  places.sort()
-  places.dedup()
-  places
+  for at, room in most_room { clips.extend(waiting.next_for(VehicleId(at), room, count)) }
+  turns.sort_last_first(edit clips)
+  clips.dedup()
+  clips
 }
 
-fn begun(waiting: Waiting, state: DriveState) -> List<Priority> {
+fn begun(waiting: Waiting, state: DriveState) -> List<Turn> {
   state.jobs.filter_map((id, job) => {
     is_on_card = id.card == waiting.fill.card and id.fill == waiting.fill.number
-    if is_on_card { backlog.priority(job.clip) } else { none }
+    if is_on_card { turns.in_fill(job.clip) } else { none }
   })
 }
 

@@ -3,27 +3,26 @@
 part of planner
 
 // A copy that's booked but not started, and how long it will be until it's verified.
-type Queued { place: Priority, target: DriveId, finish: Duration }
+type Queued { turn: Turn, target: DriveId, finish: Duration }
 
 // A route's own time leaves out that less urgent work slows the read-back too.
 fn Draft.queued(self, clip: Clip, route: Route) -> Queued {
   to = @lane(:drive(route.target))
   work = time_to_move(clip.megabytes_after(route.blocks_done) + clip.megabytes, to.speed)
   finish = max(route.finish, to.finish(work))
-  Queued { place: backlog.priority(clip), target: route.target, finish }
+  Queued { turn: turns.in_fill(clip), target: route.target, finish }
 }
 
 // The clips of a card that come after `edge`, which is the last in its queue. `finish` is how long
 // the card will take, at the rate of that queue.
-type Tail { waiting: read Waiting, edge: Priority, finish: Duration }
+type Tail { waiting: read Waiting, edge: Turn, finish: Duration }
 
 fn tail_of(waiting: Waiting, queue: [Queued]) -> Tail? {
   from waiting
 
-  edge = try queue.map(queued => queued.place).min()
+  edge = try queue.map(queued => queued.turn).max()
   longest = try queue.map(queued => queued.finish).max()
-  rounds =
-    waiting.megabytes_left.ceil_div(queue.sum(queued => waiting.clip(queued.place).megabytes))
+  rounds = waiting.megabytes_left.ceil_div(queue.sum(queued => waiting.clip(queued.turn).megabytes))
   Tail { waiting, edge, finish: longest * rounds }
 }
 
@@ -42,10 +41,10 @@ fn Draft.next_to_hurry(self, waiting: Waiting, edit queue: List<Queued>) -> Job?
   // Drives that are at work have had their chance in the bookings, unless those went by room.
   drives = if @is_room_tight { @spare_drives(:all_jobs) } else { @idle_drives() }
   while not drives.is_empty() and queue.pop() is some(slow) {
-    jobs = @quick_starts(waiting.clip(slow.place), drives, slow.finish)
+    jobs = @quick_starts(waiting.clip(slow.turn), drives, slow.finish)
     if jobs.is_empty() { continue }
 
-    rivals = queue.filter(other => other.place == slow.place).map(other => other.target)
+    rivals = queue.filter(other => other.turn == slow.turn).map(other => other.target)
     if jobs.first_where(job => @can_add(job, rivals, slow.target)) is some(fast) { return fast }
   }
 
@@ -62,8 +61,8 @@ fn Draft.work_ahead(edit self, tail: Tail) {
 }
 
 fn Draft.job_ahead(self, tail: Tail, id: DriveId) -> Job? {
-  for place in @clips_ahead(tail, id) {
-    jobs = @quick_starts(tail.waiting.clip(place), [id], tail.finish)
+  for turn in @clips_ahead(tail, id) {
+    jobs = @quick_starts(tail.waiting.clip(turn), [id], tail.finish)
     if jobs.first() is some(job) and @hastens_its_clip(job) { return job }
   }
 
@@ -72,15 +71,16 @@ fn Draft.job_ahead(self, tail: Tail, id: DriveId) -> Job? {
 
 // A drive tries the clips that it has begun, then any that it has `chosen`, and then the smallest,
 // which would wait the longest.
-fn Draft.clips_ahead(self, tail: Tail, id: DriveId, chosen: Priority? = none) -> List<Priority> {
-  var places = begun(tail.waiting, @view.drive(id)).filter(place => place < tail.edge).sorted()
-  if chosen is some(place) { places.push(place) }
-  places.extend(@unbooked(tail, id).first_items(@running.size + @starts.size + 1))
-  places
+fn Draft.clips_ahead(self, tail: Tail, id: DriveId, chosen: Turn? = none) -> List<Turn> {
+  var clips = begun(tail.waiting, @view.drive(id)).filter(turn => turn > tail.edge)
+  turns.sort_last_first(edit clips)
+  if chosen is some(turn) { clips.push(turn) }
+  clips.extend(@unbooked(tail, id).first_items(@running.size + @starts.size + 1))
+  clips
 }
 
 // Returns the clips of a tail that a drive could begin, with the last first.
-fn Draft.unbooked(self, tail: Tail, id: DriveId) -> [Priority] {
+fn Draft.unbooked(self, tail: Tail, id: DriveId) -> [Turn] {
   from tail
 
   tail.waiting.after(tail.edge, @view.kit.drive(id).vehicle, @view.drive(id).free_megabytes)

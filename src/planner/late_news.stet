@@ -10,8 +10,8 @@ fn Draft.keeps_busy(self, job: Job, id: DriveId) -> Bool {
 
 // A long card is passed over while none of its next clips could start. On late news it's booked
 // anyway, since its sources may only seem busy, and idle drives work from the end of its queue.
-fn Draft.is_worth_booking(self, waiting: Waiting, places: [Priority]) -> Bool {
-  @insight.is_news_late or @could_start_any(waiting, places)
+fn Draft.is_worth_booking(self, waiting: Waiting, clips: [Turn]) -> Bool {
+  @insight.is_news_late or @could_start_any(waiting, clips)
 }
 
 fn Draft.job_for_idle_drive(self, tail: Tail, id: DriveId) -> Job? {
@@ -21,8 +21,8 @@ fn Draft.job_for_idle_drive(self, tail: Tail, id: DriveId) -> Job? {
 // Unlike in `job_ahead`, the drive draws a clip, reads a source that seems to be at full speed, and
 // counts on no other drive to make the copy.
 fn Draft.job_alone(self, tail: Tail, id: DriveId) -> Job? {
-  for place in @clips_ahead(tail, id, chosen: drawn_for(id, @unbooked(tail, id))) {
-    jobs = @quick_starts(tail.waiting.clip(place), [id], tail.finish, may_share: true)
+  for turn in @clips_ahead(tail, id, chosen: drawn_for(id, @unbooked(tail, id))) {
+    jobs = @quick_starts(tail.waiting.clip(turn), [id], tail.finish, may_share: true)
     if jobs.first() is some(job) and @can_add(job) { return job }
   }
 
@@ -33,11 +33,11 @@ fn Draft.job_alone(self, tail: Tail, id: DriveId) -> Job? {
 const most_clips_to_draw_from = 10_000
 
 // Drives that went through the clips in one order would all copy the same ones before they heard.
-fn drawn_for(id: DriveId, places: [Priority]) -> Priority? {
-  if places.is_empty() { return none }
+fn drawn_for(id: DriveId, clips: [Turn]) -> Turn? {
+  if clips.is_empty() { return none }
 
-  nearest = places.last_items(most_clips_to_draw_from)
-  nearest[Int(roll(id, places.size) % u64(nearest.size))]
+  nearest = clips.last_items(most_clips_to_draw_from)
+  nearest[Int(roll(id, clips.size) % u64(nearest.size))]
 }
 
 // The same board has to give the same plan, so this isn't random. It's a scrambled number that

@@ -9,9 +9,9 @@ const long_card_lookahead = 6
 fn is_long(waiting: Waiting) -> Bool { waiting.clips_left > long_card_clips }
 
 fn Draft.serve_long_card(edit self, waiting: Waiting, copies: [Job]) {
-  places = @candidates(waiting, long_card_lookahead, copies)
-  if @is_worth_booking(waiting, places) {
-    @book_clips(@first_to_book(waiting, places, long_card_lookahead, copies))
+  clips = @candidates(waiting, long_card_lookahead, copies)
+  if @is_worth_booking(waiting, clips) {
+    @book_clips(@first_to_book(waiting, clips, long_card_lookahead, copies))
   }
 
   // The card isn't waiting on any one of its frames.
@@ -20,7 +20,7 @@ fn Draft.serve_long_card(edit self, waiting: Waiting, copies: [Job]) {
 
 fn is_frame(clip: Clip) -> Bool { clip.block_count() == 1 }
 
-fn Draft.could_start_any(self, waiting: Waiting, places: [Priority]) -> Bool {
+fn Draft.could_start_any(self, waiting: Waiting, clips: [Turn]) -> Bool {
   @drive_lanes.any(lane => lane.is_open())
-    and places.any(place => @has_open_source(waiting.clip(place)))
+    and clips.any(turn => @has_open_source(waiting.clip(turn)))
 }

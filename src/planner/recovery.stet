@@ -66,7 +66,7 @@ fn Draft.short_clips(self, spare: [DriveId], count: Size) -> List<read Clip> {
 
   clips.sort_by(clip => {
     is_begun = spare.any(id => @view.drive(id).jobs.has(clip.id))
-    (@view.ledger.receipts(clip.id).size, not is_begun, replacements.turn(clip))
+    (@view.ledger.receipts(clip.id).size, not is_begun, turns.in_shoot(clip))
   })
 
   clips
