@@ -1,10 +1,11 @@
 // Chooses the copies to start. Every station plans for every drive and then starts its own share,
 // so stations with the same board divide the work with no leader and no bargaining.
 //
-// The plan goes through the missing copies from the most urgent to the least, and books each on the
-// route that would finish it first. A copy whose route is busy waits for a later plan. A drive
-// that a card leaves with speed to spare may overtake its slow copies, or start one that's waiting.
-// Wiped cards' lost copies come last, and get the speed that's left.
+// The plan serves the cards from the most urgent to the least. For each, it books the next few
+// clips (booking.stet), lets spare drives overtake slow copies (offers.stet), and lets idle drives
+// start those that are waiting (idle_drives.stet). Wiped cards' lost copies come last, and get the
+// speed that's left (recovery.stet). free_drives.stet says what open, spare and idle mean, and
+// late_news.stet and long_cards.stet hold the two exceptions.
 part planner/booking, planner/crowded_sources, planner/free_drives, planner/idle_drives
 part planner/lanes, planner/late_news, planner/long_cards, planner/offers
 part planner/recovery, planner/routes
@@ -40,6 +41,7 @@ fn errand_of(job: Job, view: Board) -> Errand {
   if view.replacements.has(job.clip.id) { :recovery } else { :card(job.clip.id.card) }
 }
 
+// A plan that's being made.
 type Draft {
   view: read Board,
   insight: read Insight,
