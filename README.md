@@ -1,58 +1,85 @@
 # safewipe
 
-Simulates copying stations that spread a shoot's camera cards over drives, and says when each card
-is safe to wipe and where each clip is. It touches no real cards or drives.
+On a shoot, the crew has only a few memory cards, and needs each one back quickly. But a card mustn't
+be wiped until its footage is safely on other drives. You describe the shoot in a file, and safewipe
+simulates the copying, with any unplugged drives, failures and lost messages that you ask for. It
+then says when each card was safe to wipe, and where each clip is. It touches no real cards or
+drives.
+
+These are the words that it uses:
+- A **fill** is all the clips that are on a card between one wipe and the next.
+- A **station** is a computer that cards and drives are plugged into. The stations divide the
+  copying between them by sending each other messages.
+- A **verified copy** is a copy of a clip that its drive has read back in full, and found to match
+  the camera's checksum.
+- A **vehicle** is what a drive travels home in. Drives in one vehicle could be lost together, so
+  their copies of a clip count as one.
+- A **clearance** is permission to wipe one fill. A card is only cleared once each of its clips has
+  a verified copy in two vehicles, or in as many as you ask for. Until then it's **withheld**.
+
+## Running it
+This shoot, [examples/small.json](examples/small.json), has two drives that go home in different
+vehicles, and one card that's filled twice:
+
+    {
+      "stations": ["cart"],
+      "vehicles": ["van", "car"],
+      "drives": [
+        {"name": "red", "station": "cart", "vehicle": "van", "megabytes": 500000, "speed": 400},
+        {"name": "blue", "station": "cart", "vehicle": "car", "megabytes": 500000, "speed": 400}
+      ],
+      "cards": [
+        {"name": "A", "station": "cart", "speed": 160, "fills": [
+          {"clips": [{"name": "C0001.MP4", "megabytes": 18000},
+                     {"name": "C0002.MP4", "megabytes": 9500}]},
+          {"shoot_seconds": 600, "clips": [{"name": "C0001.MP4", "megabytes": 12000}]}
+        ]}
+      ]
+    }
+
+Build the program, and give it the file:
 
     stet build
-    tmp/main examples/music-video.json
+    tmp/main examples/small.json
 
-prints
+It prints this report:
 
     Wipe clearances
     card  fill  clips  handed in  verdict
-    A        1      2    0:00:00  cleared and wiped at 0:06:08
-    A        2      1    0:16:08  cleared and wiped at 0:20:00
-    B        1      1    0:00:30  cleared and wiped at 0:02:07
+    A        1      2    0:00:00  cleared and wiped at 0:05:06
+    A        2      1    0:15:06  cleared and wiped at 0:17:39
 
     Clip locations
     path on each drive          MB  verified on
     A/fill-1/001/C0001.MP4  18,000  red (van), blue (car)
     A/fill-1/002/C0002.MP4   9,500  red (van), blue (car)
     A/fill-2/001/C0001.MP4  12,000  red (van), blue (car)
-    B/fill-1/001/C0001.MP4   4,200  red (van), blue (car)
 
-    Messages: 148 sent, 30 lost
+    Messages: 2 sent, 0 lost
 
-`--timeline` first prints each copy, pause and wipe, and `--seed N` draws other faults. The same
-file and seed always give the same output. It exits with 0 if all is safe, 1 if a card is marked DO
-NOT WIPE or a clip ends short of copies or lost, 2 for bad input, and 3 if the output was lost.
+Times are counted from the start of the shoot. Here the card comes back after five minutes, spends
+ten more in the camera, and is handed in again. Both fills have a clip called C0001.MP4, and each
+gets a folder of its own. A card that never gets its copies is marked `DO NOT WIPE`, and the list of
+locations says what's missing and why.
 
-## Clips side by side
-`--flat` leaves out the numbered folders, so that a fill's clips are together for the edit. It only
-changes the paths in `Clip locations`, and the timeline still calls a clip `A/fill-1/002`.
+[examples/music-video.json](examples/music-video.json) is a larger shoot, with two stations, a drive
+that's unplugged for a while, and a poor network.
 
-    tmp/main examples/music-video.json --flat
+| Option | What it does |
+|-|-|
+| `--timeline` | It first prints each copy, pause and wipe as it happened. |
+| `--seed N` | It changes which messages are lost and which copies are damaged. The same file and seed always give the same output. |
+| `--flat` | It puts a fill's clips in one folder, as described under [Clips side by side](#clips-side-by-side). |
 
-lists
-
-    path on each drive      MB  verified on
-    A/fill-1/C0001.MP4  18,000  red (van), blue (car)
-    A/fill-1/C0002.MP4   9,500  red (van), blue (car)
-    A/fill-2/C0001.MP4  12,000  red (van), blue (car)
-    B/fill-1/C0001.MP4   4,200  red (van), blue (car)
-
-Clips of one fill that have the same name keep their numbered folders, since one would overwrite the
-other. Case, spacing, characters that can't be seen and dots at the end make no difference to that.
-A clip that's named like a folder that's kept, such as `003` here, keeps its own too:
-
-    A/fill-1/001/C0001.MP4
-    A/fill-1/C0002.MP4
-    A/fill-1/003/c0001.mp4
-    A/fill-1/004/003
+| Exit code | What it means |
+|-|-|
+| 0 | Every card was cleared, and every clip has its copies. |
+| 1 | A card is marked `DO NOT WIPE`, or a clip ends short of copies or lost. |
+| 2 | The file or the command line was refused. |
+| 3 | The report was lost, as on a full disk. |
 
 ## The shoot file
-It's JSON, as in [examples/music-video.json](examples/music-video.json). Sizes are in whole
-megabytes, and speeds in megabytes a second.
+The file is JSON. Sizes are in whole megabytes, and speeds in megabytes a second.
 
 | Field | What it holds |
 |-|-|
@@ -65,12 +92,70 @@ megabytes, and speeds in megabytes a second.
 A clip is from 1 MB to 100 TB, a drive holds at most 10^12 MB, and a speed is from 1 to 1,000,000
 MB/s. A listed time is at most a year, and a message's delay at most ten minutes.
 
-Names ignore case, odd spaces and characters that can't be seen. In them, i, I, ı and İ are one
-letter, and a blank Braille character is a space. Two vehicles can't differ only in their spaces.
+Names ignore case, spaces at their ends, the kind and number of spaces between their words, and
+characters that can't be seen. In them, i, I, ı and İ are one letter, and a blank Braille character
+is a space. Two vehicles can't differ only in their spaces, so "grip van" and "gripvan" can't both
+be listed, and nor can "van 1 2" and "van 12".
 
+## Warnings and limits
 **Take care over the vehicles' names.** Names may mix alphabets, so two that only look alike, such
 as "van" with a Latin a and "van" with a Cyrillic one, count as two vehicles. If they're really one,
 a card can be cleared with both copies in it.
+
+**A copy on an unplugged drive still counts,** even if the drive never comes back.
+
+**A wiped clip's last copy can be erased.** A station that hasn't yet heard of a drive's failure may
+erase an unverified copy that the failed drive had made useless.
+
+**The plan isn't always the quickest.** It's a rule of thumb that goes by estimated times, and those
+can be well out on a crowded drive. A card can then wait over twice as long as another drive or
+source would have needed.
+
+**A brief unplugging can cost minutes.** Stations don't wait for a drive that has been knocked out.
+Another drive starts its clip again at once, which is costly while a slow card is being read. With a
+card of 100,000 MB at 90 MB/s and two drives of 900 MB/s, a two-second knock at second 500 brings
+the card back at 0:31:35 and not 0:24:04.
+
+**A very large shoot is slow to simulate.** A shoot of 4,800 clips on 8 drives takes about ten
+seconds. A card of 30,000 small files on two drives takes about two, or four if they all have to be
+replaced. Three such cards on eight drives take about half a minute, and longer if messages take
+many seconds.
+
+### How much room is enough
+Every card is sure to be cleared if `copies` vehicles each have one drive that could hold the whole
+shoot, meaning every clip of every fill, and those drives never fail, and come back whenever they're
+unplugged. Every clip then ends with its copies too, unless none is left to read. The other drives
+can be of any size.
+
+With less, a card may be withheld, even if the drives have room to spare between them:
+- Stations can't know whether a drive will come back, so they use the drives that are in and hold no
+  room back. Say that three fills of 1,000 MB go to three drives of 2,000 MB in three vehicles. They
+  all fit, but if one drive is out for the first two fills, those fill the other two. The third fill
+  then has only one vehicle to go to, and is marked DO NOT WIPE. Drives of 3,000 MB are enough.
+- A clip can't be split between drives, and the plan can miss a way to fit everything.
+- Stations that haven't heard from each other yet may spend room on extra copies. With small clips
+  and a poor network, those can run to hundreds or more, and withhold a card when room is tight.
+- An idle drive may spend its room on a wiped card's clip just before a waiting card needs it. It
+  holds none back, since that card's footage is still on the card, and a wiped clip's isn't.
+
+## Clips side by side
+With `--flat`, the paths leave out the numbered folders, so that a fill's clips are together for the
+edit. It only changes the paths in `Clip locations`, and the timeline still calls a clip
+`A/fill-1/002`. For the shoot above, `tmp/main examples/small.json --flat` lists these:
+
+    path on each drive      MB  verified on
+    A/fill-1/C0001.MP4  18,000  red (van), blue (car)
+    A/fill-1/C0002.MP4   9,500  red (van), blue (car)
+    A/fill-2/C0001.MP4  12,000  red (van), blue (car)
+
+Clips of one fill that have the same name keep their numbered folders, since one would overwrite the
+other. They're compared as other names are, and dots at the end make no difference either. A clip
+that's named like a folder that's kept, such as `003` here, keeps its own too:
+
+    A/fill-1/001/C0001.MP4
+    A/fill-1/C0002.MP4
+    A/fill-1/003/c0001.mp4
+    A/fill-1/004/003
 
 ## When a drive fails
 An unplugged drive's copies still count, but a failed drive's don't. The crew and its own station
@@ -92,60 +177,49 @@ copies are out. A section before the messages counts the verified clips that eac
 
 "All safe from" is the time since which all of those clips have had their copies without a break.
 
-## How much room is enough
-Every card is sure to be cleared if `copies` vehicles each have one drive that could hold the whole
-shoot, meaning every clip of every fill, and those drives never fail, and come back whenever they're
-unplugged. Every clip then ends with its copies too, unless none is left to read. The other drives
-can be of any size.
-
-With less, a card may be withheld, even if the drives have room to spare between them:
-- Stations can't know whether a drive will come back, so they use the drives that are in and hold no
-  room back. Say that three fills of 1,000 MB go to three drives of 2,000 MB in three vehicles. They
-  all fit, but if one drive is out for the first two fills, those fill the other two. The third fill
-  then has only one vehicle to go to, and is marked DO NOT WIPE. Drives of 3,000 MB are enough.
-- A clip can't be split between drives, and the plan can miss a way to fit everything.
-- Stations that haven't heard from each other yet may spend room on extra copies. With small clips
-  and a poor network, those can run to hundreds or more, and withhold a card when room is tight.
-- An idle drive may spend its room on a wiped card's clip just before a waiting card needs it. It
-  holds none back, since that card's footage is still on the card, and a wiped clip's isn't.
-
 ## How it works
-There's no leader. Each station (src/station.stet) keeps a journal of its own cards and drives, and
-resends it until the others confirm it. From all the journals it builds a board, plans the copies
-for every drive, and starts those for its own. The plan (src/planner.stet) serves the card with the
-least work left first, and relays from verified copies when that's quicker than the card. Wiped
-cards' lost copies get the speed that's left (src/planner/recovery.stet). A card's own station clears it,
-and the crew checks the clearance against the card and the drives that are left before they wipe it.
+**The stations have no leader** (src/station.stet). Each keeps a journal of what happens to its own
+cards and drives, and resends that *news* until the others confirm it. From all the journals, it
+builds a picture of the whole shoot (src/board.stet). After each change, it plans the copies for
+every drive, and starts those for its own. Stations with the same news make the same plan, so they
+divide the work without bargaining. A card's own station clears it, and the crew checks the
+clearance against the card and the drives that are left before they wipe it.
+
+**The plan serves the card with the least work left first** (src/planner.stet). Each copy goes to
+the drive that would finish it soonest. Its *source* is the card, or a verified copy on another
+drive if such a *relay* is quicker. But a copy doesn't start from a drive that's busy with other
+cards' clips, if its own card is otherwise idle and at least as fast as the drive to be written.
+Wiped cards' lost copies get the speed that's left.
+
+**A slow copy is hurried if that would halve its time.** The margin keeps a copy from being handed
+back and forth. There are three ways to do it:
+- The copy changes source, if another could supply the rest in under half the time. It finishes its
+  block of 64 MB first, and carries on from there. The timeline shows a pause and a resume.
+- A drive with speed and room to spare *overtakes* it, if it can make and verify its own copy in
+  under half the time that the slow one still needs. The slow copy is kept, in case the fast drive
+  drops out, until verified copies make it useless.
+- An idle drive with room to spare takes a copy that's paused or not yet begun, if it can finish in
+  under half the time that the copy would otherwise wait.
 
 A drive has speed to spare if it's reading nothing back, and the copies that it's writing, each at
-its source's full speed, add up to half of its own speed or less. With room to spare too, it
-overtakes a slow copy if it can make and verify its own in under half the time that the slow one
-still needs (src/overtaking.stet). Its other copies go on, and it carries on from any part of the
-clip that it has. Only the slow drive's station knows how far that has got, so it offers the copy,
-which takes a message each way. The slow copy is kept, in case the fast drive drops out, until
-verified copies make it useless.
+its source's full speed, add up to half of its own speed or less. When it overtakes, its other
+copies go on, and it carries on from any part of the clip that it has. Only the slow drive's station
+knows how far a copy has got, so it has to offer the copy, which takes a message each way.
 
-A copy changes source if the card, or a verified copy on a drive that's in, could supply the rest in
-under half the time. It finishes its block of 64 MB first, and carries on from there. The timeline
-shows a pause and a resume. A copy doesn't start from a drive that's busy with other cards' clips,
-if its own card is otherwise idle and at least as fast as the drive to be written.
-
-An idle drive with room to spare also takes a copy that's paused or not yet begun, if it can finish
-in under half the time that the copy would otherwise wait, from a source that isn't at full speed
-(src/planner/idle_drives.stet). When a station's copies are quicker than its messages, as with frames on
-poor wifi, its drives don't wait to hear from the others, and take clips from all over the card.
-
-All of these times are estimates, and **they can be well out on a crowded drive.** A card can then
-wait over twice as long as another drive or source would have needed.
+**Cards with a file for every frame are planned more loosely.** On a card with over 500 clips to go,
+the plan only keeps the drives at work, and doesn't overtake single frames. When copies are quicker
+than messages, as on poor wifi, drives don't wait to hear from the other stations, and take clips
+from all over the card.
 
 ## What's proved
-These hold for every shoot and every fault. They say that nothing wrong happens in a run that
-finishes, and not that a card is ever cleared, or how soon.
+`stet prove` checks that these hold for every shoot and every fault. They say that nothing wrong
+happens in a run that finishes, and not that a card is ever cleared, or how soon.
 
 The proofs leave out some steps at either end, which are only tested:
-- that the simulator shoots the listed clips, and unplugs and fails drives at the listed times
-- which spellings count as one name, for vehicles, cards and clips alike
-- the printed verdicts, the "needs 1 more" beside a short clip, `Failed drives` and the exit code
+- The simulator shoots the listed clips, and unplugs and fails drives at the listed times.
+- The right spellings count as one name, for vehicles, cards and clips alike.
+- The printed verdicts, the "needs 1 more" beside a short clip, `Failed drives` and the exit code
+  match what happened.
 
 **No card is wiped too soon** (src/simulation_rules.stet).
 - Footage only leaves a card if, at that moment, each clip is verified in `copies` different
@@ -171,9 +245,10 @@ The proofs leave out some steps at either end, which are only tested:
 
 **A station doesn't give up a copy that it knows is needed** (src/giving_way.stet,
 src/station_rules.stet).
-- By any one station's news, a clip's running copies never all give way to each other. One only
-  gives way if the verified copies and those that go on are in its vehicle, or in `copies` vehicles.
-  Stations with different news can still all pause for a while.
+- A copy gives way, or pauses, when its clip has too many. By any one station's news, a clip's
+  running copies never all give way to each other. One only gives way if the verified copies and
+  those that go on are in its vehicle, or in `copies` vehicles. Stations with different news can
+  still all pause for a while.
 - A station only erases a copy that has just been found damaged, or that verified copies have made
   useless, by being in its vehicle or in `copies` vehicles. A good copy is never found damaged.
 - Both go by the station's news, so it may count on a drive that has just failed, and erase what
@@ -208,41 +283,43 @@ drives. It also stops if a station overfills a drive, relays from an unverified 
 drive that's out, writes or reads back out of order, or tries to verify a copy too soon.
 
 ## What's only tested
-On random shoots with every kind of fault: that every card is cleared if there's enough room, that a
-card is withheld only when no drive can take a missing copy, that stations agree on a plan, and that
-the printed verdicts and locations match the cards and drives. On random shoots with prompt
-messages: that no card waits on a running copy that another source, or a drive with speed and room
-to spare, could finish in under half the time, and that a lone copy otherwise keeps its source and
-is left to finish. Where copies share a card or a drive, that half is an estimate. Also that a drive
-and a source never both stay idle for twice as long as they'd need for a copy that's paused or not
-yet begun. On a card of over ten clips, that only covers each clip's last copy. With one station:
-that no copy starts from a busy drive when its idle card would do. On random poor networks: that a
-card of frames takes little longer than it would to read it twice. On a fixed set of ordinary
-shoots: that the average wait hasn't grown.
+`stet test --scripts` runs the tests. slow/large_shoots.sh tries more of the largest shoots, and is
+run by hand.
 
-On random odd names: that each is printed as it was given, that no two folders differ only in case
-or in dots and spaces at the end, and that case, the forms of i, spaces and invisible characters
-can't make one vehicle pass for two. On random blocks: that a change to one changes the checksum.
+**Cards come back, and the report is true.** These are tried on random shoots with every kind of
+fault.
+- Every card is cleared if there's enough room. A card is only withheld when no drive can take a
+  missing copy.
+- Stations with the same news agree on a plan.
+- The printed verdicts and locations match the cards and drives. With `--flat`, the report is the
+  same but for the paths.
 
-On random shoots in which drives fail: that a clip only ends short if there's nothing to read or
-nowhere to write, that the timeline says no more of a failed drive, and that `Failed drives` matches
-a slow count. With prompt messages: that a replacement never waits while its two drives are idle,
-and is overtaken like any other copy. With one station: that it only starts with unused speed.
+**Cards don't wait needlessly.** These are tried on random shoots with prompt messages, unless a
+line says otherwise.
+- No card waits on a running copy that another source, or a drive with speed and room to spare,
+  could finish in under half the time. Where copies share a card or a drive, that half is an
+  estimate. A lone copy that can't be halved keeps its source, and is left to finish.
+- A drive and a source never both stay idle for twice as long as they'd need for a copy that's
+  paused or not yet begun. On a card of over ten clips, this only covers each clip's last copy.
+- With one station, no copy starts from a busy drive when its idle card would do.
+- On random poor networks, a card of frames takes little longer than it would to read it twice.
+- On a fixed set of ordinary shoots, the average wait hasn't grown.
 
-With `--flat`, on random shoots: that the report is the same but for the paths. On random names:
-that no clip would be stored under another's name or a folder's, and that the folders that are kept
-are those of a slow model.
+**Lost copies are replaced.** These are tried on random shoots in which drives fail.
+- A clip only ends short if there's nothing to read or nowhere to write.
+- The timeline says no more of a failed drive, and `Failed drives` matches a slow count.
+- With prompt messages, a replacement never waits while its two drives are idle, and it's overtaken
+  like any other copy.
+- With one station, a replacement only starts with speed that waiting cards leave unused.
 
-On examples: resuming, also after giving way on stale news; relaying; how soon cards come back; that
-the simulator shoots the listed clips and unplugs drives at the listed times; the rest of reading
-the file; the reasons for a missing copy; the timeline; and the exit codes.
+**Odd names and damage are caught.** These are tried on random names and blocks.
+- Each name is printed as it was given. No two folders differ only in case, or in dots and spaces at
+  the end.
+- Case, the forms of i, spaces and invisible characters can't make one vehicle pass for two.
+- With `--flat`, no clip would be stored under another's name or a folder's. The folders that are
+  kept match a slow model.
+- A change to one block of a clip changes its checksum.
 
-The plan is a rule of thumb, so it isn't always the quickest. A shoot of 4,800 clips on 8 drives
-takes about ten seconds to simulate, and a card of 30,000 small files on two drives about two, or
-four if they all have to be replaced. Three such cards on eight drives take about half a minute, and
-longer if messages take many seconds. slow/large_shoots.sh tries more shoots of that size.
-
-Stations don't wait for a knocked drive. Another drive starts its clip again at once, so a knock
-while a slow card is being read can cost minutes. With a card of 100,000 MB at 90 MB/s and two
-drives of 900 MB/s, a two-second knock at second 500 brings the card back at 0:31:35 and not
-0:24:04.
+**The rest is only tried on examples.** They cover relays, how soon cards come back, and resuming a
+copy, also after it has given way on stale news. They also cover reading the file, shooting and
+unplugging as listed, the reasons for a missing copy, the timeline and the exit codes.

@@ -5,6 +5,8 @@ import ./listings {
 }
 
 const music_video: [u8] = embed "../examples/music-video.json"
+const small_shoot: [u8] = embed "../examples/small.json"
+const readme: [u8] = embed "../README.md"
 
 // Blue is gone after a minute, and grey can hold only the smaller of the second fill's clips.
 fn short_of_drives() -> Listing {
@@ -292,6 +294,19 @@ test "the example is cleared, and a seed repeats its run" with scenarios {
     expect first.exit_code == 0 and first.stdout.count("cleared and wiped") == 3
     expect run_command("shoot.json --seed 7") == first
     expect run_command("shoot.json --seed 8") != first
+  })
+}
+
+fn is_shown_in_readme(text: Str) -> Bool {
+  lines: List<Text> = text.lines().map(line => if line.is_empty() { "" } else { "    {line}" })
+  readme.contains("\n\n{lines.join("\n")}\n\n")
+}
+
+test "README.md shows the small example, and what it prints" with scenarios {
+  input = small_shoot.utf8() else panic("it's text")
+  with_tool(() => {
+    result = run_command("-", input: input)
+    expect result.exit_code == 0 and is_shown_in_readme(input) and is_shown_in_readme(result.stdout)
   })
 }
 

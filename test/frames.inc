@@ -30,7 +30,7 @@ write_shoot() {
     "${5-}" > shoot.json
 }
 
-# Takes a limit in seconds, the exit code to expect and any options. The report goes in the file out.
+# Takes a limit in seconds, the exit code to expect and any options. The report is saved in out.
 run_shoot() {
   limit=$1 expected_code=$2 code=0
   shift 2
