@@ -1,10 +1,10 @@
 # safewipe
 
-On a shoot, the crew has only a few memory cards, and needs each one back quickly. But a card mustn't
-be wiped until its footage is safely on other drives. You describe the shoot in a file, and safewipe
-simulates the copying, with any unplugged drives, failures and lost messages that you ask for. It
-then says when each card was safe to wipe, and where each clip is. It touches no real cards or
-drives.
+On a shoot, the crew has only a few memory cards, and needs each one back quickly. But a card
+mustn't be wiped until its footage is safely on other drives. You describe the shoot in a file, and
+safewipe simulates the copying, with any unplugged drives, failures and lost messages that you ask
+for. It then says when each card was safe to wipe, and where each clip is. It touches no real cards
+or drives.
 
 These are the words that it uses:
 - A **fill** is all the clips that are on a card between one wipe and the next.
@@ -73,7 +73,7 @@ that's unplugged for a while, and a poor network.
 
 | Exit code | What it means |
 |-|-|
-| 0 | Every card was cleared, and every clip has its copies. |
+| 0 | Every fill was cleared, and every clip has its copies. |
 | 1 | A card is marked `DO NOT WIPE`, or a clip ends short of copies or lost. |
 | 2 | The file or the command line was refused. |
 | 3 | The report was lost, as on a full disk. |
@@ -111,7 +111,7 @@ erase an unverified copy that the failed drive had made useless.
 can be well out on a crowded drive. A card can then wait over twice as long as another drive or
 source would have needed.
 
-**A brief unplugging can cost minutes.** Stations don't wait for a drive that has been knocked out.
+**A brief unplugging can cost minutes.** Stations don't wait for a drive whose cable is knocked.
 Another drive starts its clip again at once, which is costly while a slow card is being read. With a
 card of 100,000 MB at 90 MB/s and two drives of 900 MB/s, a two-second knock at second 500 brings
 the card back at 0:31:35 and not 0:24:04.
